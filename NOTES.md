@@ -1,0 +1,29 @@
+# Notes
+
+## Open questions
+SPEC.md leaves these open. Each says what the service does until the owner decides otherwise.
+
+1. **What is a grant?** An employer's minimum hours are one block, and each full block earns a fixed
+   sum. A block can mix hosts, who share its money by their minutes.
+2. **Which year does the cap count?** The calendar year in which the hours were worked, whenever
+   they're claimed. December's leftovers can make a block with January's hours, and each year's
+   cap then bears its own part.
+3. **Does the cap follow a person to a new employer?** No. Each employer's cap counts only the
+   claims that were made to it.
+4. **What if the cap has room for only part of a block?** That block isn't claimed.
+5. **What happens to the hours of a refused line?** They, and their part of the cap, can be claimed
+   again until their deadline.
+6. **Who bears an employer's fee?** The hosts, in proportion to what the payment brought each.
+
+## Rules that must always hold
+1. No hour is claimed twice: it supports at most one live claim.
+2. A claim only has hours that their host approved, and goes to the employer that I had on the day
+   that I worked them.
+3. My live claims never exceed an employer's yearly cap, however many hosts I help.
+4. Hours left over from a full block aren't lost before their deadline, and no hour is claimed
+   after it.
+5. Every cent of a matched payment is accounted for. No claim is paid more than it asked, and no
+   host is paid more than it's due.
+6. Volunteers see only their own records, and hosts only their own shifts and money.
+
+## Other rules
