@@ -27,3 +27,5 @@ SPEC.md leaves these open. Each says what the service does until the owner decid
 6. Volunteers see only their own records, and hosts only their own shifts and money.
 
 ## Other rules
+- Two hosts can't have names that differ only in case or outer spaces.
+- An account has one role for life. Someone who both volunteers and approves needs two.

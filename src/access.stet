@@ -5,9 +5,12 @@ import json { Json }
 import keys
 import sql { Row }
 import server/auth
-import server/http { Staff }
-import server/row_ids
+import server/db { Tx }
+import server/http { SignedIn, Staff }
+import server/row
+import server/row_ids { Id }
 import server/tables
+import server/verbs
 
 // ## Callers
 
@@ -16,17 +19,49 @@ pub type Role = volunteer | host | coordinator
 pub Role is Json
 pub Role is Row
 
+// A handler's first parameter is a User, who may have any role, or a Coordinator.
 pub type Coordinator = Staff<Text>
 
-// The first coordinator, whose token is a setting.
+// A host's account acts for one host charity, which may have several.
+pub type Party = volunteer | host(Id<Hosts>) | coordinator
+
+pub check User { pub readonly id: Id<Accounts>, pub readonly party: Party }
+
+data Account is Row { id: Id<Accounts>, role: Role, host_id: Id<Hosts>? }
+
+pub User is verbs.Caller<Text> {
+  checks = ["account"]
+
+  fn admit(take by: SignedIn<Text>, _given: (), edit tx: Tx) -> User {
+    id = by.id.to_int() else panic("sign_in gives an account's number")
+    account = row.required(tx.find<Account>(Accounts.rows(), id))
+    party: Party = match account.role {
+      :volunteer => :volunteer
+      :host => :host(account.host_id else panic("the table requires a host's host_id"))
+      :coordinator => :coordinator
+    }
+
+    User { id: account.id, party }
+  }
+}
+
+// A migration adds this account, which is the first coordinator.
 const admin_id: Str = "1"
 
+// The admin's token is a setting. Every other is stored, as its hash.
 pub fn sign_in(request: http.SignInRequest, admin_token: keys.Key) -> auth.SignIn<Text> {
   proof = auth.verify_key("ADMIN_TOKEN", request.bearer(), admin_token) catch e {
     return auth.key_unavailable(e)
   }
 
-  auth.by_proof_lookup(proof, _ => :found(copy admin_id, Int(Role.coordinator)))
+  if proof is not none {
+    return auth.by_proof_lookup(proof, _ => :found(copy admin_id, Int(Role.coordinator)))
+  }
+
+  auth.by_hash(request.bearer(), hash => {
+    owner = Accounts.whole().find_by_token<Account>("token_hash", hash) else return :unknown
+    :found("{owner.id.value}", Int(owner.role))
+  })
 }
 
 // ## Tables
@@ -42,4 +77,26 @@ pub Hosts is row_ids.Table {
   fn column() -> row_ids.Column { Hosts.whole().ids_in("id") }
 }
 
+pub fn hosts() -> sql.Rows<Hosts> { Hosts.rows().read_only() }
 pub fn all_hosts(_: Coordinator) -> Table<Hosts> { Hosts.rows() }
+
+pub type Accounts {}
+
+Accounts is tables.Shared {
+  name = "account"
+  fixed = ["role", "host_id"]
+}
+
+pub Accounts is row_ids.Table {
+  Key = Int
+  fn column() -> row_ids.Column { Accounts.whole().ids_in("id") }
+}
+
+pub fn all_accounts(_: Coordinator) -> Table<Accounts> { Accounts.rows() }
+
+pub fn visible_accounts(user: User) -> sql.Rows<Accounts> {
+  Accounts.rows().read_only().where(match user.party {
+    :volunteer | :host(_) => "id = {user.id}"
+    :coordinator => "true"
+  })
+}

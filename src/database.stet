@@ -20,5 +20,18 @@ pub Migrations is db.Schema {
           name_key text not null unique)
         """,
     ),
+    db.step(
+      "create_account",
+      """
+        create table account (
+          id bigserial primary key,
+          name text not null,
+          role text not null,
+          host_id bigint references host,
+          token_hash bytea unique,
+          check ((role = 'host') = (host_id is not null)));
+        insert into account (name, role) values ('admin', 'coordinator')
+        """,
+    ),
   ]
 }

@@ -10,11 +10,13 @@ import server/config
 import server/db { Db, Tx }
 import server/http
 import ./access { Role }
+import ./accounts
 import ./database
 import ./hosts
 
 fn add_routes(edit router: http.Router<Text>) {
   hosts.add_routes(edit router)
+  accounts.add_routes(edit router)
   router.health("/healthz", () => true)
 }
 

@@ -1,5 +1,6 @@
 // Steps that the tests share. A scene runs the real server beside an empty database, on a simulated
 // network and a clock that starts on 2027-03-01.
+import json
 import keys { FakeKeys }
 import server/db { Schema }
 import server/scenarios { TestClient, as_user }
@@ -21,3 +22,24 @@ pub fn with_token(name: Str, token: Str) -> TestClient {
 }
 
 pub fn coordinator() -> TestClient { with_token("admin", admin_token) }
+
+pub data Person { id: Int, client: TestClient }
+
+fn add_account(name: Str, body: Str) -> Person {
+  id = coordinator().post("/accounts", body).int_at("id")
+  token = coordinator().post("/accounts/{id}/token", "").text_at("token")
+  Person { id, client: with_token(name, token) }
+}
+
+pub fn add_volunteer(name: Str) -> Person {
+  add_account(name, json.object().put("name", name).put("role", "volunteer").finish())
+}
+
+pub fn add_approver(name: Str, host_id: Int) -> Person {
+  body = json.object().put("name", name).put("role", "host").put("host_id", host_id)
+  add_account(name, body.finish())
+}
+
+pub fn add_host(name: Str) -> Int {
+  coordinator().post("/hosts", json.object().put("name", name).finish()).int_at("id")
+}

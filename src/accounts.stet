@@ -1,0 +1,61 @@
+// Coordinators add accounts, and hand out their tokens.
+import error
+import json { Json }
+import sql { Row }
+import server/auth
+import server/db { Page, Tx }
+import server/http { Created }
+import server/row
+import server/row_ids { Id }
+import server/verbs { Verbs }
+import ./access { Accounts, Coordinator, Hosts, Role, User }
+import ./hosts
+import ./inputs { Name, Paging }
+
+pub fn add_routes(edit router: http.Router<Text>) {
+  router.query("GET /me", show_own_account)
+  router.query("GET /accounts", list_accounts)
+  router.change("POST /accounts", add_account)
+  router.change("DELETE /accounts/:id/token", revoke_token)
+
+  // A token is never stored, so a retry can't be sent the same one. It gets a new one.
+  router.change("POST /accounts/:id/token", replace_token, key: :ignored)
+}
+
+data Account is Json, Row { id: Id<Accounts>, name: Text, role: Role, host_id: Id<Hosts>? }
+
+fn show_own_account(user: User, edit tx: Tx) -> Account {
+  row.required(tx.find<Account>(access.visible_accounts(user), user.id))
+}
+
+fn list_accounts(user: User, edit tx: Tx, paging: Paging) -> Page<Account> {
+  tx.page<Account>(access.visible_accounts(user), "id", paging.page())
+}
+
+data NewAccount is Json { name: Name, role: Role, host_id: Id<Hosts>? }
+
+fn add_account(coordinator: Coordinator, edit tx: Tx, new: NewAccount) -> Created<Account> {
+  error.check(
+    (new.role == :host) == (new.host_id is not none),
+    "A host's account needs a host_id, and no other account has one.",
+  )
+  if new.host_id is some(host_id) { hosts.check_exists(edit tx, host_id) }
+
+  Created(row.required(tx.execute_one<Account>("""
+    insert into {access.all_accounts(coordinator)} (name, role, host_id)
+    values ({new.name}, {new.role}, {new.host_id}) returning *
+    """)))
+}
+
+// The account's last token stops working.
+fn replace_token(coordinator: Coordinator, edit tx: Tx, id: Id<Accounts>) -> http.Response {
+  token = auth.new_token()
+  tx.must_change(
+    "update {access.all_accounts(coordinator)} set token_hash = {token.hash} where id = {id}"
+  )
+  http.json_with_token(201, "token", token)
+}
+
+fn revoke_token(coordinator: Coordinator, edit tx: Tx, id: Id<Accounts>) {
+  tx.must_change("update {access.all_accounts(coordinator)} set token_hash = null where id = {id}")
+}
