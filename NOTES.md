@@ -27,5 +27,7 @@ SPEC.md leaves these open. Each says what the service does until the owner decid
 6. Volunteers see only their own records, and hosts only their own shifts and money.
 
 ## Other rules
-- Two hosts can't have names that differ only in case or outer spaces.
+- Two hosts, or two employers, can't have names that differ only in case or outer spaces.
 - An account has one role for life. Someone who both volunteers and approves needs two.
+- Terms cover the hours worked from their year until the year of the next terms. Hours from before
+  an employer's first terms earn nothing, and a cap of 0 ends a program.

@@ -100,3 +100,20 @@ pub fn visible_accounts(user: User) -> sql.Rows<Accounts> {
     :coordinator => "true"
   })
 }
+
+pub type Employers {}
+Employers is tables.Shared { name = "employer" }
+
+pub Employers is row_ids.Table {
+  Key = Int
+  fn column() -> row_ids.Column { Employers.whole().ids_in("id") }
+}
+
+pub fn employers() -> sql.Rows<Employers> { Employers.rows().read_only() }
+pub fn all_employers(_: Coordinator) -> Table<Employers> { Employers.rows() }
+
+pub type EmployerTerms {}
+EmployerTerms is tables.Shared { name = "terms" }
+
+pub fn terms() -> sql.Rows<EmployerTerms> { EmployerTerms.rows().read_only() }
+pub fn all_terms(_: Coordinator) -> Table<EmployerTerms> { EmployerTerms.rows() }

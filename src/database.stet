@@ -33,5 +33,23 @@ pub Migrations is db.Schema {
         insert into account (name, role) values ('admin', 'coordinator')
         """,
     ),
+    db.step(
+      "create_employer",
+      """
+        create table employer (
+          id bigserial primary key,
+          name text not null,
+          name_key text not null unique);
+        create table terms (
+          employer_id bigint not null references employer,
+          from_year integer not null,
+          block_minutes integer not null check (block_minutes > 0),
+          per_block numeric(18, 2) not null check (per_block > 0),
+          yearly_cap numeric(18, 2) not null check (yearly_cap >= 0),
+          deadline_days integer not null check (deadline_days >= 0),
+          deadline_from text not null,
+          primary key (employer_id, from_year))
+        """,
+    ),
   ]
 }

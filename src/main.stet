@@ -12,11 +12,13 @@ import server/http
 import ./access { Role }
 import ./accounts
 import ./database
+import ./employers
 import ./hosts
 
 fn add_routes(edit router: http.Router<Text>) {
   hosts.add_routes(edit router)
   accounts.add_routes(edit router)
+  employers.add_routes(edit router)
   router.health("/healthz", () => true)
 }
 

@@ -3,10 +3,11 @@
 import json
 import keys { FakeKeys }
 import server/db { Schema }
-import server/scenarios { TestClient, as_user }
+import server/scenarios { Reply, TestClient, as_user }
 import server/test_db
 import ./database
 import ./main
+import ./terms { Terms }
 
 const admin_token: Str = "the admin's token for tests"
 
@@ -42,4 +43,23 @@ pub fn add_approver(name: Str, host_id: Int) -> Person {
 
 pub fn add_host(name: Str) -> Int {
   coordinator().post("/hosts", json.object().put("name", name).finish()).int_at("id")
+}
+
+// Ten hours earn 250, twice a year at most, if they're claimed within 90 days.
+pub const usual_terms = Terms {
+  block_minutes: 600,
+  per_block: 250,
+  yearly_cap: 500,
+  deadline_days: 90,
+  deadline_from: :shift,
+}
+
+pub fn set_terms(employer_id: Int, from_year: Int, given: Terms) -> Reply {
+  coordinator().put("/employers/{employer_id}/terms/{from_year}", json.encode(given))
+}
+
+pub fn add_employer(name: Str, given: Terms = usual_terms) -> Int {
+  id = coordinator().post("/employers", json.object().put("name", name).finish()).int_at("id")
+  expect set_terms(id, 2020, given).status() == 204
+  id
 }

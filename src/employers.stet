@@ -1,0 +1,78 @@
+// Employers, and the terms on which they give.
+import error
+import json { Json }
+import sql { Row }
+import time { Year }
+import unicode
+import server/db { Page, Tx }
+import server/http { Created }
+import server/row_ids { Id }
+import server/verbs { Verbs }
+import ./access { Coordinator, Employers, User }
+import ./inputs { Name, Paging }
+import ./terms { Terms }
+
+pub fn add_routes(edit router: http.Router<Text>) {
+  router.query("GET /employers", list_employers)
+  router.change("POST /employers", add_employer)
+  router.query("GET /employers/:id/terms", list_terms)
+  router.change("PUT /employers/:id/terms/:from_year", set_terms)
+  router.change("DELETE /employers/:id/terms/:from_year", remove_terms)
+}
+
+data Employer is Json, Row { id: Id<Employers>, name: Text }
+
+pub fn check_exists(edit tx: Tx, id: Id<Employers>) {
+  if tx.find<Employer>(access.employers(), id) is none {
+    fail error.not_found("There's no such employer.")
+  }
+}
+
+fn list_employers(_: User, edit tx: Tx, paging: Paging) -> Page<Employer> {
+  tx.page<Employer>(access.employers(), "id", paging.page())
+}
+
+data NewEmployer is Json { name: Name }
+
+fn add_employer(coordinator: Coordinator, edit tx: Tx, new: NewEmployer) -> Created<Employer> {
+  added = tx.execute_one<Employer>("""
+    insert into {access.all_employers(coordinator)} (name, name_key)
+    values ({new.name}, {unicode.name_key(new.name)})
+    on conflict (name_key) do nothing returning *
+    """)
+  Created(added else fail error.conflict("An employer already has that name.", code: "name_taken"))
+}
+
+// These terms cover the hours that are worked from `from_year`, until the year of the next terms.
+data DatedTerms is Json, Row { from_year: Year, terms: Terms }
+
+fn list_terms(_: User, edit tx: Tx, id: Id<Employers>, paging: Paging) -> Page<DatedTerms> {
+  check_exists(edit tx, id)
+  tx.page<DatedTerms>(access.terms().where("employer_id = {id}"), "from_year", paging.page())
+}
+
+fn set_terms(
+  coordinator: Coordinator,
+  edit tx: Tx,
+  id: Id<Employers>,
+  from_year: Year,
+  new: Terms,
+) {
+  check_exists(edit tx, id)
+  tx.execute("""
+    insert into {access.all_terms(coordinator)}
+      (employer_id, from_year, block_minutes, per_block, yearly_cap, deadline_days, deadline_from)
+    values ({id}, {from_year}, {new.block_minutes}, {new.per_block}, {new.yearly_cap},
+      {new.deadline_days}, {new.deadline_from})
+    on conflict (employer_id, from_year) do update set
+      block_minutes = excluded.block_minutes, per_block = excluded.per_block,
+      yearly_cap = excluded.yearly_cap, deadline_days = excluded.deadline_days,
+      deadline_from = excluded.deadline_from
+    """)
+}
+
+fn remove_terms(coordinator: Coordinator, edit tx: Tx, id: Id<Employers>, from_year: Year) {
+  tx.must_change(
+    "delete from {access.all_terms(coordinator)} where employer_id = {id} and from_year = {from_year}"
+  )
+}
