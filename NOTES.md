@@ -31,3 +31,6 @@ SPEC.md leaves these open. Each says what the service does until the owner decid
 - An account has one role for life. Someone who both volunteers and approves needs two.
 - Terms cover the hours worked from their year until the year of the next terms. Hours from before
   an employer's first terms earn nothing, and a cap of 0 ends a program.
+- A volunteer has at most one employer on a day, and at most 200 employments in all. Nobody verifies
+  that history but the employer, who can refuse a line.
+- No date is before 1900.

@@ -117,3 +117,23 @@ EmployerTerms is tables.Shared { name = "terms" }
 
 pub fn terms() -> sql.Rows<EmployerTerms> { EmployerTerms.rows().read_only() }
 pub fn all_terms(_: Coordinator) -> Table<EmployerTerms> { EmployerTerms.rows() }
+
+pub type Employments {}
+
+Employments is tables.Shared {
+  name = "employment"
+  fixed = ["volunteer_id"]
+}
+
+pub Employments is row_ids.Table {
+  Key = Int
+  fn column() -> row_ids.Column { Employments.whole().ids_in("id") }
+}
+
+pub fn employments(user: User) -> Table<Employments> {
+  Employments.rows().restrict_to(match user.party {
+    :volunteer => "volunteer_id = {user.id}"
+    :host(_) => "false"
+    :coordinator => "true"
+  })
+}

@@ -24,6 +24,13 @@ pub fn add_routes(edit router: http.Router<Text>) {
 
 data Account is Json, Row { id: Id<Accounts>, name: Text, role: Role, host_id: Id<Hosts>? }
 
+// Fails with 404 unless this is a volunteer whom the user can see.
+pub fn check_volunteer(user: User, edit tx: Tx, id: Id<Accounts>) {
+  if tx.find<Account>(access.visible_accounts(user), id)?.role != :volunteer {
+    fail error.not_found("There's no such volunteer.")
+  }
+}
+
 fn show_own_account(user: User, edit tx: Tx) -> Account {
   row.required(tx.find<Account>(access.visible_accounts(user), user.id))
 }

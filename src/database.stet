@@ -51,5 +51,22 @@ pub Migrations is db.Schema {
           primary key (employer_id, from_year))
         """,
     ),
+    db.step(
+      "create_employment",
+      """
+        create table employment (
+          id bigserial primary key,
+          volunteer_id bigint not null references account,
+          employer_id bigint not null references employer,
+          employee_number text,
+          first_day date not null,
+          last_day date check (last_day >= first_day),
+          constraint one_employer_at_a_time exclude using gist (
+            int8range(volunteer_id, volunteer_id, '[]') with &&,
+            daterange(first_day, last_day, '[]') with &&));
+        create index employment_by_volunteer on employment (volunteer_id, first_day);
+        create index employment_by_employer on employment (employer_id, employee_number)
+        """,
+    ),
   ]
 }

@@ -1,4 +1,5 @@
 // Inputs that several routes take.
+import time { Date }
 import unicode
 import server/owned
 
@@ -7,3 +8,5 @@ pub type Paging = owned.Wanted<100>
 
 pub type Name = Text
   where it.char_count() <= 200 and not unicode.trim(it).is_empty(), "must have 1 to 200 characters"
+
+pub type Day = Date where it.year >= 1900, "can't be before 1900"

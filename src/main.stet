@@ -13,12 +13,14 @@ import ./access { Role }
 import ./accounts
 import ./database
 import ./employers
+import ./employments
 import ./hosts
 
 fn add_routes(edit router: http.Router<Text>) {
   hosts.add_routes(edit router)
   accounts.add_routes(edit router)
   employers.add_routes(edit router)
+  employments.add_routes(edit router)
   router.health("/healthz", () => true)
 }
 

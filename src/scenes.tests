@@ -63,3 +63,15 @@ pub fn add_employer(name: Str, given: Terms = usual_terms) -> Int {
   expect set_terms(id, 2020, given).status() == 204
   id
 }
+
+pub fn period_body(employer_id: Int, first_day: Str, last_day: Str? = none) -> Text {
+  json.object()
+    .put("employer_id", employer_id)
+    .put("first_day", first_day)
+    .put("last_day", last_day)
+    .finish()
+}
+
+pub fn employ(who: Person, employer_id: Int, first_day: Str, last_day: Str? = none) -> Reply {
+  who.client.post("/volunteers/{who.id}/employments", period_body(employer_id, first_day, last_day))
+}
