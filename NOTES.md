@@ -34,3 +34,7 @@ SPEC.md leaves these open. Each says what the service does until the owner decid
 - A volunteer has at most one employer on a day, and at most 200 employments in all. Nobody verifies
   that history but the employer, who can refuse a line.
 - No date is before 1900.
+- A shift is within one day, today or earlier, and is measured in minutes on the clock. It can't
+  overlap another of the volunteer's that wasn't rejected.
+- A volunteer can delete a shift while it's pending, and can have at most 1,000 pending.
+- A host sees the names of those who have logged a shift with it, but not who employs them.

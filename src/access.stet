@@ -1,9 +1,11 @@
 // Who is calling, and which rows they may reach. A statement takes each table from one of these
 // functions, so a handler can't forget the rule.
 
+import error
 import json { Json }
 import keys
 import sql { Row }
+import time { Date, TimeOfDay }
 import server/auth
 import server/db { Tx }
 import server/http { SignedIn, Staff }
@@ -94,9 +96,11 @@ pub Accounts is row_ids.Table {
 
 pub fn all_accounts(_: Coordinator) -> Table<Accounts> { Accounts.rows() }
 
+// A host sees who has logged a shift with it.
 pub fn visible_accounts(user: User) -> sql.Rows<Accounts> {
   Accounts.rows().read_only().where(match user.party {
-    :volunteer | :host(_) => "id = {user.id}"
+    :volunteer => "id = {user.id}"
+    :host(_) => "id = {user.id} or id in (select shift.volunteer_id from {shifts(user)})"
     :coordinator => "true"
   })
 }
@@ -136,4 +140,51 @@ pub fn employments(user: User) -> Table<Employments> {
     :host(_) => "false"
     :coordinator => "true"
   })
+}
+
+pub type Shifts {}
+
+Shifts is tables.Shared {
+  name = "shift"
+  fixed = ["volunteer_id", "host_id", "day", "start", "minutes"]
+}
+
+pub Shifts is row_ids.Table {
+  Key = Int
+  fn column() -> row_ids.Column { Shifts.whole().ids_in("id") }
+}
+
+pub fn shifts(user: User) -> sql.Rows<Shifts> {
+  Shifts.rows().read_only().where(match user.party {
+    :volunteer => "volunteer_id = {user.id}"
+    :host(host_id) => "host_id = {host_id}"
+    :coordinator => "true"
+  })
+}
+
+pub fn shifts_to_log(user: User) -> Table<Shifts> {
+  if user.party is not :volunteer { fail error.forbidden("Only a volunteer logs shifts.") }
+  Shifts.rows().restrict_to("volunteer_id = {user.id}")
+}
+
+pub fn shifts_to_decide(user: User) -> Table<Shifts> {
+  :host(host_id) = user.party else fail error.forbidden("Only its host decides on a shift.")
+  Shifts.rows().where("host_id = {host_id}")
+}
+
+// This looks at every host's shifts, so it only says yes or no.
+pub fn is_time_taken(
+  edit tx: Tx,
+  volunteer_id: Id<Accounts>,
+  day: Date,
+  start: TimeOfDay,
+  minutes: Int,
+) -> Bool {
+  row.required(tx.one<Bool>("""
+    select exists (
+      select 1 from {Shifts.rows()}
+      where volunteer_id = {volunteer_id} and day = {day} and status <> 'rejected'
+        and (day + start, minutes * interval '1 minute')
+          overlaps (day + {start}::time, {minutes} * interval '1 minute'))
+    """))
 }

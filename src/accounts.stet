@@ -15,6 +15,7 @@ import ./inputs { Name, Paging }
 pub fn add_routes(edit router: http.Router<Text>) {
   router.query("GET /me", show_own_account)
   router.query("GET /accounts", list_accounts)
+  router.query("GET /accounts/:id", show_account)
   router.change("POST /accounts", add_account)
   router.change("DELETE /accounts/:id/token", revoke_token)
 
@@ -33,6 +34,10 @@ pub fn check_volunteer(user: User, edit tx: Tx, id: Id<Accounts>) {
 
 fn show_own_account(user: User, edit tx: Tx) -> Account {
   row.required(tx.find<Account>(access.visible_accounts(user), user.id))
+}
+
+fn show_account(user: User, edit tx: Tx, id: Id<Accounts>) -> Account {
+  error.found(tx.find<Account>(access.visible_accounts(user), id))
 }
 
 fn list_accounts(user: User, edit tx: Tx, paging: Paging) -> Page<Account> {

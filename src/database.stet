@@ -68,5 +68,24 @@ pub Migrations is db.Schema {
         create index employment_by_employer on employment (employer_id, employee_number)
         """,
     ),
+    db.step(
+      "create_shift",
+      """
+        create table shift (
+          id bigserial primary key,
+          volunteer_id bigint not null references account,
+          host_id bigint not null references host,
+          day date not null,
+          start time not null,
+          minutes integer not null check (minutes > 0),
+          status text not null default 'pending',
+          constraint one_shift_at_a_time exclude using gist (
+            int8range(volunteer_id, volunteer_id, '[]') with &&,
+            tsrange(day + start, day + start + minutes * interval '1 minute') with &&
+          ) where (status <> 'rejected'));
+        create index shift_by_volunteer on shift (volunteer_id, day);
+        create index shift_by_host on shift (host_id, id)
+        """,
+    ),
   ]
 }

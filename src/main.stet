@@ -11,16 +11,19 @@ import server/db { Db, Tx }
 import server/http
 import ./access { Role }
 import ./accounts
+import ./calendar
 import ./database
 import ./employers
 import ./employments
 import ./hosts
+import ./shifts
 
 fn add_routes(edit router: http.Router<Text>) {
   hosts.add_routes(edit router)
   accounts.add_routes(edit router)
   employers.add_routes(edit router)
   employments.add_routes(edit router)
+  shifts.add_routes(edit router)
   router.health("/healthz", () => true)
 }
 
@@ -34,6 +37,7 @@ fn main() {
     fail config.invalid("ADMIN_TOKEN", "it's under 16 bytes, so it could be guessed")
   }
 
+  time_zone = calendar.zone_from_settings()
   http_config = http.Config { max_body: 65_536, staff_role: Int(Role.coordinator) }
 
   // Check the settings first, since a migration can't be undone.
@@ -47,7 +51,7 @@ fn main() {
   // Up to four cores serve requests. They share what's created above, and the database's
   // connections. Each has its own copy of anything that's created inside this call.
   cores.each(config.core_count(port), _ => {
-    with Db = opened {
+    with Db = opened, settings.Given = settings.give(time_zone) {
       http.serve(
         host,
         port,

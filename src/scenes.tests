@@ -75,3 +75,16 @@ pub fn period_body(employer_id: Int, first_day: Str, last_day: Str? = none) -> T
 pub fn employ(who: Person, employer_id: Int, first_day: Str, last_day: Str? = none) -> Reply {
   who.client.post("/volunteers/{who.id}/employments", period_body(employer_id, first_day, last_day))
 }
+
+// A host, and a client who approves for it.
+pub data Site { id: Int, client: TestClient }
+
+pub fn add_site(name: Str) -> Site {
+  id = add_host(name)
+  Site { id, client: add_approver("{name} manager", id).client }
+}
+
+pub fn log(who: Person, site: Site, day: Str, minutes: Int, start: Str = "00:00") -> Reply {
+  body = json.object().put("host_id", site.id).put("day", day).put("start", start)
+  who.client.post("/shifts", body.put("minutes", minutes).finish())
+}

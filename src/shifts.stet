@@ -1,0 +1,117 @@
+// Volunteers log shifts, and their hosts approve or reject them.
+import error
+import json { Json }
+import sql { Row }
+import time { Date, TimeOfDay }
+import server/db { Page, Tx }
+import server/http { Created }
+import server/row
+import server/row_ids { Id }
+import server/verbs { Verbs }
+import ./access { Accounts, Hosts, Shifts, User }
+import ./calendar
+import ./hosts
+import ./inputs { Day, Paging }
+
+pub fn add_routes(edit router: http.Router<Text>) {
+  router.query("GET /shifts", list_shifts)
+  router.change("POST /shifts", log_shift)
+  router.change("DELETE /shifts/:id", remove_shift)
+  router.change("POST /shifts/:id/approve", approve)
+  router.change("POST /shifts/:id/reject", reject)
+}
+
+const minutes_per_day = 1440
+const max_pending = 1000
+
+type Minutes = Int where 1 <= it <= minutes_per_day
+type Start = TimeOfDay where it.second == 0 and it.ms == 0, "must be a whole minute"
+
+type Status = pending | approved | rejected
+Status is Json
+Status is Row
+
+data Shift is Json, Row {
+  id: Id<Shifts>,
+  volunteer_id: Id<Accounts>,
+  host_id: Id<Hosts>,
+  day: Date,
+  start: Start,
+  minutes: Minutes,
+  status: Status,
+}
+
+data Filter is http.Query { status: Status?, volunteer_id: Id<Accounts>?, host_id: Id<Hosts>? }
+
+fn list_shifts(user: User, edit tx: Tx, filter: Filter, paging: Paging) -> Page<Shift> {
+  var rows = access.shifts(user)
+  if filter.status is some(status) { rows = rows.where("status = {status}") }
+  if filter.volunteer_id is some(id) { rows = rows.where("volunteer_id = {id}") }
+  if filter.host_id is some(id) { rows = rows.where("host_id = {id}") }
+  tx.page<Shift>(rows, "id", paging.page())
+}
+
+// The same hour can't be logged twice, even at two hosts, or it could support two claims.
+fn check_time_is_free(
+  edit tx: Tx,
+  volunteer_id: Id<Accounts>,
+  day: Date,
+  start: Start,
+  minutes: Minutes,
+) {
+  if access.is_time_taken(edit tx, volunteer_id, day, start, minutes) {
+    fail error.conflict("The volunteer has another shift at that time.", code: "overlap")
+  }
+}
+
+data NewShift is Json { host_id: Id<Hosts>, day: Day, start: Start, minutes: Minutes }
+
+fn log_shift(user: User, edit tx: Tx, new: NewShift) -> Created<Shift> {
+  shifts = access.shifts_to_log(user)
+  error.check(new.day <= calendar.today(), "A shift can't be in the future.")
+  error.check(
+    new.start.hour * 60 + new.start.minute + new.minutes <= minutes_per_day,
+    "A shift ends by midnight. Log the rest on the next day.",
+  )
+  hosts.check_exists(edit tx, new.host_id)
+  check_time_is_free(edit tx, user.id, new.day, new.start, new.minutes)
+
+  pending = row.required(tx.one<Int>("select count(*) from {shifts} where status = 'pending'"))
+  if pending >= max_pending {
+    fail error.conflict("{max_pending} of your shifts are waiting for approval.", code: "too_many")
+  }
+
+  Created(row.required(tx.execute_one<Shift>("""
+    insert into {shifts} (volunteer_id, host_id, day, start, minutes)
+    values ({user.id}, {new.host_id}, {new.day}, {new.start}, {new.minutes}) returning *
+    """)))
+}
+
+fn remove_shift(user: User, edit tx: Tx, id: Id<Shifts>) {
+  shifts = access.shifts_to_log(user)
+  shift = error.found(tx.find<Shift>(shifts, id))
+  if shift.status != :pending {
+    fail error.conflict("The host has already decided on this shift.", code: "decided")
+  }
+
+  tx.delete(shifts, shift)
+}
+
+fn approve(user: User, edit tx: Tx, id: Id<Shifts>) -> Shift {
+  decide(user, edit tx, id, :approved)
+}
+
+fn reject(user: User, edit tx: Tx, id: Id<Shifts>) -> Shift { decide(user, edit tx, id, :rejected) }
+
+// A host can change its mind.
+fn decide(user: User, edit tx: Tx, id: Id<Shifts>, status: Status) -> Shift {
+  shifts = access.shifts_to_decide(user)
+  shift = error.found(tx.find<Shift>(shifts, id))
+  if shift.status == :rejected and status == :approved {
+    check_time_is_free(edit tx, shift.volunteer_id, shift.day, shift.start, shift.minutes)
+  }
+
+  decided = Shift { ..shift, status }
+  tx.save(shifts, shift, decided)
+  decided
+}
