@@ -36,3 +36,5 @@ pub fn Terms.deadline(self, day: Date) -> Date {
 
   start.plus_days(@deadline_days) else panic("no shift is in the future, or near the year 9999")
 }
+
+pub fn Terms.is_open(self, day: Date, today: Date) -> Bool { today <= @deadline(day) }
