@@ -38,3 +38,9 @@ SPEC.md leaves these open. Each says what the service does until the owner decid
   overlap another of the volunteer's that wasn't rejected.
 - A volunteer can delete a shift while it's pending, and can have at most 1,000 pending.
 - A host sees the names of those who have logged a shift with it, but not who employs them.
+- Claims are made when a coordinator gathers them, oldest hours first. The service sends nothing to
+  an employer: the coordinator files each claim by its `file_by`.
+- Hours under different terms don't make a block together. Corrected terms don't change a claim
+  that has been made.
+- Gathering stops once it has `limit` claims, but finishes its batch of volunteers, so a page can be
+  longer than that.

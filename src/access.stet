@@ -22,7 +22,6 @@ pub Role is Json
 pub Role is Row
 
 // A handler's first parameter is a User, who may have any role, or a Coordinator.
-pub type Coordinator = Staff<Text>
 
 // A host's account acts for one host charity, which may have several.
 pub type Party = volunteer | host(Id<Hosts>) | coordinator
@@ -34,17 +33,29 @@ data Account is Row { id: Id<Accounts>, role: Role, host_id: Id<Hosts>? }
 pub User is verbs.Caller<Text> {
   checks = ["account"]
 
-  fn admit(take by: SignedIn<Text>, _given: (), edit tx: Tx) -> User {
-    id = by.id.to_int() else panic("sign_in gives an account's number")
-    account = row.required(tx.find<Account>(Accounts.rows(), id))
-    party: Party = match account.role {
-      :volunteer => :volunteer
-      :host => :host(account.host_id else panic("the table requires a host's host_id"))
-      :coordinator => :coordinator
-    }
+  fn admit(take by: SignedIn<Text>, _given: (), edit tx: Tx) -> User { user_of(by.id, edit tx) }
+}
 
-    User { id: account.id, party }
+pub check Coordinator { pub readonly user: User }
+
+pub Coordinator is verbs.Caller<Text> {
+  checks = ["coordinator"]
+
+  fn admit(take by: Staff<Text>, _given: (), edit tx: Tx) -> Coordinator {
+    Coordinator { user: user_of(by.id, edit tx) }
   }
+}
+
+fn user_of(signed_in_id: Str, edit tx: Tx) -> User {
+  id = signed_in_id.to_int() else panic("sign_in gives an account's number")
+  account = row.required(tx.find<Account>(Accounts.rows(), id))
+  party: Party = match account.role {
+    :volunteer => :volunteer
+    :host => :host(account.host_id else panic("the table requires a host's host_id"))
+    :coordinator => :coordinator
+  }
+
+  User { id: account.id, party }
 }
 
 // A migration adds this account, which is the first coordinator.
@@ -188,3 +199,37 @@ pub fn is_time_taken(
           overlaps (day + {start}::time, {minutes} * interval '1 minute'))
     """))
 }
+
+pub type Claims {}
+
+Claims is tables.Shared {
+  name = "claim"
+  fixed = ["volunteer_id", "employer_id", "minutes", "amount"]
+}
+
+pub Claims is row_ids.Table {
+  Key = Int
+  fn column() -> row_ids.Column { Claims.whole().ids_in("id") }
+}
+
+pub fn claims(user: User) -> sql.Rows<Claims> {
+  Claims.rows().read_only().where(match user.party {
+    :volunteer => "volunteer_id = {user.id}"
+    :host(_) => "false"
+    :coordinator => "true"
+  })
+}
+
+pub fn all_claims(_: Coordinator) -> Table<Claims> { Claims.rows() }
+
+pub type ClaimLines {}
+ClaimLines is tables.Shared { name = "claim_line" }
+
+pub fn claim_lines(user: User) -> sql.Rows<ClaimLines> {
+  ClaimLines.rows().read_only().where(match user.party {
+    :volunteer | :host(_) => "claim_id in (select claim.id from {claims(user)})"
+    :coordinator => "true"
+  })
+}
+
+pub fn all_claim_lines(_: Coordinator) -> Table<ClaimLines> { ClaimLines.rows() }

@@ -87,5 +87,30 @@ pub Migrations is db.Schema {
         create index shift_by_host on shift (host_id, id)
         """,
     ),
+    db.step(
+      "create_claim",
+      """
+        create table claim (
+          id bigserial primary key,
+          volunteer_id bigint not null references account,
+          employer_id bigint not null references employer,
+          made_on date not null,
+          file_by date not null check (file_by >= made_on),
+          minutes bigint not null check (minutes > 0),
+          amount numeric(18, 2) not null check (amount > 0),
+          status text not null default 'unpaid',
+          is_live boolean not null generated always as (status not in ('refused', 'withdrawn')) stored);
+        create index claim_by_volunteer on claim (volunteer_id, id);
+        create index claim_by_employer on claim (employer_id, id);
+        create index claim_by_status on claim (status, id);
+        create table claim_line (
+          claim_id bigint not null references claim,
+          shift_id bigint not null references shift,
+          minutes integer not null check (minutes > 0),
+          amount numeric(18, 2) not null check (amount >= 0),
+          primary key (claim_id, shift_id));
+        create index claim_line_by_shift on claim_line (shift_id)
+        """,
+    ),
   ]
 }

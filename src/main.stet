@@ -12,6 +12,7 @@ import server/http
 import ./access { Role }
 import ./accounts
 import ./calendar
+import ./claims
 import ./database
 import ./employers
 import ./employments
@@ -24,6 +25,7 @@ fn add_routes(edit router: http.Router<Text>) {
   employers.add_routes(edit router)
   employments.add_routes(edit router)
   shifts.add_routes(edit router)
+  claims.add_routes(edit router)
   router.health("/healthz", () => true)
 }
 

@@ -88,3 +88,19 @@ pub fn log(who: Person, site: Site, day: Str, minutes: Int, start: Str = "00:00"
   body = json.object().put("host_id", site.id).put("day", day).put("start", start)
   who.client.post("/shifts", body.put("minutes", minutes).finish())
 }
+
+// Adds a volunteer who has worked for this employer since 2020.
+pub fn add_employee(name: Str, employer_id: Int) -> Person {
+  person = add_volunteer(name)
+  expect employ(person, employer_id, "2020-01-01").status() == 201
+  person
+}
+
+// Logs a shift and approves it. Returns its id.
+pub fn work(who: Person, site: Site, day: Str, minutes: Int) -> Int {
+  id = log(who, site, day, minutes).int_at("id")
+  expect site.client.post("/shifts/{id}/approve", "").status() == 200
+  id
+}
+
+pub fn gather() -> Reply { coordinator().post("/claims/gather", "") }

@@ -1,0 +1,108 @@
+import keys { KeyChecks }
+import tasks
+import server/scenarios
+import ./scenes {
+  add_employee, add_employer, add_site, add_volunteer, coordinator, employ, log, set_terms,
+  usual_terms, with_server, work,
+}
+import ./terms { Terms }
+
+with scenarios
+with Keys, KeyChecks = scenes.test_keys()
+
+// Gathers claims, and shows each new one as "employer:minutes=amount".
+fn gathered() -> Text {
+  made = scenes.gather()
+  shown = List.filled_by(made.int_at("items.size"), i => {
+    "{made.int_at("items.{i}.employer_id")}:{made.int_at("items.{i}.minutes")}={made.json_at("items.{i}.amount")}"
+  })
+
+  shown.join(" ")
+}
+
+test "approved hours at several hosts make a block, and what's left makes the next" {
+  with_server(() => {
+    (pantry, shelter) = (add_site("Pantry"), add_site("Shelter"))
+    ann = add_employee("ann", add_employer("Acme"))
+    _ = work(ann, pantry, "2027-02-01", 420)
+    _ = log(ann, pantry, "2027-02-02", 600)
+    expect gathered() == ""
+
+    _ = work(ann, shelter, "2027-02-03", 420)
+    expect ann.client.post("/claims/gather", "").status() == 403
+    expect gathered() == "1:600=250.00"
+    expect gathered() == ""
+
+    _ = work(ann, shelter, "2027-02-04", 359)
+    expect gathered() == ""
+    _ = work(ann, pantry, "2027-02-05", 1)
+    expect scenes.gather().text_at("items.0.file_by") == "2027-05-04"
+  })
+}
+
+test "hours go to the employer that the volunteer had on the day" {
+  with_server(() => {
+    (ann, pantry) = (add_volunteer("ann"), add_site("Pantry"))
+    _ = employ(ann, add_employer("Acme"), "2027-01-01", "2027-01-31")
+    _ = employ(ann, add_employer("Bolt", Terms { ..usual_terms, per_block: 100 }), "2027-02-02")
+    for day in ["2026-12-31", "2027-01-31", "2027-02-01", "2027-02-02"] {
+      _ = work(ann, pantry, day, 900)
+    }
+
+    expect gathered() == "1:600=250.00 2:600=100.00"
+  })
+}
+
+test "the cap covers every host and every claim of a year, but not another year" {
+  with_server(() => {
+    (pantry, shelter) = (add_site("Pantry"), add_site("Shelter"))
+    ann = add_employee("ann", add_employer("Acme"))
+    _ = work(ann, pantry, "2027-02-01", 600)
+    expect gathered() == "1:600=250.00"
+    _ = work(ann, shelter, "2027-02-02", 1200)
+    expect gathered() == "1:600=250.00"
+    expect gathered() == ""
+
+    _ = work(ann, shelter, "2026-12-20", 600)
+    expect gathered() == "1:600=250.00"
+  })
+}
+
+test "hours keep the terms of their own year, and its deadline" {
+  with_server(() => {
+    (pantry, acme) = (add_site("Pantry"), add_employer("Acme"))
+    ann = add_employee("ann", acme)
+    _ = set_terms(acme, 2027, Terms { ..usual_terms, per_block: 300 })
+    for day in ["2026-11-30", "2026-12-01", "2027-01-01"] { _ = work(ann, pantry, day, 600) }
+    expect gathered() == "1:600=250.00 1:600=300.00"
+
+    // The end of 2026 is 60 days ago.
+    _ = work(ann, pantry, "2026-01-01", 600)
+    _ = set_terms(acme, 2020, Terms { ..usual_terms, deadline_from: :year_end, deadline_days: 59 })
+    expect gathered() == ""
+    _ = set_terms(acme, 2020, Terms { ..usual_terms, deadline_from: :year_end, deadline_days: 60 })
+    expect scenes.gather().text_at("items.0.file_by") == "2027-03-01"
+  })
+}
+
+test "gathering can be limited to an employer, and goes a page at a time" {
+  with_server(() => {
+    (pantry, acme, bolt) = (add_site("Pantry"), add_employer("Acme"), add_employer("Bolt"))
+    for (name, employer_id) in [("ann", bolt), ("bo", acme), ("cy", acme)] {
+      _ = work(add_employee(name, employer_id), pantry, "2027-02-01", 600)
+    }
+
+    path = "/claims/gather?employer_id={acme}&limit=1"
+    first = coordinator().post(path, "")
+    expect first.int_at("items.size") == 1 and first.int_at("items.0.employer_id") == acme
+    expect coordinator().post("{path}&after={first.text_at("next")}", "").int_at("items.size") == 1
+    expect gathered() == "{bolt}:600=250.00"
+  })
+}
+
+test "coordinators who gather at once claim each hour once" {
+  with_server(() => {
+    _ = work(add_employee("ann", add_employer("Acme")), add_site("Pantry"), "2027-02-01", 900)
+    expect tasks.map_index(3, _ => scenes.gather().int_at("items.size")).sum() == 1
+  })
+}
