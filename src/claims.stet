@@ -1,4 +1,6 @@
 // A claim asks one employer for whole blocks of one volunteer's hours.
+import error
+import format
 import json { Json }
 import sql { Row }
 import time { Date }
@@ -7,15 +9,20 @@ import server/http
 import server/row
 import server/row_ids { Id }
 import server/verbs { Verbs }
-import ./access { Accounts, Claims, Coordinator, Employers }
+import ./access { Accounts, Claims, Coordinator, Employers, Hosts, Shifts, User }
 import ./calendar
 import ./inputs { Paging }
 import ./money { Money }
 import ./pools { Pool }
 
-pub fn add_routes(edit router: http.Router<Text>) { router.change("POST /claims/gather", gather) }
+pub fn add_routes(edit router: http.Router<Text>) {
+  router.change("POST /claims/gather", gather)
+  router.query("GET /claims", list_claims)
+  router.query("GET /claims/:id", show_claim)
+  router.change("POST /claims/:id/withdraw", withdraw)
+}
 
-type Status = unpaid
+type Status = unpaid | withdrawn
 Status is Json
 Status is Row
 
@@ -75,4 +82,68 @@ fn make_claim(coordinator: Coordinator, edit tx: Tx, pool: Pool, today: Date) ->
     }),
   )
   made
+}
+
+data Filter is http.Query {
+  status: Status?,
+  volunteer_id: Id<Accounts>?,
+  employer_id: Id<Employers>?,
+}
+
+fn list_claims(user: User, edit tx: Tx, filter: Filter, paging: Paging) -> Page<Claim> {
+  var rows = access.claims(user)
+  if filter.status is some(status) { rows = rows.where("status = {status}") }
+  if filter.volunteer_id is some(id) { rows = rows.where("volunteer_id = {id}") }
+  if filter.employer_id is some(id) { rows = rows.where("employer_id = {id}") }
+  tx.page<Claim>(rows, "id", paging.page())
+}
+
+data Filer is Json, Row { name: Text, employee_number: Text? }
+
+data ClaimedShift is Json, Row {
+  shift_id: Id<Shifts>,
+  host_id: Id<Hosts>,
+  host_name: Text,
+  day: Date,
+  minutes: Int,
+  amount: Money,
+}
+
+// All that an employer's form asks for.
+data Filing is Json { details: format.Flat<Claim>, volunteer: Filer, shifts: List<ClaimedShift> }
+
+fn show_claim(user: User, edit tx: Tx, id: Id<Claims>) -> Filing {
+  found = error.found(tx.find<Claim>(access.claims(user), id))
+  volunteer = row.required(tx.one<Filer>("""
+    select account.name, employment.employee_number
+    from {access.visible_accounts(user)}
+    left join {access.employments(user)} on employment.volunteer_id = account.id
+      and employment.employer_id = {found.employer_id}
+    where account.id = {found.volunteer_id}
+    order by employment.first_day desc limit 1
+    """))
+
+  shifts = tx.all<ClaimedShift>("""
+    select shift.id as shift_id, host.id as host_id, host.name as host_name, shift.day,
+      claim_line.minutes, claim_line.amount
+    from {access.claim_lines(user)}
+    join {access.shifts(user)} on shift.id = claim_line.shift_id
+    join {access.hosts()} on host.id = shift.host_id
+    where claim_line.claim_id = {id}
+    order by shift.day, shift.start
+    """)
+  Filing { details: format.Flat(found), volunteer, shifts }
+}
+
+// The claim's hours, and its part of the cap, can then be claimed again.
+fn withdraw(coordinator: Coordinator, edit tx: Tx, id: Id<Claims>) -> Claim {
+  rows = access.all_claims(coordinator)
+  before = error.found(tx.find<Claim>(rows, id))
+  if before.status != :unpaid {
+    fail error.conflict("Only an unpaid claim can be withdrawn.", code: "closed")
+  }
+
+  after = Claim { ..before, status: :withdrawn }
+  tx.save(rows, before, after)
+  after
 }

@@ -106,3 +106,40 @@ test "coordinators who gather at once claim each hour once" {
     expect tasks.map_index(3, _ => scenes.gather().int_at("items.size")).sum() == 1
   })
 }
+
+test "a claim shows what the employer needs, to the coordinator and its volunteer alone" {
+  with_server(() => {
+    (ann, bo) = (add_volunteer("ann"), add_volunteer("bo"))
+    (pantry, shelter, _) = (add_site("Pantry"), add_site("Shelter"), add_employer("Acme"))
+    period = `{"employer_id":1,"employee_number":"E7","first_day":"2020-01-01"}`
+    _ = ann.client.post("/volunteers/{ann.id}/employments", period)
+    _ = work(ann, shelter, "2027-02-02", 420)
+    _ = work(ann, pantry, "2027-02-01", 420)
+    id = scenes.gather().int_at("items.0.id")
+
+    for client in [ann.client, coordinator()] {
+      expect client.get("/claims?status=unpaid").int_at("items.0.id") == id
+      filing = client.get("/claims/{id}")
+      expect filing.json_at("volunteer") == `{"name":"ann","employee_number":"E7"}`
+      expect filing.json_at("shifts.0.amount") == "175.00"
+      expect filing.text_at("shifts.1.host_name") == "Shelter"
+      expect filing.int_at("shifts.1.minutes") == 180
+    }
+
+    for client in [bo.client, pantry.client] {
+      expect client.get("/claims").int_at("items.size") == 0
+      expect client.get("/claims/{id}").status() == 404
+    }
+  })
+}
+
+test "a withdrawn claim frees its hours and its part of the cap" {
+  with_server(() => {
+    _ = work(add_employee("ann", add_employer("Acme")), add_site("Pantry"), "2027-02-01", 1200)
+    id = scenes.gather().int_at("items.0.id")
+    expect coordinator().post("/claims/{id}/withdraw", "").text_at("status") == "withdrawn"
+    expect coordinator().post("/claims/{id}/withdraw", "").text_at("code") == "closed"
+    expect coordinator().get("/claims?status=unpaid").int_at("items.size") == 0
+    expect gathered() == "1:1200=500.00"
+  })
+}
