@@ -44,3 +44,5 @@ SPEC.md leaves these open. Each says what the service does until the owner decid
   that has been made.
 - Gathering stops once it has `limit` claims, but finishes its batch of volunteers, so a page can be
   longer than that.
+- A change that would break a live claim is refused: rejecting its shift, ending or moving the
+  employment that it rests on, removing its terms, or lowering a cap below what's claimed.

@@ -1,5 +1,6 @@
 // The tables, and the rules that the database checks before each commit, whoever made the change.
 import server/db
+import server/db_rules
 import server/idempotency_sql
 
 pub type Migrations {}
@@ -110,6 +111,74 @@ pub Migrations is db.Schema {
           amount numeric(18, 2) not null check (amount >= 0),
           primary key (claim_id, shift_id));
         create index claim_line_by_shift on claim_line (shift_id)
+        """,
+    ),
+    db_rules.always(
+      "hours_are_claimed_once",
+      "shift",
+      """
+        (select coalesce(sum(claim_line.minutes), 0)
+          from claim_line join claim on claim.id = claim_line.claim_id
+          where claim_line.shift_id = shift.id and claim.is_live)
+        <= case when shift.status = 'approved' then shift.minutes else 0 end
+        """,
+      message: "Those hours support a live claim.",
+    ),
+    db_rules.always(
+      "claims_go_to_the_days_employer",
+      "shift",
+      """
+        not exists (
+          select 1 from claim_line join claim on claim.id = claim_line.claim_id
+          where claim_line.shift_id = shift.id and claim.is_live and not exists (
+            select 1 from employment
+            where employment.volunteer_id = shift.volunteer_id
+              and employment.volunteer_id = claim.volunteer_id
+              and employment.employer_id = claim.employer_id
+              and shift.day between employment.first_day and coalesce(employment.last_day, shift.day)))
+        """,
+      message: "A live claim needs the volunteer to have had its employer on the days of its shifts.",
+    ),
+    db_rules.always(
+      "claims_are_within_the_cap",
+      "account",
+      """
+        not exists (
+          select 1 from claim
+          join claim_line on claim_line.claim_id = claim.id
+          join shift on shift.id = claim_line.shift_id
+          join terms on terms.employer_id = claim.employer_id
+          where claim.volunteer_id = account.id and claim.is_live
+            and terms.from_year <= extract(year from shift.day)
+            and not exists (
+              select 1 from terms later
+              where later.employer_id = claim.employer_id and later.from_year > terms.from_year
+                and later.from_year <= extract(year from shift.day))
+          group by claim.employer_id, extract(year from shift.day), terms.yearly_cap
+          having sum(claim_line.amount) > terms.yearly_cap)
+        """,
+      message: "A volunteer's live claims would be over the yearly cap.",
+    ),
+    // Without this, removing an employer's terms would leave its claims with no cap.
+    db_rules.always(
+      "live_claims_have_terms",
+      "claim",
+      """
+        not claim.is_live or not exists (
+          select 1 from claim_line join shift on shift.id = claim_line.shift_id
+          where claim_line.claim_id = claim.id and not exists (
+            select 1 from terms
+            where terms.employer_id = claim.employer_id
+              and terms.from_year <= extract(year from shift.day)))
+        """,
+      message: "A live claim needs those terms.",
+    ),
+    db_rules.always(
+      "claim_adds_up",
+      "claim",
+      """
+        claim.minutes = (select sum(minutes) from claim_line where claim_id = claim.id)
+        and claim.amount = (select sum(amount) from claim_line where claim_id = claim.id)
         """,
     ),
   ]

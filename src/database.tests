@@ -1,0 +1,107 @@
+import error
+import keys { KeyChecks }
+import sql
+import tasks
+import server/scenarios
+import server/test_db
+import ./scenes {
+  add_employee, add_employer, add_site, coordinator, gather, period_body, set_terms, usual_terms,
+  with_server, work,
+}
+import ./terms { Terms }
+
+with scenarios
+with Keys, KeyChecks = scenes.test_keys()
+
+test "claimed hours can't be rejected until their claim is withdrawn" {
+  with_server(() => {
+    pantry = add_site("Pantry")
+    shift_id = work(add_employee("ann", add_employer("Acme")), pantry, "2027-02-01", 900)
+    _ = gather()
+    expect pantry.client.post("/shifts/{shift_id}/reject", "").status() == 409
+    _ = coordinator().post("/claims/1/withdraw", "")
+    expect pantry.client.post("/shifts/{shift_id}/reject", "").status() == 200
+  })
+}
+
+test "a shift that's rejected during a gathering is either rejected or claimed" {
+  with_server(() => {
+    pantry = add_site("Pantry")
+    shift_id = work(add_employee("ann", add_employer("Acme")), pantry, "2027-02-01", 900)
+    replies = tasks.map_index(2, i => if i == 0 {
+      gather()
+    } else {
+      pantry.client.post("/shifts/{shift_id}/reject", "")
+    })
+
+    expect (replies[0].int_at("items.size"), replies[1].status()) is (1, 409) | (0, 200)
+  })
+}
+
+test "a history can't be rewritten under a live claim" {
+  with_server(() => {
+    (acme, bolt) = (add_employer("Acme"), add_employer("Bolt"))
+    ann = add_employee("ann", acme)
+    _ = work(ann, add_site("Pantry"), "2027-02-01", 600)
+    _ = gather()
+
+    path = "/employments/1"
+    expect ann.client.delete(path).status() == 409
+    expect ann.client.put(path, period_body(bolt, "2020-01-01")).status() == 409
+    expect ann.client.put(path, period_body(acme, "2027-02-02")).status() == 409
+    expect ann.client.put(path, period_body(acme, "2020-01-01", "2027-01-31")).status() == 409
+    expect ann.client.put(path, period_body(acme, "2027-02-01", "2027-02-01")).status() == 200
+
+    _ = coordinator().post("/claims/1/withdraw", "")
+    expect ann.client.put(path, period_body(bolt, "2020-01-01")).status() == 200
+    expect gather().int_at("items.0.employer_id") == bolt
+  })
+}
+
+test "a cap can't be lowered or removed under a live claim" {
+  with_server(() => {
+    acme = add_employer("Acme")
+    _ = work(add_employee("ann", acme), add_site("Pantry"), "2027-02-01", 600)
+    _ = gather()
+
+    low = Terms { ..usual_terms, yearly_cap: 249.99 }
+    expect set_terms(acme, 2020, low).status() == 409
+    expect set_terms(acme, 2027, low).status() == 409
+    expect set_terms(acme, 2028, low).status() == 204
+    expect coordinator().delete("/employers/{acme}/terms/2020").status() == 409
+
+    expect set_terms(acme, 2027, Terms { ..usual_terms, yearly_cap: 250 }).status() == 204
+    expect set_terms(acme, 2020, low).status() == 204
+    expect coordinator().delete("/employers/{acme}/terms/2027").status() == 409
+  })
+}
+
+// Writes behind the server's back, as a faulty route might. Returns why that was refused.
+fn refusal_of(statement: sql.Statement) -> Text {
+  with db.Pool = db.new_pool(), db.Db = test_db.of_scene() {
+    db.transaction(tx => tx.execute(statement)) catch error.Error(e) { return e.operator_message() }
+  }
+
+  "accepted"
+}
+
+test "the database refuses a claim that breaks a rule" {
+  with_server(() => {
+    (ann, pantry) = (add_employee("ann", add_employer("Acme")), add_site("Pantry"))
+    _ = add_employer("Bolt")
+    _ = work(ann, pantry, "2027-02-01", 600)
+    _ = gather()
+    _ = coordinator().post("/claims/1/withdraw", "")
+    _ = gather()
+
+    expect refusal_of("update claim set status = 'unpaid' where id = 1").contains("support a live")
+    expect refusal_of("update claim set employer_id = 2 where id = 2").contains("its employer")
+    expect refusal_of("update claim set volunteer_id = 1 where id = 2").contains("its employer")
+    expect refusal_of("update claim set amount = 251 where id = 2").contains("claim_adds_up")
+    expect refusal_of("""
+      with line as (update claim_line set amount = 501 where claim_id = 2)
+      update claim set amount = 501 where id = 2
+      """)
+      .contains("over the yearly cap")
+  })
+}
