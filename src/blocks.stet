@@ -1,4 +1,5 @@
 // Decides which of a volunteer's spare hours go into a claim, and what each is worth.
+import json { Json }
 import time { Date, Year }
 import ./money { Money }
 import ./terms { Terms }
@@ -191,4 +192,26 @@ proof fn blocks_within(terms: Terms, minutes: Int, cents: Int) {
     == min(minutes / terms.block_minutes, cents / terms.per_block.units)
 
   prove minutes_for(terms, cents) / terms.block_minutes == cents / terms.per_block.units
+}
+
+// `by` is the deadline of the oldest leftover minutes that the grant would use.
+pub data Shortfall is Json { minutes_short: Int, by: Date }
+
+// Returns how much more work today would turn the leftovers into another grant. Returns none if
+// there are no leftovers to use, or the cap has no room.
+pub fn shortfall(terms: Terms, today: Date, spare: [Spare], claimed: Claimed) -> Shortfall? {
+  // Imagine a whole block more, and see how much of it the claim would need.
+  imagined = Spare { shift_id: 0, day: today, minutes: terms.block_minutes }
+  with_more = whole_blocks(terms, today, spare + [imagined], claimed)
+
+  for at, line in whole_blocks(terms, today, spare, claimed) {
+    if with_more[at].minutes > line.minutes {
+      return Shortfall {
+        minutes_short: with_more[spare.size].minutes,
+        by: terms.deadline(line.day),
+      }
+    }
+  }
+
+  none
 }

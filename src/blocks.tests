@@ -85,3 +85,35 @@ test "over two years, it claims as many blocks as the caps allow" (
   lines = whole_blocks(terms, date("2027-03-01"), spare, claimed)
   expect lines.sum(line => line.minutes) == usable / block * block
 }
+
+test "a shortfall is the least work that earns another grant" (
+  shifts: List<(Bool, Small)>,
+  block: Small,
+  grant_cents: Small,
+  cap: Small,
+) {
+  terms = Terms {
+    ..usual,
+    block_minutes: block,
+    per_block: Money.units(grant_cents),
+    yearly_cap: Money.units(cap * 3),
+  }
+
+  today = date("2027-03-01")
+  spare = shifts.sorted().map(((is_this_year, minutes)) => {
+    Spare {
+      shift_id: 0,
+      day: date(if is_this_year { "2027-01-01" } else { "2026-12-31" }),
+      minutes,
+    }
+  })
+
+  // What's claimed after each amount of extra work, from none up to a minute short of a block.
+  earned = List.filled_by(block, minutes => {
+    more = spare + [Spare { shift_id: 0, day: today, minutes }]
+    whole_blocks(terms, today, more, Map()).sum(line => line.amount)
+  })
+
+  expect shortfall(terms, today, spare, Map())?.minutes_short
+    == earned.find_where(amount => amount > earned[0])
+}

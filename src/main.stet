@@ -17,6 +17,7 @@ import ./database
 import ./employers
 import ./employments
 import ./hosts
+import ./prospects
 import ./shifts
 
 fn add_routes(edit router: http.Router<Text>) {
@@ -26,6 +27,7 @@ fn add_routes(edit router: http.Router<Text>) {
   employments.add_routes(edit router)
   shifts.add_routes(edit router)
   claims.add_routes(edit router)
+  prospects.add_routes(edit router)
   router.health("/healthz", () => true)
 }
 

@@ -9,12 +9,14 @@ import ./blocks { Claimed, Line, Spare }
 import ./money { Money }
 import ./terms { Terms }
 
-// Hours can make a block together if they have all of these in common.
+// Hours can make a block together if they have the same volunteer, employer and terms.
 pub data Program is Row {
   volunteer_id: Id<Accounts>,
+  volunteer_name: Text,
   employer_id: Id<Employers>,
   from_year: Year,
   terms: Terms,
+  is_current: Bool,  // A shift today would fall under it.
 }
 
 // `spare` is oldest first, and has only hours whose deadline hasn't passed.
@@ -73,10 +75,21 @@ fn load(
 
   // The test of `day` only skips old shifts cheaply. `is_open` has the exact deadline.
   rows = tx.all<SpareRow>("""
-    select shift.volunteer_id, employment.employer_id, terms.from_year, terms.block_minutes,
-      terms.per_block, terms.yearly_cap, terms.deadline_days, terms.deadline_from,
+    select shift.volunteer_id, account.name as volunteer_name, employment.employer_id,
+      terms.from_year, terms.block_minutes, terms.per_block, terms.yearly_cap,
+      terms.deadline_days, terms.deadline_from,
+      exists (
+        select 1 from {employments} job
+        where job.volunteer_id = shift.volunteer_id and job.employer_id = terms.employer_id
+          and {today} between job.first_day and coalesce(job.last_day, 'infinity')
+      ) and not exists (
+        select 1 from {access.terms()} later
+        where later.employer_id = terms.employer_id
+          and later.from_year > terms.from_year and later.from_year <= {today.year}
+      ) as is_current,
       shift.id as shift_id, shift.day, shift.minutes - used.minutes as minutes
     from {access.shifts(user)}
+    join {access.visible_accounts(user)} on account.id = shift.volunteer_id
     join {employments} on employment.volunteer_id = shift.volunteer_id
       and shift.day between employment.first_day and coalesce(employment.last_day, 'infinity')
     cross join lateral (

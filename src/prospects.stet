@@ -1,0 +1,70 @@
+// What could be claimed today, and who is just short of another grant.
+import json { Json }
+import time { Date }
+import server/db { Page, Tx }
+import server/http
+import server/row_ids { Id }
+import server/verbs { Verbs }
+import ./access { Accounts, Employers, User }
+import ./blocks { Shortfall }
+import ./calendar
+import ./inputs { Paging }
+import ./money { Money }
+import ./pools { Pool }
+
+pub fn add_routes(edit router: http.Router<Text>) {
+  router.query("GET /prospects", list_prospects)
+  router.query("GET /prospects/just-short", list_just_short)
+}
+
+data Prospect is Json {
+  volunteer_id: Id<Accounts>,
+  volunteer_name: Text,
+  employer_id: Id<Employers>,
+  spare_minutes: Int,
+  next_deadline: Date,  // The last day for the oldest of those minutes.
+  claimable: Money,     // What gathering would ask for today.
+  next_grant: Shortfall?,
+}
+
+// Nobody can add to a pool from a job that they've left, or whose terms have been replaced.
+fn next_grant(pool: Pool, today: Date) -> Shortfall? {
+  if not pool.program.is_current { return none }
+  blocks.shortfall(pool.program.terms, today, pool.spare, pool.claimed)
+}
+
+fn shown(page: Page<Pool>, today: Date) -> Page<Prospect> {
+  items = page.items.map(pool => Prospect {
+    volunteer_id: pool.program.volunteer_id,
+    volunteer_name: pool.program.volunteer_name,
+    employer_id: pool.program.employer_id,
+    spare_minutes: pool.spare.sum(shift => shift.minutes),
+    next_deadline: pool.program.terms.deadline(pool.spare[0].day),
+    claimable: pool.lines(today).sum(line => line.amount),
+    next_grant: next_grant(pool, today),
+  })
+
+  Page { items, next: page.next }
+}
+
+fn list_prospects(user: User, edit tx: Tx, filter: pools.Filter, paging: Paging) -> Page<Prospect> {
+  today = calendar.today()
+  shown(pools.search(user, edit tx, filter, paging.page(), today, _ => true), today)
+}
+
+data Nearness is http.Query { within_minutes: Size = 180 }
+
+fn list_just_short(
+  user: User,
+  edit tx: Tx,
+  filter: pools.Filter,
+  near: Nearness,
+  paging: Paging,
+) -> Page<Prospect> {
+  today = calendar.today()
+  found = pools.search(user, edit tx, filter, paging.page(), today, pool => {
+    next_grant(pool, today) is some(next) and next.minutes_short <= near.within_minutes
+  })
+
+  shown(found, today)
+}
