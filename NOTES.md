@@ -48,3 +48,5 @@ SPEC.md leaves these open. Each says what the service does until the owner decid
   employment that it rests on, removing its terms, or lowering a cap below what's claimed.
 - A volunteer is only just short if they have leftover hours, and working the difference today would
   earn a grant. Pending shifts don't count toward it.
+- An employer's payments have different references, ignoring case, so none is recorded twice.
+- All money is in one currency, and a request names at most 1,000,000,000.00.

@@ -233,3 +233,17 @@ pub fn claim_lines(user: User) -> sql.Rows<ClaimLines> {
 }
 
 pub fn all_claim_lines(_: Coordinator) -> Table<ClaimLines> { ClaimLines.rows() }
+
+pub type Payments {}
+
+Payments is tables.Shared {
+  name = "payment"
+  fixed = ["employer_id", "amount"]
+}
+
+pub Payments is row_ids.Table {
+  Key = Int
+  fn column() -> row_ids.Column { Payments.whole().ids_in("id") }
+}
+
+pub fn all_payments(_: Coordinator) -> Table<Payments> { Payments.rows() }

@@ -181,5 +181,21 @@ pub Migrations is db.Schema {
         and claim.amount = (select sum(amount) from claim_line where claim_id = claim.id)
         """,
     ),
+    db.step(
+      "create_payment",
+      """
+        create table payment (
+          id bigserial primary key,
+          employer_id bigint not null references employer,
+          reference text not null,
+          reference_key text not null,
+          received_on date not null,
+          amount numeric(18, 2) not null check (amount >= 0),
+          is_matched boolean not null default false,
+          fee numeric(18, 2) not null default 0 check (fee >= 0),
+          unrelated numeric(18, 2) not null default 0 check (unrelated between 0 and amount),
+          unique (employer_id, reference_key))
+        """,
+    ),
   ]
 }

@@ -17,6 +17,7 @@ import ./database
 import ./employers
 import ./employments
 import ./hosts
+import ./payments
 import ./prospects
 import ./shifts
 
@@ -28,6 +29,7 @@ fn add_routes(edit router: http.Router<Text>) {
   shifts.add_routes(edit router)
   claims.add_routes(edit router)
   prospects.add_routes(edit router)
+  payments.add_routes(edit router)
   router.health("/healthz", () => true)
 }
 

@@ -7,6 +7,7 @@ import server/scenarios { Reply, TestClient, as_user }
 import server/test_db
 import ./database
 import ./main
+import ./money { Money }
 import ./terms { Terms }
 
 const admin_token: Str = "the admin's token for tests"
@@ -104,3 +105,9 @@ pub fn work(who: Person, site: Site, day: Str, minutes: Int) -> Int {
 }
 
 pub fn gather() -> Reply { coordinator().post("/claims/gather", "") }
+
+pub fn receive(employer_id: Int, reference: Str, amount: Money) -> Reply {
+  body = json.object().put("employer_id", employer_id).put("reference", reference)
+  coordinator()
+    .post("/payments", body.put("received_on", "2027-03-01").put("amount", amount).finish())
+}
