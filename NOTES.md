@@ -50,3 +50,6 @@ SPEC.md leaves these open. Each says what the service does until the owner decid
   earn a grant. Pending shifts don't count toward it.
 - An employer's payments have different references, ignoring case, so none is recorded twice.
 - All money is in one currency, and a request names at most 1,000,000,000.00.
+- A payment is matched all at once or not at all, by at most 10,000 lines, and one for each claim.
+- A claim that has been paid anything keeps all of its hours, and counts in full against the cap,
+  even if the rest is refused. It can't be withdrawn.

@@ -247,3 +247,8 @@ pub Payments is row_ids.Table {
 }
 
 pub fn all_payments(_: Coordinator) -> Table<Payments> { Payments.rows() }
+
+pub type PaymentLines {}
+PaymentLines is tables.Shared { name = "payment_line" }
+
+pub fn all_payment_lines(_: Coordinator) -> Table<PaymentLines> { PaymentLines.rows() }

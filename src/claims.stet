@@ -14,6 +14,7 @@ import ./calendar
 import ./inputs { Paging }
 import ./money { Money }
 import ./pools { Pool }
+import ./settlement { Status }
 
 pub fn add_routes(edit router: http.Router<Text>) {
   router.change("POST /claims/gather", gather)
@@ -22,11 +23,7 @@ pub fn add_routes(edit router: http.Router<Text>) {
   router.change("POST /claims/:id/withdraw", withdraw)
 }
 
-type Status = unpaid | withdrawn
-Status is Json
-Status is Row
-
-data Claim is Json, Row {
+pub data Claim is Json, Row {
   id: Id<Claims>,
   volunteer_id: Id<Accounts>,
   employer_id: Id<Employers>,
@@ -35,6 +32,8 @@ data Claim is Json, Row {
   minutes: Int,
   amount: Money,
   status: Status,
+  paid: Money,  // Before any fee.
+  refusal: Text?,
 }
 
 // Claims every full block that can be claimed today.
@@ -139,8 +138,8 @@ fn show_claim(user: User, edit tx: Tx, id: Id<Claims>) -> Filing {
 fn withdraw(coordinator: Coordinator, edit tx: Tx, id: Id<Claims>) -> Claim {
   rows = access.all_claims(coordinator)
   before = error.found(tx.find<Claim>(rows, id))
-  if before.status != :unpaid {
-    fail error.conflict("Only an unpaid claim can be withdrawn.", code: "closed")
+  if before.status != :unpaid or before.paid > 0 {
+    fail error.conflict("Only a wholly unpaid claim can be withdrawn.", code: "closed")
   }
 
   after = Claim { ..before, status: :withdrawn }

@@ -197,5 +197,38 @@ pub Migrations is db.Schema {
           unique (employer_id, reference_key))
         """,
     ),
+    db.step(
+      "create_payment_line",
+      """
+        alter table claim
+          add paid numeric(18, 2) not null default 0,
+          add refusal text,
+          add constraint paid_no_more_than_asked check (paid between 0 and amount),
+          add constraint paid_hours_stay_claimed check (is_live or paid = 0);
+        create table payment_line (
+          id bigserial primary key,
+          payment_id bigint not null references payment,
+          claim_id bigint not null references claim,
+          paid numeric(18, 2) not null check (paid >= 0),
+          refusal text,
+          unique (payment_id, claim_id));
+        create index payment_line_by_claim on payment_line (claim_id, id)
+        """,
+    ),
+    db_rules.always(
+      "claim_agrees_with_its_payments",
+      "claim",
+      """
+        claim.paid = (select coalesce(sum(paid), 0) from payment_line where claim_id = claim.id)
+        """,
+    ),
+    db_rules.always(
+      "payment_adds_up",
+      "payment",
+      """
+        (select coalesce(sum(paid), 0) from payment_line where payment_id = payment.id)
+        = case when payment.is_matched then payment.amount + payment.fee - payment.unrelated else 0 end
+        """,
+    ),
   ]
 }

@@ -17,6 +17,7 @@ import ./database
 import ./employers
 import ./employments
 import ./hosts
+import ./matching
 import ./payments
 import ./prospects
 import ./shifts
@@ -30,6 +31,7 @@ fn add_routes(edit router: http.Router<Text>) {
   claims.add_routes(edit router)
   prospects.add_routes(edit router)
   payments.add_routes(edit router)
+  matching.add_routes(edit router)
   router.health("/healthz", () => true)
 }
 

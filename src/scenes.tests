@@ -111,3 +111,24 @@ pub fn receive(employer_id: Int, reference: Str, amount: Money) -> Reply {
   coordinator()
     .post("/payments", body.put("received_on", "2027-03-01").put("amount", amount).finish())
 }
+
+// Records a payment from the first employer, and matches it.
+pub fn match_new(reference: Str, amount: Money, advice: Str) -> Reply {
+  coordinator().post("/payments/{receive(1, reference, amount).int_at("id")}/match", advice)
+}
+
+pub data Cast { ann: Person, bo: Person, pantry: Site, shelter: Site }
+
+// Starts a scene with two claims on one employer. Claim 1 is Ann's, and asks 175 for the pantry and
+// 75 for the shelter. Claim 2 is Bo's, and asks 500 for the shelter.
+pub fn with_two_claims(scene: fn(Cast)) {
+  with_server(() => {
+    (pantry, shelter, acme) = (add_site("Pantry"), add_site("Shelter"), add_employer("Acme"))
+    (ann, bo) = (add_employee("ann", acme), add_employee("bo", acme))
+    _ = work(ann, pantry, "2027-02-01", 420)
+    _ = work(ann, shelter, "2027-02-02", 180)
+    _ = work(bo, shelter, "2027-02-01", 1200)
+    expect gather().int_at("items.size") == 2
+    scene(Cast { ann, bo, pantry, shelter })
+  })
+}

@@ -1,0 +1,120 @@
+// Matches a payment to claims, by the lines of the employer's remittance advice.
+import error
+import json { Json }
+import sql { Row }
+import server/db { Tx }
+import server/http
+import server/row_ids { Id }
+import server/verbs { Verbs }
+import ./access { Claims, Coordinator, Payments }
+import ./claims { Claim }
+import ./inputs { Name }
+import ./money { Amount, Money }
+import ./payments { Payment }
+import ./settlement { Objection, Standing }
+
+pub fn add_routes(edit router: http.Router<Text>) {
+  router.with(http.Options { max_body: 4 << 20, cpu: 2s }, group => {
+    group.change("POST /payments/:id/match", match_payment)
+  })
+}
+
+// `paid` is before the fee. A `refusal` gives the employer's reason for not paying the rest.
+data Line is Json { claim_id: Id<Claims>, paid: Amount = 0, refusal: Name? }
+type Lines = List<Line> where it.size <= 10_000, "can have at most 10,000 lines"
+
+data Advice is Json { lines: Lines, fee: Amount = 0, unrelated: Amount = 0 }
+
+data SavedLine is Row {
+  payment_id: Id<Payments>,
+  claim_id: Id<Claims>,
+  paid: Money,
+  refusal: Text?,
+}
+
+fn match_payment(
+  coordinator: Coordinator,
+  edit tx: Tx,
+  id: Id<Payments>,
+  advice: Advice,
+) -> Payment {
+  payment = error.found(tx.find<Payment>(access.all_payments(coordinator), id))
+  if payment.is_matched {
+    fail error.conflict("That payment is already matched.", code: "matched")
+  }
+
+  check_balances(payment, advice)
+
+  named = find_claims(coordinator, edit tx, payment, advice.lines)
+  var saved = List<SavedLine>()
+  for at, line in advice.lines {
+    before = named[at]
+    tx.save(access.all_claims(coordinator), before, settled(before, line, at))
+    saved.push(SavedLine {
+      payment_id: id,
+      claim_id: before.id,
+      paid: line.paid,
+      refusal: line.refusal,
+    })
+  }
+
+  _ = tx.insert_all(access.all_payment_lines(coordinator), saved)
+  matched = Payment { ..payment, is_matched: true, fee: advice.fee, unrelated: advice.unrelated }
+  tx.save(access.all_payments(coordinator), payment, matched)
+  matched
+}
+
+fn check_balances(payment: Payment, advice: Advice) {
+  for at, line in advice.lines {
+    error.check(line.paid > 0 or line.refusal is not none, "lines[{at}] neither pays nor refuses.")
+  }
+
+  paid: Money = advice.lines.sum(line => Money(line.paid))
+  error.check(advice.fee <= paid, "The fee is more than the lines pay.")
+  explained = paid - advice.fee + advice.unrelated
+  if explained != payment.amount {
+    fail error.conflict(
+      "The advice explains {explained}, but {payment.amount} arrived.",
+      code: "unbalanced",
+    )
+  }
+}
+
+// Returns each line's claim. They're all different, and all on the employer that paid.
+fn find_claims(
+  coordinator: Coordinator,
+  edit tx: Tx,
+  payment: Payment,
+  lines: [Line],
+) -> List<Claim> {
+  found = tx.all<Claim>("""
+    select * from {access.all_claims(coordinator)}
+    where employer_id = {payment.employer_id} and id = any({lines.map(line => line.claim_id)})
+    """)
+
+  var unused = Map.of(found, each => (each.id, each)), named = List<Claim>()
+  for at, line in lines {
+    named.push(
+      unused.swap_remove(line.claim_id) else fail error.conflict(
+        "lines[{at}] names no claim on this employer, or one that another line has.",
+        code: "no_claim",
+      )
+    )
+  }
+
+  named
+}
+
+fn settled(before: Claim, line: Line, at: Int) -> Claim {
+  standing = Standing { status: before.status, paid: before.paid }
+  after = settlement.settle(before.amount, standing, line.paid, line.refusal is not none) catch e {
+    fail match e {
+      :closed => error.conflict("The claim of lines[{at}] isn't unpaid.", code: "closed")
+      :overpaid => error.conflict("lines[{at}] pays more than its claim is owed.", code: "overpaid")
+      :nothing_to_refuse =>
+        error.conflict("lines[{at}] leaves nothing to refuse.", code: "nothing_to_refuse")
+    }
+  }
+
+  Claim { ..before, status: after.status, paid: after.paid, refusal: line.refusal }
+}
