@@ -53,3 +53,4 @@ SPEC.md leaves these open. Each says what the service does until the owner decid
 - A payment is matched all at once or not at all, by at most 10,000 lines, and one for each claim.
 - A claim that has been paid anything keeps all of its hours, and counts in full against the cap,
   even if the rest is refused. It can't be withdrawn.
+- A part payment is shared among a claim's hosts in proportion to what each is still owed on it.

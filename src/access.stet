@@ -13,6 +13,8 @@ import server/row
 import server/row_ids { Id }
 import server/tables
 import server/verbs
+import ./money { Money }
+import ./settlement { Status }
 
 // ## Callers
 
@@ -252,3 +254,44 @@ pub type PaymentLines {}
 PaymentLines is tables.Shared { name = "payment_line" }
 
 pub fn all_payment_lines(_: Coordinator) -> Table<PaymentLines> { PaymentLines.rows() }
+
+pub type Allocations {}
+Allocations is tables.Shared { name = "allocation" }
+
+pub fn all_allocations(_: Coordinator) -> Table<Allocations> { Allocations.rows() }
+
+pub type Credits {}
+Credits is tables.Shared { name = "credit" }
+
+pub fn all_credits(_: Coordinator) -> Table<Credits> { Credits.rows() }
+
+// The hosts whose money the user may see.
+pub fn hosts_with_balances(user: User) -> sql.Rows<Hosts> {
+  hosts().where(match user.party {
+    :volunteer => "false"
+    :host(host_id) => "id = {host_id}"
+    :coordinator => "true"
+  })
+}
+
+pub fn credits(user: User) -> sql.Rows<Credits> {
+  Credits.rows().read_only().where("host_id in (select host.id from {hosts_with_balances(user)})")
+}
+
+// A host's part of a claim, less what it has been allocated. This doesn't show whose claim it is.
+pub data Owed is Row { claim_id: Id<Claims>, status: Status, host_id: Id<Hosts>, amount: Money }
+
+pub fn owed(user: User) -> sql.Rows<Owed> {
+  """
+    select claim.id as claim_id, claim.status, part.host_id,
+      part.amount - (
+        select coalesce(sum(allocation.amount), 0) from {Allocations.rows()}
+        where allocation.claim_id = claim.id and allocation.host_id = part.host_id) as amount
+    from {Claims.rows()}
+    cross join lateral (
+      select shift.host_id, sum(claim_line.amount) as amount
+      from {ClaimLines.rows()} join {Shifts.rows()} on shift.id = claim_line.shift_id
+      where claim_line.claim_id = claim.id group by shift.host_id) part
+    where part.host_id in (select host.id from {hosts_with_balances(user)})
+    """
+}

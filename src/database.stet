@@ -230,5 +230,33 @@ pub Migrations is db.Schema {
         = case when payment.is_matched then payment.amount + payment.fee - payment.unrelated else 0 end
         """,
     ),
+    db.step(
+      "create_credit",
+      """
+        create table allocation (
+          payment_id bigint not null,
+          claim_id bigint not null,
+          host_id bigint not null references host,
+          amount numeric(18, 2) not null check (amount >= 0),
+          primary key (payment_id, claim_id, host_id),
+          foreign key (payment_id, claim_id) references payment_line (payment_id, claim_id));
+        create index allocation_by_claim on allocation (claim_id, host_id);
+        create table credit (
+          payment_id bigint not null references payment,
+          host_id bigint not null references host,
+          gross numeric(18, 2) not null,
+          fee numeric(18, 2) not null check (fee between 0 and gross),
+          primary key (payment_id, host_id));
+        create index credit_by_host on credit (host_id)
+        """,
+    ),
+    db_rules.always(
+      "hosts_get_all_of_a_payment",
+      "payment",
+      """
+        (select coalesce(sum(gross - fee), 0) from credit where payment_id = payment.id)
+        = case when payment.is_matched then payment.amount - payment.unrelated else 0 end
+        """,
+    ),
   ]
 }

@@ -11,6 +11,7 @@ import server/db { Db, Tx }
 import server/http
 import ./access { Role }
 import ./accounts
+import ./balances
 import ./calendar
 import ./claims
 import ./database
@@ -32,6 +33,7 @@ fn add_routes(edit router: http.Router<Text>) {
   prospects.add_routes(edit router)
   payments.add_routes(edit router)
   matching.add_routes(edit router)
+  balances.add_routes(edit router)
   router.health("/healthz", () => true)
 }
 

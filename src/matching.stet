@@ -8,6 +8,7 @@ import server/row_ids { Id }
 import server/verbs { Verbs }
 import ./access { Claims, Coordinator, Payments }
 import ./claims { Claim }
+import ./credits
 import ./inputs { Name }
 import ./money { Amount, Money }
 import ./payments { Payment }
@@ -59,6 +60,8 @@ fn match_payment(
   }
 
   _ = tx.insert_all(access.all_payment_lines(coordinator), saved)
+  credits.credit_hosts(coordinator, edit tx, id, advice.fee)
+
   matched = Payment { ..payment, is_matched: true, fee: advice.fee, unrelated: advice.unrelated }
   tx.save(access.all_payments(coordinator), payment, matched)
   matched

@@ -132,3 +132,10 @@ pub fn with_two_claims(scene: fn(Cast)) {
     scene(Cast { ann, bo, pantry, shelter })
   })
 }
+
+// Shows these fields of a host's balance, as the host sees it.
+pub fn balance_of(site: Site, fields: [Str]) -> Text {
+  listed = site.client.get("/balances")
+  expect listed.int_at("items.0.host_id") == site.id
+  fields.map(field => listed.json_at("items.0.{field}")).join(" ")
+}
