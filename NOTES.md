@@ -54,3 +54,4 @@ SPEC.md leaves these open. Each says what the service does until the owner decid
 - A claim that has been paid anything keeps all of its hours, and counts in full against the cap,
   even if the rest is refused. It can't be withdrawn.
 - A part payment is shared among a claim's hosts in proportion to what each is still owed on it.
+- A payout is dated the day that it's recorded, and a host's payouts have different references.

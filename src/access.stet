@@ -295,3 +295,17 @@ pub fn owed(user: User) -> sql.Rows<Owed> {
     where part.host_id in (select host.id from {hosts_with_balances(user)})
     """
 }
+
+pub type Payouts {}
+Payouts is tables.Shared { name = "payout" }
+
+pub Payouts is row_ids.Table {
+  Key = Int
+  fn column() -> row_ids.Column { Payouts.whole().ids_in("id") }
+}
+
+pub fn all_payouts(_: Coordinator) -> Table<Payouts> { Payouts.rows() }
+
+pub fn payouts(user: User) -> sql.Rows<Payouts> {
+  Payouts.rows().read_only().where("host_id in (select host.id from {hosts_with_balances(user)})")
+}

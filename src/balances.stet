@@ -17,13 +17,15 @@ data Balance is Json, Row {
   awaited: Money,  // Claimed for this host, and not yet paid by the employer.
   granted: Money,  // Paid by employers, before their fees.
   fees: Money,
+  paid_out: Money,
   due: Money,
 }
 
 fn balances(user: User) -> sql.Rows<Balance> {
   """
     select host.id as host_id, host.name as host_name, coalesce(awaited.amount, 0) as awaited,
-      credited.granted, credited.fees, credited.granted - credited.fees as due
+      credited.granted, credited.fees, sent.paid_out,
+      credited.granted - credited.fees - sent.paid_out as due
     from {access.hosts_with_balances(user)}
     left join (
       select owed.host_id, sum(owed.amount) as amount from {access.owed(user)} owed
@@ -31,6 +33,9 @@ fn balances(user: User) -> sql.Rows<Balance> {
     cross join lateral (
       select coalesce(sum(credit.gross), 0) as granted, coalesce(sum(credit.fee), 0) as fees
       from {access.credits(user)} where credit.host_id = host.id) credited
+    cross join lateral (
+      select coalesce(sum(payout.amount), 0) as paid_out
+      from {access.payouts(user)} where payout.host_id = host.id) sent
     """
 }
 

@@ -258,5 +258,27 @@ pub Migrations is db.Schema {
         = case when payment.is_matched then payment.amount - payment.unrelated else 0 end
         """,
     ),
+    db.step(
+      "create_payout",
+      """
+        create table payout (
+          id bigserial primary key,
+          host_id bigint not null references host,
+          reference text not null,
+          reference_key text not null,
+          paid_on date not null,
+          amount numeric(18, 2) not null check (amount > 0),
+          unique (host_id, reference_key))
+        """,
+    ),
+    db_rules.on_insert(
+      "payout_is_due",
+      "payout",
+      """
+        (select sum(amount) from payout where host_id = new.host_id)
+        <= (select coalesce(sum(gross - fee), 0) from credit where host_id = new.host_id)
+        """,
+      message: "That's more than the host is due.",
+    ),
   ]
 }

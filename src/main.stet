@@ -20,6 +20,7 @@ import ./employments
 import ./hosts
 import ./matching
 import ./payments
+import ./payouts
 import ./prospects
 import ./shifts
 
@@ -34,6 +35,7 @@ fn add_routes(edit router: http.Router<Text>) {
   payments.add_routes(edit router)
   matching.add_routes(edit router)
   balances.add_routes(edit router)
+  payouts.add_routes(edit router)
   router.health("/healthz", () => true)
 }
 

@@ -139,3 +139,8 @@ pub fn balance_of(site: Site, fields: [Str]) -> Text {
   expect listed.int_at("items.0.host_id") == site.id
   fields.map(field => listed.json_at("items.0.{field}")).join(" ")
 }
+
+pub fn pay_out(site: Site, reference: Str, amount: Money) -> Reply {
+  body = json.object().put("host_id", site.id).put("reference", reference).put("amount", amount)
+  coordinator().post("/payouts", body.finish())
+}
