@@ -23,7 +23,7 @@ SPEC.md leaves these open. Each says what the service does until the owner decid
 4. Hours left over from a full block aren't lost before their deadline, and no hour is claimed
    after it.
 5. Every cent of a matched payment is accounted for. No claim is paid more than it asked, and no
-   host is paid more than it's due.
+   payout is more than its host is then due.
 6. Volunteers see only their own records, and hosts only their own shifts and money.
 
 ## Other rules
@@ -55,3 +55,5 @@ SPEC.md leaves these open. Each says what the service does until the owner decid
   even if the rest is refused. It can't be withdrawn.
 - A part payment is shared among a claim's hosts in proportion to what each is still owed on it.
 - A payout is dated the day that it's recorded, and a host's payouts have different references.
+- A claim's matches are undone newest first. Undoing one after a payout can leave a host with a
+  negative balance, which later grants make up.

@@ -52,3 +52,8 @@ pub fn credit_hosts(coordinator: Coordinator, edit tx: Tx, payment_id: Id<Paymen
   _ = tx.insert_all(access.all_allocations(coordinator), allocations)
   _ = tx.insert_all(access.all_credits(coordinator), credits)
 }
+
+pub fn take_back(coordinator: Coordinator, edit tx: Tx, payment_id: Id<Payments>) {
+  tx.execute("delete from {access.all_allocations(coordinator)} where payment_id = {payment_id}")
+  tx.execute("delete from {access.all_credits(coordinator)} where payment_id = {payment_id}")
+}

@@ -4,9 +4,10 @@ import json { Json }
 import sql { Row }
 import server/db { Tx }
 import server/http
+import server/row
 import server/row_ids { Id }
 import server/verbs { Verbs }
-import ./access { Claims, Coordinator, Payments }
+import ./access { Claims, Coordinator, Hosts, Payments }
 import ./claims { Claim }
 import ./credits
 import ./inputs { Name }
@@ -18,6 +19,9 @@ pub fn add_routes(edit router: http.Router<Text>) {
   router.with(http.Options { max_body: 4 << 20, cpu: 2s }, group => {
     group.change("POST /payments/:id/match", match_payment)
   })
+
+  router.query("GET /payments/:id/match", show_match)
+  router.change("DELETE /payments/:id/match", undo_match)
 }
 
 // `paid` is before the fee. A `refusal` gives the employer's reason for not paying the rest.
@@ -120,4 +124,56 @@ fn settled(before: Claim, line: Line, at: Int) -> Claim {
   }
 
   Claim { ..before, status: after.status, paid: after.paid, refusal: line.refusal }
+}
+
+fn matched_payment(coordinator: Coordinator, edit tx: Tx, id: Id<Payments>) -> Payment {
+  payment = error.found(tx.find<Payment>(access.all_payments(coordinator), id))
+  if not payment.is_matched { fail error.not_found("That payment isn't matched.") }
+  payment
+}
+
+data MatchedLine is Json, Row { claim_id: Id<Claims>, paid: Money, refusal: Text? }
+data HostShare is Json, Row { host_id: Id<Hosts>, gross: Money, fee: Money }
+data Match is Json { payment: Payment, lines: List<MatchedLine>, hosts: List<HostShare> }
+
+fn show_match(coordinator: Coordinator, edit tx: Tx, id: Id<Payments>) -> Match {
+  Match {
+    payment: matched_payment(coordinator, edit tx, id),
+    lines: tx.all<MatchedLine>(
+      "select * from {access.all_payment_lines(coordinator)} where payment_id = {id} order by id"
+    ),
+    hosts: tx.all<HostShare>(
+      "select * from {access.all_credits(coordinator)} where payment_id = {id} order by host_id"
+    ),
+  }
+}
+
+// Puts the claims back as they were. If a refused claim's hours or its part of the cap have been
+// claimed again, the database refuses that.
+fn undo_match(coordinator: Coordinator, edit tx: Tx, id: Id<Payments>) {
+  payment = matched_payment(coordinator, edit tx, id)
+  lines = access.all_payment_lines(coordinator)
+  is_built_on = row.required(tx.one<Bool>("""
+    select exists (
+      select 1 from {lines} line
+      join {lines} later on later.claim_id = line.claim_id and later.id > line.id
+      where line.payment_id = {id})
+    """))
+  if is_built_on {
+    fail error.conflict("Undo the later matches of its claims first.", code: "later_match")
+  }
+
+  tx.execute("""
+    update {access.all_claims(coordinator)} set
+      status = 'unpaid',
+      refusal = null,
+      paid = paid - (
+        select line.paid from {lines} line where line.payment_id = {id} and line.claim_id = claim.id)
+    where id in (select line.claim_id from {lines} line where line.payment_id = {id})
+    """)
+  credits.take_back(coordinator, edit tx, id)
+  tx.execute("delete from {lines} where payment_id = {id}")
+
+  unmatched = Payment { ..payment, is_matched: false, fee: 0, unrelated: 0 }
+  tx.save(access.all_payments(coordinator), payment, unmatched)
 }

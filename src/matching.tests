@@ -1,7 +1,9 @@
 import keys { KeyChecks }
 import tasks
 import server/scenarios
-import ./scenes { add_employer, coordinator, gather, match_new, receive, with_two_claims }
+import ./scenes {
+  add_employer, balance_of, coordinator, gather, match_new, pay_out, receive, with_two_claims,
+}
 
 with scenarios
 with Keys, KeyChecks = scenes.test_keys()
@@ -78,5 +80,49 @@ test "of two payments that are matched to one claim at once, only one pays it" {
     statuses = tasks.map_index(2, i => match_new("ACH-{i}", 250, advice).status())
     expect statuses.has(200) and statuses.has(409)
     expect standing(1) == "paid 250.00"
+  })
+}
+
+test "a mistaken match can be undone and made again, even after a payout" {
+  with_two_claims(cast => {
+    _ = match_new("A", 240, `{"fee":10,"lines":[{"claim_id":1,"paid":250}]}`)
+    shown = coordinator().get("/payments/1/match")
+    expect shown.json_at("lines") == `[{"claim_id":1,"paid":250.00}]`
+    expect shown.json_at("hosts.0") == `{"host_id":1,"gross":175.00,"fee":7.00}`
+    _ = pay_out(cast.pantry, "CHK-1", 168)
+
+    expect coordinator().delete("/payments/1/match").status() == 204
+    expect coordinator().delete("/payments/1/match").status() == 404
+    expect standing(1) == "unpaid 0.00"
+    expect balance_of(cast.pantry, ["awaited", "due"]) == "175.00 -168.00"
+
+    _ = coordinator().post("/payments/1/match", `{"lines":[{"claim_id":2,"paid":240}]}`)
+    expect balance_of(cast.shelter, ["due"]) == "240.00"
+    _ = match_new("B", 250, `{"lines":[{"claim_id":1,"paid":250}]}`)
+    expect balance_of(cast.pantry, ["due"]) == "7.00"
+  })
+}
+
+test "a claim's matches are undone newest first" {
+  with_two_claims(_ => {
+    _ = match_new("A", 100, `{"lines":[{"claim_id":2,"paid":100}]}`)
+    _ = match_new("B", 50, `{"lines":[{"claim_id":2,"paid":50,"refusal":"Budget spent"}]}`)
+    expect coordinator().delete("/payments/1/match").text_at("code") == "later_match"
+    expect coordinator().delete("/payments/2/match").status() == 204
+    expect standing(2) == "unpaid 100.00"
+    expect coordinator().delete("/payments/1/match").status() == 204
+  })
+}
+
+test "a refusal can't be undone while another claim has its hours" {
+  with_two_claims(_ => {
+    _ = match_new("A", 0, `{"lines":[{"claim_id":1,"refusal":"Form unsigned"}]}`)
+    again = gather().int_at("items.0.id")
+    expect coordinator().delete("/payments/1/match").status() == 409
+    expect standing(1) == "refused 0.00"
+
+    _ = coordinator().post("/claims/{again}/withdraw", "")
+    expect coordinator().delete("/payments/1/match").status() == 204
+    expect standing(1) == "unpaid 0.00"
   })
 }
