@@ -24,8 +24,14 @@ pub fn add_routes(edit router: http.Router<Text>) {
   router.change("DELETE /payments/:id/match", undo_match)
 }
 
-// `paid` is before the fee. A `refusal` gives the employer's reason for not paying the rest.
-data Line is Json { claim_id: Id<Claims>, paid: Amount = 0, refusal: Name? }
+// A line names either a claim or an employee.
+data Line is Json {
+  claim_id: Id<Claims>?,
+  employee_number: Name?,
+  paid: Amount = 0,  // Before the fee.
+  refusal: Name?,    // The employer's reason for not paying the rest.
+}
+
 type Lines = List<Line> where it.size <= 10_000, "can have at most 10,000 lines"
 
 data Advice is Json { lines: Lines, fee: Amount = 0, unrelated: Amount = 0 }
@@ -48,7 +54,7 @@ fn match_payment(
     fail error.conflict("That payment is already matched.", code: "matched")
   }
 
-  check_balances(payment, advice)
+  check_advice(payment, advice)
 
   named = find_claims(coordinator, edit tx, payment, advice.lines)
   var saved = List<SavedLine>()
@@ -71,8 +77,12 @@ fn match_payment(
   matched
 }
 
-fn check_balances(payment: Payment, advice: Advice) {
+fn check_advice(payment: Payment, advice: Advice) {
   for at, line in advice.lines {
+    error.check(
+      (line.claim_id is none) != (line.employee_number is none),
+      "lines[{at}] needs a claim_id or an employee_number, and not both.",
+    )
     error.check(line.paid > 0 or line.refusal is not none, "lines[{at}] neither pays nor refuses.")
   }
 
@@ -87,6 +97,8 @@ fn check_balances(payment: Payment, advice: Advice) {
   }
 }
 
+data NumberedClaim is Row { employee_number: Text?, unpaid: Claim }
+
 // Returns each line's claim. They're all different, and all on the employer that paid.
 fn find_claims(
   coordinator: Coordinator,
@@ -94,22 +106,51 @@ fn find_claims(
   payment: Payment,
   lines: [Line],
 ) -> List<Claim> {
-  found = tx.all<Claim>("""
-    select * from {access.all_claims(coordinator)}
-    where employer_id = {payment.employer_id} and id = any({lines.map(line => line.claim_id)})
-    """)
+  rows = access.all_claims(coordinator).where("employer_id = {payment.employer_id}")
+  ids = lines.filter_map(line => line.claim_id)
+  var by_id =
+    Map.of(tx.all<Claim>("select * from {rows} where id = any({ids})"), each => (each.id, each))
 
-  var unused = Map.of(found, each => (each.id, each)), named = List<Claim>()
+  numbered = tx.all<NumberedClaim>("""
+    select distinct employment.employee_number, claim.*
+    from {rows} join {access.employments(coordinator.user)}
+      on employment.volunteer_id = claim.volunteer_id and employment.employer_id = claim.employer_id
+    where employment.employee_number = any({lines.filter_map(line => line.employee_number)})
+      and claim.status = 'unpaid'
+    order by claim.id
+    """)
+  by_number = numbered.group_by(each => each.employee_number)
+
+  var taken = Set.of(ids), named = List<Claim>()
   for at, line in lines {
-    named.push(
-      unused.swap_remove(line.claim_id) else fail error.conflict(
-        "lines[{at}] names no claim on this employer, or one that another line has.",
-        code: "no_claim",
-      )
+    found = if line.claim_id is some(id) {
+      by_id.swap_remove(id)
+    } else {
+      theirs = by_number.get(line.employee_number) else []
+      claim_meant(theirs.map(each => each.unpaid).filter(each => not taken.has(each.id)), line, at)
+    }
+
+    chosen = found else fail error.conflict(
+      "lines[{at}] names no claim on this employer, or one that another line has.",
+      code: "no_claim",
     )
+    taken.add(chosen.id)
+    named.push(chosen)
   }
 
   named
+}
+
+// Picks from an employee's unpaid claims, which are oldest first: the only one, or else the oldest
+// that the line pays exactly. Any other choice would be a guess at which hosts the money is for.
+fn claim_meant(unpaid: [Claim], line: Line, at: Int) -> Claim? {
+  oldest = try unpaid.first()
+  if unpaid.size == 1 { return oldest }
+
+  is_one_person = unpaid.all(each => each.volunteer_id == oldest.volunteer_id)
+  exact = unpaid.first_where(each => each.amount - each.paid == line.paid)
+  if is_one_person and exact is not none { return exact }
+  fail error.conflict("lines[{at}] fits several claims, so give its claim_id.", code: "ambiguous")
 }
 
 fn settled(before: Claim, line: Line, at: Int) -> Claim {

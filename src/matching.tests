@@ -126,3 +126,48 @@ test "a refusal can't be undone while another claim has its hours" {
     expect standing(1) == "unpaid 0.00"
   })
 }
+
+// Ann's employment is 1, and Bo's is 2.
+fn set_number(employment_id: Int, number: Str) {
+  period = json.object().put("employer_id", 1).put("first_day", "2020-01-01")
+  body = period.put("employee_number", number).finish()
+  expect coordinator().put("/employments/{employment_id}", body).status() == 200
+}
+
+test "a line can name an employee, and goes to the oldest claim that it pays exactly" {
+  with_two_claims(cast => {
+    set_number(1, "E1")
+    set_number(2, "E2")
+    _ = scenes.work(cast.ann, cast.pantry, "2027-02-03", 600)
+    _ = gather()
+
+    expect match_new("A", 9, `{"lines":[{"employee_number":"E1","paid":9}]}`).text_at("code")
+      == "ambiguous"
+    expect match_new("B", 9, `{"lines":[{"employee_number":"E3","paid":9}]}`).text_at("code")
+      == "no_claim"
+    expect match_new("C", 9, `{"lines":[{"employee_number":"E2","claim_id":2,"paid":9}]}`).status()
+      == 400
+
+    _ = match_new(
+      "D",
+      259,
+      `{"lines":[{"employee_number":"E1","paid":250},{"employee_number":"E2","paid":9}]}`,
+    )
+    expect [1, 2, 3].map(id => standing(id)) == ["paid 250.00", "unpaid 9.00", "unpaid 0.00"]
+  })
+}
+
+test "a number that two volunteers share only matches once the other's claim is named" {
+  with_two_claims(_ => {
+    for employment_id in [1, 2] { set_number(employment_id, "E1") }
+    expect match_new("A", 250, `{"lines":[{"employee_number":"E1","paid":250}]}`).text_at("code")
+      == "ambiguous"
+
+    _ = match_new(
+      "B",
+      500,
+      `{"lines":[{"employee_number":"E1","paid":250},{"claim_id":1,"paid":250}]}`,
+    )
+    expect standing(1) == "paid 250.00" and standing(2) == "unpaid 250.00"
+  })
+}
