@@ -12,7 +12,7 @@ SPEC.md leaves these open. Each says what the service does until the owner decid
    claims that were made to it.
 4. **What if the cap has room for only part of a block?** That block isn't claimed.
 5. **What happens to the hours of a refused line?** They, and their part of the cap, can be claimed
-   again until their deadline.
+   again until their deadline. A coordinator sets aside any shift that shouldn't be.
 6. **Who bears an employer's fee?** The hosts, in proportion to what the payment brought each.
 
 ## Rules that must always hold

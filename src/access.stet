@@ -167,6 +167,8 @@ pub Shifts is row_ids.Table {
   fn column() -> row_ids.Column { Shifts.whole().ids_in("id") }
 }
 
+pub fn all_shifts(_: Coordinator) -> Table<Shifts> { Shifts.rows() }
+
 pub fn shifts(user: User) -> sql.Rows<Shifts> {
   Shifts.rows().read_only().where(match user.party {
     :volunteer => "volunteer_id = {user.id}"

@@ -280,5 +280,9 @@ pub Migrations is db.Schema {
         """,
       message: "That's more than the host is due.",
     ),
+    db.step(
+      "set_shifts_aside",
+      "alter table shift add is_set_aside boolean not null default false",
+    ),
   ]
 }

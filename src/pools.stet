@@ -101,7 +101,8 @@ fn load(
       select coalesce(sum(claim_line.minutes), 0) as minutes
       from {access.claim_lines(user)} join {access.claims(user)} on claim.id = claim_line.claim_id
       where claim_line.shift_id = shift.id and claim.is_live) used
-    where shift.volunteer_id = any({volunteer_ids}) and shift.status = 'approved'
+    where shift.volunteer_id = any({volunteer_ids})
+      and shift.status = 'approved' and not shift.is_set_aside
       and shift.day + terms.deadline_days + 366 >= {today} and shift.minutes > used.minutes
     order by shift.volunteer_id, shift.day, shift.start
     """)

@@ -8,7 +8,7 @@ import server/http { Created }
 import server/row
 import server/row_ids { Id }
 import server/verbs { Verbs }
-import ./access { Accounts, Hosts, Shifts, User }
+import ./access { Accounts, Coordinator, Hosts, Shifts, User }
 import ./calendar
 import ./hosts
 import ./inputs { Day, Paging }
@@ -19,6 +19,8 @@ pub fn add_routes(edit router: http.Router<Text>) {
   router.change("DELETE /shifts/:id", remove_shift)
   router.change("POST /shifts/:id/approve", approve)
   router.change("POST /shifts/:id/reject", reject)
+  router.change("PUT /shifts/:id/set-aside", set_aside)
+  router.change("DELETE /shifts/:id/set-aside", bring_back)
 }
 
 const minutes_per_day = 1440
@@ -39,6 +41,7 @@ data Shift is Json, Row {
   start: Start,
   minutes: Minutes,
   status: Status,
+  is_set_aside: Bool,
 }
 
 data Filter is http.Query { status: Status?, volunteer_id: Id<Accounts>?, host_id: Id<Hosts>? }
@@ -114,4 +117,14 @@ fn decide(user: User, edit tx: Tx, id: Id<Shifts>, status: Status) -> Shift {
   decided = Shift { ..shift, status }
   tx.save(shifts, shift, decided)
   decided
+}
+
+// Keeps a shift out of new claims. If an employer refuses a claim because of one shift, gathering
+// would otherwise make the same claim again.
+fn set_aside(coordinator: Coordinator, edit tx: Tx, id: Id<Shifts>) {
+  tx.must_change("update {access.all_shifts(coordinator)} set is_set_aside = true where id = {id}")
+}
+
+fn bring_back(coordinator: Coordinator, edit tx: Tx, id: Id<Shifts>) {
+  tx.must_change("update {access.all_shifts(coordinator)} set is_set_aside = false where id = {id}")
 }

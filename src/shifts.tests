@@ -86,3 +86,16 @@ test "a volunteer can take back a shift until the host decides" {
     expect ann.client.delete("/shifts/{second}").status() == 204
   })
 }
+
+test "a shift that's set aside stays out of new claims" {
+  scenes.with_two_claims(cast => {
+    _ = scenes.match_new("A", 0, `{"lines":[{"claim_id":1,"refusal":"Shelter isn't eligible"}]}`)
+    expect cast.ann.client.put("/shifts/2/set-aside", "").status() == 403
+    expect coordinator().put("/shifts/2/set-aside", "").status() == 204
+    expect scenes.gather().int_at("items.size") == 0
+    expect cast.ann.client.get("/prospects").int_at("items.0.spare_minutes") == 420
+
+    expect coordinator().delete("/shifts/2/set-aside").status() == 204
+    expect scenes.gather().int_at("items.size") == 1
+  })
+}
