@@ -1,8 +1,6 @@
 // Compares the server with a plain model, which follows each hour by itself. Three hours earn 30,
 // so an hour is worth 10, and the cap of 70 has room for seven hours of a year.
-import json
 import keys { KeyChecks }
-import time { Date }
 import server/scenarios { kill, start, wait }
 import ./money { Money }
 import ./scenes { Person, Site, coordinator }
