@@ -42,8 +42,9 @@ SPEC.md leaves these open. Each says what the service does until the owner decid
   an employer: the coordinator files each claim by its `file_by`.
 - Hours under different terms don't make a block together. Corrected terms don't change a claim
   that has been made.
-- Gathering and the lists of prospects stop once they have `limit` items, but finish their batch of
-  volunteers, so a page can be longer than that.
+- A gathering that stops partway keeps the claims that it made. Its reply is never repeated, so
+  after a failure, gather again and list the unpaid claims.
+- A list of prospects finishes its batch of volunteers, so a page can be longer than `limit`.
 - A change that would break a live claim is refused: rejecting its shift, ending or moving the
   employment that it rests on, removing its terms, or lowering a cap below what's claimed.
 - A volunteer is only just short if they have leftover hours, and working the difference today would

@@ -4,7 +4,7 @@ import format
 import json { Json }
 import sql { Row }
 import time { Date }
-import server/db { Page, Tx }
+import server/db { Page, PageRequest, Tx }
 import server/http
 import server/row
 import server/row_ids { Id }
@@ -17,7 +17,7 @@ import ./pools { Pool }
 import ./settlement { Status }
 
 pub fn add_routes(edit router: http.Router<Text>) {
-  router.change("POST /claims/gather", gather)
+  router.with(http.Options { time_limit: 10m }, group => group.write("POST /claims/gather", gather))
   router.query("GET /claims", list_claims)
   router.query("GET /claims/:id", show_claim)
   router.change("POST /claims/:id/withdraw", withdraw)
@@ -36,33 +36,44 @@ pub data Claim is Json, Row {
   refusal: Text?,
 }
 
-// Claims every full block that can be claimed today.
-fn gather(
+data Gathered is Json { items: List<Claim> }
+
+const volunteers_per_transaction = 50
+
+// Claims every full block that can be claimed today. It saves in short transactions, since a long
+// one would conflict with everyone who logs a shift. If it stops partway, a second call finishes.
+fn gather(coordinator: Coordinator, filter: pools.Filter) -> Gathered {
+  var items = List<Claim>(), after: Text? = none
+  loop {
+    wanted = PageRequest { after, limit: volunteers_per_transaction }
+    made = db.transaction(tx => gather_page(coordinator, edit tx, filter, wanted))
+    items.extend(made.items)
+    after = made.next
+    if after is none { return Gathered { items } }
+  }
+}
+
+fn gather_page(
   coordinator: Coordinator,
   edit tx: Tx,
   filter: pools.Filter,
-  paging: Paging,
+  wanted: PageRequest,
 ) -> Page<Claim> {
   today = calendar.today()
-  ready = pools.search(
-    coordinator.user,
-    edit tx,
-    filter,
-    paging.page(),
-    today,
-    pool => not pool.lines(today).is_empty(),
-  )
+  page = pools.of_volunteers(coordinator.user, edit tx, filter, wanted, today)
   Page {
-    items: ready.items.map(pool => make_claim(coordinator, edit tx, pool, today)),
-    next: ready.next,
+    items: page.items.filter_map(pool => make_claim(coordinator, edit tx, pool, today)),
+    next: page.next,
   }
 }
 
 data NewLine is Row { claim_id: Id<Claims>, shift_id: Int, minutes: Int, amount: Money }
 
-fn make_claim(coordinator: Coordinator, edit tx: Tx, pool: Pool, today: Date) -> Claim {
+// Returns none if the pool has no full block to claim.
+fn make_claim(coordinator: Coordinator, edit tx: Tx, pool: Pool, today: Date) -> Claim? {
   (program, lines) = (pool.program, pool.lines(today))
-  file_by = program.terms.deadline(lines[0].day)
+  oldest = try lines.first()
+  file_by = program.terms.deadline(oldest.day)
   made = row.required(tx.execute_one<Claim>("""
     insert into {access.all_claims(coordinator)}
       (volunteer_id, employer_id, made_on, file_by, minutes, amount)

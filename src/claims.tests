@@ -85,17 +85,15 @@ test "hours keep the terms of their own year, and its deadline" {
   })
 }
 
-test "gathering can be limited to an employer, and goes a page at a time" {
+test "gathering can be limited to an employer" {
   with_server(() => {
     (pantry, acme, bolt) = (add_site("Pantry"), add_employer("Acme"), add_employer("Bolt"))
     for (name, employer_id) in [("ann", bolt), ("bo", acme), ("cy", acme)] {
       _ = work(add_employee(name, employer_id), pantry, "2027-02-01", 600)
     }
 
-    path = "/claims/gather?employer_id={acme}&limit=1"
-    first = coordinator().post(path, "")
-    expect first.int_at("items.size") == 1 and first.int_at("items.0.employer_id") == acme
-    expect coordinator().post("{path}&after={first.text_at("next")}", "").int_at("items.size") == 1
+    made = coordinator().post("/claims/gather?employer_id={acme}", "")
+    expect made.int_at("items.size") == 2 and made.int_at("items.0.employer_id") == acme
     expect gathered() == "{bolt}:600=250.00"
   })
 }
@@ -141,5 +139,25 @@ test "a withdrawn claim frees its hours and its part of the cap" {
     expect coordinator().post("/claims/{id}/withdraw", "").text_at("code") == "closed"
     expect coordinator().get("/claims?status=unpaid").int_at("items.size") == 0
     expect gathered() == "1:1200=500.00"
+  })
+}
+
+test "one gathering reaches volunteers beyond its first transaction" {
+  with_server(() => {
+    (pantry, acme) = (add_site("Pantry"), add_employer("Acme"))
+    _ = work(add_employee("first", acme), pantry, "2027-02-01", 600)
+    for n in 0..volunteers_per_transaction * 2 { _ = add_volunteer("idle {n}") }
+    _ = work(add_employee("last", acme), pantry, "2027-02-01", 1200)
+    expect gathered() == "1:600=250.00 1:1200=500.00"
+  })
+}
+
+test "gathering again after a lost reply claims nothing twice" {
+  set_time_limit(5m)
+  with_server(() => {
+    _ = work(add_employee("ann", add_employer("Acme")), add_site("Pantry"), "2027-02-01", 900)
+    _ = simulate(only: [:lost_reply], () => scenes.gather())
+    expect scenes.gather().status() == 200
+    expect coordinator().get("/claims").int_at("items.size") == 1
   })
 }

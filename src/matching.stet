@@ -16,7 +16,7 @@ import ./payments { Payment }
 import ./settlement { Objection, Standing }
 
 pub fn add_routes(edit router: http.Router<Text>) {
-  router.with(http.Options { max_body: 4 << 20, cpu: 2s }, group => {
+  router.with(http.Options { max_body: 4 << 20, cpu: 2s, time_limit: 2m }, group => {
     group.change("POST /payments/:id/match", match_payment)
   })
 

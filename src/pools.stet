@@ -31,27 +31,20 @@ pub data Filter is http.Query { volunteer_id: Id<Accounts>?, employer_id: Id<Emp
 
 data Volunteer is Row { id: Id<Accounts> }
 
-// Goes through the volunteers a page at a time, until it has a page's worth of pools that `keep`
-// accepts. So a page is only short if it's the last.
-pub fn search(
+// Returns the pools of one page of volunteers. There may be none, though more pages follow.
+pub fn of_volunteers(
   user: User,
   edit tx: Tx,
   filter: Filter,
   wanted: PageRequest,
   today: Date,
-  keep: fn(Pool) -> Bool,
 ) -> Page<Pool> {
   var volunteers = access.visible_accounts(user).where("role = 'volunteer'")
   if filter.volunteer_id is some(id) { volunteers = volunteers.where("id = {id}") }
 
-  var items = List<Pool>(), after = copy wanted.after
-  loop {
-    page = tx.page<Volunteer>(volunteers, "id", PageRequest { after, limit: wanted.limit })
-    found = load(user, edit tx, page.items.map(each => each.id), filter.employer_id, today)
-    items.append(found.filter(pool => keep(pool)))
-    after = page.next
-    if after is none or items.size >= wanted.limit { return Page { items, next: after } }
-  }
+  page = tx.page<Volunteer>(volunteers, "id", wanted)
+  items = load(user, edit tx, page.items.map(each => each.id), filter.employer_id, today)
+  Page { items, next: page.next }
 }
 
 data SpareRow is Row { program: Program, shift_id: Int, day: Date, minutes: Size }

@@ -1,7 +1,7 @@
 // What could be claimed today, and who is just short of another grant.
 import json { Json }
 import time { Date }
-import server/db { Page, Tx }
+import server/db { Page, PageRequest, Tx }
 import server/http
 import server/row_ids { Id }
 import server/verbs { Verbs }
@@ -33,6 +33,26 @@ fn next_grant(pool: Pool, today: Date) -> Shortfall? {
   blocks.shortfall(pool.program.terms, today, pool.spare, pool.claimed)
 }
 
+// Goes through the volunteers until it has a page's worth of pools that `keep` accepts. So a page
+// is only short if it's the last.
+fn search(
+  user: User,
+  edit tx: Tx,
+  filter: pools.Filter,
+  wanted: PageRequest,
+  today: Date,
+  keep: fn(Pool) -> Bool,
+) -> Page<Pool> {
+  var items = List<Pool>(), after = copy wanted.after
+  loop {
+    page =
+      pools.of_volunteers(user, edit tx, filter, PageRequest { after, limit: wanted.limit }, today)
+    items.append(page.items.filter(pool => keep(pool)))
+    after = page.next
+    if after is none or items.size >= wanted.limit { return Page { items, next: after } }
+  }
+}
+
 fn shown(page: Page<Pool>, today: Date) -> Page<Prospect> {
   items = page.items.map(pool => Prospect {
     volunteer_id: pool.program.volunteer_id,
@@ -49,7 +69,7 @@ fn shown(page: Page<Pool>, today: Date) -> Page<Prospect> {
 
 fn list_prospects(user: User, edit tx: Tx, filter: pools.Filter, paging: Paging) -> Page<Prospect> {
   today = calendar.today()
-  shown(pools.search(user, edit tx, filter, paging.page(), today, _ => true), today)
+  shown(search(user, edit tx, filter, paging.page(), today, _ => true), today)
 }
 
 data Nearness is http.Query { within_minutes: Size = 180 }
@@ -62,7 +82,7 @@ fn list_just_short(
   paging: Paging,
 ) -> Page<Prospect> {
   today = calendar.today()
-  found = pools.search(user, edit tx, filter, paging.page(), today, pool => {
+  found = search(user, edit tx, filter, paging.page(), today, pool => {
     next_grant(pool, today) is some(next) and next.minutes_short <= near.within_minutes
   })
 

@@ -61,3 +61,16 @@ test "nobody is just short under terms that have been replaced" {
     expect just_short().is_empty()
   })
 }
+
+test "a page of those who are just short skips volunteers who aren't" {
+  with_server(() => {
+    (pantry, acme) = (add_site("Pantry"), add_employer("Acme"))
+    for (name, minutes) in [("ann", 60), ("bo", 590), ("cy", 60), ("di", 590)] {
+      _ = work(add_employee(name, acme), pantry, "2027-02-01", minutes)
+    }
+
+    expect just_short("?limit=1") == ["bo"]
+    next = coordinator().get("/prospects/just-short?limit=1").text_at("next")
+    expect just_short("?limit=1&after={next}") == ["di"]
+  })
+}
