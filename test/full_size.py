@@ -1,0 +1,150 @@
+#!/usr/bin/env python3
+"""Takes many volunteers through the built program, from gathering to payouts.
+
+The first argument is how many. With 10,000, the remittance is the largest that's allowed.
+"""
+import json
+import os
+import subprocess
+import sys
+import time
+import urllib.error
+import urllib.request
+from concurrent.futures import ThreadPoolExecutor
+from decimal import Decimal
+
+VOLUNTEERS = int(sys.argv[1]) if len(sys.argv) > 1 else 500
+TOKEN = "a-token-for-this-script-alone"
+
+
+def call(method, path, body=None):
+    request = urllib.request.Request(
+        os.environ["URL"] + path,
+        method=method,
+        data=None if body is None else json.dumps(body).encode(),
+        headers={"authorization": f"Bearer {TOKEN}", "content-type": "application/json"},
+    )
+    try:
+        with urllib.request.urlopen(request, timeout=300) as reply:
+            return json.loads(reply.read() or "null", parse_float=Decimal)
+    except urllib.error.HTTPError as e:
+        sys.exit(f"{method} {path}: {e.code} {e.read().decode()}")
+
+
+def every_page(path):
+    page = call("GET", path)
+    items = page["items"]
+    while page.get("next"):
+        page = call("GET", f"{path}{'&' if '?' in path else '?'}after={page['next']}")
+        items += page["items"]
+    return items
+
+
+def gather():
+    return call("POST", "/claims/gather")["items"]
+
+
+def timed(what, work):
+    began = time.monotonic()
+    result = work()
+    print(f"{what}: {time.monotonic() - began:.1f} s", flush=True)
+    return result
+
+
+def wait_until_up():
+    for _ in range(300):
+        try:
+            return urllib.request.urlopen(os.environ["URL"] + "/healthz", timeout=5).close()
+        except OSError:
+            time.sleep(0.2)
+    sys.exit("the server didn't start")
+
+
+def sql(statements):
+    command = ["psql", os.environ["DATABASE_URL"], "-q", "-v", "ON_ERROR_STOP=1", "-c", statements]
+    subprocess.run(command, check=True)
+
+
+def seed():
+    """Gives each volunteer 11 approved shifts of 100 minutes, spread over 20 hosts."""
+    sql(f"""
+        insert into host (name, name_key) select n, n from generate_series(1, 20) n;
+        insert into account (name, role) select n, 'volunteer' from generate_series(1, {VOLUNTEERS}) n;
+        insert into employment (volunteer_id, employer_id, employee_number, first_day)
+          select id, 1, 'E' || id, '2000-01-01' from account where role = 'volunteer';
+        insert into shift (volunteer_id, host_id, day, start, minutes, status)
+          select id, 1 + (id + n) % 20, current_date - 1 - n, '09:00', 100, 'approved'
+          from account, generate_series(1, 11) n where role = 'volunteer';
+        analyze account, employment, shift""")
+
+
+def run():
+    call("POST", "/employers", {"name": "Acme"})
+    call("PUT", "/employers/1/terms/2000", {
+        "block_minutes": 600, "per_block": 250, "yearly_cap": 500,
+        "deadline_days": 90, "deadline_from": "shift",
+    })
+    timed("seed", seed)
+
+    with ThreadPoolExecutor(2) as coordinators:
+        both = coordinators.map(lambda _: gather(), range(2))
+        claims = timed("gather twice at once", lambda: sum(both, []))
+    assert len({claim["volunteer_id"] for claim in claims}) == len(claims) == VOLUNTEERS
+
+    short = timed("just short", lambda: every_page("/prospects/just-short"))
+    assert [each["next_grant"]["minutes_short"] for each in short] == [100] * VOLUNTEERS
+    assert timed("gather nothing", gather) == []
+    balances = timed("balances", lambda: every_page("/balances"))
+    assert sum(each["awaited"] for each in balances) == 250 * VOLUNTEERS
+
+    received = 250 * VOLUNTEERS - 77
+    call("POST", "/payments", {
+        "employer_id": 1, "reference": "lump", "received_on": "2020-01-01", "amount": received,
+    })
+    lines = [{"employee_number": f"E{claim['volunteer_id']}", "paid": 250} for claim in claims]
+    advice = {"fee": 77, "lines": lines}
+    timed("match", lambda: call("POST", "/payments/1/match", advice))
+    assert len(call("GET", "/payments/1/match")["lines"]) == VOLUNTEERS
+    timed("undo", lambda: call("DELETE", "/payments/1/match"))
+    timed("match again", lambda: call("POST", "/payments/1/match", advice))
+    assert every_page("/claims?status=unpaid") == []
+
+    balances = every_page("/balances")
+    assert sum(each["due"] for each in balances) == received
+    for each in balances:
+        payout = {"host_id": each["host_id"], "reference": "check", "amount": float(each["due"])}
+        call("POST", "/payouts", payout)
+    assert all(each["due"] == 0 for each in every_page("/balances"))
+
+    terms = call("GET", "/employers/1/terms")["items"][0]["terms"]
+    raised = {**terms, "per_block": 250, "yearly_cap": 750}
+    timed("raise the cap", lambda: call("PUT", "/employers/1/terms/2000", raised))
+
+
+def run_one_busy_volunteer():
+    """Puts as many shifts in one claim as the other run had volunteers."""
+    call("POST", "/employers", {"name": "Bolt"})
+    call("PUT", "/employers/2/terms/2000", {
+        "block_minutes": 1, "per_block": 100_000, "yearly_cap": 1_000_000_000,
+        "deadline_days": 3660, "deadline_from": "year_end",
+    })
+    busy = call("POST", "/accounts", {"name": "busy", "role": "volunteer"})["id"]
+    call("POST", f"/volunteers/{busy}/employments", {"employer_id": 2, "first_day": "2000-01-01"})
+    sql(f"""
+        insert into shift (volunteer_id, host_id, day, start, minutes, status)
+          select {busy}, 1 + n % 20, current_date - 1 - n / 3, make_time(n % 3, 0, 0), 1, 'approved'
+          from generate_series(1, {VOLUNTEERS}) n""")
+    [claim] = timed("gather one large claim", gather)
+    assert claim["amount"] == 100_000 * VOLUNTEERS
+    assert len(call("GET", f"/claims/{claim['id']}")["shifts"]) == VOLUNTEERS
+    timed("withdraw it", lambda: call("POST", f"/claims/{claim['id']}/withdraw"))
+
+
+server = subprocess.Popen([os.environ["PROGRAM"]], env={**os.environ, "ADMIN_TOKEN": TOKEN})
+try:
+    wait_until_up()
+    run()
+    run_one_busy_volunteer()
+finally:
+    server.terminate()
+    server.wait()
