@@ -39,8 +39,17 @@ data Period is Json {
   last_day: Day?,
 }
 
+// A host can see a volunteer's account, but mustn't learn of their jobs, even from a refusal.
+fn check_keeps_history(user: User, edit tx: Tx, volunteer_id: Id<Accounts>) {
+  if user.party is :host(_) {
+    fail error.forbidden("A host can't see who employs a volunteer.")
+  }
+
+  accounts.check_volunteer(user, edit tx, volunteer_id)
+}
+
 fn list_employments(user: User, edit tx: Tx, id: Id<Accounts>, paging: Paging) -> Page<Employment> {
-  accounts.check_volunteer(user, edit tx, id)
+  check_keeps_history(user, edit tx, id)
   rows = access.employments(user).where("volunteer_id = {id}")
   tx.page<Employment>(rows, "first_day, id", paging.page())
 }
@@ -67,7 +76,7 @@ fn check_period(edit tx: Tx, period: Period, others: [Employment]) {
 }
 
 fn add_employment(user: User, edit tx: Tx, id: Id<Accounts>, new: Period) -> Created<Employment> {
-  accounts.check_volunteer(user, edit tx, id)
+  check_keeps_history(user, edit tx, id)
   others = history(user, edit tx, id)
   check_period(edit tx, new, others)
   if others.size >= max_employments {
