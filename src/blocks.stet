@@ -118,6 +118,11 @@ fn under_cap(terms: Terms, today: Date, spare: [Spare], claimed: Claimed) -> Lis
     so_far = added.get(year) else 0
     budget = max(terms.yearly_cap - (claimed.get(year) else 0), 0) - so_far
     open = if terms.is_open(shift.day, today) { shift.minutes } else { 0 }
+    prove open_minutes(terms, today, spare[..at]) + open <= open_minutes(terms, today, spare)
+    prove if is_far_from_cap(terms, today, spare, claimed) {
+      total + open <= minutes_for(terms, room(terms, claimed, year))
+    }
+
     minutes = min(open, affordable(terms, total, budget))
     amount = price(terms, total, minutes)
     lines.push(Line { shift_id: shift.shift_id, day: shift.day, minutes, amount })

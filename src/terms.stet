@@ -37,4 +37,9 @@ pub fn Terms.deadline(self, day: Date) -> Date {
   start.plus_days(@deadline_days) else panic("no shift is in the future, or near the year 9999")
 }
 
-pub fn Terms.is_open(self, day: Date, today: Date) -> Bool { today <= @deadline(day) }
+pub fn Terms.is_open(self, day: Date, today: Date) -> Bool {
+  // The deadline's own day still counts.
+  claim result == (today.day_number() - @deadline(day).day_number() < 1)
+
+  today <= @deadline(day)
+}
