@@ -1,4 +1,105 @@
 # Grants for Volunteer Hours
 
 An HTTP service on Postgres that turns approved volunteer hours into claims on employers' giving
-programs, and matches the lump payments that arrive.
+programs, and matches the lump payments that arrive. Volunteers log shifts, and host charities
+approve them. A coordinator gathers claims, matches payments, and passes the money on to the hosts.
+[NOTES.md](NOTES.md) has the rules, and the choices that were made where the spec is silent.
+
+## Running it
+Build it with `stet build`, which writes tmp/main. It needs Postgres 14 or later.
+
+    export ADMIN_TOKEN=$(openssl rand -hex 16)
+    sh kit/bin/with-database tmp/main &
+
+That serves 127.0.0.1:8080 on a development database. For your own, set `DATABASE_URL` and run the
+program by itself. `ADMIN_TOKEN` signs in the first coordinator. Set `TIME_ZONE`, as in
+`America/Chicago`, or deadlines go by UTC. `HOST`, `PORT` and `HOSTS` set its address and names.
+
+Once it's up, this takes a shift all the way to a host's balance:
+
+    send() { curl -s -X "$2" "127.0.0.1:8080$3" -H "Authorization: Bearer $1" ${4:+--json "$4"}; echo; }
+    admin() { send "$ADMIN_TOKEN" "$@"; }
+    today=$(date -u +%F)
+
+    admin POST /hosts '{"name": "Food Bank"}'
+    admin POST /employers '{"name": "Acme"}'
+    admin PUT /employers/1/terms/2020 '{"block_minutes": 600, "per_block": 250, "yearly_cap": 500,
+      "deadline_days": 90, "deadline_from": "shift"}'
+    admin POST /accounts '{"name": "Ann", "role": "volunteer"}'
+    admin POST /accounts '{"name": "Hal", "role": "host", "host_id": 1}'
+    ann=$(admin POST /accounts/2/token | cut -d'"' -f4)
+    hal=$(admin POST /accounts/3/token | cut -d'"' -f4)
+
+    send "$ann" POST /volunteers/2/employments '{"employer_id": 1, "employee_number": "E7", "first_day": "2020-01-01"}'
+    send "$ann" POST /shifts '{"host_id": 1, "day": "'$today'", "start": "08:00", "minutes": 720}'
+    send "$hal" POST /shifts/1/approve
+
+    admin POST /claims/gather  # claims 250.00, and leaves 120 minutes
+    admin GET '/prospects/just-short?within_minutes=480'
+    admin POST /payments '{"employer_id": 1, "reference": "ACH-1", "received_on": "'$today'", "amount": 242.50}'
+    admin POST /payments/1/match '{"fee": 7.50, "lines": [{"employee_number": "E7", "paid": 250}]}'
+    send "$hal" GET /balances  # 242.50 is due
+
+## Routes
+Callers send a bearer token. A list is `{"items", "next"}`, and takes `limit` and `after`. A write
+may have an `Idempotency-Key` header, so that a retry gets the first reply. Gathering and making a
+token ignore it. `GET /healthz` needs no token.
+
+| Anyone signed in, for the records that they may see | |
+|-|-|
+| `GET /me`, `/accounts`, `/accounts/:id`, `/hosts`, `/employers`, `/employers/:id/terms` | |
+| `GET /shifts` | Filters: `status`, `volunteer_id`, `host_id` |
+| `GET /claims` | `?status=unpaid` is what employers still owe. Also `volunteer_id`, `employer_id` |
+| `GET /claims/:id` | All that's needed to file it |
+| `GET /prospects` | Spare hours, their next deadline, and what could be claimed today. Filters: `volunteer_id`, `employer_id` |
+| `GET /prospects/just-short` | Those `within_minutes` (180 by default) of another grant |
+| `GET /balances`, `/payouts` | What each host awaits, is due and has been sent |
+
+| Volunteers and hosts | |
+|-|-|
+| `GET`, `POST /volunteers/:id/employments`; `PUT`, `DELETE /employments/:id` | The volunteer, or a coordinator. A past job has a `last_day` |
+| `POST /shifts`; `DELETE /shifts/:id` | The volunteer |
+| `POST /shifts/:id/approve`, `/shifts/:id/reject` | The shift's host |
+
+| Coordinators | |
+|-|-|
+| `POST /hosts`, `/employers`, `/accounts`; `POST`, `DELETE /accounts/:id/token` | A role is `volunteer`, `host` or `coordinator` |
+| `PUT`, `DELETE /employers/:id/terms/:from_year` | `deadline_from` is `shift` or `year_end` |
+| `POST /claims/gather` | Claims every full block. Filters: `volunteer_id`, `employer_id` |
+| `POST /claims/:id/withdraw` | Frees its hours |
+| `PUT`, `DELETE /shifts/:id/set-aside` | Keeps a shift out of new claims, or lets it back |
+| `GET`, `POST /payments`; `DELETE /payments/:id` | Filters: `is_matched`, `employer_id` |
+| `GET`, `POST`, `DELETE /payments/:id/match` | See below |
+| `POST /payouts`; `DELETE /payouts/:id` | `{"host_id", "reference", "amount"}` |
+
+Each line of a match has a `claim_id` or an `employee_number`. It has what was `paid`, a `refusal`
+that gives the reason for not paying the rest, or both. The lines, less the `fee`, plus any
+`unrelated` money, have to equal the payment. If an employer refuses claims and sends nothing, record
+a payment of 0. A claim is `unpaid` until it's `paid`, `short_paid`, `refused` or `withdrawn`.
+
+## What's proved, checked and tested
+**Proved,** for every input to the functions that do the arithmetic:
+- Given a volunteer's spare hours and what's already claimed, a new claim takes only spare minutes,
+  and none past their deadline. It takes whole blocks, asks one grant for each, and takes no year
+  over its cap.
+- If those hours are all from one year, it takes every block that the cap has room for. If they span
+  years, and each year's cap has room for all of them, it leaves less than a block.
+- A remittance line never takes a claim past what it asked, and never marks a claim that has brought
+  in money as refused.
+- Sharing out a payment or a fee loses no cent. Each share is within a cent of its proportion, and is
+  no more than the part that it's a share of.
+
+Finding the hours and amounts that those functions are given, and saving their answers, is only
+tested.
+
+**Checked by the database** at every commit, whichever route or copy of the server writes:
+- Live claims have no more of a shift than its host approved, and go to that day's employer.
+- A volunteer's live claims are within each year's cap.
+- A volunteer's shifts don't overlap, unless they're rejected, and nor do their employments.
+- Claims and payments agree with their lines, and the hosts' credits add up to a matched payment,
+  less its unrelated money. No payout is more than its host is then due.
+
+**Only tested:** who may see and do what, who is just short, which claim an employee number means,
+undoing a match, the balances, races, retries, and that no grant is missed when hours span years near
+a cap. The whole service is also compared with a model that follows each hour. slow/largest.sh runs
+10,000 volunteers through it: on four cores, gathering takes about 40 s, and matching about 10 s.
