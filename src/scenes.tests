@@ -106,6 +106,13 @@ pub fn work(who: Person, site: Site, day: Str, minutes: Int) -> Int {
 
 pub fn gather() -> Reply { coordinator().post("/claims/gather", "") }
 
+// Shows these fields of each item of a list in the reply, with spaces between and no quotes.
+pub fn rows(reply: Reply, list: Str, fields: [Str]) -> List<Text> {
+  List.filled_by(reply.int_at("{list}.size"), i => {
+    fields.map(field => reply.json_at("{list}.{i}.{field}").replace("\"", "")).join(" ")
+  })
+}
+
 pub fn receive(employer_id: Int, reference: Str, amount: Money) -> Reply {
   body = json.object().put("employer_id", employer_id).put("reference", reference)
   coordinator()
