@@ -1,61 +1,189 @@
-// Compares the server with a plain model, which follows each hour by itself. Three hours earn 30,
-// so an hour is worth 10, and the cap of 70 has room for seven hours of a year.
+// Compares the server with a plain model, which follows each hour by itself. An hour is worth 10
+// under any terms, so a cap never splits one. At first a block is three hours, and the cap is
+// seven.
 import keys { KeyChecks }
+import time { Date, Year }
 import server/scenarios { kill, start, wait }
-import ./money { Money }
+import ./money { Amount, Money }
 import ./scenes { Person, Site, coordinator }
-import ./terms { Terms }
+import ./terms { DeadlineDays, DeadlineFrom, Terms }
 
 with scenarios
 with Keys, KeyChecks = scenes.test_keys()
+
+const first_terms = Terms {
+  ..scenes.usual_terms,
+  block_minutes: 180,
+  per_block: 30,
+  yearly_cap: 70,
+}
 
 // Ann moves from employer 1 to employer 2 on February 1. Bo stays with employer 1.
 type Who = ann | bo
 type Where = pantry | shelter
 
-// `age` is in days before the scene begins, and a deadline is 90 days after the shift.
-table When       | text: Str    | year: Int | age: Int {
-  early_december | "2026-12-01" | 2026      | 90
-  late_december  | "2026-12-31" | 2026      | 60
-  january        | "2027-01-31" | 2027      | 29
-  february       | "2027-02-01" | 2027      | 28
+table When       | text: Str {
+  long_ago       | "2025-12-31"
+  early_december | "2026-12-01"
+  late_december  | "2026-12-31"
+  january        | "2027-01-31"
+  february       | "2027-02-01"
+}
+
+// New terms are employer 1's, and are like those in force for their year but for one change.
+type TermsYear = Year where 2025 <= it <= 2028
+type Change = nothing | cap(Cap) | deadline(Deadline) | block(BlockHours)
+type BlockHours = Int where 2 <= it <= 4
+
+table Cap | amount: Amount {
+  ended   | 0
+  low     | 20
+  high    | 200
+}
+
+table Deadline | days: DeadlineDays | from: DeadlineFrom {
+  short        | 28                 | :shift
+  long         | 500                | :shift
+  spring       | 70                 | :year_end
 }
 
 type Length = Int where 1 <= it <= 8
 type Pick = Int where 0 <= it <= 2
 type Answer = pay | refuse | withdraw
-type Action = work(Who, Where, When, Length) | gather | answer(Pick, Answer) | wait_a_month
+
+type Action =
+  | work(Who, Where, When, Length)
+  | gather
+  | answer(Pick, Answer)
+  | wait_a_month
+  | enter_terms(TermsYear, Change)
+
 type Actions = List<Action> where it.size <= 20
 
-data Hour { who: Who, host: Where, day: When, claim_at: Int? = none }
-data ModelClaim { who: Who, employer_id: Int, hours: Int, status: Text }
-data Model { hours: List<Hour> = [], claims: List<ModelClaim> = [], days_passed: Int = 0 }
+data Hour { who: Who, host: Where, day: Date, claim_at: Int? = none }
+data ModelClaim { who: Who, employer_id: Int, hours: Int, file_by: Date, status: Text }
 
-fn Hour.employer_id(self) -> Int {
-  if @who == :ann and @day == :february { 2 } else { 1 }
+data Model {
+  hours: List<Hour> = [],  // Oldest first.
+  claims: List<ModelClaim> = [],
+  new_terms: Map<Int, Terms> = Map(),
+  today: Date = Date { year: 2027, month: 3, day: 1 },
 }
 
-fn Model.gather_for(edit self, who: Who, employer_id: Int) {
-  var chosen = List<Int>()
-  for day in When.all {
-    for at, hour in @hours {
-      if hour.day != day or hour.who != who or hour.employer_id() != employer_id { continue }
-      if hour.claim_at is not none or day.age + @days_passed > 90 { continue }
-      used = @hours.count(other => {
-        other.claim_at is not none
-          and other.who == who
-          and other.employer_id() == employer_id
-          and other.day.year == day.year
-      })
+fn When.date(self) -> Date { Date.parse(@text) else panic("that's a date") }
+fn days_after(day: Date, days: Int) -> Date { Date.from_day_number(day.day_number() + days) }
 
-      if used + chosen.count(other => @hours[other].day.year == day.year) < 7 { chosen.push(at) }
-    }
+fn Hour.employer_id(self) -> Int {
+  if @who == :ann and @day >= When.february.date() { 2 } else { 1 }
+}
+
+fn Model.terms_in(self, year: Year) -> Terms {
+  for from_year in reverse 2025..=year {
+    if @new_terms.get(from_year) is some(found) { return found }
   }
 
-  chosen.truncate(chosen.size / 3 * 3)
-  if chosen.is_empty() { return }
-  for at in chosen { @hours[at].claim_at = @claims.size }
-  @claims.push(ModelClaim { who, employer_id, hours: chosen.size, status: "unpaid" })
+  first_terms
+}
+
+fn Model.terms_of(self, hour: Hour) -> Terms {
+  if hour.employer_id() == 1 { @terms_in(hour.day.year) } else { first_terms }
+}
+
+fn Model.deadline(self, hour: Hour) -> Date {
+  own = @terms_of(hour)
+  year_end = Date { year: hour.day.year, month: 12, day: 31 }
+  days_after(if own.deadline_from == :shift { hour.day } else { year_end }, own.deadline_days)
+}
+
+fn Model.earliest_deadline(self, hours: [Int]) -> Date {
+  hours.map(at => @deadline(@hours[at])).min() else panic("there are hours")
+}
+
+// Hours of one kind make blocks together.
+data Kind { who: Who, employer_id: Int, block_hours: Int }
+
+fn Model.kind_of(self, hour: Hour) -> Kind {
+  block_hours = @terms_of(hour).block_minutes / 60
+  Kind { who: hour.who, employer_id: hour.employer_id(), block_hours }
+}
+
+// Says whether the cap that covers this hour has room for the live claims, and `more` hours.
+fn Model.has_room(self, hour: Hour, more: Int) -> Bool {
+  used = @hours.count(other => {
+    other.claim_at is not none
+      and other.who == hour.who
+      and other.employer_id() == hour.employer_id()
+      and other.day.year == hour.day.year
+  })
+
+  Money.units((used + more) * 1000) <= @terms_of(hour).yearly_cap
+}
+
+fn Model.is_spare(self, hour: Hour) -> Bool { hour.claim_at is none and @today <= @deadline(hour) }
+
+fn Model.spare_kinds(self) -> List<Kind> {
+  kinds = @hours.filter(hour => @is_spare(hour)).map(hour => @kind_of(hour))
+  Set.of(kinds).keys().sorted_by(kind => Int(kind.who))
+}
+
+fn Model.spare(self, kind: Kind) -> List<Int> {
+  List
+    .filled_by(@hours.size, at => at)
+    .filter(at => @is_spare(@hours[at]) and @kind_of(@hours[at]) == kind)
+}
+
+fn Model.claimable(self, kind: Kind) -> List<Int> {
+  var chosen = List<Int>()
+  for at in @spare(kind) {
+    ahead = chosen.count(other => @hours[other].day.year == @hours[at].day.year)
+    if @has_room(@hours[at], ahead + 1) { chosen.push(at) }
+  }
+
+  chosen.truncate(chosen.size / kind.block_hours * kind.block_hours)
+  chosen
+}
+
+// Works one hour after another today, until a leftover hour can be claimed.
+fn Model.next_grant(self, kind: Kind) -> Text? {
+  before = @claimable(kind)
+  var busier = copy self
+  for worked in 1..kind.block_hours {
+    busier.hours.push(Hour { who: kind.who, host: :pantry, day: @today })
+    used = busier.claimable(kind).filter(at => at < @hours.size and not before.has(at))
+    if not used.is_empty() { return "{worked * 60} {@earliest_deadline(used)}" }
+  }
+
+  none
+}
+
+fn Model.gather(edit self) {
+  for kind in @spare_kinds() {
+    chosen = @claimable(kind)
+    if chosen.is_empty() { continue }
+    for at in chosen { @hours[at].claim_at = @claims.size }
+    @claims.push(ModelClaim {
+      who: kind.who,
+      employer_id: kind.employer_id,
+      hours: chosen.size,
+      file_by: @earliest_deadline(chosen),
+      status: "unpaid",
+    })
+  }
+}
+
+fn Model.is_within_caps(self) -> Bool { @hours.all(hour => @has_room(hour, 0)) }
+
+fn Change.applied_to(self, before: Terms) -> Terms {
+  match self {
+    :nothing => before
+    :cap(cap) => Terms { ..before, yearly_cap: cap.amount }
+    :deadline(due) => Terms { ..before, deadline_days: due.days, deadline_from: due.from }
+    :block(hours) => Terms {
+      ..before,
+      block_minutes: hours * 60,
+      per_block: Money.units(hours * 1000),
+    }
+  }
 }
 
 fn Model.answer(edit self, at: Int, answer: Answer) {
@@ -92,19 +220,18 @@ fn send_answer(at: Int, made: ModelClaim, answer: Answer) -> Int {
 fn take_action(edit model: Model, action: Action, people: [Person], sites: [Site]) {
   match action {
     :work(who, host, day, length) => {
-      begins = model.hours.count(hour => hour.who == who and hour.day == day)
+      begins = model.hours.count(hour => hour.who == who and hour.day == day.date())
       site = sites[Int(host)]
       logged = scenes.log(people[Int(who)], site, day.text, length * 60, "{begins.zero_pad(2)}:00")
       expect logged.status() == if begins + length <= 24 { 201 } else { 400 }
       if logged.status() != 201 { return }
       _ = site.client.post("/shifts/{logged.int_at("id")}/approve", "")
-      model.hours.grow_by(length, Hour { who, host, day })
+      model.hours.grow_by(length, Hour { who, host, day: day.date() })
+      model.hours.sort_by(hour => hour.day)
     }
     :gather => {
       _ = scenes.gather()
-      for (who, employer_id) in [(Who.ann, 1), (:ann, 2), (:bo, 1)] {
-        model.gather_for(who, employer_id)
-      }
+      model.gather()
     }
     :answer(pick, answer) => {
       unpaid = List
@@ -119,7 +246,15 @@ fn take_action(edit model: Model, action: Action, people: [Person], sites: [Site
       kill()
       wait(24h * 30)
       start([])
-      model.days_passed += 30
+      model.today = days_after(model.today, 30)
+    }
+    :enter_terms(year, change) => {
+      entered = change.applied_to(model.terms_in(year))
+      var changed = model
+      changed.new_terms[year] = entered
+      status = scenes.set_terms(1, year, entered).status()
+      expect status == if changed.is_within_caps() { 204 } else { 409 }
+      if status == 204 { model = changed }
     }
   }
 }
@@ -131,6 +266,7 @@ fn expect_same(model: Model, people: [Person], sites: [Site]) {
     expect listed.int_at("items.{at}.volunteer_id") == people[Int(made.who)].id
     expect listed.int_at("items.{at}.employer_id") == made.employer_id
     expect listed.json_at("items.{at}.amount") == "{made.hours * 10}.00"
+    expect listed.text_at("items.{at}.file_by") == "{made.file_by}"
     expect listed.text_at("items.{at}.status") == made.status
   }
 
@@ -140,10 +276,25 @@ fn expect_same(model: Model, people: [Person], sites: [Site]) {
   }
 }
 
+fn expect_same_prospects(model: Model) {
+  kinds = model.spare_kinds()
+  fields = ["volunteer_name", "employer_id", "spare_minutes", "next_deadline", "claimable"]
+  expect scenes.rows(coordinator().get("/prospects"), "items", fields) == kinds.map(kind => {
+    spare = model.spare(kind)
+    deadline = model.earliest_deadline(spare)
+    claimable = model.claimable(kind).size * 10
+    "{kind.who.name} {kind.employer_id} {spare.size * 60} {deadline} {claimable}.00"
+  })
+
+  short = coordinator().get("/prospects/just-short?within_minutes=360")
+  expect scenes.rows(short, "items", [
+    "volunteer_name", "next_grant.minutes_short", "next_grant.by",
+  ]) == kinds.filter_map(kind => model.next_grant(kind).map(next => "{kind.who.name} {next}"))
+}
+
 fn compare(actions: [Action]) {
   scenes.with_server(() => {
-    small = Terms { ..scenes.usual_terms, block_minutes: 180, per_block: 30, yearly_cap: 70 }
-    for name in ["Acme", "Bolt"] { _ = scenes.add_employer(name, small) }
+    for name in ["Acme", "Bolt"] { _ = scenes.add_employer(name, first_terms) }
     people = [scenes.add_volunteer("ann"), scenes.add_employee("bo", 1)]
     _ = scenes.employ(people[0], 1, "2020-01-01", "2027-01-31")
     _ = scenes.employ(people[0], 2, "2027-02-01")
@@ -151,6 +302,7 @@ fn compare(actions: [Action]) {
 
     var model = Model {}
     for action in actions {
+      if action is :gather { expect_same_prospects(model) }
       take_action(edit model, action, people, sites)
       if action is :gather | :answer(_, _) { expect_same(model, people, sites) }
     }
@@ -182,6 +334,43 @@ test "the server agrees with the model across a new year, a new employer and a c
     :work(:ann, :pantry, :late_december, 8),
     :gather,
     :answer(1, :refuse),
+    :gather,
+  ])
+}
+
+type Changes = List<(TermsYear, Change)> where it.size <= 6
+
+// Bo has hours in each of three years, so that every change of terms falls among them.
+fn compare_under(changes: Changes, lengths: [Length; 5]) {
+  var actions: List<Action> = [:enter_terms(2025, :deadline(:long))]
+  for (year, change) in changes { actions.push(:enter_terms(year, change)) }
+  work = When.all.map(day => Action.work(:bo, :pantry, day, lengths[Int(day)]))
+  compare(actions + work + [:gather] + work + [:gather, :answer(0, :refuse), :gather])
+}
+
+test "the server agrees with the model however an employer's terms change" (
+  changes: Changes,
+  lengths: [Length; 5],
+) {
+  set_time_limit(5m)
+  compare_under(changes, lengths)
+}
+
+test "hours make blocks together across a year of other terms" {
+  between = each(Change.block(4), :cap(:ended), :deadline(:short))
+  compare_under([(2027, :cap(:high)), (2026, between), (2028, :block(2))], [2, 1, 1, 1, 2])
+}
+
+test "corrected terms leave the claims that were made as they are" {
+  compare([
+    :enter_terms(2027, :cap(:high)),
+    :work(:bo, :pantry, :late_december, 2),
+    :work(:bo, :shelter, :january, 3),
+    :gather,
+    :enter_terms(2027, :cap(:ended)),
+    :enter_terms(2027, :block(2)),
+    :gather,
+    :answer(0, :withdraw),
     :gather,
   ])
 }
