@@ -14,17 +14,22 @@ SPEC.md leaves these open. Each says what the service does until the owner decid
 5. **What happens to the hours of a refused line?** They, and their part of the cap, can be claimed
    again until their deadline. A coordinator sets aside any shift that shouldn't be.
 6. **Who bears an employer's fee?** The hosts, in proportion to what the payment brought each.
+7. **Does work that's still to be done count toward a next grant's `by`?** No. It's the earliest
+   deadline of the leftovers that the grant would use, since a new shift is open on its own day.
 
 ## Rules that must always hold
 1. No hour is claimed twice: it supports at most one live claim.
 2. A claim only has hours that their host approved, and goes to the employer that I had on the day
    that I worked them.
-3. My live claims never exceed an employer's yearly cap, however many hosts I help.
+3. My live claims never exceed an employer's cap for the year in which I worked the hours, however
+   many hosts I help.
 4. Hours left over from a full block aren't lost before their deadline, and no hour is claimed
-   after it.
+   after it. Each hour has the deadline of its own year's terms.
 5. Every cent of a matched payment is accounted for. No claim is paid more than it asked, and no
    payout is more than its host is then due.
 6. Volunteers see only their own records, and hosts only their own shifts and money.
+7. Entering terms with the same block and grant costs me no leftover hours, except as their own cap
+   or deadline requires.
 
 ## Other rules
 - Two hosts, or two employers, can't have names that differ only in case or outer spaces.
@@ -40,8 +45,7 @@ SPEC.md leaves these open. Each says what the service does until the owner decid
 - A host sees the names of those who have logged a shift with it, but not who employs them.
 - Claims are made when a coordinator gathers them, oldest hours first. The service sends nothing to
   an employer: the coordinator files each claim by its `file_by`.
-- Hours under different terms don't make a block together. Corrected terms don't change a claim
-  that has been made.
+- Corrected terms don't change a claim that has been made.
 - A gathering that stops partway keeps the claims that it made. Its reply is never repeated, so
   after a failure, gather again and list the unpaid claims.
 - A list of prospects finishes its batch of volunteers, so a page can be longer than `limit`.

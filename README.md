@@ -72,6 +72,15 @@ token ignore it. `GET /healthz` needs no token.
 | `GET`, `POST`, `DELETE /payments/:id/match` | See below |
 | `POST /payouts`; `DELETE /payouts/:id` | `{"host_id", "reference", "amount"}` |
 
+A volunteer's hours with one employer make blocks together whenever their terms have the same
+`block_minutes` and `per_block`, whatever terms came between. They're one entry in prospects, and
+count toward being just short if a shift today would join them. Each hour keeps the cap and the
+deadline of the year in which it was worked. So `file_by`, `next_deadline` and a next grant's `by`
+are each the earliest deadline among their hours, which need not be the oldest hour's.
+
+**A limit:** if `block_minutes` or `per_block` differs, nothing says what a mixed block is worth, so
+those hours stay apart. Changing either for a new year can leave the old year's leftovers unclaimed.
+
 Each line of a match has a `claim_id` or an `employee_number`. It has what was `paid`, a `refusal`
 that gives the reason for not paying the rest, or both. The lines, less the `fee`, plus any
 `unrelated` money, have to equal the payment. If an employer refuses claims and sends nothing, record
@@ -90,7 +99,8 @@ a payment of 0. A claim is `unpaid` until it's `paid`, `short_paid`, `refused` o
   no more than the part that it's a share of.
 
 Finding the hours and amounts that those functions are given, and saving their answers, is only
-tested.
+tested. That includes which hours make blocks together, which year's cap and deadline each has, and
+which deadline is shown.
 
 **Checked by the database** at every commit, whichever route or copy of the server writes:
 - Live claims have no more of a shift than its host approved, and go to that day's employer.

@@ -1,21 +1,24 @@
 // Ten hours earn 250, twice a year at most, if they're claimed within 90 days.
-const usual = Terms {
-  block_minutes: 600,
-  per_block: 250,
-  yearly_cap: 500,
-  deadline_days: 90,
-  deadline_from: :shift,
+const usual = Offer { block_minutes: 600, per_block: 250, caps: caps_of(500, 500) }
+
+fn caps_of(last: Amount, current: Amount) -> Map<Year, Amount> {
+  Map.of_pairs([(2026, last), (2027, current)])
 }
 
 fn date(text: Str) -> Date { Date.parse(text) else panic("that's a date") }
 
+fn worked(day: Str, minutes: Size) -> Spare {
+  deadline = Date.from_day_number(date(day).day_number() + 90)
+  Spare { shift_id: 0, day: date(day), deadline, minutes }
+}
+
 fn spare_of(shifts: [(Str, Size)]) -> List<Spare> {
-  shifts.map(((day, minutes)) => Spare { shift_id: 0, day: date(day), minutes })
+  shifts.map(((day, minutes)) => worked(day, minutes))
 }
 
 // Shows what's taken from each shift on 2027-03-01, as "minutes=amount".
-fn taken(terms: Terms, shifts: [(Str, Size)], claimed: Claimed = Map()) -> Text {
-  lines = whole_blocks(terms, date("2027-03-01"), spare_of(shifts), claimed)
+fn taken(offer: Offer, shifts: [(Str, Size)], claimed: Claimed = Map()) -> Text {
+  lines = whole_blocks(offer, date("2027-03-01"), spare_of(shifts), claimed)
   lines.map(line => "{line.minutes}={line.amount}").join(" ")
 }
 
@@ -37,7 +40,7 @@ test "a block that the cap has no room for isn't claimed" {
   expect taken(usual, day, Map.of_pairs([(2027, 250)])) == "600=250.00"
   expect taken(usual, day, Map.of_pairs([(2027, 250.01)])) == "0=0.00"
   expect taken(usual, day, Map.of_pairs([(2027, 900)])) == "0=0.00"
-  expect taken(Terms { ..usual, yearly_cap: 0 }, day) == "0=0.00"
+  expect taken(Offer { ..usual, caps: caps_of(500, 0) }, day) == "0=0.00"
 }
 
 test "December's leftovers join January's hours, unless December's year is at its cap" {
@@ -65,24 +68,25 @@ test "over two years, it claims as many blocks as the caps allow" (
   current: SmallYear,
   block: Small,
   grant_cents: Small,
+  last_cap: Small,
   cap: Small,
 ) {
-  terms = Terms {
-    ..usual,
+  offer = Offer {
     block_minutes: block,
     per_block: Money.units(grant_cents),
-    yearly_cap: Money.units(cap * 3),
+    caps: caps_of(Money.units(last_cap * 3), Money.units(cap * 3)),
   }
 
-  spare = last.shifts.map(minutes => Spare { shift_id: 0, day: date("2026-12-31"), minutes })
-    + current.shifts.map(minutes => Spare { shift_id: 0, day: date("2027-01-01"), minutes })
+  spare = last.shifts.map(minutes => worked("2026-12-31", minutes))
+    + current.shifts.map(minutes => worked("2027-01-01", minutes))
   claimed: Claimed = Map.of_pairs([
     (2026, Money.units(last.claimed_cents)),
     (2027, Money.units(current.claimed_cents)),
   ])
 
-  usable = [last, current].sum(year => usable_minutes(year, block, grant_cents, cap * 3))
-  lines = whole_blocks(terms, date("2027-03-01"), spare, claimed)
+  usable = usable_minutes(last, block, grant_cents, last_cap * 3)
+    + usable_minutes(current, block, grant_cents, cap * 3)
+  lines = whole_blocks(offer, date("2027-03-01"), spare, claimed)
   expect lines.sum(line => line.minutes) == usable / block * block
 }
 
@@ -90,30 +94,26 @@ test "a shortfall is the least work that earns another grant" (
   shifts: List<(Bool, Small)>,
   block: Small,
   grant_cents: Small,
+  last_cap: Small,
   cap: Small,
 ) {
-  terms = Terms {
-    ..usual,
+  offer = Offer {
     block_minutes: block,
     per_block: Money.units(grant_cents),
-    yearly_cap: Money.units(cap * 3),
+    caps: caps_of(Money.units(last_cap * 3), Money.units(cap * 3)),
   }
 
   today = date("2027-03-01")
   spare = shifts.sorted().map(((is_this_year, minutes)) => {
-    Spare {
-      shift_id: 0,
-      day: date(if is_this_year { "2027-01-01" } else { "2026-12-31" }),
-      minutes,
-    }
+    worked(if is_this_year { "2027-01-01" } else { "2026-12-31" }, minutes)
   })
 
   // What's claimed after each amount of extra work, from none up to a minute short of a block.
   earned = List.filled_by(block, minutes => {
-    more = spare + [Spare { shift_id: 0, day: today, minutes }]
-    whole_blocks(terms, today, more, Map()).sum(line => line.amount)
+    more = spare + [worked("{today}", minutes)]
+    whole_blocks(offer, today, more, Map()).sum(line => line.amount)
   })
 
-  expect shortfall(terms, today, spare, Map())?.minutes_short
+  expect shortfall(offer, today, spare, Map())?.minutes_short
     == earned.find_where(amount => amount > earned[0])
 }

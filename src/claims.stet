@@ -72,8 +72,7 @@ data NewLine is Row { claim_id: Id<Claims>, shift_id: Int, minutes: Int, amount:
 // Returns none if the pool has no full block to claim.
 fn make_claim(coordinator: Coordinator, edit tx: Tx, pool: Pool, today: Date) -> Claim? {
   (program, lines) = (pool.program, pool.lines(today))
-  oldest = try lines.first()
-  file_by = program.terms.deadline(oldest.day)
+  file_by = try lines.map(line => line.deadline).min()
   made = row.required(tx.execute_one<Claim>("""
     insert into {access.all_claims(coordinator)}
       (volunteer_id, employer_id, made_on, file_by, minutes, amount)

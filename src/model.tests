@@ -1,6 +1,5 @@
 // Compares the server with a plain model, which follows each hour by itself. An hour is worth 10
-// under any terms, so a cap never splits one. At first a block is three hours, and the cap is
-// seven.
+// under any terms, so a cap never splits one. At first a block is three hours, and a cap seven.
 import keys { KeyChecks }
 import time { Date, Year }
 import server/scenarios { kill, start, wait }
@@ -357,7 +356,7 @@ test "the server agrees with the model however an employer's terms change" (
 }
 
 test "hours make blocks together across a year of other terms" {
-  between = each(Change.block(4), :cap(:ended), :deadline(:short))
+  between = each(Change.block(4), :cap(:ended), :deadline(:short), :nothing)
   compare_under([(2027, :cap(:high)), (2026, between), (2028, :block(2))], [2, 1, 1, 1, 2])
 }
 

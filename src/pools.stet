@@ -5,26 +5,29 @@ import server/db { Page, PageRequest, Tx }
 import server/http
 import server/row_ids { Id }
 import ./access { Accounts, Employers, User }
-import ./blocks { Claimed, Line, Spare }
-import ./money { Money }
+import ./blocks { Claimed, Line, Offer, Spare }
+import ./money { Amount, Money }
 import ./terms { Terms }
 
-// Hours can make a block together if they have the same volunteer, employer and terms.
+// One volunteer's place in one employer's giving program.
 pub data Program is Row {
   volunteer_id: Id<Accounts>,
   volunteer_name: Text,
   employer_id: Id<Employers>,
-  from_year: Year,
-  terms: Terms,
-  is_current: Bool,  // A shift today would fall under it.
 }
 
-// `spare` is oldest first, and has only hours whose deadline hasn't passed.
-pub data Pool { program: Program, spare: List<Spare>, claimed: Claimed }
+// Hours can make a block together if they have the same volunteer, employer, block and grant.
+pub data Pool {
+  program: Program,
+  offer: Offer,
+  is_current: Bool,    // A shift today would join it.
+  spare: List<Spare>,  // Oldest first, and only hours whose deadline hasn't passed.
+  claimed: Claimed,
+}
 
 // Returns the lines of the claim that the pool can support today, or none if it has no full block.
 pub fn Pool.lines(self, today: Date) -> List<Line> {
-  blocks.whole_blocks(@program.terms, today, @spare, @claimed).filter(line => line.minutes > 0)
+  blocks.whole_blocks(@offer, today, @spare, @claimed).filter(line => line.minutes > 0)
 }
 
 pub data Filter is http.Query { volunteer_id: Id<Accounts>?, employer_id: Id<Employers>? }
@@ -47,7 +50,14 @@ pub fn of_volunteers(
   Page { items, next: page.next }
 }
 
-data SpareRow is Row { program: Program, shift_id: Int, day: Date, minutes: Size }
+data SpareRow is Row {
+  program: Program,
+  terms: Terms,          // Those of the shift's year.
+  current_cap: Amount?,  // This year's, if a shift today would make a block with this one.
+  shift_id: Int,
+  day: Date,
+  minutes: Size,
+}
 
 data ClaimedRow is Row {
   volunteer_id: Id<Accounts>,
@@ -69,17 +79,20 @@ fn load(
   // The test of `day` only skips old shifts cheaply. `is_open` has the exact deadline.
   rows = tx.all<SpareRow>("""
     select shift.volunteer_id, account.name as volunteer_name, employment.employer_id,
-      terms.from_year, terms.block_minutes, terms.per_block, terms.yearly_cap,
+      terms.block_minutes, terms.per_block, terms.yearly_cap,
       terms.deadline_days, terms.deadline_from,
-      exists (
+      case when exists (
         select 1 from {employments} job
         where job.volunteer_id = shift.volunteer_id and job.employer_id = terms.employer_id
           and {today} between job.first_day and coalesce(job.last_day, 'infinity')
-      ) and not exists (
-        select 1 from {access.terms()} later
-        where later.employer_id = terms.employer_id
-          and later.from_year > terms.from_year and later.from_year <= {today.year}
-      ) as is_current,
+      ) then (
+        select case
+          when latest.block_minutes = terms.block_minutes and latest.per_block = terms.per_block
+          then latest.yearly_cap end
+        from {access.terms()} latest
+        where latest.employer_id = terms.employer_id and latest.from_year <= {today.year}
+        order by latest.from_year desc limit 1
+      ) end as current_cap,
       shift.id as shift_id, shift.day, shift.minutes - used.minutes as minutes
     from {access.shifts(user)}
     join {access.visible_accounts(user)} on account.id = shift.volunteer_id
@@ -101,21 +114,30 @@ fn load(
     """)
 
   claimed = load_claimed(user, edit tx, volunteer_ids)
-  var pools = Map<(Id<Accounts>, Id<Employers>, Year), Pool>()
+  var pools = Map<(Id<Accounts>, Id<Employers>, Int, Money), Pool>()
   for row in rows {
     program = row.program
-    if not program.terms.is_open(row.day, today) { continue }
+    if not row.terms.is_open(row.day, today) { continue }
     edit pool = pools.get_or_insert_by(
-      (program.volunteer_id, program.employer_id, program.from_year),
+      (program.volunteer_id, program.employer_id, row.terms.block_minutes, row.terms.per_block),
       () => {
         Pool {
           program,
+          offer: Offer {
+            block_minutes: row.terms.block_minutes,
+            per_block: row.terms.per_block,
+            caps: Map(),
+          },
+          is_current: row.current_cap is not none,
           spare: [],
           claimed: claimed.get((program.volunteer_id, program.employer_id)) else Map(),
         }
       },
     )
-    pool.spare.push(Spare { shift_id: row.shift_id, day: row.day, minutes: row.minutes })
+    pool.offer.caps[row.day.year] = row.terms.yearly_cap
+    if row.current_cap is some(cap) { pool.offer.caps[today.year] = cap }
+    deadline = row.terms.deadline(row.day)
+    pool.spare.push(Spare { shift_id: row.shift_id, day: row.day, deadline, minutes: row.minutes })
   }
 
   pools.values()

@@ -22,15 +22,15 @@ data Prospect is Json {
   volunteer_name: Text,
   employer_id: Id<Employers>,
   spare_minutes: Int,
-  next_deadline: Date,  // The last day for the oldest of those minutes.
+  next_deadline: Date,  // The earliest deadline of those minutes.
   claimable: Money,     // What gathering would ask for today.
   next_grant: Shortfall?,
 }
 
-// Nobody can add to a pool from a job that they've left, or whose terms have been replaced.
+// Nobody can add to a pool from a job that they've left, or whose block or grant has been replaced.
 fn next_grant(pool: Pool, today: Date) -> Shortfall? {
-  if not pool.program.is_current { return none }
-  blocks.shortfall(pool.program.terms, today, pool.spare, pool.claimed)
+  if not pool.is_current { return none }
+  blocks.shortfall(pool.offer, today, pool.spare, pool.claimed)
 }
 
 // Goes through the volunteers until it has a page's worth of pools that `keep` accepts. So a page
@@ -59,7 +59,7 @@ fn shown(page: Page<Pool>, today: Date) -> Page<Prospect> {
     volunteer_name: pool.program.volunteer_name,
     employer_id: pool.program.employer_id,
     spare_minutes: pool.spare.sum(shift => shift.minutes),
-    next_deadline: pool.program.terms.deadline(pool.spare[0].day),
+    next_deadline: pool.spare.map(shift => shift.deadline).min() else panic("no pool is empty"),
     claimable: pool.lines(today).sum(line => line.amount),
     next_grant: next_grant(pool, today),
   })
