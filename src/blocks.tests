@@ -49,6 +49,15 @@ test "December's leftovers join January's hours, unless December's year is at it
   expect taken(usual, shifts, Map.of_pairs([(2026, 500)])) == "0=0.00 600=250.00"
 }
 
+test "a year between two others can use all of its cap" {
+  offer = Offer { ..usual, caps: Map.of_pairs([(2025, 500), (2026, 250), (2027, 500)]) }
+  spare = spare_of([("2025-12-31", 200), ("2026-12-31", 600), ("2027-01-01", 400)])
+    .map(shift => Spare { ..shift, deadline: date("2027-12-31") })
+  lines = whole_blocks(offer, date("2027-03-01"), spare, Map())
+  expect lines.map(line => "{line.minutes}={line.amount}")
+    == ["200=83.33", "600=250.00", "400=166.67"]
+}
+
 type Small = Int where 1 <= it <= 30
 data SmallYear { shifts: List<Small>, claimed_cents: Small }
 
