@@ -59,42 +59,38 @@ test "a year between two others can use all of its cap" {
 }
 
 type Small = Int where 1 <= it <= 30
-data SmallYear { shifts: List<Small>, claimed_cents: Small }
+data SmallYear { shifts: List<Small>, claimed_cents: Small, cap_cents: SmallCap }
+type SmallCap = Int where 0 <= it <= 90
+type SmallYears = List<SmallYear> where 2 <= it.size <= 12
 
 // Counts up the minutes that both the shifts and the cap allow.
-fn usable_minutes(year: SmallYear, block: Small, grant_cents: Small, cap_cents: Int) -> Int {
+fn usable_minutes(year: SmallYear, block: Small, grant_cents: Small) -> Int {
   var minutes = 0
   while minutes < year.shifts.sum()
-      and (minutes + 1) * grant_cents <= (cap_cents - year.claimed_cents) * block {
+      and (minutes + 1) * grant_cents <= (year.cap_cents - year.claimed_cents) * block {
     minutes += 1
   }
 
   minutes
 }
 
-test "over two years, it claims as many blocks as the caps allow" (
-  last: SmallYear,
-  current: SmallYear,
+test "over several years, it claims as many blocks as their caps allow" (
+  years: SmallYears,
   block: Small,
   grant_cents: Small,
-  last_cap: Small,
-  cap: Small,
 ) {
-  offer = Offer {
-    block_minutes: block,
-    per_block: Money.units(grant_cents),
-    caps: caps_of(Money.units(last_cap * 3), Money.units(cap * 3)),
+  var offer = Offer { block_minutes: block, per_block: Money.units(grant_cents), caps: Map() }
+  var spare = List<Spare>(), claimed: Claimed = Map()
+  for at, year in years {
+    day = date("{2016 + at}-01-01")
+    offer.caps[day.year] = Money.units(year.cap_cents)
+    claimed[day.year] = Money.units(year.claimed_cents)
+    for minutes in year.shifts {
+      spare.push(Spare { shift_id: 0, day, deadline: date("2027-03-01"), minutes })
+    }
   }
 
-  spare = last.shifts.map(minutes => worked("2026-12-31", minutes))
-    + current.shifts.map(minutes => worked("2027-01-01", minutes))
-  claimed: Claimed = Map.of_pairs([
-    (2026, Money.units(last.claimed_cents)),
-    (2027, Money.units(current.claimed_cents)),
-  ])
-
-  usable = usable_minutes(last, block, grant_cents, last_cap * 3)
-    + usable_minutes(current, block, grant_cents, cap * 3)
+  usable = years.sum(year => usable_minutes(year, block, grant_cents))
   lines = whole_blocks(offer, date("2027-03-01"), spare, claimed)
   expect lines.sum(line => line.minutes) == usable / block * block
 }
