@@ -65,13 +65,15 @@ fn price(offer: Offer, before: Size, minutes: Size) -> Money {
   )
 }
 
-// Returns how many minutes after a claim's first `before` can be paid for with `budget`.
-fn affordable(offer: Offer, before: Size, budget: Money) -> Size {
+// Returns how many minutes `budget` can pay for, wherever in a claim they come.
+fn affordable(offer: Offer, budget: Money) -> Size {
   require budget >= 0
-  claim worth(offer, before + result) - worth(offer, before) <= budget.units
+  claim result == minutes_for(offer, budget.units)
+  claim every before: Size {
+    worth(offer, before + result) - worth(offer, before) <= budget.units
+  }
 
-  cents = price(offer, 0, before).units + budget.units
-  max(cents * offer.block_minutes / offer.per_block.units - before, 0)
+  budget.units * offer.block_minutes / offer.per_block.units
 }
 
 // Takes as much of each open shift in turn as its year's cap has room for.
@@ -98,6 +100,7 @@ fn under_cap(offer: Offer, today: Date, spare: [Spare], claimed: Claimed) -> Lis
   }
 
   var lines = List<Line>(), total: Size = 0, added = Map<Year, Money>()
+  var left: Size = 0  // How many more minutes the last shift's year has room for.
   for at, shift in spare {
     invariant total == minutes_of(lines)
     invariant every y: Year { cents_in(lines, y) <= worth(offer, total) }
@@ -118,6 +121,21 @@ fn under_cap(offer: Offer, today: Date, spare: [Spare], claimed: Claimed) -> Lis
       }
     }
 
+    invariant if at > 0 {
+      worth(offer, total + left) - worth(offer, total)
+        <= room(offer, claimed, spare[at - 1].day.year) - cents_in(lines, spare[at - 1].day.year)
+    }
+
+    invariant if at > 0 {
+      total + left >= minutes_for(offer, room(offer, claimed, spare[at - 1].day.year))
+    }
+
+    invariant every y: Year {
+      if at > 0 and spare.all(each => each.day.year == y) {
+        total + left == minutes_for(offer, room(offer, claimed, y))
+      }
+    }
+
     year = shift.day.year
     so_far = added.get(year) else 0
     budget = max((offer.caps.get(year) else 0) - (claimed.get(year) else 0), 0) - so_far
@@ -127,8 +145,17 @@ fn under_cap(offer: Offer, today: Date, spare: [Spare], claimed: Claimed) -> Lis
       total + open <= minutes_for(offer, room(offer, claimed, year))
     }
 
-    minutes = min(open, affordable(offer, total, budget))
+    // Asking again for each of a year's shifts would round down each time, and could lose a grant.
+    if at == 0 or spare[at - 1].day.year != year {
+      left = affordable(offer, budget)
+      proof spending_loses_no_minutes(offer, room(offer, claimed, year), so_far.units, total)
+    }
+
+    prove total + left >= minutes_for(offer, room(offer, claimed, year))
+    prove worth(offer, total + left) - worth(offer, total) <= budget.units
+    minutes = min(open, left)
     amount = price(offer, total, minutes)
+    prove amount <= budget by { more_is_worth_more(offer, total + minutes, total + left) }
     lines.push(Line {
       shift_id: shift.shift_id,
       day: shift.day,
@@ -139,9 +166,20 @@ fn under_cap(offer: Offer, today: Date, spare: [Spare], claimed: Claimed) -> Lis
 
     added[year] = so_far + amount
     total += minutes
+    left -= minutes
   }
 
   lines
+}
+
+proof fn spending_loses_no_minutes(offer: Offer, cents: Int, spent: Int, minutes: Int) {
+  require minutes >= 0 and spent <= cents and spent <= worth(offer, minutes)
+  claim minutes + minutes_for(offer, cents - spent) >= minutes_for(offer, cents)
+}
+
+proof fn more_is_worth_more(offer: Offer, fewer: Int, more: Int) {
+  require 0 <= fewer <= more
+  claim worth(offer, fewer) <= worth(offer, more)
 }
 
 // Returns a line for each of `spare`, which has no minutes if the claim doesn't use that shift.
