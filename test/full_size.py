@@ -122,12 +122,13 @@ def run():
 
 
 def run_one_busy_volunteer():
-    """Puts as many shifts in one claim as the other run had volunteers."""
+    """Puts as many shifts in one claim as the other run had volunteers, under yearly terms."""
     call("POST", "/employers", {"name": "Bolt"})
-    call("PUT", "/employers/2/terms/2000", {
-        "block_minutes": 1, "per_block": 100_000, "yearly_cap": 1_000_000_000,
-        "deadline_days": 3660, "deadline_from": "year_end",
-    })
+    for age in range(12):
+        call("PUT", f"/employers/2/terms/{time.gmtime().tm_year - age}", {
+            "block_minutes": 1, "per_block": 100_000, "yearly_cap": 1_000_000_000 - age,
+            "deadline_days": 3660, "deadline_from": "year_end",
+        })
     busy = call("POST", "/accounts", {"name": "busy", "role": "volunteer"})["id"]
     call("POST", f"/volunteers/{busy}/employments", {"employer_id": 2, "first_day": "2000-01-01"})
     sql(f"""
