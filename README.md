@@ -88,9 +88,9 @@ a payment of 0. A claim is `unpaid` until it's `paid`, `short_paid`, `refused` o
 
 ## What's proved, checked and tested
 **Proved,** for every input to the functions that do the arithmetic:
-- Given a volunteer's spare hours and what's already claimed, a new claim takes only spare minutes,
-  and none past their deadline. It takes whole blocks, asks one grant for each, and takes no year
-  over its cap.
+- Given a volunteer's spare hours and their deadlines, each year's cap and what's already claimed, a
+  new claim takes only spare minutes, and none past their own deadline. It takes whole blocks, asks
+  one grant for each, and takes no year over its own cap.
 - If those hours are all from one year, it takes every block that the cap has room for. If they span
   years, and each year's cap has room for all of them, it leaves less than a block.
 - A remittance line never takes a claim past what it asked, and never marks a claim that has brought
