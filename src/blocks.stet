@@ -31,8 +31,14 @@ spec fn worth(offer: Offer, minutes: Int) -> Int {
   minutes * offer.per_block.units / offer.block_minutes
 }
 
+// The most minutes that are worth no more than `cents`.
 spec fn minutes_for(offer: Offer, cents: Int) -> Int {
-  cents * offer.block_minutes / offer.per_block.units
+  ((cents + 1) * offer.block_minutes - 1) / offer.per_block.units
+}
+
+// A year with no room gives no minutes, even if they'd be priced at nothing.
+spec fn minutes_under(offer: Offer, cents: Int) -> Int {
+  if cents > 0 { minutes_for(offer, cents) } else { 0 }
 }
 
 spec fn open_minutes(today: Date, spare: [Spare]) -> Int {
@@ -42,7 +48,7 @@ spec fn open_minutes(today: Date, spare: [Spare]) -> Int {
 // No year's cap could get in the way, even if every open minute were in that year.
 spec fn is_far_from_cap(offer: Offer, today: Date, spare: [Spare], claimed: Claimed) -> Bool {
   every shift in spare {
-    open_minutes(today, spare) <= minutes_for(offer, room(offer, claimed, shift.day.year))
+    open_minutes(today, spare) <= minutes_under(offer, room(offer, claimed, shift.day.year))
   }
 }
 
@@ -65,15 +71,17 @@ fn price(offer: Offer, before: Size, minutes: Size) -> Money {
   )
 }
 
-// Returns how many minutes `budget` can pay for, wherever in a claim they come.
-fn affordable(offer: Offer, budget: Money) -> Size {
+// Returns how many minutes `budget` can pay for after a claim's first `before`. It goes by their
+// price, and not their exact worth, or a fraction of a cent could cost a minute and so a grant.
+fn affordable(offer: Offer, before: Size, budget: Money) -> Int {
   require budget >= 0
-  claim result == minutes_for(offer, budget.units)
-  claim every before: Size {
-    worth(offer, before + result) - worth(offer, before) <= budget.units
-  }
+  claim before + result == minutes_for(offer, worth(offer, before) + budget.units)
+  claim result >= 0
 
-  budget.units * offer.block_minutes / offer.per_block.units
+  per_block = offer.per_block.units
+  cents = before * per_block / offer.block_minutes + budget.units
+  proof minutes_for_is_exact(offer, before, cents)
+  ((cents + 1) * offer.block_minutes - 1) / per_block - before
 }
 
 // Takes as much of each open shift in turn as its year's cap has room for.
@@ -91,7 +99,7 @@ fn under_cap(offer: Offer, today: Date, spare: [Spare], claimed: Claimed) -> Lis
   claim every year: Year {
     if spare.all(shift => shift.day.year == year) {
       minutes_of(result)
-        == min(open_minutes(today, spare), minutes_for(offer, room(offer, claimed, year)))
+        == min(open_minutes(today, spare), minutes_under(offer, room(offer, claimed, year)))
     }
   }
 
@@ -100,7 +108,6 @@ fn under_cap(offer: Offer, today: Date, spare: [Spare], claimed: Claimed) -> Lis
   }
 
   var lines = List<Line>(), total: Size = 0, added = Map<Year, Money>()
-  var left: Size = 0  // How many more minutes the last shift's year has room for.
   for at, shift in spare {
     invariant total == minutes_of(lines)
     invariant every y: Year { cents_in(lines, y) <= worth(offer, total) }
@@ -117,45 +124,32 @@ fn under_cap(offer: Offer, today: Date, spare: [Spare], claimed: Claimed) -> Lis
       if spare.all(each => each.day.year == y) {
         cents_in(lines, y) == worth(offer, total)
           and total
-            == min(open_minutes(today, spare[..at]), minutes_for(offer, room(offer, claimed, y)))
-      }
-    }
-
-    invariant if at > 0 {
-      worth(offer, total + left) - worth(offer, total)
-        <= room(offer, claimed, spare[at - 1].day.year) - cents_in(lines, spare[at - 1].day.year)
-    }
-
-    invariant if at > 0 {
-      total + left >= minutes_for(offer, room(offer, claimed, spare[at - 1].day.year))
-    }
-
-    invariant every y: Year {
-      if at > 0 and spare.all(each => each.day.year == y) {
-        total + left == minutes_for(offer, room(offer, claimed, y))
+            == min(open_minutes(today, spare[..at]), minutes_under(offer, room(offer, claimed, y)))
       }
     }
 
     year = shift.day.year
     so_far = added.get(year) else 0
-    budget = max((offer.caps.get(year) else 0) - (claimed.get(year) else 0), 0) - so_far
-    open = if today <= shift.deadline { shift.minutes } else { 0 }
-    prove open_minutes(today, spare[..at]) + open <= open_minutes(today, spare)
-    prove if is_far_from_cap(offer, today, spare, claimed) {
-      total + open <= minutes_for(offer, room(offer, claimed, year))
+    unclaimed = max((offer.caps.get(year) else 0) - (claimed.get(year) else 0), 0)
+    counts = today <= shift.deadline and unclaimed > 0
+    minutes = if counts {
+      min(shift.minutes, affordable(offer, total, unclaimed - so_far))
+    } else {
+      0
     }
 
-    // Asking again for each of a year's shifts would round down each time, and could lose a grant.
-    if at == 0 or spare[at - 1].day.year != year {
-      left = affordable(offer, budget)
-      proof spending_loses_no_minutes(offer, room(offer, claimed, year), so_far.units, total)
-    }
-
-    prove total + left >= minutes_for(offer, room(offer, claimed, year))
-    prove worth(offer, total + left) - worth(offer, total) <= budget.units
-    minutes = min(open, left)
     amount = price(offer, total, minutes)
-    prove amount <= budget by { more_is_worth_more(offer, total + minutes, total + left) }
+    spec limit = worth(offer, total) + unclaimed.units - so_far.units
+    proof minutes_for_is_exact(offer, total + minutes, limit)
+    prove amount <= unclaimed - so_far
+    prove open_minutes(today, spare[..at + 1]) <= open_minutes(today, spare)
+    prove if is_far_from_cap(offer, today, spare, claimed) and today <= shift.deadline {
+      total + shift.minutes <= minutes_under(offer, unclaimed.units) and minutes == shift.minutes
+    } by {
+      minutes_for_is_exact(offer, total + shift.minutes, unclaimed.units)
+      minutes_for_is_exact(offer, total + shift.minutes, limit)
+    }
+
     lines.push(Line {
       shift_id: shift.shift_id,
       day: shift.day,
@@ -166,20 +160,14 @@ fn under_cap(offer: Offer, today: Date, spare: [Spare], claimed: Claimed) -> Lis
 
     added[year] = so_far + amount
     total += minutes
-    left -= minutes
   }
 
   lines
 }
 
-proof fn spending_loses_no_minutes(offer: Offer, cents: Int, spent: Int, minutes: Int) {
-  require minutes >= 0 and spent <= cents and spent <= worth(offer, minutes)
-  claim minutes + minutes_for(offer, cents - spent) >= minutes_for(offer, cents)
-}
-
-proof fn more_is_worth_more(offer: Offer, fewer: Int, more: Int) {
-  require 0 <= fewer <= more
-  claim worth(offer, fewer) <= worth(offer, more)
+proof fn minutes_for_is_exact(offer: Offer, minutes: Int, cents: Int) {
+  require minutes >= 0 and cents >= 0
+  claim (minutes <= minutes_for(offer, cents)) == (worth(offer, minutes) <= cents)
 }
 
 // Returns a line for each of `spare`, which has no minutes if the claim doesn't use that shift.
@@ -227,7 +215,7 @@ pub fn whole_blocks(offer: Offer, today: Date, spare: [Spare], claimed: Claimed)
 
   prove minutes_of(lines) / offer.block_minutes == minutes_of(allowed) / offer.block_minutes
   prove every year: Year {
-    min(open_minutes(today, spare), minutes_for(offer, room(offer, claimed, year)))
+    min(open_minutes(today, spare), minutes_under(offer, room(offer, claimed, year)))
         / offer.block_minutes
       == min(
         open_minutes(today, spare) / offer.block_minutes,
@@ -242,10 +230,15 @@ pub fn whole_blocks(offer: Offer, today: Date, spare: [Spare], claimed: Claimed)
 
 proof fn blocks_within(offer: Offer, minutes: Int, cents: Int) {
   require minutes >= 0 and cents >= 0
-  claim min(minutes, minutes_for(offer, cents)) / offer.block_minutes
+  claim min(minutes, minutes_under(offer, cents)) / offer.block_minutes
     == min(minutes / offer.block_minutes, cents / offer.per_block.units)
 
-  prove minutes_for(offer, cents) / offer.block_minutes == cents / offer.per_block.units
+  grants = cents / offer.per_block.units
+  minutes_for_is_exact(offer, grants * offer.block_minutes, cents)
+  minutes_for_is_exact(offer, (grants + 1) * offer.block_minutes, cents)
+  prove worth(offer, grants * offer.block_minutes) == grants * offer.per_block.units
+  prove worth(offer, (grants + 1) * offer.block_minutes) == (grants + 1) * offer.per_block.units
+  prove minutes_for(offer, cents) / offer.block_minutes == grants
 }
 
 // `by` is the earliest deadline of the leftover minutes that the grant would use.

@@ -58,12 +58,28 @@ test "a year between two others can use all of its cap" {
     == ["200=83.33", "600=250.00", "400=166.67"]
 }
 
+test "the last minutes under a cap count, though an earlier claim rounded their year up" {
+  shifts: List<(Str, Size)> = [("2026-12-31", 200), ("2027-01-01", 400)]
+  expect taken(usual, shifts, Map.of_pairs([(2026, 416.67)])) == "200=83.33 400=166.67"
+  expect taken(usual, shifts, Map.of_pairs([(2026, 416.68)])) == "0=0.00 0=0.00"
+}
+
+test "a year with no room gives no minutes, even if they're worth less than a cent" {
+  offer = Offer { block_minutes: 600, per_block: 0.01, caps: caps_of(0, 500) }
+  expect taken(offer, [("2026-12-31", 1), ("2027-01-01", 599)]) == "0=0.00 0=0.00"
+}
+
+test "the largest cap can pay for the cheapest minutes" {
+  offer = Offer { block_minutes: 1_000_000, per_block: 0.01, caps: caps_of(0, 1_000_000_000) }
+  expect taken(offer, [("2027-01-01", 1_000_001)]) == "1000000=0.01"
+}
+
 type Small = Int where 1 <= it <= 30
 data SmallYear { shifts: List<Small>, claimed_cents: Small, cap_cents: SmallCap }
 type SmallCap = Int where 0 <= it <= 90
 type SmallYears = List<SmallYear> where 2 <= it.size <= 12
 
-// Counts up the minutes that both the shifts and the cap allow.
+// Counts up the minutes that the shifts have, and whose exact worth the cap has room for.
 fn usable_minutes(year: SmallYear, block: Small, grant_cents: Small) -> Int {
   var minutes = 0
   while minutes < year.shifts.sum()
@@ -72,6 +88,25 @@ fn usable_minutes(year: SmallYear, block: Small, grant_cents: Small) -> Int {
   }
 
   minutes
+}
+
+// Tries every number of minutes from each year in turn, and returns the most that a claim can have.
+// It only prices minutes, and never works out how many a sum would pay for.
+fn most_minutes(years: [SmallYear], block: Small, grant_cents: Small) -> Int {
+  var totals = Set.of([0])
+  for year in years {
+    room_cents = year.cap_cents - year.claimed_cents
+    if room_cents <= 0 { continue }
+    (earlier, worked_minutes) = (totals.keys(), year.shifts.sum())
+    for before in earlier {
+      for total in before..=before + worked_minutes {
+        if total * grant_cents / block - before * grant_cents / block > room_cents { break }
+        totals.add(total)
+      }
+    }
+  }
+
+  totals.keys().max() else panic("it has 0")
 }
 
 test "over several years, it claims as many blocks as their caps allow" (
@@ -85,14 +120,16 @@ test "over several years, it claims as many blocks as their caps allow" (
     day = date("{2016 + at}-01-01")
     offer.caps[day.year] = Money.units(year.cap_cents)
     claimed[day.year] = Money.units(year.claimed_cents)
-    for minutes in year.shifts {
-      spare.push(Spare { shift_id: 0, day, deadline: date("2027-03-01"), minutes })
+    for length in year.shifts {
+      spare.push(Spare { shift_id: 0, day, deadline: date("2027-03-01"), minutes: length })
     }
   }
 
   usable = years.sum(year => usable_minutes(year, block, grant_cents))
   lines = whole_blocks(offer, date("2027-03-01"), spare, claimed)
-  expect lines.sum(line => line.minutes) == usable / block * block
+  minutes = lines.sum(line => line.minutes)
+  expect minutes >= usable / block * block
+  expect minutes == most_minutes(years, block, grant_cents) / block * block
 }
 
 test "a shortfall is the least work that earns another grant" (

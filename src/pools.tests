@@ -105,3 +105,18 @@ test "hours stay apart if the block or the grant differs" {
     expect prospects() == ["480 2027-03-10 0.00", "120 2027-04-08 0.00"]
   })
 }
+
+test "gathering twice earns as much as gathering once, for a year that's worked exactly to its cap" {
+  gathers_early = each(false, true)
+  scenes.with_server(() => {
+    pantry = scenes.add_site("Pantry")
+    acme = scenes.add_employer("Acme", Terms { ..usual_terms, deadline_days: 730 })
+    ann = scenes.add_employee("ann", acme)
+    _ = work(ann, pantry, "2025-12-20", 200)
+    _ = work(ann, pantry, "2026-06-01", 1200)
+    if gathers_early { expect gathered() == ["500.00 2027-12-20"] }
+
+    _ = work(ann, pantry, "2027-01-08", 400)
+    expect gathered() == [if gathers_early { "250.00 2028-05-31" } else { "750.00 2027-12-20" }]
+  })
+}
