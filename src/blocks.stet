@@ -1,4 +1,6 @@
 // Decides which of a volunteer's spare hours go into a claim, and what each is worth.
+part proofs/blocks
+
 import json { Json }
 import time { Date, Year }
 import ./money { Amount, Money, PositiveAmount }
@@ -59,6 +61,84 @@ spec fn is_part_of(line: Line, shift: Spare) -> Bool {
     and line.minutes <= shift.minutes
 }
 
+// Whether a claim could have these lines, one for each of `spare`, if it needn't be whole blocks.
+spec fn is_allowed(
+  offer: Offer,
+  today: Date,
+  spare: [Spare],
+  claimed: Claimed,
+  lines: [Line],
+) -> Bool {
+  lines.size == spare.size
+    and (every i in 0..spare.size { is_part_of(lines[i], spare[i]) })
+    and (every line in lines {
+      line.minutes == 0 or (today <= line.deadline and room(offer, claimed, line.day.year) > 0)
+    })
+    and is_priced(offer, lines)
+    and (every year: Year { cents_in(lines, year) <= room(offer, claimed, year) })
+}
+
+spec fn is_priced(offer: Offer, lines: [Line]) -> Bool {
+  every i in 0..lines.size {
+    lines[i].amount.units
+      == worth(offer, minutes_of(lines[..i]) + lines[i].minutes)
+        - worth(offer, minutes_of(lines[..i]))
+  }
+}
+
+spec fn minutes_in(lines: [Line], year: Year) -> Int {
+  lines.sum(line => if line.day.year == year { line.minutes } else { 0 })
+}
+
+// Like `is_allowed`, by what the minutes are exactly worth. It ignores the lines' amounts.
+spec fn is_worth_claiming(
+  offer: Offer,
+  today: Date,
+  spare: [Spare],
+  claimed: Claimed,
+  lines: [Line],
+) -> Bool {
+  lines.size == spare.size
+    and (every i in 0..spare.size { is_part_of(lines[i], spare[i]) })
+    and (every line in lines { line.minutes == 0 or today <= line.deadline })
+    and (every year: Year {
+      minutes_in(lines, year) * offer.per_block.units
+        <= room(offer, claimed, year) * offer.block_minutes
+    })
+}
+
+spec fn is_in_year_order(spare: [Spare]) -> Bool {
+  every j in 0..spare.size {
+    every i in 0..j { spare[i].day.year <= spare[j].day.year }
+  }
+}
+
+// The minutes that are taken if each shift in turn gives all that its year has room for.
+spec fn usable(offer: Offer, today: Date, spare: [Spare], claimed: Claimed) -> Int {
+  decreases (spare.size, 0)
+
+  shift = spare.last() else return 0
+  earlier = spare[..spare.size - 1]
+  before = usable(offer, today, earlier, claimed)
+  cents = room(offer, claimed, shift.day.year)
+  if shift.deadline < today or cents == 0 { return before }
+  left = cents - asked(offer, today, earlier, claimed, shift.day.year)
+  min(before + shift.minutes, minutes_for(offer, worth(offer, before) + left))
+}
+
+// The cents that those minutes ask of a year.
+spec fn asked(offer: Offer, today: Date, spare: [Spare], claimed: Claimed, year: Year) -> Int {
+  decreases (spare.size, 1)
+
+  shift = spare.last() else return 0
+  earlier = spare[..spare.size - 1]
+  before = asked(offer, today, earlier, claimed, year)
+  if shift.day.year != year { return before }
+  before
+    + worth(offer, usable(offer, today, spare, claimed))
+    - worth(offer, usable(offer, today, earlier, claimed))
+}
+
 // Prices the minutes that follow a claim's first `before`. Rounding the running total, and not each
 // line, makes the lines of a full block add up to exactly one grant.
 fn price(offer: Offer, before: Size, minutes: Size) -> Money {
@@ -86,16 +166,11 @@ fn affordable(offer: Offer, before: Size, budget: Money) -> Int {
 
 // Takes as much of each open shift in turn as its year's cap has room for.
 fn under_cap(offer: Offer, today: Date, spare: [Spare], claimed: Claimed) -> List<Line> {
-  claim result.size == spare.size
-  claim every i in 0..spare.size { is_part_of(result[i], spare[i]) }
-  claim every line in result { line.minutes == 0 or today <= line.deadline }
-  claim every i in 0..spare.size {
-    result[i].amount.units
-      == worth(offer, minutes_of(result[..i]) + result[i].minutes)
-        - worth(offer, minutes_of(result[..i]))
+  claim is_allowed(offer, today, spare, claimed, result)
+  claim every i in 0..=spare.size {
+    minutes_of(result[..i]) == usable(offer, today, spare[..i], claimed)
   }
 
-  claim every year: Year { cents_in(result, year) <= room(offer, claimed, year) }
   claim every year: Year {
     if spare.all(shift => shift.day.year == year) {
       minutes_of(result)
@@ -109,7 +184,16 @@ fn under_cap(offer: Offer, today: Date, spare: [Spare], claimed: Claimed) -> Lis
 
   var lines = List<Line>(), total: Size = 0, added = Map<Year, Money>()
   for at, shift in spare {
-    invariant total == minutes_of(lines)
+    invariant total == minutes_of(lines) and total == usable(offer, today, spare[..at], claimed)
+    invariant every i in 0..=at {
+      minutes_of(lines[..i]) == usable(offer, today, spare[..i], claimed)
+    }
+
+    invariant every y: Year {
+      cents_in(lines, y) == asked(offer, today, spare[..at], claimed, y)
+    }
+
+    invariant is_priced(offer, lines)
     invariant every y: Year { cents_in(lines, y) <= worth(offer, total) }
     invariant if is_far_from_cap(offer, today, spare, claimed) {
       total == open_minutes(today, spare[..at])
@@ -165,11 +249,6 @@ fn under_cap(offer: Offer, today: Date, spare: [Spare], claimed: Claimed) -> Lis
   lines
 }
 
-proof fn minutes_for_is_exact(offer: Offer, minutes: Int, cents: Int) {
-  require minutes >= 0 and cents >= 0
-  claim (minutes <= minutes_for(offer, cents)) == (worth(offer, minutes) <= cents)
-}
-
 // Returns a line for each of `spare`, which has no minutes if the claim doesn't use that shift.
 // Earlier shifts are used first, so list the oldest first.
 pub fn whole_blocks(offer: Offer, today: Date, spare: [Spare], claimed: Claimed) -> List<Line> {
@@ -184,6 +263,21 @@ pub fn whole_blocks(offer: Offer, today: Date, spare: [Spare], claimed: Claimed)
 
   // It takes no year over its cap.
   claim every year: Year { cents_in(result, year) <= room(offer, claimed, year) }
+
+  // No claim that keeps the deadlines and the caps has a block more, whichever minutes it takes.
+  claim is_allowed(offer, today, spare, claimed, result)
+  claim every other: List<Line> {
+    if is_in_year_order(spare) and is_allowed(offer, today, spare, claimed, other) {
+      minutes_of(other) < minutes_of(result) + offer.block_minutes
+    }
+  }
+
+  // The same, with no rounding: it takes every block whose exact worth the caps have room for.
+  claim every other: List<Line> {
+    if is_in_year_order(spare) and is_worth_claiming(offer, today, spare, claimed, other) {
+      minutes_of(other) < minutes_of(result) + offer.block_minutes
+    }
+  }
 
   // Of one year's hours, the volunteer misses no grant that they've earned and the cap allows.
   claim every year: Year {
@@ -205,12 +299,29 @@ pub fn whole_blocks(offer: Offer, today: Date, spare: [Spare], claimed: Claimed)
   var lines = List<Line>(), total: Size = 0
   for at, line in allowed {
     invariant total == minutes_of(lines) and total == min(wanted, minutes_of(allowed[..at]))
-    invariant cents_of(lines) == worth(offer, total)
+    invariant cents_of(lines) == worth(offer, total) and is_priced(offer, lines)
     invariant every year: Year { cents_in(lines, year) <= cents_in(allowed[..at], year) }
 
     minutes = min(line.minutes, wanted - total)
     lines.push(Line { ..line, minutes, amount: price(offer, total, minutes) })
     total += minutes
+  }
+
+  prove minutes_of(allowed) == usable(offer, today, spare, claimed)
+  prove every other: List<Line> {
+    if is_in_year_order(spare) and is_allowed(offer, today, spare, claimed, other) {
+      minutes_of(other) <= minutes_of(allowed)
+    }
+  } by {
+    no_allowed_claim_has_more(offer, today, spare, claimed, other, spare.size)
+  }
+
+  prove every other: List<Line> {
+    if is_in_year_order(spare) and is_worth_claiming(offer, today, spare, claimed, other) {
+      minutes_of(other) <= minutes_of(allowed)
+    }
+  } by {
+    no_exact_claim_has_more(offer, today, spare, claimed, other, spare.size)
   }
 
   prove minutes_of(lines) / offer.block_minutes == minutes_of(allowed) / offer.block_minutes
@@ -226,19 +337,6 @@ pub fn whole_blocks(offer: Offer, today: Date, spare: [Spare], claimed: Claimed)
   }
 
   lines
-}
-
-proof fn blocks_within(offer: Offer, minutes: Int, cents: Int) {
-  require minutes >= 0 and cents >= 0
-  claim min(minutes, minutes_under(offer, cents)) / offer.block_minutes
-    == min(minutes / offer.block_minutes, cents / offer.per_block.units)
-
-  grants = cents / offer.per_block.units
-  minutes_for_is_exact(offer, grants * offer.block_minutes, cents)
-  minutes_for_is_exact(offer, (grants + 1) * offer.block_minutes, cents)
-  prove worth(offer, grants * offer.block_minutes) == grants * offer.per_block.units
-  prove worth(offer, (grants + 1) * offer.block_minutes) == (grants + 1) * offer.per_block.units
-  prove minutes_for(offer, cents) / offer.block_minutes == grants
 }
 
 // `by` is the earliest deadline of the leftover minutes that the grant would use.
