@@ -139,6 +139,22 @@ spec fn asked(offer: Offer, today: Date, spare: [Spare], claimed: Claimed, year:
     - worth(offer, usable(offer, today, earlier, claimed))
 }
 
+spec fn in_whole_blocks(offer: Offer, minutes: Int) -> Int {
+  opaque
+
+  claim if minutes >= 0 { 0 <= result <= minutes < result + offer.block_minutes }
+
+  minutes / offer.block_minutes * offer.block_minutes
+}
+
+// The minutes that a claim takes from the first `n` of `spare`. It stops at the last whole block.
+spec fn taken_from(offer: Offer, today: Date, spare: [Spare], claimed: Claimed, n: Int) -> Int {
+  min(
+    usable(offer, today, spare.first_items(max(n, 0)), claimed),
+    in_whole_blocks(offer, usable(offer, today, spare, claimed)),
+  )
+}
+
 // Prices the minutes that follow a claim's first `before`. Rounding the running total, and not each
 // line, makes the lines of a full block add up to exactly one grant.
 fn price(offer: Offer, before: Size, minutes: Size) -> Money {
@@ -264,6 +280,11 @@ pub fn whole_blocks(offer: Offer, today: Date, spare: [Spare], claimed: Claimed)
   // It takes no year over its cap.
   claim every year: Year { cents_in(result, year) <= room(offer, claimed, year) }
 
+  // Earlier shifts give all that they can before a later one is used.
+  claim every n in 0..=spare.size {
+    minutes_of(result[..n]) == taken_from(offer, today, spare, claimed, n)
+  }
+
   // No claim that keeps the deadlines and the caps has a block more, whichever minutes it takes.
   claim is_allowed(offer, today, spare, claimed, result)
   claim every other: List<Line> {
@@ -296,9 +317,14 @@ pub fn whole_blocks(offer: Offer, today: Date, spare: [Spare], claimed: Claimed)
 
   allowed = under_cap(offer, today, spare, claimed)
   wanted = allowed.sum(line => line.minutes) / offer.block_minutes * offer.block_minutes
+  prove wanted == in_whole_blocks(offer, usable(offer, today, spare, claimed))
   var lines = List<Line>(), total: Size = 0
   for at, line in allowed {
     invariant total == minutes_of(lines) and total == min(wanted, minutes_of(allowed[..at]))
+    invariant every n in 0..=at {
+      minutes_of(lines[..n]) == min(wanted, minutes_of(allowed[..n]))
+    }
+
     invariant cents_of(lines) == worth(offer, total) and is_priced(offer, lines)
     invariant every year: Year { cents_in(lines, year) <= cents_in(allowed[..at], year) }
 
@@ -342,17 +368,85 @@ pub fn whole_blocks(offer: Offer, today: Date, spare: [Spare], claimed: Claimed)
 // `by` is the earliest deadline of the leftover minutes that the grant would use.
 pub data Shortfall is Json { minutes_short: Int, by: Date }
 
+spec fn is_short_shift_today(offer: Offer, today: Date, work: Spare) -> Bool {
+  work.day == today and today <= work.deadline and work.minutes < offer.block_minutes
+}
+
+// Whether a claim would have a block more after this work.
+spec fn earns_a_grant(
+  offer: Offer,
+  today: Date,
+  spare: [Spare],
+  claimed: Claimed,
+  work: Spare,
+) -> Bool {
+  taken_from(offer, today, spare + [work], claimed, spare.size + 1)
+    > taken_from(offer, today, spare, claimed, spare.size)
+}
+
+// Whether `spare[at]` has minutes that its cap has room for, and that a claim leaves over.
+spec fn is_left_over(offer: Offer, today: Date, spare: [Spare], claimed: Claimed, at: Int) -> Bool {
+  usable(offer, today, spare.first_items(max(at + 1, 0)), claimed) > max(
+    usable(offer, today, spare.first_items(max(at, 0)), claimed),
+    taken_from(offer, today, spare, claimed, spare.size),
+  )
+}
+
+// Returns the earliest deadline of the lines that have more minutes in `after`.
+fn earliest_increase(before: [Line], after: [Line]) -> Date? {
+  require before.size <= after.size
+  claim (result is none) == every at in 0..before.size { after[at].minutes <= before[at].minutes }
+  claim if result is some(earliest) {
+    (every at in 0..before.size {
+      if after[at].minutes > before[at].minutes { earliest <= before[at].deadline }
+    })
+      and (any at in 0..before.size {
+        after[at].minutes > before[at].minutes and earliest == before[at].deadline
+      })
+  }
+
+  var earliest: Date? = none
+  for at, line in before {
+    if after[at].minutes > line.minutes {
+      earliest = min(earliest else line.deadline, line.deadline)
+    }
+  }
+
+  earliest
+}
+
 // Returns how much more work today would turn the leftovers into another grant. Returns none if
 // there are no leftovers to use, or the cap has no room.
 pub fn shortfall(offer: Offer, today: Date, spare: [Spare], claimed: Claimed) -> Shortfall? {
+  claim if result is some(short) {
+    0 < short.minutes_short < offer.block_minutes and today <= short.by
+  }
+
+  // Less than a block of work today earns another grant just when it makes up the shortfall.
+  claim every work: Spare {
+    if is_short_shift_today(offer, today, work) {
+      earns_a_grant(offer, today, spare, claimed, work)
+        == (result is some(short) and short.minutes_short <= work.minutes)
+    }
+  }
+
+  // That grant would use all of the leftovers, and `by` is the earliest of their deadlines.
+  claim if result is some(short) {
+    (every at in 0..spare.size {
+      if is_left_over(offer, today, spare, claimed, at) { short.by <= spare[at].deadline }
+    })
+      and (any at in 0..spare.size {
+        is_left_over(offer, today, spare, claimed, at) and short.by == spare[at].deadline
+      })
+  }
+
   // Imagine a whole block more, and see how much of it the claim would need.
   imagined = Spare { shift_id: 0, day: today, deadline: today, minutes: offer.block_minutes }
   with_more = whole_blocks(offer, today, spare + [imagined], claimed)
-
-  var deadlines = List<Date>()
-  for at, line in whole_blocks(offer, today, spare, claimed) {
-    if with_more[at].minutes > line.minutes { deadlines.push(line.deadline) }
+  without = whole_blocks(offer, today, spare, claimed)
+  proof a_block_more(offer, today, spare, claimed, imagined, without, with_more)
+  Shortfall {
+    minutes_short: with_more[spare.size].minutes,
+    by: try earliest_increase(without, with_more),
   }
-
-  Shortfall { minutes_short: with_more[spare.size].minutes, by: try deadlines.min() }
 }

@@ -127,3 +127,218 @@ proof fn no_exact_claim_has_more(
     minutes_for_is_exact(offer, minutes_of(other[..n]), began + room(offer, claimed, year))
   }
 }
+
+proof fn usable_only_grows(offer: Offer, today: Date, spare: [Spare], claimed: Claimed) {
+  claim usable(offer, today, spare, claimed) >= 0
+  claim every year: Year {
+    asked(offer, today, spare, claimed, year) <= room(offer, claimed, year)
+  }
+
+  claim if spare.size > 0 {
+    usable(offer, today, spare[..spare.size - 1], claimed) <= usable(offer, today, spare, claimed)
+  }
+
+  if spare.last() is some(shift) {
+    (earlier, year) = (spare[..spare.size - 1], shift.day.year)
+    usable_only_grows(offer, today, earlier, claimed)
+    before = usable(offer, today, earlier, claimed)
+    limit = worth(offer, before)
+      + room(offer, claimed, year)
+      - asked(offer, today, earlier, claimed, year)
+    minutes_for_is_exact(offer, before, limit)
+    minutes_for_is_exact(offer, usable(offer, today, spare, claimed), limit)
+  }
+}
+
+// A shift today adds its minutes, up to what a whole block today would add.
+proof fn work_adds_what_fits(
+  offer: Offer,
+  today: Date,
+  spare: [Spare],
+  claimed: Claimed,
+  block: Spare,
+  work: Spare,
+) {
+  require block.day == today and today <= block.deadline and block.minutes == offer.block_minutes
+  require work.day == today and today <= work.deadline and work.minutes <= offer.block_minutes
+
+  spec have = usable(offer, today, spare, claimed)
+  spec most = usable(offer, today, spare + [block], claimed)
+  spec now = usable(offer, today, spare + [work], claimed)
+  spec next = in_whole_blocks(offer, have) + offer.block_minutes
+  claim 0 <= have <= most and now == min(have + work.minutes, most)
+  claim in_whole_blocks(offer, now) == if now >= next { next } else { in_whole_blocks(offer, have) }
+
+  usable_only_grows(offer, today, spare, claimed)
+  usable_only_grows(offer, today, spare + [block], claimed)
+  prove (spare + [block])[..spare.size] == spare and (spare + [work])[..spare.size] == spare
+  prove now == min(have + work.minutes, most)
+  at_most_a_block_more(offer, have, now)
+}
+
+proof fn at_most_a_block_more(offer: Offer, have: Int, now: Int) {
+  require 0 <= have <= now <= have + offer.block_minutes
+
+  spec next = in_whole_blocks(offer, have) + offer.block_minutes
+  claim in_whole_blocks(offer, now) == if now >= next { next } else { in_whole_blocks(offer, have) }
+
+  prove now / offer.block_minutes == have / offer.block_minutes + if now >= next { 1 } else { 0 }
+}
+
+proof fn a_line_is_a_difference(lines: [Line], at: Int) {
+  require 0 <= at < lines.size
+  claim lines[at].minutes == minutes_of(lines[..at + 1]) - minutes_of(lines[..at])
+}
+
+// A new shift changes where a claim stops, and not what the earlier shifts can give.
+proof fn taken_with_more(
+  offer: Offer,
+  today: Date,
+  spare: [Spare],
+  claimed: Claimed,
+  work: Spare,
+  n: Int,
+) {
+  require 0 <= n <= spare.size
+
+  spec first = usable(offer, today, spare[..n], claimed)
+  spec have = usable(offer, today, spare, claimed)
+  claim first <= have and first == usable(offer, today, spare.first_items(n), claimed)
+  claim taken_from(offer, today, spare, claimed, n) == min(first, in_whole_blocks(offer, have))
+  claim taken_from(offer, today, spare + [work], claimed, n)
+    == min(first, in_whole_blocks(offer, usable(offer, today, spare + [work], claimed)))
+
+  usable_of_a_prefix(offer, today, spare, claimed, n)
+  prove (spare + [work]).first_items(n) == spare[..n]
+}
+
+spec fn is_taken_from(
+  offer: Offer,
+  today: Date,
+  spare: [Spare],
+  claimed: Claimed,
+  lines: [Line],
+) -> Bool {
+  lines.size == spare.size and every n in 0..=spare.size {
+    minutes_of(lines[..n]) == taken_from(offer, today, spare, claimed, n)
+  }
+}
+
+spec fn reaches_a_grant(
+  offer: Offer,
+  today: Date,
+  spare: [Spare],
+  claimed: Claimed,
+  work: Spare,
+) -> Bool {
+  usable(offer, today, spare + [work], claimed)
+    >= in_whole_blocks(offer, usable(offer, today, spare, claimed)) + offer.block_minutes
+}
+
+proof fn a_grant_uses_the_leftovers(
+  offer: Offer,
+  today: Date,
+  spare: [Spare],
+  claimed: Claimed,
+  block: Spare,
+  without: [Line],
+  with_more: [Line],
+  at: Int,
+) {
+  require block.day == today and today <= block.deadline and block.minutes == offer.block_minutes
+  require is_taken_from(offer, today, spare, claimed, without)
+    and is_taken_from(offer, today, spare + [block], claimed, with_more)
+  require 0 <= at < spare.size
+  claim with_more[at].minutes >= without[at].minutes
+  claim (with_more[at].minutes > without[at].minutes)
+    == (reaches_a_grant(offer, today, spare, claimed, block)
+      and is_left_over(offer, today, spare, claimed, at))
+
+  work_adds_what_fits(offer, today, spare, claimed, block, block)
+  usable_only_grows(offer, today, spare[..at + 1], claimed)
+  (first, second) =
+    (usable(offer, today, spare[..at], claimed), usable(offer, today, spare[..at + 1], claimed))
+  (low, high) = (
+    in_whole_blocks(offer, usable(offer, today, spare, claimed)),
+    in_whole_blocks(offer, usable(offer, today, spare + [block], claimed)),
+  )
+  taken_with_more(offer, today, spare, claimed, block, at)
+  taken_with_more(offer, today, spare, claimed, block, at + 1)
+  taken_with_more(offer, today, spare, claimed, block, spare.size)
+  a_line_is_a_difference(with_more, at)
+  a_line_is_a_difference(without, at)
+  prove first <= second
+  prove without[at].minutes == min(second, low) - min(first, low)
+  prove with_more[at].minutes == min(second, high) - min(first, high)
+  prove is_left_over(offer, today, spare, claimed, at) == (second > max(first, low))
+}
+
+proof fn a_block_more(
+  offer: Offer,
+  today: Date,
+  spare: [Spare],
+  claimed: Claimed,
+  block: Spare,
+  without: [Line],
+  with_more: [Line],
+) {
+  require block.day == today and today <= block.deadline and block.minutes == offer.block_minutes
+  require is_taken_from(offer, today, spare, claimed, without)
+    and is_taken_from(offer, today, spare + [block], claimed, with_more)
+
+  spec needed = with_more[spare.size].minutes
+  claim (0 < needed < offer.block_minutes)
+    == any at in 0..spare.size { with_more[at].minutes > without[at].minutes }
+  claim every at in 0..spare.size {
+    (with_more[at].minutes > without[at].minutes)
+      == (needed > 0 and is_left_over(offer, today, spare, claimed, at))
+  }
+
+  claim every at in 0..spare.size {
+    if is_left_over(offer, today, spare, claimed, at) { today <= spare[at].deadline }
+  }
+
+  claim every work: Spare {
+    if is_short_shift_today(offer, today, work) {
+      earns_a_grant(offer, today, spare, claimed, work) == (0 < needed <= work.minutes)
+    }
+  } by {
+    work_adds_what_fits(offer, today, spare, claimed, block, work)
+    prove (spare + [work]).first_items(spare.size + 1) == spare + [work]
+  }
+
+  have = usable(offer, today, spare, claimed)
+  is_in_reach = reaches_a_grant(offer, today, spare, claimed, block)
+  work_adds_what_fits(offer, today, spare, claimed, block, block)
+  taken_with_more(offer, today, spare, claimed, block, spare.size)
+  a_line_is_a_difference(with_more, spare.size)
+  prove spare[..spare.size] == spare
+    and (spare + [block]).first_items(spare.size + 1) == spare + [block]
+  prove minutes_of(without[..spare.size]) == in_whole_blocks(offer, have)
+  prove minutes_of(with_more[..spare.size])
+    == if is_in_reach { have } else { in_whole_blocks(offer, have) }
+  prove needed
+    == if is_in_reach { in_whole_blocks(offer, have) + offer.block_minutes - have } else { 0 }
+  prove every at in 0..spare.size {
+    with_more[at].minutes >= without[at].minutes
+      and (with_more[at].minutes > without[at].minutes)
+        == (is_in_reach and is_left_over(offer, today, spare, claimed, at))
+  } by {
+    a_grant_uses_the_leftovers(offer, today, spare, claimed, block, without, with_more, at)
+  }
+
+  if every at in 0..spare.size { with_more[at].minutes == without[at].minutes } {
+    prove minutes_of(with_more[..spare.size]) == minutes_of(without[..spare.size])
+  }
+}
+
+proof fn usable_of_a_prefix(offer: Offer, today: Date, spare: [Spare], claimed: Claimed, n: Int) {
+  require 0 <= n <= spare.size
+  decreases spare.size - n
+  claim usable(offer, today, spare[..n], claimed) <= usable(offer, today, spare, claimed)
+
+  if n < spare.size {
+    usable_only_grows(offer, today, spare[..n + 1], claimed)
+    usable_of_a_prefix(offer, today, spare, claimed, n + 1)
+  }
+}
