@@ -283,6 +283,8 @@ pub fn credits(user: User) -> sql.Rows<Credits> {
 // A host's part of a claim, less what it has been allocated. This doesn't show whose claim it is.
 pub data Owed is Row { claim_id: Id<Claims>, status: Status, host_id: Id<Hosts>, amount: Money }
 
+// Each line looks up its own shift. Given a join, Postgres may read every shift for each claim
+// until it has analyzed the lines of a large gathering.
 pub fn owed(user: User) -> sql.Rows<Owed> {
   """
     select claim.id as claim_id, claim.status, part.host_id,
@@ -291,9 +293,9 @@ pub fn owed(user: User) -> sql.Rows<Owed> {
         where allocation.claim_id = claim.id and allocation.host_id = part.host_id) as amount
     from {Claims.rows()}
     cross join lateral (
-      select shift.host_id, sum(claim_line.amount) as amount
-      from {ClaimLines.rows()} join {Shifts.rows()} on shift.id = claim_line.shift_id
-      where claim_line.claim_id = claim.id group by shift.host_id) part
+      select (select shift.host_id from {Shifts.rows()} where shift.id = claim_line.shift_id) as host_id,
+        sum(claim_line.amount) as amount
+      from {ClaimLines.rows()} where claim_line.claim_id = claim.id group by 1) part
     where part.host_id in (select host.id from {hosts_with_balances(user)})
     """
 }
