@@ -13,7 +13,7 @@ import ./access { Accounts, Claims, Coordinator, Employers, Hosts, Shifts, User 
 import ./calendar
 import ./inputs { Paging }
 import ./money { Money }
-import ./pools { Pool }
+import ./pools { VolunteerPool }
 import ./settlement { Status }
 
 pub fn add_routes(edit router: http.Router<Text>) {
@@ -62,7 +62,7 @@ fn gather_page(
   today = calendar.today()
   page = pools.of_volunteers(coordinator.user, edit tx, filter, wanted, today)
   Page {
-    items: page.items.filter_map(pool => make_claim(coordinator, edit tx, pool, today)),
+    items: page.items.filter_map(found => make_claim(coordinator, edit tx, found)),
     next: page.next,
   }
 }
@@ -70,20 +70,19 @@ fn gather_page(
 data NewLine is Row { claim_id: Id<Claims>, shift_id: Int, minutes: Int, amount: Money }
 
 // Returns none if the pool has no full block to claim.
-fn make_claim(coordinator: Coordinator, edit tx: Tx, pool: Pool, today: Date) -> Claim? {
-  (program, lines) = (pool.program, pool.lines(today))
-  file_by = try lines.map(line => line.deadline).min()
+fn make_claim(coordinator: Coordinator, edit tx: Tx, found: VolunteerPool) -> Claim? {
+  new = try found.pool.new_claim()
   made = row.required(tx.execute_one<Claim>("""
     insert into {access.all_claims(coordinator)}
       (volunteer_id, employer_id, made_on, file_by, minutes, amount)
-    values ({program.volunteer_id}, {program.employer_id}, {today}, {file_by},
-      {lines.sum(line => line.minutes)}, {lines.sum(line => line.amount)})
+    values ({found.volunteer_id}, {new.employer_id}, {new.made_on}, {new.file_by},
+      {new.minutes}, {new.amount})
     returning *
     """))
 
   _ = tx.insert_all(
     access.all_claim_lines(coordinator),
-    lines.map(line => NewLine {
+    new.lines.map(line => NewLine {
       claim_id: made.id,
       shift_id: line.shift_id,
       minutes: line.minutes,

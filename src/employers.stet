@@ -10,7 +10,7 @@ import server/row_ids { Id }
 import server/verbs { Verbs }
 import ./access { Coordinator, Employers, User }
 import ./inputs { Name, Paging }
-import ./terms { Terms }
+import ./terms { DatedTerms, Terms }
 
 pub fn add_routes(edit router: http.Router<Text>) {
   router.query("GET /employers", list_employers)
@@ -42,9 +42,6 @@ fn add_employer(coordinator: Coordinator, edit tx: Tx, new: NewEmployer) -> Crea
     """)
   Created(added else fail error.conflict("An employer already has that name.", code: "name_taken"))
 }
-
-// These terms cover the hours that are worked from `from_year`, until the year of the next terms.
-data DatedTerms is Json, Row { from_year: Year, terms: Terms }
 
 fn list_terms(_: User, edit tx: Tx, id: Id<Employers>, paging: Paging) -> Page<DatedTerms> {
   check_exists(edit tx, id)

@@ -1,6 +1,7 @@
 import keys { KeyChecks }
 import server/scenarios
 import ./scenes { Person, Site, coordinator, gather, set_terms, usual_terms, work }
+import ./terms { Terms }
 
 with scenarios
 with Keys, KeyChecks = scenes.test_keys()

@@ -10,7 +10,8 @@ import ./blocks { Shortfall }
 import ./calendar
 import ./inputs { Paging }
 import ./money { Money }
-import ./pools { Pool }
+import ./history { Pool }
+import ./pools { VolunteerPool }
 
 pub fn add_routes(edit router: http.Router<Text>) {
   router.query("GET /prospects", list_prospects)
@@ -27,12 +28,6 @@ data Prospect is Json {
   next_grant: Shortfall?,
 }
 
-// Nobody can add to a pool from a job that they've left, or whose block or grant has been replaced.
-fn next_grant(pool: Pool, today: Date) -> Shortfall? {
-  if not pool.is_current { return none }
-  blocks.shortfall(pool.offer, today, pool.spare, pool.claimed)
-}
-
 // Goes through the volunteers until it has a page's worth of pools that `keep` accepts. So a page
 // is only short if it's the last.
 fn search(
@@ -40,36 +35,37 @@ fn search(
   edit tx: Tx,
   filter: pools.Filter,
   wanted: PageRequest,
-  today: Date,
   keep: fn(Pool) -> Bool,
-) -> Page<Pool> {
-  var items = List<Pool>(), after = copy wanted.after
+) -> Page<Prospect> {
+  today = calendar.today()
+  var items = List<Prospect>(), after = copy wanted.after
   loop {
     page =
       pools.of_volunteers(user, edit tx, filter, PageRequest { after, limit: wanted.limit }, today)
-    items.append(page.items.filter(pool => keep(pool)))
+    for found in page.items {
+      if keep(found.pool) { items.push(shown(found)) }
+    }
+
     after = page.next
     if after is none or items.size >= wanted.limit { return Page { items, next: after } }
   }
 }
 
-fn shown(page: Page<Pool>, today: Date) -> Page<Prospect> {
-  items = page.items.map(pool => Prospect {
-    volunteer_id: pool.program.volunteer_id,
-    volunteer_name: pool.program.volunteer_name,
-    employer_id: pool.program.employer_id,
+fn shown(found: VolunteerPool) -> Prospect {
+  pool = found.pool
+  Prospect {
+    volunteer_id: found.volunteer_id,
+    volunteer_name: found.volunteer_name,
+    employer_id: pool.kind.employer_id,
     spare_minutes: pool.spare.sum(shift => shift.minutes),
-    next_deadline: pool.spare.map(shift => shift.deadline).min() else panic("no pool is empty"),
-    claimable: pool.lines(today).sum(line => line.amount),
-    next_grant: next_grant(pool, today),
-  })
-
-  Page { items, next: page.next }
+    next_deadline: pool.next_deadline(),
+    claimable: pool.new_claim()?.amount else 0,
+    next_grant: pool.next_grant(),
+  }
 }
 
 fn list_prospects(user: User, edit tx: Tx, filter: pools.Filter, paging: Paging) -> Page<Prospect> {
-  today = calendar.today()
-  shown(search(user, edit tx, filter, paging.page(), today, _ => true), today)
+  search(user, edit tx, filter, paging.page(), _ => true)
 }
 
 data Nearness is http.Query { within_minutes: Size = 180 }
@@ -81,10 +77,5 @@ fn list_just_short(
   near: Nearness,
   paging: Paging,
 ) -> Page<Prospect> {
-  today = calendar.today()
-  found = search(user, edit tx, filter, paging.page(), today, pool => {
-    next_grant(pool, today) is some(next) and next.minutes_short <= near.within_minutes
-  })
-
-  shown(found, today)
+  search(user, edit tx, filter, paging.page(), pool => pool.is_just_short(near.within_minutes))
 }

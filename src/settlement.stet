@@ -3,11 +3,14 @@ import json { Json }
 import sql { Row }
 import ./money { Money }
 
-// A claim is live unless it's refused or withdrawn. `unpaid` includes one that's paid in part, and
-// becomes `short_paid` if the employer refuses the rest.
+// `unpaid` includes a claim that's paid in part, which becomes `short_paid` if the employer refuses
+// the rest.
 pub type Status = unpaid | paid | short_paid | refused | withdrawn
 pub Status is Json
 pub Status is Row
+
+// The table's column is_live has to agree with this.
+pub fn Status.is_live(self) -> Bool { self is not :refused | :withdrawn }
 
 pub data Standing { status: Status, paid: Money }
 

@@ -29,9 +29,9 @@ const max_pending = 1000
 type Minutes = Int where 1 <= it <= minutes_per_day
 type Start = TimeOfDay where it.second == 0 and it.ms == 0, "must be a whole minute"
 
-type Status = pending | approved | rejected
-Status is Json
-Status is Row
+pub type Status = pending | approved | rejected
+pub Status is Json
+pub Status is Row
 
 data Shift is Json, Row {
   id: Id<Shifts>,
