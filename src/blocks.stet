@@ -107,7 +107,7 @@ spec fn is_worth_claiming(
     })
 }
 
-spec fn is_in_year_order(spare: [Spare]) -> Bool {
+pub spec fn is_in_year_order(spare: [Spare]) -> Bool {
   every j in 0..spare.size {
     every i in 0..j { spare[i].day.year <= spare[j].day.year }
   }

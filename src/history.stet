@@ -40,6 +40,9 @@ pub type History {
   shifts: List<Shift>,  // Oldest first.
   lines: List<ClaimLine>,
 }
+  claim every j in 0..@shifts.size {
+    every i in 0..j { @shifts[i].day <= @shifts[j].day }
+  }
 
 pub fn History.new(
   today: Date,
@@ -48,22 +51,53 @@ pub fn History.new(
   take worked: List<Shift>,
   take lines: List<ClaimLine>,
 ) -> History {
+  claim result.today == today and result.jobs == old jobs and result.lines == old lines
+  claim identical(result.terms, old all_terms) and is_permutation(result.shifts, old worked)
+
   worked.sort_by(shift => (shift.day, shift.start))
   History { today, jobs, terms: all_terms, shifts: worked, lines }
 }
 
+// A job's first and last days both count.
+spec fn Job.covers(self, day: Date) -> Bool {
+  not day < @first_day and not (@last_day is some(last) and last < day)
+}
+
+// The database sees that no two jobs cover the same day.
 fn History.employer_on(self, day: Date) -> Id<Employers>? {
+  claim match result {
+    some(employer_id) => @jobs.any(job => job.covers(day) and job.employer_id == employer_id)
+    none => not @jobs.any(job => job.covers(day))
+  }
+
   @jobs.first_where(job => job.first_day <= day <= (job.last_day else day))?.employer_id
 }
 
-fn History.terms_in(self, employer_id: Id<Employers>, year: Year) -> Terms? {
-  terms.in_year(try @terms.get(employer_id), year)
+// A claim holds its hours, and its part of the cap, even once it's paid or partly refused.
+spec fn ClaimLine.is_held(self) -> Bool { @status is :unpaid | :paid | :short_paid }
+
+spec fn minutes_held(lines: [ClaimLine], shift_id: Int) -> Int {
+  lines.sum(line => if line.is_held() and line.shift_id == shift_id { line.minutes } else { 0 })
+}
+
+spec fn cents_held(lines: [ClaimLine], employer_id: Id<Employers>, year: Year) -> Int {
+  lines.sum(line => {
+    if line.is_held() and line.employer_id == employer_id and line.day.year == year {
+      line.amount.units
+    } else {
+      0
+    }
+  })
 }
 
 // Returns how many minutes of each shift are in live claims.
 fn History.claimed_minutes(self) -> Map<Int, Int> {
+  claim every id: Int { (result.get(id) else 0) == minutes_held(@lines, id) }
+
   var minutes = Map<Int, Int>()
-  for line in @lines {
+  for at, line in @lines {
+    invariant every id: Int { (minutes.get(id) else 0) == minutes_held(@lines[..at], id) }
+
     if line.status.is_live() { minutes.get_or_insert(line.shift_id, 0) += line.minutes }
   }
 
@@ -71,8 +105,16 @@ fn History.claimed_minutes(self) -> Map<Int, Int> {
 }
 
 fn History.claimed_from(self, employer_id: Id<Employers>) -> Claimed {
+  claim every year: Year {
+    (result.get(year) else 0).units == cents_held(@lines, employer_id, year)
+  }
+
   var claimed: Claimed = Map()
-  for line in @lines {
+  for at, line in @lines {
+    invariant every year: Year {
+      (claimed.get(year) else 0).units == cents_held(@lines[..at], employer_id, year)
+    }
+
     if line.status.is_live() and line.employer_id == employer_id {
       claimed.get_or_insert(line.day.year, 0) += line.amount
     }
@@ -86,12 +128,53 @@ fn History.claimed_from(self, employer_id: Id<Employers>) -> Claimed {
 // A volunteer's hours can make a block together if they have the same employer, block and grant.
 pub data Kind { employer_id: Id<Employers>, block_minutes: BlockMinutes, per_block: PositiveAmount }
 
+// The terms on which the kind's employer gives for a year's hours, if they have its block and
+// grant.
+spec fn History.terms_for(self, kind: Kind, year: Year) -> Terms? {
+  own = try terms.in_year(try @terms.get(kind.employer_id), year)
+  if own.block_minutes == kind.block_minutes and own.per_block == kind.per_block {
+    own
+  } else {
+    none
+  }
+}
+
+spec fn History.is_of_kind(self, kind: Kind, day: Date) -> Bool {
+  @employer_on(day) == kind.employer_id and @terms_for(kind, day.year) is not none
+}
+
+// Whether the shift has minutes of this kind that could be claimed today, caps aside.
+spec fn History.is_spare(self, kind: Kind, shift: Shift) -> Bool {
+  shift.status == :approved
+    and not shift.is_set_aside
+    and minutes_held(@lines, shift.id) < shift.minutes
+    and @employer_on(shift.day) == kind.employer_id
+    and @terms_for(kind, shift.day.year) is some(own)
+    and @today.day_number() <= terms.last_day_to_claim(own, shift.day)
+}
+
+// Whether these are all of the shift's unclaimed minutes, with the deadline of its own year's
+// terms.
+spec fn History.is_rest_of(self, kind: Kind, spare: Spare, shift: Shift) -> Bool {
+  spare.shift_id == shift.id
+    and spare.day == shift.day
+    and spare.minutes == shift.minutes - minutes_held(@lines, shift.id)
+    and @terms_for(kind, shift.day.year) is some(own)
+    and spare.deadline.day_number() == terms.last_day_to_claim(own, shift.day)
+}
+
 // The kind of the hours that are worked on some day, and the terms of that day's year.
 data Cover { kind: Kind, terms: Terms }
 
 fn History.cover_on(self, day: Date) -> Cover? {
+  claim every kind: Kind {
+    @is_of_kind(kind, day) == (result is some(cover) and cover.kind == kind)
+  }
+
+  claim if result is some(cover) { @terms_for(cover.kind, day.year) == cover.terms }
+
   employer_id = try @employer_on(day)
-  own = try @terms_in(employer_id, day.year)
+  own = try terms.in_year(try @terms.get(employer_id), day.year)
   Cover {
     kind: Kind { employer_id, block_minutes: own.block_minutes, per_block: own.per_block },
     terms: own,
@@ -100,7 +183,21 @@ fn History.cover_on(self, day: Date) -> Cover? {
 
 data OpenShift { kind: Kind, cap: Amount, spare: Spare }
 
+spec fn History.is_open_part(self, part: OpenShift?, shift: Shift) -> Bool {
+  (every kind: Kind {
+    @is_spare(kind, shift) == (part is some(found) and found.kind == kind)
+  })
+    and (if part is some(found) {
+      @is_rest_of(found.kind, found.spare, shift)
+        and @terms_for(found.kind, shift.day.year)?.yearly_cap == found.cap
+    } else {
+      true
+    })
+}
+
 fn History.open_part(self, shift: Shift, claimed_minutes: Int) -> OpenShift? {
+  claim if claimed_minutes == minutes_held(@lines, shift.id) { @is_open_part(result, shift) }
+
   if shift.status != :approved or shift.is_set_aside or claimed_minutes >= shift.minutes {
     return none
   }
@@ -127,11 +224,71 @@ pub type Pool {
   is_current: Bool,  // A shift today would join it.
 }
 
+// The pool has every spare shift of its kind, once each and oldest first, and nothing else.
+spec fn History.has_hours_of(self, pool: Pool) -> Bool {
+  own = @shifts.filter(shift => @is_spare(pool.kind, shift))
+  pool.spare.size == own.size
+    and every i in 0..own.size { @is_rest_of(pool.kind, pool.spare[i], own[i]) }
+}
+
+// Each year's cap is that of its own terms, and is used up by all live claims on that employer.
+spec fn History.has_caps_of(self, pool: Pool) -> Bool {
+  (every year: Year {
+    if pool.offer.caps.get(year) is some(cap) {
+      @terms_for(pool.kind, year)?.yearly_cap == cap
+    } else {
+      true
+    }
+  })
+    and (every shift in pool.spare { pool.offer.caps.has(shift.day.year) })
+    and (not pool.is_current or pool.offer.caps.has(@today.year))
+    and (every year: Year {
+      (pool.claimed.get(year) else 0).units == cents_held(@lines, pool.kind.employer_id, year)
+    })
+}
+
+spec fn History.has_pool(self, pool: Pool) -> Bool {
+  @has_hours_of(pool)
+    and @has_caps_of(pool)
+    and pool.today == @today
+    and pool.offer.block_minutes == pool.kind.block_minutes
+    and pool.offer.per_block == pool.kind.per_block
+    and pool.is_current == @is_of_kind(pool.kind, @today)
+}
+
 // Returns a pool for each kind of spare hours, with that of the oldest hours first.
 pub fn History.pools(self) -> List<Pool> {
+  claim every pool in result {
+    @has_pool(pool) and not pool.spare.is_empty() and blocks.is_in_year_order(pool.spare)
+  }
+
+  // No spare hour is left out, and hours of one kind are never kept apart.
+  claim every kind: Kind {
+    every shift in @shifts {
+      if @is_spare(kind, shift) { result.any(pool => pool.kind == kind) }
+    }
+  }
+
+  claim every j in 0..result.size {
+    every i in 0..j { result[i].kind != result[j].kind }
+  }
+
   claimed_minutes = @claimed_minutes()
   var open = List<OpenShift?>(), kinds = List<Kind>()
-  for shift in @shifts {
+  for at, shift in @shifts {
+    invariant open.size == at and every i in 0..at { @is_open_part(open[i], @shifts[i]) }
+    invariant every i in 0..at {
+      if open[i] is some(found) { kinds.has(found.kind) }
+    }
+
+    invariant every kind in kinds {
+      any i in 0..at { @is_spare(kind, @shifts[i]) }
+    }
+
+    invariant every j in 0..kinds.size {
+      every i in 0..j { kinds[i] != kinds[j] }
+    }
+
     part = @open_part(shift, claimed_minutes.get(shift.id) else 0)
     if part is some(found) { kinds.push_unique(found.kind) }
     open.push(part)
@@ -141,8 +298,29 @@ pub fn History.pools(self) -> List<Pool> {
 }
 
 fn History.pool_of(self, kind: Kind, open: [OpenShift?]) -> Pool {
+  proved require open.size == @shifts.size
+    and every i in 0..open.size { @is_open_part(open[i], @shifts[i]) }
+  claim result.kind == kind and @has_pool(result) and blocks.is_in_year_order(result.spare)
+  claim every shift in @shifts {
+    if @is_spare(kind, shift) { not result.spare.is_empty() }
+  }
+
   var spare = List<Spare>(), caps = Map<Year, Amount>()
-  for part in open {
+  for at, part in open {
+    spec own = @shifts[..at].filter(shift => @is_spare(kind, shift))
+
+    invariant spare.size == own.size
+      and every i in 0..own.size { @is_rest_of(kind, spare[i], own[i]) }
+    invariant every year: Year {
+      if caps.get(year) is some(cap) { @terms_for(kind, year)?.yearly_cap == cap }
+    }
+
+    invariant every shift in spare { caps.has(shift.day.year) }
+    invariant blocks.is_in_year_order(spare)
+    invariant every shift in spare {
+      every i in at..open.size { shift.day.year <= @shifts[i].day.year }
+    }
+
     if part is some(found) and found.kind == kind {
       spare.push(found.spare)
       caps[found.spare.day.year] = found.cap
