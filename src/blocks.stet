@@ -18,16 +18,16 @@ pub data Line { shift_id: Int, day: Date, deadline: Date, minutes: Size, amount:
 // What the volunteer's live claims on this employer already ask, for the hours of each year.
 pub type Claimed = Map<Year, Money>
 
-spec fn room(offer: Offer, claimed: Claimed, year: Year) -> Int {
+pub spec fn room(offer: Offer, claimed: Claimed, year: Year) -> Int {
   max((offer.caps.get(year) else 0).units - (claimed.get(year) else 0).units, 0)
 }
 
-spec fn cents_in(lines: [Line], year: Year) -> Int {
+pub spec fn cents_in(lines: [Line], year: Year) -> Int {
   lines.sum(line => if line.day.year == year { line.amount.units } else { 0 })
 }
 
-spec fn minutes_of(lines: [Line]) -> Int { lines.sum(line => line.minutes) }
-spec fn cents_of(lines: [Line]) -> Int { lines.sum(line => line.amount.units) }
+pub spec fn minutes_of(lines: [Line]) -> Int { lines.sum(line => line.minutes) }
+pub spec fn cents_of(lines: [Line]) -> Int { lines.sum(line => line.amount.units) }
 
 spec fn worth(offer: Offer, minutes: Int) -> Int {
   minutes * offer.per_block.units / offer.block_minutes
@@ -54,7 +54,7 @@ spec fn is_far_from_cap(offer: Offer, today: Date, spare: [Spare], claimed: Clai
   }
 }
 
-spec fn is_part_of(line: Line, shift: Spare) -> Bool {
+pub spec fn is_part_of(line: Line, shift: Spare) -> Bool {
   line.shift_id == shift.shift_id
     and line.day == shift.day
     and line.deadline == shift.deadline
@@ -62,7 +62,7 @@ spec fn is_part_of(line: Line, shift: Spare) -> Bool {
 }
 
 // Whether a claim could have these lines, one for each of `spare`, if it needn't be whole blocks.
-spec fn is_allowed(
+pub spec fn is_allowed(
   offer: Offer,
   today: Date,
   spare: [Spare],
@@ -91,7 +91,7 @@ spec fn minutes_in(lines: [Line], year: Year) -> Int {
 }
 
 // Like `is_allowed`, by what the minutes are exactly worth. It ignores the lines' amounts.
-spec fn is_worth_claiming(
+pub spec fn is_worth_claiming(
   offer: Offer,
   today: Date,
   spare: [Spare],

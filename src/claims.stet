@@ -11,10 +11,11 @@ import server/row_ids { Id }
 import server/verbs { Verbs }
 import ./access { Accounts, Claims, Coordinator, Employers, Hosts, Shifts, User }
 import ./calendar
+import ./history { NewClaim }
 import ./inputs { Paging }
 import ./money { Money }
-import ./pools { VolunteerPool }
 import ./settlement { Status }
+import ./volunteers
 
 pub fn add_routes(edit router: http.Router<Text>) {
   router.with(http.Options { time_limit: 10m }, group => group.write("POST /claims/gather", gather))
@@ -42,7 +43,7 @@ const volunteers_per_transaction = 50
 
 // Claims every full block that can be claimed today. It saves in short transactions, since a long
 // one would conflict with everyone who logs a shift. If it stops partway, a second call finishes.
-fn gather(coordinator: Coordinator, filter: pools.Filter) -> Gathered {
+fn gather(coordinator: Coordinator, filter: volunteers.Filter) -> Gathered {
   var items = List<Claim>(), after: Text? = none
   loop {
     wanted = PageRequest { after, limit: volunteers_per_transaction }
@@ -56,26 +57,27 @@ fn gather(coordinator: Coordinator, filter: pools.Filter) -> Gathered {
 fn gather_page(
   coordinator: Coordinator,
   edit tx: Tx,
-  filter: pools.Filter,
+  filter: volunteers.Filter,
   wanted: PageRequest,
 ) -> Page<Claim> {
-  today = calendar.today()
-  page = pools.of_volunteers(coordinator.user, edit tx, filter, wanted, today)
-  Page {
-    items: page.items.filter_map(found => make_claim(coordinator, edit tx, found)),
-    next: page.next,
+  page = volunteers.page(coordinator.user, edit tx, filter, wanted, calendar.today())
+  var items = List<Claim>()
+  for volunteer in page.items {
+    for new in volunteer.history.new_claims() {
+      items.push(save(coordinator, edit tx, volunteer.id, new))
+    }
   }
+
+  Page { items, next: page.next }
 }
 
 data NewLine is Row { claim_id: Id<Claims>, shift_id: Int, minutes: Int, amount: Money }
 
-// Returns none if the pool has no full block to claim.
-fn make_claim(coordinator: Coordinator, edit tx: Tx, found: VolunteerPool) -> Claim? {
-  new = try found.pool.new_claim()
+fn save(coordinator: Coordinator, edit tx: Tx, volunteer_id: Id<Accounts>, new: NewClaim) -> Claim {
   made = row.required(tx.execute_one<Claim>("""
     insert into {access.all_claims(coordinator)}
       (volunteer_id, employer_id, made_on, file_by, minutes, amount)
-    values ({found.volunteer_id}, {new.employer_id}, {new.made_on}, {new.file_by},
+    values ({volunteer_id}, {new.kind.employer_id}, {new.made_on}, {new.file_by},
       {new.minutes}, {new.amount})
     returning *
     """))

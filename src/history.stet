@@ -128,10 +128,14 @@ fn History.claimed_from(self, employer_id: Id<Employers>) -> Claimed {
 // A volunteer's hours can make a block together if they have the same employer, block and grant.
 pub data Kind { employer_id: Id<Employers>, block_minutes: BlockMinutes, per_block: PositiveAmount }
 
+spec fn History.terms_in(self, employer_id: Id<Employers>, year: Year) -> Terms? {
+  terms.in_year(try @terms.get(employer_id), year)
+}
+
 // The terms on which the kind's employer gives for a year's hours, if they have its block and
 // grant.
 spec fn History.terms_for(self, kind: Kind, year: Year) -> Terms? {
-  own = try terms.in_year(try @terms.get(kind.employer_id), year)
+  own = try @terms_in(kind.employer_id, year)
   if own.block_minutes == kind.block_minutes and own.per_block == kind.per_block {
     own
   } else {
@@ -223,6 +227,8 @@ pub type Pool {
   claimed: Claimed,
   is_current: Bool,  // A shift today would join it.
 }
+  claim @offer.block_minutes == @kind.block_minutes and @offer.per_block == @kind.per_block
+  claim blocks.is_in_year_order(@spare)
 
 // The pool has every spare shift of its kind, once each and oldest first, and nothing else.
 spec fn History.has_hours_of(self, pool: Pool) -> Bool {
@@ -251,16 +257,12 @@ spec fn History.has_pool(self, pool: Pool) -> Bool {
   @has_hours_of(pool)
     and @has_caps_of(pool)
     and pool.today == @today
-    and pool.offer.block_minutes == pool.kind.block_minutes
-    and pool.offer.per_block == pool.kind.per_block
     and pool.is_current == @is_of_kind(pool.kind, @today)
 }
 
 // Returns a pool for each kind of spare hours, with that of the oldest hours first.
 pub fn History.pools(self) -> List<Pool> {
-  claim every pool in result {
-    @has_pool(pool) and not pool.spare.is_empty() and blocks.is_in_year_order(pool.spare)
-  }
+  claim every pool in result { @has_pool(pool) and not pool.spare.is_empty() }
 
   // No spare hour is left out, and hours of one kind are never kept apart.
   claim every kind: Kind {
@@ -300,7 +302,7 @@ pub fn History.pools(self) -> List<Pool> {
 fn History.pool_of(self, kind: Kind, open: [OpenShift?]) -> Pool {
   proved require open.size == @shifts.size
     and every i in 0..open.size { @is_open_part(open[i], @shifts[i]) }
-  claim result.kind == kind and @has_pool(result) and blocks.is_in_year_order(result.spare)
+  claim result.kind == kind and @has_pool(result)
   claim every shift in @shifts {
     if @is_spare(kind, shift) { not result.spare.is_empty() }
   }
@@ -346,25 +348,145 @@ fn History.pool_of(self, kind: Kind, open: [OpenShift?]) -> Pool {
 // ## What a pool earns
 
 pub type NewClaim {
-  pub readonly employer_id: Id<Employers>,
+  pub readonly kind: Kind,
   pub readonly made_on: Date,
   pub readonly file_by: Date,
   pub readonly minutes: Int,
   pub readonly amount: Money,
   pub readonly lines: List<Line>,
 }
+  // It's whole blocks, and asks one grant for each.
+  claim @minutes == blocks.minutes_of(@lines) and @amount.units == blocks.cents_of(@lines)
+  claim @minutes > 0 and @minutes % @kind.block_minutes == 0
+  claim @amount.units == @minutes / @kind.block_minutes * @kind.per_block.units
+
+  // It's to be filed by the earliest deadline of its hours, which hasn't passed.
+  claim @made_on <= @file_by and @lines.all(line => @file_by <= line.deadline)
+  claim @lines.any(line => @file_by == line.deadline)
 
 // Returns the claim that the pool can support today, or none if it has no full block.
 pub fn Pool.new_claim(self) -> NewClaim? {
-  lines = blocks.whole_blocks(@offer, @today, @spare, @claimed).filter(line => line.minutes > 0)
+  claim if result is some(new) {
+    new.kind == @kind
+      and new.made_on == @today
+      and (every line in new.lines {
+        line.minutes > 0 and any shift in @spare { blocks.is_part_of(line, shift) }
+      })
+      and (every year: Year {
+        0 <= blocks.cents_in(new.lines, year) <= blocks.room(@offer, @claimed, year)
+      })
+  }
+
+  // No other choice of its minutes would earn a grant more, as they're priced or by exact worth.
+  claim every other: List<Line> {
+    if blocks.is_allowed(@offer, @today, @spare, @claimed, other)
+        or blocks.is_worth_claiming(@offer, @today, @spare, @claimed, other) {
+      blocks.minutes_of(other) < (result?.minutes else 0) + @kind.block_minutes
+    }
+  }
+
+  all = blocks.whole_blocks(@offer, @today, @spare, @claimed)
+  lines = all.filter(line => line.minutes > 0)
+  prove every line in all { line.amount >= 0 and (line.minutes > 0 or line.amount == 0) }
+  prove blocks.minutes_of(lines) == blocks.minutes_of(all)
+    and blocks.cents_of(lines) == blocks.cents_of(all)
+  prove every year: Year { blocks.cents_in(lines, year) == blocks.cents_in(all, year) }
   NewClaim {
-    employer_id: @kind.employer_id,
+    kind: @kind,
     made_on: @today,
     file_by: try lines.map(line => line.deadline).min(),
     minutes: lines.sum(line => line.minutes),
     amount: lines.sum(line => line.amount),
     lines,
   }
+}
+
+// Whether the line is within a shift's spare minutes, and has the deadline of its own year's terms.
+spec fn History.supports(self, kind: Kind, line: Line) -> Bool {
+  any shift in @shifts {
+    @is_spare(kind, shift)
+      and line.shift_id == shift.id
+      and line.day == shift.day
+      and 0 < line.minutes <= shift.minutes - minutes_held(@lines, shift.id)
+      and @terms_for(kind, shift.day.year) is some(own)
+      and line.deadline.day_number() == terms.last_day_to_claim(own, shift.day)
+  }
+}
+
+spec fn cents_asked(all: [NewClaim], employer_id: Id<Employers>, year: Year) -> Int {
+  all.sum(new => if new.kind.employer_id == employer_id {
+    blocks.cents_in(new.lines, year)
+  } else {
+    0
+  })
+}
+
+spec fn History.is_within_cap(
+  self,
+  all: [NewClaim],
+  employer_id: Id<Employers>,
+  year: Year,
+) -> Bool {
+  cents_asked(all, employer_id, year) == 0
+    or (@terms_in(employer_id, year) is some(own)
+      and cents_held(@lines, employer_id, year) + cents_asked(all, employer_id, year)
+        <= own.yearly_cap.units)
+}
+
+// Returns every claim that can be made today.
+pub fn History.new_claims(self) -> List<NewClaim> {
+  // Each hour is approved and unclaimed, goes to that day's employer, and is open by its own terms.
+  claim every new in result {
+    new.made_on == @today and every line in new.lines { @supports(new.kind, line) }
+  }
+
+  // All together, they take no year over the cap of that year's terms.
+  claim every employer_id: Id<Employers> {
+    every year: Year { @is_within_cap(result, employer_id, year) }
+  }
+
+  // No pool's claim is dropped.
+  claim every pool in @pools() {
+    if pool.new_claim() returns some(new) { result.has(new) }
+  }
+
+  pools = @pools()
+  var claims = List<NewClaim>()
+  for at, pool in pools {
+    invariant every new in claims {
+      new.made_on == @today and every line in new.lines { @supports(new.kind, line) }
+    }
+
+    invariant every employer_id: Id<Employers> {
+      every year: Year { @is_within_cap(claims, employer_id, year) }
+    }
+
+    // A year has one set of terms, so no two pools draw on the same cap.
+    invariant every i in at..pools.size {
+      every year: Year {
+        if @terms_for(pools[i].kind, year) is not none {
+          cents_asked(claims, pools[i].kind.employer_id, year) == 0
+        }
+      }
+    }
+
+    invariant every i in 0..at {
+      if pools[i].new_claim() returns some(new) { claims.has(new) }
+    }
+
+    new = pool.new_claim() else continue
+    prove every line in new.lines { @supports(new.kind, line) }
+    prove every year: Year {
+      blocks.cents_in(new.lines, year) == 0
+        or (@terms_for(pool.kind, year) is some(own)
+          and cents_held(@lines, pool.kind.employer_id, year) + blocks.cents_in(new.lines, year)
+            <= own.yearly_cap.units)
+    }
+
+    claims.push(new)
+  }
+
+  claims
 }
 
 pub fn Pool.next_deadline(self) -> Date {

@@ -10,8 +10,8 @@ import ./blocks { Shortfall }
 import ./calendar
 import ./inputs { Paging }
 import ./money { Money }
+import ./volunteers { Volunteer }
 import ./history { Pool }
-import ./pools { VolunteerPool }
 
 pub fn add_routes(edit router: http.Router<Text>) {
   router.query("GET /prospects", list_prospects)
@@ -33,17 +33,18 @@ data Prospect is Json {
 fn search(
   user: User,
   edit tx: Tx,
-  filter: pools.Filter,
+  filter: volunteers.Filter,
   wanted: PageRequest,
   keep: fn(Pool) -> Bool,
 ) -> Page<Prospect> {
   today = calendar.today()
   var items = List<Prospect>(), after = copy wanted.after
   loop {
-    page =
-      pools.of_volunteers(user, edit tx, filter, PageRequest { after, limit: wanted.limit }, today)
-    for found in page.items {
-      if keep(found.pool) { items.push(shown(found)) }
+    page = volunteers.page(user, edit tx, filter, PageRequest { after, limit: wanted.limit }, today)
+    for volunteer in page.items {
+      for pool in volunteer.history.pools() {
+        if keep(pool) { items.push(shown(volunteer, pool)) }
+      }
     }
 
     after = page.next
@@ -51,11 +52,10 @@ fn search(
   }
 }
 
-fn shown(found: VolunteerPool) -> Prospect {
-  pool = found.pool
+fn shown(volunteer: Volunteer, pool: Pool) -> Prospect {
   Prospect {
-    volunteer_id: found.volunteer_id,
-    volunteer_name: found.volunteer_name,
+    volunteer_id: volunteer.id,
+    volunteer_name: volunteer.name,
     employer_id: pool.kind.employer_id,
     spare_minutes: pool.spare.sum(shift => shift.minutes),
     next_deadline: pool.next_deadline(),
@@ -64,7 +64,12 @@ fn shown(found: VolunteerPool) -> Prospect {
   }
 }
 
-fn list_prospects(user: User, edit tx: Tx, filter: pools.Filter, paging: Paging) -> Page<Prospect> {
+fn list_prospects(
+  user: User,
+  edit tx: Tx,
+  filter: volunteers.Filter,
+  paging: Paging,
+) -> Page<Prospect> {
   search(user, edit tx, filter, paging.page(), _ => true)
 }
 
@@ -73,7 +78,7 @@ data Nearness is http.Query { within_minutes: Size = 180 }
 fn list_just_short(
   user: User,
   edit tx: Tx,
-  filter: pools.Filter,
+  filter: volunteers.Filter,
   near: Nearness,
   paging: Paging,
 ) -> Page<Prospect> {

@@ -1,41 +1,39 @@
-// Reads volunteers' histories, to find the hours that they could still claim. The statements only
-// fetch rows, and every decision about them is in history.stet, where it can be proved.
+// Reads volunteers' histories. The statements only fetch rows, and every decision about them is in
+// history.stet, where it can be proved.
 import sql { Row }
 import time { Date }
 import server/db { Page, PageRequest, Tx }
 import server/http
 import server/row_ids { Id }
 import ./access { Accounts, Employers, User }
-import ./history { ClaimLine, History, Job, Pool, Shift }
+import ./history { ClaimLine, History, Job, Shift }
 import ./terms { DatedTerms }
 
-pub data VolunteerPool { volunteer_id: Id<Accounts>, volunteer_name: Text, pool: Pool }
+pub data Volunteer { id: Id<Accounts>, name: Text, history: History }
 
 pub data Filter is http.Query { volunteer_id: Id<Accounts>?, employer_id: Id<Employers>? }
 
-data Volunteer is Row { id: Id<Accounts>, name: Text }
+data Account is Row { id: Id<Accounts>, name: Text }
 
-// Returns the pools of one page of volunteers. There may be none, though more pages follow.
-pub fn of_volunteers(
+// Leaves out those who have had no job, so a page may be empty though more follow.
+pub fn page(
   user: User,
   edit tx: Tx,
   filter: Filter,
   wanted: PageRequest,
   today: Date,
-) -> Page<VolunteerPool> {
+) -> Page<Volunteer> {
   var volunteers = access.visible_accounts(user).where("role = 'volunteer'")
   if filter.volunteer_id is some(id) { volunteers = volunteers.where("id = {id}") }
 
-  page = tx.page<Volunteer>(volunteers, "id", wanted)
-  histories = load(user, edit tx, page.items.map(each => each.id), filter.employer_id, today)
-  var items = List<VolunteerPool>()
-  for volunteer in page.items {
-    for pool in take (histories.get(volunteer.id) else continue).pools() {
-      items.push(VolunteerPool { volunteer_id: volunteer.id, volunteer_name: volunteer.name, pool })
-    }
-  }
+  accounts = tx.page<Account>(volunteers, "id", wanted)
+  var histories =
+    load(user, edit tx, accounts.items.map(each => each.id), filter.employer_id, today)
+  items = accounts.items.filter_map(each => {
+    Volunteer { id: each.id, name: each.name, history: try histories.swap_remove(each.id) }
+  })
 
-  Page { items, next: page.next }
+  Page { items, next: accounts.next }
 }
 
 data JobRow is Row { volunteer_id: Id<Accounts>, job: Job }
@@ -43,7 +41,7 @@ data TermsRow is Row { employer_id: Id<Employers>, dated: DatedTerms }
 data ShiftRow is Row { volunteer_id: Id<Accounts>, shift: Shift }
 data LineRow is Row { volunteer_id: Id<Accounts>, line: ClaimLine }
 
-// Leaves out volunteers who have had no job, and whole years that are past every deadline.
+// Leaves out whole years that are past every deadline.
 fn load(
   user: User,
   edit tx: Tx,
