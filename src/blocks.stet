@@ -368,12 +368,12 @@ pub fn whole_blocks(offer: Offer, today: Date, spare: [Spare], claimed: Claimed)
 // `by` is the earliest deadline of the leftover minutes that the grant would use.
 pub data Shortfall is Json { minutes_short: Int, by: Date }
 
-spec fn is_short_shift_today(offer: Offer, today: Date, work: Spare) -> Bool {
+pub spec fn is_short_shift_today(offer: Offer, today: Date, work: Spare) -> Bool {
   work.day == today and today <= work.deadline and work.minutes < offer.block_minutes
 }
 
 // Whether a claim would have a block more after this work.
-spec fn earns_a_grant(
+pub spec fn earns_a_grant(
   offer: Offer,
   today: Date,
   spare: [Spare],
@@ -385,7 +385,13 @@ spec fn earns_a_grant(
 }
 
 // Whether `spare[at]` has minutes that its cap has room for, and that a claim leaves over.
-spec fn is_left_over(offer: Offer, today: Date, spare: [Spare], claimed: Claimed, at: Int) -> Bool {
+pub spec fn is_left_over(
+  offer: Offer,
+  today: Date,
+  spare: [Spare],
+  claimed: Claimed,
+  at: Int,
+) -> Bool {
   usable(offer, today, spare.first_items(max(at + 1, 0)), claimed) > max(
     usable(offer, today, spare.first_items(max(at, 0)), claimed),
     taken_from(offer, today, spare, claimed, spare.size),

@@ -228,7 +228,7 @@ pub type Pool {
   is_current: Bool,  // A shift today would join it.
 }
   claim @offer.block_minutes == @kind.block_minutes and @offer.per_block == @kind.per_block
-  claim blocks.is_in_year_order(@spare)
+  claim not @spare.is_empty() and blocks.is_in_year_order(@spare)
 
 // The pool has every spare shift of its kind, once each and oldest first, and nothing else.
 spec fn History.has_hours_of(self, pool: Pool) -> Bool {
@@ -262,7 +262,7 @@ spec fn History.has_pool(self, pool: Pool) -> Bool {
 
 // Returns a pool for each kind of spare hours, with that of the oldest hours first.
 pub fn History.pools(self) -> List<Pool> {
-  claim every pool in result { @has_pool(pool) and not pool.spare.is_empty() }
+  claim every pool in result { @has_pool(pool) }
 
   // No spare hour is left out, and hours of one kind are never kept apart.
   claim every kind: Kind {
@@ -302,10 +302,8 @@ pub fn History.pools(self) -> List<Pool> {
 fn History.pool_of(self, kind: Kind, open: [OpenShift?]) -> Pool {
   proved require open.size == @shifts.size
     and every i in 0..open.size { @is_open_part(open[i], @shifts[i]) }
+  proved require @shifts.any(shift => @is_spare(kind, shift))
   claim result.kind == kind and @has_pool(result)
-  claim every shift in @shifts {
-    if @is_spare(kind, shift) { not result.spare.is_empty() }
-  }
 
   var spare = List<Spare>(), caps = Map<Year, Amount>()
   for at, part in open {
@@ -489,16 +487,54 @@ pub fn History.new_claims(self) -> List<NewClaim> {
   claims
 }
 
+// ## What's still to be earned
+
 pub fn Pool.next_deadline(self) -> Date {
+  claim @spare.all(shift => result <= shift.deadline)
+    and @spare.any(shift => result == shift.deadline)
+
   @spare.map(shift => shift.deadline).min() else panic("no pool is empty")
+}
+
+// Whether this shift, of less than a block and worked today, would earn the pool another grant.
+spec fn Pool.is_completed_by(self, work: Spare) -> Bool {
+  @is_current and blocks.earns_a_grant(@offer, @today, @spare, @claimed, work)
+}
+
+spec fn Pool.is_left_over(self, at: Int) -> Bool {
+  blocks.is_left_over(@offer, @today, @spare, @claimed, at)
 }
 
 // Nobody can add to a pool from a job that they've left, or whose block or grant has been replaced.
 pub fn Pool.next_grant(self) -> Shortfall? {
+  claim if result is some(next) {
+    0 < next.minutes_short < @kind.block_minutes and @today <= next.by
+  }
+
+  claim every work: Spare {
+    if blocks.is_short_shift_today(@offer, @today, work) {
+      @is_completed_by(work) == (result is some(next) and next.minutes_short <= work.minutes)
+    }
+  }
+
+  claim if result is some(next) {
+    (every at in 0..@spare.size {
+      if @is_left_over(at) { next.by <= @spare[at].deadline }
+    }) and (any at in 0..@spare.size { @is_left_over(at) and next.by == @spare[at].deadline })
+  }
+
   if not @is_current { return none }
   blocks.shortfall(@offer, @today, @spare, @claimed)
 }
 
 pub fn Pool.is_just_short(self, within_minutes: Size) -> Bool {
+  // A volunteer is just short if that much work today would turn leftovers into a grant.
+  claim every work: Spare {
+    if blocks.is_short_shift_today(@offer, @today, work)
+        and work.minutes == min(within_minutes, @kind.block_minutes - 1) {
+      result == @is_completed_by(work)
+    }
+  }
+
   @next_grant() is some(next) and next.minutes_short <= within_minutes
 }
