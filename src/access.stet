@@ -208,7 +208,7 @@ pub type Claims {}
 
 Claims is tables.Shared {
   name = "claim"
-  fixed = ["volunteer_id", "employer_id", "minutes", "amount"]
+  fixed = ["volunteer_id", "employer_id", "made_on", "file_by", "minutes", "amount"]
 }
 
 pub Claims is row_ids.Table {
@@ -227,7 +227,11 @@ pub fn claims(user: User) -> sql.Rows<Claims> {
 pub fn all_claims(_: Coordinator) -> Table<Claims> { Claims.rows() }
 
 pub type ClaimLines {}
-ClaimLines is tables.Shared { name = "claim_line" }
+
+ClaimLines is tables.Shared {
+  name = "claim_line"
+  fixed = ["claim_id", "shift_id", "minutes", "amount"]
+}
 
 pub fn claim_lines(user: User) -> sql.Rows<ClaimLines> {
   ClaimLines.rows().read_only().where(match user.party {

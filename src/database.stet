@@ -284,5 +284,22 @@ pub Migrations is db.Schema {
       "set_shifts_aside",
       "alter table shift add is_set_aside boolean not null default false",
     ),
+    // With the check that file_by >= made_on, no hour is claimed after its deadline. This is only
+    // for new claims, since corrected terms don't change one that has been made.
+    db_rules.on_insert(
+      "hours_are_claimed_in_time",
+      "claim",
+      """
+        new.file_by = (
+          select min((
+            select terms.deadline_days + case terms.deadline_from
+              when 'shift' then shift.day
+              when 'year_end' then make_date(extract(year from shift.day)::int, 12, 31) end
+            from shift join terms on terms.from_year <= extract(year from shift.day)
+            where shift.id = claim_line.shift_id and terms.employer_id = new.employer_id
+            order by terms.from_year desc limit 1))
+          from claim_line where claim_line.claim_id = new.id)
+        """,
+    ),
   ]
 }

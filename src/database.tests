@@ -105,3 +105,42 @@ test "the database refuses a claim that breaks a rule" {
       .contains("over the yearly cap")
   })
 }
+
+// Makes a claim on the first employer, for a minute of each of one volunteer's shifts.
+fn refusal_of_claim(shift_ids: [Int], made_on: Str, file_by: Str) -> Text {
+  refusal_of("""
+    with made as (
+      insert into claim (volunteer_id, employer_id, made_on, file_by, minutes, amount)
+      select min(volunteer_id), 1, {made_on}::text::date, {file_by}::text::date, count(*), count(*)
+      from shift where id = any({shift_ids}) returning id)
+    insert into claim_line select id, unnest({shift_ids}::int8[]), 1, 1 from made
+    """)
+}
+
+test "the database refuses an hour after the deadline of its own year's terms" {
+  with_server(() => {
+    (acme, pantry) = (add_employer("Acme"), add_site("Pantry"))
+    ann = add_employee("ann", acme)
+    _ = set_terms(acme, 2027, Terms { ..usual_terms, deadline_days: 10, deadline_from: :year_end })
+    _ = set_terms(acme, 2028, Terms { ..usual_terms, deadline_days: 3660 })
+    (december, january) = (work(ann, pantry, "2026-12-01", 60), work(ann, pantry, "2027-01-05", 60))
+
+    expect refusal_of_claim([december], "2027-03-01", "2027-03-01") == "accepted"
+    expect refusal_of_claim([december], "2027-03-01", "2027-03-02").contains("claimed_in_time")
+    expect refusal_of_claim([december], "2027-03-02", "2027-03-01").contains("claim_check")
+    expect refusal_of_claim([january], "2028-01-10", "2028-01-10") == "accepted"
+    expect refusal_of_claim([january], "2028-01-11", "2028-01-11").contains("claimed_in_time")
+    expect refusal_of_claim([december, january], "2027-03-01", "2027-03-01") == "accepted"
+    expect refusal_of_claim([december, january], "2027-03-02", "2028-01-10")
+      .contains("claimed_in_time")
+  })
+}
+
+test "a deadline that's shortened later doesn't stop a claim from being answered" {
+  scenes.with_two_claims(_ => {
+    expect set_terms(1, 2020, Terms { ..usual_terms, deadline_days: 0 }).status() == 204
+    expect scenes.match_new("A", 0, `{"lines":[{"claim_id":1,"refusal":"no"}]}`).status() == 200
+    expect coordinator().delete("/payments/1/match").status() == 204
+    expect scenes.match_new("B", 250, `{"lines":[{"claim_id":1,"paid":250}]}`).status() == 200
+  })
+}
