@@ -16,6 +16,10 @@ SPEC.md leaves these open. Each says what the service does until the owner decid
 6. **Who bears an employer's fee?** The hosts, in proportion to what the payment brought each.
 7. **Does work that's still to be done count toward a next grant's `by`?** No. It's the earliest
    deadline of the leftovers that the grant would use, since a new shift is open on its own day.
+8. **May anyone infer what they can't see?** In these ways, yes. Ids count up, so they show how many
+   records others have made. A host that approves a shift it had rejected is told if the volunteer
+   has since logged that time elsewhere, and one that rejects a shift is told if it's claimed. Terms
+   are open to all, so a host's balance can hint at a volunteer's employer.
 
 ## Rules that must always hold
 1. No hour is claimed twice: it supports at most one live claim.
