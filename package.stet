@@ -8,3 +8,7 @@ limits src/main.stet
   // One file says which rows a statement can reach.
   only src/access may use server/tables
   nobody may use db.unchecked
+
+  // Other modules page and find rows through src/privacy, which tests whose each one is. The rest
+  // of these read rows that are open to all, or only to a coordinator.
+  only src/privacy, src/access, src/hosts, src/employers, src/payments, src/matching may use db.Tx.page, db.Tx.find

@@ -118,6 +118,15 @@ pub fn visible_accounts(user: User) -> sql.Rows<Accounts> {
   })
 }
 
+// The volunteers whose jobs and claims the user may see.
+pub fn volunteers(user: User) -> sql.Rows<Accounts> {
+  Accounts.rows().read_only().where(match user.party {
+    :volunteer => "id = {user.id}"
+    :host(_) => "false"
+    :coordinator => "role = 'volunteer'"
+  })
+}
+
 pub type Employers {}
 Employers is tables.Shared { name = "employer" }
 

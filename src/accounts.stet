@@ -11,6 +11,7 @@ import server/verbs { Verbs }
 import ./access { Accounts, Coordinator, Hosts, Role, User }
 import ./hosts
 import ./inputs { Name, Paging }
+import ./privacy { Private }
 
 pub fn add_routes(edit router: http.Router<Text>) {
   router.query("GET /me", show_own_account)
@@ -25,23 +26,35 @@ pub fn add_routes(edit router: http.Router<Text>) {
 
 data Account is Json, Row { id: Id<Accounts>, name: Text, role: Role, host_id: Id<Hosts>? }
 
+Account is Private {
+  fn owner(self) -> privacy.Owner { :account(@id, @role) }
+}
+
 // Fails with 404 unless this is a volunteer whom the user can see.
 pub fn check_volunteer(user: User, edit tx: Tx, id: Id<Accounts>) {
-  if tx.find<Account>(access.visible_accounts(user), id)?.role != :volunteer {
+  if privacy.find<Account>(user, edit tx, access.visible_accounts(user), id)?.role != :volunteer {
     fail error.not_found("There's no such volunteer.")
   }
 }
 
 fn show_own_account(user: User, edit tx: Tx) -> Account {
-  row.required(tx.find<Account>(access.visible_accounts(user), user.id))
+  claim if succeeds { privacy.sees_account(user, result.id, result.role) }
+
+  row.required(privacy.find<Account>(user, edit tx, access.visible_accounts(user), user.id))
 }
 
 fn show_account(user: User, edit tx: Tx, id: Id<Accounts>) -> Account {
-  error.found(tx.find<Account>(access.visible_accounts(user), id))
+  claim if succeeds { privacy.sees_account(user, result.id, result.role) }
+
+  error.found(privacy.find<Account>(user, edit tx, access.visible_accounts(user), id))
 }
 
 fn list_accounts(user: User, edit tx: Tx, paging: Paging) -> Page<Account> {
-  tx.page<Account>(access.visible_accounts(user), "id", paging.page())
+  claim if succeeds {
+    result.items.all(each => privacy.sees_account(user, each.id, each.role))
+  }
+
+  privacy.page<Account>(user, edit tx, access.visible_accounts(user), "id", paging.page())
 }
 
 data NewAccount is Json { name: Name, role: Role, host_id: Id<Hosts>? }

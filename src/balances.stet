@@ -8,6 +8,7 @@ import server/verbs { Verbs }
 import ./access { Hosts, User }
 import ./inputs { Paging }
 import ./money { Money }
+import ./privacy { Private }
 
 pub fn add_routes(edit router: http.Router<Text>) { router.query("GET /balances", list_balances) }
 
@@ -19,6 +20,10 @@ data Balance is Json, Row {
   fees: Money,
   paid_out: Money,
   due: Money,
+}
+
+Balance is Private {
+  fn owner(self) -> privacy.Owner { :host(@host_id) }
 }
 
 fn balances(user: User) -> sql.Rows<Balance> {
@@ -40,5 +45,9 @@ fn balances(user: User) -> sql.Rows<Balance> {
 }
 
 fn list_balances(user: User, edit tx: Tx, paging: Paging) -> Page<Balance> {
-  tx.page<Balance>(balances(user), "host_id", paging.page())
+  claim if succeeds {
+    result.items.all(each => privacy.acts_for(user, each.host_id))
+  }
+
+  privacy.page<Balance>(user, edit tx, balances(user), "host_id", paging.page())
 }

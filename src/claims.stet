@@ -14,6 +14,7 @@ import ./calendar
 import ./history { NewClaim }
 import ./inputs { Paging }
 import ./money { Money }
+import ./privacy { Private }
 import ./settlement { Status }
 import ./volunteers
 
@@ -35,6 +36,10 @@ pub data Claim is Json, Row {
   status: Status,
   paid: Money,  // Before any fee.
   refusal: Text?,
+}
+
+Claim is Private {
+  fn owner(self) -> privacy.Owner { :volunteer(@volunteer_id) }
 }
 
 data Gathered is Json { items: List<Claim> }
@@ -101,11 +106,15 @@ data Filter is http.Query {
 }
 
 fn list_claims(user: User, edit tx: Tx, filter: Filter, paging: Paging) -> Page<Claim> {
+  claim if succeeds {
+    result.items.all(each => privacy.sees_records_of(user, each.volunteer_id))
+  }
+
   var rows = access.claims(user)
   if filter.status is some(status) { rows = rows.where("status = {status}") }
   if filter.volunteer_id is some(id) { rows = rows.where("volunteer_id = {id}") }
   if filter.employer_id is some(id) { rows = rows.where("employer_id = {id}") }
-  tx.page<Claim>(rows, "id", paging.page())
+  privacy.page<Claim>(user, edit tx, rows, "id", paging.page())
 }
 
 data Filer is Json, Row { name: Text, employee_number: Text? }
@@ -123,7 +132,11 @@ data ClaimedShift is Json, Row {
 data Filing is Json { details: format.Flat<Claim>, volunteer: Filer, shifts: List<ClaimedShift> }
 
 fn show_claim(user: User, edit tx: Tx, id: Id<Claims>) -> Filing {
-  found = error.found(tx.find<Claim>(access.claims(user), id))
+  claim if succeeds {
+    privacy.sees_records_of(user, result.details.value.volunteer_id)
+  }
+
+  found = error.found(privacy.find<Claim>(user, edit tx, access.claims(user), id))
   volunteer = row.required(tx.one<Filer>("""
     select account.name, employment.employee_number
     from {access.visible_accounts(user)}
@@ -148,7 +161,7 @@ fn show_claim(user: User, edit tx: Tx, id: Id<Claims>) -> Filing {
 // The claim's hours, and its part of the cap, can then be claimed again.
 fn withdraw(coordinator: Coordinator, edit tx: Tx, id: Id<Claims>) -> Claim {
   rows = access.all_claims(coordinator)
-  before = error.found(tx.find<Claim>(rows, id))
+  before = error.found(privacy.find<Claim>(coordinator.user, edit tx, rows, id))
   if before.status != :unpaid or before.paid > 0 {
     fail error.conflict("Only a wholly unpaid claim can be withdrawn.", code: "closed")
   }

@@ -12,6 +12,7 @@ import ./access { Accounts, Employers, Employments, User }
 import ./accounts
 import ./employers
 import ./inputs { Day, Name, Paging }
+import ./privacy { Private }
 
 pub fn add_routes(edit router: http.Router<Text>) {
   router.query("GET /volunteers/:id/employments", list_employments)
@@ -29,6 +30,10 @@ data Employment is Json, Row {
   employee_number: Text?,
   first_day: Date,
   last_day: Date?,
+}
+
+Employment is Private {
+  fn owner(self) -> privacy.Owner { :volunteer(@volunteer_id) }
 }
 
 // Both days are included. With no last day, the volunteer still works there.
@@ -49,9 +54,13 @@ fn check_keeps_history(user: User, edit tx: Tx, volunteer_id: Id<Accounts>) {
 }
 
 fn list_employments(user: User, edit tx: Tx, id: Id<Accounts>, paging: Paging) -> Page<Employment> {
+  claim if succeeds {
+    result.items.all(each => privacy.sees_records_of(user, each.volunteer_id))
+  }
+
   check_keeps_history(user, edit tx, id)
   rows = access.employments(user).where("volunteer_id = {id}")
-  tx.page<Employment>(rows, "first_day, id", paging.page())
+  privacy.page<Employment>(user, edit tx, rows, "first_day, id", paging.page())
 }
 
 fn history(user: User, edit tx: Tx, volunteer_id: Id<Accounts>) -> List<Employment> {
@@ -92,7 +101,7 @@ fn add_employment(user: User, edit tx: Tx, id: Id<Accounts>, new: Period) -> Cre
 }
 
 fn correct_employment(user: User, edit tx: Tx, id: Id<Employments>, new: Period) -> Employment {
-  before = error.found(tx.find<Employment>(access.employments(user), id))
+  before = error.found(privacy.find<Employment>(user, edit tx, access.employments(user), id))
   others = history(user, edit tx, before.volunteer_id).filter(other => other.id != id)
   check_period(edit tx, new, others)
 

@@ -13,6 +13,7 @@ import ./calendar
 import ./hosts
 import ./inputs { Name, Paging }
 import ./money { Money, PositiveAmount }
+import ./privacy { Private }
 
 pub fn add_routes(edit router: http.Router<Text>) {
   router.query("GET /payouts", list_payouts)
@@ -28,12 +29,20 @@ data Payout is Json, Row {
   amount: Money,
 }
 
+Payout is Private {
+  fn owner(self) -> privacy.Owner { :host(@host_id) }
+}
+
 data Filter is http.Query { host_id: Id<Hosts>? }
 
 fn list_payouts(user: User, edit tx: Tx, filter: Filter, paging: Paging) -> Page<Payout> {
+  claim if succeeds {
+    result.items.all(each => privacy.acts_for(user, each.host_id))
+  }
+
   var rows = access.payouts(user)
   if filter.host_id is some(id) { rows = rows.where("host_id = {id}") }
-  tx.page<Payout>(rows, "id", paging.page())
+  privacy.page<Payout>(user, edit tx, rows, "id", paging.page())
 }
 
 data NewPayout is Json { host_id: Id<Hosts>, reference: Name, amount: PositiveAmount }

@@ -8,10 +8,11 @@ import server/verbs { Verbs }
 import ./access { Accounts, Employers, User }
 import ./blocks { Shortfall }
 import ./calendar
+import ./history { Pool }
 import ./inputs { Paging }
 import ./money { Money }
+import ./privacy
 import ./volunteers { Volunteer }
-import ./history { Pool }
 
 pub fn add_routes(edit router: http.Router<Text>) {
   router.query("GET /prospects", list_prospects)
@@ -37,6 +38,10 @@ fn search(
   wanted: PageRequest,
   keep: fn(Pool) -> Bool,
 ) -> Page<Prospect> {
+  claim if succeeds {
+    result.items.all(each => privacy.sees_records_of(user, each.volunteer_id))
+  }
+
   today = calendar.today()
   var items = List<Prospect>(), after = copy wanted.after
   loop {

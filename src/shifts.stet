@@ -12,6 +12,7 @@ import ./access { Accounts, Coordinator, Hosts, Shifts, User }
 import ./calendar
 import ./hosts
 import ./inputs { Day, Paging }
+import ./privacy { Private }
 
 pub fn add_routes(edit router: http.Router<Text>) {
   router.query("GET /shifts", list_shifts)
@@ -44,14 +45,25 @@ data Shift is Json, Row {
   is_set_aside: Bool,
 }
 
+Shift is Private {
+  fn owner(self) -> privacy.Owner { :volunteer_and_host(@volunteer_id, @host_id) }
+}
+
 data Filter is http.Query { status: Status?, volunteer_id: Id<Accounts>?, host_id: Id<Hosts>? }
 
 fn list_shifts(user: User, edit tx: Tx, filter: Filter, paging: Paging) -> Page<Shift> {
+  claim if succeeds {
+    result.items.all(
+      each => privacy.sees_records_of(user, each.volunteer_id)
+        or privacy.acts_for(user, each.host_id)
+    )
+  }
+
   var rows = access.shifts(user)
   if filter.status is some(status) { rows = rows.where("status = {status}") }
   if filter.volunteer_id is some(id) { rows = rows.where("volunteer_id = {id}") }
   if filter.host_id is some(id) { rows = rows.where("host_id = {id}") }
-  tx.page<Shift>(rows, "id", paging.page())
+  privacy.page<Shift>(user, edit tx, rows, "id", paging.page())
 }
 
 // The same hour can't be logged twice, even at two hosts, or it could support two claims.
@@ -92,7 +104,7 @@ fn log_shift(user: User, edit tx: Tx, new: NewShift) -> Created<Shift> {
 
 fn remove_shift(user: User, edit tx: Tx, id: Id<Shifts>) {
   shifts = access.shifts_to_log(user)
-  shift = error.found(tx.find<Shift>(shifts, id))
+  shift = error.found(privacy.find<Shift>(user, edit tx, shifts, id))
   if shift.status != :pending {
     fail error.conflict("The host has already decided on this shift.", code: "decided")
   }
@@ -109,7 +121,7 @@ fn reject(user: User, edit tx: Tx, id: Id<Shifts>) -> Shift { decide(user, edit 
 // A host can change its mind.
 fn decide(user: User, edit tx: Tx, id: Id<Shifts>, status: Status) -> Shift {
   shifts = access.shifts_to_decide(user)
-  shift = error.found(tx.find<Shift>(shifts, id))
+  shift = error.found(privacy.find<Shift>(user, edit tx, shifts, id))
   if shift.status == :rejected and status == :approved {
     check_time_is_free(edit tx, shift.volunteer_id, shift.day, shift.start, shift.minutes)
   }

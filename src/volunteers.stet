@@ -7,6 +7,7 @@ import server/http
 import server/row_ids { Id }
 import ./access { Accounts, Employers, User }
 import ./history { ClaimLine, History, Job, Shift }
+import ./privacy { Private }
 import ./terms { DatedTerms }
 
 pub data Volunteer { id: Id<Accounts>, name: Text, history: History }
@@ -14,6 +15,10 @@ pub data Volunteer { id: Id<Accounts>, name: Text, history: History }
 pub data Filter is http.Query { volunteer_id: Id<Accounts>?, employer_id: Id<Employers>? }
 
 data Account is Row { id: Id<Accounts>, name: Text }
+
+Account is Private {
+  fn owner(self) -> privacy.Owner { :volunteer(@id) }
+}
 
 // Leaves out those who have had no job, so a page may be empty though more follow.
 pub fn page(
@@ -23,10 +28,14 @@ pub fn page(
   wanted: PageRequest,
   today: Date,
 ) -> Page<Volunteer> {
-  var volunteers = access.visible_accounts(user).where("role = 'volunteer'")
+  claim if succeeds {
+    result.items.all(each => privacy.sees_records_of(user, each.id))
+  }
+
+  var volunteers = access.volunteers(user)
   if filter.volunteer_id is some(id) { volunteers = volunteers.where("id = {id}") }
 
-  accounts = tx.page<Account>(volunteers, "id", wanted)
+  accounts = privacy.page<Account>(user, edit tx, volunteers, "id", wanted)
   var histories =
     load(user, edit tx, accounts.items.map(each => each.id), filter.employer_id, today)
   items = accounts.items.filter_map(each => {
