@@ -38,7 +38,8 @@ pub User is verbs.Caller<Text> {
   fn admit(take by: SignedIn<Text>, _given: (), edit tx: Tx) -> User { user_of(by.id, edit tx) }
 }
 
-pub check Coordinator { pub readonly user: User }
+// The functions below give every row to whoever has one of these.
+pub check Coordinator { pub readonly user: User } where user.party is :coordinator
 
 pub Coordinator is verbs.Caller<Text> {
   checks = ["coordinator"]

@@ -25,6 +25,11 @@ import ./prospects
 import ./shifts
 
 fn add_routes(edit router: http.Router<Text>) {
+  // Every route but the health check needs a token.
+  claim before http.Router.adds(_, route, _) {
+    route.entry is :credential | :staff or route.text == "GET /healthz"
+  }
+
   hosts.add_routes(edit router)
   accounts.add_routes(edit router)
   employers.add_routes(edit router)

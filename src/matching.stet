@@ -16,6 +16,8 @@ import ./payments { Payment }
 import ./settlement { Objection, Standing }
 
 pub fn add_routes(edit router: http.Router<Text>) {
+  claim before http.Router.adds(_, route, _) { route.entry is :staff }
+
   router.with(http.Options { max_body: 4 << 20, cpu: 2s, time_limit: 2m }, group => {
     group.change("POST /payments/:id/match", match_payment)
   })

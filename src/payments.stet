@@ -15,6 +15,8 @@ import ./inputs { Day, Name, Paging }
 import ./money { Amount, Money }
 
 pub fn add_routes(edit router: http.Router<Text>) {
+  claim before http.Router.adds(_, route, _) { route.entry is :staff }
+
   router.query("GET /payments", list_payments)
   router.change("POST /payments", record_payment)
   router.change("DELETE /payments/:id", remove_payment)
