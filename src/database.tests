@@ -8,6 +8,7 @@ import ./scenes {
   add_employee, add_employer, add_site, coordinator, gather, period_body, set_terms, usual_terms,
   with_server, work,
 }
+import ./settlement
 import ./terms { Terms }
 
 with scenarios
@@ -142,5 +143,44 @@ test "a deadline that's shortened later doesn't stop a claim from being answered
     expect scenes.match_new("A", 0, `{"lines":[{"claim_id":1,"refusal":"no"}]}`).status() == 200
     expect coordinator().delete("/payments/1/match").status() == 204
     expect scenes.match_new("B", 250, `{"lines":[{"claim_id":1,"paid":250}]}`).status() == 200
+  })
+}
+
+test "the database refuses money that doesn't add up" {
+  scenes.with_two_claims(_ => {
+    _ = scenes.match_new("A", 95, `{"fee":5,"lines":[{"claim_id":1,"paid":100}]}`)
+
+    expect refusal_of("update claim set paid = 99 where id = 1").contains("claim_agrees")
+    expect refusal_of("update claim set paid = 251 where id = 1").contains("paid_no_more")
+    expect refusal_of("update claim set status = 'refused' where id = 1")
+      .contains("paid_hours_stay")
+    expect refusal_of("update payment set fee = 6").contains("payment_adds_up")
+    expect refusal_of("update credit set fee = 0").contains("hosts_get_all")
+    expect refusal_of("delete from credit where host_id = 1").contains("hosts_get_all")
+  })
+}
+
+test "the database refuses shifts or jobs that overlap" {
+  scenes.with_two_claims(_ => {
+    expect refusal_of("""
+      insert into shift (volunteer_id, host_id, day, start, minutes)
+      select volunteer_id, 2, day, '06:59', 1 from shift where id = 1
+      """)
+      .contains("one_shift_at_a_time")
+    expect refusal_of("""
+      insert into employment (volunteer_id, employer_id, first_day, last_day)
+      select volunteer_id, employer_id, '2019-01-01', first_day from employment where id = 1
+      """)
+      .contains("one_employer_at_a_time")
+  })
+}
+
+test "the database and the code agree on which claims are live" {
+  scenes.with_two_claims(_ => {
+    for status in settlement.Status.all {
+      expect refusal_of("update claim set status = {status} where id = 1") == "accepted"
+      expect test_db.rows("select id from claim where is_live").size
+        == if status.is_live() { 2 } else { 1 }
+    }
   })
 }
