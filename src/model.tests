@@ -291,6 +291,16 @@ fn expect_same_prospects(model: Model) {
   ]) == kinds.filter_map(kind => model.next_grant(kind).map(next => "{kind.who.name} {next}"))
 }
 
+// A volunteer sees all that the coordinator does of their own records, and nothing else.
+fn expect_own_views(people: [Person]) {
+  for path in ["/claims", "/prospects", "/shifts"] {
+    for person in people {
+      expect person.client.get(path).json_at("items")
+        == coordinator().get("{path}?volunteer_id={person.id}").json_at("items")
+    }
+  }
+}
+
 fn compare(actions: [Action]) {
   scenes.with_server(() => {
     for name in ["Acme", "Bolt"] { _ = scenes.add_employer(name, first_terms) }
@@ -305,6 +315,8 @@ fn compare(actions: [Action]) {
       take_action(edit model, action, people, sites)
       if action is :gather | :answer(_, _) { expect_same(model, people, sites) }
     }
+
+    expect_own_views(people)
   })
 }
 

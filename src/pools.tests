@@ -121,3 +121,18 @@ test "gathering twice earns as much as gathering once, for a year that's worked 
     expect gathered() == [if gathers_early { "250.00 2028-05-31" } else { "750.00 2027-12-20" }]
   })
 }
+
+test "claimed hours use up their year's cap even once they're past their deadline" {
+  scenes.with_server(() => {
+    pantry = scenes.add_site("Pantry")
+    acme = scenes.add_employer("Acme", Terms { ..usual_terms, deadline_days: 730 })
+    ann = scenes.add_employee("ann", acme)
+    _ = work(ann, pantry, "2026-01-01", 600)
+    expect gathered() == ["250.00 2028-01-01"]
+
+    // Now only 2026's last day is still open.
+    expect set_terms(acme, 2020, Terms { ..usual_terms, deadline_days: 60 }).status() == 204
+    _ = work(ann, pantry, "2026-12-31", 1200)
+    expect gathered() == ["250.00 2027-03-01"]
+  })
+}
