@@ -143,9 +143,24 @@ fn find_claims(
   named
 }
 
+spec fn is_settled_by(owed: Claim, line: Line) -> Bool { owed.paid + line.paid == owed.amount }
+
 // Picks from an employee's unpaid claims, which are oldest first: the only one, or else the oldest
 // that the line pays exactly. Any other choice would be a guess at which hosts the money is for.
 fn claim_meant(unpaid: [Claim], line: Line, at: Int) -> Claim? {
+  spec is_clear = unpaid.size <= 1
+    or (unpaid.all(each => each.volunteer_id == unpaid[0].volunteer_id)
+      and unpaid.any(each => is_settled_by(each, line)))
+  claim succeeds == is_clear
+  claim if succeeds and unpaid.size <= 1 { result == unpaid.first() }
+  claim if succeeds and unpaid.size > 1 {
+    any i in 0..unpaid.size {
+      result == unpaid[i]
+        and is_settled_by(unpaid[i], line)
+        and not unpaid[..i].any(older => is_settled_by(older, line))
+    }
+  }
+
   oldest = try unpaid.first()
   if unpaid.size == 1 { return oldest }
 
