@@ -176,7 +176,6 @@ fn affordable(offer: Offer, before: Size, budget: Money) -> Int {
 
   per_block = offer.per_block.units
   cents = before * per_block / offer.block_minutes + budget.units
-  proof minutes_for_is_exact(offer, before, cents)
   ((cents + 1) * offer.block_minutes - 1) / per_block - before
 }
 

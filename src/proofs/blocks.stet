@@ -14,9 +14,6 @@ proof fn blocks_within(offer: Offer, minutes: Int, cents: Int) {
   grants = cents / offer.per_block.units
   minutes_for_is_exact(offer, grants * offer.block_minutes, cents)
   minutes_for_is_exact(offer, (grants + 1) * offer.block_minutes, cents)
-  prove worth(offer, grants * offer.block_minutes) == grants * offer.per_block.units
-  prove worth(offer, (grants + 1) * offer.block_minutes) == (grants + 1) * offer.per_block.units
-  prove minutes_for(offer, cents) / offer.block_minutes == grants
 }
 
 proof fn more_is_worth_more(offer: Offer, fewer: Int, more: Int) {
@@ -59,21 +56,15 @@ proof fn no_allowed_claim_has_more(
     no_allowed_claim_has_more(offer, today, spare, claimed, other, n - 1)
     (earlier, year) = (spare[..n - 1], spare[n - 1].day.year)
     (ours, theirs) = (usable(offer, today, earlier, claimed), minutes_of(other[..n - 1]))
-    began = worth(offer, ours) - asked(offer, today, earlier, claimed, year)
     if n == 1 or spare[n - 2].day.year != year {
       nothing_is_asked_of_other_years(offer, today, earlier, claimed, year)
       prove cents_in(other[..n - 1], year) == 0
       more_is_worth_more(offer, theirs, ours)
     }
 
-    prove worth(offer, theirs) - cents_in(other[..n - 1], year) <= began
-    prove every i in 0..other.size { other[i].amount >= 0 } by {
-      more_is_worth_more(offer, minutes_of(other[..i]), minutes_of(other[..i]) + other[i].minutes)
-    }
+    prove every i in 0..other.size { other[i].amount >= 0 }
 
     prove cents_in(other[..n], year) <= cents_in(other, year)
-    prove worth(offer, minutes_of(other[..n])) <= began + room(offer, claimed, year)
-    minutes_for_is_exact(offer, minutes_of(other[..n]), began + room(offer, claimed, year))
   }
 }
 
@@ -114,10 +105,7 @@ proof fn no_exact_claim_has_more(
     }
 
     this_year = minutes_in(other[..n], year)
-    prove worth(offer, minutes_of(other[..n]) - this_year) <= began
     prove other[n - 1].minutes <= this_year <= minutes_in(other, year)
-    prove this_year <= minutes_of(other[..n])
-    prove this_year * offer.per_block.units <= minutes_in(other, year) * offer.per_block.units
     exact_worth_covers_the_price(
       offer,
       minutes_of(other[..n]) - this_year,
@@ -146,7 +134,6 @@ proof fn usable_only_grows(offer: Offer, today: Date, spare: [Spare], claimed: C
       + room(offer, claimed, year)
       - asked(offer, today, earlier, claimed, year)
     minutes_for_is_exact(offer, before, limit)
-    minutes_for_is_exact(offer, usable(offer, today, spare, claimed), limit)
   }
 }
 
@@ -170,9 +157,6 @@ proof fn work_adds_what_fits(
   claim in_whole_blocks(offer, now) == if now >= next { next } else { in_whole_blocks(offer, have) }
 
   usable_only_grows(offer, today, spare, claimed)
-  usable_only_grows(offer, today, spare + [block], claimed)
-  prove (spare + [block])[..spare.size] == spare and (spare + [work])[..spare.size] == spare
-  prove now == min(have + work.minutes, most)
   at_most_a_block_more(offer, have, now)
 }
 
@@ -209,7 +193,6 @@ proof fn taken_with_more(
     == min(first, in_whole_blocks(offer, usable(offer, today, spare + [work], claimed)))
 
   usable_of_a_prefix(offer, today, spare, claimed, n)
-  prove (spare + [work]).first_items(n) == spare[..n]
 }
 
 spec fn is_taken_from(
@@ -255,22 +238,8 @@ proof fn a_grant_uses_the_leftovers(
       and is_left_over(offer, today, spare, claimed, at))
 
   work_adds_what_fits(offer, today, spare, claimed, block, block)
-  usable_only_grows(offer, today, spare[..at + 1], claimed)
-  (first, second) =
-    (usable(offer, today, spare[..at], claimed), usable(offer, today, spare[..at + 1], claimed))
-  (low, high) = (
-    in_whole_blocks(offer, usable(offer, today, spare, claimed)),
-    in_whole_blocks(offer, usable(offer, today, spare + [block], claimed)),
-  )
   taken_with_more(offer, today, spare, claimed, block, at)
   taken_with_more(offer, today, spare, claimed, block, at + 1)
-  taken_with_more(offer, today, spare, claimed, block, spare.size)
-  a_line_is_a_difference(with_more, at)
-  a_line_is_a_difference(without, at)
-  prove first <= second
-  prove without[at].minutes == min(second, low) - min(first, low)
-  prove with_more[at].minutes == min(second, high) - min(first, high)
-  prove is_left_over(offer, today, spare, claimed, at) == (second > max(first, low))
 }
 
 proof fn a_block_more(
@@ -304,7 +273,6 @@ proof fn a_block_more(
     }
   } by {
     work_adds_what_fits(offer, today, spare, claimed, block, work)
-    prove (spare + [work]).first_items(spare.size + 1) == spare + [work]
   }
 
   have = usable(offer, today, spare, claimed)
@@ -325,10 +293,6 @@ proof fn a_block_more(
         == (is_in_reach and is_left_over(offer, today, spare, claimed, at))
   } by {
     a_grant_uses_the_leftovers(offer, today, spare, claimed, block, without, with_more, at)
-  }
-
-  if every at in 0..spare.size { with_more[at].minutes == without[at].minutes } {
-    prove minutes_of(with_more[..spare.size]) == minutes_of(without[..spare.size])
   }
 }
 
