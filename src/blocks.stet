@@ -148,7 +148,7 @@ spec fn in_whole_blocks(offer: Offer, minutes: Int) -> Int {
 }
 
 // The minutes that a claim takes from the first `n` of `spare`. It stops at the last whole block.
-spec fn taken_from(offer: Offer, today: Date, spare: [Spare], claimed: Claimed, n: Int) -> Int {
+pub spec fn taken_from(offer: Offer, today: Date, spare: [Spare], claimed: Claimed, n: Int) -> Int {
   min(
     usable(offer, today, spare.first_items(max(n, 0)), claimed),
     in_whole_blocks(offer, usable(offer, today, spare, claimed)),

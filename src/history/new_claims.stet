@@ -31,6 +31,9 @@ pub fn Pool.new_claim(self) -> NewClaim? {
       })
   }
 
+  // It's the claim that a next grant is counted from.
+  claim (result?.minutes else 0) == blocks.taken_from(@offer, @today, @spare, @claimed, @spare.size)
+
   // No other choice of its minutes would earn a grant more, as they're priced or by exact worth.
   claim every other: List<Line> {
     if blocks.is_allowed(@offer, @today, @spare, @claimed, other)
