@@ -87,29 +87,53 @@ that gives the reason for not paying the rest, or both. The lines, less the `fee
 a payment of 0. A claim is `unpaid` until it's `paid`, `short_paid`, `refused` or `withdrawn`.
 
 ## What's proved, checked and tested
-**Proved,** for every input to the functions that do the arithmetic:
-- Given a volunteer's spare hours and their deadlines, each year's cap and what's already claimed, a
-  new claim takes only spare minutes, and none past their own deadline. It takes whole blocks, asks
-  one grant for each, and takes no year over its own cap.
-- If those hours are all from one year, it takes every block that the cap has room for. If they span
-  years, and each year's cap has room for all of them, it leaves less than a block.
+**Proved,** given a volunteer's jobs, shifts and claims, their employers' terms, and today's date:
+- A new claim only has shifts that are approved and not set aside, and goes to the employer of each
+  one's day. No line has more than the minutes of its shift that no live claim has.
+- Each hour goes by the terms of the year in which it was worked. It isn't claimed after that
+  deadline, and the new claims never take that year's live claims over that cap.
+- A claim is whole blocks, and asks one grant for each. `file_by` is its earliest deadline.
+- Every unclaimed minute of such a shift is in a pool through its deadline. There's one pool for
+  each employer, block and grant, whatever terms came between, and `next_deadline` is its earliest.
+- No grant is missed, over any years and however near their caps: no other choice of a pool's
+  minutes that keeps the deadlines and the caps has a block more. That holds as claims are priced,
+  and by the minutes' exact worth. It's about one gathering, and doesn't plan for later ones.
+- A next grant's `minutes_short` is the least work today that would earn it, and `by` is the
+  earliest deadline of the leftovers that it would use. A pool is just short exactly when work
+  today, of less than a block and no more than `within_minutes`, would earn it a grant.
+
+Those proofs start once the rows are read, and stop before the answer is saved or sent. Fetching the
+rows, telling the date, saving the claims and filling in the replies are only tested. Old years
+aren't fetched, and it's proved that they're past every deadline.
+
+**Proved,** given a line and its claims, or a sum and its parts:
 - A remittance line never takes a claim past what it asked, and never marks a claim that has brought
   in money as refused.
+- A line that names an employee goes to their only unpaid claim, or else to the oldest that it pays
+  exactly, and is refused if that's unclear. Finding the employee's claims is only tested.
 - Sharing out a payment or a fee loses no cent. Each share is within a cent of its proportion, and is
-  no more than the part that it's a share of.
+  no more than the part that it's a share of. Finding the parts is only tested.
 
-Finding the hours and amounts that those functions are given, and saving their answers, is only
-tested. That includes which hours make blocks together, which year's cap and deadline each has, and
-which deadline is shown.
+**Proved** of the routes: all but `/healthz` need a token, and those for payments a coordinator's.
+
+**Checked on every call.** SQL picks the rows that a caller may see, and no proof can follow that. So
+the server tests each row again, and answers 500 if one is someone else's. It's proved that the
+routes which read accounts, employments, shifts, claims, prospects, balances and payouts can't get
+past that test with one. A volunteer gets only their own records, and a host only its own shifts and
+money, and accounts that are the caller's or a volunteer's. The test goes by each row's owner, so it
+doesn't cover which volunteers a host sees, or the rows behind a filing, a prospect or a balance.
 
 **Checked by the database** at every commit, whichever route or copy of the server writes:
 - Live claims have no more of a shift than its host approved, and go to that day's employer.
 - A volunteer's live claims are within each year's cap.
+- A new claim's `file_by` is the earliest of its hours' deadlines, each by its own year's terms, and
+  isn't before the day that the server says it was made.
 - A volunteer's shifts don't overlap, unless they're rejected, and nor do their employments.
 - Claims and payments agree with their lines, and the hosts' credits add up to a matched payment,
   less its unrelated money. No payout is more than its host is then due.
 
-**Only tested:** who may see and do what, who is just short, which claim an employee number means,
-undoing a match, the balances, races, retries, and that no grant is missed when hours span years near
-a cap. The whole service is also compared with a model that follows each hour. slow/largest.sh runs
-10,000 volunteers through it: on four cores, gathering takes about 40 s, and matching about 10 s.
+**Only tested:** signing in, who may change what, that callers do get their own records, undoing a
+match, the balances, races and retries. So is that no count, order or refusal gives away someone's
+records, apart from what [NOTES.md](NOTES.md) lists in question 8. The whole service is also compared
+with a model that follows each hour. slow/largest.sh runs 10,000 volunteers through it: on four
+cores, gathering takes about 20 s, and matching about 3 s.
