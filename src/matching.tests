@@ -157,17 +157,38 @@ test "a line can name an employee, and goes to the oldest claim that it pays exa
   })
 }
 
-test "a number that two volunteers share only matches once the other's claim is named" {
+test "two lines can name one employee, if each pays a claim exactly" {
+  with_two_claims(cast => {
+    set_number(1, "E1")
+    _ = scenes.work(cast.ann, cast.pantry, "2027-02-03", 600)
+    _ = gather()
+
+    line = `{"employee_number":"E1","paid":250}`
+    expect match_new("A", 500, "\{\"lines\":[{line},{line}]}").status() == 200
+    expect [1, 3].map(id => standing(id)) == ["paid 250.00", "paid 250.00"]
+  })
+}
+
+test "a second line about one claim doesn't fall to the employee's other claim" {
+  with_two_claims(cast => {
+    set_number(1, "E1")
+    _ = scenes.work(cast.ann, cast.pantry, "2027-02-03", 600)
+    _ = gather()
+
+    advice = `{"lines":[{"claim_id":1,"paid":100},{"employee_number":"E1","refusal":"No more"}]}`
+    expect match_new("A", 100, advice).text_at("code") == "ambiguous"
+    expect [1, 3].map(id => standing(id)) == ["unpaid 0.00", "unpaid 0.00"]
+  })
+}
+
+test "a number that two volunteers share needs a claim's id, whatever the other lines name" {
   with_two_claims(_ => {
     for employment_id in [1, 2] { set_number(employment_id, "E1") }
     expect match_new("A", 250, `{"lines":[{"employee_number":"E1","paid":250}]}`).text_at("code")
       == "ambiguous"
 
-    _ = match_new(
-      "B",
-      500,
-      `{"lines":[{"employee_number":"E1","paid":250},{"claim_id":1,"paid":250}]}`,
-    )
-    expect standing(1) == "paid 250.00" and standing(2) == "unpaid 250.00"
+    advice = `{"lines":[{"employee_number":"E1","paid":250},{"claim_id":1,"paid":250}]}`
+    expect match_new("B", 500, advice).text_at("code") == "ambiguous"
+    expect standing(1) == "unpaid 0.00" and standing(2) == "unpaid 0.00"
   })
 }
