@@ -129,7 +129,7 @@ fn find_claims(
       by_id.swap_remove(id)
     } else {
       theirs = by_number.get(line.employee_number) else []
-      claim_meant(theirs.map(each => each.unpaid).filter(each => not taken.has(each.id)), line, at)
+      claim_meant(theirs.map(each => each.unpaid), taken, line, at)
     }
 
     chosen = found else fail error.conflict(
@@ -145,27 +145,37 @@ fn find_claims(
 
 spec fn is_settled_by(owed: Claim, line: Line) -> Bool { owed.paid + line.paid == owed.amount }
 
-// Picks from an employee's unpaid claims, which are oldest first: the only one, or else the oldest
-// that the line pays exactly. Any other choice would be a guess at which hosts the money is for.
-fn claim_meant(unpaid: [Claim], line: Line, at: Int) -> Claim? {
-  spec is_clear = unpaid.size <= 1
-    or (unpaid.all(each => each.volunteer_id == unpaid[0].volunteer_id)
-      and unpaid.any(each => is_settled_by(each, line)))
+// Picks from all the unpaid claims under the line's number, which are oldest first. Other lines
+// have those in `taken`.
+fn claim_meant(unpaid: [Claim], taken: Set<Id<Claims>>, line: Line, at: Int) -> Claim? {
+  // Whatever the other lines say, it never guesses whose the money is, or which hosts it's for.
+  claim if succeeds and result is some(chosen) {
+    unpaid.has(chosen)
+      and not taken.has(chosen.id)
+      and unpaid.all(each => each.volunteer_id == chosen.volunteer_id)
+      and (unpaid.size == 1 or is_settled_by(chosen, line))
+  }
+
+  spec left = unpaid.filter(each => not taken.has(each.id))
+  spec is_clear = left.size <= 1
+    or (left.all(each => each.volunteer_id == left[0].volunteer_id)
+      and left.any(each => is_settled_by(each, line)))
   claim succeeds == is_clear
-  claim if succeeds and unpaid.size <= 1 { result == unpaid.first() }
-  claim if succeeds and unpaid.size > 1 {
-    any i in 0..unpaid.size {
-      result == unpaid[i]
-        and is_settled_by(unpaid[i], line)
-        and not unpaid[..i].any(older => is_settled_by(older, line))
+  claim if succeeds and left.size <= 1 { result == left.first() }
+  claim if succeeds and left.size > 1 {
+    any i in 0..left.size {
+      result == left[i]
+        and is_settled_by(left[i], line)
+        and not left[..i].any(older => is_settled_by(older, line))
     }
   }
 
-  oldest = try unpaid.first()
-  if unpaid.size == 1 { return oldest }
+  free = unpaid.filter(each => not taken.has(each.id))
+  oldest = try free.first()
+  if free.size == 1 { return oldest }
 
-  is_one_person = unpaid.all(each => each.volunteer_id == oldest.volunteer_id)
-  exact = unpaid.first_where(each => each.amount - each.paid == line.paid)
+  is_one_person = free.all(each => each.volunteer_id == oldest.volunteer_id)
+  exact = free.first_where(each => each.amount - each.paid == line.paid)
   if is_one_person and exact is not none { return exact }
   fail error.conflict("lines[{at}] fits several claims, so give its claim_id.", code: "ambiguous")
 }
