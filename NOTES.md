@@ -69,4 +69,5 @@ SPEC.md leaves these open. Each says what the service does until the owner decid
 - A claim's matches are undone newest first. Undoing one after a payout can leave a host with a
   negative balance, which later grants make up.
 - A line that names an employee goes to their only unpaid claim, or else to the oldest that it pays
-  exactly. Otherwise, or if two volunteers with unpaid claims gave that number, it needs a claim's id.
+  exactly and no other line has. Otherwise, or if two volunteers with unpaid claims gave that number,
+  it needs a claim's id, even if the other lines leave only one claim.

@@ -110,7 +110,8 @@ aren't fetched, and it's proved that they're past every deadline.
 - A remittance line never takes a claim past what it asked, and never marks a claim that has brought
   in money as refused.
 - A line that names an employee goes to their only unpaid claim, or else to the oldest that it pays
-  exactly, and is refused if that's unclear. Finding the employee's claims is only tested.
+  exactly and no other line has. Otherwise it's refused, as it is if two volunteers with unpaid
+  claims gave that number. Finding the claims under a number is only tested.
 - Sharing out a payment or a fee loses no cent. Each share is within a cent of its proportion, and is
   no more than the part that it's a share of. Finding the parts is only tested.
 

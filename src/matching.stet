@@ -145,8 +145,9 @@ fn find_claims(
 
 spec fn is_settled_by(owed: Claim, line: Line) -> Bool { owed.paid + line.paid == owed.amount }
 
-// Picks from all the unpaid claims under the line's number, which are oldest first. Other lines
-// have those in `taken`.
+// Picks from all the unpaid claims under the line's number, which are oldest first: the only one,
+// or else the oldest that the line pays exactly. It can't have those in `taken`, which other lines
+// have.
 fn claim_meant(unpaid: [Claim], taken: Set<Id<Claims>>, line: Line, at: Int) -> Claim? {
   // Whatever the other lines say, it never guesses whose the money is, or which hosts it's for.
   claim if succeeds and result is some(chosen) {
@@ -156,26 +157,26 @@ fn claim_meant(unpaid: [Claim], taken: Set<Id<Claims>>, line: Line, at: Int) -> 
       and (unpaid.size == 1 or is_settled_by(chosen, line))
   }
 
-  spec left = unpaid.filter(each => not taken.has(each.id))
-  spec is_clear = left.size <= 1
-    or (left.all(each => each.volunteer_id == left[0].volunteer_id)
-      and left.any(each => is_settled_by(each, line)))
+  spec is_clear = unpaid.size <= 1
+    or (unpaid.all(each => each.volunteer_id == unpaid[0].volunteer_id)
+      and unpaid.any(each => is_settled_by(each, line) and not taken.has(each.id)))
   claim succeeds == is_clear
-  claim if succeeds and left.size <= 1 { result == left.first() }
-  claim if succeeds and left.size > 1 {
-    any i in 0..left.size {
-      result == left[i]
-        and is_settled_by(left[i], line)
-        and not left[..i].any(older => is_settled_by(older, line))
+  claim if succeeds and unpaid.size == 1 and not taken.has(unpaid[0].id) { result == unpaid[0] }
+  claim if succeeds and unpaid.size > 1 {
+    any i in 0..unpaid.size {
+      result == unpaid[i]
+        and not unpaid[..i].any(older => is_settled_by(older, line) and not taken.has(older.id))
     }
   }
 
-  free = unpaid.filter(each => not taken.has(each.id))
-  oldest = try free.first()
-  if free.size == 1 { return oldest }
+  oldest = try unpaid.first()
+  if unpaid.size == 1 {
+    return if taken.has(oldest.id) { none } else { oldest }
+  }
 
-  is_one_person = free.all(each => each.volunteer_id == oldest.volunteer_id)
-  exact = free.first_where(each => each.amount - each.paid == line.paid)
+  is_one_person = unpaid.all(each => each.volunteer_id == oldest.volunteer_id)
+  exact =
+    unpaid.first_where(each => each.amount - each.paid == line.paid and not taken.has(each.id))
   if is_one_person and exact is not none { return exact }
   fail error.conflict("lines[{at}] fits several claims, so give its claim_id.", code: "ambiguous")
 }
