@@ -131,6 +131,21 @@ test "a claim shows what the employer needs, to the coordinator and its voluntee
   })
 }
 
+test "a claim keeps its employee number when its volunteer is hired again" {
+  with_server(() => {
+    (ann, acme) = (add_volunteer("ann"), add_employer("Acme"))
+    period =
+      `{"employer_id":1,"employee_number":"E7","first_day":"2020-01-01","last_day":"2027-02-10"}`
+    _ = ann.client.post("/volunteers/{ann.id}/employments", period)
+    _ = work(ann, add_site("Pantry"), "2027-02-01", 600)
+    _ = scenes.gather()
+
+    expect employ(ann, acme, "2027-06-01").status() == 201
+    expect coordinator().get("/claims/1").json_at("volunteer")
+      == `{"name":"ann","employee_number":"E7"}`
+  })
+}
+
 test "a withdrawn claim frees its hours and its part of the cap" {
   with_server(() => {
     _ = work(add_employee("ann", add_employer("Acme")), add_site("Pantry"), "2027-02-01", 1200)
