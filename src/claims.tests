@@ -146,6 +146,38 @@ test "a claim keeps its employee number when its volunteer is hired again" {
   })
 }
 
+// The volunteer has three jobs at Acme, each for a month, and then one at Bolt.
+test "a claim is filed under the newest number for its employer, and a line finds it by that" {
+  numbers: [Str?; 3] = [each("A", none), each("B", none), each("C", none)]
+  with_server(() => {
+    (ann, pantry) = (add_volunteer("ann"), add_site("Pantry"))
+    (acme, _) = (add_employer("Acme"), add_employer("Bolt"))
+    path = "/volunteers/{ann.id}/employments"
+    _ = ann.client.post(path, `{"employer_id":2,"employee_number":"X","first_day":"2027-03-01"}`)
+    for at, month in ["2026-12", "2027-01", "2027-02"] {
+      period = json.object()
+        .put("employer_id", acme)
+        .put("employee_number", numbers[at])
+        .put("first_day", "{month}-01")
+        .put("last_day", "{month}-28")
+      expect ann.client.post(path, period.finish()).status() == 201
+      _ = work(ann, pantry, "{month}-01", 600)
+      expect gathered() == "1:600=250.00"
+    }
+
+    newest = numbers[2] else numbers[1] else numbers[0]
+    for id in 1..=3 {
+      expect coordinator().get("/claims/{id}").json_at("volunteer")
+        == json.encode(Filer { name: "ann", employee_number: newest })
+
+      number = newest else continue
+      advice = "\{\"lines\":[\{\"employee_number\":\"{number}\",\"paid\":250}]}"
+      expect scenes.match_new("for {id}", 250, advice).status() == 200
+      expect coordinator().get("/claims/{id}").text_at("status") == "paid"
+    }
+  })
+}
+
 test "a withdrawn claim frees its hours and its part of the cap" {
   with_server(() => {
     _ = work(add_employee("ann", add_employer("Acme")), add_site("Pantry"), "2027-02-01", 1200)
