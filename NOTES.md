@@ -49,6 +49,8 @@ SPEC.md leaves these open. Each says what the service does until the owner decid
 - A host sees the names of those who have logged a shift with it, but not who employs them.
 - Claims are made when a coordinator gathers them, oldest hours first. The service sends nothing to
   an employer: the coordinator files each claim by its `file_by`.
+- A claim is filed under the number of the volunteer's latest job at that employer that has one. A
+  remittance line may use any number that they've given for that employer, spelled just the same.
 - A claim's running total is rounded down to a cent after each shift, and a cap counts those cents.
   A year with no room left gives no minutes, even ones that are worth less than a cent.
 - Corrected terms don't change a claim that has been made.

@@ -141,7 +141,7 @@ fn show_claim(user: User, edit tx: Tx, id: Id<Claims>) -> Filing {
     select account.name, employment.employee_number
     from {access.visible_accounts(user)}
     left join {access.employments(user)} on employment.volunteer_id = account.id
-      and employment.employer_id = {found.employer_id}
+      and employment.employer_id = {found.employer_id} and employment.employee_number is not null
     where account.id = {found.volunteer_id}
     order by employment.first_day desc limit 1
     """))
