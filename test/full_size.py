@@ -3,32 +3,13 @@
 
 The first argument is how many. With 10,000, the remittance is the largest that's allowed.
 """
-import json
-import os
-import subprocess
 import sys
 import time
-import urllib.error
-import urllib.request
 from concurrent.futures import ThreadPoolExecutor
-from decimal import Decimal
+
+from service import call, server, sql, timed
 
 VOLUNTEERS = int(sys.argv[1]) if len(sys.argv) > 1 else 500
-TOKEN = "a-token-for-this-script-alone"
-
-
-def call(method, path, body=None):
-    request = urllib.request.Request(
-        os.environ["URL"] + path,
-        method=method,
-        data=None if body is None else json.dumps(body).encode(),
-        headers={"authorization": f"Bearer {TOKEN}", "content-type": "application/json"},
-    )
-    try:
-        with urllib.request.urlopen(request, timeout=300) as reply:
-            return json.loads(reply.read() or "null", parse_float=Decimal)
-    except urllib.error.HTTPError as e:
-        sys.exit(f"{method} {path}: {e.code} {e.read().decode()}")
 
 
 def every_page(path):
@@ -42,27 +23,6 @@ def every_page(path):
 
 def gather():
     return call("POST", "/claims/gather")["items"]
-
-
-def timed(what, work):
-    began = time.monotonic()
-    result = work()
-    print(f"{what}: {time.monotonic() - began:.1f} s", flush=True)
-    return result
-
-
-def wait_until_up():
-    for _ in range(300):
-        try:
-            return urllib.request.urlopen(os.environ["URL"] + "/healthz", timeout=5).close()
-        except OSError:
-            time.sleep(0.2)
-    sys.exit("the server didn't start")
-
-
-def sql(statements):
-    command = ["psql", os.environ["DATABASE_URL"], "-q", "-v", "ON_ERROR_STOP=1", "-c", statements]
-    subprocess.run(command, check=True)
 
 
 def seed():
@@ -141,11 +101,6 @@ def run_one_busy_volunteer():
     timed("withdraw it", lambda: call("POST", f"/claims/{claim['id']}/withdraw"))
 
 
-server = subprocess.Popen([os.environ["PROGRAM"]], env={**os.environ, "ADMIN_TOKEN": TOKEN})
-try:
-    wait_until_up()
+with server():
     run()
     run_one_busy_volunteer()
-finally:
-    server.terminate()
-    server.wait()
