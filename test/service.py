@@ -10,6 +10,7 @@ from contextlib import contextmanager
 from decimal import Decimal
 
 TOKEN = "a-token-for-these-scripts-alone"
+PSQL = ["psql", os.environ["DATABASE_URL"], "-qAt", "-v", "ON_ERROR_STOP=1"]
 
 
 def send(method, path, body=None, token=TOKEN):
@@ -53,8 +54,14 @@ def wait_until_up():
 
 
 def sql(statements):
-    command = ["psql", os.environ["DATABASE_URL"], "-q", "-v", "ON_ERROR_STOP=1", "-c", statements]
-    subprocess.run(command, check=True)
+    """Returns what they print."""
+    return subprocess.check_output([*PSQL, "-c", statements], text=True).strip()
+
+
+def add_account(role, host_id=None):
+    """Returns its id and its token."""
+    account_id = call("POST", "/accounts", {"name": role, "role": role, "host_id": host_id})["id"]
+    return account_id, call("POST", f"/accounts/{account_id}/token")["token"]
 
 
 @contextmanager
