@@ -11,6 +11,7 @@ from service import PSQL, add_account, call, send, server, sql
 
 RIVALS = 8
 SHIFT = {"host_id": 1, "day": "2020-01-01", "start": "09:00", "minutes": 60}
+JOB = {"employer_id": 1, "first_day": "2020-01-01"}
 
 
 def wait_until_all_are_held():
@@ -43,9 +44,41 @@ def shift_of(volunteer_id):
         values ({volunteer_id}, 1, '2020-01-01', '09:00', 60)"""
 
 
+def job_of(volunteer_id):
+    return f"""
+        insert into employment (volunteer_id, employer_id, first_day)
+        values ({volunteer_id}, 1, '2020-01-01')"""
+
+
 def log_one_shift():
     volunteer_id, token = add_account("volunteer")
     race(shift_of(volunteer_id), [("POST", "/shifts", SHIFT, token)] * RIVALS)
+
+
+def approve_rejected_shifts():
+    (volunteer_id, token), (_, host) = add_account("volunteer"), add_account("host", 1)
+    approvals = []
+    for _ in range(RIVALS):
+        path = f"/shifts/{call('POST', '/shifts', SHIFT, token)['id']}"
+        call("POST", f"{path}/reject", token=host)
+        approvals.append(("POST", f"{path}/approve", None, host))
+    race(shift_of(volunteer_id), approvals)
+
+
+def add_one_job():
+    volunteer_id, token = add_account("volunteer")
+    path = f"/volunteers/{volunteer_id}/employments"
+    race(job_of(volunteer_id), [("POST", path, JOB, token)] * RIVALS)
+
+
+def move_jobs_together():
+    volunteer_id, token = add_account("volunteer")
+    moves = []
+    for year in range(2000, 2000 + RIVALS):
+        past = {**JOB, "first_day": f"{year}-01-01", "last_day": f"{year}-12-31"}
+        job_id = call("POST", f"/volunteers/{volunteer_id}/employments", past, token)["id"]
+        moves.append(("PUT", f"/employments/{job_id}", JOB, token))
+    race(job_of(volunteer_id), moves)
 
 
 def deadlocks():
@@ -55,7 +88,16 @@ def deadlocks():
 before = deadlocks()
 with server():
     call("POST", "/hosts", {"name": "Pantry"})
+    call("POST", "/employers", {"name": "Acme"})
+
+    # A new constraint of this kind needs a race here for each route that writes its table.
+    guarded = sql("select conname from pg_constraint where contype = 'x' order by conname")
+    assert guarded.split() == ["one_employer_at_a_time", "one_shift_at_a_time"], guarded
+
     log_one_shift()
+    approve_rejected_shifts()
+    add_one_job()
+    move_jobs_together()
 
 # Postgres has counted them all once the server's connections have closed.
 found = deadlocks() - before
