@@ -110,6 +110,13 @@ pub Accounts is row_ids.Table {
 
 pub fn all_accounts(_: Coordinator) -> Table<Accounts> { Accounts.rows() }
 
+// Call this before a write that could overlap another of the volunteer's shifts or jobs. Two such
+// writes can otherwise deadlock in the constraint. It's an update and not just a lock, so that one
+// which had to wait is run again, and sees what the other saved.
+pub fn take_turn(edit tx: Tx, volunteer_id: Id<Accounts>) {
+  tx.execute("update {Accounts.rows()} set name = name where id = {volunteer_id}")
+}
+
 // A host sees who has logged a shift with it.
 pub fn visible_accounts(user: User) -> sql.Rows<Accounts> {
   Accounts.rows().read_only().where(match user.party {

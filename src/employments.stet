@@ -73,12 +73,13 @@ fn Period.overlaps(self, other: Employment) -> Bool {
   not ends_before and not starts_after
 }
 
-fn check_period(edit tx: Tx, period: Period, others: [Employment]) {
+fn check_period(edit tx: Tx, volunteer_id: Id<Accounts>, period: Period, others: [Employment]) {
   if period.last_day is some(last_day) and last_day < period.first_day {
     fail error.bad_request("last_day can't be before first_day.")
   }
 
   employers.check_exists(edit tx, period.employer_id)
+  access.take_turn(edit tx, volunteer_id)
   if others.any(other => period.overlaps(other)) {
     fail error.conflict("A volunteer has one employer at a time.", code: "overlap")
   }
@@ -87,7 +88,7 @@ fn check_period(edit tx: Tx, period: Period, others: [Employment]) {
 fn add_employment(user: User, edit tx: Tx, id: Id<Accounts>, new: Period) -> Created<Employment> {
   check_keeps_history(user, edit tx, id)
   others = history(user, edit tx, id)
-  check_period(edit tx, new, others)
+  check_period(edit tx, id, new, others)
   if others.size >= max_employments {
     fail error.conflict("A volunteer can have {max_employments} employments.", code: "too_many")
   }
@@ -103,7 +104,7 @@ fn add_employment(user: User, edit tx: Tx, id: Id<Accounts>, new: Period) -> Cre
 fn correct_employment(user: User, edit tx: Tx, id: Id<Employments>, new: Period) -> Employment {
   before = error.found(privacy.find<Employment>(user, edit tx, access.employments(user), id))
   others = history(user, edit tx, before.volunteer_id).filter(other => other.id != id)
-  check_period(edit tx, new, others)
+  check_period(edit tx, before.volunteer_id, new, others)
 
   row.required(tx.execute_one<Employment>("""
     update {access.employments(user)} set

@@ -74,6 +74,7 @@ fn check_time_is_free(
   start: Start,
   minutes: Minutes,
 ) {
+  access.take_turn(edit tx, volunteer_id)
   if access.is_time_taken(edit tx, volunteer_id, day, start, minutes) {
     fail error.conflict("The volunteer has another shift at that time.", code: "overlap")
   }
