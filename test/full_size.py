@@ -7,7 +7,7 @@ import sys
 import time
 from concurrent.futures import ThreadPoolExecutor
 
-from service import call, server, sql, timed
+from service import call, others_at_work, server, sql, timed
 
 VOLUNTEERS = int(sys.argv[1]) if len(sys.argv) > 1 else 500
 
@@ -66,6 +66,13 @@ def run():
     timed("match", lambda: call("POST", "/payments/1/match", advice))
     assert len(call("GET", "/payments/1/match")["lines"]) == VOLUNTEERS
     timed("undo", lambda: call("DELETE", "/payments/1/match"))
+
+    refusal = {"employee_number": lines[0]["employee_number"], "refusal": "Form unsigned"}
+    refusing = {"fee": 77, "unrelated": 250, "lines": [refusal] + lines[1:]}
+    with others_at_work():
+        timed("match with a refusal", lambda: call("POST", "/payments/1/match", refusing))
+        timed("undo that", lambda: call("DELETE", "/payments/1/match"))
+
     timed("match again", lambda: call("POST", "/payments/1/match", advice))
     assert every_page("/claims?status=unpaid") == []
 

@@ -3,10 +3,13 @@ import json
 import os
 import subprocess
 import sys
+import threading
 import time
 import urllib.error
 import urllib.request
+from concurrent.futures import ThreadPoolExecutor
 from contextlib import contextmanager
+from datetime import date, timedelta
 from decimal import Decimal
 
 TOKEN = "a-token-for-these-scripts-alone"
@@ -62,6 +65,29 @@ def add_account(role, host_id=None):
     """Returns its id and its token."""
     account_id = call("POST", "/accounts", {"name": role, "role": role, "host_id": host_id})["id"]
     return account_id, call("POST", f"/accounts/{account_id}/token")["token"]
+
+
+@contextmanager
+def others_at_work():
+    """Meanwhile someone with no job logs shifts, and host 1 approves them. None of that may fail."""
+    (_, volunteer), (_, host) = add_account("volunteer"), add_account("host", 1)
+    done = threading.Event()
+
+    def work():
+        day = date(2020, 1, 1)
+        while not done.wait(0.1):
+            day -= timedelta(1)
+            shift = {"host_id": 1, "day": str(day), "start": "09:00", "minutes": 60}
+            shift_id = call("POST", "/shifts", shift, volunteer)["id"]
+            call("POST", f"/shifts/{shift_id}/approve", token=host)
+
+    with ThreadPoolExecutor(1) as other:
+        worked = other.submit(work)
+        try:
+            yield
+        finally:
+            done.set()
+        worked.result()
 
 
 @contextmanager
