@@ -64,6 +64,8 @@ SPEC.md leaves these open. Each says what the service does until the owner decid
 - An employer's payments have different references, ignoring case, so none is recorded twice.
 - All money is in one currency, and a request names at most 1,000,000,000.00.
 - A payment is matched all at once or not at all, by at most 10,000 lines, and one for each claim.
+- Other writes can be held for up to 15 s so that a large match, or another long write, can finish.
+  One that needs longer than that may get a 503 while the service is busy.
 - A claim that has been paid anything keeps all of its hours, and counts in full against the cap,
   even if the rest is refused. It can't be withdrawn.
 - A part payment is shared among a claim's hosts in proportion to what each is still owed on it.

@@ -3,6 +3,13 @@ import server/db
 import server/db_rules
 import server/idempotency_sql
 
+// A write that keeps conflicting is run alone while the others wait, but only if a try takes less
+// than this. They can spare half of their own 30 s.
+pub const longest_try = 15s
+
+// The time limit for a write that grows with the data. It takes about five tries to get that turn.
+pub const long_write_limit = 2m
+
 pub type Migrations {}
 
 // At startup the server runs any of these that it hasn't run before. To change a table, add a step

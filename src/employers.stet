@@ -9,6 +9,7 @@ import server/http { Created }
 import server/row_ids { Id }
 import server/verbs { Verbs }
 import ./access { Coordinator, Employers, User }
+import ./database
 import ./inputs { Name, Paging }
 import ./terms { DatedTerms, Terms }
 
@@ -16,8 +17,12 @@ pub fn add_routes(edit router: http.Router<Text>) {
   router.query("GET /employers", list_employers)
   router.change("POST /employers", add_employer)
   router.query("GET /employers/:id/terms", list_terms)
-  router.change("PUT /employers/:id/terms/:from_year", set_terms)
-  router.change("DELETE /employers/:id/terms/:from_year", remove_terms)
+
+  // The database checks all of the employer's claims against the new terms.
+  router.with(http.Options { time_limit: database.long_write_limit }, group => {
+    group.change("PUT /employers/:id/terms/:from_year", set_terms)
+    group.change("DELETE /employers/:id/terms/:from_year", remove_terms)
+  })
 }
 
 data Employer is Json, Row { id: Id<Employers>, name: Text }

@@ -10,6 +10,7 @@ import server/verbs { Verbs }
 import ./access { Claims, Coordinator, Hosts, Payments }
 import ./claims { Claim }
 import ./credits
+import ./database
 import ./inputs { Name }
 import ./money { Amount, Money }
 import ./payments { Payment }
@@ -18,12 +19,13 @@ import ./settlement { Objection, Standing }
 pub fn add_routes(edit router: http.Router<Text>) {
   claim before http.Router.adds(_, route, _) { route.entry is :staff }
 
-  router.with(http.Options { max_body: 4 << 20, cpu: 2s, time_limit: 2m }, group => {
+  time_limit = database.long_write_limit
+  router.with(http.Options { max_body: 4 << 20, cpu: 2s, time_limit }, group => {
     group.change("POST /payments/:id/match", match_payment)
+    group.change("DELETE /payments/:id/match", undo_match)
   })
 
   router.query("GET /payments/:id/match", show_match)
-  router.change("DELETE /payments/:id/match", undo_match)
 }
 
 // A line names either a claim or an employee.
