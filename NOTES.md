@@ -15,11 +15,31 @@ SPEC.md leaves these open. Each says what the service does until the owner decid
    again until their deadline. A coordinator sets aside any shift that shouldn't be.
 6. **Who bears an employer's fee?** The hosts, in proportion to what the payment brought each.
 7. **Does work that's still to be done count toward a next grant's `by`?** No. It's the earliest
-   deadline of the leftovers that the grant would use, since a new shift is open on its own day.
+   deadline of the leftovers that the grant would use, since a new shift is open on its own day. So
+   if this year's deadline is the shorter, a shift worked today can expire long before `by`.
 8. **May anyone infer what they can't see?** In these ways, yes. Ids count up, so they show how many
    records others have made. A host that approves a shift it had rejected is told if the volunteer
-   has since logged that time elsewhere, and one that rejects a shift is told if it's claimed. Terms
-   are open to all, so a host's balance can hint at a volunteer's employer.
+   has since logged that time elsewhere, and one that rejects a shift is told if it's claimed. A
+   host sees which of its shifts are set aside, which hints at a refusal. Terms are open to all, so
+   a host's balance can hint at a volunteer's employer.
+9. **When an employer pays part of a claim and refuses the rest, who loses?** All of its hosts, in
+   proportion, even if the reason is that one of them isn't eligible. That host then gets money
+   that the employer denied it. The alternative is to let a line name the shifts that it refuses.
+10. **Whose is an employee number?** Anyone's who has given it for that employer, even for a job that
+    ended long ago, and a volunteer can change theirs after a claim is filed. So if Ann once had
+    Bo's number, or copies it, a line for Bo pays her claim whenever he has no unpaid one. The
+    alternative is to fix the number when a claim is made, and accept only that.
+11. **Can a line that names an employee go to a claim that was made after its payment arrived?** Yes.
+    That suits a claim that was withdrawn and made again, but an old refusal or part payment can
+    land on a new claim. The alternative is to ask for a claim's id then.
+12. **Which hours go into a block first?** The oldest. If a new year's deadline is shorter, that can
+    use up hours that had months to run, and leave ones that expire in days. The alternative is to
+    take the earliest deadline first.
+13. **What are leftovers worth once the block or the grant changes?** Nothing, unless those terms
+    come back. If a grant for ten hours rises from 250 to 260, nine hours from December and nine
+    from January earn no grant. The alternative is to pool them at one year's rate.
+14. **Does correcting a deadline move the `file_by` of an unpaid claim?** No, so it can be later than
+    the employer allows. Withdrawing the claim and gathering again gives the right date.
 
 ## Rules that must always hold
 1. No hour is claimed twice: it supports at most one live claim.
@@ -38,6 +58,7 @@ SPEC.md leaves these open. Each says what the service does until the owner decid
 ## Other rules
 - Two hosts, or two employers, can't have names that differ only in case or outer spaces.
 - An account has one role for life. Someone who both volunteers and approves needs two.
+- Revoking the first coordinator's token doesn't stop `ADMIN_TOKEN`. Only changing the setting does.
 - Terms cover the hours worked from their year until the year of the next terms. Hours from before
   an employer's first terms earn nothing, and a cap of 0 ends a program.
 - A volunteer has at most one employer on a day, and at most 200 employments in all. Nobody verifies
@@ -56,9 +77,11 @@ SPEC.md leaves these open. Each says what the service does until the owner decid
 - Corrected terms don't change a claim that has been made.
 - A gathering that stops partway keeps the claims that it made. Its reply is never repeated, so
   after a failure, gather again and list the unpaid claims.
+- Filters are read only from the query, and one that's blank or misspelled is ignored. So such a
+  gathering claims for everyone.
 - A list of prospects finishes its batch of volunteers, so a page can be longer than `limit`.
 - A change that would break a live claim is refused: rejecting its shift, ending or moving the
-  employment that it rests on, removing its terms, or lowering a cap below what's claimed.
+  employment that it rests on, leaving its year with no terms, or lowering a cap below what's claimed.
 - A volunteer is only just short if they have leftover hours, and working the difference today would
   earn a grant. Pending shifts don't count toward it.
 - An employer's payments have different references, ignoring case, so none is recorded twice.
