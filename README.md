@@ -93,8 +93,9 @@ a payment of 0. A claim is `unpaid` until it's `paid`, `short_paid`, `refused` o
 - Each hour goes by the terms of the year in which it was worked. It isn't claimed after that
   deadline, and the new claims never take that year's live claims over that cap.
 - A claim is whole blocks, and asks one grant for each. `file_by` is its earliest deadline.
-- Every unclaimed minute of such a shift is in a pool through its deadline. There's one pool for
-  each employer, block and grant, whatever terms came between, and `next_deadline` is its earliest.
+- Every unclaimed minute of such a shift stays available through its deadline. Minutes with the same
+  employer, block and grant are one pool, or entry in prospects, whatever terms came between. Its
+  `next_deadline` is their earliest.
 - No grant is missed, over any years and however near their caps: no other choice of a pool's
   minutes that keeps the deadlines and the caps has a block more. That holds as claims are priced,
   and by the minutes' exact worth. It's about one gathering, and doesn't plan for later ones.
@@ -135,6 +136,9 @@ doesn't cover which volunteers a host sees, or the rows behind a filing, a prosp
 
 **Only tested:** signing in, who may change what, that callers do get their own records, undoing a
 match, the balances, races and retries. So is that no count, order or refusal gives away someone's
-records, apart from what [NOTES.md](NOTES.md) lists in question 8. The whole service is also compared
-with a model that follows each hour. slow/largest.sh runs 10,000 volunteers through it: on four
-cores, gathering takes about 20 s, and matching about 3 s.
+records, apart from what [NOTES.md](NOTES.md) lists in question 8. So is the employee number on a
+filing, and that a long write finishes while others use the service.
+
+The whole service is also compared with a model that follows each hour. slow/largest.sh runs 10,000
+volunteers through it. On four cores, gathering takes 15 to 40 s. Matching takes about 3 s, or 12 s
+if it refuses a line while others are logging shifts.
