@@ -2,17 +2,12 @@ import keys { KeyChecks }
 import tasks
 import server/scenarios
 import ./scenes {
-  add_employer, balance_of, coordinator, gather, match_new, pay_out, receive, with_two_claims,
+  add_employer, balance_of, coordinator, gather, match_new, pay_out, receive, set_number, standing,
+  with_two_claims,
 }
 
 with scenarios
 with Keys, KeyChecks = scenes.test_keys()
-
-// Shows a claim's status and how much it has been paid.
-fn standing(id: Int) -> Text {
-  shown = coordinator().get("/claims/{id}")
-  "{shown.text_at("status")} {shown.json_at("paid")}"
-}
 
 test "a lump pays several people's claims, less a fee" {
   with_two_claims(_ => {
@@ -125,13 +120,6 @@ test "a refusal can't be undone while another claim has its hours" {
     expect coordinator().delete("/payments/1/match").status() == 204
     expect standing(1) == "unpaid 0.00"
   })
-}
-
-// Ann's employment is 1, and Bo's is 2.
-fn set_number(employment_id: Int, number: Str) {
-  period = json.object().put("employer_id", 1).put("first_day", "2020-01-01")
-  body = period.put("employee_number", number).finish()
-  expect coordinator().put("/employments/{employment_id}", body).status() == 200
 }
 
 test "a line can name an employee, and goes to the oldest claim that it pays exactly" {

@@ -127,7 +127,7 @@ pub fn match_new(reference: Str, amount: Money, advice: Str) -> Reply {
 pub data Cast { ann: Person, bo: Person, pantry: Site, shelter: Site }
 
 // Starts a scene with two claims on one employer. Claim 1 is Ann's, and asks 175 for the pantry and
-// 75 for the shelter. Claim 2 is Bo's, and asks 500 for the shelter.
+// 75 for the shelter. Claim 2 is Bo's, and asks 500 for the shelter. Their employments are 1 and 2.
 pub fn with_two_claims(scene: fn(Cast)) {
   with_server(() => {
     (pantry, shelter, acme) = (add_site("Pantry"), add_site("Shelter"), add_employer("Acme"))
@@ -150,4 +150,30 @@ pub fn balance_of(site: Site, fields: [Str]) -> Text {
 pub fn pay_out(site: Site, reference: Str, amount: Money) -> Reply {
   body = json.object().put("host_id", site.id).put("reference", reference).put("amount", amount)
   coordinator().post("/payouts", body.finish())
+}
+
+// Gives a job that began in 2020 at the first employer this number.
+pub fn set_number(employment_id: Int, number: Str?) {
+  period = json.object().put("employer_id", 1).put("first_day", "2020-01-01")
+  body = period.put("employee_number", number).finish()
+  expect coordinator().put("/employments/{employment_id}", body).status() == 200
+}
+
+// Shows a claim's status and how much it has been paid.
+pub fn standing(id: Int) -> Text {
+  shown = coordinator().get("/claims/{id}")
+  "{shown.text_at("status")} {shown.json_at("paid")}"
+}
+
+pub const roomy_terms = Terms { ..usual_terms, yearly_cap: 1000 }
+
+// Starts a scene in which Ann is E9 at Acme, and hasn't worked yet. Her employment is 1. The hosts
+// are 1, 2 and 3: the Food Bank, the Shelter and the Garden.
+pub fn with_ann(scene: fn(Person, [Site])) {
+  with_server(() => {
+    sites = ["Food Bank", "Shelter", "Garden"].map(name => add_site(name))
+    ann = add_employee("ann", add_employer("Acme", roomy_terms))
+    set_number(1, "E9")
+    scene(ann, sites)
+  })
 }
