@@ -1,3 +1,4 @@
+import json
 import keys { KeyChecks }
 import server/scenarios
 import ./scenes { Site, balance_of, coordinator, match_new, receive, standing }
@@ -8,7 +9,10 @@ with Keys, KeyChecks = scenes.test_keys()
 // Starts a scene in which Ann has one claim, with these minutes at each host in turn.
 fn with_claim(minutes: [Int], scene: fn([Site])) {
   scenes.with_ann((ann, sites) => {
-    for at, length in minutes { _ = scenes.work(ann, sites[at], "2027-02-0{at + 1}", length) }
+    for at, length in minutes {
+      if length > 0 { _ = scenes.work(ann, sites[at], "2027-02-0{at + 1}", length) }
+    }
+
     expect scenes.gather().int_at("items.size") == 1
     scene(sites)
   })
@@ -72,5 +76,80 @@ test "only a refusal can name hosts, and only those that have hours in its claim
     expect match_new("B", 0, both).status() == 200
     expect standing(1) == "refused 0.00"
     expect match_new("C", 0, both).text_at("code") == "closed"
+  })
+}
+
+// A host's minutes in the claim, and whether the last line refuses it.
+type Part = (PartMinutes, Bool)
+type PartMinutes = Int where 0 <= it <= 800
+
+// What the last line pays, as against what the hosts that it doesn't refuse are still owed.
+type Offer = percent(Percent) | all | a_cent_more
+type Percent = Int where 0 <= it <= 99
+
+fn cents(sites: [Site], field: Str) -> List<Int> {
+  balances(sites, [field]).map(shown => shown.replace(".", "").to_int() else panic("it's money"))
+}
+
+test "a line's money all goes to the hosts that it doesn't refuse, by what each is owed" (
+  parts: [Part; 3],
+  earlier: Percent,
+  offer: Offer,
+  fee_percent: Percent,
+) {
+  set_time_limit(5m)
+  worked = parts.sum(part => part.0)
+  minutes = [parts[0].0 + 600 - worked % 600, parts[1].0, parts[2].0]
+  with_claim(minutes, sites => {
+    first = cents(sites, "awaited").sum() * earlier / 100
+    if first > 0 {
+      advice = "\{\"lines\":[\{\"claim_id\":1,\"paid\":{Money.units(first)}}]}"
+      expect match_new("A", Money.units(first), advice).status() == 200
+    }
+
+    (owed, had) = (cents(sites, "awaited"), cents(sites, "due"))
+    refused = [0, 1, 2].filter(at => parts[at].1)
+    payable = owed.sum() - refused.sum(at => owed[at])
+    paid = match offer {
+      :percent(percent) => payable * percent / 100
+      :all => payable
+      :a_cent_more => payable + 1
+    }
+
+    fee = paid * fee_percent / 100
+    line = json.object()
+      .put("claim_id", 1)
+      .put("paid", Money.units(paid))
+      .put("refusal", "No")
+      .put("refused_hosts", refused.map(at => sites[at].id))
+    advice = "\{\"fee\":{Money.units(fee)},\"lines\":[{line.finish()}]}"
+    reply = match_new("B", Money.units(paid - fee), advice)
+
+    objection: Str? = if refused.any(at => minutes[at] == 0) {
+      "host_not_in_claim"
+    } else if paid > payable {
+      "overpaid"
+    } else if paid == owed.sum() {
+      "nothing_to_refuse"
+    } else {
+      none
+    }
+
+    (granted, due) = (cents(sites, "granted"), cents(sites, "due"))
+    if objection is some(code) {
+      expect reply.status() == 409 and reply.text_at("code") == code
+      expect due == had
+      return
+    }
+
+    expect reply.status() == 200
+    expect due.sum() == first + paid - fee
+    for at in 0..3 {
+      if refused.has(at) or paid == 0 {
+        expect granted[at] == had[at] and due[at] == had[at]
+      } else {
+        expect ((granted[at] - had[at]) * payable - paid * owed[at]).abs() < payable
+      }
+    }
   })
 }
