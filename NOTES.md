@@ -22,9 +22,8 @@ SPEC.md leaves these open. Each says what the service does until the owner decid
    has since logged that time elsewhere, and one that rejects a shift is told if it's claimed. A
    host sees which of its shifts are set aside, which hints at a refusal. Terms are open to all, so
    a host's balance can hint at a volunteer's employer.
-9. **When an employer pays part of a claim and refuses the rest, who loses?** All of its hosts, in
-   proportion, even if the reason is that one of them isn't eligible. That host then gets money
-   that the employer denied it. The alternative is to let a line name the shifts that it refuses.
+9. **When an employer pays part of a claim and refuses the rest, who loses?** Any hosts that the line
+   names in `refused_hosts` get none of its money. The others share it by what each is still owed.
 10. **Whose is an employee number?** Anyone's who has given it for that employer, even for a job that
     ended long ago, and a volunteer can change theirs after a claim is filed. So if Ann once had
     Bo's number, or copies it, a line for Bo pays her claim whenever he has no unpaid one. The
@@ -54,6 +53,7 @@ SPEC.md leaves these open. Each says what the service does until the owner decid
 6. Volunteers see only their own records, and hosts only their own shifts and money.
 7. Entering terms with the same block and grant costs me no leftover hours, except as their own cap
    or deadline requires.
+8. A host gets no cent from a line that refuses it.
 
 ## Other rules
 - Two hosts, or two employers, can't have names that differ only in case or outer spaces.
@@ -91,7 +91,7 @@ SPEC.md leaves these open. Each says what the service does until the owner decid
   One that needs longer than that may get a 503 while the service is busy.
 - A claim that has been paid anything keeps all of its hours, and counts in full against the cap,
   even if the rest is refused. It can't be withdrawn.
-- A part payment is shared among a claim's hosts in proportion to what each is still owed on it.
+- A host that's named twice in `refused_hosts` counts once, and the match shows it once.
 - A payout is dated the day that it's recorded, and a host's payouts have different references.
 - A claim's matches are undone newest first. Undoing one after a payout can leave a host with a
   negative balance, which later grants make up.

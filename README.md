@@ -86,6 +86,10 @@ that gives the reason for not paying the rest, or both. The lines, less the `fee
 `unrelated` money, have to equal the payment. If an employer refuses claims and sends nothing, record
 a payment of 0. A claim is `unpaid` until it's `paid`, `short_paid`, `refused` or `withdrawn`.
 
+A line with a `refusal` may also have `refused_hosts`, a list of the ids of hosts that have hours in
+its claim. They get none of that line's money, and keep what earlier lines brought them. The other
+hosts share it by what each is still owed, and paying more than that is `overpaid`.
+
 ## What's proved, checked and tested
 **Proved,** given a volunteer's jobs, shifts and claims, their employers' terms, and today's date:
 - A new claim only has shifts that are approved and not set aside, and goes to the employer of each
@@ -109,7 +113,9 @@ aren't fetched, and it's proved that they're past every deadline.
 
 **Proved,** given a line and its claims, or a sum and its parts:
 - A remittance line never takes a claim past what it asked, and never marks a claim that has brought
-  in money as refused.
+  in money as refused. It never pays more than the hosts that it doesn't refuse are owed, and every
+  cent of it is allocated to them. Finding what each host is owed and whether it's refused is only
+  tested, as is adding up each host's shares.
 - A line that names an employee goes to their only unpaid claim, or else to the oldest that it pays
   exactly and no other line has. Otherwise it's refused, as it is if two volunteers with unpaid
   claims gave that number. Finding the claims under a number is only tested.

@@ -72,8 +72,9 @@ test "only a refusal can name hosts, and only those that have hours in its claim
       expect coordinator().get(path).status() == 404
     }
 
-    both = `{"lines":[{"claim_id":1,"refusal":"No","refused_hosts":[1,2]}]}`
+    both = `{"lines":[{"claim_id":1,"refusal":"No","refused_hosts":[2,1,2]}]}`
     expect match_new("B", 0, both).status() == 200
+    expect coordinator().get("/payments/2/match").json_at("lines.0.refused_hosts") == "[2,1]"
     expect standing(1) == "refused 0.00"
     expect match_new("C", 0, both).text_at("code") == "closed"
   })

@@ -308,5 +308,13 @@ pub Migrations is db.Schema {
           from claim_line where claim_line.claim_id = new.id)
         """,
     ),
+    db.step(
+      "let_lines_refuse_hosts",
+      """
+        alter table payment_line
+          add refused_hosts bigint[],
+          add constraint only_a_refusal_names_hosts check (refused_hosts is null or refusal is not null)
+        """,
+    ),
   ]
 }

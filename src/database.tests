@@ -155,6 +155,7 @@ test "the database refuses money that doesn't add up" {
     expect refusal_of("update claim set status = 'refused' where id = 1")
       .contains("paid_hours_stay")
     expect refusal_of("update payment set fee = 6").contains("payment_adds_up")
+    expect refusal_of("update payment_line set refused_hosts = array[1]").contains("only_a_refusal")
     expect refusal_of("update credit set fee = 0").contains("hosts_get_all")
     expect refusal_of("delete from credit where host_id = 1").contains("hosts_get_all")
   })

@@ -32,8 +32,15 @@ pub fn add_routes(edit router: http.Router<Text>) {
 data Line is Json {
   claim_id: Id<Claims>?,
   employee_number: Name?,
-  paid: Amount = 0,  // Before the fee.
-  refusal: Name?,    // The employer's reason for not paying the rest.
+  paid: Amount = 0,                 // Before the fee.
+  refusal: Name?,                   // The employer's reason for not paying the rest.
+  refused_hosts: List<Id<Hosts>>?,  // They get none of what's paid.
+}
+
+// An empty list is as none, and naming a host twice is as naming it once.
+fn Line.hosts_refused(self) -> List<Id<Hosts>>? {
+  named = try @refused_hosts
+  if named.is_empty() { none } else { Set.of(named).keys() }
 }
 
 type Lines = List<Line> where it.size <= 10_000, "can have at most 10,000 lines"
@@ -45,6 +52,7 @@ data SavedLine is Row {
   claim_id: Id<Claims>,
   paid: Money,
   refusal: Text?,
+  refused_hosts: List<Id<Hosts>>?,
 }
 
 fn match_payment(
@@ -61,15 +69,17 @@ fn match_payment(
   check_advice(payment, advice)
 
   named = find_claims(coordinator, edit tx, payment, advice.lines)
+  withheld = owed_to_refused_hosts(coordinator, edit tx, named, advice.lines)
   var saved = List<SavedLine>()
   for at, line in advice.lines {
     before = named[at]
-    tx.save(access.all_claims(coordinator), before, settled(before, line, at))
+    tx.save(access.all_claims(coordinator), before, settled(before, line, withheld[at], at))
     saved.push(SavedLine {
       payment_id: id,
       claim_id: before.id,
       paid: line.paid,
       refusal: line.refusal,
+      refused_hosts: line.hosts_refused(),
     })
   }
 
@@ -88,6 +98,10 @@ fn check_advice(payment: Payment, advice: Advice) {
       "lines[{at}] needs a claim_id or an employee_number, and not both.",
     )
     error.check(line.paid > 0 or line.refusal is not none, "lines[{at}] neither pays nor refuses.")
+    error.check(
+      line.hosts_refused() is none or line.refusal is not none,
+      "lines[{at}] has refused_hosts, so it needs a refusal.",
+    )
   }
 
   paid: Money = advice.lines.sum(line => Money(line.paid))
@@ -183,11 +197,44 @@ fn claim_meant(unpaid: [Claim], taken: Set<Id<Claims>>, line: Line, at: Int) -> 
   fail error.conflict("lines[{at}] fits several claims, so give its claim_id.", code: "ambiguous")
 }
 
-fn settled(before: Claim, line: Line, at: Int) -> Claim {
+// Returns, for each line, what the hosts that it refuses are still owed on its claim.
+fn owed_to_refused_hosts(
+  coordinator: Coordinator,
+  edit tx: Tx,
+  named: [Claim],
+  lines: [Line],
+) -> List<Money> {
+  var ids = List<Id<Claims>>()
+  for at, line in lines {
+    if line.hosts_refused() is not none { ids.push(named[at].id) }
+  }
+
+  parts = tx.all<access.Owed>(
+    "select * from {access.owed(coordinator.user)} owed where owed.claim_id = any({ids})"
+  )
+  owed = Map.of(parts, part => ((part.claim_id, part.host_id), part.amount))
+
+  var withheld = List<Money>.filled(lines.size, 0)
+  for at, line in lines {
+    for host_id in line.hosts_refused() else [] {
+      withheld[at] += owed.get((named[at].id, host_id)) else fail error.conflict(
+        "lines[{at}] refuses a host that has no hours in its claim.",
+        code: "host_not_in_claim",
+      )
+    }
+  }
+
+  withheld
+}
+
+fn settled(before: Claim, line: Line, withheld: Money, at: Int) -> Claim {
   standing = Standing { status: before.status, paid: before.paid }
-  after = settlement.settle(before.amount, standing, line.paid, line.refusal is not none) catch e {
+  refuses_rest = line.refusal is not none
+  after = settlement.settle(before.amount, standing, line.paid, refuses_rest, withheld) catch e {
     fail match e {
       :closed => error.conflict("The claim of lines[{at}] isn't unpaid.", code: "closed")
+      :overpaid if withheld > 0 =>
+        error.conflict("lines[{at}] pays more than its other hosts are owed.", code: "overpaid")
       :overpaid => error.conflict("lines[{at}] pays more than its claim is owed.", code: "overpaid")
       :nothing_to_refuse =>
         error.conflict("lines[{at}] leaves nothing to refuse.", code: "nothing_to_refuse")
@@ -203,7 +250,13 @@ fn matched_payment(coordinator: Coordinator, edit tx: Tx, id: Id<Payments>) -> P
   payment
 }
 
-data MatchedLine is Json, Row { claim_id: Id<Claims>, paid: Money, refusal: Text? }
+data MatchedLine is Json, Row {
+  claim_id: Id<Claims>,
+  paid: Money,
+  refusal: Text?,
+  refused_hosts: List<Id<Hosts>>?,
+}
+
 data HostShare is Json, Row { host_id: Id<Hosts>, gross: Money, fee: Money }
 data Match is Json { payment: Payment, lines: List<MatchedLine>, hosts: List<HostShare> }
 

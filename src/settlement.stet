@@ -17,13 +17,21 @@ pub data Standing { status: Status, paid: Money }
 pub type Objection = closed | overpaid | nothing_to_refuse
 
 // Returns the standing of a claim for `amount` after a line that pays it `paid`, and may refuse
-// whatever is then left.
-pub fn settle(amount: Money, before: Standing, paid: Money, refuses_rest: Bool) -> Standing {
-  require paid >= 0 and before.paid >= 0
+// whatever is then left. `withheld` is what the hosts that it refuses are still owed.
+pub fn settle(
+  amount: Money,
+  before: Standing,
+  paid: Money,
+  refuses_rest: Bool,
+  withheld: Money = 0,
+) -> Standing {
+  require paid >= 0 and before.paid >= 0 and withheld >= 0
 
   spec total = before.paid + paid
   claim succeeds
-    == (before.status == :unpaid and (total < amount or (total == amount and not refuses_rest)))
+    == (before.status == :unpaid
+      and total + withheld <= amount
+      and (total < amount or not refuses_rest))
 
   // The line's money is all counted, and never takes the claim past what it asked.
   claim if succeeds { result.paid == total and result.paid <= amount }
@@ -38,7 +46,7 @@ pub fn settle(amount: Money, before: Standing, paid: Money, refuses_rest: Bool) 
 
   if before.status != :unpaid { fail Objection.closed }
   left = amount - before.paid - paid
-  if left < 0 { fail Objection.overpaid }
+  if left < withheld { fail Objection.overpaid }
   if left == 0 and refuses_rest { fail Objection.nothing_to_refuse }
 
   so_far = before.paid + paid

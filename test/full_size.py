@@ -73,6 +73,16 @@ def run():
         timed("match with a refusal", lambda: call("POST", "/payments/1/match", refusing))
         timed("undo that", lambda: call("DELETE", "/payments/1/match"))
 
+    # Each line refuses the host of its claim's oldest shift.
+    partly = {"fee": 77, "unrelated": 50 * VOLUNTEERS, "lines": [
+        {**line, "paid": 200, "refusal": "Not eligible",
+         "refused_hosts": [1 + (claim["volunteer_id"] + 11) % 20]}
+        for line, claim in zip(lines, claims)
+    ]}
+    timed("match with refused hosts", lambda: call("POST", "/payments/1/match", partly))
+    assert sum(each["granted"] for each in every_page("/balances")) == 200 * VOLUNTEERS
+    timed("undo those", lambda: call("DELETE", "/payments/1/match"))
+
     timed("match again", lambda: call("POST", "/payments/1/match", advice))
     assert every_page("/claims?status=unpaid") == []
 
