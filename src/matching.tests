@@ -180,3 +180,52 @@ test "a number that two volunteers share needs a claim's id, whatever the other 
     expect standing(1) == "unpaid 0.00" and standing(2) == "unpaid 0.00"
   })
 }
+
+fn line_for(number: Str, paid: Int) -> Text {
+  "\{\"lines\":[\{\"employee_number\":\"{number}\",\"paid\":{paid}}]}"
+}
+
+fn filed_number(id: Int) -> Text {
+  coordinator().get("/claims/{id}").text_at("volunteer.employee_number")
+}
+
+// Gives a volunteer a job at Acme from 2010 to 2012, and returns its id.
+fn add_old_job(who: scenes.Person, number: Str?) -> Int {
+  coordinator().post("/volunteers/{who.id}/employments", old_job(number)).int_at("id")
+}
+
+fn old_job(number: Str?) -> Text {
+  period = json.object().put("first_day", "2010-01-01").put("last_day", "2012-12-31")
+  period.put("employer_id", 1).put("employee_number", number).finish()
+}
+
+test "a line for Bo doesn't pay Ann's claim because she once had his number" {
+  scenes.with_ann((ann, sites) => {
+    _ = scenes.add_employee("bo", 1)
+    set_number(2, "E7")
+    _ = add_old_job(ann, "E7")
+    _ = scenes.work(ann, sites[0], "2027-02-01", 600)
+    _ = gather()
+
+    reply = match_new("A", 250, line_for("E7", 250))
+    expect reply.status() == 409 and reply.text_at("code") == "no_claim"
+    expect match_new("B", 250, line_for("E9", 250)).status() == 200
+    expect standing(1) == "paid 250.00"
+  })
+}
+
+test "a claim keeps the number that it was made under, until it's withdrawn and made again" {
+  scenes.with_ann((ann, sites) => {
+    _ = scenes.work(ann, sites[0], "2027-02-01", 600)
+    _ = gather()
+    set_number(1, "E7")
+    expect filed_number(1) == "E9"
+    expect match_new("A", 250, line_for("E7", 250)).text_at("code") == "no_claim"
+
+    _ = coordinator().post("/claims/1/withdraw", "")
+    _ = gather()
+    expect filed_number(1) == "E9" and filed_number(2) == "E7"
+    expect match_new("B", 250, line_for("E7", 250)).status() == 200
+    expect standing(2) == "paid 250.00"
+  })
+}
