@@ -5,6 +5,7 @@ import ./scenes {
   add_employer, balance_of, coordinator, gather, match_new, pay_out, receive, set_number, standing,
   with_two_claims,
 }
+import ./terms { Terms }
 
 with scenarios
 with Keys, KeyChecks = scenes.test_keys()
@@ -227,5 +228,88 @@ test "a claim keeps the number that it was made under, until it's withdrawn and 
     expect filed_number(1) == "E9" and filed_number(2) == "E7"
     expect match_new("B", 250, line_for("E7", 250)).status() == 200
     expect standing(2) == "paid 250.00"
+  })
+}
+
+// Ann and Bo each have an old job and a current one at Acme, which have no numbers at first.
+type Who = ann | bo
+type Job = past | current
+type Number = e1 | e2
+type Blocks = Int where 1 <= it <= 2
+type Event = renumber(Who, Job, Number?) | gather(Who, Blocks)
+type Events = List<Event> where it.size <= 10
+
+data Filed { id: Int, who: Who, number: Number?, amount: Int }
+
+// Plays the events, and returns the claims as they should have been made.
+fn play(events: [Event]) -> List<Filed> {
+  acme = add_employer("Acme", Terms { ..scenes.usual_terms, block_minutes: 1, yearly_cap: 100_000 })
+
+  people = Who.all.map(who => scenes.add_employee(who.name, acme))
+  old_jobs = people.map(person => add_old_job(person, none))
+  pantry = scenes.add_site("Pantry")
+
+  var numbers = Map<(Who, Job), Number>(), filed = List<Filed>()
+  for at, event in events {
+    match event {
+      :renumber(who, job, number) => {
+        given = number.map(each => each.name)
+        match job {
+          :past => _ = coordinator().put("/employments/{old_jobs[Int(who)]}", old_job(given))
+          :current => set_number(Int(who) + 1, given)
+        }
+
+        _ = numbers.swap_remove((who, job))
+        if number is some(new) { numbers[(who, job)] = new }
+      }
+      :gather(who, blocks) => {
+        _ = scenes.work(people[Int(who)], pantry, "2027-02-{(at + 1).zero_pad(2)}", blocks)
+        number = numbers.get((who, :current)) else numbers.get((who, :past))
+        filed.push(Filed { id: gather().int_at("items.0.id"), who, number, amount: blocks * 250 })
+      }
+    }
+  }
+
+  filed
+}
+
+// Returns the id of the claim that a line of 250 goes to, or else the code of its refusal.
+fn outcome_among(considered: [Filed]) -> Text {
+  first = considered.first() else return "no_claim"
+  if considered.size == 1 { return "{first.id}" }
+  if considered.any(each => each.who != first.who) { return "ambiguous" }
+  considered.first_where(each => each.amount == 250).map(each => "{each.id}") else "ambiguous"
+}
+
+// Matches a payment of 250 by one line, and undoes that. Returns what `outcome_among` should.
+fn outcome_of(payment_id: Int, number: Number) -> Text {
+  path = "/payments/{payment_id}/match"
+  reply = coordinator().post(path, line_for(number.name, 250))
+  if reply.status() != 200 { return reply.text_at("code") }
+  id = coordinator().get(path).int_at("lines.0.claim_id")
+  expect coordinator().delete(path).status() == 204
+  "{id}"
+}
+
+test "a line considers just the claims made under its number, however numbers change" (
+  first: Events,
+  second: Events,
+  anns: Number?,
+) {
+  set_time_limit(5m)
+  scenes.with_server(() => {
+    middle: List<Event> = [:renumber(:ann, :current, anns), :gather(:ann, 1)]
+    filed = play(first + middle + second)
+    for each in filed {
+      filing = json.parse(coordinator().get("/claims/{each.id}").body)
+      expect filing.at("volunteer").at("employee_number").opt_text()
+        == each.number.map(number => copy number.name)
+    }
+
+    payment_id = receive(1, "A", 250).int_at("id")
+    for number in Number.all {
+      considered = filed.filter(each => each.number == number)
+      expect outcome_of(payment_id, number) == outcome_among(considered)
+    }
   })
 }
