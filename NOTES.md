@@ -24,10 +24,9 @@ SPEC.md leaves these open. Each says what the service does until the owner decid
    a host's balance can hint at a volunteer's employer.
 9. **When an employer pays part of a claim and refuses the rest, who loses?** Any hosts that the line
    names in `refused_hosts` get none of its money. The others share it by what each is still owed.
-10. **Whose is an employee number?** Anyone's who has given it for that employer, even for a job that
-    ended long ago, and a volunteer can change theirs after a claim is filed. So if Ann once had
-    Bo's number, or copies it, a line for Bo pays her claim whenever he has no unpaid one. The
-    alternative is to fix the number when a claim is made, and accept only that.
+10. **Whose is an employee number?** A claim's number is fixed when it's made: that of the
+    volunteer's latest job at that employer that has one, or none. Its filing always shows that
+    number, and a line that names an employee considers only the claims that have it.
 11. **Can a line that names an employee go to a claim that was made after its payment arrived?** Yes.
     That suits a claim that was withdrawn and made again, but an old refusal or part payment can
     land on a new claim. The alternative is to ask for a claim's id then.
@@ -70,8 +69,7 @@ SPEC.md leaves these open. Each says what the service does until the owner decid
 - A host sees the names of those who have logged a shift with it, but not who employs them.
 - Claims are made when a coordinator gathers them, oldest hours first. The service sends nothing to
   an employer: the coordinator files each claim by its `file_by`.
-- A claim is filed under the number of the volunteer's latest job at that employer that has one. A
-  remittance line may use any number that they've given for that employer, spelled just the same.
+- A remittance line has to spell an employee number just as its claim does.
 - A claim's running total is rounded down to a cent after each shift, and a cap counts those cents.
   A year with no room left gives no minutes, even ones that are worth less than a cent.
 - Corrected terms don't change a claim that has been made.

@@ -86,6 +86,13 @@ that gives the reason for not paying the rest, or both. The lines, less the `fee
 `unrelated` money, have to equal the payment. If an employer refuses claims and sends nothing, record
 a payment of 0. A claim is `unpaid` until it's `paid`, `short_paid`, `refused` or `withdrawn`.
 
+A claim's employee number is fixed when it's made, and its filing shows it. To mend one that's wrong
+or missing, correct the employment, withdraw the claim and gather again. Do that by its `file_by`,
+since hours that are past their deadline aren't gathered.
+
+**A limit:** nobody but the employer verifies a number. If a volunteer gives someone else's before a
+gathering, their claim is made under it, and a line for that number can pay it.
+
 A line with a `refusal` may also have `refused_hosts`, a list of the ids of hosts that have hours in
 its claim. They get none of that line's money, and keep what earlier lines brought them. The other
 hosts share it by what each is still owed, and paying more than that is `overpaid`.

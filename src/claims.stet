@@ -25,10 +25,11 @@ pub fn add_routes(edit router: http.Router<Text>) {
   router.change("POST /claims/:id/withdraw", withdraw)
 }
 
-pub data Claim is Json, Row {
+pub data Claim is Row {
   id: Id<Claims>,
   volunteer_id: Id<Accounts>,
   employer_id: Id<Employers>,
+  employee_number: Text? = none,  // What it's filed under, which never changes.
   made_on: Date,
   file_by: Date,  // The earliest deadline of its hours.
   minutes: Int,
@@ -37,6 +38,10 @@ pub data Claim is Json, Row {
   paid: Money,  // Before any fee.
   refusal: Text?,
 }
+
+// A filing shows the number beside the volunteer's name.
+pub Claim is Json { skip employee_number }
+pub Claim is row_ids.Searchable
 
 Claim is Private {
   fn owner(self) -> privacy.Owner { :volunteer(@volunteer_id) }
@@ -78,12 +83,18 @@ fn gather_page(
 
 data NewLine is Row { claim_id: Id<Claims>, shift_id: Int, minutes: Int, amount: Money }
 
+// The claim takes the number of the volunteer's latest job at its employer that has one.
 fn save(coordinator: Coordinator, edit tx: Tx, volunteer_id: Id<Accounts>, new: NewClaim) -> Claim {
   made = row.required(tx.execute_one<Claim>("""
     insert into {access.all_claims(coordinator)}
-      (volunteer_id, employer_id, made_on, file_by, minutes, amount)
+      (volunteer_id, employer_id, made_on, file_by, minutes, amount, employee_number)
     values ({volunteer_id}, {new.kind.employer_id}, {new.made_on}, {new.file_by},
-      {new.minutes}, {new.amount})
+      {new.minutes}, {new.amount}, (
+        select employment.employee_number from {access.employments(coordinator.user)}
+        where employment.volunteer_id = {volunteer_id}
+          and employment.employer_id = {new.kind.employer_id}
+          and employment.employee_number is not null
+        order by employment.first_day desc limit 1))
     returning *
     """))
 
@@ -117,7 +128,7 @@ fn list_claims(user: User, edit tx: Tx, filter: Filter, paging: Paging) -> Page<
   privacy.page<Claim>(user, edit tx, rows, "id", paging.page())
 }
 
-data Filer is Json, Row { name: Text, employee_number: Text? }
+data Filer is Json { name: Text, employee_number: Text? }
 
 data ClaimedShift is Json, Row {
   shift_id: Id<Shifts>,
@@ -137,14 +148,10 @@ fn show_claim(user: User, edit tx: Tx, id: Id<Claims>) -> Filing {
   }
 
   found = error.found(privacy.find<Claim>(user, edit tx, access.claims(user), id))
-  volunteer = row.required(tx.one<Filer>("""
-    select account.name, employment.employee_number
-    from {access.visible_accounts(user)}
-    left join {access.employments(user)} on employment.volunteer_id = account.id
-      and employment.employer_id = {found.employer_id} and employment.employee_number is not null
-    where account.id = {found.volunteer_id}
-    order by employment.first_day desc limit 1
-    """))
+  name = row.required(tx.one<Text>(
+    "select name from {access.visible_accounts(user)} where id = {found.volunteer_id}"
+  ))
+  volunteer = Filer { name, employee_number: found.employee_number }
 
   shifts = tx.all<ClaimedShift>("""
     select shift.id as shift_id, host.id as host_id, host.name as host_name, shift.day,

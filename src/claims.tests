@@ -147,7 +147,7 @@ test "a claim keeps its employee number when its volunteer is hired again" {
 }
 
 // The volunteer has three jobs at Acme, each for a month, and then one at Bolt.
-test "a claim is filed under the newest number for its employer, and a line finds it by that" {
+test "a claim is filed under its employer's newest number when it's made, and a line finds it" {
   numbers: [Str?; 3] = [each("A", none), each("B", none), each("C", none)]
   with_server(() => {
     (ann, pantry) = (add_volunteer("ann"), add_site("Pantry"))
@@ -165,8 +165,9 @@ test "a claim is filed under the newest number for its employer, and a line find
       expect gathered() == "1:600=250.00"
     }
 
-    newest = numbers[2] else numbers[1] else numbers[0]
+    var newest: Str? = none
     for id in 1..=3 {
+      newest = numbers[id - 1] else newest
       expect coordinator().get("/claims/{id}").json_at("volunteer")
         == json.encode(Filer { name: "ann", employee_number: newest })
 

@@ -316,5 +316,22 @@ pub Migrations is db.Schema {
           add constraint only_a_refusal_names_hosts check (refused_hosts is null or refusal is not null)
         """,
     ),
+    db.step("number_claims", "alter table claim add employee_number text"),
+    // Each keeps the number that its filing showed.
+    db.step(
+      "number_old_claims",
+      """
+        update claim set employee_number = (
+          select employment.employee_number from employment
+          where employment.volunteer_id = claim.volunteer_id
+            and employment.employer_id = claim.employer_id
+            and employment.employee_number is not null
+          order by employment.first_day desc limit 1)
+        """,
+    ),
+    db.step(
+      "index_claim_by_number",
+      "create index concurrently if not exists claim_by_number on claim (employer_id, employee_number)",
+    ),
   ]
 }

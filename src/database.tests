@@ -4,6 +4,7 @@ import sql
 import tasks
 import server/scenarios
 import server/test_db
+import ./main
 import ./scenes {
   add_employee, add_employer, add_site, coordinator, gather, period_body, set_terms, usual_terms,
   with_server, work,
@@ -183,5 +184,42 @@ test "the database and the code agree on which claims are live" {
       expect test_db.rows("select id from claim where is_live").size
         == if status.is_live() { 2 } else { 1 }
     }
+  })
+}
+
+// The schema before claims had numbers of their own.
+const first_steps = 23
+
+// Ann's claims 1 and 2 are on Acme, and Bo's claim 3 is on Bolt, where he has no number. Each has a
+// shift of February 1, and was made when the deadline was 90 days. Claim 2 has been withdrawn.
+const old_rows: Sql = """
+  insert into host (name, name_key) values ('Pantry', 'pantry');
+  insert into account (name, role) values ('ann', 'volunteer'), ('bo', 'volunteer');
+  insert into employer (name, name_key) values ('Acme', 'acme'), ('Bolt', 'bolt');
+  insert into terms select id, 2020, 600, 250, 1000, 90, 'shift' from employer;
+  insert into employment (volunteer_id, employer_id, employee_number, first_day, last_day) values
+    (2, 1, 'E9', '2015-01-01', '2015-12-31'), (2, 1, 'E7', '2010-01-01', '2012-12-31'),
+    (2, 1, null, '2020-01-01', null),
+    (3, 1, 'E5', '2019-01-01', '2019-12-31'), (3, 2, null, '2020-01-01', null);
+  insert into shift (volunteer_id, host_id, day, start, minutes, status)
+    select id, 1, '2027-02-01', '09:00', 600, 'approved' from account where id > 1 order by id;
+  with lines as (insert into claim_line values (1, 1, 600, 250), (2, 1, 600, 250), (3, 2, 600, 250))
+  insert into claim (volunteer_id, employer_id, made_on, file_by, minutes, amount, status) values
+    (2, 1, '2027-02-10', '2027-05-02', 600, 250, 'unpaid'),
+    (2, 1, '2027-02-10', '2027-05-02', 600, 250, 'withdrawn'),
+    (3, 2, '2027-02-10', '2027-05-02', 600, 250, 'unpaid')
+  """
+
+test "claims that were made before they had numbers keep the ones that they showed" {
+  test_db.run(main.main, Migrations.steps[..first_steps], inserts: [old_rows], () => {
+    scenes.set_number(3, "E1")
+    expect [1, 2, 3].map(id => coordinator().get("/claims/{id}").json_at("volunteer")) == [
+      `{"name":"ann","employee_number":"E9"}`,
+      `{"name":"ann","employee_number":"E9"}`,
+      `{"name":"bo"}`,
+    ]
+
+    advice = `{"lines":[{"employee_number":"E9","paid":250}]}`
+    expect scenes.match_new("A", 250, advice).status() == 200
   })
 }

@@ -115,8 +115,6 @@ fn check_advice(payment: Payment, advice: Advice) {
   }
 }
 
-data NumberedClaim is Row { employee_number: Text?, unpaid: Claim }
-
 // Returns each line's claim. They're all different, and all on the employer that paid.
 fn find_claims(
   coordinator: Coordinator,
@@ -124,28 +122,30 @@ fn find_claims(
   payment: Payment,
   lines: [Line],
 ) -> List<Claim> {
+  // Whatever rows are fetched, a line that names an employee only reaches a claim under that
+  // number.
+  claim if succeeds {
+    result.size == lines.size and every at, line in lines {
+      line.claim_id is not none or result[at].employee_number == line.employee_number
+    }
+  }
+
   rows = access.all_claims(coordinator).where("employer_id = {payment.employer_id}")
   ids = lines.filter_map(line => line.claim_id)
   var by_id =
     Map.of(tx.all<Claim>("select * from {rows} where id = any({ids})"), each => (each.id, each))
 
-  numbered = tx.all<NumberedClaim>("""
-    select distinct employment.employee_number, claim.*
-    from {rows} join {access.employments(coordinator.user)}
-      on employment.volunteer_id = claim.volunteer_id and employment.employer_id = claim.employer_id
-    where employment.employee_number = any({lines.filter_map(line => line.employee_number)})
-      and claim.status = 'unpaid'
-    order by claim.id
-    """)
-  by_number = numbered.group_by(each => each.employee_number)
+  numbers = lines.filter_map(line => line.employee_number)
+  by_number = tx.all<Claim>(
+    "select * from {rows} where employee_number = any({numbers}) and status = 'unpaid' order by id"
+  ).group_by(each => each.employee_number)
 
   var taken = Set.of(ids), named = List<Claim>()
   for at, line in lines {
     found = if line.claim_id is some(id) {
       by_id.swap_remove(id)
     } else {
-      theirs = by_number.get(line.employee_number) else []
-      claim_meant(theirs.map(each => each.unpaid), taken, line, at)
+      claim_meant(by_number.get(line.employee_number) else [], taken, line, at)
     }
 
     chosen = found else fail error.conflict(

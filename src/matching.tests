@@ -124,9 +124,7 @@ test "a refusal can't be undone while another claim has its hours" {
 }
 
 test "a line can name an employee, and goes to the oldest claim that it pays exactly" {
-  with_two_claims(cast => {
-    set_number(1, "E1")
-    set_number(2, "E2")
+  with_two_claims(["E1", "E2"], cast => {
     _ = scenes.work(cast.ann, cast.pantry, "2027-02-03", 600)
     _ = gather()
 
@@ -147,8 +145,7 @@ test "a line can name an employee, and goes to the oldest claim that it pays exa
 }
 
 test "two lines can name one employee, if each pays a claim exactly" {
-  with_two_claims(cast => {
-    set_number(1, "E1")
+  with_two_claims(["E1"], cast => {
     _ = scenes.work(cast.ann, cast.pantry, "2027-02-03", 600)
     _ = gather()
 
@@ -159,8 +156,7 @@ test "two lines can name one employee, if each pays a claim exactly" {
 }
 
 test "a second line about one claim doesn't fall to the employee's other claim" {
-  with_two_claims(cast => {
-    set_number(1, "E1")
+  with_two_claims(["E1"], cast => {
     _ = scenes.work(cast.ann, cast.pantry, "2027-02-03", 600)
     _ = gather()
 
@@ -171,8 +167,7 @@ test "a second line about one claim doesn't fall to the employee's other claim" 
 }
 
 test "a number that two volunteers share needs a claim's id, whatever the other lines name" {
-  with_two_claims(_ => {
-    for employment_id in [1, 2] { set_number(employment_id, "E1") }
+  with_two_claims(["E1", "E1"], _ => {
     expect match_new("A", 250, `{"lines":[{"employee_number":"E1","paid":250}]}`).text_at("code")
       == "ambiguous"
 

@@ -127,11 +127,12 @@ pub fn match_new(reference: Str, amount: Money, advice: Str) -> Reply {
 pub data Cast { ann: Person, bo: Person, pantry: Site, shelter: Site }
 
 // Starts a scene with two claims on one employer. Claim 1 is Ann's, and asks 175 for the pantry and
-// 75 for the shelter. Claim 2 is Bo's, and asks 500 for the shelter. Their employments are 1 and 2.
-pub fn with_two_claims(scene: fn(Cast)) {
+// 75 for the shelter. Claim 2 is Bo's, and asks 500 for the shelter. They're made under `numbers`.
+pub fn with_two_claims(numbers: [Str] = [], scene: fn(Cast)) {
   with_server(() => {
     (pantry, shelter, acme) = (add_site("Pantry"), add_site("Shelter"), add_employer("Acme"))
     (ann, bo) = (add_employee("ann", acme), add_employee("bo", acme))
+    for at, number in numbers { set_number(at + 1, number) }
     _ = work(ann, pantry, "2027-02-01", 420)
     _ = work(ann, shelter, "2027-02-02", 180)
     _ = work(bo, shelter, "2027-02-01", 1200)
