@@ -1,6 +1,6 @@
 import keys { KeyChecks }
 import tasks
-import server/scenarios
+import server/scenarios { move_clock }
 import ./scenes {
   add_employer, balance_of, coordinator, gather, match_new, pay_out, receive, set_number, standing,
   with_two_claims,
@@ -223,6 +223,37 @@ test "a claim keeps the number that it was made under, until it's withdrawn and 
     expect filed_number(1) == "E9" and filed_number(2) == "E7"
     expect match_new("B", 250, line_for("E7", 250)).status() == 200
     expect standing(2) == "paid 250.00"
+  })
+}
+
+test "a line that names an employee doesn't reach a claim made after its payment arrived" {
+  scenes.with_ann((ann, sites) => {
+    move_clock(24h * -19)
+    _ = scenes.work(ann, sites[0], "2027-02-01", 600)
+    expect gather().text_at("items.0.made_on") == "2027-02-10"
+    move_clock(24h * 19)
+    _ = scenes.work(ann, sites[0], "2027-02-02", 600)
+    expect gather().text_at("items.0.made_on") == "2027-03-01"
+
+    for day in ["2027-02-09", "2027-03-01", "2027-02-10"] { _ = receive(1, day, 100, day) }
+    advice = line_for("E9", 100)
+    expect coordinator().post("/payments/1/match", advice).text_at("code") == "no_claim"
+    expect coordinator().post("/payments/2/match", advice).text_at("code") == "ambiguous"
+    expect coordinator().post("/payments/3/match", advice).status() == 200
+    expect [1, 2].map(id => standing(id)) == ["unpaid 100.00", "unpaid 0.00"]
+
+    by_id = `{"lines":[{"claim_id":2,"paid":100}]}`
+    expect coordinator().post("/payments/1/match", by_id).status() == 200
+    expect standing(2) == "unpaid 100.00"
+  })
+}
+
+test "yesterday's refusal doesn't refuse today's claim" {
+  with_two_claims(["E1"], _ => {
+    _ = receive(1, "A", 0, "2027-02-28")
+    advice = `{"lines":[{"employee_number":"E1","refusal":"Form unsigned"}]}`
+    expect coordinator().post("/payments/1/match", advice).status() == 409
+    expect standing(1) == "unpaid 0.00"
   })
 }
 

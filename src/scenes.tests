@@ -113,10 +113,9 @@ pub fn rows(reply: Reply, list: Str, fields: [Str]) -> List<Text> {
   })
 }
 
-pub fn receive(employer_id: Int, reference: Str, amount: Money) -> Reply {
+pub fn receive(employer_id: Int, reference: Str, amount: Money, day: Str = "2027-03-01") -> Reply {
   body = json.object().put("employer_id", employer_id).put("reference", reference)
-  coordinator()
-    .post("/payments", body.put("received_on", "2027-03-01").put("amount", amount).finish())
+  coordinator().post("/payments", body.put("received_on", day).put("amount", amount).finish())
 }
 
 // Records a payment from the first employer, and matches it.
