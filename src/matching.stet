@@ -122,11 +122,13 @@ fn find_claims(
   payment: Payment,
   lines: [Line],
 ) -> List<Claim> {
-  // Whatever rows are fetched, a line that names an employee only reaches a claim under that
-  // number.
+  // Whatever rows are fetched, a line that names an employee only reaches a claim that was
+  // made under that number by the day that the payment arrived.
   claim if succeeds {
     result.size == lines.size and every at, line in lines {
-      line.claim_id is not none or result[at].employee_number == line.employee_number
+      line.claim_id is not none
+        or (result[at].employee_number == line.employee_number
+          and result[at].made_on <= payment.received_on)
     }
   }
 

@@ -262,12 +262,12 @@ type Who = ann | bo
 type Job = past | current
 type Number = e1 | e2
 type Blocks = Int where 1 <= it <= 2
-type Event = renumber(Who, Job, Number?) | gather(Who, Blocks)
+type Event = renumber(Who, Job, Number?) | gather(Who, Blocks) | next_day
 type Events = List<Event> where it.size <= 10
 
-data Filed { id: Int, who: Who, number: Number?, amount: Int }
+data Filed { id: Int, who: Who, number: Number?, amount: Int, day: Int }
 
-// Plays the events, and returns the claims as they should have been made.
+// Plays the events, and returns the claims as they should have been made. It begins on March 1.
 fn play(events: [Event]) -> List<Filed> {
   acme = add_employer("Acme", Terms { ..scenes.usual_terms, block_minutes: 1, yearly_cap: 100_000 })
 
@@ -275,7 +275,7 @@ fn play(events: [Event]) -> List<Filed> {
   old_jobs = people.map(person => add_old_job(person, none))
   pantry = scenes.add_site("Pantry")
 
-  var numbers = Map<(Who, Job), Number>(), filed = List<Filed>()
+  var numbers = Map<(Who, Job), Number>(), filed = List<Filed>(), day = 1
   for at, event in events {
     match event {
       :renumber(who, job, number) => {
@@ -291,7 +291,17 @@ fn play(events: [Event]) -> List<Filed> {
       :gather(who, blocks) => {
         _ = scenes.work(people[Int(who)], pantry, "2027-02-{(at + 1).zero_pad(2)}", blocks)
         number = numbers.get((who, :current)) else numbers.get((who, :past))
-        filed.push(Filed { id: gather().int_at("items.0.id"), who, number, amount: blocks * 250 })
+        filed.push(Filed {
+          id: gather().int_at("items.0.id"),
+          who,
+          number,
+          amount: blocks * 250,
+          day,
+        })
+      }
+      :next_day => {
+        move_clock(24h)
+        day += 1
       }
     }
   }
@@ -317,7 +327,7 @@ fn outcome_of(payment_id: Int, number: Number) -> Text {
   "{id}"
 }
 
-test "a line considers just the claims made under its number, however numbers change" (
+test "a line considers just the claims made under its number by its payment's day, whatever changes" (
   first: Events,
   second: Events,
   anns: Number?,
@@ -332,10 +342,12 @@ test "a line considers just the claims made under its number, however numbers ch
         == each.number.map(number => copy number.name)
     }
 
-    payment_id = receive(1, "A", 250).int_at("id")
-    for number in Number.all {
-      considered = filed.filter(each => each.number == number)
-      expect outcome_of(payment_id, number) == outcome_among(considered)
+    for day in 1..=1 + (first + second).count(event => event is :next_day) {
+      payment_id = receive(1, "day {day}", 250, "2027-03-{day.zero_pad(2)}").int_at("id")
+      for number in Number.all {
+        considered = filed.filter(each => each.number == number and each.day <= day)
+        expect outcome_of(payment_id, number) == outcome_among(considered)
+      }
     }
   })
 }
