@@ -27,9 +27,9 @@ SPEC.md leaves these open. Each says what the service does until the owner decid
 10. **Whose is an employee number?** A claim's number is fixed when it's made: that of the
     volunteer's latest job at that employer that has one, or none. Its filing always shows that
     number, and a line that names an employee considers only the claims that have it.
-11. **Can a line that names an employee go to a claim that was made after its payment arrived?** Yes.
-    That suits a claim that was withdrawn and made again, but an old refusal or part payment can
-    land on a new claim. The alternative is to ask for a claim's id then.
+11. **Can a line that names an employee go to a claim that was made after its payment arrived?** No.
+    It considers only claims made on or before `received_on`. A `claim_id` can name a claim of any
+    date or number.
 12. **Which hours go into a block first?** The oldest. If a new year's deadline is shorter, that can
     use up hours that had months to run, and leave ones that expire in days. The alternative is to
     take the earliest deadline first.
@@ -53,6 +53,8 @@ SPEC.md leaves these open. Each says what the service does until the owner decid
 7. Entering terms with the same block and grant costs me no leftover hours, except as their own cap
    or deadline requires.
 8. A host gets no cent from a line that refuses it.
+9. A line that names an employee only reaches a claim made under that number by the day its payment
+   arrived.
 
 ## Other rules
 - Two hosts, or two employers, can't have names that differ only in case or outer spaces.
@@ -93,6 +95,6 @@ SPEC.md leaves these open. Each says what the service does until the owner decid
 - A payout is dated the day that it's recorded, and a host's payouts have different references.
 - A claim's matches are undone newest first. Undoing one after a payout can leave a host with a
   negative balance, which later grants make up.
-- A line that names an employee goes to their only unpaid claim, or else to the oldest that it pays
-  exactly and no other line has. Otherwise, or if two volunteers with unpaid claims gave that number,
+- Of the unpaid claims that it considers, a line that names an employee goes to the only one, or else
+  to the oldest that it pays exactly and no other line has. Otherwise, or if they're two volunteers',
   it needs a claim's id, even if the other lines leave only one claim.

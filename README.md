@@ -86,6 +86,10 @@ that gives the reason for not paying the rest, or both. The lines, less the `fee
 `unrelated` money, have to equal the payment. If an employer refuses claims and sends nothing, record
 a payment of 0. A claim is `unpaid` until it's `paid`, `short_paid`, `refused` or `withdrawn`.
 
+A line that names an employee considers only the unpaid claims that were made under that number, on
+or before the payment's `received_on`. With none it's `no_claim`. A `claim_id` can name a claim of
+any date or number.
+
 A claim's employee number is fixed when it's made, and its filing shows it. To mend one that's wrong
 or missing, correct the employment, withdraw the claim and gather again. Do that by its `file_by`,
 since hours that are past their deadline aren't gathered.
@@ -123,9 +127,10 @@ aren't fetched, and it's proved that they're past every deadline.
   in money as refused. It never pays more than the hosts that it doesn't refuse are owed, and every
   cent of it is allocated to them. Finding what each host is owed and whether it's refused is only
   tested, as is adding up each host's shares.
-- A line that names an employee goes to their only unpaid claim, or else to the oldest that it pays
-  exactly and no other line has. Otherwise it's refused, as it is if two volunteers with unpaid
-  claims gave that number. Finding the claims under a number is only tested.
+- A line that names an employee only reaches a claim made under that number by the day its payment
+  arrived. Of the claims that it considers, it goes to the only one, or else to the oldest that it
+  pays exactly and no other line has. Otherwise it's refused, as it is if they're two volunteers'.
+  That it considers every such claim is only tested.
 - Sharing out a payment or a fee loses no cent. Each share is within a cent of its proportion, and is
   no more than the part that it's a share of. Finding the parts is only tested.
 
@@ -149,8 +154,8 @@ doesn't cover which volunteers a host sees, or the rows behind a filing, a prosp
 
 **Only tested:** signing in, who may change what, that callers do get their own records, undoing a
 match, the balances, races and retries. So is that no count, order or refusal gives away someone's
-records, apart from what [NOTES.md](NOTES.md) lists in question 8. So is the employee number on a
-filing, and that a long write finishes while others use the service.
+records, apart from what [NOTES.md](NOTES.md) lists in question 8. So is which employee number a
+claim gets and keeps, and that a long write finishes while others use the service.
 
 The whole service is also compared with a model that follows each hour. slow/largest.sh runs 10,000
 volunteers through it. On four cores, gathering takes 15 to 40 s. Matching takes about 3 s, or 12 s

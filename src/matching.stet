@@ -115,6 +115,13 @@ fn check_advice(payment: Payment, advice: Advice) {
   }
 }
 
+// A line that names an employee only reaches a claim that was made under that number by the day
+// that its payment arrived.
+spec fn may_reach(line: Line, payment: Payment, reached: Claim) -> Bool {
+  line.claim_id is not none
+    or (reached.employee_number == line.employee_number and reached.made_on <= payment.received_on)
+}
+
 // Returns each line's claim. They're all different, and all on the employer that paid.
 fn find_claims(
   coordinator: Coordinator,
@@ -122,14 +129,9 @@ fn find_claims(
   payment: Payment,
   lines: [Line],
 ) -> List<Claim> {
-  // Whatever rows are fetched, a line that names an employee only reaches a claim that was
-  // made under that number by the day that the payment arrived.
+  // This holds whatever rows are fetched.
   claim if succeeds {
-    result.size == lines.size and every at, line in lines {
-      line.claim_id is not none
-        or (result[at].employee_number == line.employee_number
-          and result[at].made_on <= payment.received_on)
-    }
+    result.size == lines.size and every at, line in lines { may_reach(line, payment, result[at]) }
   }
 
   rows = access.all_claims(coordinator).where("employer_id = {payment.employer_id}")
@@ -138,16 +140,20 @@ fn find_claims(
     Map.of(tx.all<Claim>("select * from {rows} where id = any({ids})"), each => (each.id, each))
 
   numbers = lines.filter_map(line => line.employee_number)
-  by_number = tx.all<Claim>(
+  numbered = tx.all<Claim>(
     "select * from {rows} where employee_number = any({numbers}) and status = 'unpaid' order by id"
-  ).group_by(each => each.employee_number)
+  )
+  by_number = numbered.group_by(each => each.employee_number)
 
   var taken = Set.of(ids), named = List<Claim>()
   for at, line in lines {
+    invariant named.size == at and every i in 0..at { may_reach(lines[i], payment, named[i]) }
+
     found = if line.claim_id is some(id) {
       by_id.swap_remove(id)
     } else {
-      claim_meant(by_number.get(line.employee_number) else [], taken, line, at)
+      theirs = by_number.get(line.employee_number) else []
+      claim_meant(theirs.filter(each => each.made_on <= payment.received_on), taken, line, at)
     }
 
     chosen = found else fail error.conflict(
@@ -163,7 +169,7 @@ fn find_claims(
 
 spec fn is_settled_by(owed: Claim, line: Line) -> Bool { owed.paid + line.paid == owed.amount }
 
-// Picks from all the unpaid claims under the line's number, which are oldest first: the only one,
+// Picks from all the unpaid claims that the line considers, which are oldest first: the only one,
 // or else the oldest that the line pays exactly. It can't have those in `taken`, which other lines
 // have.
 fn claim_meant(unpaid: [Claim], taken: Set<Id<Claims>>, line: Line, at: Int) -> Claim? {

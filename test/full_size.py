@@ -58,8 +58,9 @@ def run():
     assert sum(each["awaited"] for each in balances) == 250 * VOLUNTEERS
 
     received = 250 * VOLUNTEERS - 77
+    today = max(claim["made_on"] for claim in claims)
     call("POST", "/payments", {
-        "employer_id": 1, "reference": "lump", "received_on": "2020-01-01", "amount": received,
+        "employer_id": 1, "reference": "lump", "received_on": today, "amount": received,
     })
     lines = [{"employee_number": f"E{claim['volunteer_id']}", "paid": 250} for claim in claims]
     advice = {"fee": 77, "lines": lines}
