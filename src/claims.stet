@@ -148,9 +148,9 @@ fn show_claim(user: User, edit tx: Tx, id: Id<Claims>) -> Filing {
   }
 
   found = error.found(privacy.find<Claim>(user, edit tx, access.claims(user), id))
-  name = row.required(tx.one<Text>(
-    "select name from {access.visible_accounts(user)} where id = {found.volunteer_id}"
-  ))
+  name = row.required(
+    tx.one<Text>("select name from {access.visible_accounts(user)} where id = {found.volunteer_id}")
+  )
   volunteer = Filer { name, employee_number: found.employee_number }
 
   shifts = tx.all<ClaimedShift>("""
