@@ -56,16 +56,27 @@ type Action =
   | answer(Pick, Answer)
   | wait_a_month
   | enter_terms(TermsYear, Change)
+  | remove_terms(TermsYear)
+  | undo_payment(Pick)
 
 type Actions = List<Action> where it.size <= 20
 
 data Hour { who: Who, host: Where, day: Date, claim_at: Int? = none }
-data ModelClaim { who: Who, employer_id: Int, hours: Int, file_by: Date, status: Text }
+
+data ModelClaim {
+  who: Who,
+  employer_id: Int,
+  hours: Int,
+  file_by: Date,
+  status: Text,
+  payment_id: Int = 0,
+}
 
 data Model {
   hours: List<Hour> = [],  // Oldest first.
   claims: List<ModelClaim> = [],
   new_terms: Map<Int, Terms> = Map(),
+  payments: Int = 0,
   today: Date = Date { year: 2027, month: 3, day: 1 },
 }
 
@@ -170,6 +181,18 @@ fn Model.gather(edit self) {
   }
 }
 
+fn Model.claims_that_are(self, status: Str) -> List<Int> {
+  List.filled_by(@claims.size, at => at).filter(at => @claims[at].status == status)
+}
+
+// An unpaid claim's date always goes by the terms as they now stand. Any other keeps its last.
+fn Model.follow_terms(edit self) {
+  for claim_at in @claims_that_are("unpaid") {
+    own = List.filled_by(@hours.size, at => at).filter(at => @hours[at].claim_at == claim_at)
+    @claims[claim_at].file_by = @earliest_deadline(own)
+  }
+}
+
 fn Model.is_within_caps(self) -> Bool { @hours.all(hour => @has_room(hour, 0)) }
 
 fn Change.applied_to(self, before: Terms) -> Terms {
@@ -204,14 +227,17 @@ fn Model.hours_at(self, host: Where, status: Str) -> Int {
 }
 
 // The employer takes a fee of a tenth.
-fn send_answer(at: Int, made: ModelClaim, answer: Answer) -> Int {
+fn send_answer(edit model: Model, at: Int, answer: Answer) -> Int {
   if answer == :withdraw {
     return coordinator().post("/claims/{at + 1}/withdraw", "").status()
   }
 
+  made = model.claims[at]
   hours = if answer == :pay { made.hours } else { 0 }
   outcome = if answer == :pay { "\"paid\":{hours * 10}" } else { "\"refusal\":\"no\"" }
-  id = scenes.receive(made.employer_id, "for {at}", Money.units(hours * 900)).int_at("id")
+  model.payments += 1
+  id = scenes.receive(made.employer_id, "{model.payments}", Money.units(hours * 900)).int_at("id")
+  model.claims[at].payment_id = id
   advice = "\{\"fee\":{hours},\"lines\":[\{\"claim_id\":{at + 1},{outcome}}]}"
   coordinator().post("/payments/{id}/match", advice).status()
 }
@@ -233,12 +259,10 @@ fn take_action(edit model: Model, action: Action, people: [Person], sites: [Site
       model.gather()
     }
     :answer(pick, answer) => {
-      unpaid = List
-        .filled_by(model.claims.size, at => at)
-        .filter(at => model.claims[at].status == "unpaid")
+      unpaid = model.claims_that_are("unpaid")
       if unpaid.is_empty() { return }
       at = unpaid[pick % unpaid.size]
-      expect send_answer(at, model.claims[at], answer) == 200
+      expect send_answer(edit model, at, answer) == 200
       model.answer(at, answer)
     }
     :wait_a_month => {
@@ -255,7 +279,23 @@ fn take_action(edit model: Model, action: Action, people: [Person], sites: [Site
       expect status == if changed.is_within_caps() { 204 } else { 409 }
       if status == 204 { model = changed }
     }
+    :remove_terms(year) => {
+      var changed = model
+      if changed.new_terms.swap_remove(year) is none { return }
+      status = coordinator().delete("/employers/1/terms/{year}").status()
+      expect status == if changed.is_within_caps() { 204 } else { 409 }
+      if status == 204 { model = changed }
+    }
+    :undo_payment(pick) => {
+      paid = model.claims_that_are("paid")
+      if paid.is_empty() { return }
+      edit undone = model.claims[paid[pick % paid.size]]
+      expect coordinator().delete("/payments/{undone.payment_id}/match").status() == 204
+      undone.status = "unpaid"
+    }
   }
+
+  model.follow_terms()
 }
 
 fn expect_same(model: Model, people: [Person], sites: [Site]) {
@@ -313,7 +353,7 @@ fn compare(actions: [Action]) {
     for action in actions {
       if action is :gather { expect_same_prospects(model) }
       take_action(edit model, action, people, sites)
-      if action is :gather | :answer(_, _) { expect_same(model, people, sites) }
+      if action is not :work(_, _, _, _) | :wait_a_month { expect_same(model, people, sites) }
     }
 
     expect_own_views(people)
@@ -367,12 +407,28 @@ test "the server agrees with the model however an employer's terms change" (
   compare_under(changes, lengths)
 }
 
+test "the server agrees with the model however the terms change under claims" (
+  changes: Changes,
+  removed: TermsYear,
+  lengths: [Length; 5],
+) {
+  set_time_limit(5m)
+  var actions: List<Action> = [:enter_terms(2025, :deadline(:long))]
+  for day in When.all {
+    actions += [Action.work(:bo, :pantry, day, lengths[Int(day)]), :gather]
+  }
+
+  actions.push(:answer(0, :pay))
+  for (year, change) in changes { actions.push(:enter_terms(year, change)) }
+  compare(actions + [:remove_terms(removed), :undo_payment(0), :remove_terms(2025)])
+}
+
 test "hours make blocks together across a year of other terms" {
   between = each(Change.block(4), :cap(:ended), :deadline(:short), :nothing)
   compare_under([(2027, :cap(:high)), (2026, between), (2028, :block(2))], [2, 1, 1, 1, 2])
 }
 
-test "corrected terms leave the claims that were made as they are" {
+test "a corrected cap or block leaves the claims that were made as they are" {
   compare([
     :enter_terms(2027, :cap(:high)),
     :work(:bo, :pantry, :late_december, 2),
