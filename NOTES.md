@@ -36,8 +36,9 @@ SPEC.md leaves these open. Each says what the service does until the owner decid
 13. **What are leftovers worth once the block or the grant changes?** Nothing, unless those terms
     come back. If a grant for ten hours rises from 250 to 260, nine hours from December and nine
     from January earn no grant. The alternative is to pool them at one year's rate.
-14. **Does correcting a deadline move the `file_by` of an unpaid claim?** No, so it can be later than
-    the employer allows. Withdrawing the claim and gathering again gives the right date.
+14. **Does correcting a deadline move the `file_by` of an unpaid claim?** Yes. It's always the
+    earliest of its hours' deadlines under the terms as they now stand. That may have passed, and
+    the claim stays unpaid. Any other claim keeps the date that it last had.
 
 ## Rules that must always hold
 1. No hour is claimed twice: it supports at most one live claim.
@@ -74,7 +75,7 @@ SPEC.md leaves these open. Each says what the service does until the owner decid
 - A remittance line has to spell an employee number just as its claim does.
 - A claim's running total is rounded down to a cent after each shift, and a cap counts those cents.
   A year with no room left gives no minutes, even ones that are worth less than a cent.
-- Corrected terms don't change a claim that has been made.
+- Corrected terms change nothing about a claim that has been made, but an unpaid one's `file_by`.
 - A gathering that stops partway keeps the claims that it made. Its reply is never repeated, so
   after a failure, gather again and list the unpaid claims.
 - Filters are read only from the query, and one that's blank or misspelled is ignored. So such a

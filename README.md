@@ -76,7 +76,9 @@ A volunteer's hours with one employer make blocks together whenever their terms 
 `block_minutes` and `per_block`, whatever terms came between. They're one entry in prospects, and
 count toward being just short if a shift today would join them. Each hour keeps the cap and the
 deadline of the year in which it was worked. So `file_by`, `next_deadline` and a next grant's `by`
-are each the earliest deadline among their hours, which need not be the oldest hour's.
+are each the earliest deadline among their hours, which need not be the oldest hour's. An unpaid
+claim's `file_by` moves when terms are added, corrected or deleted, even to a day that has passed.
+Any other claim keeps the date that it last had, until undoing a match makes it unpaid again.
 
 **A limit:** if `block_minutes` or `per_block` differs, nothing says what a mixed block is worth, so
 those hours stay apart. Changing either for a new year can leave the old year's leftovers unclaimed.
@@ -107,7 +109,8 @@ hosts share it by what each is still owed, and paying more than that is `overpai
   one's day. No line has more than the minutes of its shift that no live claim has.
 - Each hour goes by the terms of the year in which it was worked. It isn't claimed after that
   deadline, and the new claims never take that year's live claims over that cap.
-- A claim is whole blocks, and asks one grant for each. `file_by` is its earliest deadline.
+- A claim is whole blocks, and asks one grant for each. When it's made, `file_by` is its earliest
+  deadline.
 - Every unclaimed minute of such a shift stays available through its deadline. Minutes with the same
   employer, block and grant are one pool, or entry in prospects, whatever terms came between. Its
   `next_deadline` is their earliest.
@@ -155,7 +158,7 @@ doesn't cover which volunteers a host sees, or the rows behind a filing, a prosp
 **Only tested:** signing in, who may change what, that callers do get their own records, undoing a
 match, the balances, races and retries. So is that no count, order or refusal gives away someone's
 records, apart from what [NOTES.md](NOTES.md) lists in question 8. So is which employee number a
-claim gets and keeps, and that a long write finishes while others use the service.
+claim gets and keeps, that an unpaid claim's `file_by` follows the terms, and that a long write finishes while others use the service.
 
 The whole service is also compared with a model that follows each hour. slow/largest.sh runs 10,000
 volunteers through it. On four cores, gathering takes 15 to 40 s. Matching takes about 3 s, or 12 s

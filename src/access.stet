@@ -225,7 +225,7 @@ pub type Claims {}
 
 Claims is tables.Shared {
   name = "claim"
-  fixed = ["volunteer_id", "employer_id", "employee_number", "made_on", "file_by", "minutes", "amount"]
+  fixed = ["volunteer_id", "employer_id", "employee_number", "made_on", "minutes", "amount"]
 }
 
 pub Claims is row_ids.Table {

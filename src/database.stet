@@ -291,8 +291,7 @@ pub Migrations is db.Schema {
       "set_shifts_aside",
       "alter table shift add is_set_aside boolean not null default false",
     ),
-    // With the check that file_by >= made_on, no hour is claimed after its deadline. This is only
-    // for new claims, since corrected terms don't change one that has been made.
+    // With claim_is_made_in_time, no hour is claimed after its deadline.
     db_rules.on_insert(
       "hours_are_claimed_in_time",
       "claim",
@@ -332,6 +331,24 @@ pub Migrations is db.Schema {
     db.step(
       "index_claim_by_number",
       "create index concurrently if not exists claim_by_number on claim (employer_id, employee_number)",
+    ),
+    // A corrected deadline can put file_by before made_on, so only a new claim is held to that.
+    db_rules.on_insert("claim_is_made_in_time", "claim", "new.file_by >= new.made_on"),
+    db.step("let_file_by_pass", "alter table claim drop constraint claim_check"),
+    db.step(
+      "correct_file_by",
+      """
+        update claim set file_by = (
+          select min((
+            select terms.deadline_days + case terms.deadline_from
+              when 'shift' then shift.day
+              when 'year_end' then make_date(extract(year from shift.day)::int, 12, 31) end
+            from shift join terms on terms.from_year <= extract(year from shift.day)
+            where shift.id = claim_line.shift_id and terms.employer_id = claim.employer_id
+            order by terms.from_year desc limit 1))
+          from claim_line where claim_line.claim_id = claim.id)
+        where status = 'unpaid'
+        """,
     ),
   ]
 }

@@ -129,7 +129,7 @@ test "the database refuses an hour after the deadline of its own year's terms" {
 
     expect refusal_of_claim([december], "2027-03-01", "2027-03-01") == "accepted"
     expect refusal_of_claim([december], "2027-03-01", "2027-03-02").contains("claimed_in_time")
-    expect refusal_of_claim([december], "2027-03-02", "2027-03-01").contains("claim_check")
+    expect refusal_of_claim([december], "2027-03-02", "2027-03-01").contains("made_in_time")
     expect refusal_of_claim([january], "2028-01-10", "2028-01-10") == "accepted"
     expect refusal_of_claim([january], "2028-01-11", "2028-01-11").contains("claimed_in_time")
     expect refusal_of_claim([december, january], "2027-03-01", "2027-03-01") == "accepted"
@@ -187,7 +187,7 @@ test "the database and the code agree on which claims are live" {
   })
 }
 
-// The schema before claims had numbers of their own.
+// The schema before claims had numbers of their own, and dates that follow the terms.
 const first_steps = 23
 
 // Ann's claims 1 and 2 are on Acme, and Bo's claim 3 is on Bolt, where he has no number. Each has a
@@ -221,5 +221,21 @@ test "claims that were made before they had numbers keep the ones that they show
 
     advice = `{"lines":[{"employee_number":"E9","paid":250}]}`
     expect scenes.match_new("A", 250, advice).status() == 200
+  })
+}
+
+test "an old unpaid claim takes up a deadline that was corrected after it was made" {
+  corrected: Sql = "update terms set deadline_days = 5 where employer_id = 1"
+  test_db.run(main.main, Migrations.steps[..first_steps], inserts: [old_rows, corrected], () => {
+    expect scenes.rows(coordinator().get("/claims"), "items", ["file_by"]) == ["2027-02-06", "2027-05-02", "2027-05-02"]
+  })
+}
+
+test "a refusal can't be undone once its hours have no terms" {
+  scenes.with_two_claims(_ => {
+    _ = coordinator().post("/claims/2/withdraw", "")
+    _ = scenes.match_new("A", 0, `{"lines":[{"claim_id":1,"refusal":"no"}]}`)
+    expect coordinator().delete("/employers/1/terms/2020").status() == 204
+    expect coordinator().delete("/payments/1/match").status() == 409
   })
 }

@@ -9,6 +9,7 @@ import server/http { Created }
 import server/row_ids { Id }
 import server/verbs { Verbs }
 import ./access { Coordinator, Employers, User }
+import ./claims
 import ./database
 import ./inputs { Name, Paging }
 import ./terms { DatedTerms, Terms }
@@ -71,10 +72,16 @@ fn set_terms(
       yearly_cap = excluded.yearly_cap, deadline_days = excluded.deadline_days,
       deadline_from = excluded.deadline_from
     """)
+  move_filing_dates(coordinator, edit tx, id)
 }
 
 fn remove_terms(coordinator: Coordinator, edit tx: Tx, id: Id<Employers>, from_year: Year) {
   tx.must_change(
     "delete from {access.all_terms(coordinator)} where employer_id = {id} and from_year = {from_year}"
   )
+  move_filing_dates(coordinator, edit tx, id)
+}
+
+fn move_filing_dates(coordinator: Coordinator, edit tx: Tx, id: Id<Employers>) {
+  claims.follow_terms(coordinator, edit tx, access.all_claims(coordinator).where("employer_id = {id}"))
 }

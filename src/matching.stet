@@ -280,8 +280,8 @@ fn show_match(coordinator: Coordinator, edit tx: Tx, id: Id<Payments>) -> Match 
   }
 }
 
-// Puts the claims back as they were. If a refused claim's hours or its part of the cap have been
-// claimed again, the database refuses that.
+// Puts the claims back as they were, under today's deadlines. If a refused claim's hours or its
+// part of the cap have been claimed again, the database refuses that.
 fn undo_match(coordinator: Coordinator, edit tx: Tx, id: Id<Payments>) {
   payment = matched_payment(coordinator, edit tx, id)
   lines = access.all_payment_lines(coordinator)
@@ -295,14 +295,16 @@ fn undo_match(coordinator: Coordinator, edit tx: Tx, id: Id<Payments>) {
     fail error.conflict("Undo the later matches of its claims first.", code: "later_match")
   }
 
+  answered = access.all_claims(coordinator)
+    .where("id in (select line.claim_id from {lines} line where line.payment_id = {id})")
   tx.execute("""
-    update {access.all_claims(coordinator)} set
+    update {answered} set
       status = 'unpaid',
       refusal = null,
       paid = paid - (
         select line.paid from {lines} line where line.payment_id = {id} and line.claim_id = claim.id)
-    where id in (select line.claim_id from {lines} line where line.payment_id = {id})
     """)
+  claims.follow_terms(coordinator, edit tx, answered)
   credits.take_back(coordinator, edit tx, id)
   tx.execute("delete from {lines} where payment_id = {id}")
 

@@ -40,10 +40,11 @@ def seed():
 
 def run():
     call("POST", "/employers", {"name": "Acme"})
-    call("PUT", "/employers/1/terms/2000", {
+    terms = {
         "block_minutes": 600, "per_block": 250, "yearly_cap": 500,
         "deadline_days": 90, "deadline_from": "shift",
-    })
+    }
+    call("PUT", "/employers/1/terms/2000", terms)
     timed("seed", seed)
 
     with ThreadPoolExecutor(2) as coordinators:
@@ -84,6 +85,11 @@ def run():
     assert sum(each["granted"] for each in every_page("/balances")) == 200 * VOLUNTEERS
     timed("undo those", lambda: call("DELETE", "/payments/1/match"))
 
+    with others_at_work():
+        shorter = {**terms, "deadline_days": 0}
+        timed("shorten the deadline", lambda: call("PUT", "/employers/1/terms/2000", shorter))
+    assert all(each["file_by"] < each["made_on"] for each in every_page("/claims"))
+
     timed("match again", lambda: call("POST", "/payments/1/match", advice))
     assert every_page("/claims?status=unpaid") == []
 
@@ -94,8 +100,7 @@ def run():
         call("POST", "/payouts", payout)
     assert all(each["due"] == 0 for each in every_page("/balances"))
 
-    terms = call("GET", "/employers/1/terms")["items"][0]["terms"]
-    raised = {**terms, "per_block": 250, "yearly_cap": 750}
+    raised = {**terms, "yearly_cap": 750}
     timed("raise the cap", lambda: call("PUT", "/employers/1/terms/2000", raised))
 
 
@@ -116,6 +121,7 @@ def run_one_busy_volunteer():
     [claim] = timed("gather one large claim", gather)
     assert claim["amount"] == 100_000 * VOLUNTEERS
     assert len(call("GET", f"/claims/{claim['id']}")["shifts"]) == VOLUNTEERS
+    timed("remove a year's terms", lambda: call("DELETE", f"/employers/2/terms/{time.gmtime().tm_year}"))
     timed("withdraw it", lambda: call("POST", f"/claims/{claim['id']}/withdraw"))
 
 
