@@ -112,8 +112,9 @@ fn save(coordinator: Coordinator, edit tx: Tx, volunteer_id: Id<Accounts>, new: 
 
 data LineDeadline is Row { claim_id: Id<Claims>, deadline: Date? }
 
-// Brings file_by up to date, for those of `rows` that are unpaid. Call this after changing terms, or
-// making a claim unpaid again. If that left an hour with no terms, the database refuses the commit.
+// Brings file_by up to date, for those of `rows` that are unpaid. Call this after changing terms,
+// or making a claim unpaid again. If that left an hour with no terms, the database refuses the
+// commit.
 pub fn follow_terms(coordinator: Coordinator, edit tx: Tx, rows: access.Table<Claims>) {
   lines: sql.Rows<LineDeadline> = """
     select claim_line.claim_id, (

@@ -98,6 +98,37 @@ test "gathering can be limited to an employer" {
   })
 }
 
+// Starts a scene in which Ann and Bo, who are accounts 2 and 3, could each claim a grant from Acme.
+fn with_two_grants(scene: fn()) {
+  with_server(() => {
+    acme = add_employer("Acme")
+    (people, pantry) = (["ann", "bo"].map(name => add_employee(name, acme)), add_site("Pantry"))
+    for person in people { _ = work(person, pantry, "2027-02-01", 600) }
+    scene()
+  })
+}
+
+fn claimants() -> List<Text> {
+  scenes.rows(coordinator().get("/claims"), "items", ["volunteer_id"])
+}
+
+test "a gathering that's meant for one person doesn't claim for everyone" {
+  with_two_grants(() => {
+    for (query, body, fault) in [
+      ("?volunteer=2", "", "volunteer: isn't a filter"),
+      ("?volunteer_id=", "", "volunteer_id: can't be blank"),
+      ("", `{"volunteer_id": 2}`, "go in the query"),
+    ] {
+      reply = coordinator().post("/claims/gather{query}", body)
+      expect reply.status() == 400 and reply.text_at("error").contains(fault)
+      expect claimants().is_empty()
+    }
+
+    expect coordinator().post("/claims/gather?volunteer_id=2", `{}`).status() == 200
+    expect claimants() == ["2"]
+  })
+}
+
 test "coordinators who gather at once claim each hour once" {
   with_server(() => {
     _ = work(add_employee("ann", add_employer("Acme")), add_site("Pantry"), "2027-02-01", 900)
