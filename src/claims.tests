@@ -129,6 +129,73 @@ test "a gathering that's meant for one person doesn't claim for everyone" {
   })
 }
 
+// Parts of a request to gather. One that's understood lets these volunteers be claimed for.
+table Param    | text: Str                      | is_understood: Bool | allows: [Str] {
+  ann          | "volunteer_id=2"               | true                | ["2"]
+  escaped      | "volunteer%5Fid=%33"           | true                | ["3"]
+  nobody       | "volunteer_id=99"              | true                | []
+  acme         | "employer_id=1"                | true                | ["2", "3"]
+  nothing      | ""                             | true                | ["2", "3"]
+  misspelled   | "employer=1"                   | false               | []
+  capitals     | "Volunteer_Id=2"               | false               | []
+  of_a_list    | "limit=1"                      | false               | []
+  unnamed      | "=2"                           | false               | []
+  bare         | "2"                            | false               | []
+  blank        | "employer_id="                 | false               | []
+  space        | "volunteer_id=%20"             | false               | []
+  no_value     | "volunteer_id"                 | false               | []
+  null         | "volunteer_id=null"            | false               | []
+  not_text     | "%FF=2"                        | false               | []
+  run_together | "employer_id=1;volunteer_id=2" | false               | []
+}
+
+table Body    | text: Str               | is_understood: Bool {
+  absent      | ""                      | true
+  empty       | `{}`                    | true
+  spaced      | " \{ }\n"               | true
+  filter      | `{"employer_id":1}`     | false
+  null_filter | `{"volunteer_id":null}` | false
+  form        | "volunteer_id=2"        | false
+  list        | "[]"                    | false
+  null        | "null"                  | false
+  trailing    | `{}{"volunteer_id":2}`  | false
+}
+
+test "a gathering obeys all of its request, or else claims nothing" {
+  set_time_limit(5m)
+  with_two_grants(() => {
+    for first in Param.all {
+      for second in Param.all {
+        is_repeated = [first, second].all(each => each is :ann | :escaped | :nobody)
+          or (first, second) == (:acme, :acme)
+        is_understood = first.is_understood and second.is_understood and not is_repeated
+        expected = first.allows.filter(id => second.allows.has(id))
+        expect_gathering(
+          "?{first.text}&{second.text}",
+          "",
+          if is_understood { expected } else { none },
+        )
+      }
+    }
+
+    for body in Body.all {
+      expect_gathering("", body.text, if body.is_understood { ["2", "3"] } else { none })
+    }
+  })
+}
+
+// Expects claims for just these volunteers, and withdraws them. With none, it expects a 400.
+fn expect_gathering(query: Str, body: Str, expected: List<Str>?) {
+  reply = coordinator().post("/claims/gather{query}", body)
+  expect reply.status() == if expected is none { 400 } else { 200 }
+
+  unpaid = coordinator().get("/claims?status=unpaid")
+  expect scenes.rows(unpaid, "items", ["volunteer_id"]).join(" ") == (expected else []).join(" ")
+  for id in scenes.rows(unpaid, "items", ["id"]) {
+    _ = coordinator().post("/claims/{id}/withdraw", "")
+  }
+}
+
 test "coordinators who gather at once claim each hour once" {
   with_server(() => {
     _ = work(add_employee("ann", add_employer("Acme")), add_site("Pantry"), "2027-02-01", 900)
