@@ -78,8 +78,7 @@ SPEC.md leaves these open. Each says what the service does until the owner decid
 - Corrected terms change nothing about a claim that has been made, but an unpaid one's `file_by`.
 - A gathering that stops partway keeps the claims that it made. Its reply is never repeated, so
   after a failure, gather again and list the unpaid claims.
-- Filters are read only from the query, and one that's blank or misspelled is ignored. So such a
-  gathering claims for everyone.
+- A list ignores a filter that's blank or misspelled.
 - A list of prospects finishes its batch of volunteers, so a page can be longer than `limit`.
 - A change that would break a live claim is refused: rejecting its shift, ending or moving the
   employment that it rests on, leaving its year with no terms, or lowering a cap below what's claimed.

@@ -72,6 +72,9 @@ token ignore it. `GET /healthz` needs no token.
 | `GET`, `POST`, `DELETE /payments/:id/match` | See below |
 | `POST /payouts`; `DELETE /payouts/:id` | `{"host_id", "reference", "amount"}` |
 
+Filters go in the query, as in `POST /claims/gather?volunteer_id=2`. A gathering with an unknown or
+blank filter, or with a body other than none or `{}`, is a 400 and claims nothing.
+
 A volunteer's hours with one employer make blocks together whenever their terms have the same
 `block_minutes` and `per_block`, whatever terms came between. They're one entry in prospects, and
 count toward being just short if a shift today would join them. Each hour keeps the cap and the

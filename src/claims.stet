@@ -4,6 +4,7 @@ import format
 import json { Json }
 import sql { Row }
 import time { Date }
+import url
 import server/db { Page, PageRequest, Tx }
 import server/http
 import server/row
@@ -53,7 +54,14 @@ const volunteers_per_transaction = 50
 
 // Claims every full block that can be claimed today. It saves in short transactions, since a long
 // one would conflict with everyone who logs a shift. If it stops partway, a second call finishes.
-fn gather(coordinator: Coordinator, filter: volunteers.Filter) -> Gathered {
+fn gather(
+  coordinator: Coordinator,
+  request: http.Request,
+  filter: volunteers.Filter,
+  body: http.Body,
+) -> Gathered {
+  check_nothing_is_ignored(request, body)
+
   var items = List<Claim>(), after: Text? = none
   loop {
     wanted = PageRequest { after, limit: volunteers_per_transaction }
@@ -61,6 +69,31 @@ fn gather(coordinator: Coordinator, filter: volunteers.Filter) -> Gathered {
     items.extend(made.items)
     after = made.next
     if after is none { return Gathered { items } }
+  }
+}
+
+data NoFields is Json {}
+
+// The library skips a filter that's unknown or blank, and a gathering would then claim for
+// everyone.
+fn check_nothing_is_ignored(request: http.Request, body: http.Body) {
+  (_, query) = request.target().cut('?')
+  for param in url.parse_query(query else "") {
+    if param.name is not "volunteer_id" | "employer_id" {
+      fail error.with_field(
+        error.bad_request("isn't a filter. Use volunteer_id or employer_id."),
+        param.name,
+      )
+    }
+
+    if param.value.is_blank() {
+      fail error.with_field(error.bad_request("can't be blank"), param.name)
+    }
+  }
+
+  if body.bytes.is_empty() { return }
+  _ = json.decode_strict<NoFields>(body.bytes) catch _ {
+    fail error.bad_request("A gathering's body has to be empty or \{}. Filters go in the query.")
   }
 }
 
