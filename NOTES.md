@@ -1,8 +1,26 @@
 # Notes
 
 ## Open questions
-SPEC.md leaves these open. Each says what the service does until the owner decides otherwise.
+None. The fourteen that SPEC.md left open are settled, and are listed below.
 
+## Rules that must always hold
+1. No hour is claimed twice: it supports at most one live claim.
+2. A claim only has hours that their host approved, and goes to the employer that I had on the day
+   that I worked them.
+3. My live claims never exceed an employer's cap for the year in which I worked the hours, however
+   many hosts I help.
+4. Hours left over from a full block aren't lost before their deadline, and no hour is claimed
+   after it. Each hour has the deadline of its own year's terms.
+5. Every cent of a matched payment is accounted for. No claim is paid more than it asked, and no
+   payout is more than its host is then due.
+6. Volunteers see only their own records, and hosts only their own shifts and money.
+7. Entering terms with the same block and grant costs me no leftover hours, except as their own cap
+   or deadline requires.
+8. A host gets no cent from a line that refuses it.
+9. A line that names an employee only reaches a claim made under that number by the day its payment
+   arrived.
+
+## Settled questions
 1. **What is a grant?** An employer's minimum hours are one block, and each full block earns a fixed
    sum. A block can mix hosts, who share its money by their minutes.
 2. **Which year does the cap count?** The calendar year in which the hours were worked, whenever
@@ -31,31 +49,13 @@ SPEC.md leaves these open. Each says what the service does until the owner decid
     It considers only claims made on or before `received_on`. A `claim_id` can name a claim of any
     date or number.
 12. **Which hours go into a block first?** The oldest. If a new year's deadline is shorter, that can
-    use up hours that had months to run, and leave ones that expire in days. The alternative is to
-    take the earliest deadline first.
+    use up hours that had months to run, and leave ones that expire in days.
 13. **What are leftovers worth once the block or the grant changes?** Nothing, unless those terms
     come back. If a grant for ten hours rises from 250 to 260, nine hours from December and nine
-    from January earn no grant. The alternative is to pool them at one year's rate.
+    from January earn no grant.
 14. **Does correcting a deadline move the `file_by` of an unpaid claim?** Yes. It's always the
     earliest of its hours' deadlines under the terms as they now stand. That may have passed, and
     the claim stays unpaid. Any other claim keeps the date that it last had.
-
-## Rules that must always hold
-1. No hour is claimed twice: it supports at most one live claim.
-2. A claim only has hours that their host approved, and goes to the employer that I had on the day
-   that I worked them.
-3. My live claims never exceed an employer's cap for the year in which I worked the hours, however
-   many hosts I help.
-4. Hours left over from a full block aren't lost before their deadline, and no hour is claimed
-   after it. Each hour has the deadline of its own year's terms.
-5. Every cent of a matched payment is accounted for. No claim is paid more than it asked, and no
-   payout is more than its host is then due.
-6. Volunteers see only their own records, and hosts only their own shifts and money.
-7. Entering terms with the same block and grant costs me no leftover hours, except as their own cap
-   or deadline requires.
-8. A host gets no cent from a line that refuses it.
-9. A line that names an employee only reaches a claim made under that number by the day its payment
-   arrived.
 
 ## Other rules
 - Two hosts, or two employers, can't have names that differ only in case or outer spaces.

@@ -3,7 +3,7 @@
 An HTTP service on Postgres that turns approved volunteer hours into claims on employers' giving
 programs, and matches the lump payments that arrive. Volunteers log shifts, and host charities
 approve them. A coordinator gathers claims, matches payments, and passes the money on to the hosts.
-[NOTES.md](NOTES.md) has the rules, and the choices that were made where the spec is silent.
+[NOTES.md](NOTES.md) has the rules, and the owner's answers where the spec is silent.
 
 ## Running it
 Build it with `stet build`, which writes tmp/main. It needs Postgres 14 or later.
