@@ -10,7 +10,7 @@ None. The fourteen that SPEC.md left open are settled, and are listed below.
 3. My live claims never exceed an employer's cap for the year in which I worked the hours, however
    many hosts I help.
 4. Hours left over from a full block aren't lost before their deadline, and no hour is claimed
-   after it. Each hour has the deadline of its own year's terms.
+   after it. Each hour has the deadline of its own year's terms, as they stand when it's claimed.
 5. Every cent of a matched payment is accounted for. No claim is paid more than it asked, and no
    payout is more than its host is then due.
 6. Volunteers see only their own records, and hosts only their own shifts and money.

@@ -161,7 +161,8 @@ doesn't cover which volunteers a host sees, or the rows behind a filing, a prosp
 **Only tested:** signing in, who may change what, that callers do get their own records, undoing a
 match, the balances, races and retries. So is that no count, order or refusal gives away someone's
 records, apart from what [NOTES.md](NOTES.md) lists in question 8. So is which employee number a
-claim gets and keeps, that an unpaid claim's `file_by` follows the terms, and that a long write finishes while others use the service.
+claim gets and keeps, that an unpaid claim's `file_by` follows the terms, that a gathering ignores no
+part of its request, and that a long write finishes while others use the service.
 
 The whole service is also compared with a model that follows each hour. slow/largest.sh runs 10,000
 volunteers through it. On four cores, gathering takes 15 to 40 s. Matching takes about 3 s, or 12 s
