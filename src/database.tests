@@ -227,7 +227,8 @@ test "claims that were made before they had numbers keep the ones that they show
 test "an old unpaid claim takes up a deadline that was corrected after it was made" {
   corrected: Sql = "update terms set deadline_days = 5 where employer_id = 1"
   test_db.run(main.main, Migrations.steps[..first_steps], inserts: [old_rows, corrected], () => {
-    expect scenes.rows(coordinator().get("/claims"), "items", ["file_by"]) == ["2027-02-06", "2027-05-02", "2027-05-02"]
+    expect scenes.rows(coordinator().get("/claims"), "items", ["file_by"])
+      == ["2027-02-06", "2027-05-02", "2027-05-02"]
   })
 }
 
