@@ -19,6 +19,11 @@ None. The fourteen that SPEC.md left open are settled, and are listed below.
 8. A host gets no cent from a line that refuses it.
 9. A line that names an employee only reaches a claim made under that number by the day its payment
    arrived.
+10. No hour is with an employer twice: a claim is in at most one submission, and keeps its hours
+    until it's refused or that submission is deleted, even if requests cross.
+11. No claim goes into a submission dated before it was made, or after its `file_by` as that then
+    stands.
+12. A submission's sheet adds up to its `amount`, to the cent.
 
 ## Settled questions
 1. **What is a grant?** An employer's minimum hours are one block, and each full block earns a fixed
@@ -46,8 +51,9 @@ None. The fourteen that SPEC.md left open are settled, and are listed below.
     volunteer's latest job at that employer that has one, or none. Its filing always shows that
     number, and a line that names an employee considers only the claims that have it.
 11. **Can a line that names an employee go to a claim that was made after its payment arrived?** No.
-    It considers only claims made on or before `received_on`. A `claim_id` can name a claim of any
-    date or number.
+    It considers only claims made on or before `received_on`, and skips any whose `sent_on` is after
+    that. If any of the rest is in a submission, it skips those that aren't `sent`. A `claim_id` can
+    name a claim of any date, number or stage.
 12. **Which hours go into a block first?** The oldest. If a new year's deadline is shorter, that can
     use up hours that had months to run, and leave ones that expire in days.
 13. **What are leftovers worth once the block or the grant changes?** Nothing, unless those terms
@@ -71,11 +77,24 @@ None. The fourteen that SPEC.md left open are settled, and are listed below.
 - A volunteer can delete a shift while it's pending, and can have at most 1,000 pending.
 - A host sees the names of those who have logged a shift with it, but not who employs them.
 - Claims are made when a coordinator gathers them, oldest hours first. The service sends nothing to
-  an employer: the coordinator files each claim by its `file_by`.
+  an employer: the coordinator uploads a submission's sheet, and the submission records that.
+- An unpaid claim is `sent` if it's in a submission or has been paid anything. Otherwise it's
+  `to_send` through its `file_by`, and `missed` after. A missed claim is only withdrawn on request.
+- A submission takes all of the claims that it names or none, and can't be dated in the future. Its
+  claims are its employer's, unpaid and not yet `sent`. A null `claim_ids` is as none.
+- A claim in a submission can't be withdrawn, and that's a 409 `sent` whatever its status.
+- A claim only leaves its submission when that's deleted, which is refused while a matched line has
+  any of its claims.
+- A sheet keeps the rows of claims that have since been paid or refused. It's UTF-8 with no
+  byte-order mark, and its lines end in CR LF.
+- Text on a sheet that starts with `=`, `+`, `-` or `@` gets an apostrophe first, even if it looks
+  like a number, or the sign comes after tabs or line breaks, which a spreadsheet may skip.
+- Withdrawing the missed claims withdraws all of them or none, and lists them by id.
 - A remittance line has to spell an employee number just as its claim does.
 - A claim's running total is rounded down to a cent after each shift, and a cap counts those cents.
   A year with no room left gives no minutes, even ones that are worth less than a cent.
-- Corrected terms change nothing about a claim that has been made, but an unpaid one's `file_by`.
+- Corrected terms change nothing about a claim that has been made, but an unpaid one's `file_by`, and
+  so whether it's `to_send` or `missed`.
 - A gathering that stops partway keeps the claims that it made. Its reply is never repeated, so
   after a failure, gather again and list the unpaid claims.
 - A list ignores a filter that's blank or misspelled.
@@ -84,7 +103,8 @@ None. The fourteen that SPEC.md left open are settled, and are listed below.
   employment that it rests on, leaving its year with no terms, or lowering a cap below what's claimed.
 - A volunteer is only just short if they have leftover hours, and working the difference today would
   earn a grant. Pending shifts don't count toward it.
-- An employer's payments have different references, ignoring case, so none is recorded twice.
+- An employer's payments have different references, ignoring case, so none is recorded twice. So do
+  its submissions, though one may share a payment's.
 - All money is in one currency, and a request names at most 1,000,000,000.00.
 - A payment is matched all at once or not at all, by at most 10,000 lines, and one for each claim.
 - Other writes can be held for up to 15 s so that a large match, or another long write, can finish.
