@@ -48,7 +48,40 @@ Claim is Private {
   fn owner(self) -> privacy.Owner { :volunteer(@volunteer_id) }
 }
 
-data Gathered is Json { items: List<Claim> }
+// How far an unpaid claim has got on its way to the employer.
+type Stage = to_send | missed | sent
+Stage is Json
+
+// An employer that has paid anything must have had the claim.
+pub fn Claim.is_sent(self) -> Bool { @paid > 0 }
+
+fn Claim.stage(self, today: Date) -> Stage? {
+  claim (result is none) == (@status != :unpaid)
+  claim if result is some(stage) {
+    (stage == :sent) == (@paid > 0) and (stage == :sent or (stage == :missed) == (today > @file_by))
+  }
+
+  if @status != :unpaid { return none }
+  if @is_sent() { :sent } else if today <= @file_by { :to_send } else { :missed }
+}
+
+// This has to agree with Claim.stage.
+fn is_at(stage: Stage, today: Date) -> sql.Where<Claims> {
+  match stage {
+    :to_send => "status = 'unpaid' and paid = 0 and file_by >= {today}"
+    :missed => "status = 'unpaid' and paid = 0 and file_by < {today}"
+    :sent => "status = 'unpaid' and paid > 0"
+  }
+}
+
+// A claim as it's listed. Its stage isn't stored, since that changes with the date.
+data Listed is Json { details: format.Flat<Claim>, stage: Stage? }
+
+fn Claim.listed(self, today: Date) -> Listed {
+  Listed { details: format.Flat(copy self), stage: @stage(today) }
+}
+
+data Gathered is Json { items: List<Listed> }
 
 const volunteers_per_transaction = 50
 
@@ -62,7 +95,7 @@ fn gather(
 ) -> Gathered {
   check_nothing_is_ignored(request, body)
 
-  var items = List<Claim>(), after: Text? = none
+  var items = List<Listed>(), after: Text? = none
   loop {
     wanted = PageRequest { after, limit: volunteers_per_transaction }
     made = db.transaction(tx => gather_page(coordinator, edit tx, filter, wanted))
@@ -102,12 +135,13 @@ fn gather_page(
   edit tx: Tx,
   filter: volunteers.Filter,
   wanted: PageRequest,
-) -> Page<Claim> {
-  page = volunteers.page(coordinator.user, edit tx, filter, wanted, calendar.today())
-  var items = List<Claim>()
+) -> Page<Listed> {
+  today = calendar.today()
+  page = volunteers.page(coordinator.user, edit tx, filter, wanted, today)
+  var items = List<Listed>()
   for volunteer in page.items {
     for new in volunteer.history.new_claims() {
-      items.push(save(coordinator, edit tx, volunteer.id, new))
+      items.push(save(coordinator, edit tx, volunteer.id, new).listed(today))
     }
   }
 
@@ -172,20 +206,24 @@ pub fn follow_terms(coordinator: Coordinator, edit tx: Tx, rows: access.Table<Cl
 
 data Filter is http.Query {
   status: Status?,
+  stage: Stage?,
   volunteer_id: Id<Accounts>?,
   employer_id: Id<Employers>?,
 }
 
-fn list_claims(user: User, edit tx: Tx, filter: Filter, paging: Paging) -> Page<Claim> {
+fn list_claims(user: User, edit tx: Tx, filter: Filter, paging: Paging) -> Page<Listed> {
   claim if succeeds {
-    result.items.all(each => privacy.sees_records_of(user, each.volunteer_id))
+    result.items.all(each => privacy.sees_records_of(user, each.details.value.volunteer_id))
   }
 
+  today = calendar.today()
   var rows = access.claims(user)
   if filter.status is some(status) { rows = rows.where("status = {status}") }
+  if filter.stage is some(stage) { rows = rows.where(is_at(stage, today)) }
   if filter.volunteer_id is some(id) { rows = rows.where("volunteer_id = {id}") }
   if filter.employer_id is some(id) { rows = rows.where("employer_id = {id}") }
-  privacy.page<Claim>(user, edit tx, rows, "id", paging.page())
+  page = privacy.page<Claim>(user, edit tx, rows, "id", paging.page())
+  Page { items: page.items.map(each => each.listed(today)), next: page.next }
 }
 
 data Filer is Json { name: Text, employee_number: Text? }
@@ -200,7 +238,12 @@ data ClaimedShift is Json, Row {
 }
 
 // All that an employer's form asks for.
-data Filing is Json { details: format.Flat<Claim>, volunteer: Filer, shifts: List<ClaimedShift> }
+data Filing is Json {
+  details: format.Flat<Claim>,
+  stage: Stage?,
+  volunteer: Filer,
+  shifts: List<ClaimedShift>,
+}
 
 fn show_claim(user: User, edit tx: Tx, id: Id<Claims>) -> Filing {
   claim if succeeds {
@@ -222,7 +265,8 @@ fn show_claim(user: User, edit tx: Tx, id: Id<Claims>) -> Filing {
     where claim_line.claim_id = {id}
     order by shift.day, shift.start
     """)
-  Filing { details: format.Flat(found), volunteer, shifts }
+  stage = found.stage(calendar.today())
+  Filing { details: format.Flat(found), stage, volunteer, shifts }
 }
 
 // The claim's hours, and its part of the cap, can then be claimed again.

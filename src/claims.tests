@@ -1,6 +1,6 @@
 import keys { KeyChecks }
 import tasks
-import server/scenarios
+import server/scenarios { move_clock }
 import ./scenes {
   add_employee, add_employer, add_site, add_volunteer, coordinator, employ, log, set_terms,
   usual_terms, with_server, work,
@@ -331,7 +331,7 @@ test "an unpaid claim's file_by follows the terms as they're corrected, added an
     set_deadline(2027, 10)
     expect file_by(1) == "2027-02-11"
     expect coordinator().get("/claims?status=unpaid").json_at("items.0")
-      == made.replace("2027-05-02", "2027-02-11")
+      == made.replace("2027-05-02", "2027-02-11").replace("to_send", "missed")
     expect coordinator().delete("/employers/1/terms/2027").status() == 204
     expect file_by(1) == "2027-03-03"
 
@@ -373,5 +373,43 @@ test "a deadline that's corrected during a gathering or an undoing reaches their
 
     expect scenes.rows(coordinator().get("/claims"), "items", ["file_by"])
       == ["2027-03-03", "2027-03-03", "2027-03-05"]
+  })
+}
+
+test "an unpaid claim is to_send through its file_by, and missed after" {
+  scenes.with_staff(staff => {
+    scenes.on_february(10, () => {
+      _ = work(staff.ann, staff.food_bank, "2026-12-01", 600)
+      _ = work(staff.bo, staff.food_bank, "2026-11-30", 600)
+      expect scenes.rows(scenes.gather(), "items", ["file_by", "stage"])
+        == ["2027-03-01 to_send", "2027-02-28 to_send"]
+    })
+
+    expect scenes.stages() == ["to_send", "missed"]
+    expect staff.bo.client.get("/claims?stage=missed").int_at("items.0.id") == 2
+    expect staff.ann.client.get("/claims?stage=missed").int_at("items.size") == 0
+    expect coordinator().get("/claims?stage=unpaid").status() == 400
+
+    move_clock(24h)
+    expect scenes.stages() == ["missed", "missed"]
+  })
+}
+
+test "a claim that has been paid anything is sent, and has no stage once it's closed" {
+  scenes.with_two_claims(_ => {
+    _ = scenes.match_new("A", 0.01, `{"lines":[{"claim_id":1,"paid":0.01}]}`)
+    expect scenes.stages() == ["sent", "to_send"]
+    set_deadline(2020, 0)
+    expect scenes.stages() == ["sent", "missed"]
+
+    _ = scenes.match_new("B", 0, `{"lines":[{"claim_id":1,"refusal":"No"}]}`)
+    expect not coordinator().post("/claims/2/withdraw", "").contains("stage")
+    expect scenes.stages() == ["-", "-"]
+
+    for id in [2, 1] {
+      expect coordinator().delete("/payments/{id}/match").status() == 204
+    }
+
+    expect scenes.stages() == ["missed", "-"]
   })
 }

@@ -3,7 +3,7 @@
 import json
 import keys { FakeKeys }
 import server/db { Schema }
-import server/scenarios { Reply, TestClient, as_user }
+import server/scenarios { Reply, TestClient, as_user, move_clock }
 import server/test_db
 import ./database
 import ./main
@@ -176,4 +176,46 @@ pub fn with_ann(scene: fn(Person, [Site])) {
     set_number(1, "E9")
     scene(ann, sites)
   })
+}
+
+pub data Staff { ann: Person, bo: Person, cy: Person, food_bank: Site, shelter: Site }
+
+// Starts a scene in which Ann, Bo and Cy are E9, E7 and E5 at Acme, and haven't worked yet. Their
+// employments are 1, 2 and 3.
+pub fn with_staff(anns_name: Str = "Ann", scene: fn(Staff)) {
+  with_server(() => {
+    (food_bank, shelter) = (add_site("Food Bank"), add_site("Shelter"))
+    acme = add_employer("Acme", roomy_terms)
+    people = [anns_name, "Bo", "Cy"].map(name => add_employee(name, acme))
+    for at, number in ["E9", "E7", "E5"] { set_number(at + 1, number) }
+    scene(Staff { ann: people[0], bo: people[1], cy: people[2], food_bank, shelter })
+  })
+}
+
+// Takes the steps on that day of February, and returns to March 1.
+pub fn on_february(day: Int, steps: fn()) {
+  move_clock(24h * (day - 29))
+  steps()
+  move_clock(24h * (29 - day))
+}
+
+// Shows a field of a JSON object, with no quotes, or "-" if it has none.
+pub fn field_of(object: Str, field: Str) -> Text {
+  json.parse(object).at(field).opt_text() else "-"
+}
+
+// Shows each claim's stage. The list, the filing and the filter all have to agree on it.
+pub fn stages() -> List<Text> {
+  listed = coordinator().get("/claims")
+  ids = rows(listed, "items", ["id"])
+  shown = List.filled_by(ids.size, at => field_of(listed.json_at("items.{at}"), "stage"))
+  expect ids.map(id => field_of(coordinator().get("/claims/{id}").body, "stage")) == shown
+
+  for stage in ["to_send", "missed", "sent"] {
+    expected = List.filled_by(ids.size, at => at).filter(at => shown[at] == stage)
+    expect rows(coordinator().get("/claims?stage={stage}"), "items", ["id"])
+      == expected.map(at => copy ids[at])
+  }
+
+  shown
 }

@@ -30,6 +30,7 @@ fn pry(edit worlds: two_worlds.Worlds, outsiders: [TestClient]) {
 
   worlds.also_get([
     "/accounts?limit=1", "/shifts?limit=1", "/claims?limit=1", "/claims?status=unpaid",
+    "/claims?stage=to_send", "/claims?stage=sent",
     "/prospects?limit=1", "/prospects/just-short?limit=1", "/balances?limit=1", "/payouts?limit=1",
   ])
 }
