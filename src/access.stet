@@ -259,6 +259,20 @@ pub fn claim_lines(user: User) -> sql.Rows<ClaimLines> {
 
 pub fn all_claim_lines(_: Coordinator) -> Table<ClaimLines> { ClaimLines.rows() }
 
+pub type Submissions {}
+
+Submissions is tables.Shared {
+  name = "submission"
+  fixed = ["employer_id", "sent_on"]
+}
+
+pub Submissions is row_ids.Table {
+  Key = Int
+  fn column() -> row_ids.Column { Submissions.whole().ids_in("id") }
+}
+
+pub fn all_submissions(_: Coordinator) -> Table<Submissions> { Submissions.rows() }
+
 pub type Payments {}
 
 Payments is tables.Shared {

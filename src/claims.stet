@@ -10,7 +10,7 @@ import server/http
 import server/row
 import server/row_ids { Id }
 import server/verbs { Verbs }
-import ./access { Accounts, Claims, Coordinator, Employers, Hosts, Shifts, User }
+import ./access { Accounts, Claims, Coordinator, Employers, Hosts, Shifts, Submissions, User }
 import ./calendar
 import ./history { NewClaim }
 import ./inputs { Paging }
@@ -38,6 +38,8 @@ pub data Claim is Row {
   status: Status,
   paid: Money,  // Before any fee.
   refusal: Text?,
+  submission_id: Id<Submissions>?,
+  sent_on: Date?,  // Its submission's.
 }
 
 // A filing shows the number beside the volunteer's name.
@@ -53,12 +55,13 @@ type Stage = to_send | missed | sent
 Stage is Json
 
 // An employer that has paid anything must have had the claim.
-pub fn Claim.is_sent(self) -> Bool { @paid > 0 }
+pub fn Claim.is_sent(self) -> Bool { @submission_id is not none or @paid > 0 }
 
 fn Claim.stage(self, today: Date) -> Stage? {
   claim (result is none) == (@status != :unpaid)
   claim if result is some(stage) {
-    (stage == :sent) == (@paid > 0) and (stage == :sent or (stage == :missed) == (today > @file_by))
+    (stage == :sent) == (@submission_id is not none or @paid > 0)
+      and (stage == :sent or (stage == :missed) == (today > @file_by))
   }
 
   if @status != :unpaid { return none }
@@ -68,9 +71,9 @@ fn Claim.stage(self, today: Date) -> Stage? {
 // This has to agree with Claim.stage.
 fn is_at(stage: Stage, today: Date) -> sql.Where<Claims> {
   match stage {
-    :to_send => "status = 'unpaid' and paid = 0 and file_by >= {today}"
-    :missed => "status = 'unpaid' and paid = 0 and file_by < {today}"
-    :sent => "status = 'unpaid' and paid > 0"
+    :to_send => "status = 'unpaid' and submission_id is null and paid = 0 and file_by >= {today}"
+    :missed => "status = 'unpaid' and submission_id is null and paid = 0 and file_by < {today}"
+    :sent => "status = 'unpaid' and (submission_id is not null or paid > 0)"
   }
 }
 
@@ -273,6 +276,10 @@ fn show_claim(user: User, edit tx: Tx, id: Id<Claims>) -> Filing {
 fn withdraw(coordinator: Coordinator, edit tx: Tx, id: Id<Claims>) -> Claim {
   rows = access.all_claims(coordinator)
   before = error.found(privacy.find<Claim>(coordinator.user, edit tx, rows, id))
+  if before.submission_id is not none {
+    fail error.conflict("A claim in a submission can't be withdrawn.", code: "sent")
+  }
+
   if before.status != :unpaid or before.paid > 0 {
     fail error.conflict("Only a wholly unpaid claim can be withdrawn.", code: "closed")
   }

@@ -350,5 +350,51 @@ pub Migrations is db.Schema {
         where status = 'unpaid'
         """,
     ),
+    db.step(
+      "create_submission",
+      """
+        create table submission (
+          id bigserial primary key,
+          employer_id bigint not null references employer,
+          reference text not null,
+          reference_key text not null,
+          sent_on date not null,
+          unique (employer_id, reference_key),
+          unique (id, employer_id, sent_on))
+        """,
+    ),
+    // The foreign key gives a claim its submission's employer and date.
+    db.step(
+      "put_claims_in_submissions",
+      """
+        alter table claim
+          add submission_id bigint,
+          add sent_on date,
+          add constraint claim_agrees_with_its_submission foreign key (submission_id, employer_id, sent_on)
+            references submission (id, employer_id, sent_on),
+          add constraint submitted_claim_has_a_date check ((submission_id is null) = (sent_on is null)),
+          add constraint claim_is_sent_once_made check (sent_on >= made_on),
+          add constraint sent_hours_stay_claimed check (submission_id is null or status <> 'withdrawn')
+        """,
+    ),
+    db.step(
+      "index_claim_by_submission",
+      """
+        create index concurrently if not exists claim_by_submission on claim (submission_id, id)
+        where submission_id is not null
+        """,
+    ),
+    // A corrected deadline can put file_by before sent_on, so it only counts as the claim goes in.
+    db_rules.on_update(
+      "claim_is_sent_once_and_in_time",
+      "claim",
+      """
+        case
+          when new.submission_id is not distinct from old.submission_id then true
+          when old.submission_id is null then new.sent_on <= new.file_by
+          else not exists (select 1 from submission where submission.id = old.submission_id)
+            and new.submission_id is null end
+        """,
+    ),
   ]
 }

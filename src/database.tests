@@ -162,6 +162,33 @@ test "the database refuses money that doesn't add up" {
   })
 }
 
+// Makes a submission, and puts a claim in it.
+fn refusal_of_sending(claim_id: Int, employer_id: Int, sent_on: Str) -> Text {
+  refusal_of("""
+    with made as (
+      insert into submission (employer_id, reference, reference_key, sent_on)
+      values ({employer_id}, {sent_on}, {sent_on}, {sent_on}::text::date) returning id, sent_on)
+    update claim set submission_id = made.id, sent_on = made.sent_on from made where claim.id = {claim_id}
+    """)
+}
+
+test "the database refuses to send a claim twice or out of its time, or to free its hours" {
+  scenes.with_two_claims(_ => {
+    expect refusal_of_sending(1, add_employer("Bolt"), "2027-03-01").contains("its_submission")
+    expect refusal_of_sending(1, 1, "2027-02-28").contains("sent_once_made")
+    expect refusal_of_sending(1, 1, "2027-05-03").contains("sent_once_and_in_time")
+    expect refusal_of_sending(1, 1, "2027-05-02") == "accepted"
+
+    expect refusal_of_sending(1, 1, "2027-03-01").contains("sent_once_and_in_time")
+    expect refusal_of("update claim set submission_id = null, sent_on = null")
+      .contains("sent_once_and_in_time")
+    expect refusal_of("update claim set sent_on = null").contains("has_a_date")
+    expect refusal_of("update claim set sent_on = made_on where id = 1").contains("its_submission")
+    expect refusal_of("update claim set status = 'withdrawn' where id = 1")
+      .contains("sent_hours_stay")
+  })
+}
+
 test "the database refuses shifts or jobs that overlap" {
   scenes.with_two_claims(_ => {
     expect refusal_of("""
@@ -229,6 +256,14 @@ test "an old unpaid claim takes up a deadline that was corrected after it was ma
   test_db.run(main.main, Migrations.steps[..first_steps], inserts: [old_rows, corrected], () => {
     expect scenes.rows(coordinator().get("/claims"), "items", ["file_by"])
       == ["2027-02-06", "2027-05-02", "2027-05-02"]
+  })
+}
+
+test "claims that were made before there were submissions start in none" {
+  test_db.run(main.main, Migrations.steps[..first_steps], inserts: [old_rows], () => {
+    expect scenes.stages() == ["to_send", "-", "to_send"]
+    expect not coordinator().get("/claims").contains("submission_id")
+    expect scenes.submit(1, "A", "2027-02-10").int_at("claim_count") == 1
   })
 }
 

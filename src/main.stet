@@ -23,6 +23,7 @@ import ./payments
 import ./payouts
 import ./prospects
 import ./shifts
+import ./submissions
 
 fn add_routes(edit router: http.Router<Text>) {
   // Every route but the health check needs a token.
@@ -36,6 +37,7 @@ fn add_routes(edit router: http.Router<Text>) {
   employments.add_routes(edit router)
   shifts.add_routes(edit router)
   claims.add_routes(edit router)
+  submissions.add_routes(edit router)
   prospects.add_routes(edit router)
   payments.add_routes(edit router)
   matching.add_routes(edit router)

@@ -17,7 +17,8 @@ with Keys, KeyChecks = scenes.test_keys()
 // These tests know whose a record is by its id, so no two tables may use the same numbers.
 const distinct_ids: Sql = """
   select setval(name || '_id_seq', 100000 * n)
-  from unnest(array['account', 'host', 'employer', 'employment', 'shift', 'claim', 'payment', 'payout'])
+  from unnest(array['account', 'host', 'employer', 'employment', 'shift', 'claim', 'payment', 'payout',
+      'submission'])
     with ordinality as tables (name, n)
   """
 
@@ -42,6 +43,7 @@ fn set_up_pair(name: Str) -> Customer {
   mistaken = gather().int_at("items.0.id")
   expect coordinator().post("/claims/{mistaken}/withdraw", "").status() == 200
   claim_id = gather().int_at("items.0.id")
+  expect scenes.submit(employer_id, "{name} batch", "2027-03-01", [claim_id]).status() == 201
 
   payment_id = receive(employer_id, "{name} lump", 99).int_at("id")
   advice = "\{\"fee\":2,\"unrelated\":1,\"lines\":[\{\"claim_id\":{claim_id},\"paid\":100}]}"
@@ -57,7 +59,7 @@ fn set_up_pair(name: Str) -> Customer {
     staff_only: [
       "POST /hosts", "POST /accounts", "/accounts/:id/token", "POST /employers",
       "/employers/:id/terms/:from_year", "/shifts/:id/set-aside", "/claims/gather",
-      "/claims/:id/withdraw", "/payments/*", "POST /payouts", "/payouts/:id",
+      "/claims/:id/withdraw", "/submissions/*", "/payments/*", "POST /payouts", "/payouts/:id",
     ],
   }
 }

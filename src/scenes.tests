@@ -219,3 +219,14 @@ pub fn stages() -> List<Text> {
 
   shown
 }
+
+pub fn submit(
+  employer_id: Int,
+  reference: Str,
+  sent_on: Str? = none,
+  claim_ids: List<Int>? = none,
+) -> Reply {
+  body = json.object().put("employer_id", employer_id).put("reference", reference)
+  coordinator()
+    .post("/submissions", body.put("sent_on", sent_on).put("claim_ids", claim_ids).finish())
+}

@@ -102,6 +102,18 @@ test "another volunteer or host can't tell that Ann's hours have been claimed" {
   })
 }
 
+test "another volunteer or host can't tell that Ann's claim has been sent" {
+  set_time_limit(5m)
+  two_worlds.run(with_server, worlds => {
+    cast = two_pairs()
+    _ = scenes.gather()
+    _ = scenes.submit(1, "Bo's", claim_ids: [2])
+    outsiders = [cast.bo.client, cast.pantry.client]
+    _ = worlds.secretly(cast.ann.client, outsiders, () => scenes.submit(1, "Ann's"))
+    pry(edit worlds, outsiders)
+  })
+}
+
 test "another volunteer or host can't tell that Ann's claim has been paid" {
   set_time_limit(5m)
   two_worlds.run(with_server, worlds => {

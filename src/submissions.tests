@@ -1,0 +1,146 @@
+import keys { KeyChecks }
+import tasks
+import server/scenarios { Reply }
+import ./scenes {
+  coordinator, gather, match_new, on_february, stages, submit, with_staff, with_two_claims, work,
+}
+import ./terms { Terms }
+
+with scenarios
+with Keys, KeyChecks = scenes.test_keys()
+
+fn refusal(reply: Reply) -> Text { "{reply.status()} {reply.text_at("code")}" }
+
+// Ann's claim 1 asks Acme for 250, and Bo's claim 2 for 500. Di's claim 3 asks Bolt for 250.
+fn with_three_claims(scene: fn(scenes.Staff)) {
+  with_staff(staff => {
+    di = scenes.add_employee("Di", scenes.add_employer("Bolt"))
+    for (who, minutes) in [(staff.ann, 600), (staff.bo, 1200), (di, 600)] {
+      _ = work(who, staff.food_bank, "2027-02-01", minutes)
+    }
+
+    _ = gather()
+    scene(staff)
+  })
+}
+
+test "a submission takes every ready claim on its employer, under a new reference" {
+  with_three_claims(staff => {
+    expect stages() == ["to_send", "to_send", "to_send"]
+    sent = submit(1, "MAR")
+    expect sent.status() == 201
+    expect sent.body
+      == `{"id":1,"employer_id":1,"reference":"MAR","sent_on":"2027-03-01",`
+        + `"claim_count":2,"amount":750.00,"paid":0.00,"outstanding":750.00}`
+    expect stages() == ["sent", "sent", "to_send"]
+
+    expect refusal(submit(1, "mar")) == "409 duplicate"
+    expect refusal(submit(1, " Mar", claim_ids: [3])) == "409 duplicate"
+    expect refusal(submit(1, "MAR-2")) == "409 nothing_to_send"
+    expect submit(2, "MAR").int_at("claim_count") == 1
+
+    fields = ["stage", "submission_id", "sent_on"]
+    expect scenes.rows(staff.ann.client.get("/claims"), "items", fields) == ["sent 1 2027-03-01"]
+    expect staff.ann.client.get("/claims/1").text_at("sent_on") == "2027-03-01"
+  })
+}
+
+test "a claim is only sent on a day from its made_on through its file_by" {
+  with_staff(staff => {
+    on_february(10, () => {
+      _ = work(staff.ann, staff.food_bank, "2026-12-01", 600)
+      _ = work(staff.bo, staff.food_bank, "2026-11-30", 600)
+      _ = gather()
+    })
+
+    both = submit(1, "A", claim_ids: [1, 2])
+    expect refusal(both) == "409 not_ready"
+    expect both.text_at("error") == "Nothing was sent. Claim 2 has a file_by before sent_on."
+    expect stages() == ["to_send", "missed"]
+    expect submit(1, "A").int_at("claim_count") == 1
+    expect stages() == ["sent", "missed"]
+
+    expect submit(1, "B", "2027-03-02", [2]).status() == 400
+    early = submit(1, "B", "2027-02-09", [2])
+    expect refusal(early) == "409 not_ready" and early.contains("Claim 2 was made after sent_on")
+    day = each("2027-02-10", "2027-02-28")
+    sent = submit(1, "B", day, [2, 2])
+    expect sent.int_at("claim_count") == 1 and sent.json_at("amount") == "250.00"
+    expect stages() == ["sent", "sent"]
+    expect coordinator().get("/claims/2").text_at("sent_on") == day
+  })
+}
+
+test "a submission that names claims takes just those, or says which aren't ready and why" {
+  with_three_claims(staff => {
+    _ = coordinator().post("/claims/1/withdraw", "")
+    _ = work(staff.cy, staff.food_bank, "2027-02-01", 600)
+    _ = gather()
+    _ = match_new("A", 1, `{"lines":[{"claim_id":2,"paid":1}]}`)
+    expect submit(1, "A", claim_ids: [4]).int_at("claim_count") == 1
+
+    expect submit(1, "B", claim_ids: [1, 2, 3, 4, 5, 6, 1]).text_at("error")
+      == "Nothing was sent. Claim 1 is withdrawn. Claim 2 has already been sent. "
+        + "Claim 3 is on another employer. Claim 4 has already been sent. Claim 6 doesn't exist."
+    many = submit(1, "B", claim_ids: List.filled_by(100, n => 100 + n))
+    expect many.text_at("error").ends_with("Claim 119 doesn't exist. In all, 100 aren't ready.")
+
+    expect submit(1, "B", claim_ids: []).status() == 400
+    expect submit(1, " ").status() == 400 and submit(3, "B").status() == 404
+    misspelled = `{"employer_id":1,"reference":"B","claim_id":[5]}`
+    expect coordinator().post("/submissions", misspelled).status() == 400
+    expect stages() == ["-", "sent", "to_send", "sent", "to_send"]
+    expect submit(1, "B").int_at("claim_count") == 1
+  })
+}
+
+test "a claim in a submission can't be withdrawn, and stays in it whatever its status" {
+  with_two_claims(_ => {
+    _ = submit(1, "A")
+    expect refusal(coordinator().post("/claims/1/withdraw", "")) == "409 sent"
+    _ = match_new("A", 250, `{"lines":[{"claim_id":1,"paid":250},{"claim_id":2,"refusal":"No"}]}`)
+    expect refusal(coordinator().post("/claims/1/withdraw", "")) == "409 sent"
+    expect scenes.rows(coordinator().get("/claims"), "items", [
+      "status", "submission_id", "sent_on",
+    ]) == ["paid 1 2027-03-01", "refused 1 2027-03-01"]
+    expect stages() == ["-", "-"]
+
+    expect coordinator().delete("/payments/1/match").status() == 204
+    expect stages() == ["sent", "sent"]
+  })
+}
+
+test "a corrected deadline can make a claim missed, but not one that's sent" {
+  with_two_claims(_ => {
+    _ = submit(1, "A", claim_ids: [1])
+    expect scenes.set_terms(1, 2020, Terms { ..scenes.usual_terms, deadline_days: 10 }).status()
+      == 204
+    expect scenes.rows(coordinator().get("/claims"), "items", ["file_by"])
+      == ["2027-02-11", "2027-02-11"]
+    expect stages() == ["sent", "missed"]
+    expect refusal(submit(1, "B")) == "409 nothing_to_send"
+
+    _ = scenes.set_terms(1, 2020, scenes.usual_terms)
+    expect stages() == ["sent", "to_send"]
+  })
+}
+
+test "of two submissions and a withdrawal at once, exactly one gets the claim" {
+  scenes.with_ann((ann, sites) => {
+    _ = work(ann, sites[0], "2027-02-01", 600)
+    _ = gather()
+    (first, names_it) = (each(0..3), each(false, true))
+    statuses = tasks.map_index(3, i => match (first + i) % 3 {
+      0 => coordinator().post("/claims/1/withdraw", "").status()
+      1 => submit(1, "A").status()
+      else => submit(1, "B", claim_ids: if names_it { [1] } else { none }).status()
+    })
+
+    shown = coordinator().get("/claims/1")
+    expect (
+      statuses.sorted().map(status => "{status}").join(" "),
+      shown.text_at("status"),
+      shown.contains("submission_id"),
+    ) is ("200 409 409", "withdrawn", false) | ("201 409 409", "unpaid", true)
+  })
+}
