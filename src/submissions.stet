@@ -4,9 +4,8 @@ import json { Json }
 import sql { Row }
 import time { Date }
 import unicode
-import server/db { Tx }
+import server/db { Page, Tx }
 import server/http { Created }
-import server/row
 import server/row_ids { Id }
 import server/verbs { Verbs }
 import ./access { Claims, Coordinator, Employers, Submissions }
@@ -14,7 +13,7 @@ import ./calendar
 import ./claims { Claim }
 import ./database
 import ./employers
-import ./inputs { Day, Name }
+import ./inputs { Day, Name, Paging }
 import ./money { Money }
 
 pub fn add_routes(edit router: http.Router<Text>) {
@@ -24,6 +23,9 @@ pub fn add_routes(edit router: http.Router<Text>) {
   router.with(http.Options { max_body: 4 << 20, cpu: 2s, time_limit }, group => {
     group.change("POST /submissions", send)
   })
+
+  router.query("GET /submissions", list_submissions)
+  router.query("GET /submissions/:id", show_submission)
 }
 
 data Submission is Json, Row {
@@ -47,6 +49,24 @@ fn submissions(coordinator: Coordinator) -> sql.Rows<Submission> {
         coalesce(sum(claim.amount - claim.paid) filter (where claim.status = 'unpaid'), 0) as outstanding
       from {access.all_claims(coordinator)} where claim.submission_id = submission.id) totals
     """
+}
+
+data Filter is http.Query { employer_id: Id<Employers>?, is_open: Bool? }
+
+fn list_submissions(
+  coordinator: Coordinator,
+  edit tx: Tx,
+  filter: Filter,
+  paging: Paging,
+) -> Page<Submission> {
+  var rows = submissions(coordinator)
+  if filter.employer_id is some(id) { rows = rows.where("employer_id = {id}") }
+  if filter.is_open is some(is_open) { rows = rows.where("(outstanding > 0) = {is_open}") }
+  tx.page<Submission>(rows, "id", paging.page())
+}
+
+fn show_submission(coordinator: Coordinator, edit tx: Tx, id: Id<Submissions>) -> Submission {
+  error.found(tx.find<Submission>(submissions(coordinator), id))
 }
 
 type ClaimIds = List<Id<Claims>> where not it.is_empty(), "can't be empty"
@@ -79,7 +99,7 @@ fn send(coordinator: Coordinator, edit tx: Tx, new: NewSubmission) -> Created<Su
 
   chosen = choose(tx.all<Claim>("select * from {candidates}"), new, sent_on)
   tx.execute("update {rows} set submission_id = {id}, sent_on = {sent_on} where id = any({chosen})")
-  Created(row.required(tx.find<Submission>(submissions(coordinator), id)))
+  Created(show_submission(coordinator, edit tx, id))
 }
 
 spec fn is_ready(each: Claim, employer_id: Id<Employers>, sent_on: Date) -> Bool {

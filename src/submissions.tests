@@ -110,6 +110,56 @@ test "a claim in a submission can't be withdrawn, and stays in it whatever its s
   })
 }
 
+// Shows a submission's amount, what it has been paid and what's outstanding.
+fn totals(id: Int) -> Text {
+  shown = coordinator().get("/submissions/{id}")
+  ["amount", "paid", "outstanding"].map(field => shown.json_at(field)).join(" ")
+}
+
+fn listed(query: Str) -> List<Text> {
+  scenes.rows(coordinator().get("/submissions{query}"), "items", ["reference"])
+}
+
+test "a submission is open until its claims are paid or refused" {
+  with_three_claims(staff => {
+    sent = submit(1, "MAR")
+    expect coordinator().get("/submissions/1").body == sent.body
+    expect coordinator().get("/submissions").json_at("items.0") == sent.body
+    expect coordinator().get("/submissions/2").status() == 404
+
+    _ = match_new(
+      "A",
+      340,
+      `{"fee":10,"lines":[{"claim_id":1,"paid":250},{"claim_id":2,"paid":100}]}`,
+    )
+    expect staff.ann.client.get("/claims/1").text_at("sent_on") == "2027-03-01"
+    expect stages() == ["-", "sent", "to_send"]
+    expect totals(1) == "750.00 350.00 400.00"
+    expect listed("?is_open=true") == ["MAR"] and listed("?is_open=false").is_empty()
+
+    _ = match_new("B", 0, `{"lines":[{"claim_id":2,"refusal":"Budget spent"}]}`)
+    expect totals(1) == "750.00 350.00 0.00"
+    expect listed("?is_open=true").is_empty() and listed("?is_open=false") == ["MAR"]
+  })
+}
+
+test "submissions are listed by employer and by page, to a coordinator alone" {
+  with_three_claims(staff => {
+    _ = submit(1, "A", claim_ids: [2])
+    _ = submit(2, "B")
+    _ = submit(1, "C")
+    expect [1, 2, 3].map(id => totals(id))
+      == ["500.00 0.00 500.00", "250.00 0.00 250.00", "250.00 0.00 250.00"]
+    expect listed("?employer_id=1&is_open=true") == ["A", "C"]
+    expect listed("?limit=2") == ["A", "B"]
+    expect listed("?after={coordinator().get("/submissions?limit=2").text_at("next")}") == ["C"]
+
+    for client in [staff.ann.client, staff.food_bank.client] {
+      for path in ["/submissions", "/submissions/3"] { expect client.get(path).status() == 403 }
+    }
+  })
+}
+
 test "a corrected deadline can make a claim missed, but not one that's sent" {
   with_two_claims(_ => {
     _ = submit(1, "A", claim_ids: [1])
