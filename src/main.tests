@@ -43,6 +43,8 @@ fn set_up_pair(name: Str) -> Customer {
   mistaken = gather().int_at("items.0.id")
   expect coordinator().post("/claims/{mistaken}/withdraw", "").status() == 200
   claim_id = gather().int_at("items.0.id")
+  unsent = scenes.submit(employer_id, "{name} draft").int_at("id")
+  expect coordinator().delete("/submissions/{unsent}").status() == 204
   expect scenes.submit(employer_id, "{name} batch", "2027-03-01", [claim_id]).status() == 201
 
   payment_id = receive(employer_id, "{name} lump", 99).int_at("id")

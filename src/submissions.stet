@@ -6,6 +6,7 @@ import time { Date }
 import unicode
 import server/db { Page, Tx }
 import server/http { Created }
+import server/row
 import server/row_ids { Id }
 import server/verbs { Verbs }
 import ./access { Claims, Coordinator, Employers, Submissions }
@@ -22,6 +23,7 @@ pub fn add_routes(edit router: http.Router<Text>) {
   time_limit = database.long_write_limit
   router.with(http.Options { max_body: 4 << 20, cpu: 2s, time_limit }, group => {
     group.change("POST /submissions", send)
+    group.change("DELETE /submissions/:id", remove_submission)
   })
 
   router.query("GET /submissions", list_submissions)
@@ -183,4 +185,19 @@ fn explain(
   }
 
   if ids.size <= most_explained { message } else { "{message} In all, {ids.size} aren't ready." }
+}
+
+// This says that it never went, which an answer from the employer would contradict.
+fn remove_submission(coordinator: Coordinator, edit tx: Tx, id: Id<Submissions>) {
+  sent = access.all_claims(coordinator).where("submission_id = {id}")
+  is_answered = row.required(tx.one<Bool>("""
+    select exists (
+      select 1 from {sent} join {access.all_payment_lines(coordinator)} line on line.claim_id = claim.id)
+    """))
+  if is_answered {
+    fail error.conflict("A matched payment has one of its claims.", code: "answered")
+  }
+
+  tx.execute("update {sent} set submission_id = null, sent_on = null")
+  tx.must_change("delete from {access.all_submissions(coordinator)} where id = {id}")
 }

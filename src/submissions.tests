@@ -194,3 +194,63 @@ test "of two submissions and a withdrawal at once, exactly one gets the claim" {
     ) is ("200 409 409", "withdrawn", false) | ("201 409 409", "unpaid", true)
   })
 }
+
+test "deleting a submission frees its claims and its reference, unless one has been answered" {
+  scenes.with_ann((ann, sites) => {
+    _ = work(ann, sites[0], "2027-02-01", 600)
+    unsent = gather().json_at("items.0")
+    _ = submit(1, "MAR")
+    expect refusal(coordinator().post("/claims/1/withdraw", "")) == "409 sent"
+    expect coordinator().delete("/submissions/1").status() == 204
+    expect coordinator().delete("/submissions/1").status() == 404
+    expect stages() == ["to_send"] and coordinator().get("/claims").json_at("items.0") == unsent
+
+    id = submit(1, "MAR").int_at("id")
+    _ = match_new("A", 0, `{"lines":[{"claim_id":1,"refusal":"Form unsigned"}]}`)
+    expect refusal(coordinator().delete("/submissions/{id}")) == "409 answered"
+    expect gather().text_at("items.0.stage") == "to_send"
+    expect coordinator().post("/claims/2/withdraw", "").status() == 200
+    expect coordinator().delete("/payments/1/match").status() == 204
+    expect stages() == ["sent", "-"] and totals(id) == "250.00 0.00 250.00"
+    expect coordinator().delete("/submissions/{id}").status() == 204
+  })
+}
+
+test "deleting a submission leaves the others, and doesn't mind their answers" {
+  with_two_claims(_ => {
+    for id in [1, 2] { _ = submit(1, "for {id}", claim_ids: [id]) }
+    _ = match_new("A", 1, `{"lines":[{"claim_id":2,"paid":1}]}`)
+    expect refusal(coordinator().delete("/submissions/2")) == "409 answered"
+    expect coordinator().delete("/submissions/1").status() == 204
+    expect stages() == ["to_send", "sent"] and listed("") == ["for 2"]
+    expect totals(2) == "500.00 1.00 499.00"
+  })
+}
+
+test "a refusal can't be undone once its hours have been sent again" {
+  with_two_claims(_ => {
+    _ = submit(1, "A")
+    _ = match_new("A", 0, `{"lines":[{"claim_id":1,"refusal":"Form unsigned"}]}`)
+    _ = gather()
+    expect submit(1, "B").json_at("amount") == "250.00"
+    expect coordinator().delete("/payments/1/match").status() == 409
+    expect totals(1) == "750.00 0.00 500.00"
+  })
+}
+
+test "a claim that's withdrawn as its submission is deleted and made again ends in one state" {
+  with_two_claims(_ => {
+    _ = submit(1, "A", claim_ids: [1])
+    first = each(0..3)
+    replies = tasks.map_index(3, i => match (first + i) % 3 {
+      0 => coordinator().delete("/submissions/1").status()
+      1 => coordinator().post("/claims/1/withdraw", "").status()
+      else => submit(1, "B", claim_ids: [1]).status()
+    })
+
+    statuses = replies.sorted().map(status => "{status}").join(" ")
+    expect (statuses, stages()[0], listed("").join(" ")) is ("200 204 409", "-", "")
+      | ("201 204 409", "sent", "B")
+      | ("204 409 409", "to_send", "")
+  })
+}
