@@ -22,6 +22,7 @@ import ./matching
 import ./payments
 import ./payouts
 import ./prospects
+import ./sheet
 import ./shifts
 import ./submissions
 
@@ -38,6 +39,7 @@ fn add_routes(edit router: http.Router<Text>) {
   shifts.add_routes(edit router)
   claims.add_routes(edit router)
   submissions.add_routes(edit router)
+  sheet.add_routes(edit router)
   prospects.add_routes(edit router)
   payments.add_routes(edit router)
   matching.add_routes(edit router)
