@@ -12,6 +12,7 @@ import server/row_ids { Id }
 import server/verbs { Verbs }
 import ./access { Accounts, Claims, Coordinator, Employers, Hosts, Shifts, Submissions, User }
 import ./calendar
+import ./database
 import ./history { NewClaim }
 import ./inputs { Paging }
 import ./money { Money }
@@ -24,6 +25,9 @@ pub fn add_routes(edit router: http.Router<Text>) {
   router.query("GET /claims", list_claims)
   router.query("GET /claims/:id", show_claim)
   router.change("POST /claims/:id/withdraw", withdraw)
+  router.with(http.Options { cpu: 2s, time_limit: database.long_write_limit }, group => {
+    group.change("POST /claims/withdraw-missed", withdraw_missed)
+  })
 }
 
 pub data Claim is Row {
@@ -96,7 +100,7 @@ fn gather(
   filter: volunteers.Filter,
   body: http.Body,
 ) -> Gathered {
-  check_nothing_is_ignored(request, body)
+  check_nothing_is_ignored("gathering", request, body)
 
   var items = List<Listed>(), after: Text? = none
   loop {
@@ -110,9 +114,9 @@ fn gather(
 
 data NoFields is Json {}
 
-// The library skips a filter that's unknown or blank, and a gathering would then claim for
-// everyone.
-fn check_nothing_is_ignored(request: http.Request, body: http.Body) {
+// The library skips a filter that's unknown or blank, and the request would then act on
+// everyone's hours.
+fn check_nothing_is_ignored(action: Literal, request: http.Request, body: http.Body) {
   (_, query) = request.target().cut('?')
   for param in url.parse_query(query else "") {
     if param.name is not "volunteer_id" | "employer_id" {
@@ -129,7 +133,7 @@ fn check_nothing_is_ignored(request: http.Request, body: http.Body) {
 
   if body.bytes.is_empty() { return }
   _ = json.decode_strict<NoFields>(body.bytes) catch _ {
-    fail error.bad_request("A gathering's body has to be empty or \{}. Filters go in the query.")
+    fail error.bad_request("A {action}'s body has to be empty or \{}. Filters go in the query.")
   }
 }
 
@@ -287,4 +291,23 @@ fn withdraw(coordinator: Coordinator, edit tx: Tx, id: Id<Claims>) -> Claim {
   after = Claim { ..before, status: :withdrawn }
   tx.save(rows, before, after)
   after
+}
+
+data Withdrawn is Json { items: List<Claim> }
+
+// Frees the hours of every missed claim, so that those which are still open can be gathered again.
+fn withdraw_missed(
+  coordinator: Coordinator,
+  edit tx: Tx,
+  request: http.Request,
+  filter: volunteers.Filter,
+  body: http.Body,
+) -> Withdrawn {
+  check_nothing_is_ignored("withdrawal", request, body)
+
+  var rows = access.all_claims(coordinator).where(is_at(:missed, calendar.today()))
+  if filter.volunteer_id is some(id) { rows = rows.where("volunteer_id = {id}") }
+  if filter.employer_id is some(id) { rows = rows.where("employer_id = {id}") }
+  withdrawn = tx.execute_all<Claim>("update {rows} set status = 'withdrawn' returning *")
+  Withdrawn { items: withdrawn.sorted_by(each => each.id.value) }
 }

@@ -161,27 +161,26 @@ table Body    | text: Str               | is_understood: Bool {
   trailing    | `{}{"volunteer_id":2}`  | false
 }
 
+// Gives `attempt` each query and body, and the volunteers that they allow, or none for a 400.
+fn try_each_request(attempt: fn(Str, Str, List<Str>?)) {
+  for first in Param.all {
+    for second in Param.all {
+      is_repeated = [first, second].all(each => each is :ann | :escaped | :nobody)
+        or (first, second) == (:acme, :acme)
+      is_understood = first.is_understood and second.is_understood and not is_repeated
+      expected = first.allows.filter(id => second.allows.has(id))
+      attempt("?{first.text}&{second.text}", "", if is_understood { expected } else { none })
+    }
+  }
+
+  for body in Body.all {
+    attempt("", body.text, if body.is_understood { ["2", "3"] } else { none })
+  }
+}
+
 test "a gathering obeys all of its request, or else claims nothing" {
   set_time_limit(5m)
-  with_two_grants(() => {
-    for first in Param.all {
-      for second in Param.all {
-        is_repeated = [first, second].all(each => each is :ann | :escaped | :nobody)
-          or (first, second) == (:acme, :acme)
-        is_understood = first.is_understood and second.is_understood and not is_repeated
-        expected = first.allows.filter(id => second.allows.has(id))
-        expect_gathering(
-          "?{first.text}&{second.text}",
-          "",
-          if is_understood { expected } else { none },
-        )
-      }
-    }
-
-    for body in Body.all {
-      expect_gathering("", body.text, if body.is_understood { ["2", "3"] } else { none })
-    }
-  })
+  with_two_grants(() => try_each_request(expect_gathering))
 }
 
 // Expects claims for just these volunteers, and withdraws them. With none, it expects a 400.
@@ -411,5 +410,75 @@ test "a claim that has been paid anything is sent, and has no stage once it's cl
     }
 
     expect scenes.stages() == ["missed", "-"]
+  })
+}
+
+fn withdraw_the_missed(query: Str = "", body: Str = "") -> scenarios.Reply {
+  coordinator().post("/claims/withdraw-missed{query}", body)
+}
+
+test "withdrawing the missed claims frees their open hours, and leaves those that were sent" {
+  scenes.with_staff(staff => {
+    scenes.on_february(10, () => {
+      for who in [staff.ann, staff.bo, staff.cy] {
+        for day in ["2026-11-30", "2027-02-01"] { _ = work(who, staff.food_bank, day, 600) }
+      }
+
+      _ = scenes.gather()
+      expect scenes.submit(1, "FEB", claim_ids: [2]).json_at("amount") == "500.00"
+    })
+
+    _ = scenes.match_new("A", 100, `{"lines":[{"claim_id":3,"paid":100}]}`)
+    expect gathered() == ""
+    expect withdraw_the_missed("?volunteer={staff.ann.id}").status() == 400
+    expect staff.ann.client.post("/claims/withdraw-missed", "").status() == 403
+    expect scenes.stages() == ["missed", "sent", "sent"]
+
+    expect scenes.rows(withdraw_the_missed(), "items", ["id", "status"]) == ["1 withdrawn"]
+    expect withdraw_the_missed().body == `{"items":[]}`
+    expect scenes.rows(scenes.gather(), "items", ["volunteer_id", "amount", "file_by"])
+      == ["{staff.ann.id} 250.00 2027-05-02"]
+    expect scenes.balance_of(staff.food_bank, ["awaited"]) == "1150.00"
+  })
+}
+
+test "withdrawing the missed claims obeys all of its request, or else withdraws nothing" {
+  set_time_limit(5m)
+  with_two_grants(() => {
+    scenes.on_february(1, () => {
+      set_deadline(2020, 0)
+      _ = scenes.gather()
+    })
+
+    expect withdraw_the_missed("?employer_id=2").int_at("items.size") == 0
+    try_each_request((query, body, expected) => {
+      reply = withdraw_the_missed(query, body)
+      expect reply.status() == if expected is none { 400 } else { 200 }
+      if expected is some(ids) {
+        expect scenes.rows(reply, "items", ["volunteer_id"]).sorted().join(" ") == ids.join(" ")
+        scenes.on_february(1, () => expect scenes.gather().int_at("items.size") == ids.size)
+      }
+
+      expect coordinator().get("/claims?stage=missed").int_at("items.size") == 2
+    })
+  })
+}
+
+test "a missed claim is either withdrawn or recorded as sent, if both are asked at once" {
+  scenes.with_ann((ann, sites) => {
+    scenes.on_february(10, () => {
+      _ = work(ann, sites[0], "2026-11-30", 600)
+      _ = scenes.gather()
+    })
+
+    first = each(0, 1)
+    var outcome = tasks.map_index(2, i => if i == first {
+      withdraw_the_missed().int_at("items.size")
+    } else {
+      scenes.submit(1, "FEB", "2027-02-10").status()
+    })
+
+    outcome.sort()
+    expect (outcome[0], outcome[1], scenes.stages()[0]) is (0, 201, "sent") | (1, 409, "-")
   })
 }

@@ -42,6 +42,8 @@ fn set_up_pair(name: Str) -> Customer {
   spare_shift = log(volunteer, site, "2027-02-03", 60).int_at("id")
   mistaken = gather().int_at("items.0.id")
   expect coordinator().post("/claims/{mistaken}/withdraw", "").status() == 200
+  missed = coordinator().post("/claims/withdraw-missed?employer_id={employer_id}", "")
+  expect missed.status() == 200
   claim_id = gather().int_at("items.0.id")
   unsent = scenes.submit(employer_id, "{name} draft").int_at("id")
   expect coordinator().delete("/submissions/{unsent}").status() == 204
@@ -61,7 +63,8 @@ fn set_up_pair(name: Str) -> Customer {
     staff_only: [
       "POST /hosts", "POST /accounts", "/accounts/:id/token", "POST /employers",
       "/employers/:id/terms/:from_year", "/shifts/:id/set-aside", "/claims/gather",
-      "/claims/:id/withdraw", "/submissions/*", "/payments/*", "POST /payouts", "/payouts/:id",
+      "/claims/:id/withdraw", "/claims/withdraw-missed", "/submissions/*", "/payments/*",
+      "POST /payouts", "/payouts/:id",
     ],
   }
 }
