@@ -2,6 +2,7 @@
 import error
 import json { Json }
 import sql { Row }
+import time { Date }
 import server/db { Tx }
 import server/http
 import server/row
@@ -116,10 +117,14 @@ fn check_advice(payment: Payment, advice: Advice) {
 }
 
 // A line that names an employee only reaches a claim that was made under that number by the day
-// that its payment arrived.
+// that its payment arrived, and wasn't sent after it.
 spec fn may_reach(line: Line, payment: Payment, reached: Claim) -> Bool {
   line.claim_id is not none
-    or (reached.employee_number == line.employee_number and reached.made_on <= payment.received_on)
+    or (reached.employee_number == line.employee_number and predates(reached, payment.received_on))
+}
+
+spec fn predates(each: Claim, received_on: Date) -> Bool {
+  each.made_on <= received_on and not (each.sent_on is some(day) and day > received_on)
 }
 
 // Returns each line's claim. They're all different, and all on the employer that paid.
@@ -153,7 +158,7 @@ fn find_claims(
       by_id.swap_remove(id)
     } else {
       theirs = by_number.get(line.employee_number) else []
-      claim_meant(theirs.filter(each => each.made_on <= payment.received_on), taken, line, at)
+      claim_meant(considered(theirs, payment.received_on), taken, line, at)
     }
 
     chosen = found else fail error.conflict(
@@ -165,6 +170,30 @@ fn find_claims(
   }
 
   named
+}
+
+// Narrows the unpaid claims that have a line's number to those that its payment could be for.
+fn considered(theirs: [Claim], received_on: Date) -> List<Claim> {
+  spec is_any_submitted =
+    theirs.any(each => predates(each, received_on) and each.submission_id is not none)
+  claim every each in result {
+    theirs.has(each)
+      and predates(each, received_on)
+      and (not is_any_submitted or each.submission_id is not none or each.paid > 0)
+  }
+
+  claim every each in theirs {
+    if predates(each, received_on)
+        and (not is_any_submitted or each.submission_id is not none or each.paid > 0) {
+      result.has(each)
+    }
+  }
+
+  in_time = theirs.filter(
+    each => each.made_on <= received_on and (each.sent_on else each.made_on) <= received_on
+  )
+  if in_time.all(each => each.submission_id is none) { return in_time }
+  in_time.filter(each => each.is_sent())
 }
 
 spec fn is_settled_by(owed: Claim, line: Line) -> Bool { owed.paid + line.paid == owed.amount }

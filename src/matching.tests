@@ -351,3 +351,103 @@ test "a line considers just the claims made under its number by its payment's da
     }
   })
 }
+
+test "a line that names an employee prefers a claim that had been sent when its payment arrived" {
+  scenes.with_ann((ann, sites) => {
+    for day in [10, 15] {
+      scenes.on_february(day, () => {
+        _ = scenes.work(ann, sites[0], "2027-02-{day}", 600)
+        _ = gather()
+      })
+    }
+
+    expect scenes.submit(1, "FEB", "2027-02-20", [2]).status() == 201
+    for day in ["2027-02-20", "2027-02-19"] { _ = receive(1, day, 100, day) }
+    expect coordinator().post("/payments/1/match", line_for("E9", 100)).status() == 200
+    expect [1, 2].map(id => standing(id)) == ["unpaid 0.00", "unpaid 100.00"]
+    expect coordinator().delete("/payments/1/match").status() == 204
+    expect coordinator().post("/payments/2/match", line_for("E9", 100)).status() == 200
+    expect [1, 2].map(id => standing(id)) == ["unpaid 100.00", "unpaid 0.00"]
+
+    expect match_new("A", 150, line_for("E9", 150)).status() == 200
+    expect [1, 2].map(id => standing(id)) == ["paid 250.00", "unpaid 0.00"]
+  })
+}
+
+test "a claim_id reaches a claim that wasn't sent, or was sent after its payment arrived" {
+  scenes.with_ann((ann, sites) => {
+    for day in [10, 15] {
+      scenes.on_february(day, () => {
+        _ = scenes.work(ann, sites[0], "2027-02-{day}", 600)
+        _ = gather()
+      })
+    }
+
+    _ = scenes.submit(1, "MAR", claim_ids: [1])
+    _ = receive(1, "early", 250, "2027-02-14")
+    expect coordinator().post("/payments/1/match", line_for("E9", 250)).text_at("code")
+      == "no_claim"
+    expect match_new("A", 250, `{"lines":[{"claim_id":2,"paid":250}]}`).status() == 200
+    expect coordinator().post("/payments/1/match", `{"lines":[{"claim_id":1,"paid":250}]}`).status()
+      == 200
+  })
+}
+
+// A claim under the number e1, with its days in February. One that's paid in part is owed 250.
+type FebruaryDay = Int where 1 <= it <= 3
+type Balance = small | large | paid_in_part
+data Plan { who: Who, balance: Balance, made: FebruaryDay, sent: FebruaryDay? }
+type Plans = List<Plan> where it.size <= 4
+
+// Returns the claim's id.
+fn carry_out(plan: Plan, at: Int, person: scenes.Person, site: scenes.Site) -> Int {
+  _ = scenes.work(person, site, "2027-01-{10 + at}", if plan.balance == :small { 1 } else { 2 })
+  scenes.on_february(plan.made, () => expect gather().int_at("items.size") == 1)
+  id = at + 1
+  if plan.sent is some(day) {
+    expect scenes.submit(1, "{id}", "2027-02-0{max(day, plan.made)}", [id]).status() == 201
+  }
+
+  if plan.balance == :paid_in_part {
+    expect match_new("{id}", 250, "\{\"lines\":[\{\"claim_id\":{id},\"paid\":250}]}").status()
+      == 200
+  }
+
+  id
+}
+
+test "a line skips claims that were sent later, and unsent ones if another is in a submission" (
+  first: Plan,
+  rest: Plans,
+) {
+  set_time_limit(5m)
+  scenes.with_server(() => {
+    acme =
+      add_employer("Acme", Terms { ..scenes.usual_terms, block_minutes: 1, yearly_cap: 100_000 })
+    people = Who.all.map(who => scenes.add_employee(who.name, acme))
+    for employment_id in [1, 2] { set_number(employment_id, "e1") }
+    pantry = scenes.add_site("Pantry")
+
+    var made = List<(Int, Plan)>()
+    for at, plan in [first] + rest {
+      made.push((carry_out(plan, at, people[Int(plan.who)], pantry), plan))
+    }
+
+    for day in 1..=3 {
+      var left = made.filter(((_, plan)) => plan.made <= day)
+      left.retain(((_, plan)) => not (plan.sent is some(sent) and sent > day))
+      if left.any(((_, plan)) => plan.sent is not none) {
+        left.retain(((_, plan)) => plan.sent is not none or plan.balance == :paid_in_part)
+      }
+
+      payment_id = receive(1, "day {day}", 250, "2027-02-0{day}").int_at("id")
+      expect outcome_of(payment_id, :e1) == outcome_among(left.map(((id, plan)) => Filed {
+        id,
+        who: plan.who,
+        number: :e1,
+        amount: if plan.balance == :large { 500 } else { 250 },
+        day: plan.made,
+      }))
+    }
+  })
+}
