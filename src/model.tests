@@ -1,5 +1,6 @@
 // Compares the server with a plain model, which follows each hour by itself. An hour is worth 10
 // under any terms, so a cap never splits one. At first a block is three hours, and a cap seven.
+import csv
 import keys { KeyChecks }
 import time { Date, Year }
 import server/scenarios { kill, start, wait }
@@ -49,6 +50,13 @@ table Deadline | days: DeadlineDays | from: DeadlineFrom {
 type Length = Int where 1 <= it <= 8
 type Pick = Int where 0 <= it <= 2
 type Answer = pay | refuse | withdraw
+type EmployerId = Int where 1 <= it <= 2
+
+table Ago | days: Int {
+  today   | 0
+  a_day   | 1
+  a_month | 30
+}
 
 type Action =
   | work(Who, Where, When, Length)
@@ -58,6 +66,10 @@ type Action =
   | enter_terms(TermsYear, Change)
   | remove_terms(TermsYear)
   | undo_payment(Pick)
+  | send_ready(EmployerId, Ago)
+  | send_one(Pick, Ago)
+  | delete_submission(Pick)
+  | withdraw_missed
 
 type Actions = List<Action> where it.size <= 20
 
@@ -67,16 +79,21 @@ data ModelClaim {
   who: Who,
   employer_id: Int,
   hours: Int,
+  made_on: Date,
   file_by: Date,
   status: Text,
   payment_id: Int = 0,
 }
 
+data ModelSubmission { id: Int, sent_on: Date, claims_at: List<Int> }
+
 data Model {
   hours: List<Hour> = [],  // Oldest first.
   claims: List<ModelClaim> = [],
+  submissions: List<ModelSubmission> = [],
   new_terms: Map<Int, Terms> = Map(),
   payments: Int = 0,
+  references: Int = 0,
   today: Date = Date { year: 2027, month: 3, day: 1 },
 }
 
@@ -175,6 +192,7 @@ fn Model.gather(edit self) {
       who: kind.who,
       employer_id: kind.employer_id,
       hours: chosen.size,
+      made_on: @today,
       file_by: @earliest_deadline(chosen),
       status: "unpaid",
     })
@@ -191,6 +209,21 @@ fn Model.follow_terms(edit self) {
     own = List.filled_by(@hours.size, at => at).filter(at => @hours[at].claim_at == claim_at)
     @claims[claim_at].file_by = @earliest_deadline(own)
   }
+}
+
+fn Model.sent_on(self, at: Int) -> Date? {
+  @submissions.first_where(each => each.claims_at.has(at))?.sent_on
+}
+
+// No claim here is ever paid in part.
+fn Model.stage(self, at: Int) -> Str {
+  if @claims[at].status != "unpaid" { return "-" }
+  if @sent_on(at) is not none { return "sent" }
+  if @claims[at].file_by < @today { "missed" } else { "to_send" }
+}
+
+fn Model.is_ready(self, at: Int, day: Date) -> Bool {
+  @stage(at) is "to_send" | "missed" and @claims[at].made_on <= day <= @claims[at].file_by
 }
 
 fn Model.is_within_caps(self) -> Bool { @hours.all(hour => @has_room(hour, 0)) }
@@ -242,6 +275,25 @@ fn send_answer(edit model: Model, at: Int, answer: Answer) -> Int {
   coordinator().post("/payments/{id}/match", advice).status()
 }
 
+// Asks to send the claim at `named`, or else every one that's ready.
+fn send_claims(edit model: Model, employer_id: Int, ago: Ago, named: Int?) {
+  sent_on = days_after(model.today, -ago.days)
+  claims_at = model.claims_that_are("unpaid").filter(at => {
+    model.claims[at].employer_id == employer_id
+      and model.is_ready(at, sent_on)
+      and (named else at) == at
+  })
+
+  model.references += 1
+  ids: List<Int>? = if named is some(at) { [at + 1] } else { none }
+  reply = scenes.submit(employer_id, "{model.references}", "{sent_on}", ids)
+  if claims_at.is_empty() {
+    expect reply.text_at("code") == if named is none { "nothing_to_send" } else { "not_ready" }
+  } else {
+    model.submissions.push(ModelSubmission { id: reply.int_at("id"), sent_on, claims_at })
+  }
+}
+
 fn take_action(edit model: Model, action: Action, people: [Person], sites: [Site]) {
   match action {
     :work(who, host, day, length) => {
@@ -262,8 +314,9 @@ fn take_action(edit model: Model, action: Action, people: [Person], sites: [Site
       unpaid = model.claims_that_are("unpaid")
       if unpaid.is_empty() { return }
       at = unpaid[pick % unpaid.size]
-      expect send_answer(edit model, at, answer) == 200
-      model.answer(at, answer)
+      is_allowed = answer != :withdraw or model.sent_on(at) is none
+      expect send_answer(edit model, at, answer) == if is_allowed { 200 } else { 409 }
+      if is_allowed { model.answer(at, answer) }
     }
     :wait_a_month => {
       kill()
@@ -293,6 +346,27 @@ fn take_action(edit model: Model, action: Action, people: [Person], sites: [Site
       expect coordinator().delete("/payments/{undone.payment_id}/match").status() == 204
       undone.status = "unpaid"
     }
+    :send_ready(employer_id, ago) => send_claims(edit model, employer_id, ago, none)
+    :send_one(pick, ago) => {
+      if model.claims.is_empty() { return }
+      at = model.claims.size - 1 - pick % model.claims.size
+      send_claims(edit model, model.claims[at].employer_id, ago, at)
+    }
+    :delete_submission(pick) => {
+      if model.submissions.is_empty() { return }
+      at = pick % model.submissions.size
+      is_answered =
+        model.submissions[at].claims_at.any(each => model.claims[each].status != "unpaid")
+      status = coordinator().delete("/submissions/{model.submissions[at].id}").status()
+      expect status == if is_answered { 409 } else { 204 }
+      if not is_answered { _ = model.submissions.remove(at) }
+    }
+    :withdraw_missed => {
+      missed = model.claims_that_are("unpaid").filter(at => model.stage(at) == "missed")
+      reply = coordinator().post("/claims/withdraw-missed", "")
+      expect scenes.rows(reply, "items", ["id"]) == missed.map(at => "{at + 1}")
+      for at in missed { model.answer(at, :withdraw) }
+    }
   }
 
   model.follow_terms()
@@ -307,7 +381,20 @@ fn expect_same(model: Model, people: [Person], sites: [Site]) {
     expect listed.json_at("items.{at}.amount") == "{made.hours * 10}.00"
     expect listed.text_at("items.{at}.file_by") == "{made.file_by}"
     expect listed.text_at("items.{at}.status") == made.status
+    shown = listed.json_at("items.{at}")
+    expect scenes.field_of(shown, "stage") == model.stage(at)
+    expect scenes.field_of(shown, "sent_on") == (model.sent_on(at).map(day => "{day}") else "-")
   }
+
+  fields = ["id", "claim_count", "amount", "paid", "outstanding"]
+  expect scenes.rows(coordinator().get("/submissions"), "items", fields)
+    == model.submissions.map(sent => {
+      own = sent.claims_at.map(at => copy model.claims[at])
+      amount = own.sum(each => each.hours) * 10
+      paid = own.filter(each => each.status == "paid").sum(each => each.hours) * 10
+      owed = own.filter(each => each.status == "unpaid").sum(each => each.hours) * 10
+      "{sent.id} {own.size} {amount}.00 {paid}.00 {owed}.00"
+    })
 
   for host in Where.all {
     (awaited, due) = (model.hours_at(host, "unpaid") * 10, model.hours_at(host, "paid") * 9)
@@ -329,6 +416,28 @@ fn expect_same_prospects(model: Model) {
   expect scenes.rows(short, "items", [
     "volunteer_name", "next_grant.minutes_short", "next_grant.by",
   ]) == kinds.filter_map(kind => model.next_grant(kind).map(next => "{kind.who.name} {next}"))
+}
+
+data SheetRow { claim_id: Int, volunteer: Text, day: Date, minutes: Int, amount: Money }
+SheetRow is csv.Csv
+
+// Each sheet adds up, and leaving out what was refused, employers have no more of anyone's day than
+// they worked.
+fn expect_sound_sheets(model: Model) {
+  var with_employers = Map<(Text, Date), Int>()
+  for sent in model.submissions {
+    rows = csv.decode<SheetRow>(coordinator().get("/submissions/{sent.id}/sheet").body, ',')
+    expect "{rows.sum(row => row.amount)}"
+      == coordinator().get("/submissions/{sent.id}").json_at("amount")
+    for row in rows {
+      if model.claims[row.claim_id - 1].status == "refused" { continue }
+      with_employers.get_or_insert((row.volunteer, row.day), 0) += row.minutes
+    }
+  }
+
+  for (name, day), minutes in with_employers {
+    expect minutes <= 60 * model.hours.count(hour => hour.who.name == name and hour.day == day)
+  }
 }
 
 // A volunteer sees all that the coordinator does of their own records, and nothing else.
@@ -357,6 +466,8 @@ fn compare(actions: [Action]) {
     }
 
     expect_own_views(people)
+    expect_sound_sheets(model)
+    expect scenes.stages() == List.filled_by(model.claims.size, at => copy model.stage(at))
   })
 }
 
@@ -440,4 +551,43 @@ test "a corrected cap or block leaves the claims that were made as they are" {
     :answer(0, :withdraw),
     :gather,
   ])
+}
+
+// What can happen to claims once they're made.
+table Step        | action: Action {
+  send_all        | :send_ready(1, :today)
+  send_yesterday  | :send_ready(1, :a_day)
+  send_last_month | :send_ready(1, :a_month)
+  send_newest     | :send_one(0, :today)
+  send_older      | :send_one(2, :a_month)
+  delete          | :delete_submission(1)
+  withdraw_missed | :withdraw_missed
+  withdraw        | :answer(1, :withdraw)
+  pay             | :answer(2, :pay)
+  refuse          | :answer(0, :refuse)
+  undo            | :undo_payment(0)
+  gather          | :gather
+  wait            | :wait_a_month
+  shorten         | :enter_terms(2026, :deadline(:short))
+  lengthen        | :enter_terms(2026, :deadline(:long))
+}
+
+type Steps = List<Step> where it.size <= 16
+
+// It starts with four claims. One is due today, one in a month, and one is on the other employer.
+test "the server agrees with the model however claims are sent, missed and answered" (
+  steps: Steps,
+) {
+  set_time_limit(5m)
+  claimed: List<Action> = [
+    :work(:ann, :pantry, :early_december, 2),
+    :work(:ann, :shelter, :january, 4),
+    :work(:ann, :pantry, :february, 3),
+    :work(:bo, :pantry, :late_december, 3),
+    :gather,
+    :work(:bo, :shelter, :february, 3),
+    :gather,
+  ]
+  ending: List<Action> = [:withdraw_missed, :gather, :send_ready(1, :today), :send_ready(2, :today)]
+  compare(claimed + steps.map(step => step.action) + ending)
 }
