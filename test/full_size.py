@@ -6,8 +6,9 @@ The first argument is how many. With 10,000, the remittance is the largest that'
 import sys
 import time
 from concurrent.futures import ThreadPoolExecutor
+from decimal import Decimal
 
-from service import call, others_at_work, server, sql, timed
+from service import call, others_at_work, send, server, sql, timed
 
 VOLUNTEERS = int(sys.argv[1]) if len(sys.argv) > 1 else 500
 
@@ -38,6 +39,39 @@ def seed():
         analyze account, employment, shift""")
 
 
+def check_sheet(submission, shifts):
+    rows = timed("its sheet", lambda: call("GET", f"/submissions/{submission['id']}/sheet"))
+    assert len(rows) == shifts
+    assert sum(Decimal(row["amount"]) for row in rows) == submission["amount"]
+    order = [(int(row["claim_id"]), row["day"]) for row in rows]
+    assert order == sorted(order)
+
+
+def send_and_delete(claims):
+    """Sends the claims twice at once, by ids and without, and deletes the one that's saved."""
+    ids = [claim["id"] for claim in claims]
+    bodies = [
+        {"employer_id": 1, "reference": "A"},
+        {"employer_id": 1, "reference": "B", "claim_ids": ids},
+    ]
+    with ThreadPoolExecutor(2) as coordinators:
+        both = coordinators.map(lambda body: send("POST", "/submissions", body), bodies)
+        replies = dict(timed("send twice at once", lambda: list(both)))
+    assert sorted(replies) == [201, 409], replies
+
+    submission = replies[201]
+    assert (submission["claim_count"], submission["amount"]) == (VOLUNTEERS, 250 * VOLUNTEERS)
+    check_sheet(submission, 6 * VOLUNTEERS)
+    assert timed("list it", lambda: every_page("/submissions?is_open=true")) == [submission]
+    assert len(timed("list its claims", lambda: every_page("/claims?stage=sent"))) == VOLUNTEERS
+
+    again = {**bodies[1], "reference": "C"}
+    status, refusal = timed("name them again", lambda: send("POST", "/submissions", again))
+    assert status == 409 and refusal["error"].endswith(f"{VOLUNTEERS} aren't ready."), refusal
+    with others_at_work():
+        timed("delete it", lambda: call("DELETE", f"/submissions/{submission['id']}"))
+
+
 def run():
     call("POST", "/employers", {"name": "Acme"})
     terms = {
@@ -51,6 +85,7 @@ def run():
         both = coordinators.map(lambda _: gather(), range(2))
         claims = timed("gather twice at once", lambda: sum(both, []))
     assert len({claim["volunteer_id"] for claim in claims}) == len(claims) == VOLUNTEERS
+    send_and_delete(claims)
 
     short = timed("just short", lambda: every_page("/prospects/just-short"))
     assert [each["next_grant"]["minutes_short"] for each in short] == [100] * VOLUNTEERS
@@ -75,6 +110,12 @@ def run():
         timed("match with a refusal", lambda: call("POST", "/payments/1/match", refusing))
         timed("undo that", lambda: call("DELETE", "/payments/1/match"))
 
+    ids = [claim["id"] for claim in claims]
+    named = {"employer_id": 1, "reference": "A", "sent_on": today, "claim_ids": ids}
+    with others_at_work():
+        submission = timed("send by ids", lambda: call("POST", "/submissions", named))
+    sent = f"/submissions/{submission['id']}"
+
     # Each line refuses the host of its claim's oldest shift.
     partly = {"fee": 77, "unrelated": 50 * VOLUNTEERS, "lines": [
         {**line, "paid": 200, "refusal": "Not eligible",
@@ -91,7 +132,8 @@ def run():
     assert all(each["file_by"] < each["made_on"] for each in every_page("/claims"))
 
     timed("match again", lambda: call("POST", "/payments/1/match", advice))
-    assert every_page("/claims?status=unpaid") == []
+    assert every_page("/claims?status=unpaid") == every_page("/submissions?is_open=true") == []
+    assert timed("refuse to delete it", lambda: send("DELETE", sent))[1]["code"] == "answered"
 
     balances = every_page("/balances")
     assert sum(each["due"] for each in balances) == received
@@ -102,6 +144,13 @@ def run():
 
     raised = {**terms, "yearly_cap": 750}
     timed("raise the cap", lambda: call("PUT", "/employers/1/terms/2000", raised))
+
+    call("DELETE", "/payments/1/match")
+    call("DELETE", sent)
+    call("PUT", "/employers/1/terms/2000", shorter)
+    with others_at_work():
+        missed = timed("withdraw the missed", lambda: call("POST", "/claims/withdraw-missed"))
+    assert [each["id"] for each in missed["items"]] == sorted(ids)
 
 
 def run_one_busy_volunteer():
@@ -121,6 +170,10 @@ def run_one_busy_volunteer():
     [claim] = timed("gather one large claim", gather)
     assert claim["amount"] == 100_000 * VOLUNTEERS
     assert len(call("GET", f"/claims/{claim['id']}")["shifts"]) == VOLUNTEERS
+    body = {"employer_id": 2, "reference": "A"}
+    submission = timed("send it", lambda: call("POST", "/submissions", body))
+    check_sheet(submission, VOLUNTEERS)
+    call("DELETE", f"/submissions/{submission['id']}")
     timed("remove a year's terms", lambda: call("DELETE", f"/employers/2/terms/{time.gmtime().tm_year}"))
     timed("withdraw it", lambda: call("POST", f"/claims/{claim['id']}/withdraw"))
 

@@ -38,13 +38,14 @@ def slow_down():
         create trigger linger after insert or delete on terms execute function linger()""")
 
 
-with server():
-    seed()
-    slow_down()
-    with others_at_work():
-        [claim] = timed("gather", lambda: call("POST", "/claims/gather")["items"])
-        advice = {"lines": [{"claim_id": claim["id"], "refusal": "Form unsigned"}]}
-        timed("match", lambda: call("POST", "/payments/1/match", advice))
-        timed("undo", lambda: call("DELETE", "/payments/1/match"))
-        timed("enter terms", lambda: call("PUT", "/employers/1/terms/2020", TERMS))
-        timed("remove terms", lambda: call("DELETE", "/employers/1/terms/2020"))
+if __name__ == "__main__":
+    with server():
+        seed()
+        slow_down()
+        with others_at_work():
+            [claim] = timed("gather", lambda: call("POST", "/claims/gather")["items"])
+            advice = {"lines": [{"claim_id": claim["id"], "refusal": "Form unsigned"}]}
+            timed("match", lambda: call("POST", "/payments/1/match", advice))
+            timed("undo", lambda: call("DELETE", "/payments/1/match"))
+            timed("enter terms", lambda: call("PUT", "/employers/1/terms/2020", TERMS))
+            timed("remove terms", lambda: call("DELETE", "/employers/1/terms/2020"))

@@ -1,4 +1,6 @@
 """Steps that the scripts share, for the built program and its database."""
+import csv
+import io
 import json
 import os
 import subprocess
@@ -17,7 +19,7 @@ PSQL = ["psql", os.environ["DATABASE_URL"], "-qAt", "-v", "ON_ERROR_STOP=1"]
 
 
 def send(method, path, body=None, token=TOKEN):
-    """Returns the reply's status and its JSON."""
+    """Returns the reply's status, and its JSON or the rows of its CSV."""
     request = urllib.request.Request(
         os.environ["URL"] + path,
         method=method,
@@ -29,6 +31,8 @@ def send(method, path, body=None, token=TOKEN):
     except urllib.error.HTTPError as refusal:
         reply = refusal
     with reply:
+        if reply.headers.get_content_type() == "text/csv":
+            return reply.status, list(csv.DictReader(io.StringIO(reply.read().decode())))
         return reply.status, json.loads(reply.read() or "null", parse_float=Decimal)
 
 
