@@ -81,7 +81,8 @@ None. The fourteen that SPEC.md left open are settled, and are listed below.
 - An unpaid claim is `sent` if it's in a submission or has been paid anything. Otherwise it's
   `to_send` through its `file_by`, and `missed` after. A missed claim is only withdrawn on request.
 - A submission takes all of the claims that it names or none, and can't be dated in the future. Its
-  claims are its employer's, unpaid and not yet `sent`. A null `claim_ids` is as none.
+  claims are its employer's, unpaid and not yet `sent`. A null `claim_ids` is as if it were left
+  out.
 - A claim in a submission can't be withdrawn, and that's a 409 `sent` whatever its status.
 - A claim only leaves its submission when that's deleted, which is refused while a matched line has
   any of its claims.

@@ -2,8 +2,9 @@
 
 An HTTP service on Postgres that turns approved volunteer hours into claims on employers' giving
 programs, and matches the lump payments that arrive. Volunteers log shifts, and host charities
-approve them. A coordinator gathers claims, matches payments, and passes the money on to the hosts.
-[NOTES.md](NOTES.md) has the rules, and the owner's answers where the spec is silent.
+approve them. A coordinator gathers claims, sends them in submissions, matches payments, and passes
+the money on to the hosts. [NOTES.md](NOTES.md) has the rules, and the owner's answers where the spec
+is silent.
 
 ## Running it
 Build it with `stet build`, which writes tmp/main. It needs Postgres 14 or later.
@@ -36,6 +37,8 @@ Once it's up, this takes a shift all the way to a host's balance:
 
     admin POST /claims/gather  # claims 250.00, and leaves 120 minutes
     admin GET '/prospects/just-short?within_minutes=480'
+    admin POST /submissions '{"employer_id": 1, "reference": "BATCH-1"}'  # the claim is now sent
+    admin GET /submissions/1/sheet  # the CSV to upload to Acme
     admin POST /payments '{"employer_id": 1, "reference": "ACH-1", "received_on": "'$today'", "amount": 242.50}'
     admin POST /payments/1/match '{"fee": 7.50, "lines": [{"employee_number": "E7", "paid": 250}]}'
     send "$hal" GET /balances  # 242.50 is due
@@ -49,7 +52,7 @@ token ignore it. `GET /healthz` needs no token.
 |-|-|
 | `GET /me`, `/accounts`, `/accounts/:id`, `/hosts`, `/employers`, `/employers/:id/terms` | |
 | `GET /shifts` | Filters: `status`, `volunteer_id`, `host_id` |
-| `GET /claims` | `?status=unpaid` is what employers still owe. Also `volunteer_id`, `employer_id` |
+| `GET /claims` | `?status=unpaid` is what employers still owe. Also `stage`, `volunteer_id`, `employer_id` |
 | `GET /claims/:id` | All that's needed to file it |
 | `GET /prospects` | Spare hours, their next deadline, and what could be claimed today. Filters: `volunteer_id`, `employer_id` |
 | `GET /prospects/just-short` | Those `within_minutes` (180 by default) of another grant |
@@ -66,14 +69,37 @@ token ignore it. `GET /healthz` needs no token.
 | `POST /hosts`, `/employers`, `/accounts`; `POST`, `DELETE /accounts/:id/token` | A role is `volunteer`, `host` or `coordinator` |
 | `PUT`, `DELETE /employers/:id/terms/:from_year` | `deadline_from` is `shift` or `year_end` |
 | `POST /claims/gather` | Claims every full block. Filters: `volunteer_id`, `employer_id` |
-| `POST /claims/:id/withdraw` | Frees its hours |
+| `POST /claims/:id/withdraw` | Frees its hours. It's a 409 `sent` if it's in a submission |
+| `POST /claims/withdraw-missed` | Withdraws every `missed` claim, and lists them. Filters as for gathering |
+| `POST /submissions` | `{"employer_id", "reference"}`, and optionally `sent_on` and `claim_ids` |
+| `GET /submissions`, `/submissions/:id` | What each asked, was `paid` and has `outstanding`. Filters: `employer_id`, `is_open` |
+| `GET /submissions/:id/sheet` | The CSV to upload, with a row for each shift of each claim |
+| `DELETE /submissions/:id` | Says that it never went, and frees its claims and its reference |
 | `PUT`, `DELETE /shifts/:id/set-aside` | Keeps a shift out of new claims, or lets it back |
 | `GET`, `POST /payments`; `DELETE /payments/:id` | Filters: `is_matched`, `employer_id` |
 | `GET`, `POST`, `DELETE /payments/:id/match` | See below |
 | `POST /payouts`; `DELETE /payouts/:id` | `{"host_id", "reference", "amount"}` |
 
 Filters go in the query, as in `POST /claims/gather?volunteer_id=2`. A gathering with an unknown or
-blank filter, or with a body other than none or `{}`, is a 400 and claims nothing.
+blank filter, or with a body other than none or `{}`, is a 400 and claims nothing. Withdrawing the
+missed claims refuses the same requests.
+
+An unpaid claim has a `stage`. That's `sent` if it's in a submission or has been paid anything.
+Otherwise it's `to_send` through its `file_by`, and `missed` after. A claim in a submission also shows
+`submission_id` and `sent_on`, whatever its status.
+
+A submission's `sent_on` is today by default, and can't be later. A claim is ready for it if it's that
+employer's, unpaid and not `sent`, and `sent_on` is from its `made_on` through its `file_by`. Without
+`claim_ids` it takes every ready claim, and with none it's a 409 `nothing_to_send`. With them it takes
+just those. If any isn't ready, it takes none, and a 409 `not_ready` says why for the first 20. A
+claim stays in its submission until that's deleted, which is a 409 `answered` while a matched line
+has any of its claims.
+
+A missed claim ties up hours that may still be open. Withdraw the missed claims, and gather again.
+**Record earlier sendings first,** each as a submission with its real `sent_on` and its `claim_ids`.
+Existing claims start in no submission, so one that you've sent looks `missed` once its `file_by` has
+passed, and withdrawing it would let its hours go to the employer twice. One that went after its
+`file_by` can't be recorded, so while you await its answer, use the filters to leave it out.
 
 A volunteer's hours with one employer make blocks together whenever their terms have the same
 `block_minutes` and `per_block`, whatever terms came between. They're one entry in prospects, and
@@ -92,12 +118,20 @@ that gives the reason for not paying the rest, or both. The lines, less the `fee
 a payment of 0. A claim is `unpaid` until it's `paid`, `short_paid`, `refused` or `withdrawn`.
 
 A line that names an employee considers only the unpaid claims that were made under that number, on
-or before the payment's `received_on`. With none it's `no_claim`. A `claim_id` can name a claim of
-any date or number.
+or before the payment's `received_on`. It skips any whose `sent_on` is after that day. If any of the
+rest is in a submission, it also skips those that aren't `sent`. With none it's `no_claim`. A
+`claim_id` can name any claim on that employer, and a claim needn't be sent to be paid.
 
 A claim's employee number is fixed when it's made, and its filing shows it. To mend one that's wrong
 or missing, correct the employment, withdraw the claim and gather again. Do that by its `file_by`,
 since hours that are past their deadline aren't gathered.
+
+A sent claim can't be withdrawn, so correct the employment, and then mend its number in one of these
+ways:
+- If the employer pays it anyway, or has paid part, match that by its `claim_id`.
+- Otherwise have the employer refuse it, and record that by its `claim_id`, on a payment of 0 if no
+  money came. Then gather again and send the new claim, before its hours' deadlines.
+- Only if the submission never went, delete it, withdraw the claim, gather, and send them all again.
 
 **A limit:** nobody but the employer verifies a number. If a volunteer gives someone else's before a
 gathering, their claim is made under it, and a line for that number can pay it.
@@ -128,19 +162,28 @@ Those proofs start once the rows are read, and stop before the answer is saved o
 rows, telling the date, saving the claims and filling in the replies are only tested. Old years
 aren't fetched, and it's proved that they're past every deadline.
 
+**Proved,** given some claims and the date:
+- Only an unpaid claim has a stage, and it's the one that's described above. Filtering by stage is
+  only tested, and so is finding the missed claims to withdraw.
+- A submission only takes ready claims. It takes just those that it names, and is refused exactly when
+  one isn't ready. If it names none, it takes every ready one. Fetching the claims, saving them and
+  the reasons in a refusal are only tested.
+
 **Proved,** given a line and its claims, or a sum and its parts:
 - A remittance line never takes a claim past what it asked, and never marks a claim that has brought
   in money as refused. It never pays more than the hosts that it doesn't refuse are owed, and every
   cent of it is allocated to them. Finding what each host is owed and whether it's refused is only
   tested, as is adding up each host's shares.
 - A line that names an employee only reaches a claim made under that number by the day its payment
-  arrived. Of the claims that it considers, it goes to the only one, or else to the oldest that it
-  pays exactly and no other line has. Otherwise it's refused, as it is if they're two volunteers'.
-  That it considers every such claim is only tested.
+  arrived, and with no `sent_on` after that day. Of such claims, it skips just those that aren't
+  `sent`, and only if one is in a submission. Of the claims that it considers, it goes to the only
+  one, or else to the oldest that it pays exactly and no other line has. Otherwise it's refused, as it
+  is if they're two volunteers'. Finding every such claim, oldest first, is only tested.
 - Sharing out a payment or a fee loses no cent. Each share is within a cent of its proportion, and is
   no more than the part that it's a share of. Finding the parts is only tested.
 
-**Proved** of the routes: all but `/healthz` need a token, and those for payments a coordinator's.
+**Proved** of the routes: all but `/healthz` need a token, and those for payments and submissions a
+coordinator's.
 
 **Checked on every call.** SQL picks the rows that a caller may see, and no proof can follow that. So
 the server tests each row again, and answers 500 if one is someone else's. It's proved that the
@@ -154,6 +197,9 @@ doesn't cover which volunteers a host sees, or the rows behind a filing, a prosp
 - A volunteer's live claims are within each year's cap.
 - A new claim's `file_by` is the earliest of its hours' deadlines, each by its own year's terms, and
   isn't before the day that the server says it was made.
+- A claim is in at most one submission, which is to its own employer. It only leaves that if the
+  submission is deleted, and isn't withdrawn while it's in it.
+- A claim's `sent_on` isn't before it was made, or after the `file_by` that it had when it went in.
 - A volunteer's shifts don't overlap, unless they're rejected, and nor do their employments.
 - Claims and payments agree with their lines, and the hosts' credits add up to a matched payment,
   less its unrelated money. No payout is more than its host is then due.
@@ -162,8 +208,11 @@ doesn't cover which volunteers a host sees, or the rows behind a filing, a prosp
 match, the balances, races and retries. So is that no count, order or refusal gives away someone's
 records, apart from what [NOTES.md](NOTES.md) lists in question 8. So is which employee number a
 claim gets and keeps, that an unpaid claim's `file_by` follows the terms, that a gathering ignores no
-part of its request, and that a long write finishes while others use the service.
+part of its request, and that a long write finishes while others use the service. So are a
+submission's totals, that an answered one can't be deleted, and its sheet: the rows, that they add up
+to its `amount`, and that no text in them starts a formula.
 
 The whole service is also compared with a model that follows each hour. slow/largest.sh runs 10,000
 volunteers through it. On four cores, gathering takes 15 to 40 s. Matching takes about 3 s, or 12 s
-if it refuses a line while others are logging shifts.
+if it refuses a line while others are logging shifts. Sending all 10,000 claims takes under a second,
+as does their sheet, and withdrawing them as missed about 3 s.
