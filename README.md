@@ -90,7 +90,7 @@ Otherwise it's `to_send` through its `file_by`, and `missed` after. A claim in a
 
 A submission's `sent_on` is today by default, and can't be later. A claim is ready for it if it's that
 employer's, unpaid and not `sent`, and `sent_on` is from its `made_on` through its `file_by`. Without
-`claim_ids` it takes every ready claim, and with none it's a 409 `nothing_to_send`. With them it takes
+`claim_ids` it takes every ready claim, or is a 409 `nothing_to_send` if none is. With them it takes
 just those. If any isn't ready, it takes none, and a 409 `not_ready` says why for the first 20. A
 claim stays in its submission until that's deleted, which is a 409 `answered` while a matched line
 has any of its claims.
@@ -163,8 +163,8 @@ rows, telling the date, saving the claims and filling in the replies are only te
 aren't fetched, and it's proved that they're past every deadline.
 
 **Proved,** given some claims and the date:
-- Only an unpaid claim has a stage, and it's the one that's described above. Filtering by stage is
-  only tested, and so is finding the missed claims to withdraw.
+- Only an unpaid claim has a stage, and it's the one that's described above. Showing it, filtering
+  by it and finding the missed claims to withdraw are only tested.
 - A submission only takes ready claims. It takes just those that it names, and is refused exactly when
   one isn't ready. If it names none, it takes every ready one. Fetching the claims, saving them and
   the reasons in a refusal are only tested.
