@@ -1,7 +1,15 @@
 # Notes
 
 ## Open questions
-None. The fourteen that SPEC.md left open are settled, and are listed below.
+- **May a host move a shift to another day once an employer has its claim?** For now, no. The
+  employer would still have the old day, which could be logged and sent again, against rule 10. So a
+  wrong day is only put right if the employer refuses the claim, and never once it has paid.
+- **May a host infer things from which corrections are refused?** For now, yes, beyond what question 8
+  allows. By trying one after another it can find when its volunteer has other shifts, how much of
+  its shift is claimed, and which days that claim could have, which hints at a job's dates and terms.
+  It's never told why a claim refuses. Hiding the rest would mean refusing harmless corrections too.
+- **Which terms judge a claimed shift's new day?** For now, those that stand, since earlier ones
+  aren't kept. So a deadline that was lengthened after the claim was made counts as it is now.
 
 ## Rules that must always hold
 1. No hour is claimed twice: it supports at most one live claim.
@@ -24,6 +32,8 @@ None. The fourteen that SPEC.md left open are settled, and are listed below.
 11. No claim goes into a submission dated before it was made, or after its `file_by` as that then
     stands.
 12. A submission's sheet adds up to its `amount`, to the cent.
+13. Nobody but a shift's own host can correct it.
+14. A correction is made whole, or else it's refused and nothing changes.
 
 ## Settled questions
 1. **What is a grant?** An employer's minimum hours are one block, and each full block earns a fixed
@@ -74,6 +84,13 @@ None. The fourteen that SPEC.md left open are settled, and are listed below.
 - No date is before 1900.
 - A shift is within one day, today or earlier, and is measured in minutes on the clock. It can't
   overlap another of the volunteer's that wasn't rejected.
+- A correction can't make a shift overlap another, unless one of the two is rejected.
+- A correction changes no claim's minutes or money. Minutes that it adds are leftovers.
+- A shift in a live claim can move to another day if the claim isn't `sent`, and that day has the same
+  employer, block and grant, room under its cap, and a deadline that hadn't passed when the claim was
+  made. A later day in the same year needs no such deadline. An unpaid claim's `file_by` follows.
+- A refused or withdrawn claim doesn't hold back a correction, and its filing and sheet show the new
+  day. Undoing the refusal is then refused if the live claim would have refused the correction.
 - A volunteer can delete a shift while it's pending, and can have at most 1,000 pending.
 - A host sees the names of those who have logged a shift with it, but not who employs them.
 - Claims are made when a coordinator gathers them, oldest hours first. The service sends nothing to
@@ -100,8 +117,9 @@ None. The fourteen that SPEC.md left open are settled, and are listed below.
   after a failure, gather again and list the unpaid claims.
 - A list ignores a filter that's blank or misspelled.
 - A list of prospects finishes its batch of volunteers, so a page can be longer than `limit`.
-- A change that would break a live claim is refused: rejecting its shift, ending or moving the
-  employment that it rests on, leaving its year with no terms, or lowering a cap below what's claimed.
+- A change that would break a live claim is refused: rejecting its shift or correcting it to less than
+  is claimed, ending or moving the employment that it rests on, leaving its year with no terms, or
+  lowering a cap below what's claimed.
 - A volunteer is only just short if they have leftover hours, and working the difference today would
   earn a grant. Pending shifts don't count toward it.
 - An employer's payments have different references, ignoring case, so none is recorded twice. So do
