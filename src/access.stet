@@ -176,7 +176,7 @@ pub type Shifts {}
 
 Shifts is tables.Shared {
   name = "shift"
-  fixed = ["volunteer_id", "host_id", "day", "start", "minutes"]
+  fixed = ["volunteer_id", "host_id", "day"]
 }
 
 pub Shifts is row_ids.Table {
@@ -211,11 +211,13 @@ pub fn is_time_taken(
   day: Date,
   start: TimeOfDay,
   minutes: Int,
+  except: Id<Shifts>?,
 ) -> Bool {
   row.required(tx.one<Bool>("""
     select exists (
       select 1 from {Shifts.rows()}
       where volunteer_id = {volunteer_id} and day = {day} and status <> 'rejected'
+        and id is distinct from {except}
         and (day + start, minutes * interval '1 minute')
           overlaps (day + {start}::time, {minutes} * interval '1 minute'))
     """))

@@ -104,6 +104,10 @@ pub fn work(who: Person, site: Site, day: Str, minutes: Int) -> Int {
   id
 }
 
+pub fn correct(site: Site, shift_id: Int, body: Str) -> Reply {
+  site.client.post("/shifts/{shift_id}/correct", body)
+}
+
 pub fn gather() -> Reply { coordinator().post("/claims/gather", "") }
 
 // Shows these fields of each item of a list in the reply, with spaces between and no quotes.

@@ -1,4 +1,4 @@
-// Volunteers log shifts, and their hosts approve or reject them.
+// Volunteers log shifts, and their hosts approve, reject or correct them.
 import error
 import json { Json }
 import sql { Row }
@@ -20,6 +20,7 @@ pub fn add_routes(edit router: http.Router<Text>) {
   router.change("DELETE /shifts/:id", remove_shift)
   router.change("POST /shifts/:id/approve", approve)
   router.change("POST /shifts/:id/reject", reject)
+  router.change("POST /shifts/:id/correct", correct)
   router.change("PUT /shifts/:id/set-aside", set_aside)
   router.change("DELETE /shifts/:id/set-aside", bring_back)
 }
@@ -66,6 +67,14 @@ fn list_shifts(user: User, edit tx: Tx, filter: Filter, paging: Paging) -> Page<
   privacy.page<Shift>(user, edit tx, rows, "id", paging.page())
 }
 
+fn check_is_within_a_day(day: Date, start: Start, minutes: Minutes) {
+  error.check(day <= calendar.today(), "A shift can't be in the future.")
+  error.check(
+    start.hour * 60 + start.minute + minutes <= minutes_per_day,
+    "A shift ends by midnight. Log the rest on the next day.",
+  )
+}
+
 // The same hour can't be logged twice, even at two hosts, or it could support two claims.
 fn check_time_is_free(
   edit tx: Tx,
@@ -73,9 +82,10 @@ fn check_time_is_free(
   day: Date,
   start: Start,
   minutes: Minutes,
+  except: Id<Shifts>? = none,
 ) {
   access.take_turn(edit tx, volunteer_id)
-  if access.is_time_taken(edit tx, volunteer_id, day, start, minutes) {
+  if access.is_time_taken(edit tx, volunteer_id, day, start, minutes, except) {
     fail error.conflict("The volunteer has another shift at that time.", code: "overlap")
   }
 }
@@ -84,11 +94,7 @@ data NewShift is Json { host_id: Id<Hosts>, day: Day, start: Start, minutes: Min
 
 fn log_shift(user: User, edit tx: Tx, new: NewShift) -> Created<Shift> {
   shifts = access.shifts_to_log(user)
-  error.check(new.day <= calendar.today(), "A shift can't be in the future.")
-  error.check(
-    new.start.hour * 60 + new.start.minute + new.minutes <= minutes_per_day,
-    "A shift ends by midnight. Log the rest on the next day.",
-  )
+  check_is_within_a_day(new.day, new.start, new.minutes)
   hosts.check_exists(edit tx, new.host_id)
   check_time_is_free(edit tx, user.id, new.day, new.start, new.minutes)
 
@@ -130,6 +136,32 @@ fn decide(user: User, edit tx: Tx, id: Id<Shifts>, status: Status) -> Shift {
   decided = Shift { ..shift, status }
   tx.save(shifts, shift, decided)
   decided
+}
+
+data Correction is Json { start: Start?, minutes: Minutes? }
+
+fn Shift.corrected(self, given: Correction) -> Shift {
+  Shift { ..self, start: given.start else @start, minutes: given.minutes else @minutes }
+}
+
+// The body is read last, so that anyone but the host is answered as if they had tried to approve.
+fn correct(user: User, edit tx: Tx, id: Id<Shifts>, body: http.Later<Correction>) -> Shift {
+  shifts = access.shifts_to_decide(user)
+  before = error.found(privacy.find<Shift>(user, edit tx, shifts, id))
+  given = body.read()
+  error.check(
+    given.start is not none or given.minutes is not none,
+    "A correction needs a start or minutes.",
+  )
+
+  after = before.corrected(given)
+  check_is_within_a_day(after.day, after.start, after.minutes)
+  if after.status != :rejected {
+    check_time_is_free(edit tx, after.volunteer_id, after.day, after.start, after.minutes, id)
+  }
+
+  tx.save(shifts, before, after)
+  after
 }
 
 // Keeps a shift out of new claims. If an employer refuses a claim because of one shift, gathering
