@@ -1,9 +1,9 @@
 # Notes
 
 ## Open questions
-- **May a host move a shift to another day once an employer has its claim?** For now, no. The
-  employer would still have the old day, which could be logged and sent again, against rule 10. So a
-  wrong day is only put right if the employer refuses the claim, and never once it has paid.
+- **May a host move a shift to another day once an employer has its claim?** For now, yes, since the
+  claim keeps the same hours, and a refusal would tell the host that it was sent. Nobody is told, so
+  the employer still has the old day, and sees it twice if that's then logged, approved and sent.
 - **May a host infer things from which corrections are refused?** For now, yes, beyond what question 8
   allows. By trying one after another it can find when its volunteer has other shifts, how much of
   its shift is claimed, and which days that claim could have, which hints at a job's dates and terms.
@@ -86,11 +86,12 @@
   overlap another of the volunteer's that wasn't rejected.
 - A correction can't make a shift overlap another, unless one of the two is rejected.
 - A correction changes no claim's minutes or money. Minutes that it adds are leftovers.
-- A shift in a live claim can move to another day if the claim isn't `sent`, and that day has the same
-  employer, block and grant, room under its cap, and a deadline that hadn't passed when the claim was
-  made. A later day in the same year needs no such deadline. An unpaid claim's `file_by` follows.
-- A refused or withdrawn claim doesn't hold back a correction, and its filing and sheet show the new
-  day. Undoing the refusal is then refused if the live claim would have refused the correction.
+- A shift in a live claim can move to a day that has the same employer, block and grant, room under
+  its cap, and a deadline that hadn't passed when the claim was made. A later day in the same year
+  needs no such deadline. An unpaid claim's `file_by` follows, even to a day that has passed.
+- A filing or a sheet shows a shift's corrected day, even if its claim was sent before.
+- A refused or withdrawn claim doesn't hold back a correction. Undoing the refusal is then refused if
+  the live claim would have refused the correction.
 - A volunteer can delete a shift while it's pending, and can have at most 1,000 pending.
 - A host sees the names of those who have logged a shift with it, but not who employs them.
 - Claims are made when a coordinator gathers them, oldest hours first. The service sends nothing to

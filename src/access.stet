@@ -176,7 +176,7 @@ pub type Shifts {}
 
 Shifts is tables.Shared {
   name = "shift"
-  fixed = ["volunteer_id", "host_id", "day"]
+  fixed = ["volunteer_id", "host_id"]
 }
 
 pub Shifts is row_ids.Table {
@@ -245,6 +245,15 @@ pub fn claims(user: User) -> sql.Rows<Claims> {
 
 pub fn all_claims(_: Coordinator) -> Table<Claims> { Claims.rows() }
 
+// A host's correction has to keep these true. It may not see them, so none can go in a reply.
+pub fn claims_on_shift(user: User, id: Id<Shifts>) -> Table<Claims> {
+  Claims.rows().where("""
+    id in (
+      select claim_line.claim_id from {ClaimLines.rows()}
+      join {shifts_to_decide(user)} on shift.id = claim_line.shift_id where shift.id = {id})
+    """)
+}
+
 pub type ClaimLines {}
 
 ClaimLines is tables.Shared {
@@ -260,6 +269,29 @@ pub fn claim_lines(user: User) -> sql.Rows<ClaimLines> {
 }
 
 pub fn all_claim_lines(_: Coordinator) -> Table<ClaimLines> { ClaimLines.rows() }
+
+// Whoever may change a claim may change its lines.
+pub fn lines_of(rows: Table<Claims>) -> Table<ClaimLines> {
+  ClaimLines.rows().where("claim_id in (select claim.id from {rows})")
+}
+
+pub data LineDeadline is Row { claim_id: Id<Claims>, deadline: Date? }
+
+// Whoever may change claims needs these for their file_by, whichever hosts the hours were at.
+pub fn line_deadlines(_: Table<Claims>) -> sql.Rows<LineDeadline> {
+  """
+    select claim_line.claim_id, (
+      select terms.deadline_days + case terms.deadline_from
+        when 'shift' then shift.day
+        when 'year_end' then make_date(extract(year from shift.day)::int, 12, 31) end
+      from {Shifts.rows()}
+      join {terms()} on terms.from_year <= extract(year from shift.day)
+      where shift.id = claim_line.shift_id and terms.employer_id = claim.employer_id
+      order by terms.from_year desc limit 1) as deadline
+    from {ClaimLines.rows()}
+    join {Claims.rows()} on claim.id = claim_line.claim_id
+    """
+}
 
 pub type Submissions {}
 

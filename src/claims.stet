@@ -184,25 +184,10 @@ fn save(coordinator: Coordinator, edit tx: Tx, volunteer_id: Id<Accounts>, new: 
   made
 }
 
-data LineDeadline is Row { claim_id: Id<Claims>, deadline: Date? }
-
-// Brings file_by up to date, for those of `rows` that are unpaid. Call this after changing terms,
-// or making a claim unpaid again. If that left an hour with no terms, the database refuses the
-// commit.
-pub fn follow_terms(coordinator: Coordinator, edit tx: Tx, rows: access.Table<Claims>) {
-  lines: sql.Rows<LineDeadline> = """
-    select claim_line.claim_id, (
-      select terms.deadline_days + case terms.deadline_from
-        when 'shift' then shift.day
-        when 'year_end' then make_date(extract(year from shift.day)::int, 12, 31) end
-      from {access.all_shifts(coordinator)}
-      join {access.terms()} on terms.from_year <= extract(year from shift.day)
-      where shift.id = claim_line.shift_id and terms.employer_id = claim.employer_id
-      order by terms.from_year desc limit 1) as deadline
-    from {access.all_claim_lines(coordinator)}
-    join {access.all_claims(coordinator)} on claim.id = claim_line.claim_id
-    """
-
+// Brings file_by up to date, for those of `rows` that are unpaid. Call this after changing terms.
+// If that left an hour with no terms, the database refuses the commit.
+pub fn follow_terms(edit tx: Tx, rows: access.Table<Claims>) {
+  lines = access.line_deadlines(rows)
   tx.execute("""
     update {rows}
     set file_by = (select min(line.deadline) from {lines} line where line.claim_id = claim.id)

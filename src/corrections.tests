@@ -1,8 +1,11 @@
 // A host corrects a shift. Ann's are at the Food Bank, and start at 09:00 unless a test says.
 import keys { KeyChecks }
 import tasks
-import server/scenarios { Reply, anonymous }
-import ./scenes { Person, Site, coordinator, correct, gather, rows, with_ann }
+import server/scenarios { Reply, anonymous, move_clock }
+import ./scenes {
+  Person, Site, coordinator, correct, gather, roomy_terms, rows, set_terms, with_ann,
+}
+import ./terms { Terms }
 
 with scenarios
 with Keys, KeyChecks = scenes.test_keys()
@@ -29,13 +32,32 @@ fn prospects() -> List<Text> {
   rows(coordinator().get("/prospects"), "items", ["employer_id", "spare_minutes", "next_deadline"])
 }
 
+fn records() -> List<Text> {
+  [coordinator().get("/shifts").body, coordinator().get("/claims").body]
+}
+
 // Sends a correction that has to change nothing.
 fn refusal_of(site: Site, id: Int, body: Str) -> Reply {
-  paths = ["/shifts", "/claims"]
-  before = paths.map(path => coordinator().get(path).body)
+  before = records()
   reply = correct(site, id, body)
-  expect paths.map(path => coordinator().get(path).body) == before
+  expect records() == before
   reply
+}
+
+// Corrects a shift's day, and returns the status. A refusal has to change nothing.
+fn move(site: Site, id: Int, day: Str) -> Int {
+  before = records()
+  status = correct(site, id, "\{\"day\": \"{day}\"}").status()
+  expect status == 200 or records() == before
+  status
+}
+
+// Ann leaves Acme on January 31, and joins Bolt the next day.
+fn change_jobs(ann: Person) {
+  expect ann.client.put("/employments/1", scenes.period_body(1, "2020-01-01", "2027-01-31"))
+      .status()
+    == 200
+  expect scenes.employ(ann, scenes.add_employer("Bolt", roomy_terms), "2027-02-01").status() == 201
 }
 
 test "a host corrects a pending shift's minutes" {
@@ -58,9 +80,30 @@ test "an approved shift that's corrected to a full block needn't be approved aga
       == 60
     expect claims_in(gather()) == []
 
-    expect correct(sites[0], id, `{"minutes": 600, "start": null}`).text_at("status") == "approved"
+    expect correct(sites[0], id, `{"minutes": 600, "day": null}`).text_at("status") == "approved"
     expect coordinator().get("/prospects/just-short").int_at("items.size") == 0
     expect claims_in(gather()) == ["1 250.00 2027-05-02"]
+  })
+}
+
+test "a shift that was logged in the wrong year can be claimed once it's corrected" {
+  with_ann((ann, sites) => {
+    id = work(ann, sites[0], "2026-02-03", 600)
+    expect prospects() == []
+    expect correct(sites[0], id, `{"day": "2027-02-03", "start": "10:30"}`).status() == 200
+    expect shifts_of(ann) == ["2027-02-03 10:30:00 600 approved"]
+    expect claims_in(gather()) == ["1 250.00 2027-05-04"]
+  })
+}
+
+test "a corrected shift goes to the employer of its new day" {
+  with_ann((ann, sites) => {
+    change_jobs(ann)
+    id = work(ann, sites[0], "2027-02-01", 600)
+    expect prospects() == ["2 600 2027-05-02"]
+    expect move(sites[0], id, "2027-01-31") == 200
+    expect prospects() == ["1 600 2027-05-01"]
+    expect claims_in(gather()) == ["1 250.00 2027-05-01"]
   })
 }
 
@@ -73,7 +116,9 @@ test "a correction is refused whole if it's empty, or leaves a shift that couldn
       `{"minutes": 0}`,
       `{"minutes": 901}`,
       `{"start": "16:01"}`,
+      `{"minutes": 300, "day": "2027-03-02"}`,
       `{"minutes": 300, "status": "approved"}`,
+      `{"day": "1899-12-31"}`,
       `{"minutes": 300, "host_id": null}`,
       `{"start": "08:00:30"}`,
       `{"start": "00:00", "minutes": 1441}`,
@@ -125,7 +170,8 @@ test "a correction can't overlap another shift, unless one of them is rejected" 
   with_ann((ann, sites) => {
     id = log(ann, sites[0], "2027-02-01", 60)
     other = log(ann, sites[1], "2027-02-01", 60, "11:00")
-    for body in [`{"minutes": 121}`, `{"start": "11:59"}`] {
+    _ = log(ann, sites[0], "2027-02-02", 1)
+    for body in [`{"minutes": 121}`, `{"start": "11:59"}`, `{"day": "2027-02-02"}`] {
       expect refusal_of(sites[0], id, body).text_at("code") == "overlap"
     }
 
@@ -160,5 +206,140 @@ test "a shift keeps the minutes that live claims have, and any others are leftov
 
     _ = coordinator().post("/claims/1/withdraw", "")
     expect correct(sites[0], id, `{"minutes": 599}`).status() == 200
+  })
+}
+
+// Starts a scene in which claim 1 has all of shift 1, and was made today.
+fn with_claim_of(day: Str, scene: fn(Person, Site)) {
+  with_ann((ann, sites) => {
+    _ = work(ann, sites[0], day, 600)
+    expect gather().int_at("items.size") == 1
+    scene(ann, sites[0])
+  })
+}
+
+fn file_by() -> Text { coordinator().get("/claims/1").text_at("file_by") }
+
+test "an unpaid claim's file_by follows its shifts, at whichever hosts" {
+  with_ann((ann, sites) => {
+    id = work(ann, sites[0], "2027-02-01", 300)
+    _ = work(ann, sites[1], "2027-02-10", 300)
+    _ = gather()
+    expect move(sites[0], id, "2027-01-31") == 200 and file_by() == "2027-05-01"
+    expect move(sites[0], id, "2027-02-20") == 200 and file_by() == "2027-05-11"
+    expect rows(coordinator().get("/claims/1"), "shifts", ["day", "minutes"])
+      == ["2027-02-10 300", "2027-02-20 300"]
+    expect claims_in(gather()) == []
+  })
+}
+
+test "a claimed shift can't move to a day that was past its deadline when it was claimed" {
+  with_claim_of("2027-02-01", (_, site) => {
+    move_clock(24h)
+    for day in ["2026-11-30", "2026-02-01", "2019-12-31"] { expect move(site, 1, day) == 409 }
+    expect move(site, 1, "2026-12-01") == 200 and file_by() == "2027-03-01"
+    expect scenes.stages() == ["missed"]
+
+    _ = coordinator().post("/claims/1/withdraw", "")
+    expect move(site, 1, "2026-02-01") == 200 and file_by() == "2027-03-01"
+  })
+}
+
+test "once a deadline is shortened, a claimed shift can still move later in its year" {
+  with_claim_of("2026-12-10", (_, site) => {
+    _ = set_terms(1, 2020, Terms { ..roomy_terms, deadline_days: 5 })
+    expect correct(site, 1, `{"day": "2026-12-10", "minutes": 660}`).status() == 200
+    expect move(site, 1, "2026-12-11") == 200 and file_by() == "2026-12-16"
+    expect move(site, 1, "2026-12-09") == 409
+    expect move(site, 1, "2027-02-23") == 409
+    expect move(site, 1, "2027-02-24") == 200
+  })
+}
+
+test "a claimed shift can't move to a day with another employer, or none" {
+  with_claim_of("2027-01-31", (ann, site) => {
+    change_jobs(ann)
+    expect move(site, 1, "2027-02-01") == 409
+    expect ann.client.delete("/employments/2").status() == 204
+    expect move(site, 1, "2027-02-01") == 409
+  })
+}
+
+test "a claimed shift only moves to a year that has its block and grant, and room for it" {
+  with_claim_of("2027-02-01", (_, site) => {
+    _ = set_terms(1, 2027, roomy_terms)
+    for other in [
+      Terms { ..roomy_terms, yearly_cap: 249.99 },
+      Terms { ..roomy_terms, per_block: 240 },
+      Terms { ..roomy_terms, block_minutes: 660 },
+    ] {
+      expect set_terms(1, 2020, other).status() == 204
+      expect move(site, 1, "2026-12-31") == 409
+    }
+
+    _ = set_terms(1, 2020, Terms { ..roomy_terms, yearly_cap: 250, deadline_days: 100 })
+    expect move(site, 1, "2026-12-31") == 200 and file_by() == "2027-04-10"
+  })
+}
+
+test "a sent claim follows its shift, and a paid one keeps its last file_by" {
+  with_claim_of("2027-02-01", (_, site) => {
+    _ = scenes.submit(1, "A")
+    expect move(site, 1, "2027-02-02") == 200 and file_by() == "2027-05-03"
+    expect coordinator().get("/submissions/1/sheet").contains("Food Bank,2027-02-02,600,250.00")
+
+    _ = scenes.match_new("A", 250, `{"lines":[{"claim_id":1,"paid":250}]}`)
+    expect move(site, 1, "2026-11-30") == 409
+    expect move(site, 1, "2027-02-03") == 200 and file_by() == "2027-05-03"
+    expect undo_match() == 204 and file_by() == "2027-05-04"
+  })
+}
+
+fn refuse_claim() {
+  expect scenes.match_new("A", 0, `{"lines":[{"claim_id":1,"refusal":"No"}]}`).status() == 200
+}
+
+fn undo_match() -> Int { coordinator().delete("/payments/1/match").status() }
+
+test "a refusal can't be undone while its shift is as a live claim couldn't have it" {
+  with_claim_of("2027-02-01", (_, site) => {
+    refuse_claim()
+    for body in [
+      `{"day": "2026-11-29"}`,
+      `{"day": "2026-11-30"}`,
+      `{"day": "2027-01-31", "minutes": 599}`,
+    ] {
+      expect correct(site, 1, body).status() == 200
+      expect undo_match() == 409 and file_by() == "2027-05-02"
+    }
+
+    _ = correct(site, 1, `{"minutes": 600}`)
+    expect undo_match() == 204 and file_by() == "2027-05-01"
+  })
+}
+
+test "undoing a refusal goes by the day that the claim last had" {
+  with_claim_of("2027-02-01", (_, site) => {
+    expect move(site, 1, "2026-12-10") == 200
+    refuse_claim()
+    _ = set_terms(1, 2020, Terms { ..roomy_terms, deadline_days: 5 })
+    expect move(site, 1, "2026-12-08") == 200 and move(site, 1, "2026-12-09") == 200
+    expect undo_match() == 409
+    expect move(site, 1, "2026-12-10") == 200 and undo_match() == 204
+  })
+}
+
+test "a shift that's corrected during a gathering is claimed as it ends up" {
+  with_ann((ann, sites) => {
+    id = work(ann, sites[0], "2027-02-01", 600)
+    body = each(`{"minutes": 599}`, `{"day": "2026-02-01"}`, `{"day": "2027-01-31"}`)
+    replies = tasks.map_index(2, i => if i == 0 { gather() } else { correct(sites[0], id, body) })
+    outcome = (replies[0].int_at("items.size"), replies[1].status())
+    if body.contains("01-31") {
+      expect outcome == (1, 200)
+      expect claims_in(coordinator().get("/claims")) == ["1 250.00 2027-05-01"]
+    } else {
+      expect outcome is (1, 409) | (0, 200)
+    }
   })
 }

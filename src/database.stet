@@ -396,5 +396,7 @@ pub Migrations is db.Schema {
             and new.submission_id is null end
         """,
     ),
+    // The day that the claim knows the shift by, if that has been corrected. See moves.stet.
+    db.step("let_claimed_shifts_move", "alter table claim_line add moved_from date"),
   ]
 }

@@ -40,7 +40,8 @@ fn set_up_pair(name: Str) -> Customer {
   _ = work(volunteer, site, "2027-02-01", 1100)
   _ = log(volunteer, site, "2027-02-02", 60)
   spare_shift = log(volunteer, site, "2027-02-03", 60).int_at("id")
-  expect scenes.correct(site, spare_shift, `{"start":"09:00","minutes":90}`).status() == 200
+  correction = `{"day":"2027-02-04","start":"09:00","minutes":90}`
+  expect scenes.correct(site, spare_shift, correction).status() == 200
   mistaken = gather().int_at("items.0.id")
   expect coordinator().post("/claims/{mistaken}/withdraw", "").status() == 200
   missed = coordinator().post("/claims/withdraw-missed?employer_id={employer_id}", "")

@@ -14,6 +14,7 @@ import ./credits
 import ./database
 import ./inputs { Name }
 import ./money { Amount, Money }
+import ./moves
 import ./payments { Payment }
 import ./settlement { Objection, Standing }
 
@@ -310,7 +311,8 @@ fn show_match(coordinator: Coordinator, edit tx: Tx, id: Id<Payments>) -> Match 
 }
 
 // Puts the claims back as they were, under today's deadlines. If a refused claim's hours or its
-// part of the cap have been claimed again, the database refuses that.
+// part of the cap have been claimed again, the database refuses that. Its shifts may also have been
+// corrected in ways that it can't follow.
 fn undo_match(coordinator: Coordinator, edit tx: Tx, id: Id<Payments>) {
   payment = matched_payment(coordinator, edit tx, id)
   lines = access.all_payment_lines(coordinator)
@@ -333,7 +335,7 @@ fn undo_match(coordinator: Coordinator, edit tx: Tx, id: Id<Payments>) {
       paid = paid - (
         select line.paid from {lines} line where line.payment_id = {id} and line.claim_id = claim.id)
     """)
-  claims.follow_terms(coordinator, edit tx, answered)
+  moves.follow(coordinator.user, edit tx, answered)
   credits.take_back(coordinator, edit tx, id)
   tx.execute("delete from {lines} where payment_id = {id}")
 

@@ -55,20 +55,28 @@ test "another volunteer or host can't tell that Ann has logged a shift" {
   )
 }
 
+// A correction that overlaps her other shift has to be refused, so this sends the rest itself.
 test "Ann's own host can't tell when she works for another, and nor can Bo" {
   set_time_limit(5m)
-  two_worlds.run(with_server, worlds => {
-    cast = two_pairs()
-    outsiders = [cast.bo.client, cast.pantry.client]
-    _ = worlds.secretly_either(
-      cast.ann.client,
-      outsiders,
-      () => log(cast.ann, cast.shelter, "2027-02-03", 60),
-      () => log(cast.ann, cast.shelter, "2027-02-04", 600),
-    )
-    expect log(cast.bo, cast.shelter, "2027-02-03", 60).status() == 201
-    pry(edit worlds, outsiders)
-  })
+  two_worlds.run(
+    with_server,
+    worlds => {
+      cast = two_pairs()
+      outsiders = [cast.bo.client, cast.pantry.client]
+      _ = worlds.secretly_either(
+        cast.ann.client,
+        outsiders,
+        () => log(cast.ann, cast.shelter, "2027-02-03", 60),
+        () => log(cast.ann, cast.shelter, "2027-02-04", 600),
+      )
+      expect log(cast.bo, cast.shelter, "2027-02-03", 60).status() == 201
+      expect cast.bo.client.post("/shifts/2/correct", `{"day":"2027-02-03"}`).status() == 403
+      expect scenes.correct(cast.pantry, 5, `{"minutes":61}`).status() == 404
+      expect scenes.correct(cast.pantry, 2, `{"day":"2027-02-03","start":"10:00"}`).status() == 200
+      pry(edit worlds, outsiders)
+    },
+    except: ["POST /shifts/:id/correct"],
+  )
 }
 
 test "neither Ann's host nor Bo can tell who employs her" {

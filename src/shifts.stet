@@ -12,6 +12,7 @@ import ./access { Accounts, Coordinator, Hosts, Shifts, User }
 import ./calendar
 import ./hosts
 import ./inputs { Day, Paging }
+import ./moves
 import ./privacy { Private }
 
 pub fn add_routes(edit router: http.Router<Text>) {
@@ -138,10 +139,15 @@ fn decide(user: User, edit tx: Tx, id: Id<Shifts>, status: Status) -> Shift {
   decided
 }
 
-data Correction is Json { start: Start?, minutes: Minutes? }
+data Correction is Json { day: Day?, start: Start?, minutes: Minutes? }
 
 fn Shift.corrected(self, given: Correction) -> Shift {
-  Shift { ..self, start: given.start else @start, minutes: given.minutes else @minutes }
+  Shift {
+    ..self,
+    day: given.day else @day,
+    start: given.start else @start,
+    minutes: given.minutes else @minutes,
+  }
 }
 
 // The body is read last, so that anyone but the host is answered as if they had tried to approve.
@@ -150,8 +156,8 @@ fn correct(user: User, edit tx: Tx, id: Id<Shifts>, body: http.Later<Correction>
   before = error.found(privacy.find<Shift>(user, edit tx, shifts, id))
   given = body.read()
   error.check(
-    given.start is not none or given.minutes is not none,
-    "A correction needs a start or minutes.",
+    given.day is not none or given.start is not none or given.minutes is not none,
+    "A correction needs a day, a start or minutes.",
   )
 
   after = before.corrected(given)
@@ -161,6 +167,7 @@ fn correct(user: User, edit tx: Tx, id: Id<Shifts>, body: http.Later<Correction>
   }
 
   tx.save(shifts, before, after)
+  if after.day != before.day { moves.record(user, edit tx, id, before.day) }
   after
 }
 
