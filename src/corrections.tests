@@ -295,6 +295,20 @@ test "a sent claim follows its shift, and a paid one keeps its last file_by" {
   })
 }
 
+test "a host isn't told why a claim refuses a correction" {
+  with_claim_of("2027-01-31", (ann, site) => {
+    change_jobs(ann)
+    _ = set_terms(1, 2027, roomy_terms)
+    _ = set_terms(1, 2020, Terms { ..roomy_terms, yearly_cap: 0 })
+
+    too_short = refusal_of(site, 1, `{"minutes": 599}`)
+    expect too_short.status() == 409 and too_short.text_at("code") == "claimed"
+    for day in ["2027-02-01", "2026-12-31", "2026-11-30", "2019-12-31"] {
+      expect refusal_of(site, 1, "\{\"day\": \"{day}\"}").body == too_short.body
+    }
+  })
+}
+
 fn refuse_claim() {
   expect scenes.match_new("A", 0, `{"lines":[{"claim_id":1,"refusal":"No"}]}`).status() == 200
 }

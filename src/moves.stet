@@ -74,6 +74,10 @@ pub fn follow(user: User, edit tx: Tx, rows: access.Table<Claims>) {
   claims.follow_terms(edit tx, rows)
 }
 
+pub fn refusal() -> error.Error {
+  error.conflict("A live claim can't have the shift as it's corrected.", code: "claimed")
+}
+
 fn check_allowed(edit tx: Tx, moves: [Move]) {
   employer_ids = Set.of(moves.map(each => each.employer_id))
   terms_of = tx.all<TermsRow>(
@@ -85,8 +89,6 @@ fn check_allowed(edit tx: Tx, moves: [Move]) {
     is_allowed = terms.in_year(own, move.moved_from.year) is some(before)
       and terms.in_year(own, move.day.year) is some(after)
       and move.is_allowed(before, after)
-    if not is_allowed {
-      fail error.conflict("A live claim can't have its shift on the corrected day.", code: "moved")
-    }
+    if not is_allowed { fail refusal() }
   }
 }

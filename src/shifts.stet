@@ -21,7 +21,7 @@ pub fn add_routes(edit router: http.Router<Text>) {
   router.change("DELETE /shifts/:id", remove_shift)
   router.change("POST /shifts/:id/approve", approve)
   router.change("POST /shifts/:id/reject", reject)
-  router.change("POST /shifts/:id/correct", correct)
+  router.with_errors(hide_claims, group => group.change("POST /shifts/:id/correct", correct))
   router.change("PUT /shifts/:id/set-aside", set_aside)
   router.change("DELETE /shifts/:id/set-aside", bring_back)
 }
@@ -169,6 +169,12 @@ fn correct(user: User, edit tx: Tx, id: Id<Shifts>, body: http.Later<Correction>
   tx.save(shifts, before, after)
   if after.day != before.day { moves.record(user, edit tx, id, before.day) }
   after
+}
+
+// A host mustn't learn of a volunteer's jobs or caps, so it isn't told why a claim refuses.
+fn hide_claims(request: http.Request, e: error.Error) -> http.Response {
+  if e.status != 409 or e.cause is not :rejected { fail e }
+  http.json_errors(request, moves.refusal())
 }
 
 // Keeps a shift out of new claims. If an employer refuses a claim because of one shift, gathering
