@@ -1,6 +1,7 @@
 // Compares the server with a plain model, which follows each hour by itself. An hour is worth 10
 // under any terms, so a cap never splits one. At first a block is three hours, and a cap seven.
 import csv
+import json
 import keys { KeyChecks }
 import time { Date, Year }
 import server/scenarios { kill, start, wait }
@@ -58,8 +59,13 @@ table Ago | days: Int {
   a_month | 30
 }
 
+type ShiftPick = Int where 0 <= it <= 7
+type ClockHour = Int where 0 <= it <= 23
+data Correction { pick: ShiftPick, day: When?, start: ClockHour? = none, length: Length? = none }
+
 type Action =
   | work(Who, Where, When, Length)
+  | correct(Correction)
   | gather
   | answer(Pick, Answer)
   | wait_a_month
@@ -73,7 +79,14 @@ type Action =
 
 type Actions = List<Action> where it.size <= 20
 
-data Hour { who: Who, host: Where, day: Date, claim_at: Int? = none }
+data Hour {
+  who: Who,
+  host: Where,
+  day: Date,
+  clock: Int = 0,
+  shift_id: Int = 0,
+  claim_at: Int? = none,
+}
 
 data ModelClaim {
   who: Who,
@@ -253,6 +266,41 @@ fn Model.answer(edit self, at: Int, answer: Answer) {
   }
 }
 
+// A shift can move unless that changes what a claimed hour earns or from whom, or makes it late.
+fn Model.can_move(self, hour: Hour, day: Date) -> Bool {
+  made_on = @claims[hour.claim_at else return true].made_on
+  moved = Hour { ..hour, day }
+  is_no_worse = day.year == hour.day.year and day >= hour.day
+  @kind_of(moved) == @kind_of(hour) and (is_no_worse or made_on <= @deadline(moved))
+}
+
+// Returns the reply's status.
+fn Model.correct(edit self, shift_id: Int, given: Correction) -> Int {
+  own = @hours.filter(hour => hour.shift_id == shift_id)
+  day = given.day?.date() else own[0].day
+  (begins, length) = (given.start else own[0].clock, given.length else own.size)
+  is_empty = given.day is none and given.start is none and given.length is none
+  if is_empty or begins + length > 24 { return 400 }
+
+  claims_at = own.filter_map(hour => hour.claim_at)
+  if claims_at.size > length or not own.all(hour => @can_move(hour, day)) { return 409 }
+
+  var changed = copy self
+  changed.hours.retain(hour => hour.shift_id != shift_id)
+  for at in 0..length {
+    new = Hour { ..own[0], day, clock: begins + at, claim_at: claims_at.get(at) }
+    if changed.hours.any(hour => (hour.who, hour.day, hour.clock) == (new.who, day, new.clock)) {
+      return 409
+    }
+
+    changed.hours.push(new)
+  }
+
+  if not changed.is_within_caps() { return 409 }
+  @hours = changed.hours.sorted_by(hour => (hour.day, hour.clock))
+  200
+}
+
 fn Model.hours_at(self, host: Where, status: Str) -> Int {
   @hours.count(
     hour => hour.host == host and hour.claim_at is some(at) and @claims[at].status == status
@@ -297,14 +345,30 @@ fn send_claims(edit model: Model, employer_id: Int, ago: Ago, named: Int?) {
 fn take_action(edit model: Model, action: Action, people: [Person], sites: [Site]) {
   match action {
     :work(who, host, day, length) => {
-      begins = model.hours.count(hour => hour.who == who and hour.day == day.date())
+      latest = model.hours.last_where(hour => hour.who == who and hour.day == day.date())
+      begins = (latest?.clock else -1) + 1
       site = sites[Int(host)]
       logged = scenes.log(people[Int(who)], site, day.text, length * 60, "{begins.zero_pad(2)}:00")
       expect logged.status() == if begins + length <= 24 { 201 } else { 400 }
       if logged.status() != 201 { return }
-      _ = site.client.post("/shifts/{logged.int_at("id")}/approve", "")
-      model.hours.grow_by(length, Hour { who, host, day: day.date() })
-      model.hours.sort_by(hour => hour.day)
+      shift_id = logged.int_at("id")
+      _ = site.client.post("/shifts/{shift_id}/approve", "")
+      for clock in begins..begins + length {
+        model.hours.push(Hour { who, host, day: day.date(), clock, shift_id })
+      }
+
+      model.hours.sort_by(hour => (hour.day, hour.clock))
+    }
+    :correct(given) => {
+      shifts = Map.of(model.hours, hour => (hour.shift_id, hour.host)).entry_list()
+      if shifts.is_empty() { return }
+      shift = shifts[given.pick % shifts.size]
+      body = json.object()
+        .put("day", given.day?.text)
+        .put("start", given.start.map(clock => "{clock.zero_pad(2)}:00"))
+        .put("minutes", given.length.map(hours => hours * 60))
+      reply = scenes.correct(sites[Int(shift.value)], shift.key, body.finish())
+      expect reply.status() == model.correct(shift.key, given)
     }
     :gather => {
       _ = scenes.gather()
@@ -460,7 +524,7 @@ fn compare(actions: [Action]) {
 
     var model = Model {}
     for action in actions {
-      if action is :gather { expect_same_prospects(model) }
+      if action is :gather | :correct(_) { expect_same_prospects(model) }
       take_action(edit model, action, people, sites)
       if action is not :work(_, _, _, _) | :wait_a_month { expect_same(model, people, sites) }
     }
@@ -590,4 +654,38 @@ test "the server agrees with the model however claims are sent, missed and answe
   ]
   ending: List<Action> = [:withdraw_missed, :gather, :send_ready(1, :today), :send_ready(2, :today)]
   compare(claimed + steps.map(step => step.action) + ending)
+}
+
+type Corrections = List<(Correction, Step)> where it.size <= 8
+
+// It starts with claims that span two years, two hosts and two employers, and with leftovers.
+test "the server agrees with the model however shifts are corrected under claims" (
+  change: Change,
+  corrections: Corrections,
+) {
+  set_time_limit(5m)
+  var actions: List<Action> = [
+    :enter_terms(2027, change),
+    :work(:ann, :pantry, :early_december, 2),
+    :work(:ann, :shelter, :january, 5),
+    :work(:ann, :pantry, :february, 3),
+    :work(:bo, :pantry, :late_december, 6),
+    :work(:bo, :shelter, :february, 4),
+    :gather,
+  ]
+  for (given, step) in corrections { actions += [Action.correct(given), step.action] }
+  compare(actions + [:gather])
+}
+
+test "the server agrees with the model wherever a claimed shift is moved" {
+  (pick, step) = (each(0, 1), each(Step.send_all, :pay, :shorten, :lengthen))
+  claimed: List<Action> = [
+    :work(:bo, :pantry, :late_december, 6),
+    :work(:ann, :pantry, :january, 4),
+    :work(:bo, :shelter, :february, 3),
+    :gather,
+    step.action,
+  ]
+  moves = When.all.map(day => Action.correct(Correction { pick, day, start: 12 }))
+  compare(claimed + moves + [:gather])
 }
