@@ -14,6 +14,7 @@ import server/row_ids { Id }
 import server/tables
 import server/verbs
 import ./money { Money }
+import ./moves { Move }
 import ./settlement { Status }
 
 // ## Callers
@@ -273,6 +274,16 @@ pub fn all_claim_lines(_: Coordinator) -> Table<ClaimLines> { ClaimLines.rows() 
 // Whoever may change a claim may change its lines.
 pub fn lines_of(rows: Table<Claims>) -> Table<ClaimLines> {
   ClaimLines.rows().where("claim_id in (select claim.id from {rows})")
+}
+
+// The shifts of those claims that have been moved since the claim last followed them.
+pub fn moves_under(rows: Table<Claims>) -> sql.Rows<Move> {
+  """
+    select claim.employer_id, claim.made_on, claim_line.moved_from, shift.day from {rows}
+    join {ClaimLines.rows()} on claim_line.claim_id = claim.id
+    join {Shifts.rows()} on shift.id = claim_line.shift_id
+    where claim_line.moved_from is not null
+    """
 }
 
 pub data LineDeadline is Row { claim_id: Id<Claims>, deadline: Date? }

@@ -316,11 +316,14 @@ fn show_match(coordinator: Coordinator, edit tx: Tx, id: Id<Payments>) -> Match 
 fn undo_match(coordinator: Coordinator, edit tx: Tx, id: Id<Payments>) {
   payment = matched_payment(coordinator, edit tx, id)
   lines = access.all_payment_lines(coordinator)
+
+  // Each line looks up its own claim's last. Given a join, Postgres may compare every pair of lines
+  // until it has analyzed those of a large match.
   is_built_on = row.required(tx.one<Bool>("""
     select exists (
       select 1 from {lines} line
-      join {lines} later on later.claim_id = line.claim_id and later.id > line.id
-      where line.payment_id = {id})
+      where line.payment_id = {id}
+        and line.id < (select max(later.id) from {lines} later where later.claim_id = line.claim_id))
     """))
   if is_built_on {
     fail error.conflict("Undo the later matches of its claims first.", code: "later_match")
@@ -335,7 +338,7 @@ fn undo_match(coordinator: Coordinator, edit tx: Tx, id: Id<Payments>) {
       paid = paid - (
         select line.paid from {lines} line where line.payment_id = {id} and line.claim_id = claim.id)
     """)
-  moves.follow(coordinator.user, edit tx, answered)
+  moves.follow(edit tx, answered)
   credits.take_back(coordinator, edit tx, id)
   tx.execute("delete from {lines} where payment_id = {id}")
 

@@ -13,7 +13,7 @@ import ./claims
 import ./terms { DatedTerms, Terms }
 
 // A claim, and the old and new days of one of its shifts.
-data Move is Row { employer_id: Id<Employers>, made_on: Date, moved_from: Date, day: Date }
+pub data Move is Row { employer_id: Id<Employers>, made_on: Date, moved_from: Date, day: Date }
 
 spec fn Move.is_in_time(self, own: Terms, day: Date) -> Bool {
   @made_on.day_number() <= terms.last_day_to_claim(own, day)
@@ -50,25 +50,18 @@ pub fn record(user: User, edit tx: Tx, id: Id<Shifts>, old_day: Date) {
     update {access.lines_of(rows)} set moved_from = {old_day}
     where shift_id = {id} and moved_from is null
     """)
-  follow(user, edit tx, rows.where("is_live"))
+  follow(edit tx, rows.where("is_live"))
 }
 
 data TermsRow is Row { employer_id: Id<Employers>, dated: DatedTerms }
 
 // Brings live claims up to date with their shifts' days and with the terms, or fails if one can't
 // be. Call this after making a claim live or unpaid again.
-pub fn follow(user: User, edit tx: Tx, rows: access.Table<Claims>) {
-  lines = access.lines_of(rows)
-  moves = tx.all<Move>("""
-    select claim.employer_id, claim.made_on, claim_line.moved_from, shift.day from {lines}
-    join {rows} on claim.id = claim_line.claim_id
-    join {access.shifts(user)} on shift.id = claim_line.shift_id
-    where claim_line.moved_from is not null
-    """)
-
+pub fn follow(edit tx: Tx, rows: access.Table<Claims>) {
+  moves = tx.all<Move>("select * from {access.moves_under(rows)} move")
   if not moves.is_empty() {
     check_allowed(edit tx, moves)
-    tx.execute("update {lines} set moved_from = null where moved_from is not null")
+    tx.execute("update {access.lines_of(rows)} set moved_from = null where moved_from is not null")
   }
 
   claims.follow_terms(edit tx, rows)
