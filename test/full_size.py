@@ -6,9 +6,10 @@ The first argument is how many. With 10,000, the remittance is the largest that'
 import sys
 import time
 from concurrent.futures import ThreadPoolExecutor
+from datetime import date, timedelta
 from decimal import Decimal
 
-from service import call, others_at_work, send, server, sql, timed
+from service import add_account, call, others_at_work, send, server, sql, timed
 
 VOLUNTEERS = int(sys.argv[1]) if len(sys.argv) > 1 else 500
 
@@ -45,6 +46,15 @@ def check_sheet(submission, shifts):
     assert sum(Decimal(row["amount"]) for row in rows) == submission["amount"]
     order = [(int(row["claim_id"]), row["day"]) for row in rows]
     assert order == sorted(order)
+
+
+def move_oldest_shift(claim):
+    """Has its host move the claim's oldest shift a day earlier."""
+    shift = call("GET", f"/claims/{claim['id']}")["shifts"][0]
+    _, host = add_account("host", shift["host_id"])
+    body = {"day": str(date.fromisoformat(shift["day"]) - timedelta(1))}
+    path = f"/shifts/{shift['shift_id']}/correct"
+    timed("move a claimed shift", lambda: call("POST", path, body, host))
 
 
 def send_and_delete(claims):
@@ -86,6 +96,8 @@ def run():
         claims = timed("gather twice at once", lambda: sum(both, []))
     assert len({claim["volunteer_id"] for claim in claims}) == len(claims) == VOLUNTEERS
     send_and_delete(claims)
+    move_oldest_shift(claims[-1])
+    assert call("GET", f"/claims/{claims[-1]['id']}")["file_by"] < claims[-1]["file_by"]
 
     short = timed("just short", lambda: every_page("/prospects/just-short"))
     assert [each["next_grant"]["minutes_short"] for each in short] == [100] * VOLUNTEERS
@@ -108,7 +120,9 @@ def run():
     refusing = {"fee": 77, "unrelated": 250, "lines": [refusal] + lines[1:]}
     with others_at_work():
         timed("match with a refusal", lambda: call("POST", "/payments/1/match", refusing))
+        move_oldest_shift(claims[0])
         timed("undo that", lambda: call("DELETE", "/payments/1/match"))
+    assert call("GET", f"/claims/{claims[0]['id']}")["file_by"] < claims[0]["file_by"]
 
     ids = [claim["id"] for claim in claims]
     named = {"employer_id": 1, "reference": "A", "sent_on": today, "claim_ids": ids}
@@ -170,6 +184,7 @@ def run_one_busy_volunteer():
     [claim] = timed("gather one large claim", gather)
     assert claim["amount"] == 100_000 * VOLUNTEERS
     assert len(call("GET", f"/claims/{claim['id']}")["shifts"]) == VOLUNTEERS
+    move_oldest_shift(claim)
     body = {"employer_id": 2, "reference": "A"}
     submission = timed("send it", lambda: call("POST", "/submissions", body))
     check_sheet(submission, VOLUNTEERS)

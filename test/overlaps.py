@@ -65,6 +65,15 @@ def approve_rejected_shifts():
     race(shift_of(volunteer_id), approvals)
 
 
+def move_shifts_together():
+    (volunteer_id, token), (_, host) = add_account("volunteer"), add_account("host", 1)
+    moves = []
+    for year in range(2000, 2000 + RIVALS):
+        shift_id = call("POST", "/shifts", {**SHIFT, "day": f"{year}-01-01"}, token)["id"]
+        moves.append(("POST", f"/shifts/{shift_id}/correct", {"day": SHIFT["day"]}, host))
+    race(shift_of(volunteer_id), moves)
+
+
 def add_one_job():
     volunteer_id, token = add_account("volunteer")
     path = f"/volunteers/{volunteer_id}/employments"
@@ -96,6 +105,7 @@ with server():
 
     log_one_shift()
     approve_rejected_shifts()
+    move_shifts_together()
     add_one_job()
     move_jobs_together()
 
