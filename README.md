@@ -63,6 +63,7 @@ token ignore it. `GET /healthz` needs no token.
 | `GET`, `POST /volunteers/:id/employments`; `PUT`, `DELETE /employments/:id` | The volunteer, or a coordinator. A past job has a `last_day` |
 | `POST /shifts`; `DELETE /shifts/:id` | The volunteer |
 | `POST /shifts/:id/approve`, `/shifts/:id/reject` | The shift's host |
+| `POST /shifts/:id/correct` | The shift's host. Any of `day`, `start` and `minutes` |
 
 | Coordinators | |
 |-|-|
@@ -83,6 +84,20 @@ token ignore it. `GET /healthz` needs no token.
 Filters go in the query, as in `POST /claims/gather?volunteer_id=2`. A gathering with an unknown or
 blank filter, or with a body other than none or `{}`, is a 400 and claims nothing. Withdrawing the
 missed claims refuses the same requests.
+
+A correction replies with the whole shift, which keeps its status and stays set aside if it was. A
+field that's left out or null stays as it is. It's a 400 if it gives none of the three, gives any
+other, or leaves values that logging would refuse as a 400. It's a 409 `overlap` if the volunteer has
+another shift at that time, and neither is rejected.
+
+A claimed shift can be corrected too. Its claims keep their minutes and money, and an unpaid one's
+`file_by` follows the new day. It's a 409 `claimed` if a live claim would break: the shift would be
+shorter than what's claimed of it, or its new day has another employer, block or grant, no room under
+its cap, or a deadline that had passed when the claim was made. The host isn't told which. The
+correction can be made once that claim is withdrawn or refused, and undoing that refusal is then a 409.
+
+**A limit:** nobody is told when a sent claim's shift moves. Its filing and sheet show the new day,
+but the employer still has the old one.
 
 An unpaid claim has a `stage`. That's `sent` if it's in a submission or has been paid anything.
 Otherwise it's `to_send` through its `file_by`, and `missed` after. A claim in a submission also shows
@@ -169,6 +184,12 @@ aren't fetched, and it's proved that they're past every deadline.
   one isn't ready. If it names none, it takes every ready one. Fetching the claims, saving them and
   the reasons in a refusal are only tested.
 
+**Proved,** given a claim's date, its shift's old and new days, and each day's terms:
+- A claim can follow its shift exactly when the block and grant are the same, and either the new day's
+  deadline hadn't passed when it was made, or that day is no earlier and in the same year. In that
+  case it's in time under any terms that the old day was. Finding the claims and the terms, and asking
+  this at each correction and each undone refusal, are only tested.
+
 **Proved,** given a line and its claims, or a sum and its parts:
 - A remittance line never takes a claim past what it asked, and never marks a claim that has brought
   in money as refused. It never pays more than the hosts that it doesn't refuse are owed, and every
@@ -206,13 +227,15 @@ doesn't cover which volunteers a host sees, or the rows behind a filing, a prosp
 
 **Only tested:** signing in, who may change what, that callers do get their own records, undoing a
 match, the balances, races and retries. So is that no count, order or refusal gives away someone's
-records, apart from what [NOTES.md](NOTES.md) lists in question 8. So is which employee number a
-claim gets and keeps, that an unpaid claim's `file_by` follows the terms, that a gathering ignores no
-part of its request, and that a long write finishes while others use the service. So are a
-submission's totals, that an answered one can't be deleted, and its sheet: the rows, that they add up
-to its `amount`, and that no text in them starts a formula.
+records, apart from what [NOTES.md](NOTES.md) lists in question 8 and its open questions. So is which
+employee number a claim gets and keeps, that an unpaid claim's `file_by` follows the terms and its
+shifts, that a gathering ignores no part of its request, and that a long write finishes while others
+use the service. So are a submission's totals, that an answered one can't be deleted, and its sheet:
+the rows, that they add up to its `amount`, and that no text in them starts a formula. So is that only
+a shift's host can correct it, and that a refused correction changes nothing.
 
 The whole service is also compared with a model that follows each hour. slow/largest.sh runs 10,000
 volunteers through it. On four cores, gathering takes 15 to 40 s. Matching takes about 3 s, or 12 s
 if it refuses a line while others are logging shifts. Sending all 10,000 claims takes under a second,
-as does their sheet, and withdrawing them as missed about 3 s.
+as does their sheet, and withdrawing them as missed about 3 s. Moving a claimed shift takes under a
+second.
