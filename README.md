@@ -156,62 +156,71 @@ its claim. They get none of that line's money, and keep what earlier lines broug
 hosts share it by what each is still owed, and paying more than that is `overpaid`.
 
 ## What's proved, checked and tested
-**Proved,** given a volunteer's jobs, shifts and claims, their employers' terms, and today's date:
+Each proof starts once the rows are read, and stops before the answer is saved or sent. So fetching
+the right rows, telling the date, saving the answer and filling in the reply are only tested.
+
+**Proved of gathering and prospects:**
 - A new claim only has shifts that are approved and not set aside, and goes to the employer of each
-  one's day. No line has more than the minutes of its shift that no live claim has.
-- Each hour goes by the terms of the year in which it was worked. It isn't claimed after that
-  deadline, and the new claims never take that year's live claims over that cap.
+  one's day. What it lists for a shift is no more than that shift's unclaimed minutes. The database
+  checks the total, so that no hour is claimed twice.
+- Each hour goes by the terms of the year in which it was worked. It isn't gathered after its
+  deadline, and the new claims never take that year's live claims over its cap.
 - A claim is whole blocks, and asks one grant for each. When it's made, `file_by` is its earliest
   deadline.
-- Every unclaimed minute of such a shift stays available through its deadline. Minutes with the same
-  employer, block and grant are one pool, or entry in prospects, whatever terms came between. Its
-  `next_deadline` is their earliest.
-- No grant is missed, over any years and however near their caps: no other choice of a pool's
-  minutes that keeps the deadlines and the caps has a block more. That holds as claims are priced,
-  and by the minutes' exact worth. It's about one gathering, and doesn't plan for later ones.
+- Every unclaimed minute that's approved, not set aside and covered by an employer's terms stays
+  available through its deadline. The old years that aren't fetched are past every deadline.
+- A volunteer's minutes with the same employer, block and grant are one pool, whatever terms came
+  between. A pool is one entry in prospects, and its `next_deadline` is its minutes' earliest.
+- A gathering misses no grant: no other choice of a pool's minutes would earn one more and still keep
+  the deadlines and the caps. Rounding to cents never costs a grant. It doesn't plan for later
+  gatherings.
 - A next grant's `minutes_short` is the least work today that would earn it, and `by` is the
   earliest deadline of the leftovers that it would use. A pool is just short exactly when work
   today, of less than a block and no more than `within_minutes`, would earn it a grant.
 
-Those proofs start once the rows are read, and stop before the answer is saved or sent. Fetching the
-rows, telling the date, saving the claims and filling in the replies are only tested. Old years
-aren't fetched, and it's proved that they're past every deadline.
+**Proved of stages and submissions:**
+- Only an unpaid claim has a stage, and it's the one that's described above. Filtering by stage and
+  finding the missed claims to withdraw are only tested.
+- A submission only takes ready claims. If it names some, it takes just those, and is refused exactly
+  when one isn't ready. If it names none, it takes every ready one. The reasons in a refusal are only
+  tested.
 
-**Proved,** given some claims and the date:
-- Only an unpaid claim has a stage, and it's the one that's described above. Showing it, filtering
-  by it and finding the missed claims to withdraw are only tested.
-- A submission only takes ready claims. It takes just those that it names, and is refused exactly when
-  one isn't ready. If it names none, it takes every ready one. Fetching the claims, saving them and
-  the reasons in a refusal are only tested.
+**Proved of moving a claimed shift to another day,** by the terms as they now stand:
+- The new day has to have the same block and grant as the old.
+- Its deadline mustn't have passed when the claim was made, unless the move is to a later day in the
+  same year, which can't bring a deadline forward.
+- The check on terms refuses no other move. A move also needs the same employer and room under the
+  cap, which the database checks.
 
-**Proved,** given a claim's date, its shift's old and new days, and each day's terms:
-- A claim can follow its shift exactly when the block and grant are the same, and either the new day's
-  deadline hadn't passed when it was made, or that day is no earlier and in the same year. In that
-  case it's in time under any terms that the old day was. Finding the claims and the terms, and asking
-  this at each correction and each undone refusal, are only tested.
+That the check on terms is made at each correction and each undone refusal is only tested.
 
-**Proved,** given a line and its claims, or a sum and its parts:
-- A remittance line never takes a claim past what it asked, and never marks a claim that has brought
-  in money as refused. It never pays more than the hosts that it doesn't refuse are owed, and every
-  cent of it is allocated to them. Finding what each host is owed and whether it's refused is only
-  tested, as is adding up each host's shares.
-- A line that names an employee only reaches a claim made under that number by the day its payment
-  arrived, and with no `sent_on` after that day. Of such claims, it skips just those that aren't
-  `sent`, and only if one is in a submission. Of the claims that it considers, it goes to the only
-  one, or else to the oldest that it pays exactly and no other line has. Otherwise it's refused, as it
-  is if they're two volunteers'. Finding every such claim, oldest first, is only tested.
+**Proved of matching a payment:**
+- A line never takes a claim past what it asked, and never marks a claim that has brought in money as
+  `refused`.
+- All of a line's money goes to the hosts that it doesn't refuse, and it never pays more than they're
+  owed. Finding what each host is owed, and whether it's refused, is only tested.
 - Sharing out a payment or a fee loses no cent. Each share is within a cent of its proportion, and is
-  no more than the part that it's a share of. Finding the parts is only tested.
+  no more than the part that it's a share of. That each host is then credited with its own shares is
+  only tested.
+- A line that names an employee only reaches a claim that was made under that number by the day its
+  payment arrived, and has no `sent_on` after that day.
+- If one of those claims is in a submission, the line skips just those that aren't `sent`.
+- Of the claims that are left, it goes to the only one, or else to the oldest that it pays exactly and
+  no other line has. It's refused if there's none, or if the claims are two volunteers'.
 
-**Proved** of the routes: all but `/healthz` need a token, and those for payments and submissions a
-coordinator's.
+The last two are each proved alone. That a match applies both, with the oldest claim first and knowing
+which claims the other lines have, is only tested. So is that a line only reaches claims on the
+employer that paid.
 
-**Checked on every call.** SQL picks the rows that a caller may see, and no proof can follow that. So
-the server tests each row again, and answers 500 if one is someone else's. It's proved that the
-routes which read accounts, employments, shifts, claims, prospects, balances and payouts can't get
-past that test with one. A volunteer gets only their own records, and a host only its own shifts and
-money, and accounts that are the caller's or a volunteer's. The test goes by each row's owner, so it
-doesn't cover which volunteers a host sees, or the rows behind a filing, a prospect or a balance.
+**Proved of the routes:** all but `/healthz` need a token, and those under `/payments` and
+`/submissions` need a coordinator's. Telling whose token it is, and their role, is only tested.
+
+**Checked on every call:** a volunteer gets only their own records. A host gets only its own shifts
+and money, its own account and volunteers' accounts. SQL picks those rows, and no proof can follow
+that, so the server checks each row's owner again, and answers 500 if it's someone else's. It's proved
+that the routes which read accounts, employments, shifts, claims, prospects, balances and payouts
+can't return a row that would fail that check. It doesn't cover which volunteers a host sees, or the
+rows behind a filing, a prospect or a balance.
 
 **Checked by the database** at every commit, whichever route or copy of the server writes:
 - Live claims have no more of a shift than its host approved, and go to that day's employer.
@@ -225,14 +234,17 @@ doesn't cover which volunteers a host sees, or the rows behind a filing, a prosp
 - Claims and payments agree with their lines, and the hosts' credits add up to a matched payment,
   less its unrelated money. No payout is more than its host is then due.
 
-**Only tested:** signing in, who may change what, that callers do get their own records, undoing a
-match, the balances, races and retries. So is that no count, order or refusal gives away someone's
-records, apart from what [NOTES.md](NOTES.md) lists in question 8 and its open questions. So is which
-employee number a claim gets and keeps, that an unpaid claim's `file_by` follows the terms and its
-shifts, that a gathering ignores no part of its request, and that a long write finishes while others
-use the service. So are a submission's totals, that an answered one can't be deleted, and its sheet:
-the rows, that they add up to its `amount`, and that no text in them starts a formula. So is that only
-a shift's host can correct it, and that a refused correction changes nothing.
+**Only tested:**
+- Signing in, who may change what, and that callers do get their own records.
+- That no count, order or refusal gives away someone's records, apart from what
+  [NOTES.md](NOTES.md) lists in question 8 and its open questions.
+- That only a shift's host can correct it, and that a refused correction changes nothing.
+- That a gathering ignores no part of its request, which employee number a claim gets and keeps, and
+  that an unpaid claim's `file_by` follows the terms and its shifts.
+- A submission's totals, and that an answered one can't be deleted.
+- A sheet's rows, that they add up to its `amount`, and that no text in them starts a formula.
+- Undoing a match, and the balances.
+- Races, retries, and that a long write finishes while others use the service.
 
 The whole service is also compared with a model that follows each hour. slow/largest.sh runs 10,000
 volunteers through it. On four cores, gathering takes 15 to 40 s. Matching takes about 3 s, or 12 s
