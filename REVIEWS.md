@@ -43,3 +43,62 @@ Each was seen. Unless it says otherwise, Acme gives 250.00 for 600 minutes, with
    newer hours again. README.md says to leave it out by the filters, but nothing marks it.
 7. **A raised grant strands the old year's leftovers.** With 250.00 for 2026 and 260.00 for 2027, 540
    minutes on December 30 and 540 on January 2 earn nothing. The owner has settled this, in question 13.
+
+## 2027-01-09, a second look where that review didn't
+**One bug,** which only shows in a large installation. No wrong answer or lost data was found.
+
+### Tried, on the built program and Postgres
+- A service that has run for years: 10,000 volunteers with three years of paid claims, taken through
+  gathering, sending, matching, undoing and new terms. Also 100 volunteers with ten years of daily
+  shifts still open, and searches for prospects that find nobody, at page sizes down to 1.
+- Postgres crashed 18 times and had a busy connection cut 55 times, during a gathering and 50 rounds
+  of sending, matching, payouts and undoing for 1,500 claims. Each failure was retried under its
+  `Idempotency-Key`. Nothing was lost or done twice, no sheet was cut short, and the balances were exact.
+- An upgrade from the build at 628f507, with 119 claims and 110 matches made through it. Only stages,
+  `file_by` and missing employee numbers changed, as the later tickets meant them to.
+- Repeated and mangled filters on a gathering, repeated JSON fields, fractions of a cent, and one
+  `Idempotency-Key` used by several callers.
+
+### Bug: entering next year's terms stalls every volunteer for half a minute, and fails some
+**Input.** Acme's terms from 2020 give 250.00 for 600 minutes, with a cap of 2,500.00 and 90 days from
+the shift. It has 10,000 volunteers, each with 50 approved shifts of 120 minutes in each of 2024, 2025
+and 2026. All but each one's last ten are in paid claims of ten shifts, so there are 140,000 claims and
+1.4 million claimed shifts. Those rows were loaded by SQL and analyzed, on the development database and
+four cores. The coordinator sends `PUT /employers/1/terms/2031` with the same terms, for a year that has
+no shifts. Meanwhile one of Acme's volunteers logs a shift each second, and its host approves it.
+
+**Right answer.** Each shift is a 201. NOTES.md says that other writes are held "for up to 15 s" by a
+long write. Terms for a year with no hours change no claim, and entering them is a yearly chore.
+
+**What it did.** The terms took 54 s. Of 54 shifts, **24 got a 503,** some saying "it may or may not have
+been done", and the longest wait was 35 s.
+- In a second run, 12 of 42 got a 503, and a read (`/me` or `/healthz`) waited 21 s.
+- With one shift every 15 s, one of the three got a 503.
+- When only volunteers with no job logged shifts, none failed, but they were held for up to 26 s. One at
+  another employer was held for 20 s.
+- With nobody else writing, the terms took 25 s. For an employer with no claims they took 0.1 s.
+
+### More gaps for the owner, worst first
+Each was seen. Acme gives 250.00 for 600 minutes, with a cap of 1,000.00 unless it says otherwise.
+
+1. **One paid volunteer keeps a lower cap from being entered for anyone.** Ann is paid 500.00 for 2027.
+   Acme then cuts 2027's cap to 250.00, or ends its program. Either is a 409 that doesn't say whose
+   claim is in the way, and a paid claim can't be withdrawn. The next gathering asks 1,000.00 for Bo.
+   NOTES.md names the refusal. Should a lower cap be allowed, and bind only new claims?
+2. **One refused line can keep a whole match from being mended.** A match refuses Ann's claim, and by
+   mistake pays Bo's instead of Cy's. Ann's hours are gathered and sent again, as question 5 allows.
+   Undoing the match is now a 409 that names no claim, and her new claim can't be withdrawn, so the
+   money stays with the wrong host. Ann can also block the undoing, by deleting the job behind her
+   refused claim. Should one line be undone by itself?
+3. **A person with two accounts gets two caps, and can claim the same hour twice.** The cap is 250.00.
+   Ann has two accounts, both with her number, E7. Each logs January 2 from 08:00 to 18:00, at different
+   hosts. One sheet has both rows and asks 500.00, with no warning. README.md says that numbers aren't
+   verified, but not this. Should a gathering warn when two volunteers share a number?
+4. **Hours that are refused in a part-paid claim are lost, and so is their part of the cap.** Ann's four
+   blocks make one claim. Acme pays 250.00, and refuses the rest for unsigned forms. Those hours can't be
+   gathered again, and a fifth block earns nothing, though Acme has given a quarter of its cap. NOTES.md
+   has this rule. Had Acme paid nothing, all four could be claimed again.
+5. **Hours later today can be claimed before they're worked.** At 13:02, a shift from 14:00 to midnight
+   is logged, approved, gathered and sent. NOTES.md only asks that its day has begun.
+6. **Setting aside a shift that's already gathered doesn't keep it from being sent.** It's a 204 with no
+   warning, and the next sheet has it. README.md only promises to keep it out of new claims.
