@@ -357,3 +357,48 @@ test "a shift that's corrected during a gathering is claimed as it ends up" {
     }
   })
 }
+
+fn filed_days() -> List<Text> { rows(coordinator().get("/claims/1"), "shifts", ["day"]) }
+fn sheet() -> Text { coordinator().get("/submissions/1/sheet").body }
+
+test "a shift in a live claim keeps its day, so an employer isn't asked twice for a year's cap" {
+  with_ann((ann, sites) => {
+    _ = set_terms(1, 2020, Terms { ..roomy_terms, yearly_cap: 250 })
+    id = work(ann, sites[0], "2026-12-30", 600, "08:00")
+    _ = gather()
+
+    first = refusal_of(sites[0], id, `{"day": "2027-01-02"}`)
+    expect first.status() == 409 and first.text_at("code") == "claimed"
+    for stage in ["to_send", "sent", "paid"] {
+      if stage == "sent" { expect scenes.submit(1, "A").status() == 201 }
+      if stage == "paid" {
+        expect scenes.match_new("A", 250, `{"lines":[{"claim_id":1,"paid":250}]}`).status() == 200
+      }
+
+      for body in [`{"day": "2027-01-02"}`, `{"day": "2026-12-31"}`] {
+        reply = refusal_of(sites[0], id, body)
+        expect reply.status() == 409 and reply.body == first.body
+      }
+    }
+
+    expect correct(sites[0], id, `{"day": "2026-12-30", "start": "09:00"}`).status() == 200
+    expect sheet().contains("Food Bank,2026-12-30,600,250.00")
+    _ = work(ann, sites[0], "2026-12-29", 600, "08:00")
+    expect claims_in(gather()) == []
+  })
+}
+
+test "a refused claim keeps the days that it had, and is only live again on those" {
+  with_claim_of("2027-02-01", (ann, site) => {
+    _ = scenes.submit(1, "A")
+    refuse_claim()
+    expect move(site, 1, "2027-02-02") == 200
+    expect shifts_of(ann) == ["2027-02-02 09:00:00 600 approved"]
+    expect filed_days() == ["2027-02-01"] and sheet().contains("Food Bank,2027-02-01,600,250.00")
+
+    undone = coordinator().delete("/payments/1/match")
+    expect undone.status() == 409 and undone.text_at("code") == "claimed"
+    expect move(site, 1, "2027-02-01") == 200 and undo_match() == 204
+    expect scenes.stages() == ["sent"] and file_by() == "2027-05-02"
+  })
+}
