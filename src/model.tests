@@ -72,6 +72,7 @@ type Action =
   | enter_terms(TermsYear, Change)
   | remove_terms(TermsYear)
   | undo_payment(Pick)
+  | undo_refusal(Pick)
   | send_ready(EmployerId, Ago)
   | send_one(Pick, Ago)
   | delete_submission(Pick)
@@ -92,6 +93,7 @@ data ModelClaim {
   who: Who,
   employer_id: Int,
   hours: Int,
+  filed: List<Hour>,  // Its hours as they were when it was made.
   made_on: Date,
   file_by: Date,
   status: Text,
@@ -205,6 +207,7 @@ fn Model.gather(edit self) {
       who: kind.who,
       employer_id: kind.employer_id,
       hours: chosen.size,
+      filed: chosen.map(at => copy @hours[at]),
       made_on: @today,
       file_by: @earliest_deadline(chosen),
       status: "unpaid",
@@ -266,12 +269,18 @@ fn Model.answer(edit self, at: Int, answer: Answer) {
   }
 }
 
-// A shift can move unless that changes what a claimed hour earns or from whom, or makes it late.
-fn Model.can_move(self, hour: Hour, day: Date) -> Bool {
-  made_on = @claims[hour.claim_at else return true].made_on
-  moved = Hour { ..hour, day }
-  is_no_worse = day.year == hour.day.year and day >= hour.day
-  @kind_of(moved) == @kind_of(hour) and (is_no_worse or made_on <= @deadline(moved))
+// Gives a refused claim its hours back. Returns false if one has moved, gone or been claimed again.
+fn Model.revive(edit self, at: Int) -> Bool {
+  @claims[at].status = "unpaid"
+  for filed in copy @claims[at].filed {
+    edit hour = @hours.first_where(each => {
+      each.shift_id == filed.shift_id and each.day == filed.day and each.claim_at is none
+    }) else return false
+
+    hour.claim_at = at
+  }
+
+  true
 }
 
 // Returns the reply's status.
@@ -283,7 +292,7 @@ fn Model.correct(edit self, shift_id: Int, given: Correction) -> Int {
   if is_empty or begins + length > 24 { return 400 }
 
   claims_at = own.filter_map(hour => hour.claim_at)
-  if claims_at.size > length or not own.all(hour => @can_move(hour, day)) { return 409 }
+  if claims_at.size > length or (day != own[0].day and not claims_at.is_empty()) { return 409 }
 
   var changed = copy self
   changed.hours.retain(hour => hour.shift_id != shift_id)
@@ -296,7 +305,6 @@ fn Model.correct(edit self, shift_id: Int, given: Correction) -> Int {
     changed.hours.push(new)
   }
 
-  if not changed.is_within_caps() { return 409 }
   @hours = changed.hours.sorted_by(hour => (hour.day, hour.clock))
   200
 }
@@ -410,6 +418,16 @@ fn take_action(edit model: Model, action: Action, people: [Person], sites: [Site
       expect coordinator().delete("/payments/{undone.payment_id}/match").status() == 204
       undone.status = "unpaid"
     }
+    :undo_refusal(pick) => {
+      refused = model.claims_that_are("refused")
+      if refused.is_empty() { return }
+      at = refused[pick % refused.size]
+      var changed = model
+      is_allowed = changed.revive(at) and changed.is_within_caps()
+      status = coordinator().delete("/payments/{model.claims[at].payment_id}/match").status()
+      expect status == if is_allowed { 204 } else { 409 }
+      if is_allowed { model = changed }
+    }
     :send_ready(employer_id, ago) => send_claims(edit model, employer_id, ago, none)
     :send_one(pick, ago) => {
       if model.claims.is_empty() { return }
@@ -504,6 +522,38 @@ fn expect_sound_sheets(model: Model) {
   }
 }
 
+// Shows how many of the claim's minutes were on each day, when it was made.
+fn ModelClaim.days(self) -> Map<Text, Int> {
+  var minutes = Map<Text, Int>()
+  for hour in @filed { minutes.get_or_insert("{hour.day}", 0) += 60 }
+  minutes
+}
+
+// Whatever has happened since, a filing or a sheet has the days that its claims were made with.
+fn expect_days_as_filed(model: Model) {
+  for at, made in model.claims {
+    var minutes = Map<Text, Int>()
+    filing = json.parse(coordinator().get("/claims/{at + 1}").body)
+    for shift in filing.at("shifts").items() {
+      minutes.get_or_insert(shift.at("day").text(), 0) += shift.at("minutes").int()
+    }
+
+    expect minutes == made.days()
+  }
+
+  for sent in model.submissions {
+    rows = csv.decode<SheetRow>(coordinator().get("/submissions/{sent.id}/sheet").body, ',')
+    for at in sent.claims_at {
+      var minutes = Map<Text, Int>()
+      for row in rows {
+        if row.claim_id == at + 1 { minutes.get_or_insert("{row.day}", 0) += row.minutes }
+      }
+
+      expect minutes == model.claims[at].days()
+    }
+  }
+}
+
 // A volunteer sees all that the coordinator does of their own records, and nothing else.
 fn expect_own_views(people: [Person]) {
   for path in ["/claims", "/prospects", "/shifts"] {
@@ -531,6 +581,7 @@ fn compare(actions: [Action]) {
 
     expect_own_views(people)
     expect_sound_sheets(model)
+    expect_days_as_filed(model)
     expect scenes.stages() == List.filled_by(model.claims.size, at => copy model.stage(at))
   })
 }
@@ -630,6 +681,7 @@ table Step        | action: Action {
   pay             | :answer(2, :pay)
   refuse          | :answer(0, :refuse)
   undo            | :undo_payment(0)
+  undo_refusal    | :undo_refusal(0)
   gather          | :gather
   wait            | :wait_a_month
   shorten         | :enter_terms(2026, :deadline(:short))
@@ -678,7 +730,7 @@ test "the server agrees with the model however shifts are corrected under claims
 }
 
 test "the server agrees with the model wherever a claimed shift is moved" {
-  (pick, step) = (each(0, 1), each(Step.send_all, :pay, :shorten, :lengthen))
+  (pick, step) = (each(0, 1), each(Step.send_all, :pay, :refuse, :shorten, :lengthen))
   claimed: List<Action> = [
     :work(:bo, :pantry, :late_december, 6),
     :work(:ann, :pantry, :january, 4),
@@ -687,5 +739,5 @@ test "the server agrees with the model wherever a claimed shift is moved" {
     step.action,
   ]
   moves = When.all.map(day => Action.correct(Correction { pick, day, start: 12 }))
-  compare(claimed + moves + [:gather])
+  compare(claimed + moves.flat_map(move => [move, Action.undo_refusal(0)]) + [:gather])
 }
