@@ -1,9 +1,11 @@
 // Each test plays a scene with a secret and without it, or with another, and then has outsiders try
 // every route. No reply to them may differ, whether in a row, a count, an order or a refusal.
+import json
 import keys { KeyChecks }
 import server/scenarios { TestClient, anonymous }
 import server/two_worlds
 import ./scenes { Cast, add_employer, coordinator, log, match_new, pay_out, with_server, work }
+import ./terms { Terms }
 
 with scenarios
 with Keys, KeyChecks = scenes.test_keys()
@@ -55,28 +57,25 @@ test "another volunteer or host can't tell that Ann has logged a shift" {
   )
 }
 
-// A correction that overlaps her other shift has to be refused, so this sends the rest itself.
+// Her secret shift is late in the day, where no correction that's made up here overlaps it. The
+// last test in this file draws ones that do.
 test "Ann's own host can't tell when she works for another, and nor can Bo" {
   set_time_limit(5m)
-  two_worlds.run(
-    with_server,
-    worlds => {
-      cast = two_pairs()
-      outsiders = [cast.bo.client, cast.pantry.client]
-      _ = worlds.secretly_either(
-        cast.ann.client,
-        outsiders,
-        () => log(cast.ann, cast.shelter, "2027-02-03", 60),
-        () => log(cast.ann, cast.shelter, "2027-02-04", 600),
-      )
-      expect log(cast.bo, cast.shelter, "2027-02-03", 60).status() == 201
-      expect cast.bo.client.post("/shifts/2/correct", `{"day":"2027-02-03"}`).status() == 403
-      expect scenes.correct(cast.pantry, 5, `{"minutes":61}`).status() == 404
-      expect scenes.correct(cast.pantry, 2, `{"day":"2027-02-03","start":"10:00"}`).status() == 200
-      pry(edit worlds, outsiders)
-    },
-    except: ["POST /shifts/:id/correct"],
-  )
+  two_worlds.run(with_server, worlds => {
+    cast = two_pairs()
+    outsiders = [cast.bo.client, cast.pantry.client]
+    _ = worlds.secretly_either(
+      cast.ann.client,
+      outsiders,
+      () => log(cast.ann, cast.shelter, "2027-02-03", 60, "22:00"),
+      () => log(cast.ann, cast.shelter, "2027-02-04", 120, "22:00"),
+    )
+    expect log(cast.bo, cast.shelter, "2027-02-03", 60, "22:00").status() == 201
+    expect cast.bo.client.post("/shifts/2/correct", `{"day":"2027-02-05"}`).status() == 403
+    expect scenes.correct(cast.pantry, 5, `{"minutes":61}`).status() == 404
+    expect scenes.correct(cast.pantry, 2, `{"day":"2027-02-05","start":"10:00"}`).status() == 200
+    pry(edit worlds, outsiders)
+  })
 }
 
 test "neither Ann's host nor Bo can tell who employs her" {
@@ -148,4 +147,131 @@ test "only the pantry can tell that it has been sent money" {
     expect cast.ann.client.delete("/employments/2").status() == 404
     pry(edit worlds, [cast.shelter.client])
   })
+}
+
+table Day      | text: Str {
+  before_terms | "2019-12-31"
+  past_due     | "2026-11-30"
+  last_year    | "2026-12-31"
+  day_before   | "2027-01-31"
+  own          | "2027-02-01"
+  day_after    | "2027-02-02"
+}
+
+type ClockHour = Int where 0 <= it <= 12
+type Hours = Int where 1 <= it <= 12
+data Span { day: Day, start: ClockHour, hours: Hours }
+
+fn Span.clock(self) -> Text { "{@start.zero_pad(2)}:00" }
+
+fn Span.overlaps(self, other: Span) -> Bool {
+  @day == other.day and @start < other.start + other.hours and other.start < @start + @hours
+}
+
+type Fate = not_gathered | to_send | sent | paid | refused | withdrawn
+type Spans = List<Span> where it.size <= 3
+
+// All that the pantry mustn't learn about Ann.
+data Secrets {
+  hired: Day,
+  is_still_there: Bool,
+  had_other_grant: Bool,
+  has_low_cap: Bool,
+  elsewhere: Spans,
+  fate: Fate,
+}
+
+// Returns the shifts that she has at the shelter.
+fn Secrets.play(self, ann: scenes.Person, shelter: scenes.Site) -> List<Span> {
+  now = Terms { ..scenes.usual_terms, yearly_cap: if @has_low_cap { 250 } else { 1000 } }
+  acme = add_employer("Acme", Terms { ..now, per_block: if @had_other_grant { 200 } else { 250 } })
+  _ = scenes.set_terms(acme, 2027, now)
+  _ = scenes.employ(ann, acme, @hired.text, if @is_still_there { none } else { Day.own.text })
+
+  logged = @elsewhere.filter(span => {
+    reply = log(ann, shelter, span.day.text, span.hours * 60, span.clock())
+    reply.status() == 201
+      and shelter.client.post("/shifts/{reply.int_at("id")}/approve", "").status() == 200
+  })
+
+  if @fate != :not_gathered { _ = scenes.gather() }
+  for id in scenes.rows(coordinator().get("/claims"), "items", ["id"]) {
+    match @fate {
+      :not_gathered | :to_send => {}
+      :sent => _ = scenes.submit(acme, id)
+      :paid => _ = match_new(id, 1, "\{\"lines\":[\{\"claim_id\":{id},\"paid\":1}]}")
+      :refused => _ = match_new(id, 0, "\{\"lines\":[\{\"claim_id\":{id},\"refusal\":\"No\"}]}")
+      :withdrawn => _ = coordinator().post("/claims/{id}/withdraw", "")
+    }
+  }
+
+  logged
+}
+
+// How many minutes of shift 1 are in live claims, none of which is closed here.
+fn claimed_minutes() -> Int {
+  scenes.rows(coordinator().get("/claims?status=unpaid"), "items", ["id"]).sum(id => {
+    filing = coordinator().get("/claims/{id}")
+    is_own = scenes.rows(filing, "shifts", ["shift_id"]).find("1")
+    is_own.map(at => filing.int_at("shifts.{at}.minutes")) else 0
+  })
+}
+
+data Correction { day: Day?, start: ClockHour?, hours: Hours? }
+type Corrections = List<Correction> where it.size <= 12
+
+const overlap: Str = `{"error":"The volunteer has another shift at that time.","code":"overlap"}`
+
+const claimed: Str =
+  `{"error":"A live claim can't have the shift as it's corrected.","code":"claimed"}`
+
+// Each reply is foretold to the byte from the two things that question 8 in NOTES.md lets a host
+// learn: when Ann has other shifts, and how much of its own is claimed. So it shows nothing else.
+test "a host's corrections tell it no more than her other hours, and how much is claimed" (
+  secrets: Secrets,
+  corrections: Corrections,
+) {
+  set_time_limit(5m)
+  with_server(() => {
+    (pantry, shelter) = (scenes.add_site("Pantry"), scenes.add_site("Shelter"))
+    ann = scenes.add_volunteer("ann")
+    var own = Span { day: :own, start: 0, hours: 11 }
+    _ = work(ann, pantry, own.day.text, own.hours * 60)
+    elsewhere = secrets.play(ann, shelter)
+    held = claimed_minutes()
+
+    to_each_day = Day.all.map(day => Correction { day, start: none, hours: none })
+    for given in corrections + to_each_day {
+      if (given.day, given.start, given.hours) is (none, none, none) { continue }
+      wanted = Span {
+        day: given.day else own.day,
+        start: given.start else own.start,
+        hours: given.hours else own.hours,
+      }
+
+      body = json.object()
+        .put("day", given.day?.text)
+        .put("start", given.start.map(_ => wanted.clock()))
+        .put("minutes", given.hours.map(hours => hours * 60))
+      reply = scenes.correct(pantry, 1, body.finish())
+      if held > 0 and wanted.day != own.day {
+        expect reply.status() == 409 and reply.body == claimed
+      } else if elsewhere.any(other => other.overlaps(wanted)) {
+        expect reply.status() == 409 and reply.body == overlap
+      } else if wanted.hours * 60 < held {
+        expect reply.status() == 409 and reply.body == claimed
+      } else {
+        own = wanted
+        expect reply.status() == 200 and reply.body == shown(ann, own)
+      }
+
+      expect pantry.client.get("/shifts").json_at("items") == "[{shown(ann, own)}]"
+    }
+  })
+}
+
+fn shown(ann: scenes.Person, span: Span) -> Text {
+  whose = json.object().put("id", 1).put("volunteer_id", ann.id).put("host_id", 1)
+  when = whose.put("day", span.day.text).put("start", "{span.clock()}:00")
+  when.put("minutes", span.hours * 60).put("status", "approved").put("is_set_aside", false).finish()
 }
