@@ -1,15 +1,7 @@
 # Notes
 
 ## Open questions
-- **May a host move a shift to another day once an employer has its claim?** For now, yes, since the
-  claim keeps the same hours, and a refusal would tell the host that it was sent. Nobody is told, so
-  the employer still has the old day, and sees it twice if that's then logged, approved and sent.
-- **May a host infer things from which corrections are refused?** For now, yes, beyond what question 8
-  allows. By trying one after another it can find when its volunteer has other shifts, how much of
-  its shift is claimed, and which days that claim could have, which hints at a job's dates and terms.
-  It's never told why a claim refuses. Hiding the rest would mean refusing harmless corrections too.
-- **Which terms judge a claimed shift's new day?** For now, those that stand, since earlier ones
-  aren't kept. So a deadline that was lengthened after the claim was made counts as it is now.
+None.
 
 ## Rules that must always hold
 1. No hour is claimed twice: it supports at most one live claim.
@@ -34,6 +26,7 @@
 12. A submission's sheet adds up to its `amount`, to the cent.
 13. Nobody but a shift's own host can correct it.
 14. A correction is made whole, or else it's refused and nothing changes.
+15. A live claim's hours never change their day.
 
 ## Settled questions
 1. **What is a grant?** An employer's minimum hours are one block, and each full block earns a fixed
@@ -54,7 +47,8 @@
    records others have made. A host that approves a shift it had rejected is told if the volunteer
    has since logged that time elsewhere, and one that rejects a shift is told if it's claimed. A
    host sees which of its shifts are set aside, which hints at a refusal. Terms are open to all, so
-   a host's balance can hint at a volunteer's employer.
+   a host's balance can hint at a volunteer's employer. Corrections can show a host when its
+   volunteer has other shifts, and how much of its own shift is claimed. Rule 6 allows no more.
 9. **When an employer pays part of a claim and refuses the rest, who loses?** Any hosts that the line
    names in `refused_hosts` get none of its money. The others share it by what each is still owed.
 10. **Whose is an employee number?** A claim's number is fixed when it's made: that of the
@@ -86,12 +80,8 @@
   overlap another of the volunteer's that wasn't rejected.
 - A correction can't make a shift overlap another, unless one of the two is rejected.
 - A correction changes no claim's minutes or money. Minutes that it adds are leftovers.
-- A shift in a live claim can move to a day that has the same employer, block and grant, room under
-  its cap, and a deadline that hadn't passed when the claim was made. A later day in the same year
-  needs no such deadline. An unpaid claim's `file_by` follows, even to a day that has passed.
-- A filing or a sheet shows a shift's corrected day, even if its claim was sent before.
-- A refused or withdrawn claim doesn't hold back a correction. Undoing the refusal is then refused if
-  the live claim would have refused the correction.
+- Moving a claimed shift onto another shift is refused as `claimed`, and not as an `overlap`.
+- A claim from before claims kept their days has the last ones that it followed while it was live.
 - A volunteer can delete a shift while it's pending, and can have at most 1,000 pending.
 - A host sees the names of those who have logged a shift with it, but not who employs them.
 - Claims are made when a coordinator gathers them, oldest hours first. The service sends nothing to

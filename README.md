@@ -16,6 +16,8 @@ That serves 127.0.0.1:8080 on a development database. For your own, set `DATABAS
 program by itself. `ADMIN_TOKEN` signs in the first coordinator. Set `TIME_ZONE`, as in
 `America/Chicago`, or deadlines go by UTC. `HOST`, `PORT` and `HOSTS` set its address and names.
 
+To upgrade from a build that let claimed shifts move, stop that first. It won't start again afterward.
+
 Once it's up, this takes a shift all the way to a host's balance:
 
     send() { curl -s -X "$2" "127.0.0.1:8080$3" -H "Authorization: Bearer $1" ${4:+--json "$4"}; echo; }
@@ -90,14 +92,13 @@ field that's left out or null stays as it is. It's a 400 if it gives none of the
 other, or leaves values that logging would refuse as a 400. It's a 409 `overlap` if the volunteer has
 another shift at that time, and neither is rejected.
 
-A claimed shift can be corrected too. Its claims keep their minutes and money, and an unpaid one's
-`file_by` follows the new day. It's a 409 `claimed` if a live claim would break: the shift would be
-shorter than what's claimed of it, or its new day has another employer, block or grant, no room under
-its cap, or a deadline that had passed when the claim was made. The host isn't told which. The
-correction can be made once that claim is withdrawn or refused, and undoing that refusal is then a 409.
+A shift in a live claim can have its start and minutes corrected, and its claims keep their minutes
+and money. It's a 409 `claimed` to change its day, or to make it shorter than what's claimed of it.
+The reply is the same whether or not the claim has been sent or paid.
 
-**A limit:** nobody is told when a sent claim's shift moves. Its filing and sheet show the new day,
-but the employer still has the old one.
+Either correction can be made once that claim is withdrawn or refused. The claim's filing and sheet
+keep the days that it had, and undoing its refusal is a 409 `claimed` unless its shifts are on those
+days.
 
 An unpaid claim has a `stage`. That's `sent` if it's in a submission or has been paid anything.
 Otherwise it's `to_send` through its `file_by`, and `missed` after. A claim in a submission also shows
@@ -185,15 +186,6 @@ the right rows, telling the date, saving the answer and filling in the reply are
   when one isn't ready. If it names none, it takes every ready one. The reasons in a refusal are only
   tested.
 
-**Proved of moving a claimed shift to another day,** by the terms as they now stand:
-- The new day has to have the same block and grant as the old.
-- Its deadline mustn't have passed when the claim was made, unless the move is to a later day in the
-  same year, which can't bring a deadline forward.
-- The check on terms refuses no other move. A move also needs the same employer and room under the
-  cap, which the database checks.
-
-That the check on terms is made at each correction and each undone refusal is only tested.
-
 **Proved of matching a payment:**
 - A line never takes a claim past what it asked, and never marks a claim that has brought in money as
   `refused`.
@@ -224,6 +216,7 @@ rows behind a filing, a prospect or a balance.
 
 **Checked by the database** at every commit, whichever route or copy of the server writes:
 - Live claims have no more of a shift than its host approved, and go to that day's employer.
+- A claim's days never change, and a live claim's shifts are on those days.
 - A volunteer's live claims are within each year's cap.
 - A new claim's `file_by` is the earliest of its hours' deadlines, each by its own year's terms, and
   isn't before the day that the server says it was made.
@@ -237,10 +230,10 @@ rows behind a filing, a prospect or a balance.
 **Only tested:**
 - Signing in, who may change what, and that callers do get their own records.
 - That no count, order or refusal gives away someone's records, apart from what
-  [NOTES.md](NOTES.md) lists in question 8 and its open questions.
+  [NOTES.md](NOTES.md) lists in question 8.
 - That only a shift's host can correct it, and that a refused correction changes nothing.
 - That a gathering ignores no part of its request, which employee number a claim gets and keeps, and
-  that an unpaid claim's `file_by` follows the terms and its shifts.
+  that an unpaid claim's `file_by` follows the terms.
 - A submission's totals, and that an answered one can't be deleted.
 - A sheet's rows, that they add up to its `amount`, and that no text in them starts a formula.
 - Undoing a match, and the balances.
@@ -249,5 +242,4 @@ rows behind a filing, a prospect or a balance.
 The whole service is also compared with a model that follows each hour. slow/largest.sh runs 10,000
 volunteers through it. On four cores, gathering takes 15 to 40 s. Matching takes about 3 s, or 12 s
 if it refuses a line while others are logging shifts. Sending all 10,000 claims takes under a second,
-as does their sheet, and withdrawing them as missed about 3 s. Moving a claimed shift takes under a
-second.
+as does their sheet, and withdrawing them as missed about 3 s.

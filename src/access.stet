@@ -14,7 +14,6 @@ import server/row_ids { Id }
 import server/tables
 import server/verbs
 import ./money { Money }
-import ./moves { Move }
 import ./settlement { Status }
 
 // ## Callers
@@ -246,20 +245,22 @@ pub fn claims(user: User) -> sql.Rows<Claims> {
 
 pub fn all_claims(_: Coordinator) -> Table<Claims> { Claims.rows() }
 
-// A host's correction has to keep these true. It may not see them, so none can go in a reply.
-pub fn claims_on_shift(user: User, id: Id<Shifts>) -> Table<Claims> {
-  Claims.rows().where("""
-    id in (
-      select claim_line.claim_id from {ClaimLines.rows()}
-      join {shifts_to_decide(user)} on shift.id = claim_line.shift_id where shift.id = {id})
-    """)
+// A host may not see claims, so this only says yes or no.
+pub fn is_in_live_claim(user: User, edit tx: Tx, id: Id<Shifts>) -> Bool {
+  row.required(tx.one<Bool>("""
+    select exists (
+      select 1 from {shifts(user)}
+      join {ClaimLines.rows()} on claim_line.shift_id = shift.id
+      join {Claims.rows()} on claim.id = claim_line.claim_id
+      where shift.id = {id} and claim.is_live)
+    """))
 }
 
 pub type ClaimLines {}
 
 ClaimLines is tables.Shared {
   name = "claim_line"
-  fixed = ["claim_id", "shift_id", "minutes", "amount"]
+  fixed = ["claim_id", "shift_id", "day", "minutes", "amount"]
 }
 
 pub fn claim_lines(user: User) -> sql.Rows<ClaimLines> {
@@ -270,39 +271,6 @@ pub fn claim_lines(user: User) -> sql.Rows<ClaimLines> {
 }
 
 pub fn all_claim_lines(_: Coordinator) -> Table<ClaimLines> { ClaimLines.rows() }
-
-// Whoever may change a claim may change its lines.
-pub fn lines_of(rows: Table<Claims>) -> Table<ClaimLines> {
-  ClaimLines.rows().where("claim_id in (select claim.id from {rows})")
-}
-
-// The shifts of those claims that have been moved since the claim last followed them.
-pub fn moves_under(rows: Table<Claims>) -> sql.Rows<Move> {
-  """
-    select claim.employer_id, claim.made_on, claim_line.moved_from, shift.day from {rows}
-    join {ClaimLines.rows()} on claim_line.claim_id = claim.id
-    join {Shifts.rows()} on shift.id = claim_line.shift_id
-    where claim_line.moved_from is not null
-    """
-}
-
-pub data LineDeadline is Row { claim_id: Id<Claims>, deadline: Date? }
-
-// Whoever may change claims needs these for their file_by, whichever hosts the hours were at.
-pub fn line_deadlines(_: Table<Claims>) -> sql.Rows<LineDeadline> {
-  """
-    select claim_line.claim_id, (
-      select terms.deadline_days + case terms.deadline_from
-        when 'shift' then shift.day
-        when 'year_end' then make_date(extract(year from shift.day)::int, 12, 31) end
-      from {Shifts.rows()}
-      join {terms()} on terms.from_year <= extract(year from shift.day)
-      where shift.id = claim_line.shift_id and terms.employer_id = claim.employer_id
-      order by terms.from_year desc limit 1) as deadline
-    from {ClaimLines.rows()}
-    join {Claims.rows()} on claim.id = claim_line.claim_id
-    """
-}
 
 pub type Submissions {}
 

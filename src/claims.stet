@@ -155,7 +155,7 @@ fn gather_page(
   Page { items, next: page.next }
 }
 
-data NewLine is Row { claim_id: Id<Claims>, shift_id: Int, minutes: Int, amount: Money }
+data NewLine is Row { claim_id: Id<Claims>, shift_id: Int, day: Date, minutes: Int, amount: Money }
 
 // The claim takes the number of the volunteer's latest job at its employer that has one.
 fn save(coordinator: Coordinator, edit tx: Tx, volunteer_id: Id<Accounts>, new: NewClaim) -> Claim {
@@ -177,6 +177,7 @@ fn save(coordinator: Coordinator, edit tx: Tx, volunteer_id: Id<Accounts>, new: 
     new.lines.map(line => NewLine {
       claim_id: made.id,
       shift_id: line.shift_id,
+      day: line.day,
       minutes: line.minutes,
       amount: line.amount,
     }),
@@ -184,16 +185,41 @@ fn save(coordinator: Coordinator, edit tx: Tx, volunteer_id: Id<Accounts>, new: 
   made
 }
 
+data LineDeadline is Row { claim_id: Id<Claims>, deadline: Date? }
+
 // Brings file_by up to date, for those of `rows` that are unpaid. Call this after changing terms.
 // If that left an hour with no terms, the database refuses the commit.
-pub fn follow_terms(edit tx: Tx, rows: access.Table<Claims>) {
-  lines = access.line_deadlines(rows)
+pub fn follow_terms(coordinator: Coordinator, edit tx: Tx, rows: access.Table<Claims>) {
+  lines: sql.Rows<LineDeadline> = """
+    select claim_line.claim_id, (
+      select terms.deadline_days + case terms.deadline_from
+        when 'shift' then claim_line.day
+        when 'year_end' then make_date(extract(year from claim_line.day)::int, 12, 31) end
+      from {access.terms()}
+      where terms.employer_id = claim.employer_id
+        and terms.from_year <= extract(year from claim_line.day)
+      order by terms.from_year desc limit 1) as deadline
+    from {access.all_claim_lines(coordinator)}
+    join {access.all_claims(coordinator)} on claim.id = claim_line.claim_id
+    """
   tx.execute("""
     update {rows}
     set file_by = (select min(line.deadline) from {lines} line where line.claim_id = claim.id)
     where status = 'unpaid'
       and file_by <> (select min(line.deadline) from {lines} line where line.claim_id = claim.id)
     """)
+}
+
+// Call this for claims that are live again, since a host may have moved a shift meanwhile.
+pub fn check_days(coordinator: Coordinator, edit tx: Tx, ids: [Id<Claims>]) {
+  id = tx.one<Id<Claims>>("""
+    select claim_line.claim_id from {access.all_claim_lines(coordinator)}
+    where claim_line.claim_id = any({ids}) and claim_line.day <> (
+      select shift.day from {access.all_shifts(coordinator)} where shift.id = claim_line.shift_id)
+    order by claim_line.claim_id limit 1
+    """)
+    else return
+  fail error.conflict("A shift of claim {id.value} has moved to another day.", code: "claimed")
 }
 
 data Filter is http.Query {
@@ -249,13 +275,13 @@ fn show_claim(user: User, edit tx: Tx, id: Id<Claims>) -> Filing {
   volunteer = Filer { name, employee_number: found.employee_number }
 
   shifts = tx.all<ClaimedShift>("""
-    select shift.id as shift_id, host.id as host_id, host.name as host_name, shift.day,
+    select shift.id as shift_id, host.id as host_id, host.name as host_name, claim_line.day,
       claim_line.minutes, claim_line.amount
     from {access.claim_lines(user)}
     join {access.shifts(user)} on shift.id = claim_line.shift_id
     join {access.hosts()} on host.id = shift.host_id
     where claim_line.claim_id = {id}
-    order by shift.day, shift.start
+    order by claim_line.day, shift.start, shift.id
     """)
   stage = found.stage(calendar.today())
   Filing { details: format.Flat(found), stage, volunteer, shifts }

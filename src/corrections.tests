@@ -220,78 +220,29 @@ fn with_claim_of(day: Str, scene: fn(Person, Site)) {
 
 fn file_by() -> Text { coordinator().get("/claims/1").text_at("file_by") }
 
-test "an unpaid claim's file_by follows its shifts, at whichever hosts" {
+test "a shift with even a minute in a live claim can't move, until that's withdrawn" {
   with_ann((ann, sites) => {
+    _ = work(ann, sites[1], "2027-01-20", 599)
     id = work(ann, sites[0], "2027-02-01", 300)
-    _ = work(ann, sites[1], "2027-02-10", 300)
     _ = gather()
-    expect move(sites[0], id, "2027-01-31") == 200 and file_by() == "2027-05-01"
-    expect move(sites[0], id, "2027-02-20") == 200 and file_by() == "2027-05-11"
-    expect rows(coordinator().get("/claims/1"), "shifts", ["day", "minutes"])
-      == ["2027-02-10 300", "2027-02-20 300"]
-    expect claims_in(gather()) == []
-  })
-}
-
-test "a claimed shift can't move to a day that was past its deadline when it was claimed" {
-  with_claim_of("2027-02-01", (_, site) => {
-    move_clock(24h)
-    for day in ["2026-11-30", "2026-02-01", "2019-12-31"] { expect move(site, 1, day) == 409 }
-    expect move(site, 1, "2026-12-01") == 200 and file_by() == "2027-03-01"
-    expect scenes.stages() == ["missed"]
+    for day in [
+      "2027-01-20", "2027-01-31", "2027-02-02", "2026-12-31", "2026-02-01", "2019-12-31",
+    ] {
+      expect refusal_of(sites[0], id, "\{\"day\": \"{day}\"}").text_at("code") == "claimed"
+    }
 
     _ = coordinator().post("/claims/1/withdraw", "")
-    expect move(site, 1, "2026-02-01") == 200 and file_by() == "2027-03-01"
+    expect move(sites[0], id, "2027-01-10") == 200
+    expect filed_days() == ["2027-01-20", "2027-02-01"] and file_by() == "2027-04-20"
+    expect claims_in(gather()) == ["1 250.00 2027-04-10"]
   })
 }
 
-test "once a deadline is shortened, a claimed shift can still move later in its year" {
+test "once a deadline is shortened, a claimed shift's minutes can still be corrected" {
   with_claim_of("2026-12-10", (_, site) => {
     _ = set_terms(1, 2020, Terms { ..roomy_terms, deadline_days: 5 })
     expect correct(site, 1, `{"day": "2026-12-10", "minutes": 660}`).status() == 200
-    expect move(site, 1, "2026-12-11") == 200 and file_by() == "2026-12-16"
-    expect move(site, 1, "2026-12-09") == 409
-    expect move(site, 1, "2027-02-23") == 409
-    expect move(site, 1, "2027-02-24") == 200
-  })
-}
-
-test "a claimed shift can't move to a day with another employer, or none" {
-  with_claim_of("2027-01-31", (ann, site) => {
-    change_jobs(ann)
-    expect move(site, 1, "2027-02-01") == 409
-    expect ann.client.delete("/employments/2").status() == 204
-    expect move(site, 1, "2027-02-01") == 409
-  })
-}
-
-test "a claimed shift only moves to a year that has its block and grant, and room for it" {
-  with_claim_of("2027-02-01", (_, site) => {
-    _ = set_terms(1, 2027, roomy_terms)
-    for other in [
-      Terms { ..roomy_terms, yearly_cap: 249.99 },
-      Terms { ..roomy_terms, per_block: 240 },
-      Terms { ..roomy_terms, block_minutes: 660 },
-    ] {
-      expect set_terms(1, 2020, other).status() == 204
-      expect move(site, 1, "2026-12-31") == 409
-    }
-
-    _ = set_terms(1, 2020, Terms { ..roomy_terms, yearly_cap: 250, deadline_days: 100 })
-    expect move(site, 1, "2026-12-31") == 200 and file_by() == "2027-04-10"
-  })
-}
-
-test "a sent claim follows its shift, and a paid one keeps its last file_by" {
-  with_claim_of("2027-02-01", (_, site) => {
-    _ = scenes.submit(1, "A")
-    expect move(site, 1, "2027-02-02") == 200 and file_by() == "2027-05-03"
-    expect coordinator().get("/submissions/1/sheet").contains("Food Bank,2027-02-02,600,250.00")
-
-    _ = scenes.match_new("A", 250, `{"lines":[{"claim_id":1,"paid":250}]}`)
-    expect move(site, 1, "2026-11-30") == 409
-    expect move(site, 1, "2027-02-03") == 200 and file_by() == "2027-05-03"
-    expect undo_match() == 204 and file_by() == "2027-05-04"
+    expect file_by() == "2026-12-15"
   })
 }
 
@@ -321,25 +272,29 @@ test "a refusal can't be undone while its shift is as a live claim couldn't have
     for body in [
       `{"day": "2026-11-29"}`,
       `{"day": "2026-11-30"}`,
-      `{"day": "2027-01-31", "minutes": 599}`,
+      `{"day": "2027-01-31"}`,
+      `{"day": "2027-02-01", "minutes": 599}`,
     ] {
       expect correct(site, 1, body).status() == 200
       expect undo_match() == 409 and file_by() == "2027-05-02"
     }
 
     _ = correct(site, 1, `{"minutes": 600}`)
-    expect undo_match() == 204 and file_by() == "2027-05-01"
+    expect undo_match() == 204 and file_by() == "2027-05-02"
   })
 }
 
-test "undoing a refusal goes by the day that the claim last had" {
+test "a refused claim's shift either moves or is claimed again, if both are asked at once" {
   with_claim_of("2027-02-01", (_, site) => {
-    expect move(site, 1, "2026-12-10") == 200
     refuse_claim()
-    _ = set_terms(1, 2020, Terms { ..roomy_terms, deadline_days: 5 })
-    expect move(site, 1, "2026-12-08") == 200 and move(site, 1, "2026-12-09") == 200
-    expect undo_match() == 409
-    expect move(site, 1, "2026-12-10") == 200 and undo_match() == 204
+    first = each(0, 1)
+    statuses = tasks.map_index(2, i => if i == first {
+      undo_match()
+    } else {
+      correct(site, 1, `{"day": "2027-02-02"}`).status()
+    })
+
+    expect (statuses[first], statuses[1 - first]) is (204, 409) | (409, 200)
   })
 }
 
@@ -350,15 +305,20 @@ test "a shift that's corrected during a gathering is claimed as it ends up" {
     replies = tasks.map_index(2, i => if i == 0 { gather() } else { correct(sites[0], id, body) })
     outcome = (replies[0].int_at("items.size"), replies[1].status())
     if body.contains("01-31") {
-      expect outcome == (1, 200)
-      expect claims_in(coordinator().get("/claims")) == ["1 250.00 2027-05-01"]
+      expect outcome is (1, 200) | (1, 409)
+      day = if outcome.1 == 200 { "2027-01-31" } else { "2027-02-01" }
+      expect filed_days(replies[0].int_at("items.0.id")) == [day]
+      expect shifts_of(ann) == ["{day} 09:00:00 600 approved"]
     } else {
       expect outcome is (1, 409) | (0, 200)
     }
   })
 }
 
-fn filed_days() -> List<Text> { rows(coordinator().get("/claims/1"), "shifts", ["day"]) }
+fn filed_days(id: Int = 1) -> List<Text> {
+  rows(coordinator().get("/claims/{id}"), "shifts", ["day"])
+}
+
 fn sheet() -> Text { coordinator().get("/submissions/1/sheet").body }
 
 test "a shift in a live claim keeps its day, so an employer isn't asked twice for a year's cap" {

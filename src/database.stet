@@ -396,7 +396,28 @@ pub Migrations is db.Schema {
             and new.submission_id is null end
         """,
     ),
-    // The day that the claim knows the shift by, if that has been corrected. See moves.stet.
     db.step("let_claimed_shifts_move", "alter table claim_line add moved_from date"),
+    // A line has its own day, which is the one that the employer is told. moved_from held that
+    // where it wasn't the shift's.
+    db.step(
+      "give_lines_their_days",
+      """
+        alter table claim_line rename moved_from to day;
+        update claim_line set day = shift.day from shift
+          where shift.id = claim_line.shift_id and claim_line.day is null;
+        alter table claim_line alter day set not null
+        """,
+    ).block_rollback(),
+    db_rules.on_update("claim_line_is_final", "claim_line", "false"),
+    db_rules.always(
+      "claimed_shifts_keep_their_day",
+      "shift",
+      """
+        not exists (
+          select 1 from claim_line join claim on claim.id = claim_line.claim_id
+          where claim_line.shift_id = shift.id and claim.is_live and claim_line.day <> shift.day)
+        """,
+      message: "A live claim needs its shifts to be on the days that it has.",
+    ),
   ]
 }

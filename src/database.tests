@@ -100,6 +100,12 @@ test "the database refuses a claim that breaks a rule" {
     expect refusal_of("update claim set employer_id = 2 where id = 2").contains("its employer")
     expect refusal_of("update claim set volunteer_id = 1 where id = 2").contains("its employer")
     expect refusal_of("update claim set amount = 251 where id = 2").contains("claim_adds_up")
+    expect refusal_of("update shift set day = day + 1").contains("on the days that it has")
+    expect refusal_of("update claim_line set day = day + 1 where claim_id = 1").contains("is_final")
+    expect refusal_of("""
+      with line as (update claim_line set day = day + 1) update shift set day = day + 1
+      """)
+      .contains("is_final")
     expect refusal_of("""
       with line as (update claim_line set amount = 501 where claim_id = 2)
       update claim set amount = 501 where id = 2
@@ -115,7 +121,8 @@ fn refusal_of_claim(shift_ids: [Int], made_on: Str, file_by: Str) -> Text {
       insert into claim (volunteer_id, employer_id, made_on, file_by, minutes, amount)
       select min(volunteer_id), 1, {made_on}::text::date, {file_by}::text::date, count(*), count(*)
       from shift where id = any({shift_ids}) returning id)
-    insert into claim_line select id, unnest({shift_ids}::int8[]), 1, 1 from made
+    insert into claim_line select made.id, shift.id, 1, 1, shift.day from made, shift
+    where shift.id = any({shift_ids})
     """)
 }
 
@@ -264,6 +271,21 @@ test "claims that were made before there were submissions start in none" {
     expect scenes.stages() == ["to_send", "-", "to_send"]
     expect not coordinator().get("/claims").contains("submission_id")
     expect scenes.submit(1, "A", "2027-02-10").int_at("claim_count") == 1
+  })
+}
+
+// The schema while live claims followed their shifts. Ann's has moved on from the day that her
+// withdrawn claim had.
+const steps_with_moves = 35
+
+test "an old claim has the days that it last followed" {
+  moved: Sql = """
+    update shift set day = '2027-02-03' where id = 1;
+    update claim_line set moved_from = '2027-02-01' where claim_id = 2
+    """
+  test_db.run(main.main, Migrations.steps[..steps_with_moves], inserts: [old_rows, moved], () => {
+    expect [1, 2, 3].map(id => coordinator().get("/claims/{id}").text_at("shifts.0.day"))
+      == ["2027-02-03", "2027-02-01", "2027-02-01"]
   })
 }
 

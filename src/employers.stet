@@ -83,5 +83,9 @@ fn remove_terms(coordinator: Coordinator, edit tx: Tx, id: Id<Employers>, from_y
 }
 
 fn move_filing_dates(coordinator: Coordinator, edit tx: Tx, id: Id<Employers>) {
-  claims.follow_terms(edit tx, access.all_claims(coordinator).where("employer_id = {id}"))
+  claims.follow_terms(
+    coordinator,
+    edit tx,
+    access.all_claims(coordinator).where("employer_id = {id}"),
+  )
 }

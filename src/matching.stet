@@ -14,7 +14,6 @@ import ./credits
 import ./database
 import ./inputs { Name }
 import ./money { Amount, Money }
-import ./moves
 import ./payments { Payment }
 import ./settlement { Objection, Standing }
 
@@ -311,8 +310,8 @@ fn show_match(coordinator: Coordinator, edit tx: Tx, id: Id<Payments>) -> Match 
 }
 
 // Puts the claims back as they were, under today's deadlines. If a refused claim's hours or its
-// part of the cap have been claimed again, the database refuses that. Its shifts may also have been
-// corrected in ways that it can't follow.
+// part of the cap have been claimed again, the database refuses that. It also has to have its
+// shifts on the days that it filed.
 fn undo_match(coordinator: Coordinator, edit tx: Tx, id: Id<Payments>) {
   payment = matched_payment(coordinator, edit tx, id)
   lines = access.all_payment_lines(coordinator)
@@ -331,6 +330,7 @@ fn undo_match(coordinator: Coordinator, edit tx: Tx, id: Id<Payments>) {
 
   answered = access.all_claims(coordinator)
     .where("id in (select line.claim_id from {lines} line where line.payment_id = {id})")
+  refused = tx.all<Id<Claims>>("select id from {answered} where status = 'refused'")
   tx.execute("""
     update {answered} set
       status = 'unpaid',
@@ -338,7 +338,8 @@ fn undo_match(coordinator: Coordinator, edit tx: Tx, id: Id<Payments>) {
       paid = paid - (
         select line.paid from {lines} line where line.payment_id = {id} and line.claim_id = claim.id)
     """)
-  moves.follow(edit tx, answered)
+  claims.check_days(coordinator, edit tx, refused)
+  claims.follow_terms(coordinator, edit tx, answered)
   credits.take_back(coordinator, edit tx, id)
   tx.execute("delete from {lines} where payment_id = {id}")
 

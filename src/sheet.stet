@@ -57,14 +57,14 @@ fn defused(text: Str) -> Text {
 fn show_sheet(coordinator: Coordinator, id: Id<Submissions>) -> http.Response {
   lines: sql.Statement<Line> = """
     select claim.id as claim_id, account.name as volunteer, claim.employee_number, host.name as host,
-      shift.day, claim_line.minutes, claim_line.amount
+      claim_line.day, claim_line.minutes, claim_line.amount
     from {access.all_claims(coordinator)}
     join {access.all_accounts(coordinator)} on account.id = claim.volunteer_id
     join {access.all_claim_lines(coordinator)} on claim_line.claim_id = claim.id
     join {access.all_shifts(coordinator)} on shift.id = claim_line.shift_id
     join {access.hosts()} on host.id = shift.host_id
     where claim.submission_id = {id}
-    order by claim.id, shift.day, shift.start
+    order by claim.id, claim_line.day, shift.start, shift.id
     """
 
   var sheet = csv.Writer.for_programs(','), is_empty = true

@@ -12,7 +12,6 @@ import ./access { Accounts, Coordinator, Hosts, Shifts, User }
 import ./calendar
 import ./hosts
 import ./inputs { Day, Paging }
-import ./moves
 import ./privacy { Private }
 
 pub fn add_routes(edit router: http.Router<Text>) {
@@ -162,19 +161,26 @@ fn correct(user: User, edit tx: Tx, id: Id<Shifts>, body: http.Later<Correction>
 
   after = before.corrected(given)
   check_is_within_a_day(after.day, after.start, after.minutes)
+  if after.day != before.day and access.is_in_live_claim(user, edit tx, id) {
+    fail claimed_refusal()
+  }
+
   if after.status != :rejected {
     check_time_is_free(edit tx, after.volunteer_id, after.day, after.start, after.minutes, id)
   }
 
   tx.save(shifts, before, after)
-  if after.day != before.day { moves.record(user, edit tx, id, before.day) }
   after
 }
 
-// A host mustn't learn of a volunteer's jobs or caps, so it isn't told why a claim refuses.
+fn claimed_refusal() -> error.Error {
+  error.conflict("A live claim can't have the shift as it's corrected.", code: "claimed")
+}
+
+// The database refuses fewer minutes than are claimed. A host is told no more than for a new day.
 fn hide_claims(request: http.Request, e: error.Error) -> http.Response {
   if e.status != 409 or e.cause is not :rejected { fail e }
-  http.json_errors(request, moves.refusal())
+  http.json_errors(request, claimed_refusal())
 }
 
 // Keeps a shift out of new claims. If an employer refuses a claim because of one shift, gathering

@@ -48,13 +48,13 @@ def check_sheet(submission, shifts):
     assert order == sorted(order)
 
 
-def move_oldest_shift(claim):
-    """Has its host move the claim's oldest shift a day earlier."""
+def move_oldest_shift(claim, days=-1):
+    """Has its host move the claim's oldest shift from the day that was filed. Returns the status."""
     shift = call("GET", f"/claims/{claim['id']}")["shifts"][0]
     _, host = add_account("host", shift["host_id"])
-    body = {"day": str(date.fromisoformat(shift["day"]) - timedelta(1))}
+    body = {"day": str(date.fromisoformat(shift["day"]) + timedelta(days))}
     path = f"/shifts/{shift['shift_id']}/correct"
-    timed("move a claimed shift", lambda: call("POST", path, body, host))
+    return timed("move a claim's shift", lambda: send("POST", path, body, host))[0]
 
 
 def send_and_delete(claims):
@@ -96,8 +96,7 @@ def run():
         claims = timed("gather twice at once", lambda: sum(both, []))
     assert len({claim["volunteer_id"] for claim in claims}) == len(claims) == VOLUNTEERS
     send_and_delete(claims)
-    move_oldest_shift(claims[-1])
-    assert call("GET", f"/claims/{claims[-1]['id']}")["file_by"] < claims[-1]["file_by"]
+    assert move_oldest_shift(claims[-1]) == 409
 
     short = timed("just short", lambda: every_page("/prospects/just-short"))
     assert [each["next_grant"]["minutes_short"] for each in short] == [100] * VOLUNTEERS
@@ -120,9 +119,11 @@ def run():
     refusing = {"fee": 77, "unrelated": 250, "lines": [refusal] + lines[1:]}
     with others_at_work():
         timed("match with a refusal", lambda: call("POST", "/payments/1/match", refusing))
-        move_oldest_shift(claims[0])
+        assert move_oldest_shift(claims[0]) == 200
+        assert send("DELETE", "/payments/1/match")[1]["code"] == "claimed"
+        assert move_oldest_shift(claims[0], days=0) == 200
         timed("undo that", lambda: call("DELETE", "/payments/1/match"))
-    assert call("GET", f"/claims/{claims[0]['id']}")["file_by"] < claims[0]["file_by"]
+    assert call("GET", f"/claims/{claims[0]['id']}")["file_by"] == claims[0]["file_by"]
 
     ids = [claim["id"] for claim in claims]
     named = {"employer_id": 1, "reference": "A", "sent_on": today, "claim_ids": ids}
@@ -184,7 +185,7 @@ def run_one_busy_volunteer():
     [claim] = timed("gather one large claim", gather)
     assert claim["amount"] == 100_000 * VOLUNTEERS
     assert len(call("GET", f"/claims/{claim['id']}")["shifts"]) == VOLUNTEERS
-    move_oldest_shift(claim)
+    assert move_oldest_shift(claim) == 409
     body = {"employer_id": 2, "reference": "A"}
     submission = timed("send it", lambda: call("POST", "/submissions", body))
     check_sheet(submission, VOLUNTEERS)
