@@ -1,0 +1,68 @@
+// An employer lowers a cap below what it has already been asked.
+import keys { KeyChecks }
+import server/scenarios { Reply }
+import ./money { Amount }
+import ./scenes { Person, Site, coordinator, gather, match_new, rows, submit, with_staff }
+import ./terms { Terms }
+
+with scenarios
+with Keys, KeyChecks = scenes.test_keys()
+
+fn set_cap(year: Int, yearly_cap: Amount) -> Reply {
+  scenes.set_terms(1, year, Terms { ..scenes.roomy_terms, yearly_cap })
+}
+
+fn work_in_february(who: Person, site: Site, days: [Int]) {
+  for day in days { _ = scenes.work(who, site, "2027-02-{day.zero_pad(2)}", 600) }
+}
+
+fn gathered() -> List<Text> { rows(gather(), "items", ["volunteer_id", "amount"]) }
+
+fn expect_over_cap(reply: Reply, claim_id: Int) {
+  expect reply.status() == 409 and reply.text_at("code") == "over_cap"
+  expect reply.text_at("error").starts_with("Claim {claim_id} ")
+}
+
+const paying: Str = `{"lines":[{"claim_id":1,"paid":500}]}`
+const refusing: Str = `{"lines":[{"claim_id":1,"refusal":"No"}]}`
+
+test "a cap can be lowered below what was paid, and then binds everyone" {
+  with_staff(staff => {
+    work_in_february(staff.ann, staff.food_bank, [1, 2])
+    _ = gather()
+    _ = submit(1, "A")
+    _ = match_new("A", 500, paying)
+    paid = coordinator().get("/claims/1").body
+    work_in_february(staff.ann, staff.food_bank, [3])
+    work_in_february(staff.bo, staff.food_bank, [1, 2, 3, 4])
+
+    expect set_cap(2027, 250).status() == 204
+    expect coordinator().get("/claims/1").body == paid
+    expect gathered() == ["{staff.bo.id} 250.00"]
+
+    _ = submit(1, "B")
+    expect set_cap(2027, 0).status() == 204
+    _ = scenes.work(staff.ann, staff.food_bank, "2026-12-30", 600)
+    expect gathered() == ["{staff.ann.id} 250.00"]
+  })
+}
+
+test "a claim that's over a cap has to stay with its employer, and can't become live again" {
+  with_staff(staff => {
+    work_in_february(staff.ann, staff.food_bank, [1, 2])
+    _ = gather()
+    expect_over_cap(set_cap(2027, 250), 1)
+    _ = submit(1, "A")
+    expect set_cap(2027, 250).status() == 204
+    expect_over_cap(coordinator().delete("/submissions/1"), 1)
+
+    expect match_new("A", 500, paying).status() == 200
+    expect coordinator().delete("/payments/1/match").status() == 204
+    expect match_new("B", 0, refusing).status() == 200
+    expect_over_cap(coordinator().delete("/payments/2/match"), 1)
+    _ = set_cap(2027, 499.99)
+    expect_over_cap(coordinator().delete("/payments/2/match"), 1)
+    _ = set_cap(2027, 500)
+    expect coordinator().delete("/payments/2/match").status() == 204
+  })
+}
