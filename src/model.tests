@@ -4,7 +4,7 @@ import csv
 import json
 import keys { KeyChecks }
 import time { Date, Year }
-import server/scenarios { kill, start, wait }
+import server/scenarios { Reply, kill, start, wait }
 import ./money { Amount, Money }
 import ./scenes { Person, Site, coordinator }
 import ./terms { DeadlineDays, DeadlineFrom, Terms }
@@ -242,7 +242,26 @@ fn Model.is_ready(self, at: Int, day: Date) -> Bool {
   @stage(at) is "to_send" | "missed" and @claims[at].made_on <= day <= @claims[at].file_by
 }
 
-fn Model.is_within_caps(self) -> Bool { @hours.all(hour => @has_room(hour, 0)) }
+fn Model.is_over_a_cap(self, at: Int) -> Bool {
+  @hours.any(hour => hour.claim_at == at and not @has_room(hour, 0))
+}
+
+// An employer has to have every claim that's over a cap. Returns those that it doesn't.
+fn Model.unsent_over_caps(self) -> List<Int> {
+  @claims_that_are("unpaid").filter(at => @sent_on(at) is none and @is_over_a_cap(at))
+}
+
+// Expects the change to be made, unless it leaves an unsent claim over a cap.
+fn expect_unless_over_cap(edit model: Model, take changed: Model, reply: Reply) {
+  unsent = changed.unsent_over_caps()
+  if unsent.is_empty() {
+    expect reply.status() == 204
+    model = changed
+  } else {
+    expect reply.status() == 409 and reply.text_at("code") == "over_cap"
+    expect unsent.any(at => reply.text_at("error").starts_with("Claim {at + 1} "))
+  }
+}
 
 fn Change.applied_to(self, before: Terms) -> Terms {
   match self {
@@ -400,30 +419,28 @@ fn take_action(edit model: Model, action: Action, people: [Person], sites: [Site
       entered = change.applied_to(model.terms_in(year))
       var changed = model
       changed.new_terms[year] = entered
-      status = scenes.set_terms(1, year, entered).status()
-      expect status == if changed.is_within_caps() { 204 } else { 409 }
-      if status == 204 { model = changed }
+      expect_unless_over_cap(edit model, changed, scenes.set_terms(1, year, entered))
     }
     :remove_terms(year) => {
       var changed = model
       if changed.new_terms.swap_remove(year) is none { return }
-      status = coordinator().delete("/employers/1/terms/{year}").status()
-      expect status == if changed.is_within_caps() { 204 } else { 409 }
-      if status == 204 { model = changed }
+      expect_unless_over_cap(edit model, changed, coordinator().delete("/employers/1/terms/{year}"))
     }
     :undo_payment(pick) => {
       paid = model.claims_that_are("paid")
       if paid.is_empty() { return }
-      edit undone = model.claims[paid[pick % paid.size]]
-      expect coordinator().delete("/payments/{undone.payment_id}/match").status() == 204
-      undone.status = "unpaid"
+      at = paid[pick % paid.size]
+      var changed = model
+      changed.claims[at].status = "unpaid"
+      reply = coordinator().delete("/payments/{model.claims[at].payment_id}/match")
+      expect_unless_over_cap(edit model, changed, reply)
     }
     :undo_refusal(pick) => {
       refused = model.claims_that_are("refused")
       if refused.is_empty() { return }
       at = refused[pick % refused.size]
       var changed = model
-      is_allowed = changed.revive(at) and changed.is_within_caps()
+      is_allowed = changed.revive(at) and not changed.is_over_a_cap(at)
       status = coordinator().delete("/payments/{model.claims[at].payment_id}/match").status()
       expect status == if is_allowed { 204 } else { 409 }
       if is_allowed { model = changed }
@@ -439,9 +456,15 @@ fn take_action(edit model: Model, action: Action, people: [Person], sites: [Site
       at = pick % model.submissions.size
       is_answered =
         model.submissions[at].claims_at.any(each => model.claims[each].status != "unpaid")
-      status = coordinator().delete("/submissions/{model.submissions[at].id}").status()
-      expect status == if is_answered { 409 } else { 204 }
-      if not is_answered { _ = model.submissions.remove(at) }
+      reply = coordinator().delete("/submissions/{model.submissions[at].id}")
+      if is_answered {
+        expect reply.status() == 409 and reply.text_at("code") == "answered"
+        return
+      }
+
+      var changed = model
+      _ = changed.submissions.remove(at)
+      expect_unless_over_cap(edit model, changed, reply)
     }
     :withdraw_missed => {
       missed = model.claims_that_are("unpaid").filter(at => model.stage(at) == "missed")
@@ -564,6 +587,17 @@ fn expect_own_views(people: [Person]) {
   }
 }
 
+// Whatever was done, an employer is never about to be asked for more than its cap, and no claim
+// comes to life over one.
+fn expect_no_new_excess(before: Model, after: Model) {
+  for at in 0..after.claims.size {
+    was_live = before.claims.get(at) is some(was) and was.status is "unpaid" | "paid"
+    if not was_live or after.stage(at) is "to_send" | "missed" {
+      expect not after.is_over_a_cap(at)
+    }
+  }
+}
+
 fn compare(actions: [Action]) {
   scenes.with_server(() => {
     for name in ["Acme", "Bolt"] { _ = scenes.add_employer(name, first_terms) }
@@ -575,7 +609,9 @@ fn compare(actions: [Action]) {
     var model = Model {}
     for action in actions {
       if action is :gather | :correct(_) { expect_same_prospects(model) }
+      before = copy model
       take_action(edit model, action, people, sites)
+      expect_no_new_excess(before, model)
       if action is not :work(_, _, _, _) | :wait_a_month { expect_same(model, people, sites) }
     }
 
@@ -686,6 +722,9 @@ table Step        | action: Action {
   wait            | :wait_a_month
   shorten         | :enter_terms(2026, :deadline(:short))
   lengthen        | :enter_terms(2026, :deadline(:long))
+  lower_cap       | :enter_terms(2026, :cap(:low))
+  end_program     | :enter_terms(2027, :cap(:ended))
+  restore_terms   | :remove_terms(2026)
 }
 
 type Steps = List<Step> where it.size <= 16
@@ -706,6 +745,23 @@ test "the server agrees with the model however claims are sent, missed and answe
   ]
   ending: List<Action> = [:withdraw_missed, :gather, :send_ready(1, :today), :send_ready(2, :today)]
   compare(claimed + steps.map(step => step.action) + ending)
+}
+
+// Bo has a claim in each year and one that spans both, and they're sent or paid as `held` says.
+test "the server agrees with the model whatever follows a cap that's lowered under claims" (
+  held: [Bool; 3],
+  steps: Steps,
+) {
+  set_time_limit(5m)
+  var actions = List<Action>()
+  for at, (december, january) in [(3, 0), (2, 1), (0, 3)] {
+    if december > 0 { actions.push(:work(:bo, :pantry, :late_december, december)) }
+    if january > 0 { actions.push(:work(:bo, :shelter, :january, january)) }
+    actions += [Action.gather, if held[at] { :send_one(0, :today) } else { :answer(2, :pay) }]
+  }
+
+  actions += [Step.lower_cap.action, Action.work(:bo, :pantry, :february, 6)]
+  compare(actions + steps.map(step => step.action) + [:gather])
 }
 
 type Corrections = List<(Correction, Step)> where it.size <= 8
