@@ -7,8 +7,9 @@ None.
 1. No hour is claimed twice: it supports at most one live claim.
 2. A claim only has hours that their host approved, and goes to the employer that I had on the day
    that I worked them.
-3. My live claims never exceed an employer's cap for the year in which I worked the hours, however
-   many hosts I help.
+3. No claim of mine is made, or becomes live again, over an employer's cap as it then stands for the
+   year in which I worked the hours, however many hosts I help. Only terms may take me over a cap, or
+   further over, and I'm only over one while the employer has all of my live claims in that year.
 4. Hours left over from a full block aren't lost before their deadline, and no hour is claimed
    after it. Each hour has the deadline of its own year's terms, as they stand when it's claimed.
 5. Every cent of a matched payment is accounted for. No claim is paid more than it asked, and no
@@ -109,8 +110,8 @@ None.
 - A list ignores a filter that's blank or misspelled.
 - A list of prospects finishes its batch of volunteers, so a page can be longer than `limit`.
 - A change that would break a live claim is refused: rejecting its shift or correcting it to less than
-  is claimed, ending or moving the employment that it rests on, leaving its year with no terms, or
-  lowering a cap below what's claimed.
+  is claimed, ending or moving the employment that it rests on, or leaving its year with no terms.
+- Undoing a refusal that has no room under a cap is an `over_cap` too, and names that claim.
 - A volunteer is only just short if they have leftover hours, and working the difference today would
   earn a grant. Pending shifts don't count toward it.
 - An employer's payments have different references, ignoring case, so none is recorded twice. So do

@@ -125,6 +125,12 @@ are each the earliest deadline among their hours, which need not be the oldest h
 claim's `file_by` moves when terms are added, corrected or deleted, even to a day that has passed.
 Any other claim keeps the date that it last had, until undoing a match makes it unpaid again.
 
+Terms can leave a volunteer over a year's cap if the employer has all of their live claims with hours
+in that year: each is `sent`, `paid` or `short_paid`. Those stand, and that year gives no more minutes.
+Otherwise entering or deleting the terms is a 409 `over_cap` that names an unsent claim. Withdraw it,
+change the terms, and gather again. Deleting a submission or undoing a match is also an `over_cap` if
+it would leave one of those claims unsent. A refused claim only becomes live again within the caps.
+
 **A limit:** if `block_minutes` or `per_block` differs, nothing says what a mixed block is worth, so
 those hours stay apart. Changing either for a new year can leave the old year's leftovers unclaimed.
 
@@ -217,7 +223,8 @@ rows behind a filing, a prospect or a balance.
 **Checked by the database** at every commit, whichever route or copy of the server writes:
 - Live claims have no more of a shift than its host approved, and go to that day's employer.
 - A claim's days never change, and a live claim's shifts are on those days.
-- A volunteer's live claims are within each year's cap.
+- A claim is within its years' caps when it's made or becomes live again. A volunteer is only over a
+  cap while all of their live claims in that year are sent or paid.
 - A new claim's `file_by` is the earliest of its hours' deadlines, each by its own year's terms, and
   isn't before the day that the server says it was made.
 - A claim is in at most one submission, which is to its own employer. It only leaves that if the

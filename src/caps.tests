@@ -1,5 +1,6 @@
 // An employer lowers a cap below what it has already been asked.
 import keys { KeyChecks }
+import tasks
 import server/scenarios { Reply }
 import ./money { Amount }
 import ./scenes { Person, Site, coordinator, gather, match_new, rows, submit, with_staff }
@@ -64,5 +65,67 @@ test "a claim that's over a cap has to stay with its employer, and can't become 
     expect_over_cap(coordinator().delete("/payments/2/match"), 1)
     _ = set_cap(2027, 500)
     expect coordinator().delete("/payments/2/match").status() == 204
+  })
+}
+
+test "a match that's all that shows a claim was sent can't be undone over a cap" {
+  with_staff(staff => {
+    work_in_february(staff.ann, staff.food_bank, [1, 2])
+    _ = gather()
+    _ = match_new("A", 1, `{"lines":[{"claim_id":1,"paid":1}]}`)
+    expect set_cap(2027, 250).status() == 204
+    _ = match_new("B", 1, `{"lines":[{"claim_id":1,"paid":1,"refusal":"No more"}]}`)
+    expect set_cap(2027, 0).status() == 204
+    expect coordinator().delete("/payments/2/match").status() == 204
+    expect_over_cap(coordinator().delete("/payments/1/match"), 1)
+  })
+}
+
+test "terms are refused for an unsent claim that would fit by itself, and only in its own years" {
+  with_staff(staff => {
+    work_in_february(staff.ann, staff.food_bank, [1, 2])
+    _ = gather()
+    _ = submit(1, "A")
+    work_in_february(staff.ann, staff.food_bank, [3])
+    _ = scenes.work(staff.bo, staff.food_bank, "2026-12-30", 1200)
+    _ = gather()
+
+    expect_over_cap(set_cap(2027, 749.99), 2)
+    expect coordinator().post("/claims/2/withdraw", "").status() == 200
+    expect set_cap(2027, 0).status() == 204
+    expect_over_cap(set_cap(2020, 250), 3)
+
+    expect set_cap(2026, 500).status() == 204 and set_cap(2020, 250).status() == 204
+    expect_over_cap(coordinator().delete("/employers/1/terms/2026"), 3)
+  })
+}
+
+test "a volunteer who is over a cap can still log shifts, and have them corrected" {
+  with_staff(staff => {
+    work_in_february(staff.ann, staff.food_bank, [1])
+    _ = gather()
+    _ = submit(1, "A")
+    expect set_cap(2027, 0).status() == 204
+
+    work_in_february(staff.ann, staff.food_bank, [2])
+    expect scenes.correct(staff.food_bank, 1, `{"minutes":700}`).status() == 200
+    expect rows(coordinator().get("/prospects"), "items", ["spare_minutes", "claimable"])
+      == ["700 0.00"]
+  })
+}
+
+test "a cap is lowered or a submission is deleted, but not both, if they're asked at once" {
+  with_staff(staff => {
+    work_in_february(staff.ann, staff.food_bank, [1, 2])
+    _ = gather()
+    _ = submit(1, "A")
+    first = each(0, 1)
+    statuses = tasks.map_index(2, i => if i == first {
+      set_cap(2027, 250).status()
+    } else {
+      coordinator().delete("/submissions/1").status()
+    })
+
+    expect statuses.sorted() == [204, 409]
   })
 }

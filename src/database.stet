@@ -419,5 +419,110 @@ pub Migrations is db.Schema {
         """,
       message: "A live claim needs its shifts to be on the days that it has.",
     ),
+    // Only terms take a volunteer over a cap, and only if the employer has all of that year's live
+    // claims. That depends on what changed, so each kind of write has its own rule.
+    db_rules.on_insert(
+      "claim_is_made_within_the_cap",
+      "claim",
+      """
+        not exists (
+          select 1 from claim join claim_line on claim_line.claim_id = claim.id
+          where claim.volunteer_id = new.volunteer_id and claim.is_live
+          group by claim.employer_id, extract(year from claim_line.day)
+          having bool_or(claim.id = new.id) and sum(claim_line.amount) > (
+            select terms.yearly_cap from terms
+            where terms.employer_id = claim.employer_id
+              and terms.from_year <= extract(year from min(claim_line.day))
+            order by terms.from_year desc limit 1))
+        """,
+      message: "A volunteer's live claims would be over the yearly cap.",
+    ),
+    // A claim needs room if it comes to ask for something new, or stops being sent. The subquery
+    // reads it again, since only how it ends up counts.
+    db_rules.on_update(
+      "changed_claim_is_within_the_cap",
+      "claim",
+      """
+        not new.is_live
+        or (old.is_live, old.volunteer_id, old.employer_id, old.amount)
+            = (true, new.volunteer_id, new.employer_id, new.amount)
+          and (new.submission_id is not null or new.paid > 0
+            or old.submission_id is null and old.paid = 0)
+        or not exists (
+          select 1 from claim join claim_line on claim_line.claim_id = claim.id
+          where claim.volunteer_id = new.volunteer_id and claim.is_live
+          group by claim.employer_id, extract(year from claim_line.day)
+          having bool_or(claim.id = new.id and (
+              (old.is_live, old.volunteer_id, old.employer_id, old.amount)
+                <> (true, claim.volunteer_id, claim.employer_id, claim.amount)
+              or claim.submission_id is null and claim.paid = 0))
+            and sum(claim_line.amount) > (
+              select terms.yearly_cap from terms
+              where terms.employer_id = claim.employer_id
+                and terms.from_year <= extract(year from min(claim_line.day))
+              order by terms.from_year desc limit 1))
+        """,
+      message: "A volunteer's live claims would be over the yearly cap.",
+    ),
+    db_rules.on_insert(
+      "new_terms_cover_unsent_claims",
+      "terms",
+      """
+        not exists (
+          select 1 from claim join claim_line on claim_line.claim_id = claim.id
+          where claim.employer_id = new.employer_id and claim.is_live
+            and claim_line.day >= make_date(greatest(new.from_year, 1), 1, 1)
+          group by claim.volunteer_id, extract(year from claim_line.day)
+          having bool_or(claim.submission_id is null and claim.paid = 0)
+            and sum(claim_line.amount) > (
+              select terms.yearly_cap from terms
+              where terms.employer_id = new.employer_id
+                and terms.from_year <= extract(year from min(claim_line.day))
+              order by terms.from_year desc limit 1))
+        """,
+      message: "An unsent claim would be over the yearly cap.",
+    ),
+    db_rules.on_update(
+      "changed_terms_cover_unsent_claims",
+      "terms",
+      """
+        new.yearly_cap >= old.yearly_cap or not exists (
+          select 1 from claim join claim_line on claim_line.claim_id = claim.id
+          where claim.employer_id = new.employer_id and claim.is_live
+            and claim_line.day >= make_date(greatest(new.from_year, 1), 1, 1)
+          group by claim.volunteer_id, extract(year from claim_line.day)
+          having bool_or(claim.submission_id is null and claim.paid = 0)
+            and sum(claim_line.amount) > (
+              select terms.yearly_cap from terms
+              where terms.employer_id = new.employer_id
+                and terms.from_year <= extract(year from min(claim_line.day))
+              order by terms.from_year desc limit 1))
+        """,
+      message: "An unsent claim would be over the yearly cap.",
+    ),
+    db_rules.on_delete(
+      "remaining_terms_cover_unsent_claims",
+      "terms",
+      """
+        not exists (
+          select 1 from claim join claim_line on claim_line.claim_id = claim.id
+          where claim.employer_id = old.employer_id and claim.is_live
+            and claim_line.day >= make_date(greatest(old.from_year, 1), 1, 1)
+          group by claim.volunteer_id, extract(year from claim_line.day)
+          having bool_or(claim.submission_id is null and claim.paid = 0)
+            and sum(claim_line.amount) > (
+              select terms.yearly_cap from terms
+              where terms.employer_id = old.employer_id
+                and terms.from_year <= extract(year from min(claim_line.day))
+              order by terms.from_year desc limit 1))
+        """,
+      message: "An unsent claim would be over the yearly cap.",
+    ),
+    db_rules.on_update(
+      "terms_keep_their_employer_and_year",
+      "terms",
+      "(new.employer_id, new.from_year) = (old.employer_id, old.from_year)",
+    ),
+    db_rules.drop("claims_are_within_the_cap"),
   ]
 }

@@ -60,7 +60,7 @@ test "a history can't be rewritten under a live claim" {
   })
 }
 
-test "a cap can't be lowered or removed under a live claim" {
+test "a cap can't be lowered or removed under an unsent claim" {
   with_server(() => {
     acme = add_employer("Acme")
     _ = work(add_employee("ann", acme), add_site("Pantry"), "2027-02-01", 600)
@@ -106,11 +106,37 @@ test "the database refuses a claim that breaks a rule" {
       with line as (update claim_line set day = day + 1) update shift set day = day + 1
       """)
       .contains("is_final")
+    expect refusal_of("update claim_line set amount = 501 where claim_id = 2").contains("adds_up")
+    spare = work(ann, pantry, "2027-02-02", 1)
     expect refusal_of("""
-      with line as (update claim_line set amount = 501 where claim_id = 2)
-      update claim set amount = 501 where id = 2
+      with line as (insert into claim_line values (2, {spare}, 1, 251, '2027-02-02'))
+      update claim set minutes = 601, amount = 501 where id = 2
       """)
       .contains("over the yearly cap")
+  })
+}
+
+test "the database lets only terms take a volunteer over a cap, and only with sent claims" {
+  scenes.with_two_claims(_ => {
+    lower: sql.Statement = "update terms set yearly_cap = 250"
+    expect refusal_of(lower).contains("An unsent claim")
+    expect refusal_of("insert into terms values (1, 2027, 600, 250, 250, 90, 'shift')")
+      .contains("An unsent claim")
+    _ = set_terms(1, 2027, usual_terms)
+    expect refusal_of("update terms set from_year = 2028 where from_year = 2027").contains("keep")
+    _ = set_terms(1, 2020, Terms { ..usual_terms, yearly_cap: 250 })
+    expect refusal_of("delete from terms where from_year = 2027").contains("An unsent claim")
+
+    _ = scenes.submit(1, "A")
+    expect refusal_of(lower) == "accepted"
+    expect refusal_of("""
+      with gone as (delete from submission) update claim set submission_id = null, sent_on = null
+      """)
+      .contains("over the yearly cap")
+    expect refusal_of("update shift set minutes = 1201 where id = 3") == "accepted"
+    expect refusal_of_claim([3], "2027-03-01", "2027-05-02").contains("over the yearly cap")
+    expect refusal_of("update claim set status = 'refused' where id = 2") == "accepted"
+    expect refusal_of("update claim set status = 'unpaid'").contains("over the yearly cap")
   })
 }
 

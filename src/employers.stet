@@ -9,9 +9,11 @@ import server/http { Created }
 import server/row_ids { Id }
 import server/verbs { Verbs }
 import ./access { Coordinator, Employers, User }
+import ./caps
 import ./claims
 import ./database
 import ./inputs { Name, Paging }
+import ./money { Money }
 import ./terms { DatedTerms, Terms }
 
 pub fn add_routes(edit router: http.Router<Text>) {
@@ -62,6 +64,7 @@ fn set_terms(
   new: Terms,
 ) {
   check_exists(edit tx, id)
+  old_cap = cap_in(edit tx, id, from_year)
   tx.execute("""
     insert into {access.all_terms(coordinator)}
       (employer_id, from_year, block_minutes, per_block, yearly_cap, deadline_days, deadline_from)
@@ -72,20 +75,36 @@ fn set_terms(
       yearly_cap = excluded.yearly_cap, deadline_days = excluded.deadline_days,
       deadline_from = excluded.deadline_from
     """)
-  move_filing_dates(coordinator, edit tx, id)
+  follow_change(coordinator, edit tx, id, from_year, old_cap)
 }
 
 fn remove_terms(coordinator: Coordinator, edit tx: Tx, id: Id<Employers>, from_year: Year) {
+  old_cap = cap_in(edit tx, id, from_year)
   tx.must_change(
     "delete from {access.all_terms(coordinator)} where employer_id = {id} and from_year = {from_year}"
   )
-  move_filing_dates(coordinator, edit tx, id)
+  follow_change(coordinator, edit tx, id, from_year, old_cap)
 }
 
-fn move_filing_dates(coordinator: Coordinator, edit tx: Tx, id: Id<Employers>) {
-  claims.follow_terms(
-    coordinator,
-    edit tx,
-    access.all_claims(coordinator).where("employer_id = {id}"),
-  )
+fn cap_in(edit tx: Tx, id: Id<Employers>, year: Year) -> Money? {
+  tx.one<Money>("""
+    select yearly_cap from {access.terms()} where employer_id = {id} and from_year <= {year}
+    order by from_year desc limit 1
+    """)
+}
+
+// The years whose terms changed all had `old_cap`, and all have the same one now.
+fn follow_change(
+  coordinator: Coordinator,
+  edit tx: Tx,
+  id: Id<Employers>,
+  from_year: Year,
+  old_cap: Money?,
+) {
+  rows = access.all_claims(coordinator).where("employer_id = {id}")
+  if old_cap is some(before) and cap_in(edit tx, id, from_year) is some(after) and after < before {
+    caps.check_unsent(coordinator, edit tx, rows)
+  }
+
+  claims.follow_terms(coordinator, edit tx, rows)
 }

@@ -9,6 +9,7 @@ import server/row
 import server/row_ids { Id }
 import server/verbs { Verbs }
 import ./access { Claims, Coordinator, Hosts, Payments }
+import ./caps
 import ./claims { Claim }
 import ./credits
 import ./database
@@ -309,9 +310,8 @@ fn show_match(coordinator: Coordinator, edit tx: Tx, id: Id<Payments>) -> Match 
   }
 }
 
-// Puts the claims back as they were, under today's deadlines. If a refused claim's hours or its
-// part of the cap have been claimed again, the database refuses that. It also has to have its
-// shifts on the days that it filed.
+// Puts the claims back as they were, under today's deadlines. If a refused claim's hours have been
+// claimed again, the database refuses that. It also needs its days, and room under the caps.
 fn undo_match(coordinator: Coordinator, edit tx: Tx, id: Id<Payments>) {
   payment = matched_payment(coordinator, edit tx, id)
   lines = access.all_payment_lines(coordinator)
@@ -339,6 +339,8 @@ fn undo_match(coordinator: Coordinator, edit tx: Tx, id: Id<Payments>) {
         select line.paid from {lines} line where line.payment_id = {id} and line.claim_id = claim.id)
     """)
   claims.check_days(coordinator, edit tx, refused)
+  caps.check_unsent(coordinator, edit tx, answered)
+  caps.check_revived(coordinator, edit tx, answered.where("id = any({refused})"))
   claims.follow_terms(coordinator, edit tx, answered)
   credits.take_back(coordinator, edit tx, id)
   tx.execute("delete from {lines} where payment_id = {id}")

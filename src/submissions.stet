@@ -11,6 +11,7 @@ import server/row_ids { Id }
 import server/verbs { Verbs }
 import ./access { Claims, Coordinator, Employers, Submissions }
 import ./calendar
+import ./caps
 import ./claims { Claim }
 import ./database
 import ./employers
@@ -198,6 +199,9 @@ fn remove_submission(coordinator: Coordinator, edit tx: Tx, id: Id<Submissions>)
     fail error.conflict("A matched payment has one of its claims.", code: "answered")
   }
 
-  tx.execute("update {sent} set submission_id = null, sent_on = null")
+  freed = tx.execute_all<Id<Claims>>(
+    "update {sent} set submission_id = null, sent_on = null returning id"
+  )
+  caps.check_unsent(coordinator, edit tx, access.all_claims(coordinator).where("id = any({freed})"))
   tx.must_change("delete from {access.all_submissions(coordinator)} where id = {id}")
 }
