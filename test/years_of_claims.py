@@ -1,8 +1,10 @@
 #!/usr/bin/env python3
 """Enters and deletes next year's terms at an employer that has three years of paid claims.
 
-The first argument is how many volunteers it has. Nobody may be held for more than 2 s.
+The first argument is how many volunteers it has. Nobody may be held for more than 2 s. So that
+this holds at any size, it also counts the rows that such changes read.
 """
+import itertools
 import sys
 import time
 from concurrent.futures import ThreadPoolExecutor
@@ -12,6 +14,7 @@ from service import add_account, call, send, server, sql, timed
 
 VOLUNTEERS = int(sys.argv[1]) if len(sys.argv) > 1 else 200
 YEAR = time.gmtime().tm_year
+BEGAN = sql("select now()")
 TERMS = {
     "block_minutes": 600, "per_block": 250, "yearly_cap": 2500,
     "deadline_days": 90, "deadline_from": "shift",
@@ -83,6 +86,40 @@ def run():
         each.result()
 
 
+def rows_read():
+    """Counts those of the tables that grow with the years, once the server has stopped."""
+    others = f"""
+        select count(*) from pg_stat_activity
+        where datname = current_database() and backend_type = 'client backend'
+          and pid <> pg_backend_pid() and backend_start > '{BEGAN}'"""
+    for _ in range(100):
+        if sql(others) == "0":
+            break
+        time.sleep(0.1)
+    return int(sql("""
+        select sum(pg_stat_get_tuples_returned(oid)) from pg_class
+        where relnamespace = current_schema()::regnamespace and relname ~ '^(claim|shift)'"""))
+
+
+def change_later_terms_in_every_way():
+    """There are enough changes for Postgres to settle on one plan for each statement."""
+    changes = [{}, {"yearly_cap": 0}, {"yearly_cap": 5000}, {"deadline_days": 0}, {"per_block": 1}]
+    for year in [YEAR, YEAR + 1, 9999]:
+        path = f"/employers/1/terms/{year}"
+        for first, second in itertools.permutations(changes, 2):
+            promptly(204, "PUT", path, {**TERMS, **first})
+            promptly(204, "PUT", path, {**TERMS, **second})
+            promptly(204, "DELETE", path)
+
+
 with server():
     timed("seed", seed)
     run()
+    call("PUT", "/employers/1/terms/2020", {**TERMS, "deadline_days": 3660})
+    assert len(call("POST", "/claims/gather")["items"]) == VOLUNTEERS
+
+before = rows_read()
+with server():
+    timed("change later terms", change_later_terms_in_every_way)
+read = rows_read() - before
+assert read < 140 * VOLUNTEERS, f"{read} rows were read, and {140 * VOLUNTEERS} shifts are claimed"
