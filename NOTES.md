@@ -120,6 +120,8 @@ None.
 - A payment is matched all at once or not at all, by at most 10,000 lines, and one for each claim.
 - Other writes can be held for up to 15 s so that a large match, or another long write, can finish.
   One that needs longer than that may get a 503 while the service is busy.
+- Entering or deleting terms for a year after all of that employer's claimed hours holds nobody for
+  more than 2 s.
 - A claim that has been paid anything keeps all of its hours, and counts in full against the cap,
   even if the rest is refused. It can't be withdrawn.
 - A host that's named twice in `refused_hosts` counts once, and the match shows it once.

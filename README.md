@@ -222,6 +222,7 @@ rows behind a filing, a prospect or a balance.
 
 **Checked by the database** at every commit, whichever route or copy of the server writes:
 - Live claims have no more of a shift than its host approved, and go to that day's employer.
+- A live claim has terms for each of its years.
 - A claim's days never change, and a live claim's shifts are on those days.
 - A claim is within its years' caps when it's made or becomes live again. A volunteer is only over a
   cap while all of their live claims in that year are sent or paid.
@@ -250,3 +251,6 @@ The whole service is also compared with a model that follows each hour. slow/lar
 volunteers through it. On four cores, gathering takes 15 to 40 s. Matching takes about 3 s, or 12 s
 if it refuses a line while others are logging shifts. Sending all 10,000 claims takes under a second,
 as does their sheet, and withdrawing them as missed about 3 s.
+
+slow/years_of_claims.sh gives those volunteers three years of paid claims. Entering or deleting terms
+for a year after all of them takes under 0.1 s. Other changes of terms take up to 4 s.

@@ -227,7 +227,9 @@ pub type Claims {}
 
 Claims is tables.Shared {
   name = "claim"
-  fixed = ["volunteer_id", "employer_id", "employee_number", "made_on", "minutes", "amount"]
+  fixed = [
+    "volunteer_id", "employer_id", "employee_number", "made_on", "last_year", "minutes", "amount",
+  ]
 }
 
 pub Claims is row_ids.Table {

@@ -48,7 +48,8 @@ fn first_over_a_cap(
         select sum(line.amount) from {lines} line
         where line.claim_id = held.id and extract(year from line.day) = asked.year
       )) filter (where held.is_live and held.employer_id = asked.employer_id)
-      from {access.all_claims(coordinator)} held where held.volunteer_id = asked.volunteer_id
+      from {access.all_claims(coordinator)} held
+      where held.volunteer_id = asked.volunteer_id and held.last_year >= asked.year
     ) > (
       select terms.yearly_cap from {access.terms()}
       where terms.employer_id = asked.employer_id and terms.from_year <= asked.year

@@ -159,10 +159,11 @@ data NewLine is Row { claim_id: Id<Claims>, shift_id: Int, day: Date, minutes: I
 
 // The claim takes the number of the volunteer's latest job at its employer that has one.
 fn save(coordinator: Coordinator, edit tx: Tx, volunteer_id: Id<Accounts>, new: NewClaim) -> Claim {
+  last_year = new.lines.map(line => line.day.year).max() else panic("a claim has hours")
   made = row.required(tx.execute_one<Claim>("""
     insert into {access.all_claims(coordinator)}
-      (volunteer_id, employer_id, made_on, file_by, minutes, amount, employee_number)
-    values ({volunteer_id}, {new.kind.employer_id}, {new.made_on}, {new.file_by},
+      (volunteer_id, employer_id, made_on, file_by, last_year, minutes, amount, employee_number)
+    values ({volunteer_id}, {new.kind.employer_id}, {new.made_on}, {new.file_by}, {last_year},
       {new.minutes}, {new.amount}, (
         select employment.employee_number from {access.employments(coordinator.user)}
         where employment.volunteer_id = {volunteer_id}
@@ -190,17 +191,20 @@ data LineDeadline is Row { claim_id: Id<Claims>, deadline: Date? }
 // Brings file_by up to date, for those of `rows` that are unpaid. Call this after changing terms.
 // If that left an hour with no terms, the database refuses the commit.
 pub fn follow_terms(coordinator: Coordinator, edit tx: Tx, rows: access.Table<Claims>) {
+  // Within a year, a claim's first day has its earliest deadline.
   lines: sql.Rows<LineDeadline> = """
-    select claim_line.claim_id, (
+    select first.claim_id, (
       select terms.deadline_days + case terms.deadline_from
-        when 'shift' then claim_line.day
-        when 'year_end' then make_date(extract(year from claim_line.day)::int, 12, 31) end
+        when 'shift' then first.day
+        when 'year_end' then make_date(extract(year from first.day)::int, 12, 31) end
       from {access.terms()}
-      where terms.employer_id = claim.employer_id
-        and terms.from_year <= extract(year from claim_line.day)
+      where terms.employer_id = claim.employer_id and terms.from_year <= extract(year from first.day)
       order by terms.from_year desc limit 1) as deadline
-    from {access.all_claim_lines(coordinator)}
-    join {access.all_claims(coordinator)} on claim.id = claim_line.claim_id
+    from (
+      select claim_line.claim_id, min(claim_line.day) as day
+      from {access.all_claim_lines(coordinator)}
+      group by claim_line.claim_id, extract(year from claim_line.day)) first
+    join {access.all_claims(coordinator)} on claim.id = first.claim_id
     """
   tx.execute("""
     update {rows}

@@ -419,23 +419,44 @@ pub Migrations is db.Schema {
         """,
       message: "A live claim needs its shifts to be on the days that it has.",
     ),
+    // The year of a claim's latest hours. Terms from a later year can't affect it, so they skip it.
+    db.step(
+      "give_claims_their_last_year",
+      """
+        alter table claim add last_year integer;
+        update claim set last_year =
+          (select max(extract(year from day)) from claim_line where claim_id = claim.id)
+        """,
+    ),
+    db.step("require_last_year", "alter table claim alter last_year set not null"),
+    db.step(
+      "index_claim_by_last_year",
+      "create index concurrently if not exists claim_by_last_year on claim (employer_id, last_year)",
+    ),
+    db_rules.always(
+      "claim_has_its_last_year",
+      "claim",
+      "last_year = (select max(extract(year from day)) from claim_line where claim_id = claim.id)",
+    ),
     // Only terms take a volunteer over a cap, and only if the employer has all of that year's live
-    // claims. That depends on what changed, so each kind of write has its own rule.
+    // claims. That depends on what changed, so each kind of write has its own rule. A year with no
+    // terms has a cap of -1 here, which not even a line of 0 is within.
     db_rules.on_insert(
       "claim_is_made_within_the_cap",
       "claim",
       """
         not exists (
           select 1 from claim join claim_line on claim_line.claim_id = claim.id
-          where claim.volunteer_id = new.volunteer_id and claim.is_live
+          where claim.volunteer_id = new.volunteer_id and claim.is_live and claim.last_year >= (
+            select min(extract(year from own.day))::int from claim_line own where own.claim_id = new.id)
           group by claim.employer_id, extract(year from claim_line.day)
-          having bool_or(claim.id = new.id) and sum(claim_line.amount) > (
+          having bool_or(claim.id = new.id) and sum(claim_line.amount) > coalesce((
             select terms.yearly_cap from terms
             where terms.employer_id = claim.employer_id
               and terms.from_year <= extract(year from min(claim_line.day))
-            order by terms.from_year desc limit 1))
+            order by terms.from_year desc limit 1), -1))
         """,
-      message: "A volunteer's live claims would be over the yearly cap.",
+      message: "A live claim would have no terms, or be over the yearly cap.",
     ),
     // A claim needs room if it comes to ask for something new, or stops being sent. The subquery
     // reads it again, since only how it ends up counts.
@@ -450,35 +471,39 @@ pub Migrations is db.Schema {
             or old.submission_id is null and old.paid = 0)
         or not exists (
           select 1 from claim join claim_line on claim_line.claim_id = claim.id
-          where claim.volunteer_id = new.volunteer_id and claim.is_live
+          where claim.volunteer_id = new.volunteer_id and claim.is_live and claim.last_year >= (
+            select min(extract(year from own.day))::int from claim_line own where own.claim_id = new.id)
           group by claim.employer_id, extract(year from claim_line.day)
           having bool_or(claim.id = new.id and (
               (old.is_live, old.volunteer_id, old.employer_id, old.amount)
                 <> (true, claim.volunteer_id, claim.employer_id, claim.amount)
               or claim.submission_id is null and claim.paid = 0))
-            and sum(claim_line.amount) > (
+            and sum(claim_line.amount) > coalesce((
               select terms.yearly_cap from terms
               where terms.employer_id = claim.employer_id
                 and terms.from_year <= extract(year from min(claim_line.day))
-              order by terms.from_year desc limit 1))
+              order by terms.from_year desc limit 1), -1))
         """,
-      message: "A volunteer's live claims would be over the yearly cap.",
+      message: "A live claim would have no terms, or be over the yearly cap.",
     ),
     db_rules.on_insert(
       "new_terms_cover_unsent_claims",
       "terms",
       """
         not exists (
-          select 1 from claim join claim_line on claim_line.claim_id = claim.id
-          where claim.employer_id = new.employer_id and claim.is_live
-            and claim_line.day >= make_date(greatest(new.from_year, 1), 1, 1)
-          group by claim.volunteer_id, extract(year from claim_line.day)
-          having bool_or(claim.submission_id is null and claim.paid = 0)
-            and sum(claim_line.amount) > (
-              select terms.yearly_cap from terms
-              where terms.employer_id = new.employer_id
-                and terms.from_year <= extract(year from min(claim_line.day))
-              order by terms.from_year desc limit 1))
+          select 1 from claim unsent
+          where unsent.employer_id = new.employer_id and unsent.last_year >= new.from_year
+            and unsent.is_live and unsent.submission_id is null and unsent.paid = 0
+            and exists (
+              select 1 from claim join claim_line on claim_line.claim_id = claim.id
+              where claim.volunteer_id = unsent.volunteer_id and claim.is_live and claim.last_year >= (
+                select min(extract(year from own.day))::int from claim_line own where own.claim_id = unsent.id)
+              group by claim.employer_id, extract(year from claim_line.day)
+              having bool_or(claim.id = unsent.id) and sum(claim_line.amount) > (
+                select terms.yearly_cap from terms
+                where terms.employer_id = claim.employer_id
+                  and terms.from_year <= extract(year from min(claim_line.day))
+                order by terms.from_year desc limit 1)))
         """,
       message: "An unsent claim would be over the yearly cap.",
     ),
@@ -487,16 +512,19 @@ pub Migrations is db.Schema {
       "terms",
       """
         new.yearly_cap >= old.yearly_cap or not exists (
-          select 1 from claim join claim_line on claim_line.claim_id = claim.id
-          where claim.employer_id = new.employer_id and claim.is_live
-            and claim_line.day >= make_date(greatest(new.from_year, 1), 1, 1)
-          group by claim.volunteer_id, extract(year from claim_line.day)
-          having bool_or(claim.submission_id is null and claim.paid = 0)
-            and sum(claim_line.amount) > (
-              select terms.yearly_cap from terms
-              where terms.employer_id = new.employer_id
-                and terms.from_year <= extract(year from min(claim_line.day))
-              order by terms.from_year desc limit 1))
+          select 1 from claim unsent
+          where unsent.employer_id = new.employer_id and unsent.last_year >= new.from_year
+            and unsent.is_live and unsent.submission_id is null and unsent.paid = 0
+            and exists (
+              select 1 from claim join claim_line on claim_line.claim_id = claim.id
+              where claim.volunteer_id = unsent.volunteer_id and claim.is_live and claim.last_year >= (
+                select min(extract(year from own.day))::int from claim_line own where own.claim_id = unsent.id)
+              group by claim.employer_id, extract(year from claim_line.day)
+              having bool_or(claim.id = unsent.id) and sum(claim_line.amount) > (
+                select terms.yearly_cap from terms
+                where terms.employer_id = claim.employer_id
+                  and terms.from_year <= extract(year from min(claim_line.day))
+                order by terms.from_year desc limit 1)))
         """,
       message: "An unsent claim would be over the yearly cap.",
     ),
@@ -505,16 +533,19 @@ pub Migrations is db.Schema {
       "terms",
       """
         not exists (
-          select 1 from claim join claim_line on claim_line.claim_id = claim.id
-          where claim.employer_id = old.employer_id and claim.is_live
-            and claim_line.day >= make_date(greatest(old.from_year, 1), 1, 1)
-          group by claim.volunteer_id, extract(year from claim_line.day)
-          having bool_or(claim.submission_id is null and claim.paid = 0)
-            and sum(claim_line.amount) > (
-              select terms.yearly_cap from terms
-              where terms.employer_id = old.employer_id
-                and terms.from_year <= extract(year from min(claim_line.day))
-              order by terms.from_year desc limit 1))
+          select 1 from claim unsent
+          where unsent.employer_id = old.employer_id and unsent.last_year >= old.from_year
+            and unsent.is_live and unsent.submission_id is null and unsent.paid = 0
+            and exists (
+              select 1 from claim join claim_line on claim_line.claim_id = claim.id
+              where claim.volunteer_id = unsent.volunteer_id and claim.is_live and claim.last_year >= (
+                select min(extract(year from own.day))::int from claim_line own where own.claim_id = unsent.id)
+              group by claim.employer_id, extract(year from claim_line.day)
+              having bool_or(claim.id = unsent.id) and sum(claim_line.amount) > (
+                select terms.yearly_cap from terms
+                where terms.employer_id = claim.employer_id
+                  and terms.from_year <= extract(year from min(claim_line.day))
+                order by terms.from_year desc limit 1)))
         """,
       message: "An unsent claim would be over the yearly cap.",
     ),
@@ -524,5 +555,25 @@ pub Migrations is db.Schema {
       "(new.employer_id, new.from_year) = (old.employer_id, old.from_year)",
     ),
     db_rules.drop("claims_are_within_the_cap"),
+    // As an `always` rule, this checked all of an employer's claims at each change of its terms.
+    db_rules.on_delete(
+      "live_claims_keep_their_terms",
+      "terms",
+      """
+        exists (
+          select 1 from terms
+          where terms.employer_id = old.employer_id and terms.from_year <= old.from_year)
+        or not exists (
+          select 1 from claim join claim_line on claim_line.claim_id = claim.id
+          where claim.employer_id = old.employer_id and claim.is_live
+            and claim.last_year >= old.from_year
+            and not exists (
+              select 1 from terms
+              where terms.employer_id = old.employer_id
+                and terms.from_year <= extract(year from claim_line.day)))
+        """,
+      message: "A live claim needs those terms.",
+    ),
+    db_rules.drop("live_claims_have_terms"),
   ]
 }

@@ -100,6 +100,7 @@ test "the database refuses a claim that breaks a rule" {
     expect refusal_of("update claim set employer_id = 2 where id = 2").contains("its employer")
     expect refusal_of("update claim set volunteer_id = 1 where id = 2").contains("its employer")
     expect refusal_of("update claim set amount = 251 where id = 2").contains("claim_adds_up")
+    expect refusal_of("update claim set last_year = 2026").contains("its_last_year")
     expect refusal_of("update shift set day = day + 1").contains("on the days that it has")
     expect refusal_of("update claim_line set day = day + 1 where claim_id = 1").contains("is_final")
     expect refusal_of("""
@@ -144,8 +145,9 @@ test "the database lets only terms take a volunteer over a cap, and only with se
 fn refusal_of_claim(shift_ids: [Int], made_on: Str, file_by: Str) -> Text {
   refusal_of("""
     with made as (
-      insert into claim (volunteer_id, employer_id, made_on, file_by, minutes, amount)
-      select min(volunteer_id), 1, {made_on}::text::date, {file_by}::text::date, count(*), count(*)
+      insert into claim (volunteer_id, employer_id, made_on, file_by, minutes, amount, last_year)
+      select min(volunteer_id), 1, {made_on}::text::date, {file_by}::text::date, count(*), count(*),
+        extract(year from max(day))
       from shift where id = any({shift_ids}) returning id)
     insert into claim_line select made.id, shift.id, 1, 1, shift.day from made, shift
     where shift.id = any({shift_ids})
@@ -168,6 +170,32 @@ test "the database refuses an hour after the deadline of its own year's terms" {
     expect refusal_of_claim([december, january], "2027-03-01", "2027-03-01") == "accepted"
     expect refusal_of_claim([december, january], "2027-03-02", "2028-01-10")
       .contains("claimed_in_time")
+  })
+}
+
+test "the database refuses a claim if any of its hours has no terms" {
+  with_server(() => {
+    (acme, pantry) = (add_employer("Acme"), add_site("Pantry"))
+    ann = scenes.add_volunteer("ann")
+    _ = scenes.employ(ann, acme, "2019-01-01")
+    shift_ids = [work(ann, pantry, "2019-12-31", 60), work(ann, pantry, "2020-01-01", 60)]
+    expect refusal_of_claim(shift_ids, "2020-01-01", "2020-03-31").contains("no terms")
+  })
+}
+
+test "a claim that spans two years follows the terms of each, and needs both" {
+  with_server(() => {
+    (acme, pantry) = (add_employer("Acme"), add_site("Pantry"))
+    ann = add_employee("ann", acme)
+    for day in ["2026-12-31", "2027-01-01"] { _ = work(ann, pantry, day, 300) }
+    _ = gather()
+
+    expect set_terms(acme, 2027, Terms { ..usual_terms, yearly_cap: 124.99 }).status() == 409
+    expect set_terms(acme, 2027, Terms { ..usual_terms, deadline_days: 70 }).status() == 204
+    expect coordinator().get("/claims/1").text_at("file_by") == "2027-03-12"
+    expect coordinator().delete("/employers/{acme}/terms/2020").status() == 409
+    expect set_terms(acme, 2026, usual_terms).status() == 204
+    expect coordinator().delete("/employers/{acme}/terms/2020").status() == 204
   })
 }
 

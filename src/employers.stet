@@ -21,7 +21,7 @@ pub fn add_routes(edit router: http.Router<Text>) {
   router.change("POST /employers", add_employer)
   router.query("GET /employers/:id/terms", list_terms)
 
-  // The database checks all of the employer's claims against the new terms.
+  // The database checks the employer's claims from that year on against the new terms.
   router.with(http.Options { time_limit: database.long_write_limit }, group => {
     group.change("PUT /employers/:id/terms/:from_year", set_terms)
     group.change("DELETE /employers/:id/terms/:from_year", remove_terms)
@@ -101,7 +101,13 @@ fn follow_change(
   from_year: Year,
   old_cap: Money?,
 ) {
-  rows = access.all_claims(coordinator).where("employer_id = {id}")
+  // Next year's terms are the usual change. This finds that they affect no claim, without reading
+  // any.
+  own = access.all_claims(coordinator).where("employer_id = {id}")
+  last_year = tx.one<Int>("select last_year from {own} order by last_year desc limit 1") else return
+  if last_year < from_year { return }
+
+  rows = own.where("last_year >= {from_year}")
   if old_cap is some(before) and cap_in(edit tx, id, from_year) is some(after) and after < before {
     caps.check_unsent(coordinator, edit tx, rows)
   }

@@ -35,8 +35,10 @@ def seed():
         insert into shift (volunteer_id, host_id, day, start, minutes, status)
           select 1 + v, 1, make_date({YEAR} - 3 + n / 50, 1, 1) + 7 * (n % 50), '08:00', 120, 'approved'
           from generate_series(0, 149) n, generate_series(1, {VOLUNTEERS}) v order by n, v;
-        insert into claim (volunteer_id, employer_id, made_on, file_by, minutes, amount, status, paid)
-          select volunteer_id, 1, day + 70, day + 90, 1200, 500, 'paid', 500 from shift
+        insert into claim
+            (volunteer_id, employer_id, made_on, file_by, last_year, minutes, amount, status, paid)
+          select volunteer_id, 1, day + 70, day + 90, extract(year from day), 1200, 500, 'paid', 500
+          from shift
           where (id - 1) / {VOLUNTEERS} % 10 = 0 and id <= 140 * {VOLUNTEERS} order by id;
         insert into claim_line (claim_id, shift_id, day, minutes, amount)
           select (id - 1) / {VOLUNTEERS} / 10 * {VOLUNTEERS} + volunteer_id - 1, id, day, 120, 50
