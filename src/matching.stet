@@ -16,7 +16,7 @@ import ./database
 import ./inputs { Name }
 import ./money { Amount, Money }
 import ./payments { Payment }
-import ./settlement { Objection, Standing }
+import ./settlement { Objection, Standing, Status }
 
 pub fn add_routes(edit router: http.Router<Text>) {
   claim before http.Router.adds(_, route, _) { route.entry is :staff }
@@ -72,10 +72,10 @@ fn match_payment(
 
   named = find_claims(coordinator, edit tx, payment, advice.lines)
   withheld = owed_to_refused_hosts(coordinator, edit tx, named, advice.lines)
-  var saved = List<SavedLine>()
+  var saved = List<SavedLine>(), ids_by_status = Map<Status, List<Id<Claims>>>()
   for at, line in advice.lines {
     before = named[at]
-    tx.save(access.all_claims(coordinator), before, settled(before, line, withheld[at], at))
+    ids_by_status.get_or_insert(settled(before, line, withheld[at], at).status, []).push(before.id)
     saved.push(SavedLine {
       payment_id: id,
       claim_id: before.id,
@@ -85,7 +85,21 @@ fn match_payment(
     })
   }
 
-  _ = tx.insert_all(access.all_payment_lines(coordinator), saved)
+  // Postgres prepares all of a table's rules for each statement, so the claims are saved together.
+  lines = access.all_payment_lines(coordinator)
+  _ = tx.insert_all(lines, saved)
+  for status, ids in ids_by_status {
+    tx.execute("""
+      update {access.all_claims(coordinator)} set
+        status = {status},
+        refusal = (
+          select line.refusal from {lines} line where line.payment_id = {id} and line.claim_id = claim.id),
+        paid = paid + (
+          select line.paid from {lines} line where line.payment_id = {id} and line.claim_id = claim.id)
+      where id = any({ids})
+      """)
+  }
+
   credits.credit_hosts(coordinator, edit tx, id, advice.fee)
 
   matched = Payment { ..payment, is_matched: true, fee: advice.fee, unrelated: advice.unrelated }
@@ -265,10 +279,10 @@ fn owed_to_refused_hosts(
   withheld
 }
 
-fn settled(before: Claim, line: Line, withheld: Money, at: Int) -> Claim {
+fn settled(before: Claim, line: Line, withheld: Money, at: Int) -> Standing {
   standing = Standing { status: before.status, paid: before.paid }
   refuses_rest = line.refusal is not none
-  after = settlement.settle(before.amount, standing, line.paid, refuses_rest, withheld) catch e {
+  settlement.settle(before.amount, standing, line.paid, refuses_rest, withheld) catch e {
     fail match e {
       :closed => error.conflict("The claim of lines[{at}] isn't unpaid.", code: "closed")
       :overpaid if withheld > 0 =>
@@ -278,8 +292,6 @@ fn settled(before: Claim, line: Line, withheld: Money, at: Int) -> Claim {
         error.conflict("lines[{at}] leaves nothing to refuse.", code: "nothing_to_refuse")
     }
   }
-
-  Claim { ..before, status: after.status, paid: after.paid, refusal: line.refusal }
 }
 
 fn matched_payment(coordinator: Coordinator, edit tx: Tx, id: Id<Payments>) -> Payment {
