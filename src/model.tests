@@ -51,6 +51,11 @@ table Deadline | days: DeadlineDays | from: DeadlineFrom {
 type Length = Int where 1 <= it <= 8
 type Pick = Int where 0 <= it <= 2
 type Answer = pay | refuse | withdraw
+
+// What a new match says of each claim that it could name, in turn.
+type Verdict = omit | pay | refuse
+type Verdicts = [Verdict; 3]
+
 type EmployerId = Int where 1 <= it <= 2
 
 table Ago | days: Int {
@@ -73,6 +78,7 @@ type Action =
   | remove_terms(TermsYear)
   | undo_payment(Pick)
   | undo_refusal(Pick)
+  | replace_match(Pick, Verdicts)
   | send_ready(EmployerId, Ago)
   | send_one(Pick, Ago)
   | delete_submission(Pick)
@@ -97,7 +103,7 @@ data ModelClaim {
   made_on: Date,
   file_by: Date,
   status: Text,
-  payment_id: Int = 0,
+  payment_id: Int? = none,  // The one whose match has it.
 }
 
 data ModelSubmission { id: Int, sent_on: Date, claims_at: List<Int> }
@@ -221,10 +227,11 @@ fn Model.claims_that_are(self, status: Str) -> List<Int> {
 
 // An unpaid claim's date always goes by the terms as they now stand. Any other keeps its last.
 fn Model.follow_terms(edit self) {
-  for claim_at in @claims_that_are("unpaid") {
-    own = List.filled_by(@hours.size, at => at).filter(at => @hours[at].claim_at == claim_at)
-    @claims[claim_at].file_by = @earliest_deadline(own)
-  }
+  for claim_at in @claims_that_are("unpaid") { @claims[claim_at].file_by = @file_by_now(claim_at) }
+}
+
+fn Model.file_by_now(self, at: Int) -> Date {
+  @claims[at].filed.map(hour => @deadline(hour)).min() else panic("there are hours")
 }
 
 fn Model.sent_on(self, at: Int) -> Date? {
@@ -252,10 +259,10 @@ fn Model.unsent_over_caps(self) -> List<Int> {
 }
 
 // Expects the change to be made, unless it leaves an unsent claim over a cap.
-fn expect_unless_over_cap(edit model: Model, take changed: Model, reply: Reply) {
+fn expect_unless_over_cap(edit model: Model, take changed: Model, reply: Reply, status: Int = 204) {
   unsent = changed.unsent_over_caps()
   if unsent.is_empty() {
-    expect reply.status() == 204
+    expect reply.status() == status
     model = changed
   } else {
     expect reply.status() == 409 and reply.text_at("code") == "over_cap"
@@ -290,7 +297,6 @@ fn Model.answer(edit self, at: Int, answer: Answer) {
 
 // Gives a refused claim its hours back. Returns false if one has moved, gone or been claimed again.
 fn Model.revive(edit self, at: Int) -> Bool {
-  @claims[at].status = "unpaid"
   for filed in copy @claims[at].filed {
     edit hour = @hours.first_where(each => {
       each.shift_id == filed.shift_id and each.day == filed.day and each.claim_at is none
@@ -334,20 +340,89 @@ fn Model.hours_at(self, host: Where, status: Str) -> Int {
   )
 }
 
+// Every payment is of this much, so that any match can explain it.
+const lump = 10_000
+
 // The employer takes a fee of a tenth.
+fn Model.advice(self, answers: [(Int, Answer)]) -> Text {
+  lines = answers.map(((at, answer)) => {
+    outcome = if answer == :pay {
+      "\"paid\":{@claims[at].hours * 10}"
+    } else {
+      "\"refusal\":\"no\""
+    }
+
+    "\{\"claim_id\":{at + 1},{outcome}}"
+  })
+
+  hours = answers.sum(((at, answer)) => if answer == :pay { @claims[at].hours } else { 0 })
+  "\{\"fee\":{hours},\"unrelated\":{lump - hours * 9},\"lines\":[{lines.join(",")}]}"
+}
+
 fn send_answer(edit model: Model, at: Int, answer: Answer) -> Int {
   if answer == :withdraw {
     return coordinator().post("/claims/{at + 1}/withdraw", "").status()
   }
 
-  made = model.claims[at]
-  hours = if answer == :pay { made.hours } else { 0 }
-  outcome = if answer == :pay { "\"paid\":{hours * 10}" } else { "\"refusal\":\"no\"" }
   model.payments += 1
-  id = scenes.receive(made.employer_id, "{model.payments}", Money.units(hours * 900)).int_at("id")
+  id = scenes.receive(model.claims[at].employer_id, "{model.payments}", Money.units(lump * 100))
+    .int_at("id")
   model.claims[at].payment_id = id
-  advice = "\{\"fee\":{hours},\"lines\":[\{\"claim_id\":{at + 1},{outcome}}]}"
-  coordinator().post("/payments/{id}/match", advice).status()
+  coordinator().post("/payments/{id}/match", model.advice([(at, answer)])).status()
+}
+
+// Replaces the match that has this claim. With no verdicts, it undoes it. Only the result is
+// judged.
+fn rematch(edit model: Model, member_at: Int, verdicts: Verdicts?) {
+  payment_id = model.claims[member_at].payment_id else panic("it has been answered")
+  in_match = List
+    .filled_by(model.claims.size, at => at)
+    .filter(at => model.claims[at].payment_id == payment_id)
+  others = model.claims_that_are("unpaid")
+    .filter(at => model.claims[at].employer_id == model.claims[member_at].employer_id)
+
+  var changed = copy model, answers = List<(Int, Answer)>()
+  for at in in_match {
+    (changed.claims[at].status, changed.claims[at].payment_id) = ("unpaid", none)
+  }
+
+  for i, at in in_match + others {
+    answer: Answer = match verdicts?.get(i) else :omit {
+      :omit => continue
+      :pay => :pay
+      :refuse => :refuse
+    }
+
+    changed.answer(at, answer)
+    changed.claims[at].payment_id = payment_id
+    answers.push((at, answer))
+  }
+
+  var revived = List<Int>(), has_hours = true
+  for at in in_match {
+    was_refused = model.claims[at].status == "refused"
+    if was_refused and changed.claims[at].status == "refused" { continue }
+    changed.claims[at].file_by = changed.file_by_now(at)
+    if not was_refused { continue }
+    revived.push(at)
+    if not changed.revive(at) { has_hours = false }
+  }
+
+  path = "/payments/{payment_id}/match"
+  before = coordinator().get(path).body
+  reply = if verdicts is none {
+    coordinator().delete(path)
+  } else {
+    coordinator().put(path, model.advice(answers))
+  }
+
+  if not has_hours or revived.any(at => changed.is_over_a_cap(at)) {
+    expect reply.status() == 409
+  } else {
+    expect_unless_over_cap(edit model, changed, reply, if verdicts is none { 204 } else { 200 })
+  }
+
+  if reply.status() == 409 { expect coordinator().get(path).body == before }
 }
 
 // Asks to send the claim at `named`, or else every one that's ready.
@@ -428,22 +503,17 @@ fn take_action(edit model: Model, action: Action, people: [Person], sites: [Site
     }
     :undo_payment(pick) => {
       paid = model.claims_that_are("paid")
-      if paid.is_empty() { return }
-      at = paid[pick % paid.size]
-      var changed = model
-      changed.claims[at].status = "unpaid"
-      reply = coordinator().delete("/payments/{model.claims[at].payment_id}/match")
-      expect_unless_over_cap(edit model, changed, reply)
+      if not paid.is_empty() { rematch(edit model, paid[pick % paid.size], none) }
     }
     :undo_refusal(pick) => {
       refused = model.claims_that_are("refused")
-      if refused.is_empty() { return }
-      at = refused[pick % refused.size]
-      var changed = model
-      is_allowed = changed.revive(at) and not changed.is_over_a_cap(at)
-      status = coordinator().delete("/payments/{model.claims[at].payment_id}/match").status()
-      expect status == if is_allowed { 204 } else { 409 }
-      if is_allowed { model = changed }
+      if not refused.is_empty() { rematch(edit model, refused[pick % refused.size], none) }
+    }
+    :replace_match(pick, verdicts) => {
+      answered = model.claims_that_are("refused") + model.claims_that_are("paid")
+      if not answered.is_empty() {
+        rematch(edit model, answered[pick % answered.size], verdicts)
+      }
     }
     :send_ready(employer_id, ago) => send_claims(edit model, employer_id, ago, none)
     :send_one(pick, ago) => {
@@ -718,6 +788,8 @@ table Step        | action: Action {
   refuse          | :answer(0, :refuse)
   undo            | :undo_payment(0)
   undo_refusal    | :undo_refusal(0)
+  pay_another     | :replace_match(0, [:refuse, :pay, :omit])
+  pay_after_all   | :replace_match(0, [:pay, :refuse, :omit])
   gather          | :gather
   wait            | :wait_a_month
   shorten         | :enter_terms(2026, :deadline(:short))
@@ -762,6 +834,50 @@ test "the server agrees with the model whatever follows a cap that's lowered und
 
   actions += [Step.lower_cap.action, Action.work(:bo, :pantry, :february, 6)]
   compare(actions + steps.map(step => step.action) + [:gather])
+}
+
+// What can keep a claim from being unpaid or live again, or move its file_by.
+table Obstacle | action: Action {
+  gather       | :gather
+  send         | :send_ready(1, :today)
+  move         | :correct(Correction { pick: 0, day: :early_december })
+  cut          | :correct(Correction { pick: 0, day: none, length: 2 })
+  lower_cap    | :enter_terms(2026, :cap(:low))
+  lengthen     | :enter_terms(2026, :deadline(:long))
+}
+
+type Obstacles = List<Obstacle> where it.size <= 3
+
+// One match refuses Bo's first claim and pays his second, which are in one year. Ann's is unpaid.
+fn compare_replacing(rounds: [(Obstacles, Verdicts)]) {
+  var actions: List<Action> = [
+    :work(:bo, :pantry, :late_december, 3),
+    :gather,
+    :work(:bo, :shelter, :late_december, 3),
+    :work(:ann, :pantry, :january, 3),
+    :gather,
+    :answer(0, :refuse),
+    :replace_match(0, [:refuse, :omit, :pay]),
+  ]
+  for (obstacles, verdicts) in rounds {
+    actions += obstacles.map(obstacle => obstacle.action) + [Action.replace_match(0, verdicts)]
+  }
+
+  compare(actions + [:gather])
+}
+
+test "the server agrees with the model however a match is replaced" (
+  rounds: [(Obstacles, Verdicts); 3],
+) {
+  set_time_limit(5m)
+  compare_replacing(rounds)
+}
+
+test "the server agrees with the model whatever becomes of a refused and a paid claim" {
+  set_time_limit(5m)
+  (obstacle, refused, paid) = (each(Obstacle.all), each(Verdict.all), each(Verdict.all))
+  round: (Obstacles, Verdicts) = ([obstacle], [refused, paid, :omit])
+  compare_replacing([round])
 }
 
 type Corrections = List<(Correction, Step)> where it.size <= 8
