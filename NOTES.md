@@ -28,6 +28,7 @@ None.
 13. Nobody but a shift's own host can correct it.
 14. A correction is made whole, or else it's refused and nothing changes.
 15. A live claim's hours never change their day.
+16. A match is replaced whole or not at all, with every cent accounted for.
 
 ## Settled questions
 1. **What is a grant?** An employer's minimum hours are one block, and each full block earns a fixed
@@ -126,8 +127,10 @@ None.
   even if the rest is refused. It can't be withdrawn.
 - A host that's named twice in `refused_hosts` counts once, and the match shows it once.
 - A payout is dated the day that it's recorded, and a host's payouts have different references.
-- A claim's matches are undone newest first. Undoing one after a payout can leave a host with a
-  negative balance, which later grants make up.
+- A claim's matches are undone newest first. Undoing or replacing one after a payout can leave a host
+  with a negative balance, which later grants make up.
+- Replacing a match brings the `file_by` of its old claims up to date, even if they're paid again,
+  unless they're refused both before and after.
 - Of the unpaid claims that it considers, a line that names an employee goes to the only one, or else
   to the oldest that it pays exactly and no other line has. Otherwise, or if they're two volunteers',
   it needs a claim's id, even if the other lines leave only one claim.

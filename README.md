@@ -80,7 +80,7 @@ token ignore it. `GET /healthz` needs no token.
 | `DELETE /submissions/:id` | Says that it never went, and frees its claims and its reference |
 | `PUT`, `DELETE /shifts/:id/set-aside` | Keeps a shift out of new claims, or lets it back |
 | `GET`, `POST /payments`; `DELETE /payments/:id` | Filters: `is_matched`, `employer_id` |
-| `GET`, `POST`, `DELETE /payments/:id/match` | See below |
+| `GET`, `POST`, `PUT`, `DELETE /payments/:id/match` | See below |
 | `POST /payouts`; `DELETE /payouts/:id` | `{"host_id", "reference", "amount"}` |
 
 Filters go in the query, as in `POST /claims/gather?volunteer_id=2`. A gathering with an unknown or
@@ -138,6 +138,12 @@ Each line of a match has a `claim_id` or an `employee_number`. It has what was `
 that gives the reason for not paying the rest, or both. The lines, less the `fee`, plus any
 `unrelated` money, have to equal the payment. If an employer refuses claims and sends nothing, record
 a payment of 0. A claim is `unpaid` until it's `paid`, `short_paid`, `refused` or `withdrawn`.
+
+`DELETE` undoes a match, and `PUT` replaces it, with the body and reply of matching. That does what
+undoing and matching again would, all or nothing, but hours, days, jobs, terms and caps are judged on
+the result alone. So a claim that's `refused` both before and after blocks nothing, and keeps its days
+and `file_by`. If its hours have been claimed again, refuse it by its `claim_id`. Either request is a
+404 if the payment isn't matched, and a 409 `later_match` if a later match has one of its claims.
 
 A line that names an employee considers only the unpaid claims that were made under that number, on
 or before the payment's `received_on`. It skips any whose `sent_on` is after that day. If any of the
@@ -244,7 +250,7 @@ rows behind a filing, a prospect or a balance.
   that an unpaid claim's `file_by` follows the terms.
 - A submission's totals, and that an answered one can't be deleted.
 - A sheet's rows, that they add up to its `amount`, and that no text in them starts a formula.
-- Undoing a match, and the balances.
+- Undoing or replacing a match, and the balances.
 - Races, retries, and that a long write finishes while others use the service.
 
 The whole service is also compared with a model that follows each hour. slow/largest.sh runs 10,000

@@ -188,7 +188,7 @@ fn save(coordinator: Coordinator, edit tx: Tx, volunteer_id: Id<Accounts>, new: 
 
 data LineDeadline is Row { claim_id: Id<Claims>, deadline: Date? }
 
-// Brings file_by up to date, for those of `rows` that are unpaid. Call this after changing terms.
+// Brings file_by up to date, for claims that are unpaid, or have been since the terms changed.
 // If that left an hour with no terms, the database refuses the commit.
 pub fn follow_terms(coordinator: Coordinator, edit tx: Tx, rows: access.Table<Claims>) {
   // Within a year, a claim's first day has its earliest deadline.
@@ -209,8 +209,7 @@ pub fn follow_terms(coordinator: Coordinator, edit tx: Tx, rows: access.Table<Cl
   tx.execute("""
     update {rows}
     set file_by = (select min(line.deadline) from {lines} line where line.claim_id = claim.id)
-    where status = 'unpaid'
-      and file_by <> (select min(line.deadline) from {lines} line where line.claim_id = claim.id)
+    where file_by <> (select min(line.deadline) from {lines} line where line.claim_id = claim.id)
     """)
 }
 

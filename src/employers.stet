@@ -112,5 +112,5 @@ fn follow_change(
     caps.check_unsent(coordinator, edit tx, rows)
   }
 
-  claims.follow_terms(coordinator, edit tx, rows)
+  claims.follow_terms(coordinator, edit tx, rows.where("status = 'unpaid'"))
 }

@@ -54,6 +54,7 @@ fn set_up_pair(name: Str) -> Customer {
   payment_id = receive(employer_id, "{name} lump", 99).int_at("id")
   advice = "\{\"fee\":2,\"unrelated\":1,\"lines\":[\{\"claim_id\":{claim_id},\"paid\":100}]}"
   expect coordinator().post("/payments/{payment_id}/match", advice).status() == 200
+  expect coordinator().put("/payments/{payment_id}/match", advice).status() == 200
   expect pay_out(site, "{name} check", 50).status() == 201
 
   expect volunteer.client.delete("/shifts/{spare_shift}").status() == 204

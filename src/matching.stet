@@ -24,6 +24,7 @@ pub fn add_routes(edit router: http.Router<Text>) {
   time_limit = database.long_write_limit
   router.with(http.Options { max_body: 4 << 20, cpu: 2s, time_limit }, group => {
     group.change("POST /payments/:id/match", match_payment)
+    group.change("PUT /payments/:id/match", replace_match)
     group.change("DELETE /payments/:id/match", undo_match)
   })
 
@@ -322,9 +323,29 @@ fn show_match(coordinator: Coordinator, edit tx: Tx, id: Id<Payments>) -> Match 
   }
 }
 
-// Puts the claims back as they were, under today's deadlines. If a refused claim's hours have been
-// claimed again, the database refuses that. It also needs its days, and room under the caps.
 fn undo_match(coordinator: Coordinator, edit tx: Tx, id: Id<Payments>) {
+  undone = unmatch(coordinator, edit tx, id)
+  check_undone(coordinator, edit tx, undone)
+}
+
+// The body is read late, so that a match which can't be undone is refused as it would be for that.
+fn replace_match(
+  coordinator: Coordinator,
+  edit tx: Tx,
+  id: Id<Payments>,
+  advice: http.Later<Advice>,
+) -> Payment {
+  undone = unmatch(coordinator, edit tx, id)
+  matched = match_payment(coordinator, edit tx, id, advice.read())
+  check_undone(coordinator, edit tx, undone)
+  matched
+}
+
+// The claims that a match had, and those of them that it had refused.
+data Undone { ids: List<Id<Claims>>, refused: List<Id<Claims>> }
+
+// Makes the payment unmatched, and its claims unpaid. Call check_undone before the commit.
+fn unmatch(coordinator: Coordinator, edit tx: Tx, id: Id<Payments>) -> Undone {
   payment = matched_payment(coordinator, edit tx, id)
   lines = access.all_payment_lines(coordinator)
 
@@ -343,20 +364,32 @@ fn undo_match(coordinator: Coordinator, edit tx: Tx, id: Id<Payments>) {
   answered = access.all_claims(coordinator)
     .where("id in (select line.claim_id from {lines} line where line.payment_id = {id})")
   refused = tx.all<Id<Claims>>("select id from {answered} where status = 'refused'")
-  tx.execute("""
+  ids = tx.execute_all<Id<Claims>>("""
     update {answered} set
       status = 'unpaid',
       refusal = null,
       paid = paid - (
         select line.paid from {lines} line where line.payment_id = {id} and line.claim_id = claim.id)
+    returning id
     """)
-  claims.check_days(coordinator, edit tx, refused)
-  caps.check_unsent(coordinator, edit tx, answered)
-  caps.check_revived(coordinator, edit tx, answered.where("id = any({refused})"))
-  claims.follow_terms(coordinator, edit tx, answered)
   credits.take_back(coordinator, edit tx, id)
   tx.execute("delete from {lines} where payment_id = {id}")
 
   unmatched = Payment { ..payment, is_matched: false, fee: 0, unrelated: 0 }
   tx.save(access.all_payments(coordinator), payment, unmatched)
+  Undone { ids, refused }
+}
+
+// Judges the claims as they've ended up, and puts them under today's deadlines. One that's refused
+// again is left alone. The database checks the hours, jobs and terms of those that are live again.
+fn check_undone(coordinator: Coordinator, edit tx: Tx, undone: Undone) {
+  rows = access.all_claims(coordinator)
+  revived = tx.all<Id<Claims>>("select id from {rows} where id = any({undone.refused}) and is_live")
+  still_refused = Set.of(undone.refused).difference(Set.of(revived))
+  ids = undone.ids.filter(id => not still_refused.has(id))
+
+  claims.check_days(coordinator, edit tx, revived)
+  caps.check_unsent(coordinator, edit tx, rows.where("id = any({ids})"))
+  caps.check_revived(coordinator, edit tx, rows.where("id = any({revived})"))
+  claims.follow_terms(coordinator, edit tx, rows.where("id = any({ids})"))
 }

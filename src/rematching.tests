@@ -1,7 +1,9 @@
 // A coordinator replaces a match that was wrong.
 import keys { KeyChecks }
+import tasks
 import server/scenarios { Reply }
 import ./scenes { Staff, balance_of, coordinator, gather, standing, submit, work }
+import ./terms { Terms }
 
 with scenarios
 with Keys, KeyChecks = scenes.test_keys()
@@ -73,5 +75,76 @@ test "a replacement that's refused changes nothing" {
       reply = coordinator().put(path, body)
       expect reply.status() == undone.status() and reply.body == undone.body
     }
+  })
+}
+
+test "a match that a later one builds on is refused as it is for undoing" {
+  scenes.with_two_claims(_ => {
+    _ = scenes.match_new("A", 100, `{"lines":[{"claim_id":2,"paid":100}]}`)
+    _ = scenes.match_new("B", 50, `{"lines":[{"claim_id":2,"paid":50}]}`)
+    reply = replace_with(`{"lines":[{"claim_id":1,"paid":100}]}`)
+    expect reply.text_at("code") == "later_match" and reply.body == undo().body
+
+    expect coordinator().put("/payments/2/match", `{"lines":[{"claim_id":1,"paid":50}]}`).status()
+      == 200
+    expect [1, 2].map(id => standing(id)) == ["unpaid 50.00", "unpaid 100.00"]
+  })
+}
+
+test "a new match's lines find employees, hosts and fees as if the old one had been undone" {
+  scenes.with_two_claims(["E1", "E2"], cast => {
+    _ = scenes.match_new("A", 170, `{"fee":80,"lines":[{"employee_number":"E1","paid":250}]}`)
+    line = `{"employee_number":"E1","paid":175,"refusal":"No","refused_hosts":[2]}`
+    expect replace_with("\{\"fee\":5,\"lines\":[{line}]}").json_at("fee") == "5.00"
+    expect standing(1) == "short_paid 175.00"
+    expect [cast.pantry, cast.shelter].map(site => balance_of(site, ["due"])) == ["170.00", "0.00"]
+  })
+}
+
+fn file_bys() -> List<Text> {
+  scenes.rows(coordinator().get("/claims"), "items", ["file_by"])
+}
+
+test "a claim that's refused again keeps its days and file_by, and the others follow the terms" {
+  with_wrong_match(staff => {
+    _ = scenes.set_terms(1, 2020, Terms { ..scenes.roomy_terms, deadline_days: 30 })
+    _ = scenes.correct(staff.food_bank, 1, `{"day":"2027-02-02"}`)
+    expect file_bys() == ["2027-05-02", "2027-05-02", "2027-03-03"]
+
+    expect replace_with(paying_bo.replace("No", "Unsigned")).status() == 200
+    expect file_bys() == ["2027-05-02", "2027-03-03", "2027-03-03"]
+    filing = coordinator().get("/claims/1")
+    expect filing.text_at("shifts.0.day") == "2027-02-01"
+      and filing.text_at("refusal") == "Unsigned"
+    expect replace_with(`{"lines":[{"claim_id":1,"paid":250}]}`).text_at("code") == "claimed"
+  })
+}
+
+test "a claim that's refused again needs no terms, but one that's paid after all does" {
+  with_wrong_match(_ => {
+    refusals = `{"claim_id":2,"refusal":"No"},{"claim_id":3,"refusal":"No"}`
+    all_refused = "\{\"unrelated\":250,\"lines\":[\{\"claim_id\":1,\"refusal\":\"No\"},{refusals}]}"
+    expect replace_with(all_refused).status() == 200
+    expect coordinator().delete("/employers/1/terms/2020").status() == 204
+    expect replace_with(all_refused).status() == 200
+
+    paid = "\{\"lines\":[\{\"claim_id\":1,\"paid\":250},{refusals}]}"
+    expect replace_with(paid).text_at("error").contains("no terms")
+  })
+}
+
+test "of two replacements and an undoing at once, each is made whole or not at all" {
+  with_wrong_match(staff => {
+    first = each(0..3)
+    statuses = tasks.map_index(3, i => match (first + i) % 3 {
+      0 => replace_with(paying_cy).status()
+      1 => replace_with(paying_bo).status()
+      else => undo().status()
+    })
+
+    expect statuses.count(status => status == 204) == 1
+      and statuses.all(status => status is 200 | 204 | 404)
+    expect [1, 2, 3].all(id => standing(id) == "unpaid 0.00")
+    expect [staff.food_bank, staff.shelter].all(site => balance_of(site, ["due"]) == "0.00")
   })
 }

@@ -139,6 +139,11 @@ def run():
     ]}
     timed("match with refused hosts", lambda: call("POST", "/payments/1/match", partly))
     assert sum(each["granted"] for each in every_page("/balances")) == 200 * VOLUNTEERS
+    refusals = {"unrelated": received, "lines": [{"claim_id": each, "refusal": "No"} for each in ids]}
+    for what, replacement, due in [("refusals", refusals, 0), ("payments", advice, received)]:
+        with others_at_work():
+            timed(f"replace them with {what}", lambda: call("PUT", "/payments/1/match", replacement))
+        assert sum(each["due"] for each in every_page("/balances")) == due
     timed("undo those", lambda: call("DELETE", "/payments/1/match"))
 
     with others_at_work():
