@@ -99,3 +99,25 @@ test "a shift that's set aside stays out of new claims" {
     expect scenes.gather().int_at("items.size") == 1
   })
 }
+
+test "a shift can't be set aside while its claim is still to be sent" {
+  scenes.with_ann((ann, sites) => {
+    _ = scenes.work(ann, sites[0], "2027-02-01", 900)
+    _ = scenes.gather()
+    refused = coordinator().put("/shifts/1/set-aside", "")
+    expect refused.status() == 409 and refused.text_at("code") == "claimed"
+    expect refused.text_at("error").contains("claim 1 ")
+    expect ann.client.get("/shifts").json_at("items.0.is_set_aside") == "false"
+
+    if each(true, false) {
+      _ = coordinator().post("/claims/1/withdraw", "")
+      expect coordinator().put("/shifts/1/set-aside", "").status() == 204
+      expect scenes.gather().int_at("items.size") == 0
+    } else {
+      _ = scenes.submit(1, "A")
+      sheet = coordinator().get("/submissions/1/sheet").body
+      expect coordinator().put("/shifts/1/set-aside", "").status() == 204
+      expect coordinator().get("/submissions/1/sheet").body == sheet
+    }
+  })
+}
