@@ -71,6 +71,8 @@ data Correction { pick: ShiftPick, day: When?, start: ClockHour? = none, length:
 type Action =
   | work(Who, Where, When, Length)
   | correct(Correction)
+  | set_aside(ShiftPick)
+  | bring_back(ShiftPick)
   | gather
   | answer(Pick, Answer)
   | wait_a_month
@@ -93,6 +95,7 @@ data Hour {
   clock: Int = 0,
   shift_id: Int = 0,
   claim_at: Int? = none,
+  is_set_aside: Bool = false,
 }
 
 data ModelClaim {
@@ -167,7 +170,9 @@ fn Model.has_room(self, hour: Hour, more: Int) -> Bool {
   Money.units((used + more) * 1000) <= @terms_of(hour).yearly_cap
 }
 
-fn Model.is_spare(self, hour: Hour) -> Bool { hour.claim_at is none and @today <= @deadline(hour) }
+fn Model.is_spare(self, hour: Hour) -> Bool {
+  hour.claim_at is none and not hour.is_set_aside and @today <= @deadline(hour)
+}
 
 fn Model.spare_kinds(self) -> List<Kind> {
   kinds = @hours.filter(hour => @is_spare(hour)).map(hour => @kind_of(hour))
@@ -444,6 +449,30 @@ fn send_claims(edit model: Model, employer_id: Int, ago: Ago, named: Int?) {
   }
 }
 
+// A shift is only set aside if no claim is waiting to take any of it to an employer.
+fn mark_shift(edit model: Model, pick: ShiftPick, is_set_aside: Bool) {
+  ids = Set.of(model.hours.map(hour => hour.shift_id)).keys()
+  if ids.is_empty() { return }
+  id = ids[pick % ids.size]
+  waiting = model.hours
+    .filter(hour => hour.shift_id == id)
+    .filter_map(hour => hour.claim_at)
+    .filter(at => model.stage(at) is "to_send" | "missed")
+
+  path = "/shifts/{id}/set-aside"
+  reply = if is_set_aside { coordinator().put(path, "") } else { coordinator().delete(path) }
+  if is_set_aside and not waiting.is_empty() {
+    expect reply.status() == 409 and reply.text_at("code") == "claimed"
+    expect waiting.any(at => reply.text_at("error").contains("claim {at + 1} "))
+    return
+  }
+
+  expect reply.status() == 204
+  for edit hour in model.hours {
+    if hour.shift_id == id { hour.is_set_aside = is_set_aside }
+  }
+}
+
 fn take_action(edit model: Model, action: Action, people: [Person], sites: [Site]) {
   match action {
     :work(who, host, day, length) => {
@@ -472,6 +501,8 @@ fn take_action(edit model: Model, action: Action, people: [Person], sites: [Site
       reply = scenes.correct(sites[Int(shift.value)], shift.key, body.finish())
       expect reply.status() == model.correct(shift.key, given)
     }
+    :set_aside(pick) => mark_shift(edit model, pick, true)
+    :bring_back(pick) => mark_shift(edit model, pick, false)
     :gather => {
       _ = scenes.gather()
       model.gather()
@@ -790,6 +821,7 @@ table Step        | action: Action {
   undo_refusal    | :undo_refusal(0)
   pay_another     | :replace_match(0, [:refuse, :pay, :omit])
   pay_after_all   | :replace_match(0, [:pay, :refuse, :omit])
+  set_aside       | :set_aside(1)
   gather          | :gather
   wait            | :wait_a_month
   shorten         | :enter_terms(2026, :deadline(:short))
@@ -878,6 +910,25 @@ test "the server agrees with the model whatever becomes of a refused and a paid 
   (obstacle, refused, paid) = (each(Obstacle.all), each(Verdict.all), each(Verdict.all))
   round: (Obstacles, Verdicts) = ([obstacle], [refused, paid, :omit])
   compare_replacing([round])
+}
+
+// The second shift is split between two claims, and each step befalls one or both.
+test "the server agrees with the model whenever a claimed shift is set aside" {
+  set_time_limit(5m)
+  (first, second) = (
+    each(Step.send_newest, :pay, :refuse, :withdraw, :wait),
+    each(Step.send_all, :send_newest, :pay, :refuse, :wait),
+  )
+  claimed: List<Action> = [
+    :work(:bo, :pantry, :early_december, 2),
+    :work(:bo, :shelter, :late_december, 2),
+    :gather,
+    :work(:bo, :pantry, :january, 2),
+    :gather,
+  ]
+  set_aside: List<Action> = [:set_aside(0), :set_aside(1), :set_aside(2)]
+  ending: List<Action> = [:gather, :bring_back(1), :gather]
+  compare(claimed + [first.action] + set_aside + [second.action] + set_aside + ending)
 }
 
 type Corrections = List<(Correction, Step)> where it.size <= 8
