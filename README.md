@@ -100,6 +100,12 @@ Either correction can be made once that claim is withdrawn or refused. The claim
 keep the days that it had, and undoing its refusal is a 409 `claimed` unless its shifts are on those
 days.
 
+Setting a shift aside is a 409 `claimed` while it's in a `to_send` or `missed` claim, and names the
+claim to withdraw. Once its claim is sent it can be set aside, and that changes no sheet.
+
+**A limit:** if that submission is then deleted, or a match is undone, the claim can be `to_send`
+again with the shift still in it. Withdraw it, or the next sheet has the shift.
+
 An unpaid claim has a `stage`. That's `sent` if it's in a submission or has been paid anything.
 Otherwise it's `to_send` through its `file_by`, and `missed` after. A claim in a submission also shows
 `submission_id` and `sent_on`, whatever its status.
@@ -246,6 +252,7 @@ rows behind a filing, a prospect or a balance.
 - That no count, order or refusal gives away someone's records, apart from what
   [NOTES.md](NOTES.md) lists in question 8.
 - That only a shift's host can correct it, and that a refused correction changes nothing.
+- That a shift in an unsent claim can't be set aside, and which claim a refusal names.
 - That a gathering ignores no part of its request, which employee number a claim gets and keeps, and
   that an unpaid claim's `file_by` follows the terms.
 - A submission's totals, and that an answered one can't be deleted.

@@ -5,10 +5,11 @@ import sql { Row }
 import server/db { Tx }
 import server/row_ids { Id }
 import ./access { Claims, Coordinator }
+import ./claims
 
 // Call this after a write that lowers a cap over these claims, or may leave one unsent.
 pub fn check_unsent(coordinator: Coordinator, edit tx: Tx, rows: access.Table<Claims>) {
-  unsent = rows.where("status = 'unpaid' and submission_id is null and paid = 0")
+  unsent = rows.where(claims.is_unsent())
   over = first_over_a_cap(coordinator, edit tx, unsent) else return
   fail error.conflict(
     "Claim {over.claim_id.value} would be unsent, and over the cap for {over.year}.",

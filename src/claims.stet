@@ -81,6 +81,11 @@ fn is_at(stage: Stage, today: Date) -> sql.Where<Claims> {
   }
 }
 
+// Those that are to_send or missed.
+pub fn is_unsent() -> sql.Where<Claims> {
+  "status = 'unpaid' and submission_id is null and paid = 0"
+}
+
 // A claim as it's listed. Its stage isn't stored, since that changes with the date.
 data Listed is Json { details: format.Flat<Claim>, stage: Stage? }
 

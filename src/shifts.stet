@@ -8,8 +8,9 @@ import server/http { Created }
 import server/row
 import server/row_ids { Id }
 import server/verbs { Verbs }
-import ./access { Accounts, Coordinator, Hosts, Shifts, User }
+import ./access { Accounts, Claims, Coordinator, Hosts, Shifts, User }
 import ./calendar
+import ./claims
 import ./hosts
 import ./inputs { Day, Paging }
 import ./privacy { Private }
@@ -186,6 +187,18 @@ fn hide_claims(request: http.Request, e: error.Error) -> http.Response {
 // Keeps a shift out of new claims. If an employer refuses a claim because of one shift, gathering
 // would otherwise make the same claim again.
 fn set_aside(coordinator: Coordinator, edit tx: Tx, id: Id<Shifts>) {
+  unsent = tx.one<Id<Claims>>("""
+    select min(claim.id) from {access.all_claims(coordinator).where(claims.is_unsent())}
+    join {access.all_claim_lines(coordinator)} on claim_line.claim_id = claim.id
+    where claim_line.shift_id = {id} group by claim_line.shift_id
+    """)
+  if unsent is some(claim_id) {
+    fail error.conflict(
+      "Withdraw claim {claim_id.value} first, since it has that shift.",
+      code: "claimed",
+    )
+  }
+
   tx.must_change("update {access.all_shifts(coordinator)} set is_set_aside = true where id = {id}")
 }
 

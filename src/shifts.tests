@@ -121,3 +121,17 @@ test "a shift can't be set aside while its claim is still to be sent" {
     }
   })
 }
+
+test "a shift is either set aside or gathered, if both are asked at once" {
+  scenes.with_ann((ann, sites) => {
+    _ = scenes.work(ann, sites[0], "2027-02-01", 600)
+    first = each(0, 1)
+    outcome = tasks.map_index(2, i => if i == first {
+      scenes.gather().int_at("items.size")
+    } else {
+      coordinator().put("/shifts/1/set-aside", "").status()
+    })
+
+    expect (outcome[first], outcome[1 - first]) is (1, 409) | (0, 204)
+  })
+}
