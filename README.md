@@ -100,6 +100,15 @@ Either correction can be made once that claim is withdrawn or refused. The claim
 keep the days that it had, and undoing its refusal is a 409 `claimed` unless its shifts are on those
 days.
 
+**A limit:** a paid claim can't be withdrawn, so its shift can never be cut below what was claimed,
+even if the volunteer has other hours to spare. Nothing takes the excess out of their leftovers.
+
+**A limit:** by trying one correction after another, a host can find when its volunteer has other
+shifts, and how much of its own shift is claimed.
+
+**A limit:** a shift's day only has to have begun. Hours later today can be logged, approved, claimed
+and sent before they're worked.
+
 Setting a shift aside is a 409 `claimed` while it's in a `to_send` or `missed` claim, and names the
 claim to withdraw. Once its claim is sent it can be set aside, and that changes no sheet.
 
@@ -122,6 +131,9 @@ A missed claim ties up hours that may still be open. Withdraw the missed claims,
 Existing claims start in no submission, so one that you've sent looks `missed` once its `file_by` has
 passed, and withdrawing it would let its hours go to the employer twice. One that went after its
 `file_by` can't be recorded, so while you await its answer, use the filters to leave it out.
+
+**A limit:** nothing marks such a claim, and a deadline that's shortened before a sending is recorded
+can make one. If it's withdrawn as missed, its newer hours can go to the employer again.
 
 A volunteer's hours with one employer make blocks together whenever their terms have the same
 `block_minutes` and `per_block`, whatever terms came between. They're one entry in prospects, and
@@ -170,9 +182,15 @@ ways:
 **A limit:** nobody but the employer verifies a number. If a volunteer gives someone else's before a
 gathering, their claim is made under it, and a line for that number can pay it.
 
+**A limit:** a person with two accounts gets two caps, and can claim the same hour on each. Nothing
+warns of that, even if both have the same number.
+
 A line with a `refusal` may also have `refused_hosts`, a list of the ids of hosts that have hours in
 its claim. They get none of that line's money, and keep what earlier lines brought them. The other
 hosts share it by what each is still owed, and paying more than that is `overpaid`.
+
+**A limit:** a claim that's paid in part keeps all of its hours, and counts in full against the cap. So
+the hours that are refused in it can't be claimed again, and their part of the cap is lost.
 
 ## What's proved, checked and tested
 Each proof starts once the rows are read, and stops before the answer is saved or sent. So fetching
@@ -183,7 +201,7 @@ the right rows, telling the date, saving the answer and filling in the reply are
   one's day. What it lists for a shift is no more than that shift's unclaimed minutes. The database
   checks the total, so that no hour is claimed twice.
 - Each hour goes by the terms of the year in which it was worked. It isn't gathered after its
-  deadline, and the new claims never take that year's live claims over its cap.
+  deadline, and the new claims never take that year's live claims over its cap, or further over.
 - A claim is whole blocks, and asks one grant for each. When it's made, `file_by` is its earliest
   deadline.
 - Every unclaimed minute that's approved, not set aside and covered by an employer's terms stays
