@@ -438,116 +438,98 @@ pub Migrations is db.Schema {
       "claim",
       "last_year = (select max(extract(year from day)) from claim_line where claim_id = claim.id)",
     ),
-    // Only terms take a volunteer over a cap, and only if the employer has all of that year's live
-    // claims. That depends on what changed, so each kind of write has its own rule. A year with no
-    // terms has a cap of -1 here, which not even a line of 0 is within.
-    db_rules.on_insert(
-      "claim_is_made_within_the_cap",
-      "claim",
+    // Says whether a live claim has hours in a year that's over its cap. `is not distinct from`
+    // keeps Postgres off the employer's indexes. Until it has analyzed a large gathering, it may
+    // use those to read all of the employer's claims for each volunteer.
+    db.step(
+      "create_is_over_a_cap",
       """
-        not exists (
-          select 1 from claim join claim_line on claim_line.claim_id = claim.id
-          where claim.volunteer_id = new.volunteer_id and claim.is_live and claim.last_year >= (
-            select min(extract(year from own.day))::int from claim_line own where own.claim_id = new.id)
-          group by claim.employer_id, extract(year from claim_line.day)
-          having bool_or(claim.id = new.id) and sum(claim_line.amount) > coalesce((
-            select terms.yearly_cap from terms
-            where terms.employer_id = claim.employer_id
-              and terms.from_year <= extract(year from min(claim_line.day))
-            order by terms.from_year desc limit 1), -1))
-        """,
-      message: "A live claim would have no terms, or be over the yearly cap.",
-    ),
-    // A claim needs room if it comes to ask for something new, or stops being sent. The subquery
-    // reads it again, since only how it ends up counts.
-    db_rules.on_update(
-      "changed_claim_is_within_the_cap",
-      "claim",
-      """
-        not new.is_live
-        or (old.is_live, old.volunteer_id, old.employer_id, old.amount)
-            = (true, new.volunteer_id, new.employer_id, new.amount)
-          and (new.submission_id is not null or new.paid > 0
-            or old.submission_id is null and old.paid = 0)
-        or not exists (
-          select 1 from claim join claim_line on claim_line.claim_id = claim.id
-          where claim.volunteer_id = new.volunteer_id and claim.is_live and claim.last_year >= (
-            select min(extract(year from own.day))::int from claim_line own where own.claim_id = new.id)
-          group by claim.employer_id, extract(year from claim_line.day)
-          having bool_or(claim.id = new.id and (
-              (old.is_live, old.volunteer_id, old.employer_id, old.amount)
-                <> (true, claim.volunteer_id, claim.employer_id, claim.amount)
-              or claim.submission_id is null and claim.paid = 0))
-            and sum(claim_line.amount) > coalesce((
+        create function is_over_a_cap(asked claim) returns boolean language plpgsql stable as $$
+        declare
+          first_year integer :=
+            (select min(extract(year from day)) from claim_line where claim_id = asked.id);
+        begin
+          return exists (
+            select 1 from claim join claim_line on claim_line.claim_id = claim.id
+            where claim.volunteer_id = asked.volunteer_id and claim.is_live
+              and claim.employer_id is not distinct from asked.employer_id
+              and claim.last_year >= first_year
+            group by extract(year from claim_line.day)
+            having bool_or(claim.id = asked.id) and sum(claim_line.amount) > (
               select terms.yearly_cap from terms
-              where terms.employer_id = claim.employer_id
+              where terms.employer_id = asked.employer_id
                 and terms.from_year <= extract(year from min(claim_line.day))
-              order by terms.from_year desc limit 1), -1))
+              order by terms.from_year desc limit 1));
+        end $$
         """,
-      message: "A live claim would have no terms, or be over the yearly cap.",
     ),
-    db_rules.on_insert(
-      "new_terms_cover_unsent_claims",
-      "terms",
+    // Only terms take a volunteer over a cap, and only if the employer has all of that year's live
+    // claims. That depends on what changed. As db_rules it takes five rules, which slow every write
+    // of a claim, so these are triggers. They rely on transactions being serializable. Each reads
+    // its claims again at the commit, since only how they end up counts.
+    db.step(
+      "check_claims_against_terms",
       """
-        not exists (
-          select 1 from claim unsent
-          where unsent.employer_id = new.employer_id and unsent.last_year >= new.from_year
-            and unsent.is_live and unsent.submission_id is null and unsent.paid = 0
-            and exists (
-              select 1 from claim join claim_line on claim_line.claim_id = claim.id
-              where claim.volunteer_id = unsent.volunteer_id and claim.is_live and claim.last_year >= (
-                select min(extract(year from own.day))::int from claim_line own where own.claim_id = unsent.id)
-              group by claim.employer_id, extract(year from claim_line.day)
-              having bool_or(claim.id = unsent.id) and sum(claim_line.amount) > (
-                select terms.yearly_cap from terms
-                where terms.employer_id = claim.employer_id
-                  and terms.from_year <= extract(year from min(claim_line.day))
-                order by terms.from_year desc limit 1)))
+        create function check_live_claim() returns trigger language plpgsql as $$
+        begin
+          if exists (select 1 from claim where id = new.id and is_over_a_cap(claim)) then
+            raise check_violation using constraint = 'live_claim_is_within_the_cap';
+          end if;
+          if exists (
+            select 1 from claim join claim_line on claim_line.claim_id = claim.id
+            where claim.id = new.id and claim.is_live and not exists (
+              select 1 from terms
+              where terms.employer_id = claim.employer_id
+                and terms.from_year <= extract(year from claim_line.day))
+          ) then
+            raise check_violation using constraint = 'live_claim_has_terms';
+          end if;
+          return null;
+        end $$;
+        create constraint trigger claim_is_made after insert on claim initially deferred
+          for each row execute function check_live_claim();
+        create constraint trigger claim_asks_anew after update on claim initially deferred
+          for each row when (new.is_live and (old.is_live, old.volunteer_id, old.employer_id, old.amount)
+            <> (true, new.volunteer_id, new.employer_id, new.amount))
+          execute function check_live_claim();
+
+        create function check_unsent_claim() returns trigger language plpgsql as $$
+        begin
+          if exists (
+            select 1 from claim
+            where id = new.id and submission_id is null and paid = 0 and is_over_a_cap(claim)
+          ) then
+            raise check_violation using constraint = 'unsent_claim_is_within_the_cap';
+          end if;
+          return null;
+        end $$;
+        create constraint trigger claim_is_unsent after update on claim initially deferred
+          for each row when (new.submission_id is null and new.paid = 0
+            and (old.submission_id is not null or old.paid > 0))
+          execute function check_unsent_claim()
         """,
-      message: "An unsent claim would be over the yearly cap.",
     ),
-    db_rules.on_update(
-      "changed_terms_cover_unsent_claims",
-      "terms",
+    db.step(
+      "check_terms_against_claims",
       """
-        new.yearly_cap >= old.yearly_cap or not exists (
-          select 1 from claim unsent
-          where unsent.employer_id = new.employer_id and unsent.last_year >= new.from_year
-            and unsent.is_live and unsent.submission_id is null and unsent.paid = 0
-            and exists (
-              select 1 from claim join claim_line on claim_line.claim_id = claim.id
-              where claim.volunteer_id = unsent.volunteer_id and claim.is_live and claim.last_year >= (
-                select min(extract(year from own.day))::int from claim_line own where own.claim_id = unsent.id)
-              group by claim.employer_id, extract(year from claim_line.day)
-              having bool_or(claim.id = unsent.id) and sum(claim_line.amount) > (
-                select terms.yearly_cap from terms
-                where terms.employer_id = claim.employer_id
-                  and terms.from_year <= extract(year from min(claim_line.day))
-                order by terms.from_year desc limit 1)))
+        create function check_terms() returns trigger language plpgsql as $$
+        declare
+          changed terms := coalesce(new, old);
+        begin
+          if exists (
+            select 1 from claim
+            where employer_id = changed.employer_id and last_year >= changed.from_year
+              and is_live and submission_id is null and paid = 0 and is_over_a_cap(claim)
+          ) then
+            raise check_violation using constraint = 'unsent_claim_is_within_the_cap';
+          end if;
+          return null;
+        end $$;
+        create constraint trigger terms_come_or_go after insert or delete on terms initially deferred
+          for each row execute function check_terms();
+        create constraint trigger cap_is_lowered after update on terms initially deferred
+          for each row when (new.yearly_cap < old.yearly_cap) execute function check_terms()
         """,
-      message: "An unsent claim would be over the yearly cap.",
-    ),
-    db_rules.on_delete(
-      "remaining_terms_cover_unsent_claims",
-      "terms",
-      """
-        not exists (
-          select 1 from claim unsent
-          where unsent.employer_id = old.employer_id and unsent.last_year >= old.from_year
-            and unsent.is_live and unsent.submission_id is null and unsent.paid = 0
-            and exists (
-              select 1 from claim join claim_line on claim_line.claim_id = claim.id
-              where claim.volunteer_id = unsent.volunteer_id and claim.is_live and claim.last_year >= (
-                select min(extract(year from own.day))::int from claim_line own where own.claim_id = unsent.id)
-              group by claim.employer_id, extract(year from claim_line.day)
-              having bool_or(claim.id = unsent.id) and sum(claim_line.amount) > (
-                select terms.yearly_cap from terms
-                where terms.employer_id = claim.employer_id
-                  and terms.from_year <= extract(year from min(claim_line.day))
-                order by terms.from_year desc limit 1)))
-        """,
-      message: "An unsent claim would be over the yearly cap.",
     ),
     db_rules.on_update(
       "terms_keep_their_employer_and_year",
@@ -555,7 +537,7 @@ pub Migrations is db.Schema {
       "(new.employer_id, new.from_year) = (old.employer_id, old.from_year)",
     ),
     db_rules.drop("claims_are_within_the_cap"),
-    // As an `always` rule, this checked all of an employer's claims at each change of its terms.
+    // An `always` rule would check all of an employer's claims at each change of its terms.
     db_rules.on_delete(
       "live_claims_keep_their_terms",
       "terms",

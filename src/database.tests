@@ -113,31 +113,31 @@ test "the database refuses a claim that breaks a rule" {
       with line as (insert into claim_line values (2, {spare}, 1, 251, '2027-02-02'))
       update claim set minutes = 601, amount = 501 where id = 2
       """)
-      .contains("over the yearly cap")
+      .contains("live_claim_is_within")
   })
 }
 
 test "the database lets only terms take a volunteer over a cap, and only with sent claims" {
   scenes.with_two_claims(_ => {
     lower: sql.Statement = "update terms set yearly_cap = 250"
-    expect refusal_of(lower).contains("An unsent claim")
+    expect refusal_of(lower).contains("unsent_claim_is_within")
     expect refusal_of("insert into terms values (1, 2027, 600, 250, 250, 90, 'shift')")
-      .contains("An unsent claim")
+      .contains("unsent_claim_is_within")
     _ = set_terms(1, 2027, usual_terms)
     expect refusal_of("update terms set from_year = 2028 where from_year = 2027").contains("keep")
     _ = set_terms(1, 2020, Terms { ..usual_terms, yearly_cap: 250 })
-    expect refusal_of("delete from terms where from_year = 2027").contains("An unsent claim")
+    expect refusal_of("delete from terms where from_year = 2027").contains("unsent_claim_is_within")
 
     _ = scenes.submit(1, "A")
     expect refusal_of(lower) == "accepted"
     expect refusal_of("""
       with gone as (delete from submission) update claim set submission_id = null, sent_on = null
       """)
-      .contains("over the yearly cap")
+      .contains("unsent_claim_is_within")
     expect refusal_of("update shift set minutes = 1201 where id = 3") == "accepted"
-    expect refusal_of_claim([3], "2027-03-01", "2027-05-02").contains("over the yearly cap")
+    expect refusal_of_claim([3], "2027-03-01", "2027-05-02").contains("live_claim_is_within")
     expect refusal_of("update claim set status = 'refused' where id = 2") == "accepted"
-    expect refusal_of("update claim set status = 'unpaid'").contains("over the yearly cap")
+    expect refusal_of("update claim set status = 'unpaid'").contains("live_claim_is_within")
   })
 }
 
@@ -179,7 +179,7 @@ test "the database refuses a claim if any of its hours has no terms" {
     ann = scenes.add_volunteer("ann")
     _ = scenes.employ(ann, acme, "2019-01-01")
     shift_ids = [work(ann, pantry, "2019-12-31", 60), work(ann, pantry, "2020-01-01", 60)]
-    expect refusal_of_claim(shift_ids, "2020-01-01", "2020-03-31").contains("no terms")
+    expect refusal_of_claim(shift_ids, "2020-01-01", "2020-03-31").contains("has_terms")
   })
 }
 

@@ -381,7 +381,7 @@ fn unmatch(coordinator: Coordinator, edit tx: Tx, id: Id<Payments>) -> Undone {
 }
 
 // Judges the claims as they've ended up, and puts them under today's deadlines. One that's refused
-// again is left alone. The database checks the hours, jobs and terms of those that are live again.
+// again is left alone. The database checks the hours and jobs of those that are live again.
 fn check_undone(coordinator: Coordinator, edit tx: Tx, undone: Undone) {
   rows = access.all_claims(coordinator)
   revived = tx.all<Id<Claims>>("select id from {rows} where id = any({undone.refused}) and is_live")

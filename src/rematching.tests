@@ -129,7 +129,8 @@ test "a claim that's refused again needs no terms, but one that's paid after all
     expect replace_with(all_refused).status() == 200
 
     paid = "\{\"lines\":[\{\"claim_id\":1,\"paid\":250},{refusals}]}"
-    expect replace_with(paid).text_at("error").contains("no terms")
+    reply = replace_with(paid)
+    expect reply.status() == 409 and reply.text_at("error") == "A live claim needs those terms."
   })
 }
 
