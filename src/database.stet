@@ -557,5 +557,24 @@ pub Migrations is db.Schema {
       message: "A live claim needs those terms.",
     ),
     db_rules.drop("live_claims_have_terms"),
+    // Writers of the tables that one rule reads take turns. This goes by the lines' own days, so
+    // that new shifts needn't take turns with terms.
+    db_rules.on_insert(
+      "lines_are_claimed_in_time",
+      "claim",
+      """
+        new.file_by = (
+          select min((
+            select terms.deadline_days + case terms.deadline_from
+              when 'shift' then claim_line.day
+              when 'year_end' then make_date(extract(year from claim_line.day)::int, 12, 31) end
+            from terms
+            where terms.employer_id = new.employer_id
+              and terms.from_year <= extract(year from claim_line.day)
+            order by terms.from_year desc limit 1))
+          from claim_line where claim_line.claim_id = new.id)
+        """,
+    ),
+    db_rules.drop("hours_are_claimed_in_time"),
   ]
 }
