@@ -17,6 +17,7 @@ program by itself. `ADMIN_TOKEN` signs in the first coordinator. Set `TIME_ZONE`
 `America/Chicago`, or deadlines go by UTC. `HOST`, `PORT` and `HOSTS` set its address and names.
 
 To upgrade from a build that let claimed shifts move, stop that first. It won't start again afterward.
+The migrations take about a minute for 1.4 million claimed shifts.
 
 Once it's up, this takes a shift all the way to a host's balance:
 
@@ -281,7 +282,8 @@ rows behind a filing, a prospect or a balance.
 The whole service is also compared with a model that follows each hour. slow/largest.sh runs 10,000
 volunteers through it. On four cores, gathering takes 15 to 40 s. Matching takes about 3 s, or 12 s
 if it refuses a line while others are logging shifts. Sending all 10,000 claims takes under a second,
-as does their sheet, and withdrawing them as missed about 3 s.
+as does their sheet, and withdrawing them as missed about 3 s. Replacing a match of 10,000 lines takes
+6 to 12 s, or about 35 s if it makes them all live again while others are logging shifts.
 
 slow/years_of_claims.sh gives those volunteers three years of paid claims. Entering or deleting terms
 for a year after all of them takes under 0.1 s. Other changes of terms take up to 4 s.

@@ -101,8 +101,7 @@ fn follow_change(
   from_year: Year,
   old_cap: Money?,
 ) {
-  // Next year's terms are the usual change. This finds that they affect no claim, without reading
-  // any.
+  // Next year's terms are the usual change. One lookup shows that they affect no claim.
   own = access.all_claims(coordinator).where("employer_id = {id}")
   last_year = tx.one<Int>("select last_year from {own} order by last_year desc limit 1") else return
   if last_year < from_year { return }
