@@ -280,7 +280,7 @@ rows behind a filing, a prospect or a balance.
 - Races, retries, and that a long write finishes while others use the service.
 
 The whole service is also compared with a model that follows each hour. slow/largest.sh runs 10,000
-volunteers through it. On four cores, gathering takes 15 to 40 s. Matching takes about 3 s, or 12 s
+volunteers through it. On four cores, gathering takes 25 to 50 s. Matching takes about 3 s, or 12 s
 if it refuses a line while others are logging shifts. Sending all 10,000 claims takes under a second,
 as does their sheet, and withdrawing them as missed about 3 s. Replacing a match of 10,000 lines takes
 6 to 12 s, or about 35 s if it makes them all live again while others are logging shifts.
