@@ -1,10 +1,7 @@
 # Notes
 
 ## Open questions
-- **Should a claim wait if a shift that was set aside comes to be in it unsent?** For now it's sent
-  like any other. That takes setting the shift aside while its claim is sent, paid or refused, and then
-  deleting the submission or undoing the match. It's also so for shifts that were set aside in unsent
-  claims before that was refused. Holding such a claim back would change which claims are ready.
+There are none.
 
 ## Rules that must always hold
 1. No hour is claimed twice: it supports at most one live claim.
@@ -87,6 +84,7 @@
 - A correction changes no claim's minutes or money. Minutes that it adds are leftovers.
 - Moving a claimed shift onto another shift is refused as `claimed`, and not as an `overlap`.
 - A claim from before claims kept their days has the last ones that it followed while it was live.
+- A claim that becomes unsent with a set-aside shift in it is sent like any other.
 - If several unsent claims have a shift, the refusal to set it aside names the oldest.
 - A volunteer can delete a shift while it's pending, and can have at most 1,000 pending.
 - A host sees the names of those who have logged a shift with it, but not who employs them.
