@@ -7,7 +7,7 @@ with Keys, KeyChecks = scenes.test_keys()
 
 test "hosts share a lump by their hours, and its fee by what it brings them" {
   with_two_claims(cast => {
-    expect balance_of(cast.pantry, ["awaited", "due"]) == "175.00 0.00"
+    expect balance_of(cast.food_bank, ["awaited", "due"]) == "175.00 0.00"
     expect balance_of(cast.shelter, ["awaited", "due"]) == "575.00 0.00"
 
     _ = match_new(
@@ -16,7 +16,7 @@ test "hosts share a lump by their hours, and its fee by what it brings them" {
       `{"fee":15,"lines":[{"claim_id":1,"paid":250},{"claim_id":2,"paid":500}]}`,
     )
     fields = ["awaited", "granted", "fees", "due"]
-    expect balance_of(cast.pantry, fields) == "0.00 175.00 3.50 171.50"
+    expect balance_of(cast.food_bank, fields) == "0.00 175.00 3.50 171.50"
     expect balance_of(cast.shelter, fields) == "0.00 575.00 11.50 563.50"
   })
 }
@@ -28,7 +28,7 @@ test "installments leave each host with exactly its part" {
     }
 
     _ = match_new("D", 249.85, `{"lines":[{"claim_id":1,"paid":249.85}]}`)
-    expect balance_of(cast.pantry, ["awaited", "due"]) == "0.00 175.00"
+    expect balance_of(cast.food_bank, ["awaited", "due"]) == "0.00 175.00"
     expect balance_of(cast.shelter, ["awaited", "due"]) == "500.00 75.00"
   })
 }
@@ -40,7 +40,7 @@ test "money that's refused is no longer awaited" {
       100,
       `{"lines":[{"claim_id":1,"paid":100,"refusal":"x"},{"claim_id":2,"refusal":"y"}]}`,
     )
-    expect balance_of(cast.pantry, ["awaited", "due"]) == "0.00 70.00"
+    expect balance_of(cast.food_bank, ["awaited", "due"]) == "0.00 70.00"
     expect balance_of(cast.shelter, ["awaited", "due"]) == "0.00 30.00"
   })
 }

@@ -3,7 +3,7 @@ import keys { KeyChecks }
 import tasks
 import server/scenarios { Reply }
 import ./money { Amount }
-import ./scenes { Person, Site, coordinator, gather, match_new, rows, submit, with_staff }
+import ./scenes { Person, Site, coordinator, gather, match_new, rows, submit, with_cast }
 import ./terms { Terms }
 
 with scenarios
@@ -28,29 +28,29 @@ const paying: Str = `{"lines":[{"claim_id":1,"paid":500}]}`
 const refusing: Str = `{"lines":[{"claim_id":1,"refusal":"No"}]}`
 
 test "a cap can be lowered below what was paid, and then binds everyone" {
-  with_staff(staff => {
-    work_in_february(staff.ann, staff.food_bank, [1, 2])
+  with_cast(cast => {
+    work_in_february(cast.ann, cast.food_bank, [1, 2])
     _ = gather()
     _ = submit(1, "A")
     _ = match_new("A", 500, paying)
     paid = coordinator().get("/claims/1").body
-    work_in_february(staff.ann, staff.food_bank, [3])
-    work_in_february(staff.bo, staff.food_bank, [1, 2, 3, 4])
+    work_in_february(cast.ann, cast.food_bank, [3])
+    work_in_february(cast.bo, cast.food_bank, [1, 2, 3, 4])
 
     expect set_cap(2027, 250).status() == 204
     expect coordinator().get("/claims/1").body == paid
-    expect gathered() == ["{staff.bo.id} 250.00"]
+    expect gathered() == ["{cast.bo.id} 250.00"]
 
     _ = submit(1, "B")
     expect set_cap(2027, 0).status() == 204
-    _ = scenes.work(staff.ann, staff.food_bank, "2026-12-30", 600)
-    expect gathered() == ["{staff.ann.id} 250.00"]
+    _ = scenes.work(cast.ann, cast.food_bank, "2026-12-30", 600)
+    expect gathered() == ["{cast.ann.id} 250.00"]
   })
 }
 
 test "a claim that's over a cap has to stay with its employer, and can't become live again" {
-  with_staff(staff => {
-    work_in_february(staff.ann, staff.food_bank, [1, 2])
+  with_cast(cast => {
+    work_in_february(cast.ann, cast.food_bank, [1, 2])
     _ = gather()
     expect_over_cap(set_cap(2027, 250), 1)
     _ = submit(1, "A")
@@ -69,8 +69,8 @@ test "a claim that's over a cap has to stay with its employer, and can't become 
 }
 
 test "a match that's all that shows a claim was sent can't be undone over a cap" {
-  with_staff(staff => {
-    work_in_february(staff.ann, staff.food_bank, [1, 2])
+  with_cast(cast => {
+    work_in_february(cast.ann, cast.food_bank, [1, 2])
     _ = gather()
     _ = match_new("A", 1, `{"lines":[{"claim_id":1,"paid":1}]}`)
     expect set_cap(2027, 250).status() == 204
@@ -82,12 +82,12 @@ test "a match that's all that shows a claim was sent can't be undone over a cap"
 }
 
 test "terms are refused for an unsent claim that would fit by itself, and only in its own years" {
-  with_staff(staff => {
-    work_in_february(staff.ann, staff.food_bank, [1, 2])
+  with_cast(cast => {
+    work_in_february(cast.ann, cast.food_bank, [1, 2])
     _ = gather()
     _ = submit(1, "A")
-    work_in_february(staff.ann, staff.food_bank, [3])
-    _ = scenes.work(staff.bo, staff.food_bank, "2026-12-30", 1200)
+    work_in_february(cast.ann, cast.food_bank, [3])
+    _ = scenes.work(cast.bo, cast.food_bank, "2026-12-30", 1200)
     _ = gather()
 
     expect_over_cap(set_cap(2027, 749.99), 2)
@@ -101,22 +101,22 @@ test "terms are refused for an unsent claim that would fit by itself, and only i
 }
 
 test "a volunteer who is over a cap can still log shifts, and have them corrected" {
-  with_staff(staff => {
-    work_in_february(staff.ann, staff.food_bank, [1])
+  with_cast(cast => {
+    work_in_february(cast.ann, cast.food_bank, [1])
     _ = gather()
     _ = submit(1, "A")
     expect set_cap(2027, 0).status() == 204
 
-    work_in_february(staff.ann, staff.food_bank, [2])
-    expect scenes.correct(staff.food_bank, 1, `{"minutes":700}`).status() == 200
+    work_in_february(cast.ann, cast.food_bank, [2])
+    expect scenes.correct(cast.food_bank, 1, `{"minutes":700}`).status() == 200
     expect rows(coordinator().get("/prospects"), "items", ["spare_minutes", "claimable"])
       == ["700 0.00"]
   })
 }
 
 test "a cap is lowered or a submission is deleted, but not both, if they're asked at once" {
-  with_staff(staff => {
-    work_in_february(staff.ann, staff.food_bank, [1, 2])
+  with_cast(cast => {
+    work_in_february(cast.ann, cast.food_bank, [1, 2])
     _ = gather()
     _ = submit(1, "A")
     first = each(0, 1)

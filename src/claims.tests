@@ -320,8 +320,8 @@ fn set_deadline(from_year: Int, days: DeadlineDays) {
 }
 
 test "an unpaid claim's file_by follows the terms as they're corrected, added and deleted" {
-  scenes.with_ann((ann, sites) => {
-    _ = work(ann, sites[0], "2027-02-01", 600)
+  scenes.with_cast(cast => {
+    _ = work(cast.ann, cast.food_bank, "2027-02-01", 600)
     made = scenes.gather().json_at("items.0")
     expect file_by(1) == "2027-05-02"
     set_deadline(2020, 30)
@@ -362,7 +362,7 @@ test "a claim's file_by moves while it's paid in part, and stays once it's close
 test "a deadline that's corrected during a gathering or an undoing reaches their claims" {
   scenes.with_two_claims(cast => {
     _ = scenes.match_new("A", 250, `{"lines":[{"claim_id":1,"paid":250}]}`)
-    _ = work(cast.ann, cast.pantry, "2027-02-03", 600)
+    _ = work(cast.ann, cast.food_bank, "2027-02-03", 600)
     first = each(0..3)
     _ = tasks.map_index(3, i => match (first + i) % 3 {
       0 => set_deadline(2020, 30)
@@ -376,17 +376,17 @@ test "a deadline that's corrected during a gathering or an undoing reaches their
 }
 
 test "an unpaid claim is to_send through its file_by, and missed after" {
-  scenes.with_staff(staff => {
+  scenes.with_cast(cast => {
     scenes.on_february(10, () => {
-      _ = work(staff.ann, staff.food_bank, "2026-12-01", 600)
-      _ = work(staff.bo, staff.food_bank, "2026-11-30", 600)
+      _ = work(cast.ann, cast.food_bank, "2026-12-01", 600)
+      _ = work(cast.bo, cast.food_bank, "2026-11-30", 600)
       expect scenes.rows(scenes.gather(), "items", ["file_by", "stage"])
         == ["2027-03-01 to_send", "2027-02-28 to_send"]
     })
 
     expect scenes.stages() == ["to_send", "missed"]
-    expect staff.bo.client.get("/claims?stage=missed").int_at("items.0.id") == 2
-    expect staff.ann.client.get("/claims?stage=missed").int_at("items.size") == 0
+    expect cast.bo.client.get("/claims?stage=missed").int_at("items.0.id") == 2
+    expect cast.ann.client.get("/claims?stage=missed").int_at("items.size") == 0
     expect coordinator().get("/claims?stage=unpaid").status() == 400
 
     move_clock(24h)
@@ -418,10 +418,10 @@ fn withdraw_the_missed(query: Str = "", body: Str = "") -> scenarios.Reply {
 }
 
 test "withdrawing the missed claims frees their open hours, and leaves those that were sent" {
-  scenes.with_staff(staff => {
+  scenes.with_cast(cast => {
     scenes.on_february(10, () => {
-      for who in [staff.ann, staff.bo, staff.cy] {
-        for day in ["2026-11-30", "2027-02-01"] { _ = work(who, staff.food_bank, day, 600) }
+      for who in [cast.ann, cast.bo, cast.cy] {
+        for day in ["2026-11-30", "2027-02-01"] { _ = work(who, cast.food_bank, day, 600) }
       }
 
       _ = scenes.gather()
@@ -430,15 +430,15 @@ test "withdrawing the missed claims frees their open hours, and leaves those tha
 
     _ = scenes.match_new("A", 100, `{"lines":[{"claim_id":3,"paid":100}]}`)
     expect gathered() == ""
-    expect withdraw_the_missed("?volunteer={staff.ann.id}").status() == 400
-    expect staff.ann.client.post("/claims/withdraw-missed", "").status() == 403
+    expect withdraw_the_missed("?volunteer={cast.ann.id}").status() == 400
+    expect cast.ann.client.post("/claims/withdraw-missed", "").status() == 403
     expect scenes.stages() == ["missed", "sent", "sent"]
 
     expect scenes.rows(withdraw_the_missed(), "items", ["id", "status"]) == ["1 withdrawn"]
     expect withdraw_the_missed().body == `{"items":[]}`
     expect scenes.rows(scenes.gather(), "items", ["volunteer_id", "amount", "file_by"])
-      == ["{staff.ann.id} 250.00 2027-05-02"]
-    expect scenes.balance_of(staff.food_bank, ["awaited"]) == "1150.00"
+      == ["{cast.ann.id} 250.00 2027-05-02"]
+    expect scenes.balance_of(cast.food_bank, ["awaited"]) == "1150.00"
   })
 }
 
@@ -465,9 +465,9 @@ test "withdrawing the missed claims obeys all of its request, or else withdraws 
 }
 
 test "a missed claim is either withdrawn or recorded as sent, if both are asked at once" {
-  scenes.with_ann((ann, sites) => {
+  scenes.with_cast(cast => {
     scenes.on_february(10, () => {
-      _ = work(ann, sites[0], "2026-11-30", 600)
+      _ = work(cast.ann, cast.food_bank, "2026-11-30", 600)
       _ = scenes.gather()
     })
 

@@ -3,7 +3,7 @@ import keys { KeyChecks }
 import tasks
 import server/scenarios { Reply, anonymous, move_clock }
 import ./scenes {
-  Person, Site, coordinator, correct, gather, roomy_terms, rows, set_terms, with_ann,
+  Person, Site, coordinator, correct, gather, roomy_terms, rows, set_terms, with_cast,
 }
 import ./terms { Terms }
 
@@ -61,55 +61,56 @@ fn change_jobs(ann: Person) {
 }
 
 test "a host corrects a pending shift's minutes" {
-  with_ann((ann, sites) => {
-    logged = scenes.log(ann, sites[0], "2027-02-01", 480, "09:00")
-    reply = correct(sites[0], 1, `{"minutes": 360}`)
+  with_cast(cast => {
+    logged = scenes.log(cast.ann, cast.food_bank, "2027-02-01", 480, "09:00")
+    reply = correct(cast.food_bank, 1, `{"minutes": 360}`)
     expect reply.status() == 200 and reply.body == logged.body.replace("480", "360")
-    expect shifts_of(ann) == ["2027-02-01 09:00:00 360 pending"]
+    expect shifts_of(cast.ann) == ["2027-02-01 09:00:00 360 pending"]
 
-    _ = sites[0].client.post("/shifts/1/approve", "")
-    expect rows(ann.client.get("/prospects"), "items", ["spare_minutes", "next_deadline"])
+    _ = cast.food_bank.client.post("/shifts/1/approve", "")
+    expect rows(cast.ann.client.get("/prospects"), "items", ["spare_minutes", "next_deadline"])
       == ["360 2027-05-02"]
   })
 }
 
 test "an approved shift that's corrected to a full block needn't be approved again" {
-  with_ann((ann, sites) => {
-    id = work(ann, sites[0], "2027-02-01", 540)
+  with_cast(cast => {
+    id = work(cast.ann, cast.food_bank, "2027-02-01", 540)
     expect coordinator().get("/prospects/just-short").int_at("items.0.next_grant.minutes_short")
       == 60
     expect claims_in(gather()) == []
 
-    expect correct(sites[0], id, `{"minutes": 600, "day": null}`).text_at("status") == "approved"
+    expect correct(cast.food_bank, id, `{"minutes": 600, "day": null}`).text_at("status")
+      == "approved"
     expect coordinator().get("/prospects/just-short").int_at("items.size") == 0
     expect claims_in(gather()) == ["1 250.00 2027-05-02"]
   })
 }
 
 test "a shift that was logged in the wrong year can be claimed once it's corrected" {
-  with_ann((ann, sites) => {
-    id = work(ann, sites[0], "2026-02-03", 600)
+  with_cast(cast => {
+    id = work(cast.ann, cast.food_bank, "2026-02-03", 600)
     expect prospects() == []
-    expect correct(sites[0], id, `{"day": "2027-02-03", "start": "10:30"}`).status() == 200
-    expect shifts_of(ann) == ["2027-02-03 10:30:00 600 approved"]
+    expect correct(cast.food_bank, id, `{"day": "2027-02-03", "start": "10:30"}`).status() == 200
+    expect shifts_of(cast.ann) == ["2027-02-03 10:30:00 600 approved"]
     expect claims_in(gather()) == ["1 250.00 2027-05-04"]
   })
 }
 
 test "a corrected shift goes to the employer of its new day" {
-  with_ann((ann, sites) => {
-    change_jobs(ann)
-    id = work(ann, sites[0], "2027-02-01", 600)
+  with_cast(cast => {
+    change_jobs(cast.ann)
+    id = work(cast.ann, cast.food_bank, "2027-02-01", 600)
     expect prospects() == ["2 600 2027-05-02"]
-    expect move(sites[0], id, "2027-01-31") == 200
+    expect move(cast.food_bank, id, "2027-01-31") == 200
     expect prospects() == ["1 600 2027-05-01"]
     expect claims_in(gather()) == ["1 250.00 2027-05-01"]
   })
 }
 
 test "a correction is refused whole if it's empty, or leaves a shift that couldn't be logged" {
-  with_ann((ann, sites) => {
-    id = log(ann, sites[0], "2027-02-01", 480)
+  with_cast(cast => {
+    id = log(cast.ann, cast.food_bank, "2027-02-01", 480)
     for body in [
       `{}`,
       `{"minutes": null}`,
@@ -124,20 +125,25 @@ test "a correction is refused whole if it's empty, or leaves a shift that couldn
       `{"start": "00:00", "minutes": 1441}`,
       "",
     ] {
-      expect refusal_of(sites[0], id, body).status() == 400
+      expect refusal_of(cast.food_bank, id, body).status() == 400
     }
 
     for _ in 0..2 {
-      expect correct(sites[0], id, `{"start": "16:00"}`).status() == 200
-      expect shifts_of(ann) == ["2027-02-01 16:00:00 480 pending"]
+      expect correct(cast.food_bank, id, `{"start": "16:00"}`).status() == 200
+      expect shifts_of(cast.ann) == ["2027-02-01 16:00:00 480 pending"]
     }
   })
 }
 
 test "anyone but a shift's host is answered as if they had tried to approve it" {
-  with_ann((ann, sites) => {
-    id = log(ann, sites[0], "2027-02-01", 480)
-    others = [(sites[1].client, 404), (ann.client, 403), (coordinator(), 403), (anonymous(), 401)]
+  with_cast(cast => {
+    id = log(cast.ann, cast.food_bank, "2027-02-01", 480)
+    others = [
+      (cast.shelter.client, 404),
+      (cast.ann.client, 403),
+      (coordinator(), 403),
+      (anonymous(), 401),
+    ]
     for (client, status) in others {
       approval = client.post("/shifts/{id}/approve", "")
       for body in [`{"minutes": 600}`, `{"minutes": 0}`, `{}`, "not JSON"] {
@@ -146,93 +152,95 @@ test "anyone but a shift's host is answered as if they had tried to approve it" 
       }
     }
 
-    expect correct(sites[0], id + 1, `{"minutes": 600}`).status() == 404
-    expect shifts_of(ann) == ["2027-02-01 09:00:00 480 pending"]
+    expect correct(cast.food_bank, id + 1, `{"minutes": 600}`).status() == 404
+    expect shifts_of(cast.ann) == ["2027-02-01 09:00:00 480 pending"]
   })
 }
 
 test "a corrected shift stays rejected, or set aside" {
-  with_ann((ann, sites) => {
-    (rejected, aside) =
-      (log(ann, sites[0], "2027-02-01", 480), work(ann, sites[0], "2027-02-02", 480))
-    _ = sites[0].client.post("/shifts/{rejected}/reject", "")
+  with_cast(cast => {
+    (rejected, aside) = (
+      log(cast.ann, cast.food_bank, "2027-02-01", 480),
+      work(cast.ann, cast.food_bank, "2027-02-02", 480),
+    )
+    _ = cast.food_bank.client.post("/shifts/{rejected}/reject", "")
     _ = coordinator().put("/shifts/{aside}/set-aside", "")
 
-    expect correct(sites[0], rejected, `{"minutes": 600}`).text_at("status") == "rejected"
-    expect correct(sites[0], aside, `{"minutes": 600}`).json_at("is_set_aside") == "true"
-    expect rows(ann.client.get("/shifts"), "items", ["minutes", "status", "is_set_aside"])
+    expect correct(cast.food_bank, rejected, `{"minutes": 600}`).text_at("status") == "rejected"
+    expect correct(cast.food_bank, aside, `{"minutes": 600}`).json_at("is_set_aside") == "true"
+    expect rows(cast.ann.client.get("/shifts"), "items", ["minutes", "status", "is_set_aside"])
       == ["600 rejected false", "600 approved true"]
     expect claims_in(gather()) == []
   })
 }
 
 test "a correction can't overlap another shift, unless one of them is rejected" {
-  with_ann((ann, sites) => {
-    id = log(ann, sites[0], "2027-02-01", 60)
-    other = log(ann, sites[1], "2027-02-01", 60, "11:00")
-    _ = log(ann, sites[0], "2027-02-02", 1)
+  with_cast(cast => {
+    id = log(cast.ann, cast.food_bank, "2027-02-01", 60)
+    other = log(cast.ann, cast.shelter, "2027-02-01", 60, "11:00")
+    _ = log(cast.ann, cast.food_bank, "2027-02-02", 1)
     for body in [`{"minutes": 121}`, `{"start": "11:59"}`, `{"day": "2027-02-02"}`] {
-      expect refusal_of(sites[0], id, body).text_at("code") == "overlap"
+      expect refusal_of(cast.food_bank, id, body).text_at("code") == "overlap"
     }
 
-    expect correct(sites[0], id, `{"minutes": 120}`).status() == 200
+    expect correct(cast.food_bank, id, `{"minutes": 120}`).status() == 200
 
-    _ = sites[1].client.post("/shifts/{other}/reject", "")
-    expect correct(sites[0], id, `{"minutes": 121}`).status() == 200
-    expect correct(sites[1], other, `{"start": "09:00"}`).status() == 200
-    expect sites[1].client.post("/shifts/{other}/approve", "").text_at("code") == "overlap"
+    _ = cast.shelter.client.post("/shifts/{other}/reject", "")
+    expect correct(cast.food_bank, id, `{"minutes": 121}`).status() == 200
+    expect correct(cast.shelter, other, `{"start": "09:00"}`).status() == 200
+    expect cast.shelter.client.post("/shifts/{other}/approve", "").text_at("code") == "overlap"
   })
 }
 
 test "corrections that cross each keep the other's field" {
-  with_ann((ann, sites) => {
-    id = log(ann, sites[0], "2027-02-01", 480)
+  with_cast(cast => {
+    id = log(cast.ann, cast.food_bank, "2027-02-01", 480)
     bodies = [`{"start": "10:00"}`, `{"minutes": 360}`]
-    expect tasks.map_index(2, i => correct(sites[0], id, bodies[i]).status()) == [200, 200]
-    expect shifts_of(ann) == ["2027-02-01 10:00:00 360 pending"]
+    expect tasks.map_index(2, i => correct(cast.food_bank, id, bodies[i]).status()) == [200, 200]
+    expect shifts_of(cast.ann) == ["2027-02-01 10:00:00 360 pending"]
   })
 }
 
 test "a shift keeps the minutes that live claims have, and any others are leftovers" {
-  with_ann((ann, sites) => {
-    id = work(ann, sites[0], "2027-02-01", 700)
+  with_cast(cast => {
+    id = work(cast.ann, cast.food_bank, "2027-02-01", 700)
     _ = gather()
-    expect refusal_of(sites[0], id, `{"start": "08:00", "minutes": 599}`).status() == 409
-    expect correct(sites[0], id, `{"start": "08:00", "minutes": 600}`).status() == 200
+    expect refusal_of(cast.food_bank, id, `{"start": "08:00", "minutes": 599}`).status() == 409
+    expect correct(cast.food_bank, id, `{"start": "08:00", "minutes": 600}`).status() == 200
     expect prospects() == []
-    expect correct(sites[0], id, `{"minutes": 900}`).status() == 200
+    expect correct(cast.food_bank, id, `{"minutes": 900}`).status() == 200
     expect prospects() == ["1 300 2027-05-02"]
     expect claims_in(coordinator().get("/claims")) == ["1 250.00 2027-05-02"]
 
     _ = coordinator().post("/claims/1/withdraw", "")
-    expect correct(sites[0], id, `{"minutes": 599}`).status() == 200
+    expect correct(cast.food_bank, id, `{"minutes": 599}`).status() == 200
   })
 }
 
 // Starts a scene in which claim 1 has all of shift 1, and was made today.
 fn with_claim_of(day: Str, scene: fn(Person, Site)) {
-  with_ann((ann, sites) => {
-    _ = work(ann, sites[0], day, 600)
+  with_cast(cast => {
+    _ = work(cast.ann, cast.food_bank, day, 600)
     expect gather().int_at("items.size") == 1
-    scene(ann, sites[0])
+    scene(cast.ann, cast.food_bank)
   })
 }
 
 fn file_by() -> Text { coordinator().get("/claims/1").text_at("file_by") }
 
 test "a shift with even a minute in a live claim can't move, until that's withdrawn" {
-  with_ann((ann, sites) => {
-    _ = work(ann, sites[1], "2027-01-20", 599)
-    id = work(ann, sites[0], "2027-02-01", 300)
+  with_cast(cast => {
+    _ = work(cast.ann, cast.shelter, "2027-01-20", 599)
+    id = work(cast.ann, cast.food_bank, "2027-02-01", 300)
     _ = gather()
     for day in [
       "2027-01-20", "2027-01-31", "2027-02-02", "2026-12-31", "2026-02-01", "2019-12-31",
     ] {
-      expect refusal_of(sites[0], id, "\{\"day\": \"{day}\"}").text_at("code") == "claimed"
+      expect refusal_of(cast.food_bank, id, "\{\"day\": \"{day}\"}").text_at("code") == "claimed"
     }
 
     _ = coordinator().post("/claims/1/withdraw", "")
-    expect move(sites[0], id, "2027-01-10") == 200
+    expect move(cast.food_bank, id, "2027-01-10") == 200
     expect filed_days() == ["2027-01-20", "2027-02-01"] and file_by() == "2027-04-20"
     expect claims_in(gather()) == ["1 250.00 2027-04-10"]
   })
@@ -299,16 +307,17 @@ test "a refused claim's shift either moves or is claimed again, if both are aske
 }
 
 test "a shift that's corrected during a gathering is claimed as it ends up" {
-  with_ann((ann, sites) => {
-    id = work(ann, sites[0], "2027-02-01", 600)
+  with_cast(cast => {
+    id = work(cast.ann, cast.food_bank, "2027-02-01", 600)
     body = each(`{"minutes": 599}`, `{"day": "2026-02-01"}`, `{"day": "2027-01-31"}`)
-    replies = tasks.map_index(2, i => if i == 0 { gather() } else { correct(sites[0], id, body) })
+    replies =
+      tasks.map_index(2, i => if i == 0 { gather() } else { correct(cast.food_bank, id, body) })
     outcome = (replies[0].int_at("items.size"), replies[1].status())
     if body.contains("01-31") {
       expect outcome is (1, 200) | (1, 409)
       day = if outcome.1 == 200 { "2027-01-31" } else { "2027-02-01" }
       expect filed_days(replies[0].int_at("items.0.id")) == [day]
-      expect shifts_of(ann) == ["{day} 09:00:00 600 approved"]
+      expect shifts_of(cast.ann) == ["{day} 09:00:00 600 approved"]
     } else {
       expect outcome is (1, 409) | (0, 200)
     }
@@ -322,12 +331,12 @@ fn filed_days(id: Int = 1) -> List<Text> {
 fn sheet() -> Text { coordinator().get("/submissions/1/sheet").body }
 
 test "a shift in a live claim keeps its day, so an employer isn't asked twice for a year's cap" {
-  with_ann((ann, sites) => {
+  with_cast(cast => {
     _ = set_terms(1, 2020, Terms { ..roomy_terms, yearly_cap: 250 })
-    id = work(ann, sites[0], "2026-12-30", 600, "08:00")
+    id = work(cast.ann, cast.food_bank, "2026-12-30", 600, "08:00")
     _ = gather()
 
-    first = refusal_of(sites[0], id, `{"day": "2027-01-02"}`)
+    first = refusal_of(cast.food_bank, id, `{"day": "2027-01-02"}`)
     expect first.status() == 409 and first.text_at("code") == "claimed"
     for stage in ["to_send", "sent", "paid"] {
       if stage == "sent" { expect scenes.submit(1, "A").status() == 201 }
@@ -336,14 +345,14 @@ test "a shift in a live claim keeps its day, so an employer isn't asked twice fo
       }
 
       for body in [`{"day": "2027-01-02"}`, `{"day": "2026-12-31"}`] {
-        reply = refusal_of(sites[0], id, body)
+        reply = refusal_of(cast.food_bank, id, body)
         expect reply.status() == 409 and reply.body == first.body
       }
     }
 
-    expect correct(sites[0], id, `{"day": "2026-12-30", "start": "09:00"}`).status() == 200
+    expect correct(cast.food_bank, id, `{"day": "2026-12-30", "start": "09:00"}`).status() == 200
     expect sheet().contains("Food Bank,2026-12-30,600,250.00")
-    _ = work(ann, sites[0], "2026-12-29", 600, "08:00")
+    _ = work(cast.ann, cast.food_bank, "2026-12-29", 600, "08:00")
     expect claims_in(gather()) == []
   })
 }

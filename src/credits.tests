@@ -6,11 +6,14 @@ import ./scenes { Site, balance_of, coordinator, match_new, receive, standing }
 with scenarios
 with Keys, KeyChecks = scenes.test_keys()
 
-// Starts a scene in which Ann has one claim, with these minutes at each host in turn.
+// Starts a scene in which Ann has one claim, with these minutes at each of hosts 1, 2 and 3.
 fn with_claim(minutes: [Int], scene: fn([Site])) {
-  scenes.with_ann((ann, sites) => {
+  scenes.with_cast(cast => {
+    sites = [cast.food_bank, cast.shelter, scenes.add_site("Garden")]
     for at, length in minutes {
-      if length > 0 { _ = scenes.work(ann, sites[at], "2027-02-0{at + 1}", length) }
+      if length > 0 {
+        _ = scenes.work(cast.ann, sites[at], "2027-02-0{at + 1}", length)
+      }
     }
 
     expect scenes.gather().int_at("items.size") == 1

@@ -119,6 +119,6 @@ test "a retry gets the first answer and pays nothing twice, even if a reply is l
 
     kill()
     start([])
-    expect balance_of(cast.pantry, ["awaited", "due"]) == "105.00 70.00"
+    expect balance_of(cast.food_bank, ["awaited", "due"]) == "105.00 70.00"
   })
 }

@@ -85,17 +85,17 @@ test "a mistaken match can be undone and made again, even after a payout" {
     shown = coordinator().get("/payments/1/match")
     expect shown.json_at("lines") == `[{"claim_id":1,"paid":250.00}]`
     expect shown.json_at("hosts.0") == `{"host_id":1,"gross":175.00,"fee":7.00}`
-    _ = pay_out(cast.pantry, "CHK-1", 168)
+    _ = pay_out(cast.food_bank, "CHK-1", 168)
 
     expect coordinator().delete("/payments/1/match").status() == 204
     expect coordinator().delete("/payments/1/match").status() == 404
     expect standing(1) == "unpaid 0.00"
-    expect balance_of(cast.pantry, ["awaited", "due"]) == "175.00 -168.00"
+    expect balance_of(cast.food_bank, ["awaited", "due"]) == "175.00 -168.00"
 
     _ = coordinator().post("/payments/1/match", `{"lines":[{"claim_id":2,"paid":240}]}`)
     expect balance_of(cast.shelter, ["due"]) == "240.00"
     _ = match_new("B", 250, `{"lines":[{"claim_id":1,"paid":250}]}`)
-    expect balance_of(cast.pantry, ["due"]) == "7.00"
+    expect balance_of(cast.food_bank, ["due"]) == "7.00"
   })
 }
 
@@ -124,54 +124,54 @@ test "a refusal can't be undone while another claim has its hours" {
 }
 
 test "a line can name an employee, and goes to the oldest claim that it pays exactly" {
-  with_two_claims(["E1", "E2"], cast => {
-    _ = scenes.work(cast.ann, cast.pantry, "2027-02-03", 600)
+  with_two_claims(cast => {
+    _ = scenes.work(cast.ann, cast.food_bank, "2027-02-03", 600)
     _ = gather()
 
-    expect match_new("A", 9, `{"lines":[{"employee_number":"E1","paid":9}]}`).text_at("code")
+    expect match_new("A", 9, `{"lines":[{"employee_number":"E9","paid":9}]}`).text_at("code")
       == "ambiguous"
     expect match_new("B", 9, `{"lines":[{"employee_number":"E3","paid":9}]}`).text_at("code")
       == "no_claim"
-    expect match_new("C", 9, `{"lines":[{"employee_number":"E2","claim_id":2,"paid":9}]}`).status()
+    expect match_new("C", 9, `{"lines":[{"employee_number":"E7","claim_id":2,"paid":9}]}`).status()
       == 400
 
     _ = match_new(
       "D",
       259,
-      `{"lines":[{"employee_number":"E1","paid":250},{"employee_number":"E2","paid":9}]}`,
+      `{"lines":[{"employee_number":"E9","paid":250},{"employee_number":"E7","paid":9}]}`,
     )
     expect [1, 2, 3].map(id => standing(id)) == ["paid 250.00", "unpaid 9.00", "unpaid 0.00"]
   })
 }
 
 test "two lines can name one employee, if each pays a claim exactly" {
-  with_two_claims(["E1"], cast => {
-    _ = scenes.work(cast.ann, cast.pantry, "2027-02-03", 600)
+  with_two_claims(cast => {
+    _ = scenes.work(cast.ann, cast.food_bank, "2027-02-03", 600)
     _ = gather()
 
-    line = `{"employee_number":"E1","paid":250}`
+    line = `{"employee_number":"E9","paid":250}`
     expect match_new("A", 500, "\{\"lines\":[{line},{line}]}").status() == 200
     expect [1, 3].map(id => standing(id)) == ["paid 250.00", "paid 250.00"]
   })
 }
 
 test "a second line about one claim doesn't fall to the employee's other claim" {
-  with_two_claims(["E1"], cast => {
-    _ = scenes.work(cast.ann, cast.pantry, "2027-02-03", 600)
+  with_two_claims(cast => {
+    _ = scenes.work(cast.ann, cast.food_bank, "2027-02-03", 600)
     _ = gather()
 
-    advice = `{"lines":[{"claim_id":1,"paid":100},{"employee_number":"E1","refusal":"No more"}]}`
+    advice = `{"lines":[{"claim_id":1,"paid":100},{"employee_number":"E9","refusal":"No more"}]}`
     expect match_new("A", 100, advice).text_at("code") == "ambiguous"
     expect [1, 3].map(id => standing(id)) == ["unpaid 0.00", "unpaid 0.00"]
   })
 }
 
 test "a number that two volunteers share needs a claim's id, whatever the other lines name" {
-  with_two_claims(["E1", "E1"], _ => {
-    expect match_new("A", 250, `{"lines":[{"employee_number":"E1","paid":250}]}`).text_at("code")
+  with_two_claims(bos_number: "E9", _ => {
+    expect match_new("A", 250, `{"lines":[{"employee_number":"E9","paid":250}]}`).text_at("code")
       == "ambiguous"
 
-    advice = `{"lines":[{"employee_number":"E1","paid":250},{"claim_id":1,"paid":250}]}`
+    advice = `{"lines":[{"employee_number":"E9","paid":250},{"claim_id":1,"paid":250}]}`
     expect match_new("B", 500, advice).text_at("code") == "ambiguous"
     expect standing(1) == "unpaid 0.00" and standing(2) == "unpaid 0.00"
   })
@@ -196,11 +196,9 @@ fn old_job(number: Str?) -> Text {
 }
 
 test "a line for Bo doesn't pay Ann's claim because she once had his number" {
-  scenes.with_ann((ann, sites) => {
-    _ = scenes.add_employee("bo", 1)
-    set_number(2, "E7")
-    _ = add_old_job(ann, "E7")
-    _ = scenes.work(ann, sites[0], "2027-02-01", 600)
+  scenes.with_cast(cast => {
+    _ = add_old_job(cast.ann, "E7")
+    _ = scenes.work(cast.ann, cast.food_bank, "2027-02-01", 600)
     _ = gather()
 
     reply = match_new("A", 250, line_for("E7", 250))
@@ -211,8 +209,8 @@ test "a line for Bo doesn't pay Ann's claim because she once had his number" {
 }
 
 test "a claim keeps the number that it was made under, until it's withdrawn and made again" {
-  scenes.with_ann((ann, sites) => {
-    _ = scenes.work(ann, sites[0], "2027-02-01", 600)
+  scenes.with_cast(cast => {
+    _ = scenes.work(cast.ann, cast.food_bank, "2027-02-01", 600)
     _ = gather()
     set_number(1, "E7")
     expect filed_number(1) == "E9"
@@ -227,12 +225,12 @@ test "a claim keeps the number that it was made under, until it's withdrawn and 
 }
 
 test "a line that names an employee doesn't reach a claim made after its payment arrived" {
-  scenes.with_ann((ann, sites) => {
+  scenes.with_cast(cast => {
     move_clock(24h * -19)
-    _ = scenes.work(ann, sites[0], "2027-02-01", 600)
+    _ = scenes.work(cast.ann, cast.food_bank, "2027-02-01", 600)
     expect gather().text_at("items.0.made_on") == "2027-02-10"
     move_clock(24h * 19)
-    _ = scenes.work(ann, sites[0], "2027-02-02", 600)
+    _ = scenes.work(cast.ann, cast.food_bank, "2027-02-02", 600)
     expect gather().text_at("items.0.made_on") == "2027-03-01"
 
     for day in ["2027-02-09", "2027-03-01", "2027-02-10"] { _ = receive(1, day, 100, day) }
@@ -249,9 +247,9 @@ test "a line that names an employee doesn't reach a claim made after its payment
 }
 
 test "yesterday's refusal doesn't refuse today's claim" {
-  with_two_claims(["E1"], _ => {
+  with_two_claims(_ => {
     _ = receive(1, "A", 0, "2027-02-28")
-    advice = `{"lines":[{"employee_number":"E1","refusal":"Form unsigned"}]}`
+    advice = `{"lines":[{"employee_number":"E9","refusal":"Form unsigned"}]}`
     expect coordinator().post("/payments/1/match", advice).status() == 409
     expect standing(1) == "unpaid 0.00"
   })
@@ -353,10 +351,10 @@ test "a line considers just the claims made under its number by its payment's da
 }
 
 test "a line that names an employee prefers a claim that had been sent when its payment arrived" {
-  scenes.with_ann((ann, sites) => {
+  scenes.with_cast(cast => {
     for day in [10, 15] {
       scenes.on_february(day, () => {
-        _ = scenes.work(ann, sites[0], "2027-02-{day}", 600)
+        _ = scenes.work(cast.ann, cast.food_bank, "2027-02-{day}", 600)
         _ = gather()
       })
     }
@@ -375,10 +373,10 @@ test "a line that names an employee prefers a claim that had been sent when its 
 }
 
 test "a claim_id reaches a claim that wasn't sent, or was sent after its payment arrived" {
-  scenes.with_ann((ann, sites) => {
+  scenes.with_cast(cast => {
     for day in [10, 15] {
       scenes.on_february(day, () => {
-        _ = scenes.work(ann, sites[0], "2027-02-{day}", 600)
+        _ = scenes.work(cast.ann, cast.food_bank, "2027-02-{day}", 600)
         _ = gather()
       })
     }

@@ -2,7 +2,7 @@
 import keys { KeyChecks }
 import tasks
 import server/scenarios { Reply }
-import ./scenes { Staff, balance_of, coordinator, gather, standing, submit, work }
+import ./scenes { Cast, balance_of, coordinator, gather, standing, submit, work }
 import ./terms { Terms }
 
 with scenarios
@@ -16,14 +16,14 @@ const paying_cy: Str = `{"lines":[{"claim_id":1,"refusal":"No"},{"claim_id":3,"p
 
 // Claims 1, 2 and 3 are Ann's, Bo's and Cy's, and have been sent. Only Cy's is for the Shelter.
 // Payment 1 has refused Ann's and paid Bo's.
-fn with_wrong_match(scene: fn(Staff)) {
-  scenes.with_staff(staff => {
-    for who in [staff.ann, staff.bo] { _ = work(who, staff.food_bank, "2027-02-01", 600) }
-    _ = work(staff.cy, staff.shelter, "2027-02-01", 600)
+fn with_wrong_match(scene: fn(Cast)) {
+  scenes.with_cast(cast => {
+    for who in [cast.ann, cast.bo] { _ = work(who, cast.food_bank, "2027-02-01", 600) }
+    _ = work(cast.cy, cast.shelter, "2027-02-01", 600)
     _ = gather()
     _ = submit(1, "A")
     expect scenes.match_new("A", 250, paying_bo).status() == 200
-    scene(staff)
+    scene(cast)
   })
 }
 
@@ -36,30 +36,30 @@ fn records() -> List<Text> {
 }
 
 test "a match can be replaced once a claim that it refused can't be live again" {
-  with_wrong_match(staff => {
+  with_wrong_match(cast => {
     is_sent_again = each(true, false)
     if is_sent_again {
       send_again()
     } else {
-      expect staff.ann.client.delete("/employments/1").status() == 204
+      expect cast.ann.client.delete("/employments/1").status() == 204
     }
 
-    others = coordinator().get("/claims?volunteer_id={staff.ann.id}").body
+    others = coordinator().get("/claims?volunteer_id={cast.ann.id}").body
     expect undo().status() == 409
     reply = replace_with(paying_cy)
     expect reply.status() == 200
     expect reply.body == coordinator().get("/payments/1/match").json_at("payment")
 
-    expect [staff.food_bank, staff.shelter].map(site => balance_of(site, ["due"]))
+    expect [cast.food_bank, cast.shelter].map(site => balance_of(site, ["due"]))
       == ["0.00", "250.00"]
     expect [1, 2, 3].map(id => standing(id)) == ["refused 0.00", "unpaid 0.00", "paid 250.00"]
     expect scenes.stages()[1] == "sent"
-    expect coordinator().get("/claims?volunteer_id={staff.ann.id}").body == others
+    expect coordinator().get("/claims?volunteer_id={cast.ann.id}").body == others
   })
 }
 
 test "a replacement that's refused changes nothing" {
-  with_wrong_match(staff => {
+  with_wrong_match(cast => {
     send_again()
     before = records()
     short = replace_with(paying_cy.replace("250", "200"))
@@ -67,7 +67,7 @@ test "a replacement that's refused changes nothing" {
     expect records() == before
     expect replace_with(`{"lines":[{"claim_id":3,"paid":250}]}`).status() == 409
     expect records() == before
-    expect staff.ann.client.put("/payments/1/match", paying_cy).status() == 403
+    expect cast.ann.client.put("/payments/1/match", paying_cy).status() == 403
 
     path = "/payments/{scenes.receive(1, "B", 250).int_at("id")}/match"
     undone = coordinator().delete(path)
@@ -92,12 +92,13 @@ test "a match that a later one builds on is refused as it is for undoing" {
 }
 
 test "a new match's lines find employees, hosts and fees as if the old one had been undone" {
-  scenes.with_two_claims(["E1", "E2"], cast => {
-    _ = scenes.match_new("A", 170, `{"fee":80,"lines":[{"employee_number":"E1","paid":250}]}`)
-    line = `{"employee_number":"E1","paid":175,"refusal":"No","refused_hosts":[2]}`
+  scenes.with_two_claims(cast => {
+    _ = scenes.match_new("A", 170, `{"fee":80,"lines":[{"employee_number":"E9","paid":250}]}`)
+    line = `{"employee_number":"E9","paid":175,"refusal":"No","refused_hosts":[2]}`
     expect replace_with("\{\"fee\":5,\"lines\":[{line}]}").json_at("fee") == "5.00"
     expect standing(1) == "short_paid 175.00"
-    expect [cast.pantry, cast.shelter].map(site => balance_of(site, ["due"])) == ["170.00", "0.00"]
+    expect [cast.food_bank, cast.shelter].map(site => balance_of(site, ["due"]))
+      == ["170.00", "0.00"]
   })
 }
 
@@ -106,9 +107,9 @@ fn file_bys() -> List<Text> {
 }
 
 test "a claim that's refused again keeps its days and file_by, and the others follow the terms" {
-  with_wrong_match(staff => {
+  with_wrong_match(cast => {
     _ = scenes.set_terms(1, 2020, Terms { ..scenes.roomy_terms, deadline_days: 30 })
-    _ = scenes.correct(staff.food_bank, 1, `{"day":"2027-02-02"}`)
+    _ = scenes.correct(cast.food_bank, 1, `{"day":"2027-02-02"}`)
     expect file_bys() == ["2027-05-02", "2027-05-02", "2027-03-03"]
 
     expect replace_with(paying_bo.replace("No", "Unsigned")).status() == 200
@@ -135,7 +136,7 @@ test "a claim that's refused again needs no terms, but one that's paid after all
 }
 
 test "of two replacements and an undoing at once, each is made whole or not at all" {
-  with_wrong_match(staff => {
+  with_wrong_match(cast => {
     first = each(0..3)
     statuses = tasks.map_index(3, i => match (first + i) % 3 {
       0 => replace_with(paying_cy).status()
@@ -146,6 +147,6 @@ test "of two replacements and an undoing at once, each is made whole or not at a
     expect statuses.count(status => status == 204) == 1
       and statuses.all(status => status is 200 | 204 | 404)
     expect [1, 2, 3].all(id => standing(id) == "unpaid 0.00")
-    expect [staff.food_bank, staff.shelter].all(site => balance_of(site, ["due"]) == "0.00")
+    expect [cast.food_bank, cast.shelter].all(site => balance_of(site, ["due"]) == "0.00")
   })
 }

@@ -55,6 +55,8 @@ pub const usual_terms = Terms {
   deadline_from: :shift,
 }
 
+pub const roomy_terms = Terms { ..usual_terms, yearly_cap: 1000 }
+
 pub fn set_terms(employer_id: Int, from_year: Int, given: Terms) -> Reply {
   coordinator().put("/employers/{employer_id}/terms/{from_year}", json.encode(given))
 }
@@ -127,20 +129,31 @@ pub fn match_new(reference: Str, amount: Money, advice: Str) -> Reply {
   coordinator().post("/payments/{receive(1, reference, amount).int_at("id")}/match", advice)
 }
 
-pub data Cast { ann: Person, bo: Person, pantry: Site, shelter: Site }
+pub data Cast { ann: Person, bo: Person, cy: Person, food_bank: Site, shelter: Site }
 
-// Starts a scene with two claims on one employer. Claim 1 is Ann's, and asks 175 for the pantry and
-// 75 for the shelter. Claim 2 is Bo's, and asks 500 for the shelter. They're made under `numbers`.
-pub fn with_two_claims(numbers: [Str] = [], scene: fn(Cast)) {
+// Adds those whom most tests are about. Ann, Bo and Cy are E9, E7 and E5 at Acme, and haven't
+// worked yet. Their employments are 1, 2 and 3. The Food Bank is host 1, and the Shelter host 2.
+pub fn add_cast(given: Terms = roomy_terms, anns_name: Str = "Ann") -> Cast {
+  (food_bank, shelter) = (add_site("Food Bank"), add_site("Shelter"))
+  acme = add_employer("Acme", given)
+  people = [anns_name, "Bo", "Cy"].map(name => add_employee(name, acme))
+  for at, number in ["E9", "E7", "E5"] { set_number(at + 1, number) }
+  Cast { ann: people[0], bo: people[1], cy: people[2], food_bank, shelter }
+}
+
+pub fn with_cast(scene: fn(Cast)) { with_server(() => scene(add_cast())) }
+
+// Starts a scene in which the cast has two claims, under the usual terms. Claim 1 is Ann's, and
+// asks 175 for the Food Bank and 75 for the Shelter. Claim 2 is Bo's, and asks 500 for the Shelter.
+pub fn with_two_claims(bos_number: Str? = none, scene: fn(Cast)) {
   with_server(() => {
-    (pantry, shelter, acme) = (add_site("Pantry"), add_site("Shelter"), add_employer("Acme"))
-    (ann, bo) = (add_employee("ann", acme), add_employee("bo", acme))
-    for at, number in numbers { set_number(at + 1, number) }
-    _ = work(ann, pantry, "2027-02-01", 420)
-    _ = work(ann, shelter, "2027-02-02", 180)
-    _ = work(bo, shelter, "2027-02-01", 1200)
+    cast = add_cast(usual_terms)
+    if bos_number is some(number) { set_number(2, number) }
+    _ = work(cast.ann, cast.food_bank, "2027-02-01", 420)
+    _ = work(cast.ann, cast.shelter, "2027-02-02", 180)
+    _ = work(cast.bo, cast.shelter, "2027-02-01", 1200)
     expect gather().int_at("items.size") == 2
-    scene(Cast { ann, bo, pantry, shelter })
+    scene(cast)
   })
 }
 
@@ -167,33 +180,6 @@ pub fn set_number(employment_id: Int, number: Str?) {
 pub fn standing(id: Int) -> Text {
   shown = coordinator().get("/claims/{id}")
   "{shown.text_at("status")} {shown.json_at("paid")}"
-}
-
-pub const roomy_terms = Terms { ..usual_terms, yearly_cap: 1000 }
-
-// Starts a scene in which Ann is E9 at Acme, and hasn't worked yet. Her employment is 1. The hosts
-// are 1, 2 and 3: the Food Bank, the Shelter and the Garden.
-pub fn with_ann(scene: fn(Person, [Site])) {
-  with_server(() => {
-    sites = ["Food Bank", "Shelter", "Garden"].map(name => add_site(name))
-    ann = add_employee("ann", add_employer("Acme", roomy_terms))
-    set_number(1, "E9")
-    scene(ann, sites)
-  })
-}
-
-pub data Staff { ann: Person, bo: Person, cy: Person, food_bank: Site, shelter: Site }
-
-// Starts a scene in which Ann, Bo and Cy are E9, E7 and E5 at Acme, and haven't worked yet. Their
-// employments are 1, 2 and 3.
-pub fn with_staff(anns_name: Str = "Ann", scene: fn(Staff)) {
-  with_server(() => {
-    (food_bank, shelter) = (add_site("Food Bank"), add_site("Shelter"))
-    acme = add_employer("Acme", roomy_terms)
-    people = [anns_name, "Bo", "Cy"].map(name => add_employee(name, acme))
-    for at, number in ["E9", "E7", "E5"] { set_number(at + 1, number) }
-    scene(Staff { ann: people[0], bo: people[1], cy: people[2], food_bank, shelter })
-  })
 }
 
 // Takes the steps on that day of February, and returns to March 1.

@@ -10,18 +10,16 @@ import ./terms { Terms }
 with scenarios
 with Keys, KeyChecks = scenes.test_keys()
 
-// Ann helps the pantry and Bo the shelter, and they work for one employer. Each has a grant's worth
-// of hours and is just short of another, and has a shift that's pending.
+// Ann helps the Food Bank and Bo the Shelter, and they work for one employer. Each has a grant's
+// worth of hours and is just short of another, and has a shift that's pending.
 fn two_pairs() -> Cast {
-  (pantry, shelter) = (scenes.add_site("Pantry"), scenes.add_site("Shelter"))
-  acme = add_employer("Acme")
-  (ann, bo) = (scenes.add_employee("ann", acme), scenes.add_employee("bo", acme))
-  for (who, site) in [(ann, pantry), (bo, shelter)] {
+  cast = scenes.add_cast(scenes.usual_terms)
+  for (who, site) in [(cast.ann, cast.food_bank), (cast.bo, cast.shelter)] {
     _ = work(who, site, "2027-02-01", 1100)
     _ = log(who, site, "2027-02-02", 60)
   }
 
-  Cast { ann, bo, pantry, shelter }
+  cast
 }
 
 // Adds what two_worlds wouldn't try by itself: short pages, and deleting Ann's records.
@@ -49,7 +47,7 @@ test "another volunteer or host can't tell that Ann has logged a shift" {
       _ = worlds.secretly(
         cast.ann.client,
         outsiders,
-        () => log(cast.ann, cast.pantry, "2027-02-03", 60),
+        () => log(cast.ann, cast.food_bank, "2027-02-03", 60),
       )
       pry(edit worlds, outsiders)
     },
@@ -63,7 +61,7 @@ test "Ann's own host can't tell when she works for another, and nor can Bo" {
   set_time_limit(5m)
   two_worlds.run(with_server, worlds => {
     cast = two_pairs()
-    outsiders = [cast.bo.client, cast.pantry.client]
+    outsiders = [cast.bo.client, cast.food_bank.client]
     _ = worlds.secretly_either(
       cast.ann.client,
       outsiders,
@@ -72,8 +70,8 @@ test "Ann's own host can't tell when she works for another, and nor can Bo" {
     )
     expect log(cast.bo, cast.shelter, "2027-02-03", 60, "22:00").status() == 201
     expect cast.bo.client.post("/shifts/2/correct", `{"day":"2027-02-05"}`).status() == 403
-    expect scenes.correct(cast.pantry, 5, `{"minutes":61}`).status() == 404
-    expect scenes.correct(cast.pantry, 2, `{"day":"2027-02-05","start":"10:00"}`).status() == 200
+    expect scenes.correct(cast.food_bank, 5, `{"minutes":61}`).status() == 404
+    expect scenes.correct(cast.food_bank, 2, `{"day":"2027-02-05","start":"10:00"}`).status() == 200
     pry(edit worlds, outsiders)
   })
 }
@@ -82,7 +80,7 @@ test "neither Ann's host nor Bo can tell who employs her" {
   set_time_limit(5m)
   two_worlds.run(with_server, worlds => {
     (cast, bolt) = (two_pairs(), add_employer("Bolt", scenes.usual_terms))
-    outsiders = [cast.bo.client, cast.pantry.client]
+    outsiders = [cast.bo.client, cast.food_bank.client]
     _ = worlds.secretly_either(
       cast.ann.client,
       outsiders,
@@ -90,7 +88,7 @@ test "neither Ann's host nor Bo can tell who employs her" {
       () => cast.ann.client.put("/employments/1", scenes.period_body(bolt, "2027-02-01")),
     )
     _ = scenes.gather()
-    _ = cast.pantry.client.post(
+    _ = cast.food_bank.client.post(
       "/volunteers/{cast.ann.id}/employments",
       scenes.period_body(1, "2021-01-01", "2021-12-31"),
     )
@@ -115,7 +113,7 @@ test "another volunteer or host can't tell that Ann's claim has been sent" {
     cast = two_pairs()
     _ = scenes.gather()
     _ = scenes.submit(1, "Bo's", claim_ids: [2])
-    outsiders = [cast.bo.client, cast.pantry.client]
+    outsiders = [cast.bo.client, cast.food_bank.client]
     _ = worlds.secretly(cast.ann.client, outsiders, () => scenes.submit(1, "Ann's"))
     pry(edit worlds, outsiders)
   })
@@ -135,7 +133,7 @@ test "another volunteer or host can't tell that Ann's claim has been paid" {
   })
 }
 
-test "only the pantry can tell that it has been sent money" {
+test "only the Food Bank can tell that it has been sent money" {
   set_time_limit(5m)
   two_worlds.run(with_server, worlds => {
     cast = two_pairs()
@@ -143,7 +141,11 @@ test "only the pantry can tell that it has been sent money" {
     _ = match_new("A", 500, `{"lines":[{"claim_id":1,"paid":250},{"claim_id":2,"paid":250}]}`)
     _ = pay_out(cast.shelter, "first", 10)
     outsiders = [cast.ann.client, cast.shelter.client]
-    _ = worlds.secretly(cast.pantry.client, outsiders, () => pay_out(cast.pantry, "second", 100))
+    _ = worlds.secretly(
+      cast.food_bank.client,
+      outsiders,
+      () => pay_out(cast.food_bank, "second", 100),
+    )
     expect cast.ann.client.delete("/employments/2").status() == 404
     pry(edit worlds, [cast.shelter.client])
   })
@@ -171,7 +173,7 @@ fn Span.overlaps(self, other: Span) -> Bool {
 type Fate = not_gathered | to_send | sent | paid | refused | withdrawn
 type Spans = List<Span> where it.size <= 3
 
-// All that the pantry mustn't learn about Ann.
+// All that the Food Bank mustn't learn about Ann.
 data Secrets {
   hired: Day,
   is_still_there: Bool,
@@ -181,7 +183,7 @@ data Secrets {
   fate: Fate,
 }
 
-// Returns the shifts that she has at the shelter.
+// Returns the shifts that she has at the Shelter.
 fn Secrets.play(self, ann: scenes.Person, shelter: scenes.Site) -> List<Span> {
   now = Terms { ..scenes.usual_terms, yearly_cap: if @has_low_cap { 250 } else { 1000 } }
   acme = add_employer("Acme", Terms { ..now, per_block: if @had_other_grant { 200 } else { 250 } })
@@ -233,10 +235,10 @@ test "a host's corrections tell it no more than her other hours, and how much is
 ) {
   set_time_limit(5m)
   with_server(() => {
-    (pantry, shelter) = (scenes.add_site("Pantry"), scenes.add_site("Shelter"))
+    (food_bank, shelter) = (scenes.add_site("Food Bank"), scenes.add_site("Shelter"))
     ann = scenes.add_volunteer("ann")
     var own = Span { day: :own, start: 0, hours: 11 }
-    _ = work(ann, pantry, own.day.text, own.hours * 60)
+    _ = work(ann, food_bank, own.day.text, own.hours * 60)
     elsewhere = secrets.play(ann, shelter)
     held = claimed_minutes()
 
@@ -253,7 +255,7 @@ test "a host's corrections tell it no more than her other hours, and how much is
         .put("day", given.day?.text)
         .put("start", given.start.map(_ => wanted.clock()))
         .put("minutes", given.hours.map(hours => hours * 60))
-      reply = scenes.correct(pantry, 1, body.finish())
+      reply = scenes.correct(food_bank, 1, body.finish())
       if held > 0 and wanted.day != own.day {
         expect reply.status() == 409 and reply.body == claimed
       } else if elsewhere.any(other => other.overlaps(wanted)) {
@@ -265,7 +267,7 @@ test "a host's corrections tell it no more than her other hours, and how much is
         expect reply.status() == 200 and reply.body == shown(ann, own)
       }
 
-      expect pantry.client.get("/shifts").json_at("items") == "[{shown(ann, own)}]"
+      expect food_bank.client.get("/shifts").json_at("items") == "[{shown(ann, own)}]"
     }
   })
 }

@@ -1,18 +1,19 @@
 import keys { KeyChecks }
 import server/scenarios
-import ./scenes { coordinator, gather, set_number, submit, with_staff, work }
+import ./scenes { coordinator, gather, set_number, submit, with_cast, work }
 
 with scenarios
 with Keys, KeyChecks = scenes.test_keys()
 
 test "a sheet has a row for each shift of each claim, and only a coordinator gets it" {
-  with_staff("Lee, Ann", staff => {
+  scenes.with_server(() => {
+    cast = scenes.add_cast(anns_name: "Lee, Ann")
     set_number(2, "=E7")
     set_number(3, none)
-    _ = work(staff.ann, staff.shelter, "2027-02-02", 400)
-    _ = work(staff.ann, staff.food_bank, "2027-02-01", 400)
-    _ = work(staff.bo, staff.food_bank, "2027-02-03", 600)
-    _ = work(staff.cy, staff.food_bank, "2027-02-04", 600)
+    _ = work(cast.ann, cast.shelter, "2027-02-02", 400)
+    _ = work(cast.ann, cast.food_bank, "2027-02-01", 400)
+    _ = work(cast.bo, cast.food_bank, "2027-02-03", 600)
+    _ = work(cast.cy, cast.food_bank, "2027-02-04", 600)
     _ = gather()
     expect submit(1, "MAR").json_at("amount") == "750.00"
 
@@ -29,20 +30,20 @@ test "a sheet has a row for each shift of each claim, and only a coordinator get
         """.replace("\n", "\r\n")
 
     expect coordinator().get("/submissions/2/sheet").status() == 404
-    for client in [staff.ann.client, staff.food_bank.client] {
+    for client in [cast.ann.client, cast.food_bank.client] {
       expect client.get("/submissions/1/sheet").status() == 403
     }
   })
 }
 
 test "a sheet has only its own claims, as they were filed, whatever happens to them" {
-  with_staff(staff => {
-    for (start, site) in [("14:00", staff.food_bank), ("08:00", staff.shelter)] {
-      id = scenes.log(staff.ann, site, "2027-02-01", 300, start).int_at("id")
+  with_cast(cast => {
+    for (start, site) in [("14:00", cast.food_bank), ("08:00", cast.shelter)] {
+      id = scenes.log(cast.ann, site, "2027-02-01", 300, start).int_at("id")
       _ = site.client.post("/shifts/{id}/approve", "")
     }
 
-    for who in [staff.bo, staff.cy] { _ = work(who, staff.food_bank, "2027-01-01", 600) }
+    for who in [cast.bo, cast.cy] { _ = work(who, cast.food_bank, "2027-01-01", 600) }
     _ = gather()
     _ = submit(1, "A", claim_ids: [3, 1])
     _ = submit(1, "B")
@@ -53,8 +54,8 @@ test "a sheet has only its own claims, as they were filed, whatever happens to t
 
     advice = `{"lines":[{"claim_id":1,"refusal":"No"},{"claim_id":3,"paid":250}]}`
     expect scenes.match_new("A", 250, advice).status() == 200
-    expect staff.shelter.client.post("/shifts/2/reject", "").status() == 200
-    expect staff.ann.client.delete("/shifts/2").status() == 409
+    expect cast.shelter.client.post("/shifts/2/reject", "").status() == 200
+    expect cast.ann.client.delete("/shifts/2").status() == 409
     set_number(3, "E1")
     expect coordinator().get("/submissions/1/sheet").body == sheet
   })

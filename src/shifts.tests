@@ -101,13 +101,13 @@ test "a shift that's set aside stays out of new claims" {
 }
 
 test "a shift can't be set aside while its claim is still to be sent" {
-  scenes.with_ann((ann, sites) => {
-    _ = scenes.work(ann, sites[0], "2027-02-01", 900)
+  scenes.with_cast(cast => {
+    _ = scenes.work(cast.ann, cast.food_bank, "2027-02-01", 900)
     _ = scenes.gather()
     refused = coordinator().put("/shifts/1/set-aside", "")
     expect refused.status() == 409 and refused.text_at("code") == "claimed"
     expect refused.text_at("error").contains("claim 1 ")
-    expect ann.client.get("/shifts").json_at("items.0.is_set_aside") == "false"
+    expect cast.ann.client.get("/shifts").json_at("items.0.is_set_aside") == "false"
 
     if each(true, false) {
       _ = coordinator().post("/claims/1/withdraw", "")
@@ -123,8 +123,8 @@ test "a shift can't be set aside while its claim is still to be sent" {
 }
 
 test "a shift is either set aside or gathered, if both are asked at once" {
-  scenes.with_ann((ann, sites) => {
-    _ = scenes.work(ann, sites[0], "2027-02-01", 600)
+  scenes.with_cast(cast => {
+    _ = scenes.work(cast.ann, cast.food_bank, "2027-02-01", 600)
     first = each(0, 1)
     outcome = tasks.map_index(2, i => if i == first {
       scenes.gather().int_at("items.size")

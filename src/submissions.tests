@@ -2,7 +2,7 @@ import keys { KeyChecks }
 import tasks
 import server/scenarios { Reply }
 import ./scenes {
-  coordinator, gather, match_new, on_february, stages, submit, with_staff, with_two_claims, work,
+  coordinator, gather, match_new, on_february, stages, submit, with_cast, with_two_claims, work,
 }
 import ./terms { Terms }
 
@@ -12,20 +12,20 @@ with Keys, KeyChecks = scenes.test_keys()
 fn refusal(reply: Reply) -> Text { "{reply.status()} {reply.text_at("code")}" }
 
 // Ann's claim 1 asks Acme for 250, and Bo's claim 2 for 500. Di's claim 3 asks Bolt for 250.
-fn with_three_claims(scene: fn(scenes.Staff)) {
-  with_staff(staff => {
+fn with_three_claims(scene: fn(scenes.Cast)) {
+  with_cast(cast => {
     di = scenes.add_employee("Di", scenes.add_employer("Bolt"))
-    for (who, minutes) in [(staff.ann, 600), (staff.bo, 1200), (di, 600)] {
-      _ = work(who, staff.food_bank, "2027-02-01", minutes)
+    for (who, minutes) in [(cast.ann, 600), (cast.bo, 1200), (di, 600)] {
+      _ = work(who, cast.food_bank, "2027-02-01", minutes)
     }
 
     _ = gather()
-    scene(staff)
+    scene(cast)
   })
 }
 
 test "a submission takes every ready claim on its employer, under a new reference" {
-  with_three_claims(staff => {
+  with_three_claims(cast => {
     expect stages() == ["to_send", "to_send", "to_send"]
     sent = submit(1, "MAR")
     expect sent.status() == 201
@@ -40,16 +40,16 @@ test "a submission takes every ready claim on its employer, under a new referenc
     expect submit(2, "MAR").int_at("claim_count") == 1
 
     fields = ["stage", "submission_id", "sent_on"]
-    expect scenes.rows(staff.ann.client.get("/claims"), "items", fields) == ["sent 1 2027-03-01"]
-    expect staff.ann.client.get("/claims/1").text_at("sent_on") == "2027-03-01"
+    expect scenes.rows(cast.ann.client.get("/claims"), "items", fields) == ["sent 1 2027-03-01"]
+    expect cast.ann.client.get("/claims/1").text_at("sent_on") == "2027-03-01"
   })
 }
 
 test "a claim is only sent on a day from its made_on through its file_by" {
-  with_staff(staff => {
+  with_cast(cast => {
     on_february(10, () => {
-      _ = work(staff.ann, staff.food_bank, "2026-12-01", 600)
-      _ = work(staff.bo, staff.food_bank, "2026-11-30", 600)
+      _ = work(cast.ann, cast.food_bank, "2026-12-01", 600)
+      _ = work(cast.bo, cast.food_bank, "2026-11-30", 600)
       _ = gather()
     })
 
@@ -72,9 +72,9 @@ test "a claim is only sent on a day from its made_on through its file_by" {
 }
 
 test "a submission that names claims takes just those, or says which aren't ready and why" {
-  with_three_claims(staff => {
+  with_three_claims(cast => {
     _ = coordinator().post("/claims/1/withdraw", "")
-    _ = work(staff.cy, staff.food_bank, "2027-02-01", 600)
+    _ = work(cast.cy, cast.food_bank, "2027-02-01", 600)
     _ = gather()
     _ = match_new("A", 1, `{"lines":[{"claim_id":2,"paid":1}]}`)
     expect submit(1, "A", claim_ids: [4]).int_at("claim_count") == 1
@@ -121,7 +121,7 @@ fn listed(query: Str) -> List<Text> {
 }
 
 test "a submission is open until its claims are paid or refused" {
-  with_three_claims(staff => {
+  with_three_claims(cast => {
     sent = submit(1, "MAR")
     expect coordinator().get("/submissions/1").body == sent.body
     expect coordinator().get("/submissions").json_at("items.0") == sent.body
@@ -132,7 +132,7 @@ test "a submission is open until its claims are paid or refused" {
       340,
       `{"fee":10,"lines":[{"claim_id":1,"paid":250},{"claim_id":2,"paid":100}]}`,
     )
-    expect staff.ann.client.get("/claims/1").text_at("sent_on") == "2027-03-01"
+    expect cast.ann.client.get("/claims/1").text_at("sent_on") == "2027-03-01"
     expect stages() == ["-", "sent", "to_send"]
     expect totals(1) == "750.00 350.00 400.00"
     expect listed("?is_open=true") == ["MAR"] and listed("?is_open=false").is_empty()
@@ -144,7 +144,7 @@ test "a submission is open until its claims are paid or refused" {
 }
 
 test "submissions are listed by employer and by page, to a coordinator alone" {
-  with_three_claims(staff => {
+  with_three_claims(cast => {
     _ = submit(1, "A", claim_ids: [2])
     _ = submit(2, "B")
     _ = submit(1, "C")
@@ -154,7 +154,7 @@ test "submissions are listed by employer and by page, to a coordinator alone" {
     expect listed("?limit=2") == ["A", "B"]
     expect listed("?after={coordinator().get("/submissions?limit=2").text_at("next")}") == ["C"]
 
-    for client in [staff.ann.client, staff.food_bank.client] {
+    for client in [cast.ann.client, cast.food_bank.client] {
       for path in ["/submissions", "/submissions/3"] { expect client.get(path).status() == 403 }
     }
   })
@@ -176,8 +176,8 @@ test "a corrected deadline can make a claim missed, but not one that's sent" {
 }
 
 test "of two submissions and a withdrawal at once, exactly one gets the claim" {
-  scenes.with_ann((ann, sites) => {
-    _ = work(ann, sites[0], "2027-02-01", 600)
+  scenes.with_cast(cast => {
+    _ = work(cast.ann, cast.food_bank, "2027-02-01", 600)
     _ = gather()
     (first, names_it) = (each(0..3), each(false, true))
     statuses = tasks.map_index(3, i => match (first + i) % 3 {
@@ -196,8 +196,8 @@ test "of two submissions and a withdrawal at once, exactly one gets the claim" {
 }
 
 test "deleting a submission frees its claims and its reference, unless one has been answered" {
-  scenes.with_ann((ann, sites) => {
-    _ = work(ann, sites[0], "2027-02-01", 600)
+  scenes.with_cast(cast => {
+    _ = work(cast.ann, cast.food_bank, "2027-02-01", 600)
     unsent = gather().json_at("items.0")
     _ = submit(1, "MAR")
     expect refusal(coordinator().post("/claims/1/withdraw", "")) == "409 sent"
