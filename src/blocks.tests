@@ -1,11 +1,11 @@
+import ./scenes { date }
+
 // Ten hours earn 250, twice a year at most, if they're claimed within 90 days.
 const usual = Offer { block_minutes: 600, per_block: 250, caps: caps_of(500, 500) }
 
 fn caps_of(last: Amount, current: Amount) -> Map<Year, Amount> {
   Map.of_pairs([(2026, last), (2027, current)])
 }
-
-fn date(text: Str) -> Date { Date.parse(text) else panic("that's a date") }
 
 fn worked(day: Str, minutes: Size) -> Spare {
   deadline = Date.from_day_number(date(day).day_number() + 90)

@@ -3,7 +3,9 @@ import keys { KeyChecks }
 import tasks
 import server/scenarios { Reply }
 import ./money { Amount }
-import ./scenes { Person, Site, coordinator, gather, match_new, rows, submit, with_cast }
+import ./scenes {
+  Person, Site, coordinator, gather, gathered, match_new, prospects, submit, with_cast,
+}
 import ./terms { Terms }
 
 with scenarios
@@ -16,8 +18,6 @@ fn set_cap(year: Int, yearly_cap: Amount) -> Reply {
 fn work_in_february(who: Person, site: Site, days: [Int]) {
   for day in days { _ = scenes.work(who, site, "2027-02-{day.zero_pad(2)}", 600) }
 }
-
-fn gathered() -> List<Text> { rows(gather(), "items", ["volunteer_id", "amount"]) }
 
 fn expect_over_cap(reply: Reply, claim_id: Int) {
   expect reply.status() == 409 and reply.text_at("code") == "over_cap"
@@ -39,12 +39,12 @@ test "a cap can be lowered below what was paid, and then binds everyone" {
 
     expect set_cap(2027, 250).status() == 204
     expect coordinator().get("/claims/1").body == paid
-    expect gathered() == ["{cast.bo.id} 250.00"]
+    expect gathered(["volunteer_id", "amount"]) == ["{cast.bo.id} 250.00"]
 
     _ = submit(1, "B")
     expect set_cap(2027, 0).status() == 204
     _ = scenes.work(cast.ann, cast.food_bank, "2026-12-30", 600)
-    expect gathered() == ["{cast.ann.id} 250.00"]
+    expect gathered(["volunteer_id", "amount"]) == ["{cast.ann.id} 250.00"]
   })
 }
 
@@ -109,8 +109,7 @@ test "a volunteer who is over a cap can still log shifts, and have them correcte
 
     work_in_february(cast.ann, cast.food_bank, [2])
     expect scenes.correct(cast.food_bank, 1, `{"minutes":700}`).status() == 200
-    expect rows(coordinator().get("/prospects"), "items", ["spare_minutes", "claimable"])
-      == ["700 0.00"]
+    expect prospects(["spare_minutes", "claimable"]) == ["700 0.00"]
   })
 }
 

@@ -2,84 +2,76 @@ import keys { KeyChecks }
 import tasks
 import server/scenarios { move_clock }
 import ./scenes {
-  add_employee, add_employer, add_site, add_volunteer, coordinator, employ, log, set_terms,
-  usual_terms, with_server, work,
+  add_employee, add_employer, add_site, add_volunteer, coordinator, employ, file_by, gathered, log,
+  set_terms, usual_terms, with_server, work,
 }
 import ./terms { DeadlineDays, Terms }
 
 with scenarios
 with Keys, KeyChecks = scenes.test_keys()
 
-// Gathers claims, and shows each new one as "employer:minutes=amount".
-fn gathered() -> Text {
-  made = scenes.gather()
-  shown = List.filled_by(made.int_at("items.size"), i => {
-    "{made.int_at("items.{i}.employer_id")}:{made.int_at("items.{i}.minutes")}={made.json_at("items.{i}.amount")}"
-  })
-
-  shown.join(" ")
-}
+const asked: [Str] = ["employer_id", "minutes", "amount"]
 
 test "approved hours at several hosts make a block, and what's left makes the next" {
   with_server(() => {
-    (pantry, shelter) = (add_site("Pantry"), add_site("Shelter"))
+    (food_bank, shelter) = (add_site("Food Bank"), add_site("Shelter"))
     ann = add_employee("ann", add_employer("Acme"))
-    _ = work(ann, pantry, "2027-02-01", 420)
-    _ = log(ann, pantry, "2027-02-02", 600)
-    expect gathered() == ""
+    _ = work(ann, food_bank, "2027-02-01", 420)
+    _ = log(ann, food_bank, "2027-02-02", 600)
+    expect gathered(asked) == []
 
     _ = work(ann, shelter, "2027-02-03", 420)
     expect ann.client.post("/claims/gather", "").status() == 403
-    expect gathered() == "1:600=250.00"
-    expect gathered() == ""
+    expect gathered(asked) == ["1 600 250.00"]
+    expect gathered(asked) == []
 
     _ = work(ann, shelter, "2027-02-04", 359)
-    expect gathered() == ""
-    _ = work(ann, pantry, "2027-02-05", 1)
+    expect gathered(asked) == []
+    _ = work(ann, food_bank, "2027-02-05", 1)
     expect scenes.gather().text_at("items.0.file_by") == "2027-05-04"
   })
 }
 
 test "hours go to the employer that the volunteer had on the day" {
   with_server(() => {
-    (ann, pantry) = (add_volunteer("ann"), add_site("Pantry"))
+    (ann, food_bank) = (add_volunteer("ann"), add_site("Food Bank"))
     _ = employ(ann, add_employer("Acme"), "2027-01-01", "2027-01-31")
     _ = employ(ann, add_employer("Bolt", Terms { ..usual_terms, per_block: 100 }), "2027-02-02")
     for day in ["2026-12-31", "2027-01-31", "2027-02-01", "2027-02-02"] {
-      _ = work(ann, pantry, day, 900)
+      _ = work(ann, food_bank, day, 900)
     }
 
-    expect gathered() == "1:600=250.00 2:600=100.00"
+    expect gathered(asked) == ["1 600 250.00", "2 600 100.00"]
   })
 }
 
 test "the cap covers every host and every claim of a year, but not another year" {
   with_server(() => {
-    (pantry, shelter) = (add_site("Pantry"), add_site("Shelter"))
+    (food_bank, shelter) = (add_site("Food Bank"), add_site("Shelter"))
     ann = add_employee("ann", add_employer("Acme"))
-    _ = work(ann, pantry, "2027-02-01", 600)
-    expect gathered() == "1:600=250.00"
+    _ = work(ann, food_bank, "2027-02-01", 600)
+    expect gathered(asked) == ["1 600 250.00"]
     _ = work(ann, shelter, "2027-02-02", 1200)
-    expect gathered() == "1:600=250.00"
-    expect gathered() == ""
+    expect gathered(asked) == ["1 600 250.00"]
+    expect gathered(asked) == []
 
     _ = work(ann, shelter, "2026-12-20", 600)
-    expect gathered() == "1:600=250.00"
+    expect gathered(asked) == ["1 600 250.00"]
   })
 }
 
 test "hours keep the terms of their own year, and its deadline" {
   with_server(() => {
-    (pantry, acme) = (add_site("Pantry"), add_employer("Acme"))
+    (food_bank, acme) = (add_site("Food Bank"), add_employer("Acme"))
     ann = add_employee("ann", acme)
     _ = set_terms(acme, 2027, Terms { ..usual_terms, per_block: 300 })
-    for day in ["2026-11-30", "2026-12-01", "2027-01-01"] { _ = work(ann, pantry, day, 600) }
-    expect gathered() == "1:600=250.00 1:600=300.00"
+    for day in ["2026-11-30", "2026-12-01", "2027-01-01"] { _ = work(ann, food_bank, day, 600) }
+    expect gathered(asked) == ["1 600 250.00", "1 600 300.00"]
 
     // The end of 2026 is 60 days ago.
-    _ = work(ann, pantry, "2026-01-01", 600)
+    _ = work(ann, food_bank, "2026-01-01", 600)
     _ = set_terms(acme, 2020, Terms { ..usual_terms, deadline_from: :year_end, deadline_days: 59 })
-    expect gathered() == ""
+    expect gathered(asked) == []
     _ = set_terms(acme, 2020, Terms { ..usual_terms, deadline_from: :year_end, deadline_days: 60 })
     expect scenes.gather().text_at("items.0.file_by") == "2027-03-01"
   })
@@ -87,14 +79,14 @@ test "hours keep the terms of their own year, and its deadline" {
 
 test "gathering can be limited to an employer" {
   with_server(() => {
-    (pantry, acme, bolt) = (add_site("Pantry"), add_employer("Acme"), add_employer("Bolt"))
+    (food_bank, acme, bolt) = (add_site("Food Bank"), add_employer("Acme"), add_employer("Bolt"))
     for (name, employer_id) in [("ann", bolt), ("bo", acme), ("cy", acme)] {
-      _ = work(add_employee(name, employer_id), pantry, "2027-02-01", 600)
+      _ = work(add_employee(name, employer_id), food_bank, "2027-02-01", 600)
     }
 
     made = coordinator().post("/claims/gather?employer_id={acme}", "")
     expect made.int_at("items.size") == 2 and made.int_at("items.0.employer_id") == acme
-    expect gathered() == "{bolt}:600=250.00"
+    expect gathered(asked) == ["{bolt} 600 250.00"]
   })
 }
 
@@ -102,8 +94,9 @@ test "gathering can be limited to an employer" {
 fn with_two_grants(scene: fn()) {
   with_server(() => {
     acme = add_employer("Acme")
-    (people, pantry) = (["ann", "bo"].map(name => add_employee(name, acme)), add_site("Pantry"))
-    for person in people { _ = work(person, pantry, "2027-02-01", 600) }
+    (people, food_bank) =
+      (["ann", "bo"].map(name => add_employee(name, acme)), add_site("Food Bank"))
+    for person in people { _ = work(person, food_bank, "2027-02-01", 600) }
     scene()
   })
 }
@@ -197,7 +190,7 @@ fn expect_gathering(query: Str, body: Str, expected: List<Str>?) {
 
 test "coordinators who gather at once claim each hour once" {
   with_server(() => {
-    _ = work(add_employee("ann", add_employer("Acme")), add_site("Pantry"), "2027-02-01", 900)
+    _ = work(add_employee("ann", add_employer("Acme")), add_site("Food Bank"), "2027-02-01", 900)
     expect tasks.map_index(3, _ => scenes.gather().int_at("items.size")).sum() == 1
   })
 }
@@ -205,11 +198,11 @@ test "coordinators who gather at once claim each hour once" {
 test "a claim shows what the employer needs, to the coordinator and its volunteer alone" {
   with_server(() => {
     (ann, bo) = (add_volunteer("ann"), add_volunteer("bo"))
-    (pantry, shelter, _) = (add_site("Pantry"), add_site("Shelter"), add_employer("Acme"))
+    (food_bank, shelter, _) = (add_site("Food Bank"), add_site("Shelter"), add_employer("Acme"))
     period = `{"employer_id":1,"employee_number":"E7","first_day":"2020-01-01"}`
     _ = ann.client.post("/volunteers/{ann.id}/employments", period)
     _ = work(ann, shelter, "2027-02-02", 420)
-    _ = work(ann, pantry, "2027-02-01", 420)
+    _ = work(ann, food_bank, "2027-02-01", 420)
     id = scenes.gather().int_at("items.0.id")
 
     for client in [ann.client, coordinator()] {
@@ -221,7 +214,7 @@ test "a claim shows what the employer needs, to the coordinator and its voluntee
       expect filing.int_at("shifts.1.minutes") == 180
     }
 
-    for client in [bo.client, pantry.client] {
+    for client in [bo.client, food_bank.client] {
       expect client.get("/claims").int_at("items.size") == 0
       expect client.get("/claims/{id}").status() == 404
     }
@@ -234,7 +227,7 @@ test "a claim keeps its employee number when its volunteer is hired again" {
     period =
       `{"employer_id":1,"employee_number":"E7","first_day":"2020-01-01","last_day":"2027-02-10"}`
     _ = ann.client.post("/volunteers/{ann.id}/employments", period)
-    _ = work(ann, add_site("Pantry"), "2027-02-01", 600)
+    _ = work(ann, add_site("Food Bank"), "2027-02-01", 600)
     _ = scenes.gather()
 
     expect employ(ann, acme, "2027-06-01").status() == 201
@@ -247,7 +240,7 @@ test "a claim keeps its employee number when its volunteer is hired again" {
 test "a claim is filed under its employer's newest number when it's made, and a line finds it" {
   numbers: [Str?; 3] = [each("A", none), each("B", none), each("C", none)]
   with_server(() => {
-    (ann, pantry) = (add_volunteer("ann"), add_site("Pantry"))
+    (ann, food_bank) = (add_volunteer("ann"), add_site("Food Bank"))
     (acme, _) = (add_employer("Acme"), add_employer("Bolt"))
     path = "/volunteers/{ann.id}/employments"
     _ = ann.client.post(path, `{"employer_id":2,"employee_number":"X","first_day":"2027-03-01"}`)
@@ -258,8 +251,8 @@ test "a claim is filed under its employer's newest number when it's made, and a 
         .put("first_day", "{month}-01")
         .put("last_day", "{month}-28")
       expect ann.client.post(path, period.finish()).status() == 201
-      _ = work(ann, pantry, "{month}-01", 600)
-      expect gathered() == "1:600=250.00"
+      _ = work(ann, food_bank, "{month}-01", 600)
+      expect gathered(asked) == ["1 600 250.00"]
     }
 
     var newest: Str? = none
@@ -278,40 +271,33 @@ test "a claim is filed under its employer's newest number when it's made, and a 
 
 test "a withdrawn claim frees its hours and its part of the cap" {
   with_server(() => {
-    _ = work(add_employee("ann", add_employer("Acme")), add_site("Pantry"), "2027-02-01", 1200)
+    _ = work(add_employee("ann", add_employer("Acme")), add_site("Food Bank"), "2027-02-01", 1200)
     id = scenes.gather().int_at("items.0.id")
     expect coordinator().post("/claims/{id}/withdraw", "").text_at("status") == "withdrawn"
     expect coordinator().post("/claims/{id}/withdraw", "").text_at("code") == "closed"
     expect coordinator().get("/claims?status=unpaid").int_at("items.size") == 0
-    expect gathered() == "1:1200=500.00"
+    expect gathered(asked) == ["1 1200 500.00"]
   })
 }
 
 test "one gathering reaches volunteers beyond its first transaction" {
   with_server(() => {
-    (pantry, acme) = (add_site("Pantry"), add_employer("Acme"))
-    _ = work(add_employee("first", acme), pantry, "2027-02-01", 600)
+    (food_bank, acme) = (add_site("Food Bank"), add_employer("Acme"))
+    _ = work(add_employee("first", acme), food_bank, "2027-02-01", 600)
     for n in 0..volunteers_per_transaction * 2 { _ = add_volunteer("idle {n}") }
-    _ = work(add_employee("last", acme), pantry, "2027-02-01", 1200)
-    expect gathered() == "1:600=250.00 1:1200=500.00"
+    _ = work(add_employee("last", acme), food_bank, "2027-02-01", 1200)
+    expect gathered(asked) == ["1 600 250.00", "1 1200 500.00"]
   })
 }
 
 test "gathering again after a lost reply claims nothing twice" {
   set_time_limit(5m)
   with_server(() => {
-    _ = work(add_employee("ann", add_employer("Acme")), add_site("Pantry"), "2027-02-01", 900)
+    _ = work(add_employee("ann", add_employer("Acme")), add_site("Food Bank"), "2027-02-01", 900)
     _ = simulate(only: [:lost_reply], () => scenes.gather())
     expect scenes.gather().status() == 200
     expect coordinator().get("/claims").int_at("items.size") == 1
   })
-}
-
-// The list and the filing have to agree on it.
-fn file_by(id: Int) -> Text {
-  listed = coordinator().get("/claims").text_at("items.{id - 1}.file_by")
-  expect coordinator().get("/claims/{id}").text_at("file_by") == listed
-  listed
 }
 
 fn set_deadline(from_year: Int, days: DeadlineDays) {
@@ -380,8 +366,7 @@ test "an unpaid claim is to_send through its file_by, and missed after" {
     scenes.on_february(10, () => {
       _ = work(cast.ann, cast.food_bank, "2026-12-01", 600)
       _ = work(cast.bo, cast.food_bank, "2026-11-30", 600)
-      expect scenes.rows(scenes.gather(), "items", ["file_by", "stage"])
-        == ["2027-03-01 to_send", "2027-02-28 to_send"]
+      expect gathered(["file_by", "stage"]) == ["2027-03-01 to_send", "2027-02-28 to_send"]
     })
 
     expect scenes.stages() == ["to_send", "missed"]
@@ -429,15 +414,14 @@ test "withdrawing the missed claims frees their open hours, and leaves those tha
     })
 
     _ = scenes.match_new("A", 100, `{"lines":[{"claim_id":3,"paid":100}]}`)
-    expect gathered() == ""
+    expect gathered(asked) == []
     expect withdraw_the_missed("?volunteer={cast.ann.id}").status() == 400
     expect cast.ann.client.post("/claims/withdraw-missed", "").status() == 403
     expect scenes.stages() == ["missed", "sent", "sent"]
 
     expect scenes.rows(withdraw_the_missed(), "items", ["id", "status"]) == ["1 withdrawn"]
     expect withdraw_the_missed().body == `{"items":[]}`
-    expect scenes.rows(scenes.gather(), "items", ["volunteer_id", "amount", "file_by"])
-      == ["{cast.ann.id} 250.00 2027-05-02"]
+    expect gathered(["volunteer_id", "amount", "file_by"]) == ["{cast.ann.id} 250.00 2027-05-02"]
     expect scenes.balance_of(cast.food_bank, ["awaited"]) == "1150.00"
   })
 }

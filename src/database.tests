@@ -17,23 +17,23 @@ with Keys, KeyChecks = scenes.test_keys()
 
 test "claimed hours can't be rejected until their claim is withdrawn" {
   with_server(() => {
-    pantry = add_site("Pantry")
-    shift_id = work(add_employee("ann", add_employer("Acme")), pantry, "2027-02-01", 900)
+    food_bank = add_site("Food Bank")
+    shift_id = work(add_employee("ann", add_employer("Acme")), food_bank, "2027-02-01", 900)
     _ = gather()
-    expect pantry.client.post("/shifts/{shift_id}/reject", "").status() == 409
+    expect food_bank.client.post("/shifts/{shift_id}/reject", "").status() == 409
     _ = coordinator().post("/claims/1/withdraw", "")
-    expect pantry.client.post("/shifts/{shift_id}/reject", "").status() == 200
+    expect food_bank.client.post("/shifts/{shift_id}/reject", "").status() == 200
   })
 }
 
 test "a shift that's rejected during a gathering is either rejected or claimed" {
   with_server(() => {
-    pantry = add_site("Pantry")
-    shift_id = work(add_employee("ann", add_employer("Acme")), pantry, "2027-02-01", 900)
+    food_bank = add_site("Food Bank")
+    shift_id = work(add_employee("ann", add_employer("Acme")), food_bank, "2027-02-01", 900)
     replies = tasks.map_index(2, i => if i == 0 {
       gather()
     } else {
-      pantry.client.post("/shifts/{shift_id}/reject", "")
+      food_bank.client.post("/shifts/{shift_id}/reject", "")
     })
 
     expect (replies[0].int_at("items.size"), replies[1].status()) is (1, 409) | (0, 200)
@@ -44,7 +44,7 @@ test "a history can't be rewritten under a live claim" {
   with_server(() => {
     (acme, bolt) = (add_employer("Acme"), add_employer("Bolt"))
     ann = add_employee("ann", acme)
-    _ = work(ann, add_site("Pantry"), "2027-02-01", 600)
+    _ = work(ann, add_site("Food Bank"), "2027-02-01", 600)
     _ = gather()
 
     path = "/employments/1"
@@ -63,7 +63,7 @@ test "a history can't be rewritten under a live claim" {
 test "a cap can't be lowered or removed under an unsent claim" {
   with_server(() => {
     acme = add_employer("Acme")
-    _ = work(add_employee("ann", acme), add_site("Pantry"), "2027-02-01", 600)
+    _ = work(add_employee("ann", acme), add_site("Food Bank"), "2027-02-01", 600)
     _ = gather()
 
     low = Terms { ..usual_terms, yearly_cap: 249.99 }
@@ -78,8 +78,8 @@ test "a cap can't be lowered or removed under an unsent claim" {
   })
 }
 
-// Writes behind the server's back, as a faulty route might. Returns why that was refused.
-fn refusal_of(statement: sql.Statement) -> Text {
+// Writes behind the server's back, as a faulty route might. Returns "accepted", or why it wasn't.
+fn try_write(statement: sql.Statement) -> Text {
   with db.Pool = db.new_pool(), db.Db = test_db.of_scene() {
     db.transaction(tx => tx.execute(statement)) catch error.Error(e) { return e.operator_message() }
   }
@@ -89,27 +89,27 @@ fn refusal_of(statement: sql.Statement) -> Text {
 
 test "the database refuses a claim that breaks a rule" {
   with_server(() => {
-    (ann, pantry) = (add_employee("ann", add_employer("Acme")), add_site("Pantry"))
+    (ann, food_bank) = (add_employee("ann", add_employer("Acme")), add_site("Food Bank"))
     _ = add_employer("Bolt")
-    _ = work(ann, pantry, "2027-02-01", 600)
+    _ = work(ann, food_bank, "2027-02-01", 600)
     _ = gather()
     _ = coordinator().post("/claims/1/withdraw", "")
     _ = gather()
 
-    expect refusal_of("update claim set status = 'unpaid' where id = 1").contains("support a live")
-    expect refusal_of("update claim set employer_id = 2 where id = 2").contains("its employer")
-    expect refusal_of("update claim set volunteer_id = 1 where id = 2").contains("its employer")
-    expect refusal_of("update claim set amount = 251 where id = 2").contains("claim_adds_up")
-    expect refusal_of("update claim set last_year = 2026").contains("its_last_year")
-    expect refusal_of("update shift set day = day + 1").contains("on the days that it has")
-    expect refusal_of("update claim_line set day = day + 1 where claim_id = 1").contains("is_final")
-    expect refusal_of("""
+    expect try_write("update claim set status = 'unpaid' where id = 1").contains("support a live")
+    expect try_write("update claim set employer_id = 2 where id = 2").contains("its employer")
+    expect try_write("update claim set volunteer_id = 1 where id = 2").contains("its employer")
+    expect try_write("update claim set amount = 251 where id = 2").contains("claim_adds_up")
+    expect try_write("update claim set last_year = 2026").contains("its_last_year")
+    expect try_write("update shift set day = day + 1").contains("on the days that it has")
+    expect try_write("update claim_line set day = day + 1 where claim_id = 1").contains("is_final")
+    expect try_write("""
       with line as (update claim_line set day = day + 1) update shift set day = day + 1
       """)
       .contains("is_final")
-    expect refusal_of("update claim_line set amount = 501 where claim_id = 2").contains("adds_up")
-    spare = work(ann, pantry, "2027-02-02", 1)
-    expect refusal_of("""
+    expect try_write("update claim_line set amount = 501 where claim_id = 2").contains("adds_up")
+    spare = work(ann, food_bank, "2027-02-02", 1)
+    expect try_write("""
       with line as (insert into claim_line values (2, {spare}, 1, 251, '2027-02-02'))
       update claim set minutes = 601, amount = 501 where id = 2
       """)
@@ -120,30 +120,30 @@ test "the database refuses a claim that breaks a rule" {
 test "the database lets only terms take a volunteer over a cap, and only with sent claims" {
   scenes.with_two_claims(_ => {
     lower: sql.Statement = "update terms set yearly_cap = 250"
-    expect refusal_of(lower).contains("unsent_claim_is_within")
-    expect refusal_of("insert into terms values (1, 2027, 600, 250, 250, 90, 'shift')")
+    expect try_write(lower).contains("unsent_claim_is_within")
+    expect try_write("insert into terms values (1, 2027, 600, 250, 250, 90, 'shift')")
       .contains("unsent_claim_is_within")
     _ = set_terms(1, 2027, usual_terms)
-    expect refusal_of("update terms set from_year = 2028 where from_year = 2027").contains("keep")
+    expect try_write("update terms set from_year = 2028 where from_year = 2027").contains("keep")
     _ = set_terms(1, 2020, Terms { ..usual_terms, yearly_cap: 250 })
-    expect refusal_of("delete from terms where from_year = 2027").contains("unsent_claim_is_within")
+    expect try_write("delete from terms where from_year = 2027").contains("unsent_claim_is_within")
 
     _ = scenes.submit(1, "A")
-    expect refusal_of(lower) == "accepted"
-    expect refusal_of("""
+    expect try_write(lower) == "accepted"
+    expect try_write("""
       with gone as (delete from submission) update claim set submission_id = null, sent_on = null
       """)
       .contains("unsent_claim_is_within")
-    expect refusal_of("update shift set minutes = 1201 where id = 3") == "accepted"
-    expect refusal_of_claim([3], "2027-03-01", "2027-05-02").contains("live_claim_is_within")
-    expect refusal_of("update claim set status = 'refused' where id = 2") == "accepted"
-    expect refusal_of("update claim set status = 'unpaid'").contains("live_claim_is_within")
+    expect try_write("update shift set minutes = 1201 where id = 3") == "accepted"
+    expect try_claim([3], "2027-03-01", "2027-05-02").contains("live_claim_is_within")
+    expect try_write("update claim set status = 'refused' where id = 2") == "accepted"
+    expect try_write("update claim set status = 'unpaid'").contains("live_claim_is_within")
   })
 }
 
 // Makes a claim on the first employer, for a minute of each of one volunteer's shifts.
-fn refusal_of_claim(shift_ids: [Int], made_on: Str, file_by: Str) -> Text {
-  refusal_of("""
+fn try_claim(shift_ids: [Int], made_on: Str, file_by: Str) -> Text {
+  try_write("""
     with made as (
       insert into claim (volunteer_id, employer_id, made_on, file_by, minutes, amount, last_year)
       select min(volunteer_id), 1, {made_on}::text::date, {file_by}::text::date, count(*), count(*),
@@ -156,38 +156,38 @@ fn refusal_of_claim(shift_ids: [Int], made_on: Str, file_by: Str) -> Text {
 
 test "the database refuses an hour after the deadline of its own year's terms" {
   with_server(() => {
-    (acme, pantry) = (add_employer("Acme"), add_site("Pantry"))
+    (acme, food_bank) = (add_employer("Acme"), add_site("Food Bank"))
     ann = add_employee("ann", acme)
     _ = set_terms(acme, 2027, Terms { ..usual_terms, deadline_days: 10, deadline_from: :year_end })
     _ = set_terms(acme, 2028, Terms { ..usual_terms, deadline_days: 3660 })
-    (december, january) = (work(ann, pantry, "2026-12-01", 60), work(ann, pantry, "2027-01-05", 60))
+    (december, january) =
+      (work(ann, food_bank, "2026-12-01", 60), work(ann, food_bank, "2027-01-05", 60))
 
-    expect refusal_of_claim([december], "2027-03-01", "2027-03-01") == "accepted"
-    expect refusal_of_claim([december], "2027-03-01", "2027-03-02").contains("claimed_in_time")
-    expect refusal_of_claim([december], "2027-03-02", "2027-03-01").contains("made_in_time")
-    expect refusal_of_claim([january], "2028-01-10", "2028-01-10") == "accepted"
-    expect refusal_of_claim([january], "2028-01-11", "2028-01-11").contains("claimed_in_time")
-    expect refusal_of_claim([december, january], "2027-03-01", "2027-03-01") == "accepted"
-    expect refusal_of_claim([december, january], "2027-03-02", "2028-01-10")
-      .contains("claimed_in_time")
+    expect try_claim([december], "2027-03-01", "2027-03-01") == "accepted"
+    expect try_claim([december], "2027-03-01", "2027-03-02").contains("claimed_in_time")
+    expect try_claim([december], "2027-03-02", "2027-03-01").contains("made_in_time")
+    expect try_claim([january], "2028-01-10", "2028-01-10") == "accepted"
+    expect try_claim([january], "2028-01-11", "2028-01-11").contains("claimed_in_time")
+    expect try_claim([december, january], "2027-03-01", "2027-03-01") == "accepted"
+    expect try_claim([december, january], "2027-03-02", "2028-01-10").contains("claimed_in_time")
   })
 }
 
 test "the database refuses a claim if any of its hours has no terms" {
   with_server(() => {
-    (acme, pantry) = (add_employer("Acme"), add_site("Pantry"))
+    (acme, food_bank) = (add_employer("Acme"), add_site("Food Bank"))
     ann = scenes.add_volunteer("ann")
     _ = scenes.employ(ann, acme, "2019-01-01")
-    shift_ids = [work(ann, pantry, "2019-12-31", 60), work(ann, pantry, "2020-01-01", 60)]
-    expect refusal_of_claim(shift_ids, "2020-01-01", "2020-03-31").contains("has_terms")
+    shift_ids = [work(ann, food_bank, "2019-12-31", 60), work(ann, food_bank, "2020-01-01", 60)]
+    expect try_claim(shift_ids, "2020-01-01", "2020-03-31").contains("has_terms")
   })
 }
 
 test "a claim that spans two years follows the terms of each, and needs both" {
   with_server(() => {
-    (acme, pantry) = (add_employer("Acme"), add_site("Pantry"))
+    (acme, food_bank) = (add_employer("Acme"), add_site("Food Bank"))
     ann = add_employee("ann", acme)
-    for day in ["2026-12-31", "2027-01-01"] { _ = work(ann, pantry, day, 300) }
+    for day in ["2026-12-31", "2027-01-01"] { _ = work(ann, food_bank, day, 300) }
     _ = gather()
 
     expect set_terms(acme, 2027, Terms { ..usual_terms, yearly_cap: 124.99 }).status() == 409
@@ -212,20 +212,19 @@ test "the database refuses money that doesn't add up" {
   scenes.with_two_claims(_ => {
     _ = scenes.match_new("A", 95, `{"fee":5,"lines":[{"claim_id":1,"paid":100}]}`)
 
-    expect refusal_of("update claim set paid = 99 where id = 1").contains("claim_agrees")
-    expect refusal_of("update claim set paid = 251 where id = 1").contains("paid_no_more")
-    expect refusal_of("update claim set status = 'refused' where id = 1")
-      .contains("paid_hours_stay")
-    expect refusal_of("update payment set fee = 6").contains("payment_adds_up")
-    expect refusal_of("update payment_line set refused_hosts = array[1]").contains("only_a_refusal")
-    expect refusal_of("update credit set fee = 0").contains("hosts_get_all")
-    expect refusal_of("delete from credit where host_id = 1").contains("hosts_get_all")
+    expect try_write("update claim set paid = 99 where id = 1").contains("claim_agrees")
+    expect try_write("update claim set paid = 251 where id = 1").contains("paid_no_more")
+    expect try_write("update claim set status = 'refused' where id = 1").contains("paid_hours_stay")
+    expect try_write("update payment set fee = 6").contains("payment_adds_up")
+    expect try_write("update payment_line set refused_hosts = array[1]").contains("only_a_refusal")
+    expect try_write("update credit set fee = 0").contains("hosts_get_all")
+    expect try_write("delete from credit where host_id = 1").contains("hosts_get_all")
   })
 }
 
 // Makes a submission, and puts a claim in it.
-fn refusal_of_sending(claim_id: Int, employer_id: Int, sent_on: Str) -> Text {
-  refusal_of("""
+fn try_sending(claim_id: Int, employer_id: Int, sent_on: Str) -> Text {
+  try_write("""
     with made as (
       insert into submission (employer_id, reference, reference_key, sent_on)
       values ({employer_id}, {sent_on}, {sent_on}, {sent_on}::text::date) returning id, sent_on)
@@ -235,29 +234,29 @@ fn refusal_of_sending(claim_id: Int, employer_id: Int, sent_on: Str) -> Text {
 
 test "the database refuses to send a claim twice or out of its time, or to free its hours" {
   scenes.with_two_claims(_ => {
-    expect refusal_of_sending(1, add_employer("Bolt"), "2027-03-01").contains("its_submission")
-    expect refusal_of_sending(1, 1, "2027-02-28").contains("sent_once_made")
-    expect refusal_of_sending(1, 1, "2027-05-03").contains("sent_once_and_in_time")
-    expect refusal_of_sending(1, 1, "2027-05-02") == "accepted"
+    expect try_sending(1, add_employer("Bolt"), "2027-03-01").contains("its_submission")
+    expect try_sending(1, 1, "2027-02-28").contains("sent_once_made")
+    expect try_sending(1, 1, "2027-05-03").contains("sent_once_and_in_time")
+    expect try_sending(1, 1, "2027-05-02") == "accepted"
 
-    expect refusal_of_sending(1, 1, "2027-03-01").contains("sent_once_and_in_time")
-    expect refusal_of("update claim set submission_id = null, sent_on = null")
+    expect try_sending(1, 1, "2027-03-01").contains("sent_once_and_in_time")
+    expect try_write("update claim set submission_id = null, sent_on = null")
       .contains("sent_once_and_in_time")
-    expect refusal_of("update claim set sent_on = null").contains("has_a_date")
-    expect refusal_of("update claim set sent_on = made_on where id = 1").contains("its_submission")
-    expect refusal_of("update claim set status = 'withdrawn' where id = 1")
+    expect try_write("update claim set sent_on = null").contains("has_a_date")
+    expect try_write("update claim set sent_on = made_on where id = 1").contains("its_submission")
+    expect try_write("update claim set status = 'withdrawn' where id = 1")
       .contains("sent_hours_stay")
   })
 }
 
 test "the database refuses shifts or jobs that overlap" {
   scenes.with_two_claims(_ => {
-    expect refusal_of("""
+    expect try_write("""
       insert into shift (volunteer_id, host_id, day, start, minutes)
       select volunteer_id, 2, day, '06:59', 1 from shift where id = 1
       """)
       .contains("one_shift_at_a_time")
-    expect refusal_of("""
+    expect try_write("""
       insert into employment (volunteer_id, employer_id, first_day, last_day)
       select volunteer_id, employer_id, '2019-01-01', first_day from employment where id = 1
       """)
@@ -268,7 +267,7 @@ test "the database refuses shifts or jobs that overlap" {
 test "the database and the code agree on which claims are live" {
   scenes.with_two_claims(_ => {
     for status in settlement.Status.all {
-      expect refusal_of("update claim set status = {status} where id = 1") == "accepted"
+      expect try_write("update claim set status = {status} where id = 1") == "accepted"
       expect test_db.rows("select id from claim where is_live").size
         == if status.is_live() { 2 } else { 1 }
     }
@@ -281,7 +280,7 @@ const first_steps = 23
 // Ann's claims 1 and 2 are on Acme, and Bo's claim 3 is on Bolt, where he has no number. Each has a
 // shift of February 1, and was made when the deadline was 90 days. Claim 2 has been withdrawn.
 const old_rows: Sql = """
-  insert into host (name, name_key) values ('Pantry', 'pantry');
+  insert into host (name, name_key) values ('Food Bank', 'food_bank');
   insert into account (name, role) values ('ann', 'volunteer'), ('bo', 'volunteer');
   insert into employer (name, name_key) values ('Acme', 'acme'), ('Bolt', 'bolt');
   insert into terms select id, 2020, 600, 250, 1000, 90, 'shift' from employer;

@@ -56,14 +56,14 @@ test "only the volunteer and a coordinator reach a history" {
 
 test "a volunteer's host can't probe their history" {
   with_server(() => {
-    (pantry, acme) = (scenes.add_site("Pantry"), add_employer("Acme"))
+    (food_bank, acme) = (scenes.add_site("Food Bank"), add_employer("Acme"))
     ann = scenes.add_employee("ann", acme)
-    _ = scenes.work(ann, pantry, "2027-02-01", 60)
+    _ = scenes.work(ann, food_bank, "2027-02-01", 60)
 
     path = "/volunteers/{ann.id}/employments"
-    expect pantry.client.get(path).status() == 403
+    expect food_bank.client.get(path).status() == 403
     for day in ["2019-01-01", "2021-01-01"] {
-      expect pantry.client.post(path, period_body(acme, day, day)).status() == 403
+      expect food_bank.client.post(path, period_body(acme, day, day)).status() == 403
     }
   })
 }

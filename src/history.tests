@@ -1,9 +1,7 @@
-import ./scenes { usual_terms }
+import ./scenes { date, usual_terms }
 
 const acme = Id<Employers>(1)
 const bolt = Id<Employers>(2)
-
-fn date(text: Str) -> Date { Date.parse(text) else panic("that's a date") }
 
 fn worked(id: Int, day: Str, minutes: Size, hour: Int = 9) -> Shift {
   start = TimeOfDay.parse("{hour.zero_pad(2)}:00") else panic("that's a time")

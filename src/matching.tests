@@ -271,7 +271,7 @@ fn play(events: [Event]) -> List<Filed> {
 
   people = Who.all.map(who => scenes.add_employee(who.name, acme))
   old_jobs = people.map(person => add_old_job(person, none))
-  pantry = scenes.add_site("Pantry")
+  food_bank = scenes.add_site("Food Bank")
 
   var numbers = Map<(Who, Job), Number>(), filed = List<Filed>(), day = 1
   for at, event in events {
@@ -287,7 +287,7 @@ fn play(events: [Event]) -> List<Filed> {
         if number is some(new) { numbers[(who, job)] = new }
       }
       :gather(who, blocks) => {
-        _ = scenes.work(people[Int(who)], pantry, "2027-02-{(at + 1).zero_pad(2)}", blocks)
+        _ = scenes.work(people[Int(who)], food_bank, "2027-02-{(at + 1).zero_pad(2)}", blocks)
         number = numbers.get((who, :current)) else numbers.get((who, :past))
         filed.push(Filed {
           id: gather().int_at("items.0.id"),
@@ -424,11 +424,11 @@ test "a line skips claims that were sent later, and unsent ones if another is in
       add_employer("Acme", Terms { ..scenes.usual_terms, block_minutes: 1, yearly_cap: 100_000 })
     people = Who.all.map(who => scenes.add_employee(who.name, acme))
     for employment_id in [1, 2] { set_number(employment_id, "e1") }
-    pantry = scenes.add_site("Pantry")
+    food_bank = scenes.add_site("Food Bank")
 
     var made = List<(Int, Plan)>()
     for at, plan in [first] + rest {
-      made.push((carry_out(plan, at, people[Int(plan.who)], pantry), plan))
+      made.push((carry_out(plan, at, people[Int(plan.who)], food_bank), plan))
     }
 
     for day in 1..=3 {

@@ -121,7 +121,7 @@ data Model {
   today: Date = Date { year: 2027, month: 3, day: 1 },
 }
 
-fn When.date(self) -> Date { Date.parse(@text) else panic("that's a date") }
+fn When.date(self) -> Date { scenes.date(@text) }
 fn days_after(day: Date, days: Int) -> Date { Date.from_day_number(day.day_number() + days) }
 
 fn Hour.employer_id(self) -> Int {

@@ -2,7 +2,7 @@
 import keys { KeyChecks }
 import tasks
 import server/scenarios { Reply }
-import ./scenes { Cast, balance_of, coordinator, gather, standing, submit, work }
+import ./scenes { Cast, balance_of, coordinator, gather, records, standing, submit, work }
 import ./terms { Terms }
 
 with scenarios
@@ -29,10 +29,6 @@ fn with_wrong_match(scene: fn(Cast)) {
 
 fn send_again() {
   expect gather().int_at("items.size") == 1 and submit(1, "B").status() == 201
-}
-
-fn records() -> List<Text> {
-  ["/payments/1/match", "/claims", "/balances"].map(path => coordinator().get(path).body)
 }
 
 test "a match can be replaced once a claim that it refused can't be live again" {

@@ -2,6 +2,7 @@
 // network and a clock that starts on 2027-03-01.
 import json
 import keys { FakeKeys }
+import time { Date }
 import server/db { Schema }
 import server/scenarios { Reply, TestClient, as_user, move_clock }
 import server/test_db
@@ -24,6 +25,8 @@ pub fn with_token(name: Str, token: Str) -> TestClient {
 }
 
 pub fn coordinator() -> TestClient { with_token("admin", admin_token) }
+
+pub fn date(text: Str) -> Date { Date.parse(text) else panic("that's a date") }
 
 pub data Person { id: Int, client: TestClient }
 
@@ -87,6 +90,7 @@ pub fn add_site(name: Str) -> Site {
   Site { id, client: add_approver("{name} manager", id).client }
 }
 
+// A shift starts at midnight unless a test says, so that any length fits in its day.
 pub fn log(who: Person, site: Site, day: Str, minutes: Int, start: Str = "00:00") -> Reply {
   body = json.object().put("host_id", site.id).put("day", day).put("start", start)
   who.client.post("/shifts", body.put("minutes", minutes).finish())
@@ -100,8 +104,8 @@ pub fn add_employee(name: Str, employer_id: Int) -> Person {
 }
 
 // Logs a shift and approves it. Returns its id.
-pub fn work(who: Person, site: Site, day: Str, minutes: Int) -> Int {
-  id = log(who, site, day, minutes).int_at("id")
+pub fn work(who: Person, site: Site, day: Str, minutes: Int, start: Str = "00:00") -> Int {
+  id = log(who, site, day, minutes, start).int_at("id")
   expect site.client.post("/shifts/{id}/approve", "").status() == 200
   id
 }
@@ -118,6 +122,37 @@ pub fn rows(reply: Reply, list: Str, fields: [Str]) -> List<Text> {
     fields.map(field => reply.json_at("{list}.{i}.{field}").replace("\"", "")).join(" ")
   })
 }
+
+// Gathers claims, and shows these fields of each new one.
+pub fn gathered(fields: [Str]) -> List<Text> { rows(gather(), "items", fields) }
+
+pub fn prospects(fields: [Str]) -> List<Text> {
+  rows(coordinator().get("/prospects"), "items", fields)
+}
+
+pub fn just_short(fields: [Str], query: Str = "") -> List<Text> {
+  rows(coordinator().get("/prospects/just-short{query}"), "items", fields)
+}
+
+// The list and the filing have to agree on it.
+pub fn file_by(claim_id: Int) -> Text {
+  listed = coordinator().get("/claims").text_at("items.{claim_id - 1}.file_by")
+  expect coordinator().get("/claims/{claim_id}").text_at("file_by") == listed
+  listed
+}
+
+// Shows these fields of each shift in a claim's filing.
+pub fn filed_shifts(claim_id: Int, fields: [Str]) -> List<Text> {
+  rows(coordinator().get("/claims/{claim_id}"), "shifts", fields)
+}
+
+// Compare this before and after a request that has to change nothing.
+pub fn records() -> List<Text> {
+  ["/shifts", "/claims", "/payments/1/match", "/balances"].map(path => coordinator().get(path).body)
+}
+
+// Shows a refusal's status and code.
+pub fn refusal(reply: Reply) -> Text { "{reply.status()} {reply.text_at("code")}" }
 
 pub fn receive(employer_id: Int, reference: Str, amount: Money, day: Str = "2027-03-01") -> Reply {
   body = json.object().put("employer_id", employer_id).put("reference", reference)

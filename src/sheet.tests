@@ -39,8 +39,7 @@ test "a sheet has a row for each shift of each claim, and only a coordinator get
 test "a sheet has only its own claims, as they were filed, whatever happens to them" {
   with_cast(cast => {
     for (start, site) in [("14:00", cast.food_bank), ("08:00", cast.shelter)] {
-      id = scenes.log(cast.ann, site, "2027-02-01", 300, start).int_at("id")
-      _ = site.client.post("/shifts/{id}/approve", "")
+      _ = work(cast.ann, site, "2027-02-01", 300, start)
     }
 
     for who in [cast.bo, cast.cy] { _ = work(who, cast.food_bank, "2027-01-01", 600) }

@@ -8,23 +8,23 @@ with Keys, KeyChecks = scenes.test_keys()
 
 test "only a shift's host decides on it" {
   with_server(() => {
-    (ann, pantry, shelter) = (add_volunteer("ann"), add_site("Pantry"), add_site("Shelter"))
-    id = log(ann, pantry, "2027-02-01", 120).int_at("id")
+    (ann, food_bank, shelter) = (add_volunteer("ann"), add_site("Food Bank"), add_site("Shelter"))
+    id = log(ann, food_bank, "2027-02-01", 120).int_at("id")
     expect ann.client.post("/shifts/{id}/approve", "").status() == 403
     expect coordinator().post("/shifts/{id}/approve", "").status() == 403
     expect shelter.client.post("/shifts/{id}/approve", "").status() == 404
-    expect pantry.client.get("/shifts?status=pending").int_at("items.size") == 1
-    expect pantry.client.post("/shifts/{id}/approve", "").text_at("status") == "approved"
-    expect pantry.client.get("/shifts?status=pending").int_at("items.size") == 0
+    expect food_bank.client.get("/shifts?status=pending").int_at("items.size") == 1
+    expect food_bank.client.post("/shifts/{id}/approve", "").text_at("status") == "approved"
+    expect food_bank.client.get("/shifts?status=pending").int_at("items.size") == 0
   })
 }
 
 test "a shift, and its volunteer's name, are hidden from other hosts and volunteers" {
   with_server(() => {
     (ann, bo) = (add_volunteer("ann"), add_volunteer("bo"))
-    (pantry, shelter) = (add_site("Pantry"), add_site("Shelter"))
-    _ = log(ann, pantry, "2027-02-01", 120)
-    for client in [ann.client, pantry.client, coordinator()] {
+    (food_bank, shelter) = (add_site("Food Bank"), add_site("Shelter"))
+    _ = log(ann, food_bank, "2027-02-01", 120)
+    for client in [ann.client, food_bank.client, coordinator()] {
       expect client.get("/shifts").int_at("items.size") == 1
       expect client.get("/accounts/{ann.id}").text_at("name") == "ann"
     }
@@ -38,23 +38,23 @@ test "a shift, and its volunteer's name, are hidden from other hosts and volunte
 
 test "an hour is logged once, unless its shift was rejected" {
   with_server(() => {
-    (ann, pantry, shelter) = (add_volunteer("ann"), add_site("Pantry"), add_site("Shelter"))
-    id = log(ann, pantry, "2027-02-01", 120, "09:00").int_at("id")
+    (ann, food_bank, shelter) = (add_volunteer("ann"), add_site("Food Bank"), add_site("Shelter"))
+    id = log(ann, food_bank, "2027-02-01", 120, "09:00").int_at("id")
     expect log(ann, shelter, "2027-02-01", 60, "10:59").text_at("code") == "overlap"
     expect log(ann, shelter, "2027-02-01", 61, "08:00").text_at("code") == "overlap"
     expect log(ann, shelter, "2027-02-01", 60, "08:00").status() == 201
     expect log(ann, shelter, "2027-02-01", 780, "11:00").status() == 201
     expect log(ann, shelter, "2027-02-01", 1, "23:59").text_at("code") == "overlap"
 
-    expect pantry.client.post("/shifts/{id}/reject", "").status() == 200
+    expect food_bank.client.post("/shifts/{id}/reject", "").status() == 200
     expect log(ann, shelter, "2027-02-01", 60, "09:30").status() == 201
-    expect pantry.client.post("/shifts/{id}/approve", "").text_at("code") == "overlap"
+    expect food_bank.client.post("/shifts/{id}/approve", "").text_at("code") == "overlap"
   })
 }
 
 test "of two shifts that are logged at once for the same hour, one is refused" {
   with_server(() => {
-    (ann, sites) = (add_volunteer("ann"), [add_site("Pantry"), add_site("Shelter")])
+    (ann, sites) = (add_volunteer("ann"), [add_site("Food Bank"), add_site("Shelter")])
     statuses = tasks.map_index(2, i => log(ann, sites[i], "2027-02-01", 60).status())
     expect statuses.has(201) and statuses.has(409)
   })
@@ -62,27 +62,27 @@ test "of two shifts that are logged at once for the same hour, one is refused" {
 
 test "a shift is within one day, which has begun where the charity is" {
   with_server(() => {
-    (ann, pantry) = (add_volunteer("ann"), add_site("Pantry"))
-    expect log(ann, pantry, "2027-03-02", 60).status() == 400
-    expect log(ann, pantry, "2027-03-01", 0).status() == 400
-    expect log(ann, pantry, "2027-03-01", 61, "23:00").status() == 400
-    expect log(ann, pantry, "2027-03-01", 60, "08:00:30").status() == 400
-    expect log(ann, pantry, "2027-03-01", 60, "07:00").status() == 201
+    (ann, food_bank) = (add_volunteer("ann"), add_site("Food Bank"))
+    expect log(ann, food_bank, "2027-03-02", 60).status() == 400
+    expect log(ann, food_bank, "2027-03-01", 0).status() == 400
+    expect log(ann, food_bank, "2027-03-01", 61, "23:00").status() == 400
+    expect log(ann, food_bank, "2027-03-01", 60, "08:00:30").status() == 400
+    expect log(ann, food_bank, "2027-03-01", 60, "07:00").status() == 201
 
     kill()
     start(["TIME_ZONE=Pacific/Honolulu"])  // It's still February there.
-    expect log(ann, pantry, "2027-03-01", 60, "08:00").status() == 400
+    expect log(ann, food_bank, "2027-03-01", 60, "08:00").status() == 400
   })
 }
 
 test "a volunteer can take back a shift until the host decides" {
   with_server(() => {
-    (ann, pantry) = (add_volunteer("ann"), add_site("Pantry"))
-    first = log(ann, pantry, "2027-02-01", 60).int_at("id")
-    second = log(ann, pantry, "2027-02-02", 60).int_at("id")
-    _ = pantry.client.post("/shifts/{first}/approve", "")
+    (ann, food_bank) = (add_volunteer("ann"), add_site("Food Bank"))
+    first = log(ann, food_bank, "2027-02-01", 60).int_at("id")
+    second = log(ann, food_bank, "2027-02-02", 60).int_at("id")
+    _ = food_bank.client.post("/shifts/{first}/approve", "")
     expect ann.client.delete("/shifts/{first}").text_at("code") == "decided"
-    expect pantry.client.delete("/shifts/{second}").status() == 403
+    expect food_bank.client.delete("/shifts/{second}").status() == 403
     expect ann.client.delete("/shifts/{second}").status() == 204
   })
 }

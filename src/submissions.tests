@@ -2,14 +2,13 @@ import keys { KeyChecks }
 import tasks
 import server/scenarios { Reply }
 import ./scenes {
-  coordinator, gather, match_new, on_february, stages, submit, with_cast, with_two_claims, work,
+  coordinator, gather, match_new, on_february, refusal, stages, submit, with_cast, with_two_claims,
+  work,
 }
 import ./terms { Terms }
 
 with scenarios
 with Keys, KeyChecks = scenes.test_keys()
-
-fn refusal(reply: Reply) -> Text { "{reply.status()} {reply.text_at("code")}" }
 
 // Ann's claim 1 asks Acme for 250, and Bo's claim 2 for 500. Di's claim 3 asks Bolt for 250.
 fn with_three_claims(scene: fn(scenes.Cast)) {

@@ -1,3 +1,5 @@
+import ./scenes { date }
+
 fn deadline_of(day: Str, deadline_days: DeadlineDays, deadline_from: DeadlineFrom) -> Text {
   terms = Terms {
     block_minutes: 600,
@@ -7,7 +9,7 @@ fn deadline_of(day: Str, deadline_days: DeadlineDays, deadline_from: DeadlineFro
     deadline_from,
   }
 
-  "{terms.deadline(Date.parse(day) else panic("that's a date"))}"
+  "{terms.deadline(date(day))}"
 }
 
 expect deadline_of("2026-12-15", 0, :shift) == "2026-12-15"
