@@ -1,6 +1,7 @@
 import keys { KeyChecks }
 import tasks
 import server/scenarios { move_clock }
+import ./match_bodies { match_body, pays_employee }
 import ./scenes {
   add_employee, add_employer, add_site, add_volunteer, coordinator, employ, file_by, gathered, log,
   set_terms, usual_terms, with_server, work,
@@ -262,7 +263,7 @@ test "a claim is filed under its employer's newest number when it's made, and a 
         == json.encode(Filer { name: "ann", employee_number: newest })
 
       number = newest else continue
-      advice = "\{\"lines\":[\{\"employee_number\":\"{number}\",\"paid\":250}]}"
+      advice = match_body([pays_employee(number, 250)])
       expect scenes.match_new("for {id}", 250, advice).status() == 200
       expect coordinator().get("/claims/{id}").text_at("status") == "paid"
     }

@@ -1,6 +1,6 @@
-import json
 import keys { KeyChecks }
 import server/scenarios
+import ./match_bodies { BodyLine, match_body, pays }
 import ./scenes { Site, balance_of, coordinator, match_new, receive, standing }
 
 with scenarios
@@ -107,7 +107,7 @@ test "a line's money all goes to the hosts that it doesn't refuse, by what each 
   with_claim(minutes, sites => {
     first = cents(sites, "awaited").sum() * earlier / 100
     if first > 0 {
-      advice = "\{\"lines\":[\{\"claim_id\":1,\"paid\":{Money.units(first)}}]}"
+      advice = match_body([pays(1, Money.units(first))])
       expect match_new("A", Money.units(first), advice).status() == 200
     }
 
@@ -121,13 +121,9 @@ test "a line's money all goes to the hosts that it doesn't refuse, by what each 
     }
 
     fee = paid * fee_percent / 100
-    line = json.object()
-      .put("claim_id", 1)
-      .put("paid", Money.units(paid))
-      .put("refusal", "No")
-      .put("refused_hosts", refused.map(at => sites[at].id))
-    advice = "\{\"fee\":{Money.units(fee)},\"lines\":[{line.finish()}]}"
-    reply = match_new("B", Money.units(paid - fee), advice)
+    refused_hosts = refused.map(at => sites[at].id)
+    line = BodyLine { ..pays(1, Money.units(paid)), refusal: "No", refused_hosts }
+    reply = match_new("B", Money.units(paid - fee), match_body([line], fee: Money.units(fee)))
 
     objection: Str? = if refused.any(at => minutes[at] == 0) {
       "host_not_in_claim"

@@ -6,6 +6,7 @@ import server/db { Schema }
 import server/request_search
 import server/scenarios { kill, start }
 import server/test_db
+import ./match_bodies { match_body, pays }
 import ./scenes {
   add_employee, add_employer, add_site, balance_of, coordinator, gather, log, pay_out, receive,
   with_two_claims, work,
@@ -52,7 +53,7 @@ fn set_up_pair(name: Str) -> Customer {
   expect scenes.submit(employer_id, "{name} batch", "2027-03-01", [claim_id]).status() == 201
 
   payment_id = receive(employer_id, "{name} lump", 99).int_at("id")
-  advice = "\{\"fee\":2,\"unrelated\":1,\"lines\":[\{\"claim_id\":{claim_id},\"paid\":100}]}"
+  advice = match_body([pays(claim_id, 100)], fee: 2, unrelated: 1)
   expect coordinator().post("/payments/{payment_id}/match", advice).status() == 200
   expect coordinator().put("/payments/{payment_id}/match", advice).status() == 200
   expect pay_out(site, "{name} check", 50).status() == 201

@@ -1,6 +1,7 @@
 import keys { KeyChecks }
 import tasks
 import server/scenarios { move_clock }
+import ./match_bodies { match_body, pays, pays_employee }
 import ./scenes {
   add_employer, balance_of, coordinator, gather, match_new, pay_out, receive, set_number, standing,
   with_two_claims,
@@ -149,8 +150,8 @@ test "two lines can name one employee, if each pays a claim exactly" {
     _ = scenes.work(cast.ann, cast.food_bank, "2027-02-03", 600)
     _ = gather()
 
-    line = `{"employee_number":"E9","paid":250}`
-    expect match_new("A", 500, "\{\"lines\":[{line},{line}]}").status() == 200
+    line = pays_employee("E9", 250)
+    expect match_new("A", 500, match_body([line, line])).status() == 200
     expect [1, 3].map(id => standing(id)) == ["paid 250.00", "paid 250.00"]
   })
 }
@@ -177,9 +178,7 @@ test "a number that two volunteers share needs a claim's id, whatever the other 
   })
 }
 
-fn line_for(number: Str, paid: Int) -> Text {
-  "\{\"lines\":[\{\"employee_number\":\"{number}\",\"paid\":{paid}}]}"
-}
+fn line_for(number: Str, paid: Money) -> Text { match_body([pays_employee(number, paid)]) }
 
 fn filed_number(id: Int) -> Text {
   coordinator().get("/claims/{id}").text_at("volunteer.employee_number")
@@ -407,8 +406,7 @@ fn carry_out(plan: Plan, at: Int, person: scenes.Person, site: scenes.Site) -> I
   }
 
   if plan.balance == :paid_in_part {
-    expect match_new("{id}", 250, "\{\"lines\":[\{\"claim_id\":{id},\"paid\":250}]}").status()
-      == 200
+    expect match_new("{id}", 250, match_body([pays(id, 250)])).status() == 200
   }
 
   id

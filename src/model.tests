@@ -5,6 +5,7 @@ import json
 import keys { KeyChecks }
 import time { Date, Year }
 import server/scenarios { Reply, kill, start, wait }
+import ./match_bodies { match_body, pays, refuses }
 import ./money { Amount, Money }
 import ./scenes { Person, Site, coordinator }
 import ./terms { DeadlineDays, DeadlineFrom, Terms }
@@ -350,18 +351,14 @@ const lump = 10_000
 
 // The employer takes a fee of a tenth.
 fn Model.advice(self, answers: [(Int, Answer)]) -> Text {
-  lines = answers.map(((at, answer)) => {
-    outcome = if answer == :pay {
-      "\"paid\":{@claims[at].hours * 10}"
-    } else {
-      "\"refusal\":\"no\""
-    }
-
-    "\{\"claim_id\":{at + 1},{outcome}}"
+  lines = answers.map(((at, answer)) => if answer == :pay {
+    pays(at + 1, Money.units(@claims[at].hours * 1000))
+  } else {
+    refuses(at + 1)
   })
 
   hours = answers.sum(((at, answer)) => if answer == :pay { @claims[at].hours } else { 0 })
-  "\{\"fee\":{hours},\"unrelated\":{lump - hours * 9},\"lines\":[{lines.join(",")}]}"
+  match_body(lines, fee: Money.units(hours * 100), unrelated: Money.units((lump - hours * 9) * 100))
 }
 
 fn send_answer(edit model: Model, at: Int, answer: Answer) -> Int {

@@ -2,6 +2,7 @@
 import keys { KeyChecks }
 import tasks
 import server/scenarios { Reply }
+import ./match_bodies { BodyLine, match_body, pays, pays_employee, refuses }
 import ./scenes { Cast, balance_of, coordinator, gather, records, standing, submit, work }
 import ./terms { Terms }
 
@@ -90,8 +91,8 @@ test "a match that a later one builds on is refused as it is for undoing" {
 test "a new match's lines find employees, hosts and fees as if the old one had been undone" {
   scenes.with_two_claims(cast => {
     _ = scenes.match_new("A", 170, `{"fee":80,"lines":[{"employee_number":"E9","paid":250}]}`)
-    line = `{"employee_number":"E9","paid":175,"refusal":"No","refused_hosts":[2]}`
-    expect replace_with("\{\"fee\":5,\"lines\":[{line}]}").json_at("fee") == "5.00"
+    line = BodyLine { ..pays_employee("E9", 175), refusal: "No", refused_hosts: [2] }
+    expect replace_with(match_body([line], fee: 5)).json_at("fee") == "5.00"
     expect standing(1) == "short_paid 175.00"
     expect [cast.food_bank, cast.shelter].map(site => balance_of(site, ["due"]))
       == ["170.00", "0.00"]
@@ -119,14 +120,12 @@ test "a claim that's refused again keeps its days and file_by, and the others fo
 
 test "a claim that's refused again needs no terms, but one that's paid after all does" {
   with_wrong_match(_ => {
-    refusals = `{"claim_id":2,"refusal":"No"},{"claim_id":3,"refusal":"No"}`
-    all_refused = "\{\"unrelated\":250,\"lines\":[\{\"claim_id\":1,\"refusal\":\"No\"},{refusals}]}"
+    all_refused = match_body([refuses(1), refuses(2), refuses(3)], unrelated: 250)
     expect replace_with(all_refused).status() == 200
     expect coordinator().delete("/employers/1/terms/2020").status() == 204
     expect replace_with(all_refused).status() == 200
 
-    paid = "\{\"lines\":[\{\"claim_id\":1,\"paid\":250},{refusals}]}"
-    reply = replace_with(paid)
+    reply = replace_with(match_body([pays(1, 250), refuses(2), refuses(3)]))
     expect reply.status() == 409 and reply.text_at("error") == "A live claim needs those terms."
   })
 }

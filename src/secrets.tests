@@ -4,6 +4,7 @@ import json
 import keys { KeyChecks }
 import server/scenarios { TestClient, anonymous }
 import server/two_worlds
+import ./match_bodies { match_body, pays, refuses }
 import ./scenes { Cast, add_employer, coordinator, log, match_new, pay_out, with_server, work }
 import ./terms { Terms }
 
@@ -197,12 +198,12 @@ fn Secrets.play(self, ann: scenes.Person, shelter: scenes.Site) -> List<Span> {
   })
 
   if @fate != :not_gathered { _ = scenes.gather() }
-  for id in scenes.rows(coordinator().get("/claims"), "items", ["id"]) {
+  for id in 1..=coordinator().get("/claims").int_at("items.size") {
     match @fate {
       :not_gathered | :to_send => {}
-      :sent => _ = scenes.submit(acme, id)
-      :paid => _ = match_new(id, 1, "\{\"lines\":[\{\"claim_id\":{id},\"paid\":1}]}")
-      :refused => _ = match_new(id, 0, "\{\"lines\":[\{\"claim_id\":{id},\"refusal\":\"No\"}]}")
+      :sent => _ = scenes.submit(acme, "{id}")
+      :paid => expect match_new("{id}", 1, match_body([pays(id, 1)])).status() == 200
+      :refused => expect match_new("{id}", 0, match_body([refuses(id)])).status() == 200
       :withdrawn => _ = coordinator().post("/claims/{id}/withdraw", "")
     }
   }
