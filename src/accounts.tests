@@ -42,3 +42,13 @@ test "a coordinator sees every account, and a volunteer only their own" {
     expect ann.client.get("/accounts").int_at("items.size") == 1
   })
 }
+
+test "revoking the first coordinator's token doesn't stop ADMIN_TOKEN" {
+  with_server(() => {
+    first = scenes.with_token("first", coordinator().post("/accounts/1/token", "").text_at("token"))
+    expect first.get("/me").int_at("id") == 1
+    expect coordinator().delete("/accounts/1/token").status() == 204
+    expect first.get("/me").status() == 401
+    expect coordinator().get("/me").int_at("id") == 1
+  })
+}

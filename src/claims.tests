@@ -467,3 +467,14 @@ test "a missed claim is either withdrawn or recorded as sent, if both are asked 
     expect (outcome[0], outcome[1], scenes.stages()[0]) is (0, 201, "sent") | (1, 409, "-")
   })
 }
+
+test "a list ignores a filter that's blank or misspelled, but refuses an unknown status" {
+  scenes.with_two_claims(_ => {
+    _ = scenes.match_new("A", 250, `{"lines":[{"claim_id":1,"paid":250}]}`)
+    for (query, ids) in [("status=", "1 2"), ("stauts=paid", "1 2"), ("status=paid", "1")] {
+      expect scenes.rows(coordinator().get("/claims?{query}"), "items", ["id"]).join(" ") == ids
+    }
+
+    expect coordinator().get("/claims?status=payed").status() == 400
+  })
+}

@@ -67,3 +67,21 @@ test "a volunteer's host can't probe their history" {
     }
   })
 }
+
+fn day_of_2000(n: Int) -> Text {
+  "{Date.from_day_number(scenes.date("2000-01-01").day_number() + n)}"
+}
+
+test "a volunteer can have 200 employments, and can still move one" {
+  set_time_limit(5m)
+  scenes.with_cast(cast => {
+    ids = List.filled_by(199, n => employ(cast.ann, 1, day_of_2000(n), day_of_2000(n)).int_at("id"))
+    (free, other_free) = (day_of_2000(300), day_of_2000(301))
+    expect scenes.refusal(employ(cast.ann, 1, free, free)) == "409 too_many"
+
+    moved = cast.ann.client.put("/employments/{ids[0]}", period_body(1, other_free, other_free))
+    expect moved.status() == 200
+    expect cast.ann.client.delete("/employments/{ids[1]}").status() == 204
+    expect employ(cast.ann, 1, free, free).status() == 201
+  })
+}

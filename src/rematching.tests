@@ -145,3 +145,24 @@ test "of two replacements and an undoing at once, each is made whole or not at a
     expect [cast.food_bank, cast.shelter].all(site => balance_of(site, ["due"]) == "0.00")
   })
 }
+
+test "replacing a match after a payout leaves a host owing, until later grants make it up" {
+  scenes.with_cast(cast => {
+    _ = work(cast.ann, cast.food_bank, "2027-02-01", 600, "08:00")
+    _ = work(cast.bo, cast.shelter, "2027-02-01", 600, "08:00")
+    _ = gather()
+    _ = submit(1, "A")
+    expect scenes.match_new("A", 240, match_body([pays(1, 250)], fee: 10)).status() == 200
+    expect scenes.pay_out(cast.food_bank, "CHK-1", 240).text_at("paid_on") == "2027-03-01"
+
+    expect replace_with(match_body([pays(2, 250)], fee: 10)).status() == 200
+    sites = [cast.food_bank, cast.shelter]
+    expect sites.map(site => balance_of(site, ["due"])) == ["-240.00", "240.00"]
+    expect scenes.pay_out(cast.food_bank, "CHK-2", 0.01).status() == 409
+
+    expect scenes.match_new("B", 250, match_body([pays(1, 250)])).status() == 200
+    expect balance_of(cast.food_bank, ["due"]) == "10.00"
+    expect sites.map(site => coordinator().get("/payouts?host_id={site.id}").int_at("items.size"))
+      == [1, 0]
+  })
+}

@@ -1,6 +1,6 @@
 import keys { KeyChecks }
 import tasks
-import server/scenarios { kill, start }
+import server/scenarios { Reply, kill, start }
 import ./scenes { add_site, add_volunteer, coordinator, log, with_server }
 
 with scenarios
@@ -100,23 +100,25 @@ test "a shift that's set aside stays out of new claims" {
   })
 }
 
+fn set_first_shift_aside() -> Reply { coordinator().put("/shifts/1/set-aside", "") }
+
 test "a shift can't be set aside while its claim is still to be sent" {
   scenes.with_cast(cast => {
     _ = scenes.work(cast.ann, cast.food_bank, "2027-02-01", 900)
     _ = scenes.gather()
-    refused = coordinator().put("/shifts/1/set-aside", "")
+    refused = set_first_shift_aside()
     expect refused.status() == 409 and refused.text_at("code") == "claimed"
     expect refused.text_at("error").contains("claim 1 ")
     expect cast.ann.client.get("/shifts").json_at("items.0.is_set_aside") == "false"
 
     if each(true, false) {
       _ = coordinator().post("/claims/1/withdraw", "")
-      expect coordinator().put("/shifts/1/set-aside", "").status() == 204
+      expect set_first_shift_aside().status() == 204
       expect scenes.gather().int_at("items.size") == 0
     } else {
       _ = scenes.submit(1, "A")
       sheet = coordinator().get("/submissions/1/sheet").body
-      expect coordinator().put("/shifts/1/set-aside", "").status() == 204
+      expect set_first_shift_aside().status() == 204
       expect coordinator().get("/submissions/1/sheet").body == sheet
     }
   })
@@ -129,9 +131,59 @@ test "a shift is either set aside or gathered, if both are asked at once" {
     outcome = tasks.map_index(2, i => if i == first {
       scenes.gather().int_at("items.size")
     } else {
-      coordinator().put("/shifts/1/set-aside", "").status()
+      set_first_shift_aside().status()
     })
 
     expect (outcome[first], outcome[1 - first]) is (1, 409) | (0, 204)
+  })
+}
+
+test "a claim that becomes unsent with a set-aside shift in it is sent like any other" {
+  scenes.with_cast(cast => {
+    _ = scenes.work(cast.ann, cast.food_bank, "2027-02-01", 600, "08:00")
+    _ = scenes.gather()
+    _ = scenes.submit(1, "A")
+    expect set_first_shift_aside().status() == 204
+    expect coordinator().delete("/submissions/1").status() == 204
+    expect scenes.stages() == ["to_send"]
+    expect coordinator().get("/shifts").json_at("items.0.is_set_aside") == "true"
+
+    id = scenes.submit(1, "B").int_at("id")
+    expect coordinator().get("/submissions/{id}/sheet").body.lines()[1..].join(" ")
+      == "1,Ann,E9,Food Bank,2027-02-01,600,250.00"
+  })
+}
+
+test "of several unsent claims that have a shift, the refusal to set it aside names the oldest" {
+  scenes.with_cast(cast => {
+    for (day, minutes) in [("2027-02-01", 900), ("2027-02-02", 300)] {
+      _ = scenes.work(cast.ann, cast.food_bank, day, minutes, "08:00")
+      expect scenes.gathered(["minutes"]) == ["600"]
+    }
+
+    for id in [1, 2] {
+      refused = set_first_shift_aside()
+      expect scenes.refusal(refused) == "409 claimed"
+      expect refused.text_at("error").contains("claim {id} ")
+      expect scenes.submit(1, "for {id}", claim_ids: [id]).status() == 201
+    }
+
+    expect set_first_shift_aside().status() == 204
+  })
+}
+
+test "a volunteer can have 1,000 pending shifts" {
+  set_time_limit(5m)
+  scenes.with_cast(cast => {
+    first = scenes.date("2020-01-01").day_number()
+    for n in 0..1000 {
+      day = Date.from_day_number(first + n)
+      expect log(cast.ann, cast.food_bank, "{day}", 600, "08:00").status() == 201
+    }
+
+    expect scenes.refusal(log(cast.ann, cast.food_bank, "2027-02-01", 600, "08:00"))
+      == "409 too_many"
+    expect cast.food_bank.client.post("/shifts/1/approve", "").status() == 200
+    expect log(cast.ann, cast.food_bank, "2027-02-01", 600, "08:00").status() == 201
   })
 }
