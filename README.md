@@ -254,9 +254,11 @@ rows behind a filing, a prospect or a balance.
 **Checked by the database** at every commit, whichever route or copy of the server writes:
 - Live claims have no more of a shift than its host approved, and go to that day's employer.
 - A live claim has terms for each of its years.
-- A claim's days never change, and a live claim's shifts are on those days.
+- A claim keeps the lines that it was made with, so its days never change. A live claim's shifts are
+  on those days.
 - A claim is within its years' caps when it's made or becomes live again. A volunteer is only over a
-  cap while all of their live claims in that year are sent or paid.
+  cap while all of their live claims in that year are sent or paid. These cap checks rely on every
+  writer being serializable, as this program is.
 - A new claim's `file_by` is the earliest of its hours' deadlines, each by its own year's terms, and
   isn't before the day that the server says it was made.
 - A claim is in at most one submission, which is to its own employer. It only leaves that if the

@@ -576,5 +576,35 @@ pub Migrations is db.Schema {
         """,
     ),
     db_rules.drop("hours_are_claimed_in_time"),
+    // A claim's caps, terms and deadline are checked for the lines that it's made with, so it has
+    // to keep those. No route fires this trigger or the next, whereas db_rules would add to each
+    // write.
+    db.step(
+      "keep_lines_in_their_claims",
+      """
+        create function check_deleted_line() returns trigger language plpgsql as $$
+        begin
+          if exists (select 1 from claim where id = old.claim_id) then
+            raise check_violation using constraint = 'claim_keeps_its_lines';
+          end if;
+          return null;
+        end $$;
+        create constraint trigger line_is_deleted after delete on claim_line initially deferred
+          for each row execute function check_deleted_line()
+        """,
+    ).ignorable(),
+    // Since a claim adds up, it can only gain a line by gaining minutes, or taking another's id.
+    db.step(
+      "keep_claims_from_gaining_lines",
+      """
+        create function refuse_other_lines() returns trigger language plpgsql as $$
+        begin
+          raise check_violation using constraint = 'claim_keeps_its_lines';
+        end $$;
+        create constraint trigger claim_takes_other_lines after update of id, minutes on claim
+          initially deferred for each row when ((new.id, new.minutes) <> (old.id, old.minutes))
+          execute function refuse_other_lines()
+        """,
+    ).ignorable(),
   ]
 }

@@ -79,13 +79,19 @@ test "a cap can't be lowered or removed under an unsent claim" {
 }
 
 // Writes behind the server's back, as a faulty route might. Returns "accepted", or why it wasn't.
-fn try_write(statement: sql.Statement) -> Text {
+fn try_transaction(statements: [sql.Statement]) -> Text {
   with db.Pool = db.new_pool(), db.Db = test_db.of_scene() {
-    db.transaction(tx => tx.execute(statement)) catch error.Error(e) { return e.operator_message() }
+    db.transaction(tx => {
+      for statement in statements { tx.execute(statement) }
+    }) catch error.Error(e) {
+      return e.operator_message()
+    }
   }
 
   "accepted"
 }
+
+fn try_write(statement: sql.Statement) -> Text { try_transaction([statement]) }
 
 test "the database refuses a claim that breaks a rule" {
   with_server(() => {
@@ -138,6 +144,53 @@ test "the database lets only terms take a volunteer over a cap, and only with se
     expect try_claim([3], "2027-03-01", "2027-05-02").contains("live_claim_is_within")
     expect try_write("update claim set status = 'refused' where id = 2") == "accepted"
     expect try_write("update claim set status = 'unpaid'").contains("live_claim_is_within")
+  })
+}
+
+// Ann's claims 1 and 2 have used up the caps of 2026 and 2027. Her shift 3 is on 2026-12-30.
+fn with_full_caps(scene: fn(scenes.Cast)) {
+  with_server(() => {
+    cast = scenes.add_cast(Terms { ..usual_terms, yearly_cap: 250 })
+    for day in ["2026-12-29", "2027-01-02"] {
+      _ = work(cast.ann, cast.food_bank, day, 600, "08:00")
+      expect scenes.gathered(["amount"]) == ["250.00"]
+    }
+
+    _ = work(cast.ann, cast.food_bank, "2026-12-30", 600, "08:00")
+    scene(cast)
+  })
+}
+
+fn filings() -> List<Text> { [1, 2].map(id => coordinator().get("/claims/{id}").body) }
+
+test "the database refuses to swap a claim's lines for others of the same total" {
+  with_full_caps(_ => {
+    // With room under the cap, the swap would still change the claim's days.
+    if each(false, true) { expect set_terms(1, 2020, usual_terms).status() == 204 }
+    before = filings()
+    expect try_transaction([
+      "delete from claim_line where claim_id = 2",
+      "insert into claim_line values (2, 3, 600, 250, '2026-12-30')",
+      "update claim set last_year = 2026 where id = 2",
+    ]).contains("claim_keeps_its_lines")
+    expect filings() == before
+  })
+}
+
+test "the database refuses every other way to give a claim new lines, but lets it be deleted whole" {
+  with_full_caps(_ => {
+    expect try_transaction([
+      "insert into claim_line values (2, 3, 1, 0, '2026-12-30')",
+      "update claim set minutes = 601 where id = 2",
+    ]).contains("claim_keeps_its_lines")
+    expect try_write("""
+      with lines as (delete from claim_line where claim_id = 2),
+        gone as (delete from claim where id = 1 returning id)
+      update claim set id = gone.id, last_year = 2026 from gone where claim.id = 2
+      """)
+      .contains("claim_keeps_its_lines")
+
+    expect try_transaction(["delete from claim_line", "delete from claim"]) == "accepted"
   })
 }
 
