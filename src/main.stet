@@ -1,6 +1,6 @@
 // Turns approved volunteer hours into claims on employers, and matches the payments that arrive.
-// Any number of copies can share the database. database.stet has the tables, and access.stet says
-// who may reach which rows.
+// Any number of copies can share the database. database/today.sql shows the tables, and access.stet
+// says who may reach which rows.
 
 import cores
 import keys
