@@ -10,8 +10,8 @@ import server/row_ids { Id }
 import server/verbs { Verbs }
 import ./access { Coordinator, Employers, User }
 import ./caps
-import ./claims
 import ./database
+import ./deadlines
 import ./inputs { Name, Paging }
 import ./money { Money }
 import ./terms { DatedTerms, Terms }
@@ -111,5 +111,5 @@ fn follow_change(
     caps.check_unsent(coordinator, edit tx, rows)
   }
 
-  claims.follow_terms(coordinator, edit tx, rows.where("status = 'unpaid'"))
+  deadlines.follow_terms(coordinator, edit tx, rows.where("status = 'unpaid'"))
 }

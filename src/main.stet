@@ -17,6 +17,8 @@ import ./claims
 import ./database
 import ./employers
 import ./employments
+import ./filings
+import ./gathering
 import ./hosts
 import ./matching
 import ./payments
@@ -25,6 +27,7 @@ import ./prospects
 import ./sheet
 import ./shifts
 import ./submissions
+import ./withdrawals
 
 fn add_routes(edit router: http.Router<Text>) {
   // Every route but the health check needs a token.
@@ -37,7 +40,10 @@ fn add_routes(edit router: http.Router<Text>) {
   employers.add_routes(edit router)
   employments.add_routes(edit router)
   shifts.add_routes(edit router)
+  gathering.add_routes(edit router)
   claims.add_routes(edit router)
+  filings.add_routes(edit router)
+  withdrawals.add_routes(edit router)
   submissions.add_routes(edit router)
   sheet.add_routes(edit router)
   prospects.add_routes(edit router)

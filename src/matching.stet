@@ -13,10 +13,11 @@ import ./caps
 import ./claims { Claim }
 import ./credits
 import ./database
+import ./deadlines
 import ./inputs { Name }
 import ./money { Amount, Money }
 import ./payments { Payment }
-import ./settlement { Objection, Standing, Status }
+import ./settlement { Standing, Status }
 
 pub fn add_routes(edit router: http.Router<Text>) {
   claim before http.Router.adds(_, route, _) { route.entry is :staff }
@@ -391,5 +392,5 @@ fn check_undone(coordinator: Coordinator, edit tx: Tx, undone: Undone) {
   claims.check_days(coordinator, edit tx, revived)
   caps.check_unsent(coordinator, edit tx, rows.where("id = any({ids})"))
   caps.check_revived(coordinator, edit tx, rows.where("id = any({revived})"))
-  claims.follow_terms(coordinator, edit tx, rows.where("id = any({ids})"))
+  deadlines.follow_terms(coordinator, edit tx, rows.where("id = any({ids})"))
 }

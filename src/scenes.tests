@@ -9,7 +9,7 @@ import server/test_db
 import ./database
 import ./main
 import ./money { Money }
-import ./terms { Terms }
+import ./terms { DeadlineDays, Terms }
 
 const admin_token: Str = "the admin's token for tests"
 
@@ -64,6 +64,11 @@ pub fn set_terms(employer_id: Int, from_year: Int, given: Terms) -> Reply {
   coordinator().put("/employers/{employer_id}/terms/{from_year}", json.encode(given))
 }
 
+// Gives the first employer roomy terms with this deadline.
+pub fn set_deadline(from_year: Int, days: DeadlineDays) {
+  expect set_terms(1, from_year, Terms { ..roomy_terms, deadline_days: days }).status() == 204
+}
+
 pub fn add_employer(name: Str, given: Terms = usual_terms) -> Int {
   id = coordinator().post("/employers", json.object().put("name", name).finish()).int_at("id")
   expect set_terms(id, 2020, given).status() == 204
@@ -115,6 +120,10 @@ pub fn correct(site: Site, shift_id: Int, body: Str) -> Reply {
 }
 
 pub fn gather() -> Reply { coordinator().post("/claims/gather", "") }
+
+pub fn withdraw_missed(query: Str = "", body: Str = "") -> Reply {
+  coordinator().post("/claims/withdraw-missed{query}", body)
+}
 
 // Shows these fields of each item of a list in the reply, with spaces between and no quotes.
 pub fn rows(reply: Reply, list: Str, fields: [Str]) -> List<Text> {
