@@ -11,4 +11,4 @@ limits src/main.stet
 
   // Other modules page and find rows through src/privacy, which tests whose each one is. The rest
   // of these read rows that are open to all, or only to a coordinator.
-  only src/privacy, src/access, src/hosts, src/employers, src/submissions, src/payments, src/matching may use db.Tx.page, db.Tx.find
+  only src/privacy, src/access, src/hosts, src/employers, src/submissions, src/payments may use db.Tx.page, db.Tx.find

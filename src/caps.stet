@@ -3,7 +3,6 @@
 import error
 import sql { Row }
 import server/db { Tx }
-import server/row
 import server/row_ids { Id }
 import ./access { Claims, Coordinator }
 import ./claims
@@ -18,18 +17,8 @@ pub fn check_unsent(coordinator: Coordinator, edit tx: Tx, rows: access.Table<Cl
   )
 }
 
-// Call this for claims that are live again. They need terms, and room even if they've been sent.
+// Call this for claims that are live again. They need room even if they've been sent.
 pub fn check_revived(coordinator: Coordinator, edit tx: Tx, rows: access.Table<Claims>) {
-  lacks_terms = row.required(tx.one<Bool>("""
-    select exists (
-      select 1 from {rows}
-      where (
-        select min(extract(year from line.day)) from {access.all_claim_lines(coordinator)} line
-        where line.claim_id = claim.id
-      ) < all (select terms.from_year from {access.terms()} where terms.employer_id = claim.employer_id))
-    """))
-  if lacks_terms { fail error.conflict("A live claim needs those terms.") }
-
   over = first_over_a_cap(coordinator, edit tx, rows) else return
   fail error.conflict(
     "Claim {over.claim_id.value} would be live again, and over the cap for {over.year}.",

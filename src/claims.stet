@@ -1,6 +1,5 @@
 // A claim asks one employer for whole blocks of one volunteer's hours. This module says what
 // stage each is at, and lists them. They're made in gathering.stet.
-import error
 import format
 import json { Json }
 import sql { Row }
@@ -9,7 +8,7 @@ import server/db { Page, Tx }
 import server/http
 import server/row_ids { Id }
 import server/verbs { Verbs }
-import ./access { Accounts, Claims, Coordinator, Employers, Submissions, User }
+import ./access { Accounts, Claims, Employers, Submissions, User }
 import ./calendar
 import ./inputs { Paging }
 import ./money { Money }
@@ -79,18 +78,6 @@ pub data Listed is Json { details: format.Flat<Claim>, stage: Stage? }
 
 pub fn Claim.listed(self, today: Date) -> Listed {
   Listed { details: format.Flat(copy self), stage: @stage(today) }
-}
-
-// Call this for claims that are live again, since a host may have moved a shift meanwhile.
-pub fn check_days(coordinator: Coordinator, edit tx: Tx, ids: [Id<Claims>]) {
-  id = tx.one<Id<Claims>>("""
-    select claim_line.claim_id from {access.all_claim_lines(coordinator)}
-    where claim_line.claim_id = any({ids}) and claim_line.day <> (
-      select shift.day from {access.all_shifts(coordinator)} where shift.id = claim_line.shift_id)
-    order by claim_line.claim_id limit 1
-    """)
-    else return
-  fail error.conflict("A shift of claim {id.value} has moved to another day.", code: "claimed")
 }
 
 data Filter is http.Query {

@@ -20,10 +20,12 @@ import ./employments
 import ./filings
 import ./gathering
 import ./hosts
+import ./match_report
 import ./matching
 import ./payments
 import ./payouts
 import ./prospects
+import ./rematching
 import ./sheet
 import ./shifts
 import ./submissions
@@ -49,6 +51,8 @@ fn add_routes(edit router: http.Router<Text>) {
   prospects.add_routes(edit router)
   payments.add_routes(edit router)
   matching.add_routes(edit router)
+  rematching.add_routes(edit router)
+  match_report.add_routes(edit router)
   balances.add_routes(edit router)
   payouts.add_routes(edit router)
   router.health("/healthz", () => true)

@@ -33,6 +33,16 @@ pub data Payment is Json, Row {
   unrelated: Money,  // The part of `amount` that isn't for any claim.
 }
 
+pub fn find(coordinator: Coordinator, edit tx: Tx, id: Id<Payments>) -> Payment {
+  error.found(tx.find<Payment>(access.all_payments(coordinator), id))
+}
+
+pub fn find_matched(coordinator: Coordinator, edit tx: Tx, id: Id<Payments>) -> Payment {
+  payment = find(coordinator, edit tx, id)
+  if not payment.is_matched { fail error.not_found("That payment isn't matched.") }
+  payment
+}
+
 data Filter is http.Query { is_matched: Bool?, employer_id: Id<Employers>? }
 
 fn list_payments(
@@ -69,11 +79,10 @@ fn record_payment(coordinator: Coordinator, edit tx: Tx, new: NewPayment) -> Cre
 }
 
 fn remove_payment(coordinator: Coordinator, edit tx: Tx, id: Id<Payments>) {
-  payments = access.all_payments(coordinator)
-  payment = error.found(tx.find<Payment>(payments, id))
+  payment = find(coordinator, edit tx, id)
   if payment.is_matched {
     fail error.conflict("Undo its match first.", code: "matched")
   }
 
-  tx.delete(payments, payment)
+  tx.delete(access.all_payments(coordinator), payment)
 }

@@ -1,13 +1,60 @@
-// A coordinator replaces a match that was wrong.
+// A coordinator undoes or replaces a match that was wrong.
 import keys { KeyChecks }
 import tasks
 import server/scenarios { Reply }
 import ./match_bodies { BodyLine, match_body, pays, pays_employee, refuses }
-import ./scenes { Cast, balance_of, coordinator, gather, records, standing, submit, work }
+import ./scenes {
+  Cast, balance_of, coordinator, gather, match_new, pay_out, records, standing, submit,
+  with_two_claims, work,
+}
 import ./terms { Terms }
 
 with scenarios
 with Keys, KeyChecks = scenes.test_keys()
+
+test "a mistaken match can be undone and made again, even after a payout" {
+  with_two_claims(cast => {
+    _ = match_new("A", 240, `{"fee":10,"lines":[{"claim_id":1,"paid":250}]}`)
+    shown = coordinator().get("/payments/1/match")
+    expect shown.json_at("lines") == `[{"claim_id":1,"paid":250.00}]`
+    expect shown.json_at("hosts.0") == `{"host_id":1,"gross":175.00,"fee":7.00}`
+    _ = pay_out(cast.food_bank, "CHK-1", 168)
+
+    expect coordinator().delete("/payments/1/match").status() == 204
+    expect coordinator().delete("/payments/1/match").status() == 404
+    expect standing(1) == "unpaid 0.00"
+    expect balance_of(cast.food_bank, ["awaited", "due"]) == "175.00 -168.00"
+
+    _ = coordinator().post("/payments/1/match", `{"lines":[{"claim_id":2,"paid":240}]}`)
+    expect balance_of(cast.shelter, ["due"]) == "240.00"
+    _ = match_new("B", 250, `{"lines":[{"claim_id":1,"paid":250}]}`)
+    expect balance_of(cast.food_bank, ["due"]) == "7.00"
+  })
+}
+
+test "a claim's matches are undone newest first" {
+  with_two_claims(_ => {
+    _ = match_new("A", 100, `{"lines":[{"claim_id":2,"paid":100}]}`)
+    _ = match_new("B", 50, `{"lines":[{"claim_id":2,"paid":50,"refusal":"Budget spent"}]}`)
+    expect coordinator().delete("/payments/1/match").text_at("code") == "later_match"
+    expect coordinator().delete("/payments/2/match").status() == 204
+    expect standing(2) == "unpaid 100.00"
+    expect coordinator().delete("/payments/1/match").status() == 204
+  })
+}
+
+test "a refusal can't be undone while another claim has its hours" {
+  with_two_claims(_ => {
+    _ = match_new("A", 0, `{"lines":[{"claim_id":1,"refusal":"Form unsigned"}]}`)
+    again = gather().int_at("items.0.id")
+    expect coordinator().delete("/payments/1/match").status() == 409
+    expect standing(1) == "refused 0.00"
+
+    _ = coordinator().post("/claims/{again}/withdraw", "")
+    expect coordinator().delete("/payments/1/match").status() == 204
+    expect standing(1) == "unpaid 0.00"
+  })
+}
 
 fn replace_with(advice: Str) -> Reply { coordinator().put("/payments/1/match", advice) }
 fn undo() -> Reply { coordinator().delete("/payments/1/match") }
@@ -23,7 +70,7 @@ fn with_wrong_match(scene: fn(Cast)) {
     _ = work(cast.cy, cast.shelter, "2027-02-01", 600)
     _ = gather()
     _ = submit(1, "A")
-    expect scenes.match_new("A", 250, paying_bo).status() == 200
+    expect match_new("A", 250, paying_bo).status() == 200
     scene(cast)
   })
 }
@@ -76,9 +123,9 @@ test "a replacement that's refused changes nothing" {
 }
 
 test "a match that a later one builds on is refused as it is for undoing" {
-  scenes.with_two_claims(_ => {
-    _ = scenes.match_new("A", 100, `{"lines":[{"claim_id":2,"paid":100}]}`)
-    _ = scenes.match_new("B", 50, `{"lines":[{"claim_id":2,"paid":50}]}`)
+  with_two_claims(_ => {
+    _ = match_new("A", 100, `{"lines":[{"claim_id":2,"paid":100}]}`)
+    _ = match_new("B", 50, `{"lines":[{"claim_id":2,"paid":50}]}`)
     reply = replace_with(`{"lines":[{"claim_id":1,"paid":100}]}`)
     expect reply.text_at("code") == "later_match" and reply.body == undo().body
 
@@ -89,8 +136,8 @@ test "a match that a later one builds on is refused as it is for undoing" {
 }
 
 test "a new match's lines find employees, hosts and fees as if the old one had been undone" {
-  scenes.with_two_claims(cast => {
-    _ = scenes.match_new("A", 170, `{"fee":80,"lines":[{"employee_number":"E9","paid":250}]}`)
+  with_two_claims(cast => {
+    _ = match_new("A", 170, `{"fee":80,"lines":[{"employee_number":"E9","paid":250}]}`)
     line = BodyLine { ..pays_employee("E9", 175), refusal: "No", refused_hosts: [2] }
     expect replace_with(match_body([line], fee: 5)).json_at("fee") == "5.00"
     expect standing(1) == "short_paid 175.00"
@@ -152,15 +199,15 @@ test "replacing a match after a payout leaves a host owing, until later grants m
     _ = work(cast.bo, cast.shelter, "2027-02-01", 600, "08:00")
     _ = gather()
     _ = submit(1, "A")
-    expect scenes.match_new("A", 240, match_body([pays(1, 250)], fee: 10)).status() == 200
-    expect scenes.pay_out(cast.food_bank, "CHK-1", 240).text_at("paid_on") == "2027-03-01"
+    expect match_new("A", 240, match_body([pays(1, 250)], fee: 10)).status() == 200
+    expect pay_out(cast.food_bank, "CHK-1", 240).text_at("paid_on") == "2027-03-01"
 
     expect replace_with(match_body([pays(2, 250)], fee: 10)).status() == 200
     sites = [cast.food_bank, cast.shelter]
     expect sites.map(site => balance_of(site, ["due"])) == ["-240.00", "240.00"]
-    expect scenes.pay_out(cast.food_bank, "CHK-2", 0.01).status() == 409
+    expect pay_out(cast.food_bank, "CHK-2", 0.01).status() == 409
 
-    expect scenes.match_new("B", 250, match_body([pays(1, 250)])).status() == 200
+    expect match_new("B", 250, match_body([pays(1, 250)])).status() == 200
     expect balance_of(cast.food_bank, ["due"]) == "10.00"
     expect sites.map(site => coordinator().get("/payouts?host_id={site.id}").int_at("items.size"))
       == [1, 0]
