@@ -48,7 +48,15 @@ pub Stage is Json
 // An employer that has paid anything must have had the claim.
 pub fn Claim.is_sent(self) -> Bool { @submission_id is not none or @paid > 0 }
 
-pub fn Claim.stage(self, today: Date) -> Stage? {
+// Says whether it's to_send or missed.
+pub fn Claim.is_unsent(self) -> Bool { @status == :unpaid and not @is_sent() }
+
+// This has to agree with Claim.is_unsent.
+pub fn is_unsent() -> sql.Where<Claims> {
+  "status = 'unpaid' and submission_id is null and paid = 0"
+}
+
+fn Claim.stage(self, today: Date) -> Stage? {
   claim (result is none) == (@status != :unpaid)
   claim if result is some(stage) {
     (stage == :sent) == (@submission_id is not none or @paid > 0)
@@ -62,15 +70,10 @@ pub fn Claim.stage(self, today: Date) -> Stage? {
 // This has to agree with Claim.stage.
 pub fn is_at(stage: Stage, today: Date) -> sql.Where<Claims> {
   match stage {
-    :to_send => "status = 'unpaid' and submission_id is null and paid = 0 and file_by >= {today}"
-    :missed => "status = 'unpaid' and submission_id is null and paid = 0 and file_by < {today}"
-    :sent => "status = 'unpaid' and (submission_id is not null or paid > 0)"
+    :to_send => "{is_unsent()} and file_by >= {today}"
+    :missed => "{is_unsent()} and file_by < {today}"
+    :sent => "status = 'unpaid' and not ({is_unsent()})"
   }
-}
-
-// Those that are to_send or missed.
-pub fn is_unsent() -> sql.Where<Claims> {
-  "status = 'unpaid' and submission_id is null and paid = 0"
 }
 
 // A claim as it's listed. Its stage isn't stored, since that changes with the date.

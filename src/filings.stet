@@ -11,7 +11,7 @@ import server/row_ids { Id }
 import server/verbs { Verbs }
 import ./access { Claims, Hosts, Shifts, User }
 import ./calendar
-import ./claims { Claim, Stage }
+import ./claims { Claim, Listed }
 import ./money { Money }
 import ./privacy
 
@@ -28,16 +28,11 @@ data ClaimedShift is Json, Row {
   amount: Money,
 }
 
-data Filing is Json {
-  details: format.Flat<Claim>,
-  stage: Stage?,
-  volunteer: Filer,
-  shifts: List<ClaimedShift>,
-}
+data Filing is Json { listed: format.Flat<Listed>, volunteer: Filer, shifts: List<ClaimedShift> }
 
 fn show_claim(user: User, edit tx: Tx, id: Id<Claims>) -> Filing {
   claim if succeeds {
-    privacy.sees_records_of(user, result.details.value.volunteer_id)
+    privacy.sees_records_of(user, result.listed.value.details.value.volunteer_id)
   }
 
   found = error.found(privacy.find<Claim>(user, edit tx, access.claims(user), id))
@@ -55,6 +50,5 @@ fn show_claim(user: User, edit tx: Tx, id: Id<Claims>) -> Filing {
     where claim_line.claim_id = {id}
     order by claim_line.day, shift.start, shift.id
     """)
-  stage = found.stage(calendar.today())
-  Filing { details: format.Flat(found), stage, volunteer, shifts }
+  Filing { listed: format.Flat(found.listed(calendar.today())), volunteer, shifts }
 }

@@ -35,6 +35,16 @@ test "a claim shows what the employer needs, to the coordinator and its voluntee
   })
 }
 
+test "a filing is the claim as it's listed, and then its volunteer and its shifts" {
+  scenes.with_two_claims(_ => {
+    if each(false, true) { _ = coordinator().post("/claims/2/withdraw", "") }
+    expect coordinator().get("/claims/2").body
+      == coordinator().get("/claims").json_at("items.1").trim_suffix("}")
+        + `,"volunteer":{"name":"Bo","employee_number":"E7"},"shifts":[{"shift_id":3,"host_id":2,`
+        + `"host_name":"Shelter","day":"2027-02-01","minutes":1200,"amount":500.00}]}`
+  })
+}
+
 test "a claim keeps its employee number when its volunteer is hired again" {
   with_server(() => {
     (ann, acme) = (add_volunteer("ann"), add_employer("Acme"))

@@ -97,7 +97,7 @@ fn send(coordinator: Coordinator, edit tx: Tx, new: NewSubmission) -> Created<Su
   candidates = if new.claim_ids is some(ids) {
     rows.where("id = any({ids})")
   } else {
-    rows.where("employer_id = {new.employer_id} and status = 'unpaid' and submission_id is null")
+    rows.where("employer_id = {new.employer_id}").where(claims.is_unsent())
   }
 
   chosen = choose(tx.all<Claim>("select * from {candidates}"), new, sent_on)

@@ -71,8 +71,10 @@ fn load(
   jobs_of = jobs.group_by(each => each.volunteer_id)
   shifts = access.shifts(user).where("volunteer_id = any({jobs_of.keys()}) and day >= {since}")
   shifts_of = tx.all<ShiftRow>("select * from {shifts}").group_by(each => each.volunteer_id)
+
+  // Only live claims count, and their shifts are on their lines' days, so `since` suits both.
   lines_of = tx.all<LineRow>("""
-    select shift.volunteer_id, shift.day, claim_line.shift_id, claim_line.minutes,
+    select shift.volunteer_id, claim_line.day, claim_line.shift_id, claim_line.minutes,
       claim_line.amount, claim.employer_id, claim.status
     from {shifts}
     join {access.claim_lines(user)} on claim_line.shift_id = shift.id

@@ -28,7 +28,7 @@ fn withdraw(coordinator: Coordinator, edit tx: Tx, id: Id<Claims>) -> Claim {
     fail error.conflict("A claim in a submission can't be withdrawn.", code: "sent")
   }
 
-  if before.status != :unpaid or before.paid > 0 {
+  if not before.is_unsent() {
     fail error.conflict("Only a wholly unpaid claim can be withdrawn.", code: "closed")
   }
 
