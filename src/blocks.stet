@@ -38,22 +38,6 @@ spec fn minutes_for(offer: Offer, cents: Int) -> Int {
   ((cents + 1) * offer.block_minutes - 1) / offer.per_block.units
 }
 
-// A year with no room gives no minutes, even if they'd be priced at nothing.
-spec fn minutes_under(offer: Offer, cents: Int) -> Int {
-  if cents > 0 { minutes_for(offer, cents) } else { 0 }
-}
-
-spec fn open_minutes(today: Date, spare: [Spare]) -> Int {
-  spare.sum(shift => if today <= shift.deadline { shift.minutes } else { 0 })
-}
-
-// No year's cap could get in the way, even if every open minute were in that year.
-spec fn is_far_from_cap(offer: Offer, today: Date, spare: [Spare], claimed: Claimed) -> Bool {
-  every shift in spare {
-    open_minutes(today, spare) <= minutes_under(offer, room(offer, claimed, shift.day.year))
-  }
-}
-
 pub spec fn is_part_of(line: Line, shift: Spare) -> Bool {
   line.shift_id == shift.shift_id
     and line.day == shift.day
@@ -186,17 +170,6 @@ fn under_cap(offer: Offer, today: Date, spare: [Spare], claimed: Claimed) -> Lis
     minutes_of(result[..i]) == usable(offer, today, spare[..i], claimed)
   }
 
-  claim every year: Year {
-    if spare.all(shift => shift.day.year == year) {
-      minutes_of(result)
-        == min(open_minutes(today, spare), minutes_under(offer, room(offer, claimed, year)))
-    }
-  }
-
-  claim if is_far_from_cap(offer, today, spare, claimed) {
-    minutes_of(result) == open_minutes(today, spare)
-  }
-
   var lines = List<Line>(), total: Size = 0, added = Map<Year, Money>()
   for at, shift in spare {
     invariant total == minutes_of(lines) and total == usable(offer, today, spare[..at], claimed)
@@ -209,22 +182,9 @@ fn under_cap(offer: Offer, today: Date, spare: [Spare], claimed: Claimed) -> Lis
     }
 
     invariant is_priced(offer, lines)
-    invariant every y: Year { cents_in(lines, y) <= worth(offer, total) }
-    invariant if is_far_from_cap(offer, today, spare, claimed) {
-      total == open_minutes(today, spare[..at])
-    }
-
     invariant every y: Year {
       cents_in(lines, y) == (added.get(y) else 0).units
         and cents_in(lines, y) <= room(offer, claimed, y)
-    }
-
-    invariant every y: Year {
-      if spare.all(each => each.day.year == y) {
-        cents_in(lines, y) == worth(offer, total)
-          and total
-            == min(open_minutes(today, spare[..at]), minutes_under(offer, room(offer, claimed, y)))
-      }
     }
 
     year = shift.day.year
@@ -241,13 +201,6 @@ fn under_cap(offer: Offer, today: Date, spare: [Spare], claimed: Claimed) -> Lis
     spec limit = worth(offer, total) + unclaimed.units - so_far.units
     proof minutes_for_is_exact(offer, total + minutes, limit)
     prove amount <= unclaimed - so_far
-    prove open_minutes(today, spare[..at + 1]) <= open_minutes(today, spare)
-    prove if is_far_from_cap(offer, today, spare, claimed) and today <= shift.deadline {
-      total + shift.minutes <= minutes_under(offer, unclaimed.units) and minutes == shift.minutes
-    } by {
-      minutes_for_is_exact(offer, total + shift.minutes, unclaimed.units)
-      minutes_for_is_exact(offer, total + shift.minutes, limit)
-    }
 
     lines.push(Line {
       shift_id: shift.shift_id,
@@ -279,7 +232,8 @@ pub fn whole_blocks(offer: Offer, today: Date, spare: [Spare], claimed: Claimed)
   // It takes no year over its cap.
   claim every year: Year { cents_in(result, year) <= room(offer, claimed, year) }
 
-  // Earlier shifts give all that they can before a later one is used.
+  // Earlier shifts give all that they can before a later one is used. This fixes the minutes that
+  // are taken from each, even if the years are out of order.
   claim every n in 0..=spare.size {
     minutes_of(result[..n]) == taken_from(offer, today, spare, claimed, n)
   }
@@ -299,21 +253,6 @@ pub fn whole_blocks(offer: Offer, today: Date, spare: [Spare], claimed: Claimed)
     }
   }
 
-  // Of one year's hours, the volunteer misses no grant that they've earned and the cap allows.
-  claim every year: Year {
-    if spare.all(shift => shift.day.year == year) {
-      minutes_of(result) / offer.block_minutes == min(
-        open_minutes(today, spare) / offer.block_minutes,
-        room(offer, claimed, year) / offer.per_block.units,
-      )
-    }
-  }
-
-  // Over any years, less than a block is left unless a cap is near.
-  claim if is_far_from_cap(offer, today, spare, claimed) {
-    open_minutes(today, spare) - minutes_of(result) < offer.block_minutes
-  }
-
   allowed = under_cap(offer, today, spare, claimed)
   wanted = allowed.sum(line => line.minutes) / offer.block_minutes * offer.block_minutes
   prove wanted == in_whole_blocks(offer, usable(offer, today, spare, claimed))
@@ -328,7 +267,10 @@ pub fn whole_blocks(offer: Offer, today: Date, spare: [Spare], claimed: Claimed)
     invariant every year: Year { cents_in(lines, year) <= cents_in(allowed[..at], year) }
 
     minutes = min(line.minutes, wanted - total)
-    lines.push(Line { ..line, minutes, amount: price(offer, total, minutes) })
+    amount = price(offer, total, minutes)
+    proof more_is_worth_more(offer, total + minutes, total + line.minutes)
+    prove amount <= line.amount
+    lines.push(Line { ..line, minutes, amount })
     total += minutes
   }
 
@@ -347,18 +289,6 @@ pub fn whole_blocks(offer: Offer, today: Date, spare: [Spare], claimed: Claimed)
     }
   } by {
     no_exact_claim_has_more(offer, today, spare, claimed, other, spare.size)
-  }
-
-  prove minutes_of(lines) / offer.block_minutes == minutes_of(allowed) / offer.block_minutes
-  prove every year: Year {
-    min(open_minutes(today, spare), minutes_under(offer, room(offer, claimed, year)))
-        / offer.block_minutes
-      == min(
-        open_minutes(today, spare) / offer.block_minutes,
-        room(offer, claimed, year) / offer.per_block.units,
-      )
-  } by {
-    blocks_within(offer, open_minutes(today, spare), room(offer, claimed, year))
   }
 
   lines

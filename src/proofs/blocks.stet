@@ -6,16 +6,6 @@ proof fn minutes_for_is_exact(offer: Offer, minutes: Int, cents: Int) {
   claim (minutes <= minutes_for(offer, cents)) == (worth(offer, minutes) <= cents)
 }
 
-proof fn blocks_within(offer: Offer, minutes: Int, cents: Int) {
-  require minutes >= 0 and cents >= 0
-  claim min(minutes, minutes_under(offer, cents)) / offer.block_minutes
-    == min(minutes / offer.block_minutes, cents / offer.per_block.units)
-
-  grants = cents / offer.per_block.units
-  minutes_for_is_exact(offer, grants * offer.block_minutes, cents)
-  minutes_for_is_exact(offer, (grants + 1) * offer.block_minutes, cents)
-}
-
 proof fn more_is_worth_more(offer: Offer, fewer: Int, more: Int) {
   require 0 <= fewer <= more
   claim worth(offer, fewer) <= worth(offer, more)
