@@ -1,7 +1,8 @@
 #!/usr/bin/env python3
 """Takes many volunteers through the built program, from gathering to payouts.
 
-The first argument is how many. With 10,000, the remittance is the largest that's allowed.
+The first argument is how many. With 10,000, the remittance is the largest that's allowed. Any
+others name the stages to run, which work alone or in any order.
 """
 import sys
 import time
@@ -9,9 +10,11 @@ from concurrent.futures import ThreadPoolExecutor
 from datetime import date, timedelta
 from decimal import Decimal
 
-from service import add_account, call, others_at_work, send, server, sql, timed
+from service import TERMS, add_account, call, others_at_work, send, server, sql, timed
 
 VOLUNTEERS = int(sys.argv[1]) if len(sys.argv) > 1 else 500
+FEE = 77
+RECEIVED = 250 * VOLUNTEERS - FEE
 
 
 def every_page(path):
@@ -23,8 +26,21 @@ def every_page(path):
     return items
 
 
-def gather():
-    return call("POST", "/claims/gather")["items"]
+def total(field):
+    return sum(each[field] for each in every_page("/balances"))
+
+
+def timed_among_others(what, work):
+    with others_at_work():
+        return timed(f"{what}, while others write", work)
+
+
+def gather(query=""):
+    return call("POST", f"/claims/gather{query}")["items"]
+
+
+def set_terms(**changes):
+    call("PUT", "/employers/1/terms/2000", {**TERMS, **changes})
 
 
 def seed():
@@ -38,6 +54,50 @@ def seed():
           select id, 1 + (id + n) % 20, current_date - 1 - n, '09:00', 100, 'approved'
           from account, generate_series(1, 11) n where role = 'volunteer';
         analyze account, employment, shift""")
+
+
+def set_up():
+    call("POST", "/employers", {"name": "Acme"})
+    set_terms()
+    timed("seed", seed)
+
+    with ThreadPoolExecutor(2) as coordinators:
+        both = coordinators.map(lambda _: gather(), range(2))
+        claims = timed("gather twice at once", lambda: sum(both, []))
+    assert len({claim["volunteer_id"] for claim in claims}) == len(claims) == VOLUNTEERS
+
+
+def start_over():
+    """Undoes what a stage left. Returns each volunteer's claim, which asks 250 and is to_send."""
+    for payment in every_page("/payments"):
+        if payment["is_matched"]:
+            call("DELETE", f"/payments/{payment['id']}/match")
+    for path in ["/payments", "/payouts", "/submissions"]:
+        for each in every_page(path):
+            call("DELETE", f"{path}/{each['id']}")
+    set_terms()
+
+    claims = every_page("/claims?stage=to_send") or gather()
+    assert [claim["amount"] for claim in claims] == [250] * VOLUNTEERS
+    return claims
+
+
+def receive(claims):
+    """Records a payment for all of the claims, less the fee. Returns the path of its match."""
+    today = max(claim["made_on"] for claim in claims)
+    body = {"employer_id": 1, "reference": "lump", "received_on": today, "amount": RECEIVED}
+    return f"/payments/{call('POST', '/payments', body)['id']}/match"
+
+
+def paying(claims):
+    lines = [{"employee_number": f"E{claim['volunteer_id']}", "paid": 250} for claim in claims]
+    return {"fee": FEE, "lines": lines}
+
+
+def naming(claims):
+    today = max(claim["made_on"] for claim in claims)
+    ids = [claim["id"] for claim in claims]
+    return {"employer_id": 1, "reference": "named", "sent_on": today, "claim_ids": ids}
 
 
 def check_sheet(submission, shifts):
@@ -59,11 +119,7 @@ def move_oldest_shift(claim, days=-1):
 
 def send_and_delete(claims):
     """Sends the claims twice at once, by ids and without, and deletes the one that's saved."""
-    ids = [claim["id"] for claim in claims]
-    bodies = [
-        {"employer_id": 1, "reference": "A"},
-        {"employer_id": 1, "reference": "B", "claim_ids": ids},
-    ]
+    bodies = [{"employer_id": 1, "reference": "all"}, naming(claims)]
     with ThreadPoolExecutor(2) as coordinators:
         both = coordinators.map(lambda body: send("POST", "/submissions", body), bodies)
         replies = dict(timed("send twice at once", lambda: list(both)))
@@ -75,106 +131,95 @@ def send_and_delete(claims):
     assert timed("list it", lambda: every_page("/submissions?is_open=true")) == [submission]
     assert len(timed("list its claims", lambda: every_page("/claims?stage=sent"))) == VOLUNTEERS
 
-    again = {**bodies[1], "reference": "C"}
+    again = {**naming(claims), "reference": "again"}
     status, refusal = timed("name them again", lambda: send("POST", "/submissions", again))
     assert status == 409 and refusal["error"].endswith(f"{VOLUNTEERS} aren't ready."), refusal
-    with others_at_work():
-        timed("delete it", lambda: call("DELETE", f"/submissions/{submission['id']}"))
+    timed_among_others("delete it", lambda: call("DELETE", f"/submissions/{submission['id']}"))
 
 
-def run():
-    call("POST", "/employers", {"name": "Acme"})
-    terms = {
-        "block_minutes": 600, "per_block": 250, "yearly_cap": 500,
-        "deadline_days": 90, "deadline_from": "shift",
-    }
-    call("PUT", "/employers/1/terms/2000", terms)
-    timed("seed", seed)
-
-    with ThreadPoolExecutor(2) as coordinators:
-        both = coordinators.map(lambda _: gather(), range(2))
-        claims = timed("gather twice at once", lambda: sum(both, []))
-    assert len({claim["volunteer_id"] for claim in claims}) == len(claims) == VOLUNTEERS
-    send_and_delete(claims)
+def look_ahead(claims):
     assert move_oldest_shift(claims[-1]) == 409
-
     short = timed("just short", lambda: every_page("/prospects/just-short"))
     assert [each["next_grant"]["minutes_short"] for each in short] == [100] * VOLUNTEERS
     assert timed("gather nothing", gather) == []
-    balances = timed("balances", lambda: every_page("/balances"))
-    assert sum(each["awaited"] for each in balances) == 250 * VOLUNTEERS
+    assert timed("balances", lambda: total("awaited")) == 250 * VOLUNTEERS
 
-    received = 250 * VOLUNTEERS - 77
-    today = max(claim["made_on"] for claim in claims)
-    call("POST", "/payments", {
-        "employer_id": 1, "reference": "lump", "received_on": today, "amount": received,
-    })
-    lines = [{"employee_number": f"E{claim['volunteer_id']}", "paid": 250} for claim in claims]
-    advice = {"fee": 77, "lines": lines}
-    timed("match", lambda: call("POST", "/payments/1/match", advice))
-    assert len(call("GET", "/payments/1/match")["lines"]) == VOLUNTEERS
-    timed("undo", lambda: call("DELETE", "/payments/1/match"))
 
-    refusal = {"employee_number": lines[0]["employee_number"], "refusal": "Form unsigned"}
-    refusing = {"fee": 77, "unrelated": 250, "lines": [refusal] + lines[1:]}
+def match_and_undo(claims):
+    match = receive(claims)
+    timed("match", lambda: call("POST", match, paying(claims)))
+    assert len(call("GET", match)["lines"]) == VOLUNTEERS
+    timed("undo", lambda: call("DELETE", match))
+
+
+def refuse_one_and_undo(claims):
+    match, refused = receive(claims), claims[0]
+    advice = {**paying(claims[1:]), "unrelated": 250}
+    advice["lines"].insert(0, {"employee_number": f"E{refused['volunteer_id']}", "refusal": "No"})
     with others_at_work():
-        timed("match with a refusal", lambda: call("POST", "/payments/1/match", refusing))
-        assert move_oldest_shift(claims[0]) == 200
-        assert send("DELETE", "/payments/1/match")[1]["code"] == "claimed"
-        assert move_oldest_shift(claims[0], days=0) == 200
-        timed("undo that", lambda: call("DELETE", "/payments/1/match"))
-    assert call("GET", f"/claims/{claims[0]['id']}")["file_by"] == claims[0]["file_by"]
+        timed("match with a refusal, while others write", lambda: call("POST", match, advice))
+        assert move_oldest_shift(refused) == 200
+        assert send("DELETE", match)[1]["code"] == "claimed"
+        assert move_oldest_shift(refused, days=0) == 200
+        timed("undo that, while others write", lambda: call("DELETE", match))
+    assert call("GET", f"/claims/{refused['id']}")["file_by"] == refused["file_by"]
 
-    ids = [claim["id"] for claim in claims]
-    named = {"employer_id": 1, "reference": "A", "sent_on": today, "claim_ids": ids}
-    with others_at_work():
-        submission = timed("send by ids", lambda: call("POST", "/submissions", named))
-    sent = f"/submissions/{submission['id']}"
+
+def replace_matches(claims):
+    match = receive(claims)
+    timed_among_others("send by ids", lambda: call("POST", "/submissions", naming(claims)))
 
     # Each line refuses the host of its claim's oldest shift.
-    partly = {"fee": 77, "unrelated": 50 * VOLUNTEERS, "lines": [
+    partly = {"fee": FEE, "unrelated": 50 * VOLUNTEERS, "lines": [
         {**line, "paid": 200, "refusal": "Not eligible",
          "refused_hosts": [1 + (claim["volunteer_id"] + 11) % 20]}
-        for line, claim in zip(lines, claims)
+        for line, claim in zip(paying(claims)["lines"], claims)
     ]}
-    timed("match with refused hosts", lambda: call("POST", "/payments/1/match", partly))
-    assert sum(each["granted"] for each in every_page("/balances")) == 200 * VOLUNTEERS
-    refusals = {"unrelated": received, "lines": [{"claim_id": each, "refusal": "No"} for each in ids]}
-    for what, replacement, due in [("refusals", refusals, 0), ("payments", advice, received)]:
-        with others_at_work():
-            timed(f"replace them with {what}", lambda: call("PUT", "/payments/1/match", replacement))
-        assert sum(each["due"] for each in every_page("/balances")) == due
-    timed("undo those", lambda: call("DELETE", "/payments/1/match"))
+    timed("match with refused hosts", lambda: call("POST", match, partly))
+    assert total("granted") == 200 * VOLUNTEERS
 
-    with others_at_work():
-        shorter = {**terms, "deadline_days": 0}
-        timed("shorten the deadline", lambda: call("PUT", "/employers/1/terms/2000", shorter))
-    assert all(each["file_by"] < each["made_on"] for each in every_page("/claims"))
+    lines = [{"claim_id": claim["id"], "refusal": "No"} for claim in claims]
+    refusing = {"unrelated": RECEIVED, "lines": lines}
+    for what, advice, due in [("refusals", refusing, 0), ("payments", paying(claims), RECEIVED)]:
+        timed_among_others(f"replace them with {what}", lambda: call("PUT", match, advice))
+        assert total("due") == due
+    timed("undo those", lambda: call("DELETE", match))
 
-    timed("match again", lambda: call("POST", "/payments/1/match", advice))
+
+def pay_late_and_pay_out(claims):
+    sent = f"/submissions/{call('POST', '/submissions', naming(claims))['id']}"
+    timed_among_others("shorten the deadline", lambda: set_terms(deadline_days=0))
+    unpaid = every_page("/claims?status=unpaid")
+    assert [each["file_by"] < each["made_on"] for each in unpaid] == [True] * VOLUNTEERS
+
+    match = receive(claims)
+    timed("match the sent claims", lambda: call("POST", match, paying(claims)))
     assert every_page("/claims?status=unpaid") == every_page("/submissions?is_open=true") == []
     assert timed("refuse to delete it", lambda: send("DELETE", sent))[1]["code"] == "answered"
 
-    balances = every_page("/balances")
-    assert sum(each["due"] for each in balances) == received
-    for each in balances:
+    assert total("due") == RECEIVED
+    for each in every_page("/balances"):
         payout = {"host_id": each["host_id"], "reference": "check", "amount": float(each["due"])}
         call("POST", "/payouts", payout)
     assert all(each["due"] == 0 for each in every_page("/balances"))
+    timed("raise the cap", lambda: set_terms(yearly_cap=750))
 
-    raised = {**terms, "yearly_cap": 750}
-    timed("raise the cap", lambda: call("PUT", "/employers/1/terms/2000", raised))
 
-    call("DELETE", "/payments/1/match")
-    call("DELETE", sent)
-    call("PUT", "/employers/1/terms/2000", shorter)
-    with others_at_work():
-        missed = timed("withdraw the missed", lambda: call("POST", "/claims/withdraw-missed"))
-    assert [each["id"] for each in missed["items"]] == sorted(ids)
+def withdraw_missed(claims):
+    set_terms(deadline_days=0)
+    missed = timed_among_others("withdraw the missed", lambda: call("POST", "/claims/withdraw-missed"))
+    assert [each["id"] for each in missed["items"]] == sorted(claim["id"] for claim in claims)
+    assert gather() == []
+
+
+STAGES = {stage.__name__: stage for stage in [
+    send_and_delete, look_ahead, match_and_undo, refuse_one_and_undo, replace_matches,
+    pay_late_and_pay_out, withdraw_missed,
+]}
 
 
 def run_one_busy_volunteer():
-    """Puts as many shifts in one claim as the other run had volunteers, under yearly terms."""
+    """Puts as many shifts in one claim as Acme has volunteers, under another employer's yearly terms."""
     call("POST", "/employers", {"name": "Bolt"})
     for age in range(12):
         call("PUT", f"/employers/2/terms/{time.gmtime().tm_year - age}", {
@@ -187,7 +232,7 @@ def run_one_busy_volunteer():
         insert into shift (volunteer_id, host_id, day, start, minutes, status)
           select {busy}, 1 + n % 20, current_date - 1 - n / 3, make_time(n % 3, 0, 0), 1, 'approved'
           from generate_series(1, {VOLUNTEERS}) n""")
-    [claim] = timed("gather one large claim", gather)
+    [claim] = timed("gather one large claim", lambda: gather("?employer_id=2"))
     assert claim["amount"] == 100_000 * VOLUNTEERS
     assert len(call("GET", f"/claims/{claim['id']}")["shifts"]) == VOLUNTEERS
     assert move_oldest_shift(claim) == 409
@@ -200,5 +245,7 @@ def run_one_busy_volunteer():
 
 
 with server():
-    run()
+    set_up()
+    for name in sys.argv[2:] or STAGES:
+        STAGES[name](start_over())
     run_one_busy_volunteer()

@@ -1,6 +1,6 @@
 #!/usr/bin/env python3
 """Does what long_writes.py does, for replacing a match."""
-from long_writes import seed, slow_down
+from lingering import seed, slow_down
 from service import call, others_at_work, server, timed
 
 with server():

@@ -1,7 +1,7 @@
 #!/usr/bin/env python3
 """Does what long_writes.py does, for the writes that send claims and withdraw the missed ones."""
-from long_writes import TERMS, seed, slow_down
-from service import call, others_at_work, server, timed
+from lingering import seed, slow_down
+from service import TERMS, call, others_at_work, server, timed
 
 with server():
     seed()

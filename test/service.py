@@ -16,6 +16,10 @@ from decimal import Decimal
 
 TOKEN = "a-token-for-these-scripts-alone"
 PSQL = ["psql", os.environ["DATABASE_URL"], "-qAt", "-v", "ON_ERROR_STOP=1"]
+TERMS = {
+    "block_minutes": 600, "per_block": 250, "yearly_cap": 500,
+    "deadline_days": 90, "deadline_from": "shift",
+}
 
 
 def send(method, path, body=None, token=TOKEN):

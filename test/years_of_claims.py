@@ -10,21 +10,18 @@ import time
 from concurrent.futures import ThreadPoolExecutor
 from datetime import date, timedelta
 
-from service import add_account, call, send, server, sql, timed
+from service import TERMS, add_account, call, send, server, sql, timed
 
 VOLUNTEERS = int(sys.argv[1]) if len(sys.argv) > 1 else 200
 YEAR = time.gmtime().tm_year
 BEGAN = sql("select now()")
-TERMS = {
-    "block_minutes": 600, "per_block": 250, "yearly_cap": 2500,
-    "deadline_days": 90, "deadline_from": "shift",
-}
+ROOMY_TERMS = {**TERMS, "yearly_cap": 2500}
 
 
 def seed():
     """Each volunteer has 50 shifts a year. All but the last ten are in paid claims of ten."""
     call("POST", "/employers", {"name": "Acme"})
-    call("PUT", "/employers/1/terms/2020", TERMS)
+    call("PUT", "/employers/1/terms/2020", ROOMY_TERMS)
     tables = ["account", "employment", "shift", "claim", "claim_line", "payment", "payment_line"]
     sql(f"""
         {"".join(f"alter table {table} disable trigger user;" for table in tables)}
@@ -65,7 +62,7 @@ def promptly(status, *request):
 def change_next_years_terms():
     path = f"/employers/1/terms/{YEAR + 1}"
     time.sleep(0.5)
-    assert timed("enter them", lambda: send("PUT", path, TERMS))[0] == 204
+    assert timed("enter them", lambda: send("PUT", path, ROOMY_TERMS))[0] == 204
     time.sleep(1)
     assert timed("delete them", lambda: send("DELETE", path))[0] == 204
 
@@ -109,15 +106,15 @@ def change_later_terms_in_every_way():
     for year in [YEAR, YEAR + 1, 9999]:
         path = f"/employers/1/terms/{year}"
         for first, second in itertools.permutations(changes, 2):
-            promptly(204, "PUT", path, {**TERMS, **first})
-            promptly(204, "PUT", path, {**TERMS, **second})
+            promptly(204, "PUT", path, {**ROOMY_TERMS, **first})
+            promptly(204, "PUT", path, {**ROOMY_TERMS, **second})
             promptly(204, "DELETE", path)
 
 
 with server():
     timed("seed", seed)
     run()
-    call("PUT", "/employers/1/terms/2020", {**TERMS, "deadline_days": 3660})
+    call("PUT", "/employers/1/terms/2020", {**ROOMY_TERMS, "deadline_days": 3660})
     assert len(call("POST", "/claims/gather")["items"]) == VOLUNTEERS
 
 before = rows_read()
