@@ -1,6 +1,6 @@
 import keys { KeyChecks }
 import tasks
-import server/scenarios { Reply }
+import server/scenarios
 import ./scenes {
   coordinator, gather, match_new, on_february, refusal, stages, submit, with_cast, with_two_claims,
   work,
