@@ -365,7 +365,7 @@ ask to be, and such a write can cross with another and take a volunteer over a c
 These have tests, and no proof:
 - Signing in, who may change what, and that callers do get their own records.
 - That no count, order or refusal gives away someone's records, apart from what
-  [NOTES.md](NOTES.md) lists in question 8.
+  [NOTES.md](NOTES.md) lists in rule 6.
 - That only a shift's host can correct it, and that a refused correction changes nothing.
 - That a shift in an unsent claim can't be set aside, and which claim a refusal names.
 - That a gathering ignores no part of its request, which employee number a claim gets and keeps, and

@@ -36,8 +36,7 @@ fn pry(edit worlds: two_worlds.Worlds, outsiders: [TestClient]) {
   ])
 }
 
-// A new shift's id counts everyone's shifts (NOTES.md, question 8), so the next test has that
-// route.
+// A new shift's id counts everyone's shifts (NOTES.md, rule 6), so the next test has that route.
 test "another volunteer or host can't tell that Ann has logged a shift" {
   set_time_limit(5m)
   two_worlds.run(
@@ -228,7 +227,7 @@ const overlap: Str = `{"error":"The volunteer has another shift at that time.","
 const claimed: Str =
   `{"error":"A live claim can't have the shift as it's corrected.","code":"claimed"}`
 
-// Each reply is foretold to the byte from the two things that question 8 in NOTES.md lets a host
+// Each reply is foretold to the byte from the two things that rule 6 in NOTES.md lets a host
 // learn: when Ann has other shifts, and how much of its own is claimed. So it shows nothing else.
 test "a host's corrections tell it no more than her other hours, and how much is claimed" (
   secrets: Secrets,
